@@ -1,0 +1,25 @@
+pub fn furrow_through(points: [(Int, Int)]) -> Furrow {
+  posts = points.map(((x, y)) => Post { x, y })
+  var furrow = Furrow(posts[0])
+  for post in posts[1..] {
+    if not furrow.can_reach(post) { panic("the furrow can't go there") }
+    furrow.extend(post)
+  }
+
+  furrow
+}
+
+test "the anchor can't go back, cross a diagonal, jump or stay where it is" {
+  furrow = furrow_through([(0, 3), (1, 2), (1, 3)])
+  expect not furrow.can_reach(Post { x: 1, y: 2 })
+  expect not furrow.can_reach(Post { x: 0, y: 2 })
+  expect not furrow.can_reach(Post { x: 3, y: 3 })
+  expect not furrow.can_reach(Post { x: 1, y: 3 })
+}
+
+test "it may come back to a post by a new line" {
+  furrow = furrow_through([(0, 3), (1, 2), (1, 3)])
+  expect furrow.can_reach(Post { x: 0, y: 3 })
+  expect furrow.joins(Post { x: 1, y: 2 }, Post { x: 0, y: 3 })
+  expect not furrow.joins(Post { x: 1, y: 3 }, Post { x: 0, y: 3 })
+}
