@@ -1,0 +1,168 @@
+// A whole game. Its fields can only be changed here, so no part of the page can break its claims.
+import ./furrow { Furrow }
+import ./grid { Heading, Post, Wedge, rows, whole_field }
+import ./harvest { Farmer, Harvest, Price, Sheaf, opening_price, sheaves_in }
+import ./parcel { Cut, Half, Parcel, divides, find_cut, is_fenced, is_joined }
+
+// The anchor comes over the middle of the west hedge.
+pub const gate = Post { x: 0, y: rows / 2 }
+
+pub type Move = steer(Heading) | keep(Half)
+pub type Phase = steering | choosing(Cut) | over
+
+pub type Game {
+  pub readonly sown: List<Sheaf>,
+  pub readonly furrow: Furrow,
+  // This is the land that's still in play.
+  pub readonly parcel: Parcel,
+  pub readonly harvests: List<Harvest>,
+  pub readonly price: Price,
+  pub readonly phase: Phase,
+}
+  // Each wedge of the field is either in play or in exactly one harvest.
+  claim every wedge: Wedge {
+    @harvests.count(it => it.land.has(wedge)) == if @parcel.has(wedge) { 0 } else { 1 }
+  }
+  // A harvest has the sheaves that stood on its land.
+  claim every harvest in @harvests { harvest.sheaves == sheaves_in(harvest.land, @sown) }
+  // There's only a choice to make when a cut is complete.
+  claim if @phase is :choosing(cut) {
+    divides(cut, @parcel) and is_fenced(cut.left, @parcel, @furrow)
+  }
+  claim if @phase is :over { @parcel.is_empty() }
+
+pub fn Game.new(sown: List<Sheaf>) -> Game {
+  Game {
+    sown,
+    furrow: Furrow(gate),
+    parcel: whole_field(),
+    harvests: [],
+    price: opening_price,
+    phase: :steering,
+  }
+}
+
+// The farmers take the steps in turn. So a cut is chosen from by the cutter's rival, who then
+// steers too.
+pub fn Game.turn(self) -> Farmer {
+  if @furrow.steps() % 2 == 0 { :poppy } else { :cornflower }
+}
+
+pub fn Game.standing(self) -> List<Sheaf> { sheaves_in(@parcel, @sown) }
+
+pub fn Game.coins(self, farmer: Farmer) -> Int { @harvests.sum(it => it.pay(farmer)) }
+
+// This is none while the farmers are level.
+pub fn Game.leader(self) -> Farmer? {
+  Farmer.all.first_where(farmer => @coins(farmer) > @coins(farmer.rival()))
+}
+
+// Where a step ends, and the wedge on its left.
+data Step { to: Post, left: Wedge }
+
+// A step has to have the parcel on both sides, so it can't run along the hedge.
+fn step_through(parcel: Parcel, furrow: Furrow, heading: Heading) -> Step? {
+  claim if result is some(step) { furrow.can_reach(step.to) and parcel.has(step.left) }
+
+  from = furrow.tip()
+  step = Step { to: try from.toward(heading), left: try from.left_of(heading) }
+  is_inside = parcel.has(step.left) and parcel.has(try from.right_of(heading))
+  if is_inside and furrow.can_reach(step.to) { step } else { none }
+}
+
+fn open_headings(parcel: Parcel, furrow: Furrow) -> List<Heading> {
+  Heading.all.filter(heading => step_through(parcel, furrow, heading) is not none)
+}
+
+pub fn Game.legal_moves(self) -> List<Move> {
+  match @phase {
+    :steering => open_headings(@parcel, @furrow).map(heading => Move.steer(heading))
+    :choosing(_) => [:keep(:left), :keep(:right)]
+    :over => []
+  }
+}
+
+// Returns false if the move isn't allowed.
+pub fn Game.play(edit self, move: Move) -> Bool {
+  claim if not result { identical(self, old self) }
+  claim @sown == old @sown
+
+  match move {
+    :steer(heading) => @steer(heading)
+    :keep(half) => @keep(half)
+  }
+}
+
+// The game as it would be after a move that's allowed.
+pub fn Game.after(self, move: Move) -> Game {
+  var next = copy self
+  if not next.play(move) { panic("that move isn't allowed") }
+  next
+}
+
+fn Game.steer(edit self, heading: Heading) -> Bool {
+  claim result == (old @phase is :steering and open_headings(old @parcel, old @furrow).has(heading))
+  claim if not result { identical(self, old self) }
+  claim if result {
+    @turn() == (old @turn()).rival() and @furrow.tip() == (old @furrow.tip()).toward(heading)
+  }
+
+  // A step harvests nothing by itself.
+  claim @parcel == old @parcel and @harvests == old @harvests and @sown == old @sown
+
+  // No complete cut goes unnoticed.
+  claim if result and @phase is not :choosing(_) {
+    any start in @parcel { is_joined(start, @parcel, @parcel, @furrow) }
+  }
+
+  if @phase is not :steering { return false }
+  step = step_through(@parcel, @furrow, heading) else return false
+  @furrow.extend(step.to)
+  if find_cut(@parcel, @furrow, step.left) is some(cut) { @phase = :choosing(cut) }
+  true
+}
+
+fn Game.keep(edit self, half: Half) -> Bool {
+  claim result == (old @phase is :choosing(_))
+  claim if not result { identical(self, old self) }
+  claim @furrow == old @furrow and @sown == old @sown
+
+  // The other half is the next harvest, at today's price, and the chooser isn't the one paid
+  // double.
+  claim if old @phase is :choosing(cut) {
+    @harvests.get(old @harvests.size) is some(harvest)
+      and harvest.land == cut.land(half.other())
+      and harvest.price == old @price
+      and harvest.cutter == @turn().rival()
+  }
+
+  :choosing(cut) = copy @phase else return false
+  @phase = :steering
+  @reap(cut.land(half.other()), @turn().rival())
+  if @standing().is_empty() or open_headings(@parcel, @furrow).is_empty() {
+    @reap(copy @parcel, none)
+    @phase = :over
+  }
+
+  true
+}
+
+// Takes some land out of play, and sells the sheaves on it.
+fn Game.reap(edit self, land: Parcel, cutter: Farmer?) {
+  proved require @phase is :steering and every wedge in land { @parcel.has(wedge) }
+
+  harvest = Harvest { land, sheaves: sheaves_in(land, @sown), price: @price, cutter }
+  @parcel = @parcel.difference(land)
+  @price = harvest.next_price()
+  @harvests.push(harvest)
+}
+
+// No sheaf is ever sold twice, or sold while it still stands, and the game can't end with one
+// unsold.
+pub proof fn every_sheaf_is_harvested_once(game: Game, sheaf: Sheaf) {
+  require game.sown.has(sheaf)
+
+  spec times = game.harvests.count(it => it.sheaves.has(sheaf))
+  claim times == if game.standing().has(sheaf) { 0 } else { 1 }
+  claim if game.phase is :over { times == 1 }
+}
