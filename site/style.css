@@ -9,6 +9,10 @@
   --rule: light-dark(#dfd0ae, #4a3f30);
 }
 
+/* --paint is a farmer's color in the picture, and --farmer is one that reads well on the page. */
+.poppy { --paint: #c43428; --farmer: light-dark(#b32c21, #ff9486) }
+.cornflower { --paint: #2c58b2; --farmer: light-dark(#2c58b2, #9dbcff) }
+
 body { background: var(--paper) }
 
 /* The picture is as large as the window's height allows, with the panel beside it. */

@@ -19,3 +19,21 @@ test "every sheaf is drawn where it stands, in its farmer's color" {
       == if sheaf.owner == :poppy { (196, 52, 40) } else { (44, 88, 178) }
   }
 }
+
+fn is_plowed(tab: BrowserTab, at: Point) -> Bool {
+  color = color_at(tab, at)
+  (color.r, color.g, color.b) == (69, 42, 20)
+}
+
+test "steering plows a furrow, which can't be retraced or crossed" {
+  tab = open_tab("/")
+  tab.set_frame_rate(2)
+  expect tab.count(css(".post")) == 3
+  tab.click("Steer north-east")
+  tab.click("Steer south")
+  wait(2s)
+  expect is_plowed(tab, point(100.0, 454.0)) and not is_plowed(tab, point(100.0, 504.0))
+  expect tab.is_visible("Cut west") and tab.is_visible("Steer east")
+  expect tab.count(css(".post")) == 6
+  expect not tab.is_visible("Steer north") and not tab.is_visible("Cut north-west")
+}

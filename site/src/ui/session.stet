@@ -1,5 +1,13 @@
 // The game that's on the page.
-import ../rules/game { Game }
-import ../rules/sowing { sow }
+import ../rules/game { Move }
+import ../rules/record { Record }
 
-pub var game = Game(sow(1))
+var record = Record { field: 1 }
+
+live positions = @record.positions()
+pub live game = @positions[@positions.size - 1]
+
+// A move that isn't allowed does nothing.
+pub fn play(move: Move) {
+  if @game.legal_moves().has(move) { @record.moves.push(move) }
+}

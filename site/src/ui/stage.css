@@ -12,3 +12,37 @@ canvas {
   border-radius: 14px;
   box-shadow: 0 6px 24px rgb(60 40 10 / 0.25);
 }
+
+/* The button is larger than the ring that shows, which makes it easy to hit on a phone. */
+.post {
+  position: absolute;
+  display: grid;
+  place-items: center;
+  width: 11%;
+  min-height: 0;
+  aspect-ratio: 1;
+  padding: 0;
+  translate: -50% -50%;
+  border-radius: 50%;
+  background: none;
+  outline: none;
+  cursor: pointer;
+}
+
+.post span {
+  display: grid;
+  place-items: center;
+  width: max(40%, 21px);
+  aspect-ratio: 1;
+  border: 2px solid var(--paint);
+  border-radius: 50%;
+  color: var(--paint);
+  background: #fffaee;
+  box-shadow: 0 0 0 4px rgb(255 250 238 / 0.45), 0 2px 6px rgb(60 30 0 / 0.5);
+  transition: scale 120ms;
+}
+
+.post span.cuts { color: #fffaee; background: #342316; border-color: #fffaee }
+.post :global(svg) { width: 68%; height: 68%; stroke-width: 2.6 }
+.post:hover span, .post:focus-visible span { scale: 1.25 }
+.post:focus-visible span { outline: 3px solid #342316; outline-offset: 2px }
