@@ -13,6 +13,18 @@
 .poppy { --paint: #c43428; --farmer: light-dark(#b32c21, #ff9486) }
 .cornflower { --paint: #2c58b2; --farmer: light-dark(#2c58b2, #9dbcff) }
 
+/* A token has the shape of its farmer's sheaves. */
+.token {
+  display: inline-block;
+  width: 0.75em;
+  height: 0.75em;
+  margin-inline-end: 0.35em;
+  border-radius: 50%;
+  background: var(--farmer);
+}
+
+.cornflower .token { border-radius: 22% }
+
 body { background: var(--paper) }
 
 /* The picture is as large as the window's height allows, with the panel beside it. */

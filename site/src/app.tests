@@ -1,39 +1,37 @@
-import test_tabs { BrowserTab, TestColor, css, open_tab, wait }
-import ./picture/layout { Point, point, wedge_center }
-import ./rules/sowing { sow }
+import test_tabs { css }
+import ./helpers { click_all, cut_corner, headline, open_game, scores }
 
 with test_tabs
 
-// The canvas's color at a point of the picture.
-fn color_at(tab: BrowserTab, at: Point) -> TestColor {
-  scale = tab.bounding_box(css("canvas")).width / 800.0
-  tab.color_at(css("canvas"), at.x * scale, at.y * scale)
-}
-
-test "every sheaf is drawn where it stands, in its farmer's color" {
-  tab = open_tab("/")
-  wait(100ms)
-  for sheaf in sow(1) {
-    color = color_at(tab, wedge_center(sheaf.wedge) + point(-10.0, 4.0))
-    expect (color.r, color.g, color.b)
-      == if sheaf.owner == :poppy { (196, 52, 40) } else { (44, 88, 178) }
-  }
-}
-
-fn is_plowed(tab: BrowserTab, at: Point) -> Bool {
-  color = color_at(tab, at)
-  (color.r, color.g, color.b) == (69, 42, 20)
-}
-
-test "steering plows a furrow, which can't be retraced or crossed" {
-  tab = open_tab("/")
-  tab.set_frame_rate(2)
-  expect tab.count(css(".post")) == 3
+test "the farmers take turns, and a cut gives the other one a choice" {
+  tab = open_game()
+  expect headline(tab) == "Poppy, steer the anchor" and scores(tab) == ["0", "12", "0"]
   tab.click("Steer north-east")
-  tab.click("Steer south")
-  wait(2s)
-  expect is_plowed(tab, point(100.0, 454.0)) and not is_plowed(tab, point(100.0, 504.0))
-  expect tab.is_visible("Cut west") and tab.is_visible("Steer east")
-  expect tab.count(css(".post")) == 6
-  expect not tab.is_visible("Steer north") and not tab.is_visible("Cut north-west")
+  expect headline(tab) == "Cornflower, steer the anchor"
+  click_all(tab, ["Steer north-east", "Cut north"])
+  expect headline(tab) == "Cornflower, which half stays in play?"
+  expect tab.count(css(".post")) == 0 and scores(tab) == ["0", "12", "0"]
+}
+
+test "each option says what it pays and what it leaves, and then does that" {
+  tab = open_game()
+  cut_corner(tab)
+  expect tab.texts(css(".half-1 .figure")) == ["+336", "+180", "2", "1"]
+  expect tab.texts(css(".half-2 .figure")) == ["+48", "+12", "14", "15"]
+  expect tab.texts(css(".play-left")) == ["The anchor has 1 way on.", "The anchor has 1 way on."]
+
+  tab.click("Keep half 2")
+  expect scores(tab) == ["48", "11", "12"]
+  expect tab.texts(css(".scores small")) == ["14 sheaves left", "22 if you cut", "15 sheaves left"]
+  expect headline(tab) == "Cornflower, steer the anchor" and tab.count(css(".post")) == 1
+}
+
+test "an option that would end the game says so, with the final score" {
+  tab = open_game()
+  click_all(tab, ["Steer north-east", "Steer north-east", "Cut north-east"])
+
+  // Half 2 pays 14 × 24 and 14 × 12, and then half 1 pays each farmer 2 × 11.
+  expect tab.texts(css(".half-1 .play-left")) == ["Ends the game. Poppy wins, 358 to 190."]
+  tab.click("Keep half 1")
+  expect headline(tab) == "Poppy wins, 358 to 190" and tab.count(css(".post, .option")) == 0
 }

@@ -75,6 +75,13 @@ pub fn line(pen: Pen, points: [Point], color: Str, width: F64) {
   stroke(pen, color, width)
 }
 
+pub fn write(pen: Pen, text: Str, center: Point, size: Int, color: Str) {
+  pen.font = "700 {size}px system-ui, sans-serif"
+  pen.text_align = :center
+  pen.fill_style = color
+  pen.fill_text(text, center.x, center.y + 0.36 * F64(size))
+}
+
 // Draws with the origin moved to `origin`, and then puts all of the pen's settings back.
 pub fn placed(pen: Pen, origin: Point, scale: F64, draw: fn()) {
   pen.save()

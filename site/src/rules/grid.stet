@@ -100,7 +100,8 @@ pub fn Wedge.corner(self, index: u8) -> Post {
   }
 }
 
-// A wedge has three borders, or two if it lies along the hedge.
+// The borders along the diagonals from corners 0 and 1, and then the one between those corners,
+// unless that's the hedge.
 pub fn Wedge.borders(self) -> List<Border> {
   var borders: List<Border> = [
     Border { from: @corner(0), to: @corner(2), beyond: Wedge { ..self, side: @side.turned(3) } },

@@ -4,9 +4,12 @@ import icons { Icon }
 import ../picture/layout
 import ../picture/motion { settled }
 import ../picture/paint { Pen }
+import ../picture/patchwork { patch_of }
 import ../picture/scene
 import ../rules/grid { Heading }
 import ./session
+
+live patches = session.game.harvests.map(patch_of)
 
 pub view Stage() {
   // A post's button goes once it's pressed, and the focus then waits here for the next ones.
@@ -47,13 +50,13 @@ fn animate(canvas: HTMLCanvasElement) {
   var motion = settled(session.game)
   var last_frame = await Window.next_frame()
   loop {
-    fit(canvas, pen)
-    scene.draw(pen, session.game, motion)
-
     now = await Window.next_frame()
     motion.advance(session.game, (now - last_frame) / 1000.0)
-    if stillness.matches { motion = settled(session.game) }
     last_frame = now
+    if stillness.matches { motion = settled(session.game) }
+
+    fit(canvas, pen)
+    scene.draw(pen, session.game, @patches, motion)
   }
 }
 

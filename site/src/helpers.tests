@@ -1,0 +1,30 @@
+import test_tabs { BrowserTab, css, open_tab }
+import ./picture/layout { Point }
+
+// Two people on field 1, whose sheaves the tests' figures were worked out from by hand.
+pub fn open_game() -> BrowserTab {
+  tab = open_tab("/")
+  tab.set_frame_rate(2)
+  tab
+}
+
+pub fn click_all(tab: BrowserTab, labels: [Str]) {
+  for label in labels { tab.click(label) }
+}
+
+// Poppy cuts off the north-west corner. That's half 1, with two of her sheaves and one of his.
+pub fn cut_corner(tab: BrowserTab) {
+  click_all(tab, ["Steer north-east", "Steer north-east", "Cut north"])
+}
+
+// Poppy's coins, the price, and Cornflower's coins.
+pub fn scores(tab: BrowserTab) -> List<Text> { tab.texts(css(".scores strong")) }
+
+pub fn headline(tab: BrowserTab) -> Text { tab.texts(css(".prompt h2")).join("") }
+
+// The canvas's color at a point of the picture.
+pub fn color_at(tab: BrowserTab, at: Point) -> (Int, Int, Int) {
+  scale = tab.bounding_box(css("canvas")).width / 800.0
+  color = tab.color_at(css("canvas"), at.x * scale, at.y * scale)
+  (color.r, color.g, color.b)
+}

@@ -1,0 +1,47 @@
+// The two halves of a cut, with what keeping each would bring.
+import ../rules/harvest { Farmer, count_owned }
+import ../rules/outcome { Outcome, outcomes }
+import ./session
+import ./words
+
+pub view Choice() {
+  <div class="choice">
+    for outcome in outcomes(session.game) { <Option outcome={outcome}/> }
+  </div>
+}
+
+view Option(outcome: Outcome) {
+  number = words.half_number(outcome.half)
+
+  <button
+    class="option plain half-{number}"
+    aria-label="Keep half {number}"
+    aria-describedby="outcome-{number}"
+    on.click={session.play(:keep(outcome.half))}
+  >
+    <span class="title">"Keep half " <b>"{number}"</b></span>
+    <span class="outcome" id="outcome-{number}">
+      <small>"Coins now, from half {words.half_number(outcome.half.other())}"</small>
+      <span class="pair">
+        for farmer in Farmer.all {
+          <Figure farmer={farmer} text="+{outcome.harvest.pay(farmer)}"/>
+        }
+      </span>
+      <small>"Sheaves left in half {number}"</small>
+      <span class="pair">
+        for farmer in Farmer.all {
+          <Figure farmer={farmer} text="{count_owned(outcome.kept_sheaves, farmer)}"/>
+        }
+      </span>
+      <span class="play-left" class.final={outcome.game.phase is :over}>
+        {words.play_left(outcome)}
+      </span>
+    </span>
+  </button>
+}
+
+view Figure(farmer: Farmer, text: Str) {
+  <span class="figure {farmer.name}">
+    <i class="token" role="img" aria-label={farmer.label}></i>{text}
+  </span>
+}

@@ -1,0 +1,14 @@
+// Says what's happening, and what to do next.
+import ./choice { Choice }
+import ./session
+import ./words
+
+pub view Panel() {
+  <section class="panel" aria-label="The play" tabindex="-1">
+    <div class="prompt" role="status">
+      <h2>{words.headline(session.game)}</h2>
+      <p>{words.guidance(session.game)}</p>
+    </div>
+    if session.game.phase is :choosing(_) { <Choice/> }
+  </section>
+}

@@ -1,0 +1,61 @@
+import test_tabs { BrowserTab, css, wait }
+import ../helpers { click_all, color_at, cut_corner, open_game }
+import ../picture/layout { Point, point, wedge_center }
+import ../rules/sowing { sow }
+
+with test_tabs
+
+const red = (196, 52, 40)
+const blue = (44, 88, 178)
+const earth = (69, 42, 20)
+
+test "every sheaf is drawn where it stands, in its farmer's color" {
+  tab = open_game()
+  wait(1s)
+  for sheaf in sow(1) {
+    color = color_at(tab, wedge_center(sheaf.wedge) + point(-10.0, 4.0))
+    expect color == if sheaf.owner == :poppy { red } else { blue }
+  }
+}
+
+test "steering plows a furrow, which can't be retraced or crossed" {
+  tab = open_game()
+  expect tab.count(css(".post")) == 3
+  click_all(tab, ["Steer north-east", "Steer south"])
+  wait(2s)
+  expect color_at(tab, point(100.0, 454.0)) == earth and color_at(tab, point(100.0, 504.0)) != earth
+  expect tab.is_visible("Cut west") and tab.is_visible("Steer east")
+  expect tab.count(css(".post")) == 6
+  expect not tab.is_visible("Steer north") and not tab.is_visible("Cut north-west")
+}
+
+// Tells cloth from wheat by its hue, since each has a pattern.
+fn ground_at(tab: BrowserTab, at: Point) -> Str {
+  (r, g, b) = color_at(tab, at)
+  if b > r {
+    "blue"
+  } else if (r - g).abs() < 10 {
+    "linen"
+  } else if g - b < 30 {
+    "red"
+  } else {
+    "wheat"
+  }
+}
+
+test "a harvest becomes a patch of its cutter's color, and the last parcel is plain linen" {
+  tab = open_game()
+  (corner, middle, south) = (point(90.0, 260.0), point(420.0, 230.0), point(330.0, 620.0))
+  cut_corner(tab)
+  tab.click("Keep half 2")
+  wait(2s)
+  expect [corner, middle, south].map(at => ground_at(tab, at)) == ["red", "wheat", "wheat"]
+
+  // The sheaf at (0, 1) was Cornflower's, so it leaves a pale button with a blue rim.
+  expect color_at(tab, point(129.3, 343.5)) == (255, 248, 226)
+  expect color_at(tab, point(129.3, 339.8)) == blue
+
+  click_all(tab, ["Steer south-east", "Steer east", "Cut north-east", "Keep half 1"])
+  wait(2s)
+  expect [corner, middle, south].map(at => ground_at(tab, at)) == ["red", "linen", "blue"]
+}
