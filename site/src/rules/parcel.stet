@@ -12,6 +12,9 @@ pub fn Half.other(self) -> Half {
   if self == :left { :right } else { :left }
 }
 
+// The players know the halves as 1 and 2.
+pub fn Half.number(self) -> Int { Int(self) + 1 }
+
 pub fn Cut.land(self, half: Half) -> read Parcel {
   if half == :left { @left } else { @right }
 }

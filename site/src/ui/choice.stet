@@ -1,6 +1,7 @@
 // The two halves of a cut, with what keeping each would bring.
 import ../rules/harvest { Farmer, count_owned }
 import ../rules/outcome { Outcome, outcomes }
+import ./move_button { MoveButton }
 import ./session
 import ./words
 
@@ -11,17 +12,17 @@ pub view Choice() {
 }
 
 view Option(outcome: Outcome) {
-  number = words.half_number(outcome.half)
+  number = outcome.half.number()
 
-  <button
+  <MoveButton
+    move={:keep(outcome.half)}
     class="option plain half-{number}"
     aria-label="Keep half {number}"
     aria-describedby="outcome-{number}"
-    on.click={session.play(:keep(outcome.half))}
   >
     <span class="title">"Keep half " <b>"{number}"</b></span>
     <span class="outcome" id="outcome-{number}">
-      <small>"Coins now, from half {words.half_number(outcome.half.other())}"</small>
+      <small>"Coins now, from half {outcome.half.other().number()}"</small>
       <span class="pair">
         for farmer in Farmer.all {
           <Figure farmer={farmer} text="+{outcome.harvest.pay(farmer)}"/>
@@ -37,7 +38,7 @@ view Option(outcome: Outcome) {
         {words.play_left(outcome)}
       </span>
     </span>
-  </button>
+  </MoveButton>
 }
 
 view Figure(farmer: Farmer, text: Str) {

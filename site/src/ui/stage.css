@@ -13,6 +13,8 @@ canvas {
   box-shadow: 0 6px 24px rgb(60 40 10 / 0.25);
 }
 
+canvas.pointing { cursor: pointer }
+
 /* The button is larger than the ring that shows, which makes it easy to hit on a phone. */
 .post {
   position: absolute;
@@ -41,6 +43,13 @@ canvas {
   box-shadow: 0 0 0 4px rgb(255 250 238 / 0.45), 0 2px 6px rgb(60 30 0 / 0.5);
   transition: scale 120ms;
 }
+
+/* The buttons appear as the anchor arrives. */
+@media (prefers-reduced-motion: no-preference) {
+  .post span { animation: sprout 320ms ease-out }
+}
+
+@keyframes sprout { from { scale: 0.2; opacity: 0 } }
 
 .post span.cuts { color: #fffaee; background: #342316; border-color: #fffaee }
 .post :global(svg) { width: 68%; height: 68%; stroke-width: 2.6 }

@@ -2,23 +2,45 @@
 import browser
 import icons { Icon }
 import ../picture/layout
+import ../picture/marks { marks_for }
 import ../picture/motion { settled }
 import ../picture/paint { Pen }
 import ../picture/patchwork { patch_of }
 import ../picture/scene
+import ../rules/game { Move }
 import ../rules/grid { Heading }
+import ../rules/parcel { Half }
+import ./move_button { MoveButton }
 import ./session
 
 live patches = session.game.harvests.map(patch_of)
+live preview = marks_for(session.game, session.considered)
 
 pub view Stage() {
   // A post's button goes once it's pressed, and the focus then waits here for the next ones.
   <div class="stage" tabindex="-1">
-    <canvas role="img" aria-label="The wheat field" on.mount={await animate(element)}></canvas>
+    <canvas
+      role="img"
+      aria-label="The wheat field"
+      class.pointing={session.considered is some(:keep(_))}
+      on.mount={await animate(element)}
+      on.pointermove={session.consider(choice_under(event))}
+      on.pointerleave={session.consider(none)}
+      on.click={if choice_under(event) is some(move) { session.play(move) }}
+    ></canvas>
     for heading in Heading.all {
-      if session.game.legal_moves().has(:steer(heading)) { <PostButton heading={heading}/> }
+      if session.game.legal_moves().has(:steer(heading)) {
+        <PostButton key={session.game.furrow.steps()} heading={heading}/>
+      }
     }
   </div>
+}
+
+// The move that keeps the half under the pointer.
+fn choice_under(event: PointerEvent) -> Move? {
+  :choosing(cut) = session.game.phase else return none
+  wedge = try layout.wedge_under(layout.point(event.x, event.y) * (layout.width / event.width))
+  Move.keep(try Half.all.first_where(half => cut.land(half).has(wedge)))
 }
 
 view PostButton(heading: Heading) {
@@ -27,12 +49,12 @@ view PostButton(heading: Heading) {
   post = session.game.furrow.tip().toward(heading) else return
   at = layout.post_point(post)
 
-  <button
+  <MoveButton
+    move={:steer(heading)}
     class="post plain {session.game.turn().name}"
     style.left="{100.0 * at.x / layout.width}%"
     style.top="{100.0 * at.y / layout.height}%"
     aria-label={if @completes_cut { "Cut {heading.label}" } else { "Steer {heading.label}" }}
-    on.click={session.play(:steer(heading))}
   >
     <span class.cuts={@completes_cut}>
       if @completes_cut {
@@ -41,7 +63,7 @@ view PostButton(heading: Heading) {
         <Icon name={icons.arrow_up} style.rotate="{45 * Int(heading)}deg"/>
       }
     </span>
-  </button>
+  </MoveButton>
 }
 
 fn animate(canvas: HTMLCanvasElement) {
@@ -56,7 +78,7 @@ fn animate(canvas: HTMLCanvasElement) {
     if stillness.matches { motion = settled(session.game) }
 
     fit(canvas, pen)
-    scene.draw(pen, session.game, @patches, motion)
+    scene.draw(pen, session.game, @patches, @preview, motion)
   }
 }
 

@@ -1,5 +1,5 @@
 import test_tabs { BrowserTab, css, wait }
-import ../helpers { click_all, color_at, cut_corner, open_game }
+import ../helpers { click_all, color_at, cut_corner, headline, open_game, scores }
 import ../picture/layout { Point, point, wedge_center }
 import ../rules/sowing { sow }
 
@@ -58,4 +58,35 @@ test "a harvest becomes a patch of its cutter's color, and the last parcel is pl
   click_all(tab, ["Steer south-east", "Steer east", "Cut north-east", "Keep half 1"])
   wait(2s)
   expect [corner, middle, south].map(at => ground_at(tab, at)) == ["red", "linen", "blue"]
+}
+
+fn point_at(tab: BrowserTab, at: Point) {
+  scale = tab.bounding_box(css("canvas")).width / 800.0
+  tab.point_at(css("canvas"), at.x * scale, at.y * scale)
+}
+
+test "the halves are outlined in their options' colors, and a click keeps the one that's clicked" {
+  tab = open_game()
+  cut_corner(tab)
+  point_at(tab, point(400.0, 100.0))
+  wait(1s)
+  expect color_at(tab, point(243.0, 270.0)) == (15, 123, 108)
+  expect color_at(tab, point(257.0, 270.0)) == (123, 63, 160)
+
+  // The sky is in neither half.
+  tab.pointer_down()
+  tab.pointer_up()
+  expect scores(tab) == ["0", "12", "0"]
+
+  point_at(tab, point(90.0, 260.0))
+  tab.pointer_down()
+  tab.pointer_up()
+  expect scores(tab) == ["336", "11", "180"]
+}
+
+test "a double click on a post makes the cut, and leaves the choice open" {
+  tab = open_game()
+  click_all(tab, ["Steer north-east", "Steer east", "Steer north"])
+  tab.double_click("Cut south-west")
+  expect headline(tab) == "Poppy, which half stays in play?"
 }

@@ -1,9 +1,6 @@
 // The sentences that describe a game.
 import ../rules/game { Game }
 import ../rules/outcome { Outcome }
-import ../rules/parcel { Half }
-
-pub fn half_number(half: Half) -> Int { Int(half) + 1 }
 
 pub fn sheaf_count(count: Int) -> Text { count.with_noun("sheaf", "sheaves") }
 

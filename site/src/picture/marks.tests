@@ -1,0 +1,19 @@
+import ../rules/game { small_crop, steered }
+import ./layout { point }
+
+fn half_sizes(marks: Marks) -> List<(Half, Int)> {
+  marks.halves.map(((half, shape)) => (half, Int(shape.triangles.size)))
+}
+
+test "a step that would complete a cut shows its halves, and another step doesn't" {
+  game = steered(small_crop(), [:north_east, :north_east])
+  expect half_sizes(marks_for(game, :steer(:north))) == [(:left, 16), (:right, 152)]
+  plain = marks_for(game, :steer(:east))
+  expect plain.halves.is_empty() and plain.aim == [point(250.0, 304.0), point(350.0, 304.0)]
+}
+
+test "thinking of keeping one half shows the other as a harvest" {
+  marks = marks_for(steered(small_crop(), [:north_east, :north_east, :north]), :keep(:right))
+  expect half_sizes(marks) == [(:right, 152)]
+  expect marks.ghost.map(patch => patch.harvest.land.size) == 16
+}
