@@ -10,6 +10,9 @@ pub const gate = Post { x: 0, y: rows / 2 }
 pub type Move = steer(Heading) | keep(Half)
 pub type Phase = steering | choosing(Cut) | over
 
+pub const every_move: List<Move> =
+  Heading.all.map(heading => Move.steer(heading)) + Half.all.map(half => Move.keep(half))
+
 pub type Game {
   pub readonly sown: List<Sheaf>,
   pub readonly furrow: Furrow,

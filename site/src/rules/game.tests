@@ -75,10 +75,9 @@ test "the game ends when the half that's kept has no sheaves" {
 }
 
 test "just the listed moves are allowed" (number: FieldNumber, seed: u32) {
-  moves = Heading.all.map(it => Move.steer(it)) + [Move.keep(:left), Move.keep(:right)]
   games = random_game(number, seed)
   game = games[seed % games.size]
-  for move in moves {
+  for move in every_move {
     var tried = copy game
     expect tried.play(move) == game.legal_moves().has(move)
   }
