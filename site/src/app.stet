@@ -1,6 +1,10 @@
+import site
+import ./ui/opponent { Opponent }
 import ./ui/panel { Panel }
 import ./ui/scores { Scores }
 import ./ui/stage { Stage }
+
+const config = site.Config { base: "./", wasm: ["site/src/search/search"] }
 
 view Page() {
   <main class="game">
@@ -8,5 +12,6 @@ view Page() {
     <Scores/>
     <Stage/>
     <Panel/>
+    <Opponent/>
   </main>
 }

@@ -1,10 +1,20 @@
 import test_tabs { BrowserTab, css, open_tab }
 import ./picture/layout { Point }
 
-// Two people on field 1, whose sheaves the tests' figures were worked out from by hand.
-pub fn open_game() -> BrowserTab {
+pub fn open_page() -> BrowserTab {
   tab = open_tab("/")
   tab.set_frame_rate(2)
+  tab
+}
+
+// This is on field 1, whose sheaves the tests' figures were worked out from by hand.
+pub fn open_game(poppy: Str = "person", cornflower: Str = "person") -> BrowserTab {
+  tab = open_page()
+  tab.click("New game")
+  tab.type("Field number", "1")
+  tab.type(css("select[name=poppy]"), poppy)
+  tab.type(css("select[name=cornflower]"), cornflower)
+  tab.click("Drop the anchor")
   tab
 }
 

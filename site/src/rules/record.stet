@@ -1,8 +1,30 @@
-// A game as it's written down: which field, and the moves so far.
+// A game as it's written down: which field, who is playing, and the moves so far.
 import ./game { Game, Move }
+import ./harvest { Farmer }
 import ./sowing { FieldNumber, sow }
 
-pub data Record { field: FieldNumber, moves: List<Move> = [] }
+// `depth` is how many steps the computer looks ahead.
+pub table Player | label: Str | depth: u8? {
+  person         | "A person" | none
+  farmhand       | "Farmhand" | 2
+  neighbor       | "Neighbor" | 5
+  old_hand       | "Old hand" | 11
+}
+
+pub data Record {
+  field: FieldNumber = 1,
+  poppy: Player = :person,
+  cornflower: Player = :farmhand,
+  moves: List<Move> = [],
+}
+
+pub fn Record.player(self, farmer: Farmer) -> Player {
+  if farmer == :poppy { @poppy } else { @cornflower }
+}
+
+pub fn Record.waits_for_person(self, game: Game) -> Bool {
+  game.phase is not :over and @player(game.turn()) == :person
+}
 
 // The game before any move, and after each one. This stops at a move that isn't allowed, which only
 // a record that's been tampered with has.

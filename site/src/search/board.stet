@@ -102,9 +102,13 @@ fn Board.after_step(self, step: Step) -> Board {
   next
 }
 
+fn Board.discarded_by(self, kept: Half) -> Land {
+  if kept == :left { @parcel.without(@left_half) } else { @left_half }
+}
+
 fn Board.after_choice(self, half: Half) -> Board {
   var next = Board { ..self, stage: :steering, left_half: Land {} }
-  next.reap(if half == :left { @parcel.without(@left_half) } else { @left_half }, @turn.rival())
+  next.reap(@discarded_by(half), @turn.rival())
   can_steer = Heading.all.any(heading => next.open_step(heading) is not none)
   if not can_steer or next.sheaves_in(next.parcel) == (0, 0) {
     next.reap(copy next.parcel, none)
@@ -119,18 +123,29 @@ fn Board.sheaves_in(self, land: Land) -> (Int, Int) {
   (@poppy_sheaves.within(land).count(), @cornflower_sheaves.within(land).count())
 }
 
-fn Board.reap(edit self, land: Land, cutter: Farmer?) {
+// What harvesting this land would add to Poppy's lead.
+fn Board.gain_from(self, land: Land, cutter: Farmer?) -> Int {
   (poppy, cornflower) = @sheaves_in(land)
-  @lead += @price * (poppy - cornflower)
-  if cutter == :poppy { @lead += @price * poppy }
-  if cutter == :cornflower { @lead -= @price * cornflower }
-  if poppy + cornflower > 0 { @price = max(@price - 1, 1) }
+  bonus = if cutter == :poppy { poppy } else if cutter == :cornflower { -cornflower } else { 0 }
+  @price * (poppy - cornflower + bonus)
+}
+
+fn Board.reap(edit self, land: Land, cutter: Farmer?) {
+  @lead += @gain_from(land, cutter)
+  if @sheaves_in(land) != (0, 0) { @price = max(@price - 1, 1) }
   @parcel = @parcel.without(land)
 }
 
-// The lead that the farmer to move would have if everything still standing sold at today's price.
-pub fn Board.estimate(self) -> Int {
-  (poppy, cornflower) = @sheaves_in(@parcel)
-  lead = @lead + @price * (poppy - cornflower)
+// The rest are leads from the side of the farmer to move.
+fn Board.for_mover(self, lead: Int) -> Int {
   if @turn == :poppy { lead } else { -lead }
 }
+
+pub fn Board.banked(self) -> Int { @for_mover(@lead) }
+
+pub fn Board.gain_from_keeping(self, half: Half) -> Int {
+  @for_mover(@gain_from(@discarded_by(half), @turn.rival()))
+}
+
+// This supposes that everything still standing sells at today's price.
+pub fn Board.estimate(self) -> Int { @for_mover(@lead + @gain_from(@parcel, none)) }

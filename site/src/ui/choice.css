@@ -19,7 +19,8 @@
   cursor: pointer;
 }
 
-.option:hover { background: color-mix(in srgb, var(--half) 12%, var(--sheet)) }
+.option:disabled { opacity: 1; color: inherit; cursor: default }
+.option.picked { background: color-mix(in srgb, var(--half) 12%, var(--sheet)) }
 
 .title { font-size: 1.05rem; font-weight: 700 }
 

@@ -1,4 +1,5 @@
 // The two halves of a cut, with what keeping each would bring.
+import ../rules/game { Move }
 import ../rules/harvest { Farmer, count_owned }
 import ../rules/outcome { Outcome, outcomes }
 import ./move_button { MoveButton }
@@ -17,6 +18,7 @@ view Option(outcome: Outcome) {
   <MoveButton
     move={:keep(outcome.half)}
     class="option plain half-{number}"
+    class.picked={session.considered == Move.keep(outcome.half)}
     aria-label="Keep half {number}"
     aria-describedby="outcome-{number}"
   >

@@ -5,6 +5,7 @@ import ./session
 pub view MoveButton(move: Move, children: view(), ...button) {
   <button
     ...
+    disabled={not session.is_persons_turn}
     on.click={session.play(move)}
     on.pointerenter={session.consider(move)}
     on.focus={session.consider(move)}

@@ -2,20 +2,42 @@
 import ../rules/game { Move }
 import ../rules/record { Record }
 
-var record = Record { field: 1 }
+pub var record = Record {}
 var pointed_at: Move? = none
 
 live positions = @record.positions()
 pub live game = @positions[@positions.size - 1]
 
+pub live is_persons_turn = @record.waits_for_person(@game)
+
+// The moves that someone at the page may make now.
+pub live own_moves = @game.legal_moves().filter(_ => @is_persons_turn)
+
 // The move to show on the field before it's made.
 pub live considered = @game.legal_moves().first_where(move => move == @pointed_at)
 
-pub fn consider(move: Move?) { @pointed_at = move }
+pub fn start(record: Record) {
+  @pointed_at = none
+  @record = record
+}
 
-// A move that isn't allowed does nothing.
+pub fn consider(move: Move?) {
+  if @is_persons_turn { @pointed_at = move }
+}
+
+// This does nothing if the move isn't allowed, or if it's the computer's turn.
 pub fn play(move: Move) {
-  if not @game.legal_moves().has(move) { return }
+  if @own_moves.has(move) { add_move(move) }
+}
+
+// The computer shows its move for a moment, so that people can follow it.
+pub fn play_for_computer(move: Move) {
+  @pointed_at = move
+  await sleep(if move is :keep(_) { 700ms } else { 250ms })
+  add_move(move)
+}
+
+fn add_move(move: Move) {
   @pointed_at = none
   @record.moves.push(move)
 }

@@ -22,14 +22,14 @@ pub view Stage() {
     <canvas
       role="img"
       aria-label="The wheat field"
-      class.pointing={session.considered is some(:keep(_))}
+      class.pointing={session.is_persons_turn and session.considered is some(:keep(_))}
       on.mount={await animate(element)}
       on.pointermove={session.consider(choice_under(event))}
       on.pointerleave={session.consider(none)}
       on.click={if choice_under(event) is some(move) { session.play(move) }}
     ></canvas>
     for heading in Heading.all {
-      if session.game.legal_moves().has(:steer(heading)) {
+      if session.own_moves.has(:steer(heading)) {
         <PostButton key={session.game.furrow.steps()} heading={heading}/>
       }
     }

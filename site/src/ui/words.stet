@@ -9,8 +9,10 @@ pub fn verdict(game: Game) -> Text {
   "{winner.label} wins, {game.coins(winner)} to {game.coins(winner.rival())}"
 }
 
-pub fn headline(game: Game) -> Text {
+pub fn headline(game: Game, is_persons_turn: Bool) -> Text {
   match game.phase {
+    :steering if not is_persons_turn => "{game.turn().label} is steering…"
+    :choosing(_) if not is_persons_turn => "{game.turn().label} is choosing…"
     :steering => "{game.turn().label}, steer the anchor"
     :choosing(_) => "{game.turn().label}, which half stays in play?"
     :over => verdict(game)
@@ -19,9 +21,8 @@ pub fn headline(game: Game) -> Text {
 
 pub fn guidance(game: Game) -> Text {
   match game.phase {
-    :steering => "Pick a post next to it. Reach the hedge or the furrow to cut the parcel, and your sheaves in that harvest pay double."
-    :choosing(_) =>
-      "The other is harvested now. {game.turn().rival().label} made the cut, and is paid double."
+    :steering => "One step to a nearby post. Whoever reaches the hedge or the furrow cuts the parcel, and is paid double in that harvest."
+    :choosing(_) => "The half that isn't kept is harvested. {game.turn().rival().label} made the cut, and is paid double."
     :over => ending(game)
   }
 }

@@ -1,0 +1,103 @@
+import ../rules/game { Game, random_game, steered }
+import ../rules/grid { Heading }
+import ../rules/harvest { Farmer, Sheaf, count_owned, sheaf }
+import ../rules/sowing { FieldNumber, sow }
+import ./board { board_of }
+
+fn lead_of(farmer: Farmer, game: Game) -> Int { game.coins(farmer) - game.coins(farmer.rival()) }
+
+// Plain minimax on the real rules, which shares nothing with the search.
+fn minimax(game: Game, farmer: Farmer, depth: Int) -> Int {
+  if game.phase == :over or (game.phase == :steering and depth == 0) {
+    surplus = count_owned(game.standing(), farmer) - count_owned(game.standing(), farmer.rival())
+    return lead_of(farmer, game) + game.price * surplus
+  }
+
+  values = game.legal_moves().map(move => minimax_after(game, move, farmer, depth))
+  (if game.turn() == farmer { values.max() } else { values.min() }) else panic("there's no move")
+}
+
+fn minimax_after(game: Game, move: Move, farmer: Farmer, depth: Int) -> Int {
+  minimax(game.after(move), farmer, if move is :steer(_) { depth - 1 } else { depth })
+}
+
+test "every legal move is rated as plain minimax would rate it" (number: FieldNumber, seed: u32) {
+  set_time_limit(120s)
+  games = random_game(number, seed)
+  game = games[seed % games.size]
+  (farmer, depth) = (game.turn(), 1 + number % 3)
+  ratings = advise(board_of(game), u8(depth), seed).ratings
+  expect ratings.size == game.legal_moves().size
+  for rating in ratings {
+    expect lead_of(farmer, game) + rating.total() == minimax_after(game, rating.move, farmer, depth)
+    sale = game.after(rating.move).harvests.get(game.harvests.size)
+    expect rating.harvest == (sale.map(it => it.pay(farmer) - it.pay(farmer.rival())) else 0)
+  }
+}
+
+test "the expected line can really be played" (number: FieldNumber, seed: u32) {
+  games = random_game(number, seed)
+  var game = copy games[seed % games.size]
+  for move in advise(board_of(game), 4, seed).line { expect game.play(move) }
+}
+
+// Cornflower has to choose between the north and the south, after Poppy has cut straight across.
+fn choice_between(crop: List<Sheaf>) -> List<Rating> {
+  advise(board_of(steered(crop, [Heading.east; 7])), 4, 0).ratings
+}
+
+test "when the play left is the same, the better harvest decides" {
+  ratings = choice_between([sheaf(:poppy, 0, 0, :north), sheaf(:cornflower, 0, 5, :south)])
+  expect ratings.map(it => (it.move, it.harvest, it.play_left))
+    == [(:keep(:left), 12, -11), (:keep(:right), -24, 11)]
+}
+
+test "a worse harvest is taken for better play in the other half" {
+  // This is the first such choice in some random games, so the ratings are checked by minimax.
+  for seed in 0..20 {
+    for game in random_game(1, u32(seed)).filter(it => it.phase is :choosing(_)) {
+      [best, other] = advise(board_of(game), 2, 0).ratings else panic("there are two halves")
+      if best.harvest >= other.harvest or other.loses_game or best.total() == other.total() {
+        continue
+      }
+
+      farmer = game.turn()
+      expect minimax_after(game, best.move, farmer, 2) > minimax_after(game, other.move, farmer, 2)
+      return
+    }
+  }
+
+  panic("the better harvest was always taken")
+}
+
+test "a farmer doesn't end the game in defeat while the other half plays on" (
+  number: FieldNumber,
+  seed: u32,
+) {
+  for game in random_game(number, seed).filter(it => it.phase is :choosing(_)) {
+    losing = game.legal_moves().filter(
+      move => game.after(move).phase == :over and game.after(move).leader() == game.turn().rival()
+    )
+    if losing.size == 1 { expect advise(board_of(game), 2, seed).line[0] != losing[0] }
+  }
+}
+
+fn winner(number: FieldNumber, poppy_depth: u8, cornflower_depth: u8) -> Farmer? {
+  var game = Game(sow(number))
+  while game.phase != :over {
+    depth = if game.turn() == :poppy { poppy_depth } else { cornflower_depth }
+
+    // With the same seeds on every field, the games would all have the same opening.
+    seed = u32(100 * number + game.furrow.steps())
+    game = game.after(advise(board_of(game), depth, seed).line[0])
+  }
+
+  game.leader()
+}
+
+test "looking further ahead wins most games, from either side" {
+  set_time_limit(120s)
+  fields = List.filled_by(100, i => i + 1)
+  expect fields.count(number => winner(number, 5, 2) == :poppy) >= 80
+  expect fields.count(number => winner(number, 2, 5) == :cornflower) >= 80
+}

@@ -1,0 +1,49 @@
+// The form that sets up a game.
+import widgets/dialog
+import ../rules/harvest { Farmer }
+import ../rules/record { Player, Record }
+import ../rules/sowing { FieldNumber }
+import ./session
+
+pub view NewGame(on.close) {
+  var field: FieldNumber? = FieldNumber.of(1 + Random.below(9999))
+  var poppy = session.record.poppy
+  var cornflower = session.record.cornflower
+
+  fn start() {
+    number = @field else return
+    session.start(Record { field: number, poppy: @poppy, cornflower: @cornflower })
+    on.close()
+  }
+
+  <dialog.Dialog aria-label="Set up a game" on.close={on.close()}>
+    <form on.submit={start()}>
+      <h2>"New game"</h2>
+      <PlayerField farmer={:poppy} order="first" player={edit @poppy}/>
+      <PlayerField farmer={:cornflower} order="second" player={edit @cornflower}/>
+      <label>
+        "Field number"
+        <input inputmode="numeric" aria-label="Field number" value={edit @field}/>
+        <small>"From 1 to 9999. The same number always gives the same field."</small>
+      </label>
+      <footer>
+        <button type="button" on.click={on.close()}>"Cancel"</button>
+        <button class="primary" disabled={@field is none}>"Drop the anchor"</button>
+      </footer>
+    </form>
+  </dialog.Dialog>
+}
+
+view PlayerField(farmer: Farmer, order: Str, edit player: Player) {
+  <label class={farmer.name}>
+    <span><i class="token"></i>"{farmer.label}, who steers {order}"</span>
+    <select name={farmer.name} value={edit @player}>
+      for choice in Player.all {
+        <option value={choice.name}>
+          {choice.label}
+          if choice.depth is some(depth) { " (the computer, looking {depth} steps ahead)" }
+        </option>
+      }
+    </select>
+  </label>
+}
