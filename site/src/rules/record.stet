@@ -1,4 +1,5 @@
 // A game as it's written down: which field, who is playing, and the moves so far.
+import json { Json }
 import ./game { Game, Move }
 import ./harvest { Farmer }
 import ./sowing { FieldNumber, sow }
@@ -17,6 +18,8 @@ pub data Record {
   cornflower: Player = :farmhand,
   moves: List<Move> = [],
 }
+
+pub Record is Json
 
 pub fn Record.player(self, farmer: Farmer) -> Player {
   if farmer == :poppy { @poppy } else { @cornflower }
@@ -41,4 +44,12 @@ pub fn Record.positions(self) -> List<Game> {
   }
 
   positions
+}
+
+// Goes back to just before the last move that a person made, or is none if nobody has made one.
+pub fn Record.undone(self, positions: [Game]) -> Record? {
+  require 1 <= positions.size <= @moves.size + 1
+
+  count = try positions[..positions.size - 1].find_last_where(game => @waits_for_person(game))
+  Record { ..self, moves: @moves[..count] }
 }

@@ -1,12 +1,17 @@
-// The game that's on the page.
+// The game that's on the page. Only its record is kept, and the rest is worked out from that.
+import storage
 import ../rules/game { Move }
 import ../rules/record { Record }
 
-pub var record = Record {}
+live saved = storage.slot("anchor-in-the-wheat", Record {})
 var pointed_at: Move? = none
 
+pub live record = @saved.value
 live positions = @record.positions()
 pub live game = @positions[@positions.size - 1]
+
+live undone = @record.undone(@positions)
+pub live can_undo = @undone is not none
 
 pub live is_persons_turn = @record.waits_for_person(@game)
 
@@ -18,7 +23,11 @@ pub live considered = @game.legal_moves().first_where(move => move == @pointed_a
 
 pub fn start(record: Record) {
   @pointed_at = none
-  @record = record
+  @saved.set(record)
+}
+
+pub fn undo() {
+  if @undone is some(earlier) { start(earlier) }
 }
 
 pub fn consider(move: Move?) {
@@ -39,5 +48,9 @@ pub fn play_for_computer(move: Move) {
 
 fn add_move(move: Move) {
   @pointed_at = none
-  @record.moves.push(move)
+  before = @record
+  after = Record { ..before, moves: before.moves[..@positions.size - 1] + [move] }
+
+  // Another tab may have moved first.
+  @saved.change(it => if it == before { it = copy after })
 }

@@ -13,7 +13,7 @@ canvas {
   box-shadow: 0 6px 24px rgb(60 40 10 / 0.25);
 }
 
-canvas.pointing { cursor: pointer }
+.pointing { cursor: pointer }
 
 /* The button is larger than the ring that shows, which makes it easy to hit on a phone. */
 .post {

@@ -19,20 +19,25 @@ live preview = marks_for(session.game, session.considered)
 pub view Stage() {
   // A post's button goes once it's pressed, and the focus then waits here for the next ones.
   <div class="stage" tabindex="-1">
-    <canvas
-      role="img"
-      aria-label="The wheat field"
-      class.pointing={session.is_persons_turn and session.considered is some(:keep(_))}
-      on.mount={await animate(element)}
-      on.pointermove={session.consider(choice_under(event))}
-      on.pointerleave={session.consider(none)}
-      on.click={if choice_under(event) is some(move) { session.play(move) }}
-    ></canvas>
+    <Picture/>
     for heading in Heading.all {
       if session.own_moves.has(:steer(heading)) {
         <PostButton key={session.game.furrow.steps()} heading={heading}/>
       }
     }
+  </div>
+}
+
+// Clicking a half is a shortcut. The panel has buttons for the same choice.
+view Picture() {
+  <div
+    role="presentation"
+    class.pointing={session.is_persons_turn and session.considered is some(:keep(_))}
+    on.pointermove={session.consider(choice_under(event))}
+    on.pointerleave={session.consider(none)}
+    on.click={if choice_under(event) is some(move) { session.play(move) }}
+  >
+    <canvas role="img" aria-label="The wheat field" on.mount={await animate(element)}></canvas>
   </div>
 }
 

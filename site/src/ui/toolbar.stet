@@ -7,6 +7,9 @@ pub view Toolbar() {
   var is_setting_up = false
 
   <div class="toolbar">
+    <button disabled={not session.can_undo} on.click={session.undo()}>
+      <Icon name={icons.undo_2}/>"Undo"
+    </button>
     <button class.primary={session.game.phase is :over} on.click={@is_setting_up = true}>
       <Icon name={icons.wheat}/>"New game"
     </button>

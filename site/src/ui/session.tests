@@ -1,0 +1,60 @@
+import json
+import test_tabs { css, wait }
+import ../helpers { click_all, cut_corner, headline, open_game, open_page, scores }
+
+with test_tabs
+
+const key = "anchor-in-the-wheat"
+
+test "undo takes back a harvest, and then each step" {
+  tab = open_game()
+  expect tab.is_disabled("Undo")
+  cut_corner(tab)
+  click_all(tab, ["Keep half 2", "Undo"])
+  expect scores(tab) == ["0", "12", "0"] and tab.is_visible("Keep half 1")
+  click_all(tab, ["Undo", "Undo", "Undo"])
+  expect tab.count(css(".post")) == 3 and tab.is_disabled("Undo")
+}
+
+test "undo stops the computer at any point of its turn" {
+  tab = open_page()
+  tab.click("Steer east")
+  wait(each(0ms, 455ms, 600ms, 3s))
+  tab.click("Undo")
+  wait(3s)
+  expect headline(tab) == "Poppy, steer the anchor" and tab.count(css(".post")) == 3
+}
+
+test "a game survives a reload, even in the middle of a choice" {
+  tab = open_game()
+  cut_corner(tab)
+  tab.reload()
+  tab.click("Keep half 2")
+  expect scores(tab) == ["48", "11", "12"]
+}
+
+test "the computer moves only once when the game is open in two tabs" {
+  (first, second) = (open_page(), open_page())
+  first.click("Steer east")
+  wait(5s)
+  expect headline(first).starts_with("Poppy") and headline(second) == headline(first)
+  expect json.decode<Record>(first.stored(:local, key) else "").moves.size == 2
+}
+
+test "a saved game with an illegal move goes on from just before it" {
+  tab = open_page()
+  moves: List<Move> = [:steer(:east), :steer(:west), :steer(:north)]
+  tab.store(:local, key, json.encode(Record { cornflower: :person, moves }))
+  tab.reload()
+  expect headline(tab) == "Cornflower, steer the anchor"
+  tab.click("Steer east")
+  expect headline(tab) == "Poppy, steer the anchor"
+}
+
+test "the game can be played when nothing can be saved" {
+  tab = open_game()
+  tab.set_storage_full(true)
+  cut_corner(tab)
+  tab.click("Keep half 2")
+  expect scores(tab) == ["48", "11", "12"]
+}
