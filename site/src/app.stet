@@ -1,5 +1,4 @@
 import site
-import ./ui/opponent { Opponent }
 import ./ui/panel { Panel }
 import ./ui/scores { Scores }
 import ./ui/stage { Stage }
@@ -12,6 +11,5 @@ view Page() {
     <Scores/>
     <Stage/>
     <Panel/>
-    <Opponent/>
   </main>
 }

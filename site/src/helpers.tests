@@ -1,5 +1,9 @@
+import json
 import test_tabs { BrowserTab, css, open_tab }
 import ./picture/layout { Point }
+import ./rules/record { Record }
+
+pub const storage_key = "anchor-in-the-wheat"
 
 pub fn open_page() -> BrowserTab {
   tab = open_tab("/")
@@ -17,6 +21,9 @@ pub fn open_game(poppy: Str = "person", cornflower: Str = "person") -> BrowserTa
   tab.click("Drop the anchor")
   tab
 }
+
+// Saves a game as another tab would.
+pub fn save(tab: BrowserTab, record: Record) { tab.store(:local, storage_key, json.encode(record)) }
 
 pub fn click_all(tab: BrowserTab, labels: [Str]) {
   for label in labels { tab.click(label) }

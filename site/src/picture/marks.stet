@@ -8,7 +8,7 @@ import ./patchwork { Patch, patch_of, trace_area, trace_outline }
 import ./shape { Shape, shape_of }
 
 pub data Marks {
-  // The step that would be plowed.
+  // The steps that would be plowed.
   aim: List<Point> = [],
   halves: List<(Half, Shape)> = [],
   // The patch that would be harvested.
@@ -28,6 +28,16 @@ pub fn marks_for(game: Game, considered: Move?) -> Marks {
       halves: halves_of(game).filter(((half, _)) => half == kept),
       ghost: patch_of(after.harvests[game.harvests.size]),
     }
+  }
+}
+
+// Marks the first of some legal moves, and dots the furrow that they would all plow.
+pub fn marks_for_line(game: Game, moves: [Move]) -> Marks {
+  var end = game
+  for move in moves { end = end.after(move) }
+  Marks {
+    ..marks_for(game, moves.first()),
+    aim: end.furrow.posts[game.furrow.steps()..].map(post_point),
   }
 }
 

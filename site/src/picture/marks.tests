@@ -17,3 +17,9 @@ test "thinking of keeping one half shows the other as a harvest" {
   expect half_sizes(marks) == [(:right, 152)]
   expect marks.ghost.map(patch => patch.harvest.land.size) == 16
 }
+
+test "a line of play is dotted from the anchor on, through its cuts" {
+  game = steered(small_crop(), [:north_east, :north_east])
+  marks = marks_for_line(game, [:steer(:north), :keep(:right), :steer(:south_east)])
+  expect marks.aim == [point(250.0, 304.0), point(250.0, 204.0), point(350.0, 304.0)]
+}

@@ -53,3 +53,10 @@ pub fn Record.undone(self, positions: [Game]) -> Record? {
   count = try positions[..positions.size - 1].find_last_where(game => @waits_for_person(game))
   Record { ..self, moves: @moves[..count] }
 }
+
+// The moves that have been made since an earlier record, if this is the same game gone further.
+pub fn Record.moves_since(self, earlier: Record) -> List<Move>? {
+  count = earlier.moves.size
+  if count > @moves.size or (Record { ..self, moves: @moves[..count] }) != earlier { return none }
+  @moves[count..]
+}

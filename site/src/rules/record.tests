@@ -22,3 +22,12 @@ test "an undo takes back a person's last move, and the computer's since" {
   expect moves_after_undo(:farmhand, :farmhand) is none
   expect Record {}.undone(Record {}.positions()) is none
 }
+
+test "a record only follows on from its own past" {
+  start = Record { moves: [:steer(:east)] }
+  later = Record { moves: [:steer(:east), :steer(:north)] }
+  expect later.moves_since(start) == [Move.steer(:north)]
+  expect start.moves_since(later) is none
+  expect Record { ..later, field: 2 }.moves_since(start) is none
+  expect later.moves_since(Record { moves: [:steer(:north_east)] }) is none
+}

@@ -22,6 +22,8 @@
 .option:disabled { opacity: 1; color: inherit; cursor: default }
 .option.picked { background: color-mix(in srgb, var(--half) 12%, var(--sheet)) }
 
+.option.hinted { box-shadow: 0 0 0 3px var(--half) }
+
 .title { font-size: 1.05rem; font-weight: 700 }
 
 .title b {

@@ -9,3 +9,11 @@
 
 .prompt h2 { margin: 0 0 2px; font-size: 1.4rem }
 .prompt p { margin: 0; color: var(--muted-foreground) }
+
+.remark p {
+  margin: 0;
+  padding: 2px 0 2px 10px;
+  border-inline-start: 3px solid var(--farmer, #3c8f88);
+  font-size: 0.875rem;
+  line-height: 1.35;
+}

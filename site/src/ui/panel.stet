@@ -1,4 +1,5 @@
 // Says what's happening, and what to do next.
+import ./advisor
 import ./choice { Choice }
 import ./session
 import ./toolbar { Toolbar }
@@ -11,6 +12,20 @@ pub view Panel() {
       <p>{words.guidance(session.game)}</p>
     </div>
     if session.game.phase is :choosing(_) { <Choice/> }
+    <Remark/>
     <Toolbar/>
   </section>
+}
+
+view Remark() {
+  <div class="remark" aria-live="polite">
+    if advisor.hint is some(advice) {
+      <p><b>"The pilot calls down: "</b>{words.hint(session.game.turn(), advice.ratings)}</p>
+    } else if advisor.latest_choice is some(choice) {
+      <p class={choice.farmer.name}>
+        <b>"{choice.farmer.label} chose the last harvest. "</b>
+        {words.reasons(choice.farmer, choice.kept, choice.rejected)}
+      </p>
+    }
+  </div>
 }

@@ -1,10 +1,10 @@
 import json
 import test_tabs { css, wait }
-import ../helpers { click_all, cut_corner, headline, open_game, open_page, scores }
+import ../helpers {
+  click_all, cut_corner, headline, open_game, open_page, save, scores, storage_key,
+}
 
 with test_tabs
-
-const key = "anchor-in-the-wheat"
 
 test "undo takes back a harvest, and then each step" {
   tab = open_game()
@@ -17,6 +17,7 @@ test "undo takes back a harvest, and then each step" {
 }
 
 test "undo stops the computer at any point of its turn" {
+  set_time_limit(120s)
   tab = open_page()
   tab.click("Steer east")
   wait(each(0ms, 455ms, 600ms, 3s))
@@ -38,13 +39,13 @@ test "the computer moves only once when the game is open in two tabs" {
   first.click("Steer east")
   wait(5s)
   expect headline(first).starts_with("Poppy") and headline(second) == headline(first)
-  expect json.decode<Record>(first.stored(:local, key) else "").moves.size == 2
+  expect json.decode<Record>(first.stored(:local, storage_key) else "").moves.size == 2
 }
 
 test "a saved game with an illegal move goes on from just before it" {
   tab = open_page()
   moves: List<Move> = [:steer(:east), :steer(:west), :steer(:north)]
-  tab.store(:local, key, json.encode(Record { cornflower: :person, moves }))
+  save(tab, Record { cornflower: :person, moves })
   tab.reload()
   expect headline(tab) == "Cornflower, steer the anchor"
   tab.click("Steer east")

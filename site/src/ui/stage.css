@@ -52,6 +52,7 @@ canvas {
 @keyframes sprout { from { scale: 0.2; opacity: 0 } }
 
 .post span.cuts { color: #fffaee; background: #342316; border-color: #fffaee }
+.post.hinted span { scale: 1.25; box-shadow: 0 0 0 5px #2f6f6a, 0 0 0 9px rgb(255 250 238 / 0.7) }
 .post :global(svg) { width: 68%; height: 68%; stroke-width: 2.6 }
 .post:hover span, .post:focus-visible span { scale: 1.25 }
 .post:focus-visible span { outline: 3px solid #342316; outline-offset: 2px }

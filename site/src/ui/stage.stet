@@ -2,7 +2,7 @@
 import browser
 import icons { Icon }
 import ../picture/layout
-import ../picture/marks { marks_for }
+import ../picture/marks { marks_for, marks_for_line }
 import ../picture/motion { settled }
 import ../picture/paint { Pen }
 import ../picture/patchwork { patch_of }
@@ -10,11 +10,18 @@ import ../picture/scene
 import ../rules/game { Move }
 import ../rules/grid { Heading }
 import ../rules/parcel { Half }
+import ./advisor
 import ./move_button { MoveButton }
 import ./session
 
 live patches = session.game.harvests.map(patch_of)
-live preview = marks_for(session.game, session.considered)
+
+live preview = if advisor.hint is some(advice)
+    and (session.considered else advice.line[0]) == advice.line[0] {
+  marks_for_line(session.game, advice.line)
+} else {
+  marks_for(session.game, session.considered)
+}
 
 pub view Stage() {
   // A post's button goes once it's pressed, and the focus then waits here for the next ones.

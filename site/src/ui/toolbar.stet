@@ -1,5 +1,6 @@
 // The commands that aren't moves.
 import icons { Icon }
+import ./advisor
 import ./new_game { NewGame }
 import ./session
 
@@ -9,6 +10,9 @@ pub view Toolbar() {
   <div class="toolbar">
     <button disabled={not session.can_undo} on.click={session.undo()}>
       <Icon name={icons.undo_2}/>"Undo"
+    </button>
+    <button disabled={not session.is_persons_turn} on.click={advisor.ask_for_hint()}>
+      <Icon name={icons.telescope}/>"Hint"
     </button>
     <button class.primary={session.game.phase is :over} on.click={@is_setting_up = true}>
       <Icon name={icons.wheat}/>"New game"

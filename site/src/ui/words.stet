@@ -1,6 +1,8 @@
 // The sentences that describe a game.
 import ../rules/game { Game }
+import ../rules/harvest { Farmer }
 import ../rules/outcome { Outcome }
+import ../search/search { Rating }
 
 pub fn sheaf_count(count: Int) -> Text { count.with_noun("sheaf", "sheaves") }
 
@@ -36,4 +38,30 @@ fn ending(game: Game) -> Text {
 pub fn play_left(outcome: Outcome) -> Text {
   if outcome.game.phase is :over { return "Ends the game. {verdict(outcome.game)}." }
   "The anchor has {outcome.game.legal_moves().size.with_noun("way", "ways")} on."
+}
+
+fn signed(coins: Int) -> Text {
+  if coins > 0 { "+{coins}" } else if coins < 0 { "−{-coins}" } else { "0" }
+}
+
+fn reckoning(rating: Rating) -> Text {
+  "{signed(rating.harvest)} from the harvest and {signed(rating.play_left)} from the play left"
+}
+
+// Why the first of two halves was preferred.
+pub fn reasons(farmer: Farmer, best: Rating, other: Rating) -> Text {
+  rejected = if other.loses_game {
+    "would lose the game"
+  } else {
+    "comes to {signed(other.harvest)} and {signed(other.play_left)}"
+  }
+
+  "For {farmer.label}'s lead, that's {reckoning(best)}. The other half {rejected}."
+}
+
+pub fn hint(farmer: Farmer, ratings: [Rating]) -> Text {
+  match ratings[0].move {
+    :keep(half) => "Keep half {half.number()}. {reasons(farmer, ratings[0], ratings[1])}"
+    :steer(heading) => "Go {heading.label}. If the play follows the dots, {farmer.label}'s lead changes by about {signed(ratings[0].total())}."
+  }
 }
