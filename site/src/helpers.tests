@@ -34,7 +34,7 @@ pub fn cut_corner(tab: BrowserTab) {
   click_all(tab, ["Steer north-east", "Steer north-east", "Cut north"])
 }
 
-// Poppy's coins, the price, and Cornflower's coins.
+// Poppy's coins, the price or at the end the number of patches, and Cornflower's coins.
 pub fn scores(tab: BrowserTab) -> List<Text> { tab.texts(css(".scores strong")) }
 
 pub fn headline(tab: BrowserTab) -> Text { tab.texts(css(".prompt h2")).join("") }

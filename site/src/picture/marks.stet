@@ -13,6 +13,8 @@ pub data Marks {
   halves: List<(Half, Shape)> = [],
   // The patch that would be harvested.
   ghost: Patch? = none,
+  // A patch that's being pointed out.
+  lit: Shape? = none,
 }
 
 // `considered` has to be a legal move.
@@ -78,6 +80,12 @@ pub fn draw_ground_marks(pen: Pen, marks: Marks, next_index: Int) {
 }
 
 pub fn draw_top_marks(pen: Pen, marks: Marks) {
+  if marks.lit is some(shape) {
+    trace_outline(pen, shape)
+    stroke(pen, "rgb(255 255 255 / 0.45)", 15.0)
+    stroke(pen, "white", 6.0)
+  }
+
   if marks.ghost is some(patch) { patchwork.draw_buttons(pen, patch.harvest) }
   for (half, shape) in marks.halves {
     disc(pen, shape.label, 21.0, cream.css())

@@ -1,6 +1,7 @@
 // Says what's happening, and what to do next.
 import ./advisor
 import ./choice { Choice }
+import ./ledger { Ledger }
 import ./session
 import ./toolbar { Toolbar }
 import ./words
@@ -13,6 +14,7 @@ pub view Panel() {
     </div>
     if session.game.phase is :choosing(_) { <Choice/> }
     <Remark/>
+    if ledger.has_sales { <Ledger/> }
     <Toolbar/>
   </section>
 }

@@ -7,9 +7,15 @@ pub view Scores() {
   <section class="scores" aria-label="Scores">
     <Purse farmer={:poppy}/>
     <div class="price">
-      <span>"Price"</span>
-      <strong>"{session.game.price}"</strong>
-      <small>"{2 * session.game.price} if you cut"</small>
+      if session.game.phase is :over {
+        <span>"Patches"</span>
+        <strong>"{session.game.harvests.size}"</strong>
+        <small>"in {session.game.furrow.steps()} steps"</small>
+      } else {
+        <span>"Price"</span>
+        <strong>"{session.game.price}"</strong>
+        <small>"{2 * session.game.price} if you cut"</small>
+      }
     </div>
     <Purse farmer={:cornflower}/>
   </section>

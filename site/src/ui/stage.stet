@@ -2,7 +2,7 @@
 import browser
 import icons { Icon }
 import ../picture/layout
-import ../picture/marks { marks_for, marks_for_line }
+import ../picture/marks { Marks, marks_for, marks_for_line }
 import ../picture/motion { settled }
 import ../picture/paint { Pen }
 import ../picture/patchwork { patch_of }
@@ -11,16 +11,20 @@ import ../rules/game { Move }
 import ../rules/grid { Heading }
 import ../rules/parcel { Half }
 import ./advisor
+import ./ledger
 import ./move_button { MoveButton }
 import ./session
 
 live patches = session.game.harvests.map(patch_of)
 
-live preview = if advisor.hint is some(advice)
-    and (session.considered else advice.line[0]) == advice.line[0] {
-  marks_for_line(session.game, advice.line)
-} else {
-  marks_for(session.game, session.considered)
+live preview = Marks { ..@move_marks, lit: @lit_shape }
+live lit_shape = if ledger.lit_patch is some(i) { @patches.get(i)?.shape } else { none }
+
+// A hint stays on the field except while some other move is being thought of.
+live move_marks = match advisor.hint {
+  some(advice) if session.considered is none or session.considered == advice.line[0] =>
+    marks_for_line(session.game, advice.line)
+  else => marks_for(session.game, session.considered)
 }
 
 pub view Stage() {

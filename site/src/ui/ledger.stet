@@ -1,0 +1,89 @@
+// Every sale so far. Pointing at one lights up its patch in the picture.
+import fields
+import extra/data_table
+import ../rules/harvest { Farmer, Harvest, count_owned }
+import ./session
+
+// `patch` is the harvest's place in the game's list, which also has those of bare land.
+data Sale { number: Int, patch: Int, cutter: Text, poppy: Int, cornflower: Int }
+Sale is fields.Fields
+
+pub var lit_patch: Int? = none
+
+pub live has_sales = not @sales.is_empty()
+live sales = sales_in(session.game.harvests)
+
+fn sales_in(harvests: [Harvest]) -> List<Sale> {
+  var found = List<Sale>()
+  for patch, harvest in harvests {
+    if harvest.sheaves.is_empty() { continue }
+    found.push(Sale {
+      number: found.size + 1,
+      patch,
+      cutter: harvest.cutter.map(farmer => farmer.label) else "Nobody",
+      poppy: harvest.pay(:poppy),
+      cornflower: harvest.pay(:cornflower),
+    })
+  }
+
+  found
+}
+
+pub view Ledger() {
+  live columns = [
+    data_table.column("number", "Sale"),
+    data_table.column("cutter", "Cut by"),
+    data_table.column("poppy", "Poppy", numeric: true),
+    data_table.column("cornflower", "Cornflower", numeric: true),
+  ]
+  live table = data_table.table(
+    @sales,
+    sale => "{sale.number}",
+    @columns,
+    default_sort: "-number",
+    is_paged: false,
+  )
+
+  <data_table.Table
+    table={@table}
+    label="Sales"
+    cards={false}
+    class="ledger"
+    on.pointerleave={@lit_patch = none}
+  >
+    view row(index, row) {
+      <data_table.TableRow
+        table={@table}
+        index={index}
+        row={row}
+        cell={Cell}
+        on.pointerenter={@lit_patch = row.record.patch}
+      />
+    }
+  </data_table.Table>
+}
+
+view Cell(sale: Sale, field: Text) {
+  harvest = session.game.harvests.get(sale.patch) else return
+
+  if Farmer.from_name(field) is some(farmer) {
+    <Takings harvest={harvest} farmer={farmer}/>
+  } else if field == "cutter" {
+    <span class={harvest.cutter?.name else "nobody"}><i class="token"></i>{sale.cutter}</span>
+  } else {
+    "{sale.number}"
+  }
+}
+
+view Takings(harvest: Harvest, farmer: Farmer) {
+  count = count_owned(harvest.sheaves, farmer)
+
+  <span class="takings {farmer.name}">
+    if count == 0 {
+      "–"
+    } else {
+      <small>"{count} × {harvest.rate(farmer)} = "</small>
+      <b>"{harvest.pay(farmer)}"</b>
+    }
+  </span>
+}
