@@ -31,7 +31,7 @@ fn choices_since(record: Record) -> Int? {
 // The task starts over whenever the game changes, so a move for a position that has gone is never
 // played.
 task take_turn {
-  run while session.game.phase is not :over
+  run while not session.is_finished
   restart on session.record
 
   depth = session.record.player(session.game.turn()).depth else return

@@ -31,10 +31,10 @@ fn sales_in(harvests: [Harvest]) -> List<Sale> {
 
 pub view Ledger() {
   live columns = [
-    data_table.column("number", "Sale"),
-    data_table.column("cutter", "Cut by"),
-    data_table.column("poppy", "Poppy", numeric: true),
-    data_table.column("cornflower", "Cornflower", numeric: true),
+    data_table.column("number", "Sale", width: 62),
+    data_table.column("cutter", "Cut by", width: 104),
+    data_table.column("poppy", "Poppy", width: 96, numeric: true),
+    data_table.column("cornflower", "Cornflower", width: 100, numeric: true),
   ]
   live table = data_table.table(
     @sales,

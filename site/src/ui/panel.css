@@ -7,7 +7,9 @@
   outline: none;
 }
 
-.prompt h2 { margin: 0 0 2px; font-size: 1.4rem }
+/* There's room for two lines of guidance, so that what's below doesn't jump about. */
+.prompt { min-height: 4.6rem }
+.prompt h2 { margin: 0 0 2px; font: 700 1.45rem / 1.25 var(--font-heading) }
 .prompt p { margin: 0; color: var(--muted-foreground) }
 
 .remark p {

@@ -2,6 +2,7 @@
 import ./advisor
 import ./choice { Choice }
 import ./ledger { Ledger }
+import ./replay { Replay }
 import ./session
 import ./toolbar { Toolbar }
 import ./words
@@ -9,11 +10,20 @@ import ./words
 pub view Panel() {
   <section class="panel" aria-label="The play" tabindex="-1">
     <div class="prompt" role="status">
-      <h2>{words.headline(session.game, session.is_persons_turn)}</h2>
-      <p>{words.guidance(session.game)}</p>
+      if session.shown_count < session.move_count {
+        <h2>"Looking back"</h2>
+        <p>"This is the field after move {session.shown_count} of {session.move_count}."</p>
+      } else {
+        <h2>{words.headline(session.game, session.is_persons_turn)}</h2>
+        <p>{words.guidance(session.game)}</p>
+      }
     </div>
-    if session.game.phase is :choosing(_) { <Choice/> }
-    <Remark/>
+    if session.is_finished {
+      <Replay/>
+    } else {
+      if session.game.phase is :choosing(_) { <Choice/> }
+      <Remark/>
+    }
     if ledger.has_sales { <Ledger/> }
     <Toolbar/>
   </section>

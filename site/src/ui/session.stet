@@ -5,15 +5,26 @@ import ../rules/record { Record }
 
 live saved = storage.slot("anchor-in-the-wheat", Record {})
 var pointed_at: Move? = none
+var rewound: (Record, Int)? = none
 
 pub live record = @saved.value
 live positions = @record.positions()
-pub live game = @positions[@positions.size - 1]
+pub live move_count = @positions.size - 1
+pub live is_finished = @positions[@move_count].phase is :over
+
+// A finished game can be wound back to look at, which doesn't change its record.
+pub live shown_count = if @rewound is some((record, count)) and record == @record {
+  count
+} else {
+  @move_count
+}
+
+pub live game = @positions[@shown_count]
 
 live undone = @record.undone(@positions)
 pub live can_undo = @undone is not none
 
-pub live is_persons_turn = @record.waits_for_person(@game)
+pub live is_persons_turn = not @is_finished and @record.waits_for_person(@game)
 
 // The moves that someone at the page may make now.
 pub live own_moves = @game.legal_moves().filter(_ => @is_persons_turn)
@@ -23,7 +34,12 @@ pub live considered = @game.legal_moves().first_where(move => move == @pointed_a
 
 pub fn start(record: Record) {
   @pointed_at = none
+  @rewound = none
   @saved.set(record)
+}
+
+pub fn rewind_to(count: Int) {
+  if @is_finished { @rewound = (@record, count.clamp(0, @move_count)) }
 }
 
 pub fn undo() {
@@ -49,7 +65,7 @@ pub fn play_for_computer(move: Move) {
 fn add_move(move: Move) {
   @pointed_at = none
   before = @record
-  after = Record { ..before, moves: before.moves[..@positions.size - 1] + [move] }
+  after = Record { ..before, moves: before.moves[..@move_count] + [move] }
 
   // Another tab may have moved first.
   @saved.change(it => if it == before { it = copy after })

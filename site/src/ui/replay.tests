@@ -1,0 +1,34 @@
+import test_tabs { BrowserTab, css, wait }
+import ../helpers { click_all, cut_corner, headline, open_game, scores }
+
+with test_tabs
+
+fn finished_game() -> BrowserTab {
+  tab = open_game()
+  cut_corner(tab)
+  click_all(tab, ["Keep half 2", "Steer south-east", "Steer east", "Cut north-east", "Keep half 1"])
+  tab
+}
+
+test "a finished game can be wound back to look at, but not played on from there" {
+  tab = finished_game()
+  tab.type("Move", "4")
+  expect tab.is_visible("This is the field after move 4 of 8.")
+  expect scores(tab) == ["48", "11", "12"] and tab.count(css("tbody tr")) == 1
+  expect tab.count(css(".post")) == 0 and tab.is_disabled("Hint")
+  tab.type("Move", "8")
+  expect headline(tab) == "Cornflower wins, 330 to 201"
+}
+
+test "a replay runs to the end, and an undo in the middle of one goes back to the real game" {
+  set_time_limit(120s)
+  tab = finished_game()
+  tab.click("Replay")
+  expect scores(tab) == ["0", "12", "0"]
+  wait(4s)
+  expect headline(tab) == "Cornflower wins, 330 to 201"
+
+  click_all(tab, ["Replay", "Undo", "Keep half 1"])
+  wait(1s)
+  expect headline(tab) == "Cornflower wins, 330 to 201"
+}
