@@ -5,24 +5,24 @@ with test_tabs
 
 test "the farmers take turns, and a cut gives the other one a choice" {
   tab = open_game()
-  expect headline(tab) == "Poppy, steer the anchor" and scores(tab) == ["0", "12", "0"]
+  expect headline(tab) == "Poppy, steer the anchor" and scores(tab) == ["0", "20", "0"]
   tab.click("Steer north-east")
   expect headline(tab) == "Cornflower, steer the anchor"
   click_all(tab, ["Steer north-east", "Cut north"])
   expect headline(tab) == "Cornflower, which half stays in play?"
-  expect tab.count(css(".post")) == 0 and scores(tab) == ["0", "12", "0"]
+  expect tab.count(css(".post")) == 0 and scores(tab) == ["0", "20", "0"]
 }
 
 test "each option says what it pays and what it leaves, and then does that" {
   tab = open_game()
   cut_corner(tab)
-  expect tab.texts(css(".half-1 .figure")) == ["+336", "+180", "2", "1"]
-  expect tab.texts(css(".half-2 .figure")) == ["+48", "+12", "14", "15"]
+  expect tab.texts(css(".half-1 .figure")) == ["+560", "+300", "2", "1"]
+  expect tab.texts(css(".half-2 .figure")) == ["+80", "+20", "14", "15"]
   expect tab.texts(css(".play-left")) == ["The anchor has 1 way on.", "The anchor has 1 way on."]
 
   tab.click("Keep half 2")
-  expect scores(tab) == ["48", "11", "12"]
-  expect tab.texts(css(".scores small")) == ["14 sheaves left", "22 if you cut", "15 sheaves left"]
+  expect scores(tab) == ["80", "19", "20"]
+  expect tab.texts(css(".scores small")) == ["14 sheaves left", "38 if you cut", "15 sheaves left"]
   expect headline(tab) == "Cornflower, steer the anchor" and tab.count(css(".post")) == 1
 }
 
@@ -30,8 +30,8 @@ test "an option that would end the game says so, with the final score" {
   tab = open_game()
   click_all(tab, ["Steer north-east", "Steer north-east", "Cut north-east"])
 
-  // Half 2 pays 14 × 24 and 14 × 12, and then half 1 pays each farmer 2 × 11.
-  expect tab.texts(css(".half-1 .play-left")) == ["Ends the game. Poppy wins, 358 to 190."]
+  // Half 2 pays 14 × 40 and 14 × 20, and then half 1 pays each farmer 2 × 19.
+  expect tab.texts(css(".half-1 .play-left")) == ["Ends the game. Poppy wins, 598 to 318."]
   tab.click("Keep half 1")
-  expect headline(tab) == "Poppy wins, 358 to 190" and tab.count(css(".post, .option")) == 0
+  expect headline(tab) == "Poppy wins, 598 to 318" and tab.count(css(".post, .option")) == 0
 }

@@ -52,12 +52,12 @@ test "the cutter's rival chooses, the other half pays both, and the chooser stee
   expect cut.turn() == :cornflower and cut.harvests.is_empty()
 
   north_sold = cut.after(:keep(:right))
-  expect (north_sold.coins(:poppy), north_sold.coins(:cornflower)) == (48, 12)
-  expect north_sold.price == 11 and north_sold.turn() == :cornflower
+  expect (north_sold.coins(:poppy), north_sold.coins(:cornflower)) == (80, 20)
+  expect north_sold.price == 19 and north_sold.turn() == :cornflower
   expect north_sold.legal_moves() == [:steer(:south_west)]
 
   south_sold = cut.after(:keep(:left))
-  expect (south_sold.coins(:poppy), south_sold.coins(:cornflower)) == (24, 36)
+  expect (south_sold.coins(:poppy), south_sold.coins(:cornflower)) == (40, 60)
   expect south_sold.leader() == :cornflower
 }
 
@@ -66,12 +66,12 @@ test "a wedged anchor ends the game, and the last parcel pays nobody double" {
   cut = steered(small_crop(), [:north_east, :north_east, :north_east])
   game = cut.after(:keep(:left))
   expect game.phase == :over and game.legal_moves().is_empty()
-  expect game.harvests.map(it => (it.pay(:poppy), it.pay(:cornflower))) == [(48, 48), (11, 0)]
+  expect game.harvests.map(it => (it.pay(:poppy), it.pay(:cornflower))) == [(80, 80), (19, 0)]
 }
 
 test "the game ends when the half that's kept has no sheaves" {
   game = steered([sheaf(:poppy, 0, 0, :north)], [Heading.east; 7]).after(:keep(:right))
-  expect game.phase == :over and game.coins(:poppy) == 24
+  expect game.phase == :over and game.coins(:poppy) == 40
 }
 
 test "just the listed moves are allowed" (number: FieldNumber, seed: u32) {

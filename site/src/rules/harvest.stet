@@ -6,7 +6,8 @@
 import ./grid { Wedge }
 import ./parcel { Parcel }
 
-pub const opening_price = 12
+// A long game has some twenty sales, and its last ones should still be worth playing for.
+pub const opening_price = 20
 
 pub type Price = Int where 1 <= it <= opening_price
 

@@ -16,9 +16,9 @@ test "the board allows the same moves as the rules, with the same results" (
 }
 
 test "the estimate is from the side of the farmer to move" {
-  expect board_of(Game(small_crop())).estimate() == -12
+  expect board_of(Game(small_crop())).estimate() == -20
 
-  // Poppy has 48 coins and a sheaf left, and Cornflower has 12 and three, at 11 each.
+  // Poppy has 80 coins and a sheaf left, and Cornflower has 20 and three, at 19 each.
   north_sold = steered(small_crop(), [Heading.east; 7]).after(:keep(:right))
-  expect board_of(north_sold).estimate() == -14
+  expect board_of(north_sold).estimate() == -22
 }

@@ -49,7 +49,7 @@ fn choice_between(crop: List<Sheaf>) -> List<Rating> {
 test "when the play left is the same, the better harvest decides" {
   ratings = choice_between([sheaf(:poppy, 0, 0, :north), sheaf(:cornflower, 0, 5, :south)])
   expect ratings.map(it => (it.move, it.harvest, it.play_left))
-    == [(:keep(:left), 12, -11), (:keep(:right), -24, 11)]
+    == [(:keep(:left), 20, -19), (:keep(:right), -40, 19)]
 }
 
 test "a worse harvest is taken for better play in the other half" {

@@ -36,12 +36,12 @@ test "the computer keeps the better half, says why, and takes that back with an 
   save(tab, Record { moves })
   tab.click("Cut north")
   expect tab.is_disabled("Keep half 1") and tab.is_disabled("Hint")
-  expect becomes_true(3s, () => scores(tab) == ["48", "11", "12"])
+  expect becomes_true(3s, () => scores(tab) == ["80", "19", "20"])
 
-  // The harvest is 12 less 48. Cornflower's next step leaves Poppy no cut worth making, so the play
-  // left is one more sheaf at 11. In half 1 it's 180 less 336.
-  expect tab.has_text(css(".remark"), "that's −36 from the harvest and +11 from the play left.")
-  expect tab.has_text(css(".remark"), "The other half comes to −156 and")
+  // The harvest is 20 less 80. Cornflower's next step leaves Poppy no cut worth making, so the play
+  // left is one more sheaf at 19. In half 1 it's 300 less 560.
+  expect tab.has_text(css(".remark"), "that's −60 from the harvest and +19 from the play left.")
+  expect tab.has_text(css(".remark"), "The other half comes to −260 and")
   tab.click("Undo")
   expect tab.count(css(".remark p")) == 0
 }
@@ -53,7 +53,7 @@ test "a hint marks a move, and goes when any move is made" {
   wait(1s)
   expect tab.has_text(
     css(".remark"),
-    "Keep half 2. For Cornflower's lead, that's −36 from the harvest",
+    "Keep half 2. For Cornflower's lead, that's −60 from the harvest",
   )
   expect tab.attribute(css(".hinted"), "aria-label") == "Keep half 2"
   tab.click("Keep half 1")

@@ -13,7 +13,7 @@ test "a game can't be started without a field's number, and cancelling keeps the
   }
 
   tab.click("Cancel")
-  expect scores(tab) == ["48", "11", "12"]
+  expect scores(tab) == ["80", "19", "20"]
 }
 
 test "a new game starts afresh, with the same players unless they're changed" {
@@ -22,5 +22,5 @@ test "a new game starts afresh, with the same players unless they're changed" {
   click_all(tab, ["Keep half 2", "New game"])
   expect tab.value(css("select[name=cornflower]")) == "person"
   click_all(tab, ["Drop the anchor", "Steer east"])
-  expect scores(tab) == ["0", "12", "0"] and headline(tab) == "Cornflower, steer the anchor"
+  expect scores(tab) == ["0", "20", "0"] and headline(tab) == "Cornflower, steer the anchor"
 }

@@ -14,21 +14,21 @@ test "a finished game can be wound back to look at, but not played on from there
   tab = finished_game()
   tab.type("Move", "4")
   expect tab.is_visible("This is the field after move 4 of 8.")
-  expect scores(tab) == ["48", "11", "12"] and tab.count(css("tbody tr")) == 1
+  expect scores(tab) == ["80", "19", "20"] and tab.count(css("tbody tr")) == 1
   expect tab.count(css(".post")) == 0 and tab.is_disabled("Hint")
   tab.type("Move", "8")
-  expect headline(tab) == "Cornflower wins, 330 to 201"
+  expect headline(tab) == "Cornflower wins, 570 to 345"
 }
 
 test "a replay runs to the end, and an undo in the middle of one goes back to the real game" {
   set_time_limit(120s)
   tab = finished_game()
   tab.click("Replay")
-  expect scores(tab) == ["0", "12", "0"]
+  expect scores(tab) == ["0", "20", "0"]
   wait(4s)
-  expect headline(tab) == "Cornflower wins, 330 to 201"
+  expect headline(tab) == "Cornflower wins, 570 to 345"
 
   click_all(tab, ["Replay", "Undo", "Keep half 1"])
   wait(1s)
-  expect headline(tab) == "Cornflower wins, 330 to 201"
+  expect headline(tab) == "Cornflower wins, 570 to 345"
 }

@@ -11,7 +11,7 @@ test "undo takes back a harvest, and then each step" {
   expect tab.is_disabled("Undo")
   cut_corner(tab)
   click_all(tab, ["Keep half 2", "Undo"])
-  expect scores(tab) == ["0", "12", "0"] and tab.is_visible("Keep half 1")
+  expect scores(tab) == ["0", "20", "0"] and tab.is_visible("Keep half 1")
   click_all(tab, ["Undo", "Undo", "Undo"])
   expect tab.count(css(".post")) == 3 and tab.is_disabled("Undo")
 }
@@ -31,7 +31,7 @@ test "a game survives a reload, even in the middle of a choice" {
   cut_corner(tab)
   tab.reload()
   tab.click("Keep half 2")
-  expect scores(tab) == ["48", "11", "12"]
+  expect scores(tab) == ["80", "19", "20"]
 }
 
 test "the computer moves only once when the game is open in two tabs" {
@@ -57,5 +57,5 @@ test "the game can be played when nothing can be saved" {
   tab.set_storage_full(true)
   cut_corner(tab)
   tab.click("Keep half 2")
-  expect scores(tab) == ["48", "11", "12"]
+  expect scores(tab) == ["80", "19", "20"]
 }

@@ -76,12 +76,12 @@ test "the halves are outlined in their options' colors, and a click keeps the on
   // The sky is in neither half.
   tab.pointer_down()
   tab.pointer_up()
-  expect scores(tab) == ["0", "12", "0"]
+  expect scores(tab) == ["0", "20", "0"]
 
   point_at(tab, point(90.0, 260.0))
   tab.pointer_down()
   tab.pointer_up()
-  expect scores(tab) == ["336", "11", "180"]
+  expect scores(tab) == ["560", "19", "300"]
 }
 
 test "a double click on a post makes the cut, and leaves the choice open" {

@@ -4,15 +4,15 @@ import ../rules/harvest { sheaf }
 
 test "an ending says why it came" {
   wedged = steered(small_crop(), [Heading.north_east; 3]).after(:keep(:left))
-  expect headline(wedged, false) == "Poppy wins, 59 to 48"
+  expect headline(wedged, false) == "Poppy wins, 99 to 80"
   expect guidance(wedged)
-    == "The anchor had no step left, so the last parcel's 1 sheaf sold at the plain price of 11."
+    == "The anchor had no step left, so the last parcel's 1 sheaf sold at the plain price of 19."
 
   crop = [
     sheaf(:poppy, 0, 0, :north), sheaf(:cornflower, 1, 0, :north), sheaf(:cornflower, 2, 0, :north),
   ]
   bare = steered(crop, [Heading.east; 7]).after(:keep(:right))
-  expect headline(bare, false) == "A draw, at 24 each"
+  expect headline(bare, false) == "A draw, at 40 each"
   expect guidance(bare) == "The last sheaf is in, and the airship drifts on."
 }
 
