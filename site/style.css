@@ -45,6 +45,7 @@ body { background: var(--paper) }
 
 .masthead { grid-area: masthead }
 .masthead h1 { margin: 0; font-size: 2.1rem; line-height: 1.1 }
+.masthead p { margin: 2px 0 0; color: var(--muted-foreground) }
 
 @media (max-width: 820px), (max-aspect-ratio: 1 / 1) {
   .game {

@@ -1,13 +1,19 @@
 import site
+import ./ui/commands
 import ./ui/panel { Panel }
 import ./ui/scores { Scores }
+import ./ui/session
 import ./ui/stage { Stage }
+import ./ui/words
 
 const config = site.Config { base: "./", wasm: ["site/src/search/search"] }
 
 view Page() {
-  <main class="game">
-    <header class="masthead"><h1>"The Anchor in the Wheat"</h1></header>
+  <main class="game" on.keydown={commands.press(event)}>
+    <header class="masthead">
+      <h1>"The Anchor in the Wheat"</h1>
+      <p>{words.billing(session.record)}</p>
+    </header>
     <Scores/>
     <Stage/>
     <Panel/>

@@ -1,6 +1,7 @@
 // Says what's happening, and what to do next.
 import ./advisor
 import ./choice { Choice }
+import ./help { Primer }
 import ./ledger { Ledger }
 import ./replay { Replay }
 import ./session
@@ -24,7 +25,7 @@ pub view Panel() {
       if session.game.phase is :choosing(_) { <Choice/> }
       <Remark/>
     }
-    if ledger.has_sales { <Ledger/> }
+    if ledger.has_sales { <Ledger/> } else { <Primer/> }
     <Toolbar/>
   </section>
 }

@@ -14,6 +14,7 @@ import ./advisor
 import ./ledger
 import ./move_button { MoveButton }
 import ./session
+import ./words
 
 live patches = session.game.harvests.map(patch_of)
 
@@ -48,7 +49,11 @@ view Picture() {
     on.pointerleave={session.consider(none)}
     on.click={if choice_under(event) is some(move) { session.play(move) }}
   >
-    <canvas role="img" aria-label="The wheat field" on.mount={await animate(element)}></canvas>
+    <canvas
+      role="img"
+      aria-label={words.picture_description(session.game)}
+      on.mount={await animate(element)}
+    ></canvas>
   </div>
 }
 

@@ -1,22 +1,23 @@
 // The commands that aren't moves.
 import icons { Icon }
-import ./advisor
+import ./commands
+import ./help { Help }
 import ./new_game { NewGame }
 import ./session
 
 pub view Toolbar() {
-  var is_setting_up = false
-
   <div class="toolbar">
-    <button disabled={not session.can_undo} on.click={session.undo()}>
+    <button disabled={not session.can_undo} on.click={commands.run(:undo)}>
       <Icon name={icons.undo_2}/>"Undo"
     </button>
-    <button disabled={not session.is_persons_turn} on.click={advisor.ask_for_hint()}>
+    <button disabled={not session.is_persons_turn} on.click={commands.run(:hint)}>
       <Icon name={icons.telescope}/>"Hint"
     </button>
-    <button class.primary={session.game.phase is :over} on.click={@is_setting_up = true}>
+    <button on.click={commands.run(:open(:rules))}><Icon name={icons.book_open}/>"Rules"</button>
+    <button class.primary={session.is_finished} on.click={commands.run(:open(:new_game))}>
       <Icon name={icons.wheat}/>"New game"
     </button>
   </div>
-  if @is_setting_up { <NewGame on.close={@is_setting_up = false}/> }
+  if commands.open_dialog is some(:rules) { <Help on.close={commands.close_dialog()}/> }
+  if commands.open_dialog is some(:new_game) { <NewGame on.close={commands.close_dialog()}/> }
 }

@@ -2,9 +2,26 @@
 import ../rules/game { Game }
 import ../rules/harvest { Farmer }
 import ../rules/outcome { Outcome }
+import ../rules/record { Record }
 import ../search/search { Rating }
 
 pub fn sheaf_count(count: Int) -> Text { count.with_noun("sheaf", "sheaves") }
+
+pub fn billing(record: Record) -> Text {
+  players = match (record.poppy, record.cornflower) {
+    (:person, :person) => "Two people, taking turns"
+    (:person, computer) => "You are Poppy, against the {computer.label}"
+    (computer, :person) => "You are Cornflower, against the {computer.label}"
+    (first, second) => "The {first.label} as Poppy, against the {second.label}"
+  }
+
+  "Field {record.field} · {players}"
+}
+
+pub fn picture_description(game: Game) -> Text {
+  tip = game.furrow.tip()
+  "The wheat field, with {sheaf_count(game.standing().size)} standing. The anchor is {tip.x} east and {tip.y} south of the north-west post."
+}
 
 pub fn verdict(game: Game) -> Text {
   winner = game.leader() else return "A draw, at {game.coins(:poppy)} each"

@@ -31,3 +31,8 @@ test "a choice is explained by its harvest and its play left" {
   expect reasons(:poppy, best, Rating { ..other, loses_game: true })
     .ends_with("half would lose the game.")
 }
+
+expect billing(Record { field: 7 }) == "Field 7 · You are Poppy, against the Farmhand"
+
+expect billing(Record { poppy: :old_hand, cornflower: :person })
+  == "Field 1 · You are Cornflower, against the Old hand"

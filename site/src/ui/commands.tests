@@ -1,0 +1,36 @@
+import test_tabs { css }
+import ../helpers { headline, open_game, open_page, scores }
+
+with test_tabs
+
+test "a game can be played from the keyboard, and a key for an illegal move does nothing" {
+  tab = open_game()
+  for key in ["a", "w", "1", "e", "z", "e", "up", "d", "2"] { tab.press(key) }
+  expect scores(tab) == ["80", "19", "20"]
+  tab.press("u")
+  expect headline(tab) == "Cornflower, which half stays in play?"
+}
+
+test "the letters lie round S as their headings do" {
+  for heading in Heading.all {
+    key = ["qwe", "asd", "zxc"][heading.dy + 1][heading.dx + 1]
+    expect letter_for(heading) == "{Char(key)}"
+  }
+}
+
+test "keys don't move for the computer" {
+  tab = open_page()
+  for key in ["d", "d", "d"] { tab.press(key) }
+  expect headline(tab) == "Cornflower is steering…"
+  tab.press("u")
+  expect tab.count(css(".post")) == 3
+}
+
+test "keys don't play behind the rules" {
+  tab = open_game()
+  tab.press("?")
+  expect tab.is_visible("How to play")
+  tab.press("d")
+  tab.click("Back to the field")
+  expect not tab.is_visible("How to play") and tab.is_disabled("Undo")
+}
