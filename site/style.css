@@ -25,7 +25,8 @@
 
 .cornflower .token { border-radius: 22% }
 
-body { background: var(--paper) }
+body, dialog { background: var(--paper) }
+dialog h2 { font: 700 1.5rem / 1.2 var(--font-heading) }
 
 /* The picture is as large as the window's height allows, with the panel beside it. */
 .game {
@@ -47,7 +48,12 @@ body { background: var(--paper) }
 .masthead h1 { margin: 0; font-size: 2.1rem; line-height: 1.1 }
 .masthead p { margin: 2px 0 0; color: var(--muted-foreground) }
 
-@media (max-width: 820px), (max-aspect-ratio: 1 / 1) {
+/* In a low window the panel scrolls, and the picture stays in view. */
+@media (max-height: 680px) {
+  .game { height: auto; min-height: 100dvh }
+}
+
+@media (max-width: 640px), (max-aspect-ratio: 9 / 8) {
   .game {
     --margin: 10px;
     grid-template: "masthead" "scores" "stage" "panel" / minmax(0, 40rem);

@@ -35,3 +35,23 @@ test "an option that would end the game says so, with the final score" {
   tab.click("Keep half 1")
   expect headline(tab) == "Poppy wins, 598 to 318" and tab.count(css(".post, .option")) == 0
 }
+
+test "the page fits a phone, a tablet and a small laptop, with a choice and a ledger showing" {
+  set_time_limit(120s)
+  tab = open_game()
+  cut_corner(tab)
+  click_all(tab, ["Keep half 2", "Steer south-east", "Steer east", "Cut north-east"])
+  for (width, height) in [(360, 740), (820, 1180), (800, 390), (1280, 620)] {
+    tab.resize(width, height)
+    expect not tab.overflows_horizontally(css("html"))
+    expect not tab.overflows_horizontally(css(".ledger"))
+    expect tab.bounding_box(css("canvas")).height <= F64(height)
+  }
+}
+
+test "random clicking never breaks the page" {
+  set_time_limit(120s)
+  tab = open_game()
+  tab.run_random_steps(60)
+  expect scores(tab).size == 3
+}

@@ -31,8 +31,8 @@ pub fn trace_outline(pen: Pen, shape: Shape) {
 
 // `index` picks the print and the shade, so that neighbors look different.
 pub fn draw_cloth(pen: Pen, patch: Patch, index: Int, opacity: F64) {
-  dye = patch.harvest.cutter.map(color_of) else linen
-  fading = if patch.harvest.sheaves.is_empty() { 0.52 } else { 0.18 }
+  dye = patch.harvest.cutter.map(farmer => dye_for(farmer, index)) else linen
+  fading = if patch.harvest.sheaves.is_empty() { 0.5 } else { 0.12 }
   ground = dye.mixed(bleach, fading + 0.16 * noise(index, 7))
   pen.save()
   pen.global_alpha = opacity
@@ -42,6 +42,16 @@ pub fn draw_cloth(pen: Pen, patch: Patch, index: Int, opacity: F64) {
   draw_print(pen, patch.shape, Print.all[index % Print.all.size])
   draw_hem(pen, patch.shape, ground)
   pen.restore()
+}
+
+// No two bolts of a farmer's cloth came from quite the same vat.
+fn dye_for(farmer: Farmer, index: Int) -> Color {
+  (warm, deep) = match farmer {
+    :poppy => (rgb(226.0, 84.0, 52.0), rgb(178.0, 20.0, 34.0))
+    :cornflower => (rgb(52.0, 132.0, 200.0), rgb(40.0, 52.0, 140.0))
+  }
+
+  warm.mixed(deep, F64(index * 3 % 7) / 6.0)
 }
 
 type Print = gingham | dots | stripes | lattice | ticking

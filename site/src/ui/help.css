@@ -10,12 +10,12 @@
   list-style: none;
 }
 
-:global(.panel) > .primer { overflow-y: auto }
+:global(.panel) > .primer { min-height: 4rem; overflow-y: auto }
 
 .primer li { display: grid; grid-template-columns: 1.6rem 1fr; gap: 12px; margin: 0; line-height: 1.4 }
 .primer :global(svg) { width: 1.6rem; height: 1.6rem; margin-top: 0.4rem; color: var(--primary-text) }
 .primer b { display: block }
 
-.help { width: min(38rem, 100vw - 2rem); max-width: none }
+.help { width: min(42rem, 100vw - 2rem); max-width: none }
 .help h2 { outline: none }
-.help :global(dl.shortcuts) { display: block; columns: 13rem; column-gap: 2rem }
+.help :global(dl.shortcuts) { display: block; columns: 10rem; column-gap: 1.5rem }

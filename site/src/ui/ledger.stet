@@ -5,22 +5,28 @@ import ../rules/harvest { Farmer, Harvest, count_owned }
 import ./session
 
 // `patch` is the harvest's place in the game's list, which also has those of bare land.
-data Sale { number: Int, patch: Int, cutter: Text, poppy: Int, cornflower: Int }
+data Sale { patch: Int, cutter: Text, poppy: Int, cornflower: Int }
 Sale is fields.Fields
+
+const columns = [
+  data_table.column("cutter", "Sale cut by", sortable: false, width: 116),
+  data_table.column("poppy", "Poppy", sortable: false, width: 110, numeric: true),
+  data_table.column("cornflower", "Cornflower", sortable: false, width: 110, numeric: true),
+]
 
 pub var lit_patch: Int? = none
 
 pub live has_sales = not @sales.is_empty()
-live sales = sales_in(session.game.harvests)
+live sales = newest_first(session.game.harvests)
 
-fn sales_in(harvests: [Harvest]) -> List<Sale> {
+fn newest_first(harvests: [Harvest]) -> List<Sale> {
   var found = List<Sale>()
-  for patch, harvest in harvests {
+  for patch, harvest in reverse harvests {
     if harvest.sheaves.is_empty() { continue }
+    cutter = harvest.cutter.map(farmer => farmer.label) else "Nobody"
     found.push(Sale {
-      number: found.size + 1,
       patch,
-      cutter: harvest.cutter.map(farmer => farmer.label) else "Nobody",
+      cutter,
       poppy: harvest.pay(:poppy),
       cornflower: harvest.pay(:cornflower),
     })
@@ -30,19 +36,7 @@ fn sales_in(harvests: [Harvest]) -> List<Sale> {
 }
 
 pub view Ledger() {
-  live columns = [
-    data_table.column("number", "Sale", width: 62),
-    data_table.column("cutter", "Cut by", width: 104),
-    data_table.column("poppy", "Poppy", width: 96, numeric: true),
-    data_table.column("cornflower", "Cornflower", width: 100, numeric: true),
-  ]
-  live table = data_table.table(
-    @sales,
-    sale => "{sale.number}",
-    @columns,
-    default_sort: "-number",
-    is_paged: false,
-  )
+  live table = data_table.table(@sales, sale => "{sale.patch}", columns, is_paged: false)
 
   <data_table.Table
     table={@table}
@@ -68,10 +62,8 @@ view Cell(sale: Sale, field: Text) {
 
   if Farmer.from_name(field) is some(farmer) {
     <Takings harvest={harvest} farmer={farmer}/>
-  } else if field == "cutter" {
-    <span class={harvest.cutter?.name else "nobody"}><i class="token"></i>{sale.cutter}</span>
   } else {
-    "{sale.number}"
+    <span class={harvest.cutter?.name else "nobody"}><i class="token"></i>{sale.cutter}</span>
   }
 }
 

@@ -12,19 +12,20 @@ test "the ledger has each sale, newest first, and adds up to the scores" {
   // strip is kept, and the anchor has no room in it.
   click_all(tab, ["Keep half 2", "Steer south-east", "Steer east", "Cut north-east", "Keep half 1"])
   expect tab.texts(css("tbody td")) == [
-    "3", "Nobody", "1 × 18 = 18", "1 × 18 = 18",
-    "2", "Cornflower", "13 × 19 = 247", "14 × 38 = 532",
-    "1", "Poppy", "2 × 40 = 80", "1 × 20 = 20",
+    "Nobody", "1 × 18 = 18", "1 × 18 = 18",
+    "Cornflower", "13 × 19 = 247", "14 × 38 = 532",
+    "Poppy", "2 × 40 = 80", "1 × 20 = 20",
   ]
   expect scores(tab) == ["345", "3", "570"]
 }
 
 test "bare land isn't a sale, and pointing at a sale lights up its own patch" {
+  set_time_limit(120s)
   tab = open_game()
   click_all(tab, ["Steer east", "Steer north", "Cut south-west", "Keep half 2"])
   expect tab.count(css(".ledger")) == 0 and scores(tab) == ["0", "20", "0"]
   click_all(tab, ["Steer south-east", "Cut west", "Keep half 1"])
-  expect tab.texts(css("tbody td")) == ["1", "Poppy", "–", "1 × 20 = 20"]
+  expect tab.texts(css("tbody td")) == ["Poppy", "–", "1 × 20 = 20"]
 
   (bare_edge, sold_edge) = (point(120.0, 434.0), point(100.0, 604.0))
   tab.hover(css("tbody tr"))

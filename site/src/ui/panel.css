@@ -19,3 +19,8 @@
   font-size: 0.875rem;
   line-height: 1.35;
 }
+
+/* When the page scrolls, the buttons come before the long ledger, so that they're in reach. */
+@media (max-width: 640px), (max-aspect-ratio: 9 / 8), (max-height: 680px) {
+  .panel > :global(:is(.ledger, .primer)) { order: 1 }
+}

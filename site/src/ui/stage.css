@@ -1,7 +1,8 @@
 .stage {
   grid-area: stage;
   align-self: start;
-  position: relative;
+  position: sticky;
+  top: var(--margin);
   outline: none;
 }
 
@@ -34,13 +35,13 @@ canvas {
 .post span {
   display: grid;
   place-items: center;
-  width: max(40%, 21px);
+  width: max(45%, 23px);
   aspect-ratio: 1;
-  border: 2px solid var(--paint);
+  border: 2px solid #342316;
   border-radius: 50%;
-  color: var(--paint);
-  background: #fffaee;
-  box-shadow: 0 0 0 4px rgb(255 250 238 / 0.45), 0 2px 6px rgb(60 30 0 / 0.5);
+  color: #342316;
+  background: white;
+  box-shadow: 0 0 0 5px color-mix(in srgb, var(--paint) 40%, transparent);
   transition: scale 120ms;
 }
 
@@ -56,3 +57,7 @@ canvas {
 .post :global(svg) { width: 68%; height: 68%; stroke-width: 2.6 }
 .post:hover span, .post:focus-visible span { scale: 1.25 }
 .post:focus-visible span { outline: 3px solid #342316; outline-offset: 2px }
+
+@media (max-width: 640px), (max-aspect-ratio: 9 / 8) {
+  .stage { position: relative; top: 0 }
+}

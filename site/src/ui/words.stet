@@ -40,7 +40,7 @@ pub fn headline(game: Game, is_persons_turn: Bool) -> Text {
 
 pub fn guidance(game: Game) -> Text {
   match game.phase {
-    :steering => "One step to a nearby post. Whoever reaches the hedge or the furrow cuts the parcel, and is paid double in that harvest."
+    :steering => "Each turn is one step, to a post with an arrow. A step that reaches the hedge or the furrow cuts the parcel in two."
     :choosing(_) => "The half that isn't kept is harvested. {game.turn().rival().label} made the cut, and is paid double."
     :over => ending(game)
   }
@@ -79,6 +79,6 @@ pub fn reasons(farmer: Farmer, best: Rating, other: Rating) -> Text {
 pub fn hint(farmer: Farmer, ratings: [Rating]) -> Text {
   match ratings[0].move {
     :keep(half) => "Keep half {half.number()}. {reasons(farmer, ratings[0], ratings[1])}"
-    :steer(heading) => "Go {heading.label}. If the play follows the dots, {farmer.label}'s lead changes by about {signed(ratings[0].total())}."
+    :steer(heading) => "Go {heading.label}. The dots show how the play may go, which looks worth {signed(ratings[0].total())} to {farmer.label}'s lead."
   }
 }
