@@ -2,8 +2,10 @@
 import browser
 import ../rules/grid { Post, columns, rows }
 import ../rules/harvest { Farmer, Sheaf }
+import ../rules/parcel { Parcel }
 import ./layout {
   Point, field_height, field_left, field_top, field_width, point, post_point, wedge_center,
+  wedge_under,
 }
 import ./paint {
   Pen, add_circle, add_line, color_of, cream, fill, line, noise, oval, placed, stroke,
@@ -12,9 +14,9 @@ import ./paint {
 const stalks_across = 46
 const stalks_down = 30
 
-// Stalks of one shade are drawn in one stroke, which is far quicker than drawing each by itself.
+// Stalks of one shade are drawn in one go, which is far quicker than drawing each by itself.
 const shades = ["#d5a03c", "#f3d684", "#ebc565"]
-const stalks = plant_stalks()
+const all_stalks = plant_stalks()
 
 fn plant_stalks() -> List<Point> {
   List.filled_by(stalks_across * stalks_down, i => {
@@ -27,28 +29,36 @@ fn plant_stalks() -> List<Point> {
   })
 }
 
-pub fn draw_wheat(pen: Pen, seconds: F64) {
+pub fn stalks_in(parcel: Parcel) -> List<Point> {
+  all_stalks.filter(root => wedge_under(root) is some(wedge) and parcel.has(wedge))
+}
+
+pub fn draw_wheat(pen: Pen, stalks: [Point], seconds: F64) {
   pen.fill_style = "#e2b450"
   pen.fill_rect(field_left, field_top, field_width, field_height)
   for shade, color in shades {
     pen.begin_path()
-    for i in shade..stalks.size by 3 { add_line(pen, [stalks[i], tip_of(stalks[i], seconds)]) }
-    stroke(pen, color, 1.1)
-
-    pen.begin_path()
-    for i in shade..stalks.size by 3 {
-      tip = tip_of(stalks[i], seconds)
-      add_line(pen, [stalks[i].part_way_to(tip, 0.66), tip])
+    for root in stalks {
+      if shade_of(root) == shade { add_stalk(pen, root, tip_of(root, seconds)) }
     }
 
-    stroke(pen, color, 3.4)
+    fill(pen, color)
   }
+}
+
+// A stalk's shade goes by its place, so that it stays the same as others are harvested.
+fn shade_of(root: Point) -> Int { (root.x * 10.0).to_int_clamped(0, 10_000) % shades.size }
+
+// It's a thin kite, which is widest at the ear.
+fn add_stalk(pen: Pen, root: Point, tip: Point) {
+  ear = root.part_way_to(tip, 0.78)
+  add_line(pen, [root, ear - point(2.1, 0.0), tip, ear + point(2.1, 0.0)])
 }
 
 // Gusts cross the field from the west, the way that the airship drifts.
 fn tip_of(root: Point, seconds: F64) -> Point {
   gust = (root.x * 0.014 + root.y * 0.007 - seconds * 1.3).sin()
-  root + point(3.5 + 4.0 * gust, -16.0 + gust)
+  root + point(3.5 + 4.0 * gust, -19.0 + gust)
 }
 
 pub fn draw_posts(pen: Pen) {

@@ -29,6 +29,19 @@ pub fn noise(index: Int, salt: Int) -> F64 {
   wave - wave.floor()
 }
 
+// Makes the pen's canvas so many pixels wide, and scales the picture's units to fill it.
+pub fn fit(pen: Pen, pixels: Int) {
+  scale = F64(pixels) / layout.width
+  if pen.canvas.width != pixels {
+    pen.canvas.width = pixels
+    pen.canvas.height = (layout.height * scale).to_int_clamped(1, 4000)
+  }
+
+  pen.set_transform(scale, 0, 0, scale, 0, 0)
+  pen.line_cap = :round
+  pen.line_join = :round
+}
+
 pub fn add_circle(pen: Pen, center: Point, radius: F64) {
   pen.move_to(center.x + radius, center.y)
   pen.arc(center.x, center.y, radius, 0, tau)

@@ -4,9 +4,9 @@ import icons { Icon }
 import ../picture/layout
 import ../picture/marks { Marks, marks_for, marks_for_line }
 import ../picture/motion { settled }
-import ../picture/paint { Pen }
-import ../picture/patchwork { patch_of }
-import ../picture/scene
+import ../picture/paint { fit }
+import ../picture/quilt { Quilt }
+import ../picture/scene { scene_of }
 import ../rules/game { Move }
 import ../rules/grid { Heading }
 import ../rules/parcel { Half }
@@ -16,10 +16,10 @@ import ./move_button { MoveButton }
 import ./session
 import ./words
 
-live patches = session.game.harvests.map(patch_of)
+live scenery = scene_of(session.game)
 
 live preview = Marks { ..@move_marks, lit: @lit_shape }
-live lit_shape = if ledger.lit_patch is some(i) { @patches.get(i)?.shape } else { none }
+live lit_shape = if ledger.lit_patch is some(i) { @scenery.patches.get(i)?.shape } else { none }
 
 // A hint stays on the field except while some other move is being thought of.
 live move_marks = match advisor.hint {
@@ -90,7 +90,7 @@ view PostButton(heading: Heading) {
 fn animate(canvas: HTMLCanvasElement) {
   pen = canvas.get_context("2d") else return
   stillness = window.match_media("(prefers-reduced-motion: reduce)")
-  var motion = settled(session.game)
+  var quilt = Quilt(), motion = settled(session.game)
   var last_frame = await Window.next_frame()
   loop {
     now = await Window.next_frame()
@@ -98,19 +98,8 @@ fn animate(canvas: HTMLCanvasElement) {
     last_frame = now
     if stillness.matches { motion = settled(session.game) }
 
-    fit(canvas, pen)
-    scene.draw(pen, session.game, @patches, @preview, motion)
+    // The canvas has a pixel for each of the screen's, so that it's sharp at any size.
+    fit(pen, (F64(canvas.client_width) * window.device_pixel_ratio).to_int_clamped(1, 2000))
+    @scenery.draw(pen, edit quilt, @preview, motion)
   }
-}
-
-// Gives the canvas a pixel for each of the screen's, so that it's sharp at any size.
-fn fit(canvas: HTMLCanvasElement, pen: Pen) {
-  pixels = (F64(canvas.client_width) * window.device_pixel_ratio).to_int_clamped(1, 2000)
-  scale = F64(pixels) / layout.width
-  if canvas.width != pixels {
-    canvas.width = pixels
-    canvas.height = (layout.height * scale).to_int_clamped(1, 4000)
-  }
-
-  pen.set_transform(scale, 0, 0, scale, 0, 0)
 }

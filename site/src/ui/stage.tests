@@ -90,3 +90,18 @@ test "a double click on a post makes the cut, and leaves the choice open" {
   tab.double_click("Cut south-west")
   expect headline(tab) == "Poppy, which half stays in play?"
 }
+
+test "a patch that's taken back grows wheat again, and another can take its place" {
+  set_time_limit(120s)
+  tab = open_game()
+  (corner, south) = (point(90.0, 260.0), point(330.0, 620.0))
+  cut_corner(tab)
+  tab.click("Keep half 2")
+  wait(1s)
+  expect [corner, south].map(at => ground_at(tab, at)) == ["red", "wheat"]
+  click_all(tab, ["Undo", "Keep half 1"])
+
+  // The harvested sheaves fly over the corner on their way to the barn.
+  wait(2s)
+  expect [corner, south].map(at => ground_at(tab, at)) == ["wheat", "red"]
+}
