@@ -110,6 +110,8 @@ fn Game.steer(edit self, heading: Heading) -> Bool {
     @turn() == (old @turn()).rival() and @furrow.tip() == (old @furrow.tip()).toward(heading)
   }
 
+  claim if result { @furrow.posts == old @furrow.posts + [@furrow.tip()] }
+
   // A step harvests nothing by itself.
   claim @parcel == old @parcel and @harvests == old @harvests and @sown == old @sown
 
@@ -138,6 +140,20 @@ fn Game.keep(edit self, half: Half) -> Bool {
       and harvest.price == old @price
       and harvest.cutter == @turn().rival()
   }
+
+  // The chosen half stays in play, or else the game ends and nobody is paid double for it.
+  claim if old @phase is :choosing(cut) {
+    if @phase is :over {
+      @harvests.size == old @harvests.size + 2 and @harvests[@harvests.size - 1].cutter is none
+    } else {
+      (every wedge: Wedge { @parcel.has(wedge) == cut.land(half).has(wedge) })
+        and not @standing().is_empty()
+        and not @legal_moves().is_empty()
+    }
+  }
+
+  // What has been sold stays sold.
+  claim every i, harvest in old @harvests { @harvests.get(i) == harvest }
 
   :choosing(cut) = copy @phase else return false
   @phase = :steering
