@@ -19,6 +19,13 @@ pub var lit_patch: Int? = none
 pub live has_sales = not @sales.is_empty()
 live sales = newest_first(session.game.harvests)
 
+// The rows shift or go when the harvests change, and the pointer isn't told that it has left one.
+task put_out_light {
+  restart on session.game.harvests.size
+
+  @lit_patch = none
+}
+
 fn newest_first(harvests: [Harvest]) -> List<Sale> {
   var found = List<Sale>()
   for patch, harvest in reverse harvests {

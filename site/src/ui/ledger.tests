@@ -31,4 +31,11 @@ test "bare land isn't a sale, and pointing at a sale lights up its own patch" {
   tab.hover(css("tbody tr"))
   wait(3s)
   expect color_at(tab, sold_edge) == (255, 255, 255) and color_at(tab, bare_edge) != (255, 255, 255)
+
+  // The ledger goes from under the pointer, and the patch mustn't come back lit.
+  tab.press("u")
+  tab.press("1")
+  tab.hover(css("h1"))
+  wait(1s)
+  expect color_at(tab, sold_edge) != (255, 255, 255)
 }
