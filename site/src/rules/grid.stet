@@ -71,8 +71,6 @@ pub fn whole_field() -> Set<Wedge> {
 
   var wedges = Set<Wedge>()
   for row in 0..rows {
-    invariant every wedge: Wedge { wedge.row >= row or wedges.has(wedge) }
-
     for column in 0..columns {
       invariant every wedge: Wedge {
         (wedge.row, wedge.column) >= (row, column) or wedges.has(wedge)

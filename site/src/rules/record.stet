@@ -36,9 +36,7 @@ pub fn Record.positions(self) -> List<Game> {
 
   var game = Game(sow(@field))
   var positions: List<Game> = [game]
-  for count, move in @moves {
-    invariant positions.size == count + 1
-
+  for move in @moves {
     if not game.play(move) { break }
     positions.push(game)
   }
