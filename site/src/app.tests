@@ -8,6 +8,7 @@ test "the farmers take turns, and a cut gives the other one a choice" {
   expect headline(tab) == "Poppy, steer the anchor" and scores(tab) == ["0", "20", "0"]
   tab.click("Steer north-east")
   expect headline(tab) == "Cornflower, steer the anchor"
+  expect tab.texts(css(".purse.up span")) == ["Cornflower"]
   click_all(tab, ["Steer north-east", "Cut north"])
   expect headline(tab) == "Cornflower, which half stays in play?"
   expect tab.count(css(".post")) == 0 and scores(tab) == ["0", "20", "0"]

@@ -105,3 +105,24 @@ test "a patch that's taken back grows wheat again, and another can take its plac
   wait(2s)
   expect [corner, south].map(at => ground_at(tab, at)) == ["wheat", "red"]
 }
+
+test "a post's button lies over the post that it steers to" {
+  tab = open_game()
+  (picture, button) = (tab.bounding_box(css("canvas")), tab.bounding_box("Steer north-east"))
+  middle =
+    point(button.x + button.width / 2.0 - picture.x, button.y + button.height / 2.0 - picture.y)
+  expect (middle * (800.0 / picture.width) - point(150.0, 404.0)).length() < 1.0
+}
+
+test "with reduced motion, the picture is still, and a step shows at once" {
+  tab = open_game()
+  tab.set_reduced_motion(true)
+  tab.set_frame_rate(20)
+  tab.click("Steer east")
+  wait(100ms)
+  expect color_at(tab, point(120.0, 504.0)) == earth
+  row = List.filled_by(12, i => point(360.0 + 5.0 * F64(i), 540.0))
+  before = row.map(at => color_at(tab, at))
+  wait(400ms)
+  expect row.map(at => color_at(tab, at)) == before
+}
