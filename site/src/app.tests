@@ -18,6 +18,7 @@ test "each option says what it pays and what it leaves, and then does that" {
   tab = open_game()
   cut_corner(tab)
   expect tab.texts(css(".half-1 .figure")) == ["+560", "+300", "2", "1"]
+  expect tab.texts(css(".half-1 small")) == ["Coins now, from half 2", "Sheaves left in half 1"]
   expect tab.texts(css(".half-2 .figure")) == ["+80", "+20", "14", "15"]
   expect tab.texts(css(".play-left")) == ["The anchor has 1 way on.", "The anchor has 1 way on."]
 

@@ -1,6 +1,7 @@
 import test_tabs { BrowserTab, css, wait }
-import ../helpers { click_all, color_at, cut_corner, headline, open_game, scores }
+import ../helpers { click_all, color_at, cut_corner, headline, open_game, save, scores }
 import ../picture/layout { Point, point, wedge_center }
+import ../rules/record { Record }
 import ../rules/sowing { sow }
 
 with test_tabs
@@ -8,6 +9,8 @@ with test_tabs
 const red = (196, 52, 40)
 const blue = (44, 88, 178)
 const earth = (69, 42, 20)
+
+const corner_cut: List<Move> = [:steer(:north_east), :steer(:north_east), :steer(:north)]
 
 test "every sheaf is drawn where it stands, in its farmer's color" {
   tab = open_game()
@@ -104,6 +107,11 @@ test "a patch that's taken back grows wheat again, and another can take its plac
   // The harvested sheaves fly over the corner on their way to the barn.
   wait(2s)
   expect [corner, south].map(at => ground_at(tab, at)) == ["wheat", "red"]
+
+  // Another tab can swap one patch for another between two frames.
+  save(tab, Record { cornflower: :person, moves: corner_cut + [Move.keep(:right)] })
+  wait(1s)
+  expect [corner, south].map(at => ground_at(tab, at)) == ["red", "wheat"]
 }
 
 test "a post's button lies over the post that it steers to" {
@@ -125,4 +133,13 @@ test "with reduced motion, the picture is still, and a step shows at once" {
   before = row.map(at => color_at(tab, at))
   wait(400ms)
   expect row.map(at => color_at(tab, at)) == before
+}
+
+test "a click on the field can't make the computer's choice for it" {
+  tab = open_game()
+  save(tab, Record { moves: corner_cut })
+  point_at(tab, point(90.0, 260.0))
+  tab.pointer_down()
+  tab.pointer_up()
+  expect headline(tab) == "Cornflower is choosing…"
 }
