@@ -34,7 +34,7 @@ These hold for every game, whatever the page's handlers do. The claims are in si
 
 ## What's only tested
 
-- That just the steps above are allowed, that a cut is complete exactly when it meets the hedge or the furrow, that the price falls, when a game ends, that it always does, and who has won.
+- That just the steps above are allowed, that a cut is complete exactly when it meets the hedge or the furrow, that the price falls, when a game ends, that it always does, the farmers' totals, and who has won.
 - That the fields are mirrored, with 16 sheaves for each farmer.
 - The computer. It searches steps and choices in one tree, on a faster copy of the rules, and rates a half by its harvest plus the play left in the other. It takes the best total, except that it won't end the game in defeat while the other half plays on. The copy is compared with the real rules move by move through random games, and the ratings with plain minimax up to three steps deep. Its moves go through the real rules like anyone's.
 - The page: its figures, the colors at chosen points of the canvas, the keys, undo, replay, saving, two tabs at once and small screens. How it looks was checked by eye.
