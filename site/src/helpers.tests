@@ -1,6 +1,7 @@
 import json
 import test_tabs { BrowserTab, css, open_tab }
 import ./picture/layout { Point }
+import ./rules/game { Move }
 import ./rules/record { Record }
 
 pub const storage_key = "anchor-in-the-wheat"
@@ -24,6 +25,17 @@ pub fn open_game(poppy: Str = "person", cornflower: Str = "person") -> BrowserTa
 
 // Saves a game as another tab would.
 pub fn save(tab: BrowserTab, record: Record) { tab.store(:local, storage_key, json.encode(record)) }
+
+pub fn open_saved(record: Record) -> BrowserTab {
+  tab = open_page()
+  save(tab, record)
+  tab
+}
+
+pub fn saved_moves(tab: BrowserTab) -> List<Move> {
+  text = tab.stored(:local, storage_key) else panic("nothing is saved")
+  (json.try_decode<Record>(text) else panic("that isn't a record")).moves
+}
 
 pub fn click_all(tab: BrowserTab, labels: [Str]) {
   for label in labels { tab.click(label) }

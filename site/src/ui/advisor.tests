@@ -1,6 +1,9 @@
-import test_tabs { becomes_true, css, wait }
-import ../helpers { click_all, cut_corner, headline, open_game, open_page, save, scores }
+import test_tabs { BrowserTab, becomes_true, css, wait }
+import ../helpers {
+  click_all, cut_corner, headline, open_game, open_page, open_saved, save, saved_moves, scores,
+}
 import ../rules/game { Move }
+import ../rules/record { Player }
 
 with test_tabs
 
@@ -65,4 +68,66 @@ test "a hint that arrives after the move isn't shown" {
   click_all(tab, ["Hint", "Steer east"])
   wait(1s)
   expect tab.count(css(".hinted, .remark p")) == 0
+}
+
+// The label of the move that the hint marks.
+fn hinted(tab: BrowserTab) -> Text {
+  tab.click("Hint")
+  expect becomes_true(5s, () => tab.count(css(".hinted")) == 1)
+  tab.attribute(css(".hinted"), "aria-label") else panic("a move has a label")
+}
+
+test "the hint keeps the game open where the best lead would lose it" {
+  moves: List<Move> = [
+    :steer(:east), :steer(:north_west), :keep(:right), :steer(:east), :steer(:north_west),
+    :keep(:right), :steer(:north_east), :keep(:right), :steer(:south),
+  ]
+  tab = open_saved(Record { field: 77, cornflower: :person, moves })
+  expect hinted(tab).cut(' ').1 is some("north-east" | "south-east" | "south")
+
+  tab.click("Cut west")
+  expect hinted(tab) == "Keep half 1"
+  tab.click("Keep half 1")
+  expect headline(tab) == "Cornflower wins, 316 to 291"
+}
+
+test "the hint puts off a loss that it can't avoid" {
+  moves: List<Move> = [:steer(:south_east), :steer(:south_east), :steer(:south_west), :keep(:right)]
+  tab = open_saved(Record { field: 22, cornflower: :person, moves })
+  expect hinted(tab).ends_with(" north")
+}
+
+test "the first hint of a game leaves it open" {
+  tab = open_game()
+  expect hinted(tab) is "Steer east" | "Steer north-east"
+}
+
+fn step_on_field_85(cornflower: Player) -> Move {
+  moves: List<Move> = [:steer(:north_east), :steer(:east), :steer(:north_west)]
+  tab = open_saved(Record { field: 85, cornflower, moves })
+  expect becomes_true(5s, () => saved_moves(tab).size == 4)
+  saved_moves(tab)[3]
+}
+
+test "the Farmhand doesn't hand over the game" {
+  expect step_on_field_85(:farmhand) is not :steer(:south_west | :north_west)
+}
+
+test "the Neighbor doesn't hand over the game" {
+  expect step_on_field_85(:neighbor) is :steer(:north | :north_east | :west)
+}
+
+test "the Old hand takes its only forced win" {
+  expect step_on_field_85(:old_hand) == :steer(:north)
+}
+
+test "the computer keeps a half that wins, though the other has the better lead" {
+  moves: List<Move> = [
+    :steer(:north_east), :steer(:north_east), :steer(:east), :steer(:north_west), :keep(:left),
+    :steer(:south),
+  ]
+  tab = open_saved(Record { field: 79, moves })
+  expect becomes_true(5s, () => saved_moves(tab).size > 6)
+  expect saved_moves(tab)[6] == :keep(:left)
+  expect headline(tab) == "Cornflower wins, 597 to 374"
 }
