@@ -3,6 +3,7 @@
 import random
 import ../rules/game { Move, every_move }
 import ./board { Board }
+import ./forcing { is_legal, lets_win }
 
 const beyond_any_lead = 1_000_000
 
@@ -28,6 +29,30 @@ pub data Advice {
 
 // Looks `depth` steps ahead, and through every choice on the way. `seed` settles ties.
 export fn advise(board: Board, depth: u8, seed: u32) -> Advice {
+  spec mover = board.turn
+  spec rival = board.turn.rival()
+
+  // It picks a legal move whenever there is one.
+  claim every move in every_move {
+    if is_legal(board, move) {
+      result.line.first() is some(picked) and is_legal(board, picked)
+    }
+  }
+
+  // It never gives up a win that it can force.
+  claim every move in every_move {
+    if lets_win(mover, board, move, depth) { lets_win(mover, board, result.line[0], depth) }
+  }
+
+  // It never lets the rival force a win, or force it sooner, when another move wouldn't.
+  claim every move in every_move {
+    every steps in 0..=Int(depth) {
+      if is_legal(board, move) and lets_win(rival, board, result.line[0], steps) {
+        lets_win(rival, board, move, steps)
+      }
+    }
+  }
+
   var line = List<Move>(), position = board
   ratings = rate_moves(board, depth, seed)
   var best = ratings.first().map(it => it.move), steps_left = Int(depth)

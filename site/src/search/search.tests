@@ -35,6 +35,50 @@ test "every legal move is rated as plain minimax would rate it" (number: FieldNu
   }
 }
 
+// The plain meaning of a forced win, on the real rules.
+fn forces_win(farmer: Farmer, game: Game, steps: Int) -> Bool {
+  if game.phase == :over { return game.leader() == farmer }
+  if game.phase == :steering and steps == 0 { return false }
+
+  moves = game.legal_moves()
+  if game.turn() == farmer {
+    moves.any(move => forces_win_after(farmer, game, move, steps))
+  } else {
+    moves.all(move => forces_win_after(farmer, game, move, steps))
+  }
+}
+
+fn forces_win_after(farmer: Farmer, game: Game, move: Move, steps: Int) -> Bool {
+  steps_left = if move is :steer(_) { steps - 1 } else { steps }
+  steps_left >= 0 and forces_win(farmer, game.after(move), steps_left)
+}
+
+// A move's place in the order of preference, where the least comes first.
+fn place_of(game: Game, move: Move, depth: Int) -> (Int, Int) {
+  if forces_win_after(game.turn(), game, move, depth) { return (1, 0) }
+  for steps in 0..=depth {
+    if forces_win_after(game.turn().rival(), game, move, steps) { return (3, -steps) }
+  }
+
+  (2, 0)
+}
+
+test "a forced win is taken, or else a forced loss is avoided, or else it's put off" (
+  number: FieldNumber,
+  seed: u32,
+) {
+  set_time_limit(120s)
+
+  // Most forced wins come near the end of a game.
+  games = random_game(number, seed).filter(it => it.phase != :over)
+  depth = 1 + number % 4
+  for game in [games[seed % games.size]] + games[max(games.size - 4, 0)..] {
+    picked = advise(board_of(game), u8(depth), seed).line[0]
+    best = game.legal_moves().map(move => place_of(game, move, depth)).min()
+    expect place_of(game, picked, depth) == best
+  }
+}
+
 test "the expected line can really be played" (number: FieldNumber, seed: u32) {
   games = random_game(number, seed)
   var game = copy games[seed % games.size]
