@@ -22,6 +22,16 @@ The brief leaves the prices open, and the two in bold are this page's own. Since
 
 Each field's south mirrors its north with the owners swapped. Steering second still seems to help: in trials between equal computers, Cornflower won between half and two thirds of the games.
 
+## How the computer and the hint choose
+
+A farmer can *force a win* if the game ends with that farmer ahead, whatever the rival does, within the steps looked ahead and their choices. The Farmhand looks 2 steps ahead, the Neighbor 5, the Old hand 11 and the hint 8. For steps and choices alike, they prefer:
+
+1. A move after which the mover can force a win.
+2. A move after which neither farmer can, which includes a draw.
+3. A move after which the rival can, and of those the one that puts the loss off for the most steps.
+
+Among moves that are still level, the best expected lead decides, from harvest and play left together. So a larger win is preferred to a quicker one. That lead, in coins, is what the play comes to if both farmers put winning before coins. The hint's dots show that play, in which a farmer who is bound to lose keeps the loss small, though the computer would put it off.
+
 ## What's proved
 
 These hold for every game, whatever the page's handlers do. The claims are in site/src/rules.
@@ -32,12 +42,18 @@ These hold for every game, whatever the page's handlers do. The claims are in si
 - Every sheaf is either standing or in exactly one harvest, and none is standing when the game ends. A harvest is never changed afterward.
 - A harvest pays each farmer its price for each of their own sheaves, twice that if they cut it, and nothing for the rival's.
 
+These hold for the search that the computer and the hint share, in every position and however far it looks. The claims are in site/src/search, and rest on its faster copy of the rules, which is only tested.
+
+- It picks a legal move whenever there is one, and never gives up a win that it can force.
+- It never picks a move that lets the rival force a win, or force it sooner, while another move doesn't.
+- It rates a move as a forced win, or as a forced loss, exactly when it is one.
+
 ## What's only tested
 
 - That just the steps above are allowed, that a cut is complete exactly when it meets the hedge or the furrow, that the price falls, when a game ends, that it always does, the farmers' totals, and who has won.
 - That the fields are mirrored, with 16 sheaves for each farmer.
-- The computer. It searches steps and choices in one tree, on a faster copy of the rules, and rates a half by its harvest plus the play left in the other. It takes the best total, except that it won't end the game in defeat while the other half plays on. The copy is compared with the real rules move by move through random games, and the ratings with plain minimax up to three steps deep. Its moves go through the real rules like anyone's.
-- The page: its figures, the colors at chosen points of the canvas, the keys, undo, replay, saving, two tabs at once and small screens. How it looks was checked by eye.
+- The rest of the search: its figures, that the best lead settles level moves, and that the dots come to the hint's figure. Its copy of the rules is compared with the real ones move by move through random games. Its ratings are compared with plain minimax on the real rules up to three steps deep, and the move that it picks up to four. Its moves go through the real rules like anyone's.
+- The page: that it plays or hints the move that the search picked, its figures, the colors at chosen points of the canvas, the keys, undo, replay, saving, two tabs at once and small screens. How it looks was checked by eye.
 
 ## The code
 

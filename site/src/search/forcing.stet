@@ -40,3 +40,23 @@ spec fn played(board: Board, move: Move) -> Board? {
   if board.after(move) returns next { return next }
   none
 }
+
+pub proof fn more_steps_keep_a_win(farmer: Farmer, board: Board, fewer: Int, more: Int) {
+  decreases (max(fewer, 0), if board.stage == :choosing { 1 } else { 0 })
+
+  about can_force_win(farmer, board, fewer), can_force_win(farmer, board, more)
+  claim if fewer <= more and can_force_win(farmer, board, fewer) {
+    can_force_win(farmer, board, more)
+  }
+
+  if board.stage == :steering and fewer <= 0 { return }
+  prove every move in every_move {
+    if fewer <= more and lets_win(farmer, board, move, fewer) {
+      lets_win(farmer, board, move, more)
+    }
+  } by {
+    if played(board, move) is some(next) {
+      more_steps_keep_a_win(farmer, next, steps_after(move, fewer), steps_after(move, more))
+    }
+  }
+}

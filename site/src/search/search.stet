@@ -3,19 +3,23 @@
 import random
 import ../rules/game { Move, every_move }
 import ./board { Board }
-import ./forcing { is_legal, lets_win }
+import ./forcing { can_force_win, is_legal, lets_win, steps_after }
 
-const beyond_any_lead = 1_000_000
+// After a move, its farmer can force a win, or neither can, or the rival can. The best is first.
+pub type Fate = win | open | loss
 
-// What a move does for the lead of the farmer who makes it, in coins.
+// What a move does for the farmer who makes it. The leads are in coins.
 pub data Rating {
   move: Move,
+  fate: Fate,
+  // The least depth at which a loss can be seen, so more puts it off for longer. It's 0 for a move
+  // that doesn't lose.
+  loss_depth: Int,
   // This comes from the half that the move discards, so it's 0 for a step.
   harvest: Int,
   // This is expected from the land that stays in play.
   play_left: Int,
   ends_game: Bool,
-  loses_game: Bool,
 }
 
 pub fn Rating.total(self) -> Int { @harvest + @play_left }
@@ -26,6 +30,17 @@ pub data Advice {
   // The best move, and the play that's expected to follow.
   line: List<Move>,
 }
+
+// A position's worth to one farmer. `winner` is 1 if that farmer can force a win, -1 if the rival
+// can, and otherwise 0. It's compared first, so that no lead makes up for a lost game.
+data Worth { winner: Int, lead: Int }
+
+Worth is Ordered
+
+const below_any = Worth { winner: -2, lead: 0 }
+const above_any = Worth { winner: 2, lead: 0 }
+
+fn Worth.to_rival(self) -> Worth { Worth { winner: -@winner, lead: -@lead } }
 
 // Looks `depth` steps ahead, and through every choice on the way. `seed` settles ties.
 export fn advise(board: Board, depth: u8, seed: u32) -> Advice {
@@ -53,52 +68,127 @@ export fn advise(board: Board, depth: u8, seed: u32) -> Advice {
     }
   }
 
+  claim every rating in result.ratings { has_true_fate(rating, board, depth) }
+
   var line = List<Move>(), position = board
   ratings = rate_moves(board, depth, seed)
   var best = ratings.first().map(it => it.move), steps_left = Int(depth)
   while best is some(move) {
+    invariant (line.first() else best) == ratings.first().map(it => it.move)
+
     line.push(move)
     position = position.after(move) else panic("only legal moves are rated")
     if move is :steer(_) { steps_left -= 1 }
     if steps_left <= 0 { break }
-    best = rate_moves(position, steps_left, seed).first().map(it => it.move)
+
+    // The line has to come to the lead that was rated, so here a loser gives no coins for time.
+    replies = rate_moves(position, steps_left, seed)
+    best = replies.min_by(it => (Int(it.fate), -it.total())).map(it => it.move)
   }
 
   Advice { ratings, line }
 }
 
-// A farmer who's behind plays on while there's any hope, and so does one who has nothing to gain by
-// stopping.
+// A farmer plays to win, or else to put off losing, and only then for coins. One who has nothing to
+// gain by stopping plays on.
 fn rate_moves(board: Board, depth: Int, seed: u32) -> List<Rating> {
+  claim every move in every_move {
+    if is_legal(board, move) {
+      any it in result { it.move == move }
+    }
+  }
+
+  claim every rating in result { has_true_fate(rating, board, depth) }
+  claim every it in result {
+    (Int(result[0].fate), -result[0].loss_depth) <= (Int(it.fate), -it.loss_depth)
+  }
+
   var ratings = every_move.filter_map(move => rate(board, move, depth))
   var rng = random.new(seed)
   rng.shuffle(edit ratings)
-  ratings.sort_by(it => (it.loses_game, -it.total(), it.ends_game))
+  ratings.sort_by(it => (Int(it.fate), -it.loss_depth, -it.total(), it.ends_game))
   ratings
 }
 
+spec fn has_true_fate(rating: Rating, board: Board, depth: Int) -> Bool {
+  is_legal(board, rating.move)
+    and (rating.fate == :win) == lets_win(board.turn, board, rating.move, depth)
+    and (rating.fate == :loss) == lets_win(board.turn.rival(), board, rating.move, depth)
+    and every steps in 0..=depth {
+      lets_win(board.turn.rival(), board, rating.move, steps)
+        == (rating.fate == :loss and steps >= rating.loss_depth)
+    }
+}
+
 fn rate(board: Board, move: Move, depth: Int) -> Rating? {
+  claim if result is some(rating) {
+    rating.move == move and has_true_fate(rating, board, depth)
+  } else {
+    not is_legal(board, move)
+  }
+
   next = try board.after(move)
-  outlook = value_after(next, move, depth, -beyond_any_lead, beyond_any_lead)
+  worth = value_after(next, move, depth, below_any, above_any)
+  fate: Fate = if worth.winner > 0 { :win } else if worth.winner < 0 { :loss } else { :open }
   harvest = if move is :keep(half) { board.gain_from_keeping(half) } else { 0 }
-  ends_game = next.stage == :over
   Rating {
     move,
+    fate,
+    loss_depth: if fate == :loss { loss_depth(next, move, depth) } else { 0 },
     harvest,
-    play_left: outlook - board.banked() - harvest,
-    ends_game,
-    loses_game: ends_game and outlook < 0,
+    play_left: worth.lead - board.banked() - harvest,
+    ends_game: next.stage == :over,
   }
 }
 
-// The lead that the farmer to move can be sure of, by alpha-beta search. It's only exact between
+// This is for a move that's known to lose at `depth`.
+fn loss_depth(next: Board, move: Move, depth: Int) -> Int {
+  spec rival = if move is :steer(_) { next.turn } else { next.turn.rival() }
+  claim result == depth
+    or (0 <= result < depth and can_force_win(rival, next, steps_after(move, result)))
+  claim every steps in 0..result { not can_force_win(rival, next, steps_after(move, steps)) }
+
+  for steps in 0..depth {
+    if value_after(next, move, steps, below_any, above_any).winner < 0 { return steps }
+  }
+
+  depth
+}
+
+// At `low` or below, what's found is only an upper limit, and at `high` or above a lower one.
+spec fn names_winner(found: Worth, low: Worth, high: Worth, wins: Bool, loses: Bool) -> Bool {
+  (if found > low {
+    (if found.winner > 0 { wins }) and (if loses { found.winner < 0 })
+  })
+    and (if found < high {
+      (if wins { found.winner > 0 }) and (if found.winner < 0 { loses })
+    })
+}
+
+// The worth that the farmer to move can be sure of, by alpha-beta search. It's only exact between
 // `low` and `high`, since outside them one of the farmers already has a better line elsewhere.
-fn value(board: Board, depth: Int, low: Int, high: Int) -> Int {
+fn value(board: Board, depth: Int, low: Worth, high: Worth) -> Worth {
+  proved require low < high
+  spec wins = can_force_win(board.turn, board, depth)
+  spec loses = can_force_win(board.turn.rival(), board, depth)
+  claim names_winner(result, low, high, wins, loses)
+
+  if board.stage == :over {
+    return Worth { winner: board.banked().sign(), lead: board.banked() }
+  }
+
   // The search never stops between a cut and its choice.
-  if board.stage == :over or (board.stage == :steering and depth <= 0) { return board.estimate() }
+  if board.stage == :steering and depth <= 0 { return Worth { winner: 0, lead: board.estimate() } }
 
   var best = low
-  for move in every_move {
+  for at, move in every_move {
+    spec one_wins = every_move[..at].any(it => lets_win(board.turn, board, it, depth))
+    spec all_lose = every_move[..at].all(
+      it => not is_legal(board, it) or lets_win(board.turn.rival(), board, it, depth)
+    )
+
+    invariant low <= best < high and names_winner(best, low, high, one_wins, all_lose)
+
     next = board.after(move) else continue
     best = max(best, value_after(next, move, depth, best, high))
     if best >= high { break }
@@ -108,9 +198,15 @@ fn value(board: Board, depth: Int, low: Int, high: Int) -> Int {
 }
 
 // A step passes the turn to the rival, but a choice doesn't.
-fn value_after(next: Board, move: Move, depth: Int, low: Int, high: Int) -> Int {
+fn value_after(next: Board, move: Move, depth: Int, low: Worth, high: Worth) -> Worth {
+  proved require low < high
+  spec mover = if move is :steer(_) { next.turn.rival() } else { next.turn }
+  spec wins = can_force_win(mover, next, steps_after(move, depth))
+  spec loses = can_force_win(mover.rival(), next, steps_after(move, depth))
+  claim names_winner(result, low, high, wins, loses)
+
   match move {
-    :steer(_) => -value(next, depth - 1, -high, -low)
+    :steer(_) => value(next, depth - 1, high.to_rival(), low.to_rival()).to_rival()
     :keep(_) => value(next, depth, low, high)
   }
 }

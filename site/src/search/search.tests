@@ -6,18 +6,20 @@ import ./board { board_of }
 
 fn lead_of(farmer: Farmer, game: Game) -> Int { game.coins(farmer) - game.coins(farmer.rival()) }
 
-// Plain minimax on the real rules, which shares nothing with the search.
-fn minimax(game: Game, farmer: Farmer, depth: Int) -> Int {
-  if game.phase == :over or (game.phase == :steering and depth == 0) {
+// Plain minimax on the real rules, which shares nothing with the search. It gives 1, 0 or -1 for a
+// game that's won, undecided or lost, and then the lead.
+fn minimax(game: Game, farmer: Farmer, depth: Int) -> (Int, Int) {
+  if game.phase == :over { return (lead_of(farmer, game).sign(), lead_of(farmer, game)) }
+  if game.phase == :steering and depth == 0 {
     surplus = count_owned(game.standing(), farmer) - count_owned(game.standing(), farmer.rival())
-    return lead_of(farmer, game) + game.price * surplus
+    return (0, lead_of(farmer, game) + game.price * surplus)
   }
 
   values = game.legal_moves().map(move => minimax_after(game, move, farmer, depth))
   (if game.turn() == farmer { values.max() } else { values.min() }) else panic("there's no move")
 }
 
-fn minimax_after(game: Game, move: Move, farmer: Farmer, depth: Int) -> Int {
+fn minimax_after(game: Game, move: Move, farmer: Farmer, depth: Int) -> (Int, Int) {
   minimax(game.after(move), farmer, if move is :steer(_) { depth - 1 } else { depth })
 }
 
@@ -29,7 +31,9 @@ test "every legal move is rated as plain minimax would rate it" (number: FieldNu
   ratings = advise(board_of(game), u8(depth), seed).ratings
   expect ratings.size == game.legal_moves().size
   for rating in ratings {
-    expect lead_of(farmer, game) + rating.total() == minimax_after(game, rating.move, farmer, depth)
+    (winner, lead) = minimax_after(game, rating.move, farmer, depth)
+    expect rating.fate == [Fate.loss, :open, :win][winner + 1]
+    expect lead_of(farmer, game) + rating.total() == lead
     sale = game.after(rating.move).harvests.get(game.harvests.size)
     expect rating.harvest == (sale.map(it => it.pay(farmer) - it.pay(farmer.rival())) else 0)
   }
@@ -54,16 +58,17 @@ fn forces_win_after(farmer: Farmer, game: Game, move: Move, steps: Int) -> Bool 
 }
 
 // A move's place in the order of preference, where the least comes first.
-fn place_of(game: Game, move: Move, depth: Int) -> (Int, Int) {
-  if forces_win_after(game.turn(), game, move, depth) { return (1, 0) }
+fn place_of(game: Game, move: Move, depth: Int) -> (Int, Int, Int) {
+  (_, lead) = minimax_after(game, move, game.turn(), depth)
+  if forces_win_after(game.turn(), game, move, depth) { return (1, 0, -lead) }
   for steps in 0..=depth {
-    if forces_win_after(game.turn().rival(), game, move, steps) { return (3, -steps) }
+    if forces_win_after(game.turn().rival(), game, move, steps) { return (3, -steps, -lead) }
   }
 
-  (2, 0)
+  (2, 0, -lead)
 }
 
-test "a forced win is taken, or else a forced loss is avoided, or else it's put off" (
+test "a forced win comes first, a forced loss last and as late as can be, and then the lead" (
   number: FieldNumber,
   seed: u32,
 ) {
@@ -85,6 +90,19 @@ test "the expected line can really be played" (number: FieldNumber, seed: u32) {
   for move in advise(board_of(game), 4, seed).line { expect game.play(move) }
 }
 
+test "the line that follows a step comes to the lead that the step was given" (
+  number: FieldNumber,
+  seed: u32,
+) {
+  for start in random_game(number, seed).filter(it => it.phase == :steering) {
+    advice = advise(board_of(start), 4, seed)
+    var end = copy start
+    for move in advice.line { end = end.after(move) }
+    (_, lead) = minimax(end, start.turn(), 0)
+    expect lead == lead_of(start.turn(), start) + advice.ratings[0].total()
+  }
+}
+
 // Cornflower has to choose between the north and the south, after Poppy has cut straight across.
 fn choice_between(crop: List<Sheaf>) -> List<Rating> {
   advise(board_of(steered(crop, [Heading.east; 7])), 4, 0).ratings
@@ -97,11 +115,15 @@ test "when the play left is the same, the better harvest decides" {
 }
 
 test "a worse harvest is taken for better play in the other half" {
-  // This is the first such choice in some random games, so the ratings are checked by minimax.
-  for seed in 0..20 {
+  // This is the first such choice in some random games where neither half decides the game, so the
+  // ratings are checked by minimax.
+  for seed in 0..100 {
     for game in random_game(1, u32(seed)).filter(it => it.phase is :choosing(_)) {
       [best, other] = advise(board_of(game), 2, 0).ratings else panic("there are two halves")
-      if best.harvest >= other.harvest or other.loses_game or best.total() == other.total() {
+      if best.harvest >= other.harvest
+          or best.fate != :open
+          or other.fate != :open
+          or best.total() == other.total() {
         continue
       }
 

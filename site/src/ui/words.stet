@@ -67,7 +67,7 @@ fn reckoning(rating: Rating) -> Text {
 
 // Why the first of two halves was preferred.
 pub fn reasons(farmer: Farmer, best: Rating, other: Rating) -> Text {
-  rejected = if other.loses_game {
+  rejected = if other.ends_game and other.fate == :loss {
     "would lose the game"
   } else {
     "comes to {signed(other.harvest)} and {signed(other.play_left)}"

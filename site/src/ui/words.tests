@@ -19,16 +19,17 @@ test "an ending says why it came" {
 test "a choice is explained by its harvest and its play left" {
   best = Rating {
     move: :keep(:right),
+    fate: :open,
+    loss_depth: 0,
     harvest: -36,
     play_left: 20,
     ends_game: false,
-    loses_game: false,
   }
 
   other = Rating { ..best, move: :keep(:left), harvest: 0, play_left: -41 }
   expect hint(:poppy, [best, other])
     == "Keep half 2. For Poppy's lead, that's −36 from the harvest and +20 from the play left. The other half comes to 0 and −41."
-  expect reasons(:poppy, best, Rating { ..other, loses_game: true })
+  expect reasons(:poppy, best, Rating { ..other, fate: :loss, ends_game: true })
     .ends_with("half would lose the game.")
 }
 
