@@ -32,6 +32,8 @@ A farmer can *force a win* if the game ends with that farmer ahead, whatever the
 
 Among moves that are still level, the best expected lead decides, from harvest and play left together. So a larger win is preferred to a quicker one. That lead, in coins, is what the play comes to if both farmers put winning before coins. The hint's dots show that play, in which a farmer who is bound to lose keeps the loss small, though the computer would put it off.
 
+A hint of the first or third kind says who can force a win. When this order sets two halves apart, the reason says so, even if the lead would have picked the same one.
+
 ## What's proved
 
 These hold for every game, whatever the page's handlers do. The claims are in site/src/rules.
@@ -53,7 +55,7 @@ These hold for the search that the computer and the hint share, in every positio
 - That just the steps above are allowed, that a cut is complete exactly when it meets the hedge or the furrow, that the price falls, when a game ends, that it always does, the farmers' totals, and who has won.
 - That the fields are mirrored, with 16 sheaves for each farmer.
 - The rest of the search: its figures, that the best lead settles level moves, and that the dots come to the hint's figure. Its copy of the rules is compared with the real ones move by move through random games. Its ratings are compared with plain minimax on the real rules up to three steps deep, and the move that it picks up to four. Its moves go through the real rules like anyone's.
-- The page: that it plays or hints the move that the search picked, its figures, the colors at chosen points of the canvas, the keys, undo, replay, saving, two tabs at once and small screens. How it looks was checked by eye.
+- The page: that it plays or hints the move that the search picked, what it says about that, its figures, the colors at chosen points of the canvas, the keys, undo, replay, saving, two tabs at once and small screens. How it looks was checked by eye.
 
 ## The code
 

@@ -45,6 +45,7 @@ test "the computer keeps the better half, says why, and takes that back with an 
   // left is one more sheaf at 19. In half 1 it's 300 less 560.
   expect tab.has_text(css(".remark"), "that's −60 from the harvest and +19 from the play left.")
   expect tab.has_text(css(".remark"), "The other half comes to −260 and")
+  expect tab.has_text(css(".remark"), "is ruled out because it would let Poppy force a win.")
   tab.click("Undo")
   expect tab.count(css(".remark p")) == 0
 }
@@ -70,6 +71,8 @@ test "a hint that arrives after the move isn't shown" {
   expect tab.count(css(".hinted, .remark p")) == 0
 }
 
+fn remark(tab: BrowserTab) -> Text { tab.texts(css(".remark p")).join("") }
+
 // The label of the move that the hint marks.
 fn hinted(tab: BrowserTab) -> Text {
   tab.click("Hint")
@@ -84,9 +87,14 @@ test "the hint keeps the game open where the best lead would lose it" {
   ]
   tab = open_saved(Record { field: 77, cornflower: :person, moves })
   expect hinted(tab).cut(' ').1 is some("north-east" | "south-east" | "south")
+  expect not remark(tab).contains("force")
 
   tab.click("Cut west")
   expect hinted(tab) == "Keep half 1"
+
+  // Cornflower's lead of 78 falls to 25.
+  expect remark(tab)
+    == "The pilot calls down: Cornflower can force a win. Keep half 1. For Cornflower's lead, that's −36 from the harvest and −17 from the play left. The other half would lose the game."
   tab.click("Keep half 1")
   expect headline(tab) == "Cornflower wins, 316 to 291"
 }
@@ -95,11 +103,13 @@ test "the hint puts off a loss that it can't avoid" {
   moves: List<Move> = [:steer(:south_east), :steer(:south_east), :steer(:south_west), :keep(:right)]
   tab = open_saved(Record { field: 22, cornflower: :person, moves })
   expect hinted(tab).ends_with(" north")
+  expect remark(tab).starts_with("The pilot calls down: Poppy can force a win. Go north. ")
 }
 
 test "the first hint of a game leaves it open" {
   tab = open_game()
   expect hinted(tab) is "Steer east" | "Steer north-east"
+  expect not remark(tab).contains("force")
 }
 
 fn step_on_field_85(cornflower: Player) -> Move {

@@ -65,20 +65,40 @@ fn reckoning(rating: Rating) -> Text {
   "{signed(rating.harvest)} from the harvest and {signed(rating.play_left)} from the play left"
 }
 
+// What's wrong with the other half, if it was decided by more than coins.
+fn objection(farmer: Farmer, best: Rating, other: Rating) -> Text? {
+  match (best.fate, other.fate) {
+    (:win, :open) => "gives up a forced win"
+    (:win | :open, :loss) => "would let {farmer.rival().label} force a win"
+    (:loss, :loss) if other.loss_depth < best.loss_depth =>
+      "would let {farmer.rival().label} force a win sooner"
+    else => none
+  }
+}
+
 // Why the first of two halves was preferred.
 pub fn reasons(farmer: Farmer, best: Rating, other: Rating) -> Text {
-  rejected = if other.ends_game and other.fate == :loss {
+  figures = "comes to {signed(other.harvest)} and {signed(other.play_left)}"
+  rejected = if other.ends_game and other.fate == :loss and best.fate != :loss {
     "would lose the game"
+  } else if objection(farmer, best, other) is some(fault) {
+    "{figures}, and is ruled out because it {fault}"
   } else {
-    "comes to {signed(other.harvest)} and {signed(other.play_left)}"
+    figures
   }
 
   "For {farmer.label}'s lead, that's {reckoning(best)}. The other half {rejected}."
 }
 
 pub fn hint(farmer: Farmer, ratings: [Rating]) -> Text {
-  match ratings[0].move {
+  advice = match ratings[0].move {
     :keep(half) => "Keep half {half.number()}. {reasons(farmer, ratings[0], ratings[1])}"
     :steer(heading) => "Go {heading.label}. The dots show how the play may go, which looks worth {signed(ratings[0].total())} to {farmer.label}'s lead."
+  }
+
+  match ratings[0].fate {
+    :win => "{farmer.label} can force a win. {advice}"
+    :open => advice
+    :loss => "{farmer.rival().label} can force a win. {advice}"
   }
 }

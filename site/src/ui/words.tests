@@ -1,6 +1,7 @@
-import ../rules/game { small_crop, steered }
+import ../rules/game { Move, small_crop, steered }
 import ../rules/grid { Heading }
 import ../rules/harvest { sheaf }
+import ../search/search { Fate }
 
 test "an ending says why it came" {
   wedged = steered(small_crop(), [Heading.north_east; 3]).after(:keep(:left))
@@ -31,6 +32,45 @@ test "a choice is explained by its harvest and its play left" {
     == "Keep half 2. For Poppy's lead, that's −36 from the harvest and +20 from the play left. The other half comes to 0 and −41."
   expect reasons(:poppy, best, Rating { ..other, fate: :loss, ends_game: true })
     .ends_with("half would lose the game.")
+}
+
+fn rated(move: Move, fate: Fate, loss_depth: Int = 0, ends_game: Bool = false) -> Rating {
+  Rating { move, fate, loss_depth, harvest: 0, play_left: 12, ends_game }
+}
+
+fn said_of_other_half(best: Rating, other: Rating) -> Text {
+  reasons(:poppy, best, other).cut_text("The other half ").1 else panic("it isn't mentioned")
+}
+
+test "a half that's kept for more than coins says what for" {
+  half = Move.keep(:left)
+  (win, open, late_loss) = (rated(half, :win), rated(half, :open), rated(half, :loss, 4))
+  (early_loss, defeat) = (rated(half, :loss, 2), rated(half, :loss, ends_game: true))
+  ruled_out = "comes to 0 and +12, and is ruled out because it"
+
+  expect said_of_other_half(win, open) == "{ruled_out} gives up a forced win."
+  for best in [win, open] {
+    expect said_of_other_half(best, late_loss) == "{ruled_out} would let Cornflower force a win."
+    expect said_of_other_half(best, defeat) == "would lose the game."
+  }
+
+  for other in [early_loss, defeat] {
+    expect said_of_other_half(late_loss, other)
+      == "{ruled_out} would let Cornflower force a win sooner."
+  }
+
+  for level in [win, open, late_loss, defeat] {
+    expect said_of_other_half(level, level) == "comes to 0 and +12."
+  }
+}
+
+test "a hint says who can force a win, if anyone can" {
+  for move in [Move.steer(:north), :keep(:left)] {
+    plain = hint(:poppy, [rated(move, :open); 2])
+    expect not plain.contains("win")
+    expect hint(:poppy, [rated(move, :win); 2]) == "Poppy can force a win. {plain}"
+    expect hint(:poppy, [rated(move, :loss, 3); 2]) == "Cornflower can force a win. {plain}"
+  }
 }
 
 expect billing(Record { field: 7 }) == "Field 7 · You are Poppy, against the Farmhand"
