@@ -68,6 +68,7 @@ export fn advise(board: Board, depth: u8, seed: u32) -> Advice {
     }
   }
 
+  // It calls a move a forced win or a forced loss just when it is one.
   claim every rating in result.ratings { has_true_fate(rating, board, depth) }
 
   var line = List<Move>(), position = board
@@ -155,14 +156,12 @@ fn loss_depth(next: Board, move: Move, depth: Int) -> Int {
   depth
 }
 
-// At `low` or below, what's found is only an upper limit, and at `high` or above a lower one.
+// Whether `found` is right about who can force a win. At `low` or below it's only an upper limit,
+// and at `high` or above a lower one.
 spec fn names_winner(found: Worth, low: Worth, high: Worth, wins: Bool, loses: Bool) -> Bool {
-  (if found > low {
-    (if found.winner > 0 { wins }) and (if loses { found.winner < 0 })
-  })
-    and (if found < high {
-      (if wins { found.winner > 0 }) and (if found.winner < 0 { loses })
-    })
+  isnt_too_high = (found.winner <= 0 or wins) and (found.winner < 0 or not loses)
+  isnt_too_low = (found.winner > 0 or not wins) and (found.winner >= 0 or loses)
+  (found <= low or isnt_too_high) and (found >= high or isnt_too_low)
 }
 
 // The worth that the farmer to move can be sure of, by alpha-beta search. It's only exact between
