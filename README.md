@@ -20,7 +20,7 @@ It's written in Stet, whose pages are experimental. It has only been tried in Ch
 
 The brief leaves the prices open, and the two in bold are this page's own. Since every sheaf pays its owner in the end, one fixed price would draw every game. Doubling makes a cut worth fighting for, and the falling price makes it matter whose sheaves go first.
 
-Each field's south mirrors its north with the owners swapped. Steering second still seems to help: in trials between equal computers, Cornflower won between half and two thirds of the games.
+Each field's south mirrors its north with the owners swapped. Steering second may help a little: in trials between equal computers, Cornflower won 46 to 58% of the games.
 
 ## How the computer and the hint choose
 
@@ -54,7 +54,7 @@ These hold for the search that the computer and the hint share, in every positio
 
 - That just the steps above are allowed, that a cut is complete exactly when it meets the hedge or the furrow, that the price falls, when a game ends, that it always does, the farmers' totals, and who has won.
 - That the fields are mirrored, with 16 sheaves for each farmer.
-- The rest of the search: its figures, that the best lead settles level moves, and that the dots come to the hint's figure. Its copy of the rules is compared with the real ones move by move through random games. Its ratings are compared with plain minimax on the real rules up to three steps deep, and the move that it picks up to four. Its moves go through the real rules like anyone's.
+- The rest of the search: its figures, that the best lead settles level moves, and that the dots after a step come to the hint's figure. Its copy of the rules is compared with the real ones move by move through random games. Its ratings are compared with plain minimax on the real rules up to three steps deep, and the move that it picks up to four. Its moves go through the real rules like anyone's.
 - The page: that it plays or hints the move that the search picked, what it says about that, its figures, the colors at chosen points of the canvas, the keys, undo, replay, saving, two tabs at once and small screens. How it looks was checked by eye.
 
 ## The code
