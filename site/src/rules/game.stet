@@ -1,7 +1,7 @@
 // A whole game. Its fields can only be changed here, so no part of the page can break its claims.
 import ./furrow { Furrow }
 import ./grid { Heading, Post, Wedge, rows, whole_field }
-import ./harvest { Farmer, Harvest, Price, Sheaf, opening_price, sheaves_in }
+import ./harvest { Farmer, Harvest, Price, Sheaf, opening_price, owed, sheaves_in }
 import ./parcel { Cut, Half, Parcel, divides, find_cut, is_fenced, is_joined }
 
 // The anchor comes over the middle of the west hedge.
@@ -28,11 +28,19 @@ pub type Game {
   }
   // A harvest has the sheaves that stood on its land.
   claim every harvest in @harvests { harvest.sheaves == sheaves_in(harvest.land, @sown) }
+  // Each harvest was sold at the price of its day, including the last.
+  claim @price == price_after(@harvests)
+  claim every i, harvest in @harvests { harvest.price == price_after(@harvests[..i]) }
   // There's only a choice to make when a cut is complete.
   claim if @phase is :choosing(cut) {
     divides(cut, @parcel) and is_fenced(cut.left, @parcel, @furrow)
   }
   claim if @phase is :over { @parcel.is_empty() }
+
+// The price opens at 20, and each harvest that has a sheaf in it takes one off, down to 1.
+pub spec fn price_after(harvests: [Harvest]) -> Int {
+  max(20 - harvests.count(it => it.sheaves.size > 0), 1)
+}
 
 pub fn Game.new(sown: List<Sheaf>) -> Game {
   Game {
@@ -53,10 +61,26 @@ pub fn Game.turn(self) -> Farmer {
 
 pub fn Game.standing(self) -> List<Sheaf> { sheaves_in(@parcel, @sown) }
 
-pub fn Game.coins(self, farmer: Farmer) -> Int { @harvests.sum(it => it.pay(farmer)) }
+pub fn Game.coins(self, farmer: Farmer) -> Int {
+  claim result == @harvests.sum(it => owed(farmer, it))
+
+  // A farmer has at least a coin for each of their sheaves that's been sold, and never more
+  // than 40.
+  spec sold = @harvests.sum(it => it.sheaves.count(sheaf => sheaf.owner == farmer))
+  claim sold <= result <= 40 * sold
+
+  @harvests.sum(it => it.pay(farmer))
+}
+
+// All that Poppy is owed, less all that Cornflower is.
+pub spec fn Game.lead(self) -> Int {
+  @harvests.sum(it => owed(:poppy, it)) - @harvests.sum(it => owed(:cornflower, it))
+}
 
 // This is none while the farmers are level.
 pub fn Game.leader(self) -> Farmer? {
+  claim (result == :poppy) == (@lead() > 0) and (result == :cornflower) == (@lead() < 0)
+
   Farmer.all.first_where(farmer => @coins(farmer) > @coins(farmer.rival()))
 }
 

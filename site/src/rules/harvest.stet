@@ -22,6 +22,8 @@ pub data Sheaf { wedge: Wedge, owner: Farmer }
 pub data Harvest { land: Parcel, sheaves: List<Sheaf>, price: Price, cutter: Farmer? }
 
 pub fn Farmer.rival(self) -> Farmer {
+  claim result != self
+
   if self == :poppy { :cornflower } else { :poppy }
 }
 
@@ -37,6 +39,12 @@ pub fn count_owned(sheaves: [Sheaf], farmer: Farmer) -> Int {
   sheaves.count(sheaf => sheaf.owner == farmer)
 }
 
+// A farmer is owed the price for each of their own sheaves, and twice that if they made the cut.
+pub spec fn owed(farmer: Farmer, harvest: Harvest) -> Int {
+  own = harvest.sheaves.count(sheaf => sheaf.owner == farmer)
+  if harvest.cutter == farmer { 2 * own * harvest.price } else { own * harvest.price }
+}
+
 // The coins that one of this farmer's sheaves fetches.
 pub fn Harvest.rate(self, farmer: Farmer) -> Int {
   if @cutter == farmer { 2 * @price } else { @price }
@@ -44,7 +52,7 @@ pub fn Harvest.rate(self, farmer: Farmer) -> Int {
 
 pub fn Harvest.pay(self, farmer: Farmer) -> Int {
   spec own = @sheaves.count(sheaf => sheaf.owner == farmer)
-  claim result == if @cutter == farmer { 2 * own * @price } else { own * @price }
+  claim result == owed(farmer, self)
 
   // No sheaf goes unpaid, and nobody is paid for a rival's.
   claim result >= own and (own > 0 or result == 0)
