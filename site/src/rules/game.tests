@@ -42,6 +42,28 @@ fn sensible_moves(game: Game, keeps_larger: Bool) -> List<Move> {
   game.legal_moves()
 }
 
+// Every position of a game with 22 sales. Random games never last until the price stops falling.
+pub fn long_game() -> List<Game> {
+  moves: List<Move> = [
+    :steer(:south_east), :steer(:west), :keep(:left), :steer(:south_east), :steer(:north),
+    :keep(:right), :steer(:north_east), :steer(:north), :steer(:west), :steer(:south_east),
+    :keep(:right), :steer(:south), :steer(:south_west), :keep(:left), :steer(:south_east),
+    :keep(:left), :steer(:north), :steer(:south_east), :keep(:left), :steer(:north_east),
+    :steer(:north), :steer(:south_east), :steer(:west), :keep(:left), :steer(:south_east),
+    :keep(:left), :steer(:north), :keep(:right), :steer(:south_east), :keep(:left), :steer(:north),
+    :steer(:east), :keep(:left), :steer(:north_west), :steer(:east), :keep(:left),
+    :steer(:north_west), :steer(:north), :steer(:south_west), :steer(:east), :keep(:right),
+    :steer(:south), :keep(:right), :steer(:north_west), :keep(:left), :steer(:south),
+    :steer(:north_west), :steer(:east), :keep(:left), :steer(:north), :steer(:south_west),
+    :keep(:right), :steer(:north), :steer(:west), :steer(:north), :steer(:south_east), :keep(:left),
+    :steer(:north), :steer(:east), :steer(:south), :keep(:left), :steer(:north_east),
+    :steer(:south), :keep(:left), :steer(:east), :keep(:left), :steer(:north_west), :keep(:left),
+  ]
+  var games: List<Game> = [Game(sow(1))]
+  for move in moves { games.push(games[games.size - 1].after(move)) }
+  games
+}
+
 test "the first step has to leave the hedge" {
   expect Game(small_crop()).legal_moves()
     == [:steer(:north_east), :steer(:east), :steer(:south_east)]
@@ -72,6 +94,14 @@ test "a wedged anchor ends the game, and the last parcel pays nobody double" {
 test "the game ends when the half that's kept has no sheaves" {
   game = steered([sheaf(:poppy, 0, 0, :north)], [Heading.east; 7]).after(:keep(:right))
   expect game.phase == :over and game.coins(:poppy) == 40
+}
+
+test "the price falls with each sale of a long game, and stops at 1" {
+  game = long_game().last() else panic("a game has a first position")
+  sales = game.harvests.filter(it => not it.sheaves.is_empty())
+  expect game.phase == :over and game.harvests.size > sales.size
+  expect sales.map(it => Int(it.price))
+    == [20, 19, 18, 17, 16, 15, 14, 13, 12, 11, 10, 9, 8, 7, 6, 5, 4, 3, 2, 1, 1, 1]
 }
 
 test "just the listed moves are allowed" (number: FieldNumber, seed: u32) {

@@ -1,11 +1,8 @@
-import ../rules/game { every_move, random_game, small_crop, steered }
+import ../rules/game { every_move, long_game, random_game, small_crop, steered }
 import ../rules/sowing { FieldNumber }
 
-test "the board allows the same moves as the rules, with the same results" (
-  number: FieldNumber,
-  seed: u32,
-) {
-  for game in random_game(number, seed) {
+fn expect_same_play(games: [Game]) {
+  for game in games {
     board = board_of(game)
     for move in every_move {
       var next = copy game
@@ -13,6 +10,17 @@ test "the board allows the same moves as the rules, with the same results" (
       expect board.after(move) == expected
     }
   }
+}
+
+test "the board allows the same moves as the rules, with the same results" (
+  number: FieldNumber,
+  seed: u32,
+) {
+  expect_same_play(random_game(number, seed))
+}
+
+test "the board follows the rules once the price has stopped falling" {
+  expect_same_play(long_game())
 }
 
 test "the estimate is from the side of the farmer to move" {
