@@ -1,6 +1,6 @@
 // A whole game. Its fields can only be changed here, so no part of the page can break its claims.
 import ./furrow { Furrow }
-import ./grid { Heading, Post, Wedge, rows, whole_field }
+import ./grid { Heading, Post, Wedge, adjoin, rows, runs_between, whole_field }
 import ./harvest { Farmer, Harvest, Price, Sheaf, opening_price, owed, sheaves_in }
 import ./parcel { Cut, Half, Parcel, divides, find_cut, is_fenced, is_joined }
 
@@ -208,4 +208,16 @@ pub proof fn every_sheaf_is_harvested_once(game: Game, sheaf: Sheaf) {
   spec times = game.harvests.count(it => it.sheaves.has(sheaf))
   claim times == if game.standing().has(sheaf) { 0 } else { 1 }
   claim if game.phase is :over { times == 1 }
+}
+
+// The brief's rule again, on the map: the furrow runs along every edge that the two halves share.
+pub proof fn only_a_complete_cut_splits(game: Game, left: Wedge, right: Wedge) {
+  claim if game.phase is :choosing(cut)
+      and cut.left.has(left)
+      and cut.right.has(right)
+      and adjoin(left, right) {
+    any i in 1..game.furrow.posts.size {
+      runs_between(game.furrow.posts[i - 1], game.furrow.posts[i], left, right)
+    }
+  }
 }

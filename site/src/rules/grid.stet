@@ -101,6 +101,19 @@ pub fn Wedge.corner(self, index: u8) -> Post {
 // The borders along the diagonals from corners 0 and 1, and then the one between those corners,
 // unless that's the hedge.
 pub fn Wedge.borders(self) -> List<Border> {
+  // It has every wedge that shares an edge with this one, and no other.
+  claim every other: Wedge {
+    adjoin(self, other) == any border in result { border.beyond == other }
+  }
+
+  // Each comes with the one step that runs along that edge.
+  claim every border in result {
+    every a: Post, b: Post {
+      runs_between(a, b, self, border.beyond)
+        == ((a, b) == (border.from, border.to) or (b, a) == (border.from, border.to))
+    }
+  }
+
   var borders: List<Border> = [
     Border { from: @corner(0), to: @corner(2), beyond: Wedge { ..self, side: @side.turned(3) } },
     Border { from: @corner(1), to: @corner(3), beyond: Wedge { ..self, side: @side.turned(1) } },
@@ -110,4 +123,30 @@ pub fn Wedge.borders(self) -> List<Border> {
   }
 
   borders
+}
+
+// The rest says what those mean on a map of the field, which is measured in half squares.
+
+// The triangle's corners, which are two posts and the middle of its square.
+spec fn Wedge.points(self) -> [(Int, Int); 3] {
+  (x, y) = (2 * @column + 1, 2 * @row + 1)
+  match @side {
+    :north => [(x, y), (x - 1, y - 1), (x + 1, y - 1)]
+    :east => [(x, y), (x + 1, y - 1), (x + 1, y + 1)]
+    :south => [(x, y), (x + 1, y + 1), (x - 1, y + 1)]
+    :west => [(x, y), (x - 1, y + 1), (x - 1, y - 1)]
+  }
+}
+
+// The two triangles share an edge.
+pub spec fn adjoin(one: Wedge, other: Wedge) -> Bool {
+  one.points().count(point => other.points().has(point)) == 2
+}
+
+// The two triangles share an edge, and a step from a to b runs along all of it.
+pub spec fn runs_between(a: Post, b: Post, one: Wedge, other: Wedge) -> Bool {
+  step = [(2 * a.x, 2 * a.y), (a.x + b.x, a.y + b.y), (2 * b.x, 2 * b.y)]
+  a.is_next_to(b) and adjoin(one, other) and every point in one.points() {
+    if other.points().has(point) { step.has(point) }
+  }
 }
