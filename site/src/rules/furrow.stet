@@ -25,10 +25,14 @@ pub fn Furrow.tip(self) -> Post { @posts[@posts.size - 1] }
 pub fn Furrow.steps(self) -> Size { @posts.size - 1 }
 
 // Whether the anchor has gone straight between these two posts, in either direction.
-pub fn Furrow.joins(self, a: Post, b: Post) -> Bool {
-  claim result == any i in 1..@posts.size {
+pub spec fn Furrow.has_line(self, a: Post, b: Post) -> Bool {
+  any i in 1..@posts.size {
     (@posts[i - 1] == a and @posts[i] == b) or (@posts[i - 1] == b and @posts[i] == a)
   }
+}
+
+pub fn Furrow.joins(self, a: Post, b: Post) -> Bool {
+  claim result == @has_line(a, b)
 
   for i in 1..@posts.size {
     (from, to) = (@posts[i - 1], @posts[i])
@@ -38,11 +42,17 @@ pub fn Furrow.joins(self, a: Post, b: Post) -> Bool {
   false
 }
 
+// The line between these posts is a diagonal, and the anchor has gone along its square's other one.
+pub spec fn Furrow.crosses(self, a: Post, b: Post) -> Bool {
+  a.x != b.x and a.y != b.y and @has_line(Post { x: a.x, y: b.y }, Post { x: b.x, y: a.y })
+}
+
 pub fn Furrow.can_reach(self, post: Post) -> Bool {
   claim result
     == (@tip().is_next_to(post)
       and every i in 1..@posts.size { not overlap(@posts[i - 1], @posts[i], @tip(), post) })
-  claim if result { not @joins(@tip(), post) }
+  claim result
+    == (@tip().is_next_to(post) and not @has_line(@tip(), post) and not @crosses(@tip(), post))
 
   for i in 1..@posts.size {
     if overlap(@posts[i - 1], @posts[i], @tip(), post) { return false }

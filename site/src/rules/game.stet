@@ -2,7 +2,10 @@
 import ./furrow { Furrow }
 import ./grid { Heading, Post, Wedge, adjoin, rows, runs_between, whole_field }
 import ./harvest { Farmer, Harvest, Price, Sheaf, opening_price, owed, sheaves_in }
-import ./parcel { Cut, Half, Parcel, divides, find_cut, is_fenced, is_joined }
+import ./parcel {
+  Cut, Half, Parcel, divides, find_cut, is_enclosed, is_fenced, is_joined, step_has_two_sides,
+  a_step_closes_its_edges,
+}
 
 // The anchor comes over the middle of the west hedge.
 pub const gate = Post { x: 0, y: rows / 2 }
@@ -31,6 +34,7 @@ pub type Game {
   // Each harvest was sold at the price of its day, including the last.
   claim @price == price_after(@harvests)
   claim every i, harvest in @harvests { harvest.price == price_after(@harvests[..i]) }
+  claim is_enclosed(@parcel, @furrow)
   // There's only a choice to make when a cut is complete.
   claim if @phase is :choosing(cut) {
     divides(cut, @parcel) and is_fenced(cut.left, @parcel, @furrow)
@@ -84,24 +88,72 @@ pub fn Game.leader(self) -> Farmer? {
   Farmer.all.first_where(farmer => @coins(farmer) > @coins(farmer.rival()))
 }
 
+// A step goes to the next post, with the parcel on both sides, so it can't run along the hedge. It
+// can't retrace the furrow, or cross it between posts.
+pub spec fn may_step(parcel: Parcel, furrow: Furrow, heading: Heading) -> Bool {
+  opaque
+
+  from = furrow.tip()
+  from.toward(heading) is some(to)
+    and (any one in parcel {
+      any other in parcel { runs_between(from, to, one, other) }
+    })
+    and not furrow.has_line(from, to)
+    and not furrow.crosses(from, to)
+}
+
+pub spec fn Game.allows(self, move: Move) -> Bool {
+  match move {
+    :steer(heading) => @phase is :steering and may_step(@parcel, @furrow, heading)
+    :keep(_) => @phase is :choosing(_)
+  }
+}
+
+// There's a sheaf on this land, and a step for the anchor.
+pub spec fn has_play_left(land: Parcel, furrow: Furrow, sown: [Sheaf]) -> Bool {
+  (any sheaf in sown { land.has(sheaf.wedge) })
+    and any heading: Heading { may_step(land, furrow, heading) }
+}
+
 // Where a step ends, and the wedge on its left.
 data Step { to: Post, left: Wedge }
 
 // A step has to have the parcel on both sides, so it can't run along the hedge.
 fn step_through(parcel: Parcel, furrow: Furrow, heading: Heading) -> Step? {
+  proved require is_enclosed(parcel, furrow)
+  claim (result is not none) == may_step(parcel, furrow, heading)
   claim if result is some(step) { furrow.can_reach(step.to) and parcel.has(step.left) }
 
   from = furrow.tip()
+  proof unfold may_step(parcel, furrow, heading)
+  proof if from.toward(heading) is some(to) and not furrow.crosses(from, to) {
+    step_has_two_sides(furrow, from, heading, to)
+  }
+
   step = Step { to: try from.toward(heading), left: try from.left_of(heading) }
   is_inside = parcel.has(step.left) and parcel.has(try from.right_of(heading))
   if is_inside and furrow.can_reach(step.to) { step } else { none }
 }
 
 fn open_headings(parcel: Parcel, furrow: Furrow) -> List<Heading> {
-  Heading.all.filter(heading => step_through(parcel, furrow, heading) is not none)
+  proved require is_enclosed(parcel, furrow)
+  claim every heading: Heading { result.has(heading) == may_step(parcel, furrow, heading) }
+
+  var open = List<Heading>()
+  for at, heading in Heading.all {
+    invariant every it: Heading {
+      open.has(it) == (Int(it) < at and may_step(parcel, furrow, it))
+    }
+
+    if step_through(parcel, furrow, heading) is not none { open.push(heading) }
+  }
+
+  open
 }
 
 pub fn Game.legal_moves(self) -> List<Move> {
+  claim every move: Move { result.has(move) == @allows(move) }
+
   match @phase {
     :steering => open_headings(@parcel, @furrow).map(heading => Move.steer(heading))
     :choosing(_) => [:keep(:left), :keep(:right)]
@@ -111,6 +163,7 @@ pub fn Game.legal_moves(self) -> List<Move> {
 
 // Returns false if the move isn't allowed.
 pub fn Game.play(edit self, move: Move) -> Bool {
+  claim result == (old self).allows(move)
   claim if not result { identical(self, old self) }
   claim @sown == old @sown
 
@@ -128,7 +181,7 @@ pub fn Game.after(self, move: Move) -> Game {
 }
 
 fn Game.steer(edit self, heading: Heading) -> Bool {
-  claim result == (old @phase is :steering and open_headings(old @parcel, old @furrow).has(heading))
+  claim result == (old self).allows(:steer(heading))
   claim if not result { identical(self, old self) }
   claim if result {
     @turn() == (old @turn()).rival() and @furrow.tip() == (old @furrow.tip()).toward(heading)
@@ -136,7 +189,8 @@ fn Game.steer(edit self, heading: Heading) -> Bool {
 
   claim if result { @furrow.posts == old @furrow.posts + [@furrow.tip()] }
 
-  // A step harvests nothing by itself.
+  // A step harvests nothing by itself, and doesn't end the game.
+  claim if result { @phase is not :over }
   claim @parcel == old @parcel and @harvests == old @harvests and @sown == old @sown
 
   // No complete cut goes unnoticed.
@@ -147,6 +201,7 @@ fn Game.steer(edit self, heading: Heading) -> Bool {
   if @phase is not :steering { return false }
   step = step_through(@parcel, @furrow, heading) else return false
   @furrow.extend(step.to)
+  proof a_step_closes_its_edges(old @furrow, @furrow)
   if find_cut(@parcel, @furrow, step.left) is some(cut) { @phase = :choosing(cut) }
   true
 }
@@ -165,12 +220,18 @@ fn Game.keep(edit self, half: Half) -> Bool {
       and harvest.cutter == @turn().rival()
   }
 
+  // The game ends just when the chosen half has no play left in it.
+  claim if old @phase is :choosing(cut) {
+    @phase == if has_play_left(cut.land(half), @furrow, @sown) { :steering } else { :over }
+  }
+
   // The chosen half stays in play, or else the game ends and nobody is paid double for it.
   claim if old @phase is :choosing(cut) {
     if @phase is :over {
       @harvests.size == old @harvests.size + 2 and @harvests[@harvests.size - 1].cutter is none
     } else {
-      (every wedge: Wedge { @parcel.has(wedge) == cut.land(half).has(wedge) })
+      @harvests.size == old @harvests.size + 1
+        and (every wedge: Wedge { @parcel.has(wedge) == cut.land(half).has(wedge) })
         and not @standing().is_empty()
         and not @legal_moves().is_empty()
     }
@@ -182,6 +243,15 @@ fn Game.keep(edit self, half: Half) -> Bool {
   :choosing(cut) = copy @phase else return false
   @phase = :steering
   @reap(cut.land(half.other()), @turn().rival())
+  prove every wedge: Wedge { @parcel.has(wedge) == cut.land(half).has(wedge) }
+  prove every heading: Heading {
+    may_step(@parcel, @furrow, heading) == may_step(cut.land(half), @furrow, heading)
+  } by {
+    unfold may_step(@parcel, @furrow, heading)
+    unfold may_step(cut.land(half), @furrow, heading)
+  }
+
+  prove @standing().is_empty() == every sheaf in @sown { not cut.land(half).has(sheaf.wedge) }
   if @standing().is_empty() or open_headings(@parcel, @furrow).is_empty() {
     @reap(copy @parcel, none)
     @phase = :over
@@ -193,6 +263,7 @@ fn Game.keep(edit self, half: Half) -> Bool {
 // Takes some land out of play, and sells the sheaves on it.
 fn Game.reap(edit self, land: Parcel, cutter: Farmer?) {
   proved require @phase is :steering and every wedge in land { @parcel.has(wedge) }
+  proved require is_enclosed(land, @furrow)
 
   harvest = Harvest { land, sheaves: sheaves_in(land, @sown), price: @price, cutter }
   @parcel = @parcel.difference(land)
@@ -220,4 +291,6 @@ pub proof fn only_a_complete_cut_splits(game: Game, left: Wedge, right: Wedge) {
       runs_between(game.furrow.posts[i - 1], game.furrow.posts[i], left, right)
     }
   }
+
+  unfold parcel.is_open(left, right, game.furrow)
 }

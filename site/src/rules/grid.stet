@@ -37,11 +37,20 @@ pub table Heading | dx: Int | dy: Int | label: Str {
 pub data Border { from: Post, to: Post, beyond: Wedge }
 
 pub fn Post.toward(self, heading: Heading) -> Post? {
+  claim every post: Post {
+    (result == post) == (post.x == @x + heading.dx and post.y == @y + heading.dy)
+  }
+
   Post { x: try PostX.of(@x + heading.dx), y: try PostY.of(@y + heading.dy) }
 }
 
 pub fn Post.is_next_to(self, other: Post) -> Bool {
   self != other and (@x - other.x).abs() <= 1 and (@y - other.y).abs() <= 1
+}
+
+// The eight headings lead to the eight nearest posts.
+pub proof fn headings_go_all_round(from: Post, to: Post) {
+  claim from.is_next_to(to) == any heading in Heading.all { from.toward(heading) == to }
 }
 
 // The wedge on the right hand of someone who leaves this post, or none if the hedge is there.

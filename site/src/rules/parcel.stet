@@ -1,6 +1,8 @@
 // Finds out whether the furrow has cut a parcel in two.
 import ./furrow { Furrow }
-import ./grid { Wedge }
+import ./grid { Heading, Post, Wedge, adjoin, runs_between }
+
+part proofs/parcel
 
 pub type Parcel = Set<Wedge>
 
@@ -29,17 +31,33 @@ pub spec fn divides(cut: Cut, parcel: Parcel) -> Bool {
     and not cut.right.is_empty()
 }
 
+// The two wedges share an edge, and the furrow doesn't run along it.
+pub spec fn is_open(one: Wedge, other: Wedge, furrow: Furrow) -> Bool {
+  opaque
+
+  adjoin(one, other) and every a: Post, b: Post {
+    if runs_between(a, b, one, other) { not furrow.has_line(a, b) }
+  }
+}
+
 // Wherever this wedge of the part meets the rest of the parcel, the furrow runs between them.
 spec fn is_fenced_at(wedge: Wedge, part: Parcel, parcel: Parcel, furrow: Furrow) -> Bool {
-  every border in wedge.borders() {
-    if parcel.has(border.beyond) and not part.has(border.beyond) {
-      furrow.joins(border.from, border.to)
-    }
+  every other in parcel {
+    if is_open(wedge, other, furrow) { part.has(other) }
   }
 }
 
 pub spec fn is_fenced(part: Parcel, parcel: Parcel, furrow: Furrow) -> Bool {
   every wedge in part { is_fenced_at(wedge, part, parcel, furrow) }
+}
+
+// The furrow runs all round this land, except where the hedge does.
+pub spec fn is_enclosed(land: Parcel, furrow: Furrow) -> Bool {
+  every wedge in land {
+    every other: Wedge {
+      if is_open(wedge, other, furrow) { land.has(other) }
+    }
+  }
 }
 
 // The furrow doesn't fence `start` off from any of the land, wherever one tries to draw the line.
@@ -53,9 +71,14 @@ pub spec fn is_joined(start: Wedge, land: Parcel, parcel: Parcel, furrow: Furrow
 
 // The wedges of the parcel that adjoin this one, with no furrow between.
 fn exits(wedge: Wedge, parcel: Parcel, furrow: Furrow) -> List<Wedge> {
-  claim every exit in result { parcel.has(exit) }
-  claim every part: Parcel {
-    is_fenced_at(wedge, part, parcel, furrow) == every exit in result { part.has(exit) }
+  claim every other: Wedge {
+    result.has(other) == (parcel.has(other) and is_open(wedge, other, furrow))
+  }
+
+  prove every other: Wedge {
+    is_open(wedge, other, furrow) == is_open_border(wedge, other, furrow)
+  } by {
+    open_by_borders(wedge, other, furrow)
   }
 
   wedge.borders()
