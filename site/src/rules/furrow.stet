@@ -47,6 +47,9 @@ pub spec fn Furrow.crosses(self, a: Post, b: Post) -> Bool {
   a.x != b.x and a.y != b.y and @has_line(Post { x: a.x, y: b.y }, Post { x: b.x, y: a.y })
 }
 
+// The post is on the hedge, or the anchor has already been there.
+pub spec fn Furrow.meets(self, post: Post) -> Bool { post.is_on_hedge() or @posts.has(post) }
+
 pub fn Furrow.can_reach(self, post: Post) -> Bool {
   claim result
     == (@tip().is_next_to(post)

@@ -3,8 +3,8 @@ import ./furrow { Furrow }
 import ./grid { Heading, Post, Wedge, adjoin, rows, runs_between, whole_field }
 import ./harvest { Farmer, Harvest, Price, Sheaf, opening_price, owed, sheaves_in }
 import ./parcel {
-  Cut, Half, Parcel, divides, find_cut, is_enclosed, is_fenced, is_joined, step_has_two_sides,
-  a_step_closes_its_edges,
+  is_one_piece, Cut, Half, Parcel, divides, find_cut, is_enclosed, is_fenced, is_joined,
+  step_has_two_sides, a_step_closes_its_edges,
 }
 
 // The anchor comes over the middle of the west hedge.
@@ -34,10 +34,14 @@ pub type Game {
   // Each harvest was sold at the price of its day, including the last.
   claim @price == price_after(@harvests)
   claim every i, harvest in @harvests { harvest.price == price_after(@harvests[..i]) }
-  claim is_enclosed(@parcel, @furrow)
+  claim @furrow.posts[0] == gate and is_enclosed(@parcel, @furrow)
+  claim if @phase is :steering { is_one_piece(@parcel, @furrow) }
   // There's only a choice to make when a cut is complete.
   claim if @phase is :choosing(cut) {
-    divides(cut, @parcel) and is_fenced(cut.left, @parcel, @furrow)
+    divides(cut, @parcel)
+      and is_fenced(cut.left, @parcel, @furrow)
+      and is_one_piece(cut.left, @furrow)
+      and is_one_piece(cut.right, @furrow)
   }
   claim if @phase is :over { @parcel.is_empty() }
 
@@ -47,14 +51,12 @@ pub spec fn price_after(harvests: [Harvest]) -> Int {
 }
 
 pub fn Game.new(sown: List<Sheaf>) -> Game {
-  Game {
-    sown,
-    furrow: Furrow(gate),
-    parcel: whole_field(),
-    harvests: [],
-    price: opening_price,
-    phase: :steering,
-  }
+  claim result.allows(:steer(:east))
+
+  (furrow, field) = (Furrow(gate), whole_field())
+  proof parcel.unplowed_land_is_one_piece(field, furrow)
+  proof may_step_on(field, furrow, :east)
+  Game { sown, furrow, parcel: field, harvests: [], price: opening_price, phase: :steering }
 }
 
 // The farmers take the steps in turn. So a cut is chosen from by the cutter's rival, who then
@@ -109,14 +111,18 @@ pub spec fn Game.allows(self, move: Move) -> Bool {
   }
 }
 
+spec fn Game.can_go_on(self) -> Bool {
+  any move: Move { @allows(move) }
+}
+
 // There's a sheaf on this land, and a step for the anchor.
 pub spec fn has_play_left(land: Parcel, furrow: Furrow, sown: [Sheaf]) -> Bool {
   (any sheaf in sown { land.has(sheaf.wedge) })
     and any heading: Heading { may_step(land, furrow, heading) }
 }
 
-// Where a step ends, and the wedge on its left.
-data Step { to: Post, left: Wedge }
+// Where a step ends, and the wedges on its two sides.
+data Step { to: Post, left: Wedge, right: Wedge }
 
 // A step has to have the parcel on both sides, so it can't run along the hedge.
 fn step_through(parcel: Parcel, furrow: Furrow, heading: Heading) -> Step? {
@@ -130,9 +136,33 @@ fn step_through(parcel: Parcel, furrow: Furrow, heading: Heading) -> Step? {
     step_has_two_sides(furrow, from, heading, to)
   }
 
-  step = Step { to: try from.toward(heading), left: try from.left_of(heading) }
-  is_inside = parcel.has(step.left) and parcel.has(try from.right_of(heading))
+  step = Step {
+    to: try from.toward(heading),
+    left: try from.left_of(heading),
+    right: try from.right_of(heading),
+  }
+
+  is_inside = parcel.has(step.left) and parcel.has(step.right)
   if is_inside and furrow.can_reach(step.to) { step } else { none }
+}
+
+// A straight step can't be crossed, so it's open if it's new and has the parcel beside it.
+proof fn may_step_on(land: Parcel, furrow: Furrow, heading: Heading) {
+  spec from = furrow.tip()
+
+  require heading is :east | :west and is_enclosed(land, furrow) and 0 < from.y < rows
+  require from.left_of(heading) is some(left) and land.has(left)
+  require from.toward(heading) is some(to) and not furrow.has_line(from, to)
+
+  claim may_step(land, furrow, heading)
+
+  unfold may_step(land, furrow, heading)
+  if from.toward(heading) is some(to)
+      and from.left_of(heading) is some(left)
+      and from.right_of(heading) is some(right) {
+    step_has_two_sides(furrow, from, heading, to)
+    parcel.open_across(furrow, from, to, left, right)
+  }
 }
 
 fn open_headings(parcel: Parcel, furrow: Furrow) -> List<Heading> {
@@ -167,6 +197,9 @@ pub fn Game.play(edit self, move: Move) -> Bool {
   claim if not result { identical(self, old self) }
   claim @sown == old @sown
 
+  // A game that isn't over always has a move.
+  claim if result and @phase is not :over { @can_go_on() }
+
   match move {
     :steer(heading) => @steer(heading)
     :keep(half) => @keep(half)
@@ -193,16 +226,33 @@ fn Game.steer(edit self, heading: Heading) -> Bool {
   claim if result { @phase is not :over }
   claim @parcel == old @parcel and @harvests == old @harvests and @sown == old @sown
 
+  // A cut is complete just when the step reaches the hedge or the furrow.
+  claim if result {
+    (@phase is :choosing(_)) == (old @furrow).meets(@furrow.tip())
+  }
+
   // No complete cut goes unnoticed.
   claim if result and @phase is not :choosing(_) {
     any start in @parcel { is_joined(start, @parcel, @parcel, @furrow) }
   }
 
+  claim if result { @can_go_on() }
+
   if @phase is not :steering { return false }
   step = step_through(@parcel, @furrow, heading) else return false
   @furrow.extend(step.to)
   proof a_step_closes_its_edges(old @furrow, @furrow)
-  if find_cut(@parcel, @furrow, step.left) is some(cut) { @phase = :choosing(cut) }
+  if find_cut(@parcel, @furrow, step.left) is some(cut) {
+    proof parcel.step_that_cuts(cut, @parcel, old @furrow, @furrow, heading, step.left, step.right)
+    @phase = :choosing(cut)
+    prove @allows(:keep(:left))
+  } else {
+    proof parcel.step_that_doesnt_cut(@parcel, old @furrow, @furrow, heading, step.left, step.right)
+    spec onward: Heading = if heading == :west { :west } else { :east }
+    proof may_step_on(@parcel, @furrow, onward)
+    prove @allows(:steer(onward))
+  }
+
   true
 }
 
@@ -241,7 +291,7 @@ fn Game.keep(edit self, half: Half) -> Bool {
   claim every i, harvest in old @harvests { @harvests.get(i) == harvest }
 
   :choosing(cut) = copy @phase else return false
-  @phase = :steering
+  prove is_one_piece(cut.land(half), @furrow)
   @reap(cut.land(half.other()), @turn().rival())
   prove every wedge: Wedge { @parcel.has(wedge) == cut.land(half).has(wedge) }
   prove every heading: Heading {
@@ -262,13 +312,16 @@ fn Game.keep(edit self, half: Half) -> Bool {
 
 // Takes some land out of play, and sells the sheaves on it.
 fn Game.reap(edit self, land: Parcel, cutter: Farmer?) {
-  proved require @phase is :steering and every wedge in land { @parcel.has(wedge) }
-  proved require is_enclosed(land, @furrow)
+  proved require (every wedge in land { @parcel.has(wedge) }) and is_enclosed(land, @furrow)
+  proved require any rest: Parcel {
+    is_one_piece(rest, @furrow) and every wedge in @parcel { land.has(wedge) or rest.has(wedge) }
+  }
 
   harvest = Harvest { land, sheaves: sheaves_in(land, @sown), price: @price, cutter }
   @parcel = @parcel.difference(land)
   @price = harvest.next_price()
   @harvests.push(harvest)
+  @phase = :steering
 }
 
 // No sheaf is ever sold twice, or sold while it still stands, and the game can't end with one

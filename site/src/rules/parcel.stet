@@ -2,7 +2,7 @@
 import ./furrow { Furrow }
 import ./grid { Heading, Post, Wedge, adjoin, runs_between }
 
-part proofs/parcel
+part proofs/parcel, proofs/pieces, proofs/shading
 
 pub type Parcel = Set<Wedge>
 
@@ -56,6 +56,19 @@ pub spec fn is_enclosed(land: Parcel, furrow: Furrow) -> Bool {
   every wedge in land {
     every other: Wedge {
       if is_open(wedge, other, furrow) { land.has(other) }
+    }
+  }
+}
+
+// The furrow doesn't fence any of this land off from the rest.
+pub spec fn is_one_piece(land: Parcel, furrow: Furrow) -> Bool {
+  opaque
+
+  every part: Parcel {
+    if is_enclosed(part, furrow) {
+      every one in land {
+        every other in land { part.has(one) == part.has(other) }
+      }
     }
   }
 }
@@ -117,6 +130,10 @@ pub fn find_cut(parcel: Parcel, furrow: Furrow, left: Wedge) -> Cut? {
 
   // The parcel splits only when the cut is complete, and always does then.
   claim if result is some(cut) { divides(cut, parcel) and is_fenced(cut.left, parcel, furrow) }
+  claim if result is some(cut) {
+    cut.left.has(left) and is_joined(left, cut.left, parcel, furrow)
+  }
+
   claim if result is none { is_joined(left, parcel, parcel, furrow) }
 
   reached = reach(parcel, furrow, left)

@@ -102,3 +102,19 @@ proof fn edge_is_flanked(
     }
   }
 }
+
+// Only proofs call this. They can't use Set.of, which isn't known to return.
+pub fn parcel_of(wedges: [Wedge]) -> Parcel {
+  require wedges.size <= u32.max_value()
+  claim every wedge: Wedge { result.has(wedge) == wedges.has(wedge) }
+
+  var parcel = Parcel()
+  for at, wedge in wedges {
+    invariant parcel.size <= at
+    invariant every it: Wedge { parcel.has(it) == wedges[..at].has(it) }
+
+    parcel.add(wedge)
+  }
+
+  parcel
+}
