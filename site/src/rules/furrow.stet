@@ -81,3 +81,20 @@ pub proof fn never_retraces(furrow: Furrow) {
     }
   }
 }
+
+// No two steps have the same midpoint, and the field has 15 by 13 of those. So every game ends.
+pub proof fn has_an_end(furrow: Furrow) {
+  spec posts = furrow.posts
+  claim furrow.steps() <= 15 * 13
+
+  pigeonhole_in_range(
+    range_list(1, posts.size),
+    i => if 1 <= i < posts.size {
+      15 * (posts[i - 1].y + posts[i].y) + posts[i - 1].x + posts[i].x
+    } else {
+      0
+    },
+    0,
+    15 * 13,
+  )
+}

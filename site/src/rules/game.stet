@@ -25,6 +25,8 @@ pub type Game {
   pub readonly price: Price,
   pub readonly phase: Phase,
 }
+  // No two sheaves stand in the same place.
+  claim @sown.all_distinct(sheaf => sheaf.wedge)
   // Each wedge of the field is either in play or in exactly one harvest.
   claim every wedge: Wedge {
     @harvests.count(it => it.land.has(wedge)) == if @parcel.has(wedge) { 0 } else { 1 }
@@ -51,6 +53,7 @@ pub spec fn price_after(harvests: [Harvest]) -> Int {
 }
 
 pub fn Game.new(sown: List<Sheaf>) -> Game {
+  proved require sown.all_distinct(sheaf => sheaf.wedge)
   claim result.allows(:steer(:east))
 
   (furrow, field) = (Furrow(gate), whole_field())
