@@ -7,6 +7,8 @@ import ./parcel {
   step_has_two_sides, a_step_closes_its_edges,
 }
 
+part proofs/game
+
 // The anchor comes over the middle of the west hedge.
 pub const gate = Post { x: 0, y: rows / 2 }
 
@@ -58,7 +60,7 @@ pub fn Game.new(sown: List<Sheaf>) -> Game {
 
   (furrow, field) = (Furrow(gate), whole_field())
   proof parcel.unplowed_land_is_one_piece(field, furrow)
-  proof may_step_on(field, furrow, :east)
+  proof step_by_its_left(field, furrow, :east)
   Game { sown, furrow, parcel: field, harvests: [], price: opening_price, phase: :steering }
 }
 
@@ -149,25 +151,6 @@ fn step_through(parcel: Parcel, furrow: Furrow, heading: Heading) -> Step? {
   if is_inside and furrow.can_reach(step.to) { step } else { none }
 }
 
-// A straight step can't be crossed, so it's open if it's new and has the parcel beside it.
-proof fn may_step_on(land: Parcel, furrow: Furrow, heading: Heading) {
-  spec from = furrow.tip()
-
-  require heading is :east | :west and is_enclosed(land, furrow) and 0 < from.y < rows
-  require from.left_of(heading) is some(left) and land.has(left)
-  require from.toward(heading) is some(to) and not furrow.has_line(from, to)
-
-  claim may_step(land, furrow, heading)
-
-  unfold may_step(land, furrow, heading)
-  if from.toward(heading) is some(to)
-      and from.left_of(heading) is some(left)
-      and from.right_of(heading) is some(right) {
-    step_has_two_sides(furrow, from, heading, to)
-    parcel.open_across(furrow, from, to, left, right)
-  }
-}
-
 fn open_headings(parcel: Parcel, furrow: Furrow) -> List<Heading> {
   proved require is_enclosed(parcel, furrow)
   claim every heading: Heading { result.has(heading) == may_step(parcel, furrow, heading) }
@@ -186,6 +169,7 @@ fn open_headings(parcel: Parcel, furrow: Furrow) -> List<Heading> {
 
 pub fn Game.legal_moves(self) -> List<Move> {
   claim every move: Move { result.has(move) == @allows(move) }
+  claim result.is_empty() == not @can_go_on()
 
   match @phase {
     :steering => open_headings(@parcel, @furrow).map(heading => Move.steer(heading))
@@ -198,6 +182,7 @@ pub fn Game.legal_moves(self) -> List<Move> {
 pub fn Game.play(edit self, move: Move) -> Bool {
   claim result == (old self).allows(move)
   claim if not result { identical(self, old self) }
+  claim if result { leads_to(old self, move, self) }
   claim @sown == old @sown
 
   // A game that isn't over always has a move.
@@ -211,6 +196,8 @@ pub fn Game.play(edit self, move: Move) -> Bool {
 
 // The game as it would be after a move that's allowed.
 pub fn Game.after(self, move: Move) -> Game {
+  claim leads_to(self, move, result)
+
   var next = copy self
   if not next.play(move) { panic("that move isn't allowed") }
   next
@@ -234,12 +221,17 @@ fn Game.steer(edit self, heading: Heading) -> Bool {
     (@phase is :choosing(_)) == (old @furrow).meets(@furrow.tip())
   }
 
+  // The halves are named for the sides of the step.
+  claim if result and @phase is :choosing(cut) {
+    (old @furrow.tip()).left_of(heading) is some(left) and cut.left.has(left)
+  }
+
   // No complete cut goes unnoticed.
   claim if result and @phase is not :choosing(_) {
     any start in @parcel { is_joined(start, @parcel, @parcel, @furrow) }
   }
 
-  claim if result { @can_go_on() }
+  claim if result { @can_go_on() and took_step(old self, heading, self) }
 
   if @phase is not :steering { return false }
   step = step_through(@parcel, @furrow, heading) else return false
@@ -252,7 +244,7 @@ fn Game.steer(edit self, heading: Heading) -> Bool {
   } else {
     proof parcel.step_that_doesnt_cut(@parcel, old @furrow, @furrow, heading, step.left, step.right)
     spec onward: Heading = if heading == :west { :west } else { :east }
-    proof may_step_on(@parcel, @furrow, onward)
+    proof step_by_its_left(@parcel, @furrow, onward)
     prove @allows(:steer(onward))
   }
 
@@ -281,17 +273,24 @@ fn Game.keep(edit self, half: Half) -> Bool {
   // The chosen half stays in play, or else the game ends and nobody is paid double for it.
   claim if old @phase is :choosing(cut) {
     if @phase is :over {
-      @harvests.size == old @harvests.size + 2 and @harvests[@harvests.size - 1].cutter is none
+      @harvests.size == old @harvests.size + 2
+        and @harvests[@harvests.size - 1].cutter is none
+        and every wedge: Wedge {
+          @harvests[@harvests.size - 1].land.has(wedge) == cut.land(half).has(wedge)
+        }
     } else {
       @harvests.size == old @harvests.size + 1
         and (every wedge: Wedge { @parcel.has(wedge) == cut.land(half).has(wedge) })
         and not @standing().is_empty()
         and not @legal_moves().is_empty()
+        and @can_go_on()
     }
   }
 
   // What has been sold stays sold.
   claim every i, harvest in old @harvests { @harvests.get(i) == harvest }
+
+  claim if result { made_choice(old self, half, self) }
 
   :choosing(cut) = copy @phase else return false
   prove is_one_piece(cut.land(half), @furrow)
@@ -305,7 +304,8 @@ fn Game.keep(edit self, half: Half) -> Bool {
   }
 
   prove @standing().is_empty() == every sheaf in @sown { not cut.land(half).has(sheaf.wedge) }
-  if @standing().is_empty() or open_headings(@parcel, @furrow).is_empty() {
+  proof moves_are_open_steps(self)
+  if @standing().is_empty() or @legal_moves().is_empty() {
     @reap(copy @parcel, none)
     @phase = :over
   }
@@ -319,6 +319,20 @@ fn Game.reap(edit self, land: Parcel, cutter: Farmer?) {
   proved require any rest: Parcel {
     is_one_piece(rest, @furrow) and every wedge in @parcel { land.has(wedge) or rest.has(wedge) }
   }
+
+  claim @harvests.size == old @harvests.size + 1
+    and every i, it in old @harvests { identical(@harvests[i], it) }
+  claim @harvests.last() is some(sale)
+    and identical(sale.land, land)
+    and sale.cutter == cutter
+    and sale.price == old @price
+    and @price == price_beyond(sale)
+    and @lead() == old @lead() + owed(:poppy, sale) - owed(:cornflower, sale)
+  claim every wedge: Wedge {
+    @parcel.has(wedge) == ((old @parcel).has(wedge) and not land.has(wedge))
+  }
+
+  claim @phase is :steering and identical(@furrow, old @furrow) and identical(@sown, old @sown)
 
   harvest = Harvest { land, sheaves: sheaves_in(land, @sown), price: @price, cutter }
   @parcel = @parcel.difference(land)

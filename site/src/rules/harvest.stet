@@ -32,6 +32,11 @@ pub fn sheaves_in(land: Parcel, sown: [Sheaf]) -> List<Sheaf> {
     result.has(sheaf) == (sown.has(sheaf) and land.has(sheaf.wedge))
   }
 
+  claim every farmer: Farmer {
+    result.count(it => it.owner == farmer)
+      == sown.count(it => it.owner == farmer and land.has(it.wedge))
+  }
+
   sown.filter(sheaf => land.has(sheaf.wedge))
 }
 

@@ -1,12 +1,17 @@
 // The game again, in a form that's quick to copy and to play. Only the search uses it: every move
-// that it suggests still has to get past the real rules. The tests play the two side by side.
-import ../rules/game { Game, Move }
-import ../rules/grid { Heading, Post, columns, rows }
-import ../rules/harvest { Farmer }
-import ../rules/parcel { Half }
+// that it suggests still has to get past the real rules. It's proved to play just as they do.
+import ../rules/furrow { Furrow }
+import ../rules/game { Game, Move, leads_to, made_choice, may_step, took_step }
+import ../rules/grid { Heading, Post, Wedge, columns, rows }
+import ../rules/harvest { Farmer, Harvest, Sheaf, owed }
+import ../rules/parcel { Cut, Half, Parcel, is_enclosed, is_open }
 import ./bits { Land, Lines, bit_at, index_of, land_of, line_between }
 
+part proofs/board
+
 pub type Stage = steering | choosing | over
+
+pub type PostIndex = Int where 0 <= it < 8 * (rows + 1)
 
 pub data Board {
   stage: Stage,
@@ -19,25 +24,104 @@ pub data Board {
   plowed: Lines,
   // A step onto one of these posts, which are on the hedge or the furrow, completes a cut.
   reached_posts: u64,
-  tip: Int,
+  tip: PostIndex,
   price: Int,
   // Poppy's coins, less Cornflower's.
   lead: Int,
 }
 
-data Step { to: Int, line: Lines, left: Land }
+// The board stands for this game.
+pub spec fn Board.mirrors(self, game: Game) -> Bool {
+  has_same_phase = match game.phase {
+    :steering => @stage == :steering
+    :choosing(cut) => @stage == :choosing and covers(@left_half, cut.left)
+    :over => @stage == :over
+  }
+
+  has_same_phase
+    and @turn == game.turn()
+    and @price == game.price
+    and @lead == game.lead()
+    and covers(@parcel, game.parcel)
+    and marks_sheaves(@poppy_sheaves, game.sown, :poppy)
+    and marks_sheaves(@cornflower_sheaves, game.sown, :cornflower)
+    and marks_lines(@plowed, game.furrow)
+    and marks_posts(@reached_posts, game.furrow)
+    and @tip == index_of(game.furrow.tip().x, game.furrow.tip().y)
+}
+
+spec fn covers(land: Land, parcel: Parcel) -> Bool {
+  land.is_in_field() and every wedge: Wedge { land.has(wedge) == parcel.has(wedge) }
+}
+
+spec fn marks_sheaves(marked: Land, sown: [Sheaf], farmer: Farmer) -> Bool {
+  opaque
+
+  every land: Land {
+    marked.within(land).count()
+      == sown.count(sheaf => sheaf.owner == farmer and land.has(sheaf.wedge))
+  }
+}
+
+spec fn marks_lines(plowed: Lines, furrow: Furrow) -> Bool {
+  opaque
+
+  every a: Post, b: Post {
+    if a.is_next_to(b) { plowed.has(a, b) == furrow.has_line(a, b) }
+  }
+}
+
+spec fn marks_posts(posts: u64, furrow: Furrow) -> Bool {
+  opaque
+
+  every post: Post { has_bit(posts, 8 * post.y + post.x) == furrow.meets(post) }
+}
+
+data Step { to: PostIndex, line: Lines, left: Land }
 
 // Every step that has land on both sides, by its post's index and then its heading.
-const steps = List.filled_by(8 * index_of(0, rows + 1), i => step_from(i / 8, Heading.all[i % 8]))
+type Steps { by_index: List<Step?> }
+  claim @by_index.size == 8 * 56
+  claim every i, step in @by_index {
+    is_step_from(step, Post { x: i / 8 % 8, y: i / 64 }, Heading.all[i % 8])
+  }
 
-fn step_from(index: Int, heading: Heading) -> Step? {
+const steps = all_steps()
+
+fn all_steps() -> Steps {
+  Steps {
+    by_index: List.filled_by(8 * index_of(0, rows + 1), i => step_from(i / 8, Heading.all[i % 8])),
+  }
+}
+
+fn step_from(index: PostIndex, heading: Heading) -> Step? {
+  claim is_step_from(result, Post { x: index % 8, y: index / 8 }, heading)
+
   from = Post { x: index % 8, y: index / 8 }
   (to, left) = (try from.toward(heading), try from.left_of(heading))
   if from.right_of(heading) is none { return none }
+  proof bits.empty_by_count()
   Step { to: index_of(to.x, to.y), line: line_between(from, to), left: land_of([left]) }
 }
 
+spec fn is_step_from(found: Step?, from: Post, heading: Heading) -> Bool {
+  if from.toward(heading) is some(to)
+      and from.left_of(heading) is some(left)
+      and from.right_of(heading) is not none {
+    found is some(step)
+      and step.to == 8 * to.y + to.x
+      and step.line == line_between(from, to)
+      and step.left.is_in_field()
+      and every wedge: Wedge { step.left.has(wedge) == (wedge == left) }
+      and every land: Land { step.left.within(land).is_empty() == not land.has(left) }
+  } else {
+    found is none
+  }
+}
+
 fn hedge_posts() -> u64 {
+  claim every post: Post { has_bit(result, 8 * post.y + post.x) == post.is_on_hedge() }
+
   var posts: u64 = 0
   for x in 0..=columns { posts |= bit_at(x, 0) | bit_at(x, rows) }
   for y in 0..=rows { posts |= bit_at(0, y) | bit_at(columns, y) }
@@ -45,13 +129,32 @@ fn hedge_posts() -> u64 {
 }
 
 pub fn board_of(game: Game) -> Board {
+  claim result.mirrors(game)
+
   posts = game.furrow.posts
   var plowed = Lines {}, reached_posts = hedge_posts()
+  proof bits.no_lines()
   for i in 1..posts.size {
+    invariant every a: Post, b: Post {
+      if a.is_next_to(b) {
+        plowed.has(a, b) == any k in 1..i {
+          (posts[k - 1] == a and posts[k] == b) or (posts[k - 1] == b and posts[k] == a)
+        }
+      }
+    }
+
+    invariant every post: Post {
+      has_bit(reached_posts, 8 * post.y + post.x) == (post.is_on_hedge() or posts[..i].has(post))
+    }
+
+    spec before = plowed
     plowed.add(line_between(posts[i - 1], posts[i]))
+    proof bits.one_more_line(before, plowed, posts[i - 1], posts[i])
+    proof one_more_post(reached_posts, posts[i])
     reached_posts |= bit_at(posts[i].x, posts[i].y)
   }
 
+  prove marks_lines(plowed, game.furrow) and marks_posts(reached_posts, game.furrow)
   Board {
     stage: match game.phase {
       :steering => :steering
@@ -72,20 +175,48 @@ pub fn board_of(game: Game) -> Board {
 }
 
 fn sheaves_of(game: Game, farmer: Farmer) -> Land {
+  claim marks_sheaves(result, game.sown, farmer)
+
   land_of(game.sown.filter(sheaf => sheaf.owner == farmer).map(sheaf => sheaf.wedge))
 }
 
 // This is none if the move isn't allowed.
 pub fn Board.after(self, move: Move) -> Board? {
+  // It allows just the moves that the game does, and after any of them it still mirrors the game.
+  claim every game: Game {
+    if @mirrors(game) { (result is not none) == game.allows(move) }
+  }
+
+  claim every game: Game {
+    if @mirrors(game) and result is some(next) and game.after(move) returns later {
+      next.mirrors(later)
+    }
+  }
+
+  // One choice never leads straight to another, which is why a search comes to an end.
+  claim if result is some(next) {
+    (move is :keep(_)) == (@stage == :choosing) and (move is :steer(_) or next.stage != :choosing)
+  }
+
   match move {
-    :steer(heading) if @stage == :steering => @after_step(try @open_step(heading))
-    :keep(half) if @stage == :choosing => @after_choice(half)
+    :steer(heading) if @stage == :steering => {
+      proof same_open_steps(self, heading)
+      step = try @open_step(heading)
+      next = @after_step(step)
+      proof same_steps(self, heading, step, next)
+      next
+    }
+    :keep(half) if @stage == :choosing => {
+      next = @after_choice(half)
+      proof same_choices(self, half, next)
+      next
+    }
     else => none
   }
 }
 
 fn Board.open_step(self, heading: Heading) -> Step? {
-  step = try steps[8 * @tip + Int(heading)]
+  step = try steps.by_index[8 * @tip + Int(heading)]
   if step.left.within(@parcel).is_empty() or @plowed.block(step.line) { none } else { step }
 }
 
@@ -107,15 +238,20 @@ fn Board.discarded_by(self, kept: Half) -> Land {
 }
 
 fn Board.after_choice(self, half: Half) -> Board {
-  var next = Board { ..self, stage: :steering, left_half: Land {} }
-  next.reap(@discarded_by(half), @turn.rival())
-  can_steer = Heading.all.any(heading => next.open_step(heading) is not none)
-  if not can_steer or next.sheaves_in(next.parcel) == (0, 0) {
-    next.reap(copy next.parcel, none)
-    next.stage = :over
-  }
+  next = @after_sale(half)
+  if next.has_play_left() { next } else { Board { ..next.reaped(next.parcel, none), stage: :over } }
+}
 
-  next
+fn Board.after_sale(self, kept: Half) -> Board {
+  Board { ..@reaped(@discarded_by(kept), @turn.rival()), stage: :steering, left_half: Land {} }
+}
+
+fn Board.has_play_left(self) -> Bool {
+  claim never panics
+  claim result
+    == (@sheaves_in(@parcel) != (0, 0) and any heading: Heading { @open_step(heading) is not none })
+
+  Heading.all.any(heading => @open_step(heading) is not none) and @sheaves_in(@parcel) != (0, 0)
 }
 
 // Poppy's and then Cornflower's.
@@ -130,10 +266,13 @@ fn Board.gain_from(self, land: Land, cutter: Farmer?) -> Int {
   @price * (poppy - cornflower + bonus)
 }
 
-fn Board.reap(edit self, land: Land, cutter: Farmer?) {
-  @lead += @gain_from(land, cutter)
-  if @sheaves_in(land) != (0, 0) { @price = max(@price - 1, 1) }
-  @parcel = @parcel.without(land)
+fn Board.reaped(self, land: Land, cutter: Farmer?) -> Board {
+  Board {
+    ..self,
+    lead: @lead + @gain_from(land, cutter),
+    price: if @sheaves_in(land) == (0, 0) { @price } else { max(@price - 1, 1) },
+    parcel: @parcel.without(land),
+  }
 }
 
 // The rest are leads from the side of the farmer to move.

@@ -16,6 +16,23 @@ pub proof fn no_land() {
   claim every other: Land { Land {}.within(other).count() == 0 }
 }
 
+pub proof fn empty_by_count() {
+  claim every land: Land { land.is_empty() == (land.count() == 0) } by {
+    zero_by_count(land.north)
+    zero_by_count(land.east)
+    zero_by_count(land.south)
+    zero_by_count(land.west)
+    prove land.is_empty()
+      == (land.north == 0 and land.east == 0 and land.south == 0 and land.west == 0) by bits
+  }
+}
+
+proof fn zero_by_count(word: u64) { claim (word == 0) == (word.count_ones() == 0) by bits }
+
+pub proof fn no_lines() {
+  claim every a: Post, b: Post { not Lines {}.has(a, b) } by { unfold Lines {}.has(a, b) }
+}
+
 proof fn one_more_wedge(land: Land, wedge: Wedge) {
   spec more = with_wedge(land, wedge)
 

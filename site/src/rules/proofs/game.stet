@@ -1,0 +1,114 @@
+// What the rules come to, in the form that other proofs use.
+part of game
+
+pub proof fn step_by_its_left(land: Parcel, furrow: Furrow, heading: Heading) {
+  spec from = furrow.tip()
+
+  require is_enclosed(land, furrow)
+
+  claim may_step(land, furrow, heading)
+    == (from.toward(heading) is some(to)
+      and from.left_of(heading) is some(left)
+      and from.right_of(heading) is not none
+      and land.has(left)
+      and not furrow.has_line(from, to)
+      and not furrow.crosses(from, to))
+
+  unfold may_step(land, furrow, heading)
+  if from.toward(heading) is some(to) and not furrow.crosses(from, to) {
+    step_has_two_sides(furrow, from, heading, to)
+    if from.left_of(heading) is some(left) and from.right_of(heading) is some(right) {
+      parcel.open_across(furrow, from, to, left, right)
+    }
+  }
+}
+
+proof fn moves_are_open_steps(game: Game) {
+  require game.phase is :steering
+  claim game.can_go_on() == any heading: Heading { may_step(game.parcel, game.furrow, heading) }
+
+  prove every heading: Heading {
+    game.allows(:steer(heading)) == may_step(game.parcel, game.furrow, heading)
+  }
+}
+
+// It's a loose limit, which only has to show that adding to a lead can't overflow.
+pub proof fn lead_is_limited(game: Game) {
+  claim game.lead().abs() <= 1 << 61
+
+  pigeonhole_in_range(
+    game.sown,
+    it => 28 * it.wedge.row + 4 * it.wedge.column + Int(it.wedge.side),
+    0,
+    168,
+  )
+  prove every it in game.harvests { it.sheaves.size <= 168 }
+  prove every it in game.harvests {
+    0 <= owed(:poppy, it) <= 6720 and 0 <= owed(:cornflower, it) <= 6720
+  }
+
+  prove 0 <= game.harvests.sum(it => owed(:poppy, it)) <= 6720 * game.harvests.size
+  prove 0 <= game.harvests.sum(it => owed(:cornflower, it)) <= 6720 * game.harvests.size
+}
+
+pub proof fn halves_are_enclosed(game: Game) {
+  claim if game.phase is :choosing(cut) {
+    is_enclosed(cut.left, game.furrow) and is_enclosed(cut.right, game.furrow)
+  }
+}
+
+pub spec fn took_step(before: Game, heading: Heading, after: Game) -> Bool {
+  (from, to) = (before.furrow.tip(), after.furrow.tip())
+  from.toward(heading) == to
+    and after.furrow.posts == before.furrow.posts + [to]
+    and after.parcel == before.parcel
+    and after.sown == before.sown
+    and after.price == before.price
+    and after.lead() == before.lead()
+    and after.phase is not :over
+    and (after.phase is :choosing(_)) == before.furrow.meets(to)
+    and if after.phase is :choosing(cut) {
+      from.left_of(heading) is some(left) and cut.left.has(left)
+    }
+}
+
+pub spec fn made_choice(before: Game, half: Half, after: Game) -> Bool {
+  :choosing(cut) = before.phase else return false
+  sale = after.harvests.get(before.harvests.size) else return false
+  last = after.harvests[after.harvests.size - 1]
+  lead = before.lead() + owed(:poppy, sale) - owed(:cornflower, sale)
+  price = price_beyond(sale)
+  is_kept = if has_play_left(cut.land(half), before.furrow, before.sown) {
+    after.phase is :steering
+      and after.lead() == lead
+      and after.price == price
+      and every wedge: Wedge { after.parcel.has(wedge) == cut.land(half).has(wedge) }
+  } else {
+    after.phase is :over
+      and last.cutter is none
+      and last.price == price
+      and after.lead() == lead + owed(:poppy, last) - owed(:cornflower, last)
+      and after.price == price_beyond(last)
+      and every wedge: Wedge { last.land.has(wedge) == cut.land(half).has(wedge) }
+  }
+
+  is_kept
+    and identical(after.furrow, before.furrow)
+    and identical(after.sown, before.sown)
+    and (every wedge: Wedge { sale.land.has(wedge) == cut.land(half.other()).has(wedge) })
+    and sale.price == before.price
+    and sale.cutter == before.turn().rival()
+}
+
+pub spec fn price_beyond(sale: Harvest) -> Int {
+  if sale.sheaves.is_empty() { sale.price } else { max(sale.price - 1, 1) }
+}
+
+pub spec fn leads_to(before: Game, move: Move, after: Game) -> Bool {
+  opaque
+
+  match move {
+    :steer(heading) => took_step(before, heading, after)
+    :keep(half) => made_choice(before, half, after)
+  }
+}
