@@ -3,7 +3,7 @@
 import ../rules/furrow { Furrow }
 import ../rules/game { Game, Move, leads_to, made_choice, may_step, took_step }
 import ../rules/grid { Heading, Post, Wedge, columns, rows }
-import ../rules/harvest { Farmer, Harvest, Sheaf, owed }
+import ../rules/harvest { Farmer, Harvest, Sheaf, count_owned, owed }
 import ../rules/parcel { Cut, Half, Parcel, is_enclosed, is_open }
 import ./bits { Land, Lines, bit_at, index_of, land_of, line_between }
 
@@ -280,11 +280,61 @@ fn Board.for_mover(self, lead: Int) -> Int {
   if @turn == :poppy { lead } else { -lead }
 }
 
-pub fn Board.banked(self) -> Int { @for_mover(@lead) }
+pub fn Board.banked(self) -> Int {
+  claim result == @lead_of(@turn)
+
+  @for_mover(@lead)
+}
 
 pub fn Board.gain_from_keeping(self, half: Half) -> Int {
+  claim result == @gain_of(half)
+
   @for_mover(@gain_from(@discarded_by(half), @turn.rival()))
 }
 
 // This supposes that everything still standing sells at today's price.
-pub fn Board.estimate(self) -> Int { @for_mover(@lead + @gain_from(@parcel, none)) }
+pub fn Board.estimate(self) -> Int {
+  claim result == @prospect_of(@turn)
+
+  @for_mover(@lead + @gain_from(@parcel, none))
+}
+
+// The search's claims use these in their place, since they can't overflow.
+pub spec fn Board.lead_of(self, farmer: Farmer) -> Int {
+  if farmer == :poppy { @lead } else { -@lead }
+}
+
+spec fn Board.owned(self, farmer: Farmer, land: Land) -> Int {
+  (if farmer == :poppy { @poppy_sheaves } else { @cornflower_sheaves }).within(land).count()
+}
+
+pub spec fn Board.gain_of(self, kept: Half) -> Int {
+  land = @discarded_by(kept)
+  @price * (@owned(@turn, land) - 2 * @owned(@turn.rival(), land))
+}
+
+pub spec fn Board.prospect_of(self, farmer: Farmer) -> Int {
+  @lead_of(farmer) + @price * (@owned(farmer, @parcel) - @owned(farmer.rival(), @parcel))
+}
+
+// What those figures are in the real game.
+pub proof fn figures_are_real(board: Board, game: Game, farmer: Farmer, half: Half) {
+  spec (standing, chooser) = (game.standing(), game.turn())
+
+  require board.mirrors(game)
+
+  claim board.lead_of(farmer)
+    == game.harvests.sum(it => owed(farmer, it)) - game.harvests.sum(it => owed(farmer.rival(), it))
+  claim board.prospect_of(farmer)
+    == board.lead_of(farmer)
+      + game.price * (count_owned(standing, farmer) - count_owned(standing, farmer.rival()))
+  claim if game.phase is :choosing(_) and game.after(:keep(half)) returns later {
+    sale = later.harvests[game.harvests.size]
+    board.gain_of(half) == owed(chooser, sale) - owed(chooser.rival(), sale)
+  }
+
+  same_sheaves(board, board.parcel, game.parcel, game.sown)
+  if game.phase is :choosing(_) and game.after(:keep(half)) returns later {
+    same_gain(board, game, half, later)
+  }
+}

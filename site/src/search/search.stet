@@ -3,7 +3,9 @@
 import random
 import ../rules/game { Move, every_move }
 import ./board { Board }
-import ./forcing { can_force_win, is_legal, lets_win, steps_after }
+import ./forcing {
+  Standing, can_force_win, can_secure, ends_game, is_legal, lets_secure, lets_win, steps_after,
+}
 
 // After a move, its farmer can force a win, or neither can, or the rival can. The best is first.
 pub type Fate = win | open | loss
@@ -42,6 +44,10 @@ const above_any = Worth { winner: 2, lead: 0 }
 
 fn Worth.to_rival(self) -> Worth { Worth { winner: -@winner, lead: -@lead } }
 
+spec fn Worth.own(self) -> Standing { (@winner, @lead) }
+
+spec fn Worth.rivals(self) -> Standing { (-@winner, -@lead) }
+
 // Looks `depth` steps ahead, and through every choice on the way. `seed` settles ties.
 export fn advise(board: Board, depth: u8, seed: u32) -> Advice {
   spec mover = board.turn
@@ -70,6 +76,24 @@ export fn advise(board: Board, depth: u8, seed: u32) -> Advice {
 
   // It calls a move a forced win or a forced loss just when it is one.
   claim every rating in result.ratings { has_true_fate(rating, board, depth) }
+
+  // Its figures are right, and there's a rating for every legal move.
+  claim every rating in result.ratings { has_true_figures(rating, board, depth) }
+  claim every move in every_move {
+    if is_legal(board, move) {
+      any it in result.ratings { it.move == move }
+    }
+  }
+
+  // It picks the first, and of the moves that are level with that, none has a better harvest and
+  // play left together.
+  claim every it in result.ratings {
+    best = result.ratings[0]
+    result.line.first() == best.move
+      and if (it.fate, it.loss_depth) == (best.fate, best.loss_depth) {
+        it.harvest + it.play_left <= best.harvest + best.play_left
+      }
+  }
 
   var line = List<Move>(), position = board
   ratings = rate_moves(board, depth, seed)
@@ -100,8 +124,10 @@ fn rate_moves(board: Board, depth: Int, seed: u32) -> List<Rating> {
   }
 
   claim every rating in result { has_true_fate(rating, board, depth) }
+  claim every rating in result { has_true_figures(rating, board, depth) }
   claim every it in result {
-    (Int(result[0].fate), -result[0].loss_depth) <= (Int(it.fate), -it.loss_depth)
+    (Int(result[0].fate), -result[0].loss_depth, -result[0].harvest - result[0].play_left)
+      <= (Int(it.fate), -it.loss_depth, -it.harvest - it.play_left)
   }
 
   var ratings = every_move.filter_map(move => rate(board, move, depth))
@@ -121,6 +147,23 @@ spec fn has_true_fate(rating: Rating, board: Board, depth: Int) -> Bool {
     }
 }
 
+// The harvest is the discarded half's. With the play left, it comes to a lead that the mover can be
+// sure of, and that the rival can hold them to.
+spec fn has_true_figures(rating: Rating, board: Board, depth: Int) -> Bool {
+  winner = match rating.fate {
+    :win => 1
+    :open => 0
+    :loss => -1
+  }
+
+  lead = board.lead_of(board.turn) + rating.harvest + rating.play_left
+  rating.harvest == (if rating.move is :keep(half) { board.gain_of(half) } else { 0 })
+    and lets_secure(board.turn, board, rating.move, depth, (winner, lead))
+    and lets_secure(board.turn.rival(), board, rating.move, depth, (-winner, -lead))
+    and rating.ends_game == ends_game(board, rating.move)
+    and (rating.fate == :loss or rating.loss_depth == 0)
+}
+
 fn rate(board: Board, move: Move, depth: Int) -> Rating? {
   claim if result is some(rating) {
     rating.move == move and has_true_fate(rating, board, depth)
@@ -128,9 +171,17 @@ fn rate(board: Board, move: Move, depth: Int) -> Rating? {
     not is_legal(board, move)
   }
 
+  claim if result is some(rating) { has_true_figures(rating, board, depth) }
+
   next = try board.after(move)
   worth = value_after(next, move, depth, below_any, above_any)
-  fate: Fate = if worth.winner > 0 { :win } else if worth.winner < 0 { :loss } else { :open }
+  fate: Fate = match worth.winner {
+    1 => :win
+    0 => :open
+    -1 => :loss
+    else => panic("a game that isn't over always has a move")
+  }
+
   harvest = if move is :keep(half) { board.gain_from_keeping(half) } else { 0 }
   Rating {
     move,
@@ -171,6 +222,8 @@ fn value(board: Board, depth: Int, low: Worth, high: Worth) -> Worth {
   spec wins = can_force_win(board.turn, board, depth)
   spec loses = can_force_win(board.turn.rival(), board, depth)
   claim names_winner(result, low, high, wins, loses)
+  claim result <= low or can_secure(board.turn, board, depth, result.own())
+  claim result >= high or can_secure(board.turn.rival(), board, depth, result.rivals())
 
   if board.stage == :over {
     return Worth { winner: board.banked().sign(), lead: board.banked() }
@@ -187,6 +240,10 @@ fn value(board: Board, depth: Int, low: Worth, high: Worth) -> Worth {
     )
 
     invariant low <= best < high and names_winner(best, low, high, one_wins, all_lose)
+    invariant best == low or can_secure(board.turn, board, depth, best.own())
+    invariant every it in every_move[..at] {
+      not is_legal(board, it) or lets_secure(board.turn.rival(), board, it, depth, best.rivals())
+    }
 
     next = board.after(move) else continue
     best = max(best, value_after(next, move, depth, best, high))
@@ -203,6 +260,8 @@ fn value_after(next: Board, move: Move, depth: Int, low: Worth, high: Worth) -> 
   spec wins = can_force_win(mover, next, steps_after(move, depth))
   spec loses = can_force_win(mover.rival(), next, steps_after(move, depth))
   claim names_winner(result, low, high, wins, loses)
+  claim result <= low or can_secure(mover, next, steps_after(move, depth), result.own())
+  claim result >= high or can_secure(mover.rival(), next, steps_after(move, depth), result.rivals())
 
   match move {
     :steer(_) => value(next, depth - 1, high.to_rival(), low.to_rival()).to_rival()

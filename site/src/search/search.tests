@@ -23,11 +23,8 @@ fn minimax_after(game: Game, move: Move, farmer: Farmer, depth: Int) -> (Int, In
   minimax(game.after(move), farmer, if move is :steer(_) { depth - 1 } else { depth })
 }
 
-test "every legal move is rated as plain minimax would rate it" (number: FieldNumber, seed: u32) {
-  set_time_limit(120s)
-  games = random_game(number, seed)
-  game = games[seed % games.size]
-  (farmer, depth) = (game.turn(), 1 + number % 3)
+fn expect_rated_as_by_minimax(game: Game, depth: Int, seed: u32) {
+  farmer = game.turn()
   ratings = advise(board_of(game), u8(depth), seed).ratings
   expect ratings.size == game.legal_moves().size
   for rating in ratings {
@@ -36,6 +33,53 @@ test "every legal move is rated as plain minimax would rate it" (number: FieldNu
     expect lead_of(farmer, game) + rating.total() == lead
     sale = game.after(rating.move).harvests.get(game.harvests.size)
     expect rating.harvest == (sale.map(it => it.pay(farmer) - it.pay(farmer.rival())) else 0)
+  }
+}
+
+test "every legal move is rated as plain minimax would rate it" (number: FieldNumber, seed: u32) {
+  set_time_limit(120s)
+  games = random_game(number, seed)
+  expect_rated_as_by_minimax(games[seed % games.size], 1 + number % 3, seed)
+}
+
+// The anchor is shut into a small parcel, so that every line can be tried on the real rules.
+test "so is every move at the Neighbor's depth, the hint's and the Old hand's" {
+  set_time_limit(120s)
+  endings: List<(FieldNumber, Int, List<Move>)> = [
+    (
+      99,
+      5,
+      [
+        :steer(:south_east), :steer(:south_east), :steer(:south_west), :keep(:right),
+        :steer(:north),
+      ],
+    ),
+    (
+      1187,
+      8,
+      [
+        :steer(:north_east), :steer(:north_east), :steer(:east), :steer(:north), :keep(:left),
+        :steer(:south_west),
+      ],
+    ),
+    (
+      123,
+      11,
+      [
+        :steer(:east), :steer(:south_east), :steer(:south_east), :steer(:east), :steer(:south),
+        :keep(:right), :steer(:north_west), :keep(:left), :steer(:south), :keep(:right),
+        :steer(:north_west), :steer(:north_west), :steer(:south),
+      ],
+    ),
+  ]
+  for (field, depth, moves) in endings {
+    var game = Game(sow(field))
+    for move in moves { game = game.after(move) }
+    expect_rated_as_by_minimax(game, depth, 0)
+
+    // The last of those steps makes a difference.
+    expect advise(board_of(game), u8(depth - 1), 0).ratings
+      != advise(board_of(game), u8(depth), 0).ratings
   }
 }
 

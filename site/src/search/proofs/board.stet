@@ -276,3 +276,18 @@ proof fn same_choice(board: Board, before: Game, half: Half, next: Board, after:
     }
   }
 }
+
+proof fn same_gain(board: Board, before: Game, half: Half, after: Game) {
+  require board.mirrors(before) and leads_to(before, :keep(half), after)
+  claim after.harvests.get(before.harvests.size) is some(sale)
+    and board.gain_of(half) == owed(board.turn, sale) - owed(board.turn.rival(), sale)
+
+  unfold leads_to(before, :keep(half), after)
+  bits.land_by_wedges(board.parcel, board.left_half)
+  same_sheaves(
+    board,
+    board.discarded_by(half),
+    after.harvests[before.harvests.size].land,
+    before.sown,
+  )
+}
