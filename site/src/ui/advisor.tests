@@ -3,6 +3,7 @@ import ../helpers {
   click_all, cut_corner, headline, open_game, open_page, open_saved, save, saved_moves, scores,
 }
 import ../rules/game { Move }
+import ../rules/grid { Heading }
 import ../rules/record { Player }
 
 with test_tabs
@@ -112,11 +113,17 @@ test "the first hint of a game leaves it open" {
   expect not remark(tab).contains("force")
 }
 
+fn computers_move(record: Record) -> Move {
+  tab = open_saved(record)
+  expect becomes_true(5s, () => saved_moves(tab).size > record.moves.size)
+  move = saved_moves(tab)[record.moves.size]
+  tab.close()
+  move
+}
+
 fn step_on_field_85(cornflower: Player) -> Move {
   moves: List<Move> = [:steer(:north_east), :steer(:east), :steer(:north_west)]
-  tab = open_saved(Record { field: 85, cornflower, moves })
-  expect becomes_true(5s, () => saved_moves(tab).size == 4)
-  saved_moves(tab)[3]
+  computers_move(Record { field: 85, cornflower, moves })
 }
 
 test "the Farmhand doesn't hand over the game" {
@@ -140,4 +147,42 @@ test "the computer keeps a half that wins, though the other has the better lead"
   expect becomes_true(5s, () => saved_moves(tab).size > 6)
   expect saved_moves(tab)[6] == :keep(:left)
   expect headline(tab) == "Cornflower wins, 597 to 374"
+}
+
+// The rest are positions where no other depth from 1 to 12 gives the same step, or the same
+// figures.
+
+test "the Farmhand steers by looking 2 steps ahead, the Neighbor 5 and the Old hand 11" {
+  set_time_limit(120s)
+  east = Move.steer(:east)
+  moves: List<Move> = [east, east, :steer(:south_west)]
+  expect computers_move(Record { field: 185, cornflower: :farmhand, moves }) == east
+  expect computers_move(Record { field: 37, cornflower: :neighbor, moves: [east] })
+    == :steer(:north_west)
+  expect computers_move(Record { field: 310, cornflower: :old_hand, moves: [east] }) == east
+}
+
+fn reason_for_choice(field: Int, cornflower: Player, headings: [Heading]) -> Text {
+  tab = open_saved(Record { field, cornflower, moves: headings.map(it => Move.steer(it)) })
+  expect becomes_true(5s, () => not remark(tab).is_empty())
+  reason = remark(tab)
+  tab.close()
+  reason
+}
+
+test "each of them looks just as far before choosing a half" {
+  set_time_limit(120s)
+  expect reason_for_choice(919, :farmhand, [:north_east, :north, :east, :south, :west])
+    .contains("that's +20 from the harvest and −15 from the play left.")
+  expect reason_for_choice(722, :neighbor, [:north_east, :north_east, :north])
+    .contains("that's −120 from the harvest and +49 from the play left.")
+  expect reason_for_choice(429, :old_hand, [:north_east, :north, :west])
+    .contains("that's −80 from the harvest and +74 from the play left.")
+}
+
+test "the hint looks 8 steps ahead, whoever the rival is" {
+  moves: List<Move> = [:steer(:south_east)]
+  poppy = each(Player.person, Player.old_hand)
+  expect hinted(open_saved(Record { field: 288, poppy, cornflower: :person, moves }))
+    .ends_with(" north")
 }
