@@ -1,7 +1,8 @@
 // Harvested land is drawn as a quilt. A patch is cloth of its cutter's color, and each sheaf leaves
 // a button of its owner's color, which says what it sold for.
 import browser
-import ../rules/harvest { Farmer, Harvest }
+import ../rules/grid { Wedge }
+import ../rules/harvest { Farmer, Harvest, Sheaf }
 import ./crop { draw_sheaf_at, trace_badge }
 import ./landscape { barn_point }
 import ./layout { Point, point, wedge_center }
@@ -111,14 +112,25 @@ fn draw_hem(pen: Pen, shape: Shape, ground: Color) {
 }
 
 pub fn draw_buttons(pen: Pen, harvest: Harvest) {
-  for sheaf in harvest.sheaves {
-    placed(pen, wedge_center(sheaf.wedge), 0.95, () => {
-      trace_badge(pen, sheaf.owner)
-      fill(pen, cream.css())
-      stroke(pen, color_of(sheaf.owner).css(), 4.0)
-      write(pen, "{harvest.rate(sheaf.owner)}", Point {}, 17, color_of(sheaf.owner).css())
-    })
+  // Each sheaf leaves one button, where it stood, with its owner and what it sold for.
+  claim draw_button.calls.size == harvest.sheaves.size
+  claim before draw_button(_, wedge, owner, coins) {
+    harvest.sheaves.get(draw_button.calls.size) == Sheaf { wedge, owner }
+      and coins == if harvest.cutter == owner { 2 * harvest.price } else { harvest.price }
   }
+
+  for sheaf in harvest.sheaves {
+    draw_button(pen, sheaf.wedge, sheaf.owner, harvest.rate(sheaf.owner))
+  }
+}
+
+fn draw_button(pen: Pen, wedge: Wedge, owner: Farmer, coins: Int) {
+  placed(pen, wedge_center(wedge), 0.95, () => {
+    trace_badge(pen, owner)
+    fill(pen, cream.css())
+    stroke(pen, color_of(owner).css(), 4.0)
+    write(pen, "{coins}", Point {}, 17, color_of(owner).css())
+  })
 }
 
 // For the first moments after a harvest, its sheaves fly to the barns and the takings rise from

@@ -52,6 +52,8 @@ pub spec fn owed(farmer: Farmer, harvest: Harvest) -> Int {
 
 // The coins that one of this farmer's sheaves fetches.
 pub fn Harvest.rate(self, farmer: Farmer) -> Int {
+  claim result * @sheaves.count(sheaf => sheaf.owner == farmer) == owed(farmer, self)
+
   if @cutter == farmer { 2 * @price } else { @price }
 }
 

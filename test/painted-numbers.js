@@ -1,0 +1,73 @@
+// Runs in the page, ahead of its own code. It plays a game on field 1, and reports all the text
+// that the canvas is given at four moments of it.
+localStorage.setItem("anchor-in-the-wheat", JSON.stringify({
+  field: 1,
+  poppy: "person",
+  cornflower: "person",
+  moves: [{ steer: "north_east" }, { steer: "north_east" }, { steer: "north" }],
+}));
+
+let painted = [];
+const fillText = CanvasRenderingContext2D.prototype.fillText;
+CanvasRenderingContext2D.prototype.fillText = function (text, x, y) {
+  const at = this.getTransform().transformPoint({ x, y });
+  const scale = 800 / this.canvas.width;
+  painted.push({ text, x: at.x * scale, y: at.y * scale, color: this.fillStyle });
+  fillText.call(this, text, x, y);
+};
+
+// Each frame begins by scaling the pen, so what was painted before that is one whole frame.
+let frameEnded = () => {};
+const setTransform = CanvasRenderingContext2D.prototype.setTransform;
+CanvasRenderingContext2D.prototype.setTransform = function (...matrix) {
+  if (this.canvas.isConnected) {
+    frameEnded(painted);
+    painted = [];
+  }
+  setTransform.apply(this, matrix);
+};
+
+const frame = () => new Promise(resolve => { frameEnded = resolve; });
+
+// This skips the frame that was begun before the page changed.
+async function frameWhere(isWanted) {
+  await frame();
+  for (;;) {
+    const texts = await frame();
+    if (isWanted(texts)) return texts;
+  }
+}
+
+async function button(label) {
+  for (;;) {
+    const found = document.querySelector(`button[aria-label="${label}"]`);
+    if (found) return found;
+    await frame();
+  }
+}
+
+// The page ignores a press that comes right after another, so this presses until the button goes.
+async function press(label) {
+  const found = await button(label);
+  while (found.isConnected) {
+    found.click();
+    await frame();
+  }
+}
+
+const hasTakings = texts => texts.some(it => it.text.startsWith("+"));
+
+async function play() {
+  const keep = await button("Keep half 2");
+  const choice = await frameWhere(() => true);
+  keep.dispatchEvent(new PointerEvent("pointerenter"));
+  const preview = await frameWhere(() => true);
+  await press("Keep half 2");
+  const sale = await frameWhere(hasTakings);
+  for (const label of ["Steer south-east", "Steer east", "Cut north-east", "Keep half 1"]) {
+    await press(label);
+  }
+  return { choice, preview, sale, end: await frameWhere(texts => !hasTakings(texts)) };
+}
+
+play().then(frames => fetch("report", { method: "POST", body: JSON.stringify(frames) }));
