@@ -18,6 +18,9 @@ pub type Phase = steering | choosing(Cut) | over
 pub const every_move: List<Move> =
   Heading.all.map(heading => Move.steer(heading)) + Half.all.map(half => Move.keep(half))
 
+// The search's claims go through this list, so a move that it left out would escape them.
+claim every move: Move { every_move.has(move) }
+
 pub type Game {
   pub readonly sown: List<Sheaf>,
   pub readonly furrow: Furrow,
@@ -56,7 +59,8 @@ pub spec fn price_after(harvests: [Harvest]) -> Int {
 
 pub fn Game.new(sown: List<Sheaf>) -> Game {
   proved require sown.all_distinct(sheaf => sheaf.wedge)
-  claim result.allows(:steer(:east))
+  claim result.sown == sown and result.harvests.is_empty()
+  claim result.furrow.steps() == 0 and result.turn() == :poppy and result.allows(:steer(:east))
 
   (furrow, field) = (Furrow(gate), whole_field())
   proof parcel.unplowed_land_is_one_piece(field, furrow)
