@@ -355,7 +355,6 @@ pub proof fn every_sheaf_is_harvested_once(game: Game, sheaf: Sheaf) {
   claim if game.phase is :over { times == 1 }
 
   prove every it in game.harvests { it.sheaves.has(sheaf) == it.land.has(sheaf.wedge) }
-  count_same(game.harvests, it => it.sheaves.has(sheaf), it => it.land.has(sheaf.wedge))
 }
 
 // The brief's rule again, on the map: the furrow runs along every edge that the two halves share.

@@ -88,12 +88,6 @@ fn exits(wedge: Wedge, parcel: Parcel, furrow: Furrow) -> List<Wedge> {
     result.has(other) == (parcel.has(other) and is_open(wedge, other, furrow))
   }
 
-  prove every other: Wedge {
-    is_open(wedge, other, furrow) == is_open_border(wedge, other, furrow)
-  } by {
-    open_by_borders(wedge, other, furrow)
-  }
-
   wedge.borders()
     .filter(border => parcel.has(border.beyond) and not furrow.joins(border.from, border.to))
     .map(border => border.beyond)

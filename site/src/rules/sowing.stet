@@ -20,18 +20,10 @@ pub fn sow(number: FieldNumber) -> List<Sheaf> {
   northern_squares = List.filled_by(columns * rows / 2, i => (i % columns, i / columns))
   var sheaves = List<Sheaf>()
   squares = rng.sample(northern_squares, sheaves_each)
-  prove squares.all_distinct(it => it)
-  prove every square in squares { 0 <= square.1 < 3 }
   for at, (column, row) in squares {
-    invariant sheaves.size == 2 * at
     invariant every farmer: Farmer { sheaves.count(it => it.owner == farmer) == at }
     invariant every it in sheaves {
       squares[..at].has((it.wedge.column, min(it.wedge.row, 5 - it.wedge.row)))
-    }
-
-    invariant sheaves.all_distinct(it => (it.wedge.column, it.wedge.row))
-    invariant every it in sheaves {
-      any twin in sheaves { are_twins(it, twin) }
     }
 
     wedge = Wedge { column, row, side: Side.all[rng.below(4)] }

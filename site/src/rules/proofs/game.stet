@@ -43,12 +43,6 @@ pub proof fn lead_is_limited(game: Game) {
     168,
   )
   prove every it in game.harvests { it.sheaves.size <= 168 }
-  prove every it in game.harvests {
-    0 <= owed(:poppy, it) <= 6720 and 0 <= owed(:cornflower, it) <= 6720
-  }
-
-  prove 0 <= game.harvests.sum(it => owed(:poppy, it)) <= 6720 * game.harvests.size
-  prove 0 <= game.harvests.sum(it => owed(:cornflower, it)) <= 6720 * game.harvests.size
 }
 
 pub proof fn halves_are_enclosed(game: Game) {

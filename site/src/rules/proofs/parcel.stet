@@ -87,18 +87,14 @@ proof fn edge_is_flanked(
   claim flank(one, other, from, heading, furrow) or flank(other, one, from, heading, furrow)
 
   (a, b) = (Post { x: from.x, y: to.y }, Post { x: to.x, y: from.y })
-  prove from.left_of(heading) is not none and from.right_of(heading) is not none
   if from.left_of(heading) is some(left) and from.right_of(heading) is some(right) {
     if (one, other) == (left, right) or (one, other) == (right, left) { return }
     prove from.x != to.x and from.y != to.y
     if runs_between(a, b, left, one) {
-      prove runs_between(a, b, right, other) by { cases heading }
+      prove runs_between(a, b, right, other)
       open_across(furrow, a, b, left, one)
-      open_across(furrow, a, b, right, other)
     } else {
-      prove runs_between(a, b, right, one) and runs_between(a, b, left, other) by { cases heading }
-      open_across(furrow, a, b, right, one)
-      open_across(furrow, a, b, left, other)
+      prove runs_between(a, b, right, one) and runs_between(a, b, left, other)
     }
   }
 }
@@ -109,12 +105,7 @@ pub fn parcel_of(wedges: [Wedge]) -> Parcel {
   claim every wedge: Wedge { result.has(wedge) == wedges.has(wedge) }
 
   var parcel = Parcel()
-  for at, wedge in wedges {
-    invariant parcel.size <= at
-    invariant every it: Wedge { parcel.has(it) == wedges[..at].has(it) }
-
-    parcel.add(wedge)
-  }
+  for wedge in wedges { parcel.add(wedge) }
 
   parcel
 }

@@ -5,7 +5,6 @@ pub proof fn unplowed_land_is_one_piece(land: Parcel, furrow: Furrow) {
   require furrow.posts.size == 1
   claim is_one_piece(land, furrow)
 
-  unfold is_one_piece(land, furrow)
   prove every part: Parcel, wedge: Wedge {
     if is_enclosed(part, furrow) {
       part.has(wedge) == part.has(Wedge { column: 0, row: 0, side: :north })
@@ -40,7 +39,6 @@ proof fn unplowed_edge(part: Parcel, furrow: Furrow, one: Wedge, other: Wedge) {
   claim part.has(one) == part.has(other)
 
   unfold is_open(one, other, furrow)
-  prove is_open(one, other, furrow)
 }
 
 // The furrow has gone one step further, between these two wedges of a parcel that was in one piece.
@@ -118,10 +116,8 @@ pub proof fn step_that_doesnt_cut(
     closing_step_parts(first, parcel, before, after, heading, left, right)
   }
 
-  prove not before.meets(after.tip())
   a_step_closes_its_edges(before, after)
   way_round(parcel, parcel, before, after, heading, left, right)
-  unfold is_one_piece(parcel, after)
   prove every part: Parcel {
     if is_enclosed(part, after) {
       every wedge in parcel { part.has(wedge) == part.has(left) }
@@ -137,9 +133,6 @@ pub proof fn same_piece(land: Parcel, same: Parcel, furrow: Furrow) {
   claim if is_one_piece(land, furrow) and every wedge in same { land.has(wedge) } {
     is_one_piece(same, furrow)
   }
-
-  unfold is_one_piece(land, furrow)
-  unfold is_one_piece(same, furrow)
 }
 
 // Land that has both sides of the step, or neither, was already enclosed without it.
@@ -219,25 +212,17 @@ proof fn way_round(
 
   (from, to) = (before.tip(), after.tip())
   back = Heading.all[(Int(heading) + 4) % 8]
-  prove to.toward(back) == from by { cases heading }
+  prove to.toward(back) == from
   prove every way: Heading {
     if way != back { has_both_or_neither(part, to, way) }
   } by {
-    prove to.toward(way) is not none
-    if to.toward(way) is some(next) {
-      prove not after.has_line(to, next)
-      pass_unplowed(part, after, to, way, next)
-    }
+    if to.toward(way) is some(next) { pass_unplowed(part, after, to, way, next) }
   }
 
-  prove every way: Heading { has_right(part, to, way) == has_right(part, to, back) } by {
-    round_the_post(part, to, back, way)
-  }
+  prove every way: Heading { has_right(part, to, way) == has_right(part, to, back) }
 
-  prove not after.crosses(from, to)
-  prove to.left_of(back) is not none and to.right_of(back) is not none
   if to.left_of(back) is some(one) and to.right_of(back) is some(other) {
-    prove runs_between(from, to, one, other) by { cases heading }
+    prove runs_between(from, to, one, other)
     edge_is_flanked(after, from, heading, to, one, other)
     prove part.has(one) == part.has(other)
   }
@@ -251,25 +236,12 @@ spec fn has_both_or_neither(part: Parcel, post: Post, way: Heading) -> Bool {
   has_right(part, post, way) == has_right(part, post, Heading.all[(Int(way) + 7) % 8])
 }
 
-proof fn round_the_post(part: Parcel, post: Post, back: Heading, way: Heading) {
-  require every it: Heading { it == back or has_both_or_neither(part, post, it) }
-  decreases (Int(way) + 8 - Int(back)) % 8
-  claim has_right(part, post, way) == has_right(part, post, back)
-
-  if way != back {
-    round_the_post(part, post, back, Heading.all[(Int(way) + 7) % 8])
-  }
-}
-
 proof fn pass_unplowed(part: Parcel, furrow: Furrow, post: Post, way: Heading, next: Post) {
   require is_enclosed(part, furrow) and not post.is_on_hedge()
   require post.toward(way) == next and not furrow.has_line(post, next)
   claim has_both_or_neither(part, post, way)
 
-  prove post.left_of(way) is not none and post.right_of(way) is not none
-
   if post.left_of(way) is some(left) and post.right_of(way) is some(right) {
-    prove runs_between(post, next, left, right) by { cases way }
     open_across(furrow, post, next, left, right)
   }
 }

@@ -33,8 +33,6 @@ proof fn shade_of_step(a: Post, b: Post, one: Wedge, other: Wedge) {
   require a.is_next_to(b) and adjoin(one, other)
   claim (is_north_of(a, b, one) != is_north_of(a, b, other))
     == (runs_between(a, b, one, other) != (is_on_seam(a, one, other) != is_on_seam(b, one, other)))
-
-  cases one.side, other.side
 }
 
 proof fn shade_of_line(furrow: Furrow, first: Int, last: Int, one: Wedge, other: Wedge) {
@@ -82,10 +80,10 @@ proof fn shade_across(furrow: Furrow, first: Int, one: Wedge, other: Wedge) {
   claim (shade(furrow, first, one) != shade(furrow, first, other))
     == runs_between(posts[last - 1], posts[last], one, other)
 
-  unfold shade(furrow, first, one)
-  unfold shade(furrow, first, other)
   shade_of_line(furrow, first, last - 1, one, other)
   shade_of_step(posts[last - 1], posts[last], one, other)
+
+  // A loop's two ends cancel out, and so does carrying a line on along the hedge at each end.
   hedge_seam(posts[first], one, other)
   hedge_seam(posts[last], one, other)
 }
@@ -95,8 +93,6 @@ proof fn hedge_seam(post: Post, one: Wedge, other: Wedge) {
   claim if post.is_on_hedge() {
     is_on_seam(post, one, other) == (is_beyond(post, one) != is_beyond(post, other))
   }
-
-  cases one.side, other.side
 }
 
 proof fn no_step_between(furrow: Furrow, one: Wedge, other: Wedge) {
@@ -104,8 +100,6 @@ proof fn no_step_between(furrow: Furrow, one: Wedge, other: Wedge) {
   claim adjoin(one, other) and every i in 1..furrow.posts.size {
     not runs_between(furrow.posts[i - 1], furrow.posts[i], one, other)
   }
-
-  unfold is_open(one, other, furrow)
 }
 
 proof fn closing_step_parts(

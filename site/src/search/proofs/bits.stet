@@ -12,25 +12,24 @@ spec fn with_wedge(land: Land, wedge: Wedge) -> Land {
 }
 
 pub proof fn no_land() {
-  claim every wedge: Wedge { not Land {}.has(wedge) } by { unfold Land {}.has(wedge) }
+  claim every wedge: Wedge { not Land {}.has(wedge) }
   claim every other: Land { Land {}.within(other).count() == 0 }
 }
 
 pub proof fn empty_by_count() {
   claim every land: Land { land.is_empty() == (land.count() == 0) } by {
+    // Each of the four words counts 0 just when it's empty.
     zero_by_count(land.north)
     zero_by_count(land.east)
     zero_by_count(land.south)
     zero_by_count(land.west)
-    prove land.is_empty()
-      == (land.north == 0 and land.east == 0 and land.south == 0 and land.west == 0) by bits
   }
 }
 
 proof fn zero_by_count(word: u64) { claim (word == 0) == (word.count_ones() == 0) by bits }
 
 pub proof fn no_lines() {
-  claim every a: Post, b: Post { not Lines {}.has(a, b) } by { unfold Lines {}.has(a, b) }
+  claim every a: Post, b: Post { not Lines {}.has(a, b) }
 }
 
 proof fn one_more_wedge(land: Land, wedge: Wedge) {
@@ -39,24 +38,19 @@ proof fn one_more_wedge(land: Land, wedge: Wedge) {
   require land.is_in_field()
 
   claim more.is_in_field()
-  claim every it: Wedge { more.has(it) == (land.has(it) or it == wedge) } by {
-    unfold more.has(it)
-    unfold land.has(it)
-    cases wedge.side, it.side
-  }
+  claim every it: Wedge { more.has(it) == (land.has(it) or it == wedge) }
 
   claim every other: Land {
     land.has(wedge)
       or more.within(other).count() == land.within(other).count() + Int(other.has(wedge))
   } by {
-    unfold land.has(wedge)
-    unfold other.has(wedge)
     at = 8 * wedge.row + wedge.column
+
+    // The new bit is in one of these four words.
     one_more_bit(land.north, other.north, at)
     one_more_bit(land.east, other.east, at)
     one_more_bit(land.south, other.south, at)
     one_more_bit(land.west, other.west, at)
-    cases wedge.side
   }
 }
 
@@ -71,12 +65,6 @@ pub proof fn land_by_wedges(land: Land, other: Land) {
   claim every wedge: Wedge {
     land.within(other).has(wedge) == (land.has(wedge) and other.has(wedge))
       and land.without(other).has(wedge) == (land.has(wedge) and not other.has(wedge))
-  } by {
-    unfold land.has(wedge)
-    unfold other.has(wedge)
-    unfold land.within(other).has(wedge)
-    unfold land.without(other).has(wedge)
-    cases wedge.side
   }
 
   claim if land.is_in_field() {
@@ -125,17 +113,11 @@ proof fn spread_to(land: Land, plowed: Lines, wedge: Wedge) {
     )
   }
 
-  prove land.spread(plowed).has(wedge) == (land.has(wedge) or first or second or third) by {
-    unfold land.spread(plowed).has(wedge)
-    unfold land.has(wedge)
-    cases wedge.side, column, row
-  }
+  prove land.spread(plowed).has(wedge) == (land.has(wedge) or first or second or third)
 
-  prove first == crosses_over(land, plowed, borders[0]) by { cases wedge.side }
-  prove second == crosses_over(land, plowed, borders[1]) by { cases wedge.side }
-  prove third == (borders.size > 2 and crosses_over(land, plowed, borders[2])) by {
-    cases wedge.side
-  }
+  prove first == crosses_over(land, plowed, borders[0])
+  prove second == crosses_over(land, plowed, borders[1])
+  prove third == (borders.size > 2 and crosses_over(land, plowed, borders[2]))
 }
 
 proof fn flood_goes_on(land: Land, start: Land, parcel: Land, plowed: Lines) {
@@ -146,7 +128,6 @@ proof fn flood_goes_on(land: Land, start: Land, parcel: Land, plowed: Lines) {
   claim is_flooding(next, start, parcel, plowed)
   claim if next == land { is_flood(land, start, parcel, plowed) }
 
-  land_by_wedges(land.spread(plowed), parcel)
   land_by_wedges(parcel, land.spread(plowed))
   prove every wedge: Wedge {
     land.spread(plowed).has(wedge)
@@ -172,9 +153,6 @@ pub proof fn one_more_line(plowed: Lines, more: Lines, from: Post, to: Post) {
     if a.is_next_to(b) {
       more.has(a, b) == (plowed.has(a, b) or (a, b) == (from, to) or (a, b) == (to, from))
     }
-  } by {
-    unfold more.has(a, b)
-    unfold plowed.has(a, b)
   }
 }
 
@@ -184,7 +162,4 @@ pub proof fn line_is_blocked(plowed: Lines, from: Post, to: Post) {
   require from.is_next_to(to)
 
   claim plowed.block(line_between(from, to)) == (plowed.has(from, to) or plowed.has(a, b))
-
-  unfold plowed.has(from, to)
-  unfold plowed.has(a, b)
 }

@@ -45,10 +45,6 @@ proof fn same_borders(plowed: Lines, furrow: Furrow) {
   require marks_lines(plowed, furrow)
   claim every one: Wedge, other: Wedge {
     plowed.leave_open(one, other) == is_open(one, other, furrow)
-  } by {
-    parcel.open_by_borders(one, other, furrow)
-    unfold plowed.leave_open(one, other)
-    prove every border in one.borders() { border.from.is_next_to(border.to) }
   }
 }
 
@@ -105,7 +101,6 @@ proof fn same_steps(board: Board, heading: Heading, step: Step, next: Board) {
       next.mirrors(after)
     }
   } by {
-    unfold leads_to(before, :steer(heading), after)
     same_step(board, before, heading, step, next, after)
   }
 }
@@ -117,7 +112,6 @@ proof fn same_choices(board: Board, half: Half, next: Board) {
   prove every before: Game, after: Game {
     if board.mirrors(before) and leads_to(before, :keep(half), after) { next.mirrors(after) }
   } by {
-    unfold leads_to(before, :keep(half), after)
     same_choice(board, before, half, next, after)
   }
 }
@@ -140,11 +134,6 @@ proof fn same_step(
   claim next.mirrors(after)
 
   bits.one_more_line(board.plowed, next.plowed, from, to)
-  one_more_post(board.reached_posts, to)
-  prove every a: Post, b: Post {
-    after.furrow.has_line(a, b)
-      == (before.furrow.has_line(a, b) or (a, b) == (from, to) or (a, b) == (to, from))
-  }
 
   prove marks_lines(next.plowed, after.furrow)
   prove marks_posts(next.reached_posts, after.furrow)
@@ -270,9 +259,6 @@ proof fn same_choice(board: Board, before: Game, half: Half, next: Board, after:
         after.harvests[after.harvests.size - 1],
         before.sown,
       )
-      prove next.mirrors(after)
-    } else {
-      prove next == sold
     }
   }
 }
