@@ -3,8 +3,7 @@ import ./furrow { Furrow }
 import ./grid { Heading, Post, Wedge, adjoin, rows, runs_between, whole_field }
 import ./harvest { Farmer, Harvest, Price, Sheaf, opening_price, owed, sheaves_in }
 import ./parcel {
-  is_one_piece, Cut, Half, Parcel, divides, find_cut, is_enclosed, is_fenced, is_joined,
-  step_has_two_sides, a_step_closes_its_edges,
+  Cut, Half, Parcel, divides, find_cut, is_enclosed, is_fenced, is_joined, is_one_piece,
 }
 
 part proofs/game
@@ -41,6 +40,7 @@ pub type Game {
   // Each harvest was sold at the price of its day, including the last.
   claim @price == price_after(@harvests)
   claim every i, harvest in @harvests { harvest.price == price_after(@harvests[..i]) }
+  // The furrow starts at the gate, and the land in play is one piece that it and the hedge enclose.
   claim @furrow.posts[0] == gate and is_enclosed(@parcel, @furrow)
   claim if @phase is :steering { is_one_piece(@parcel, @furrow) }
   // There's only a choice to make when a cut is complete.
@@ -140,11 +140,8 @@ fn step_through(parcel: Parcel, furrow: Furrow, heading: Heading) -> Step? {
   claim if result is some(step) { furrow.can_reach(step.to) and parcel.has(step.left) }
 
   from = furrow.tip()
-  proof unfold may_step(parcel, furrow, heading)
-  proof if from.toward(heading) is some(to) and not furrow.crosses(from, to) {
-    step_has_two_sides(furrow, from, heading, to)
-  }
-
+  proof step_by_its_left(parcel, furrow, heading)
+  proof sides_go_together(parcel, furrow, heading)
   step = Step {
     to: try from.toward(heading),
     left: try from.left_of(heading),
@@ -235,12 +232,15 @@ fn Game.steer(edit self, heading: Heading) -> Bool {
     any start in @parcel { is_joined(start, @parcel, @parcel, @furrow) }
   }
 
-  claim if result { @can_go_on() and took_step(old self, heading, self) }
+  claim if result { @can_go_on() }
+
+  // This sums those up, for the proof of the search's copy of the rules.
+  claim if result { took_step(old self, heading, self) }
 
   if @phase is not :steering { return false }
   step = step_through(@parcel, @furrow, heading) else return false
   @furrow.extend(step.to)
-  proof a_step_closes_its_edges(old @furrow, @furrow)
+  proof parcel.a_step_closes_its_edges(old @furrow, @furrow)
   if find_cut(@parcel, @furrow, step.left) is some(cut) {
     proof parcel.step_that_cuts(cut, @parcel, old @furrow, @furrow, heading, step.left, step.right)
     @phase = :choosing(cut)
@@ -294,6 +294,7 @@ fn Game.keep(edit self, half: Half) -> Bool {
   // What has been sold stays sold.
   claim every i, harvest in old @harvests { @harvests.get(i) == harvest }
 
+  // This sums those up, for the proof of the search's copy of the rules.
   claim if result { made_choice(old self, half, self) }
 
   :choosing(cut) = copy @phase else return false
@@ -320,6 +321,8 @@ fn Game.keep(edit self, half: Half) -> Bool {
 // Takes some land out of play, and sells the sheaves on it.
 fn Game.reap(edit self, land: Parcel, cutter: Farmer?) {
   proved require (every wedge in land { @parcel.has(wedge) }) and is_enclosed(land, @furrow)
+
+  // What's left is in one piece.
   proved require any rest: Parcel {
     is_one_piece(rest, @furrow) and every wedge in @parcel { land.has(wedge) or rest.has(wedge) }
   }

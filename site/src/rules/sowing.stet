@@ -23,7 +23,7 @@ pub fn sow(number: FieldNumber) -> List<Sheaf> {
   for at, (column, row) in squares {
     invariant every farmer: Farmer { sheaves.count(it => it.owner == farmer) == at }
     invariant every it in sheaves {
-      squares[..at].has((it.wedge.column, min(it.wedge.row, 5 - it.wedge.row)))
+      squares[..at].has((it.wedge.column, min(it.wedge.row, rows - 1 - it.wedge.row)))
     }
 
     wedge = Wedge { column, row, side: Side.all[rng.below(4)] }

@@ -104,6 +104,7 @@ fn step_from(index: PostIndex, heading: Heading) -> Step? {
   Step { to: index_of(to.x, to.y), line: line_between(from, to), left: land_of([left]) }
 }
 
+// The table's entry for this post and heading is right.
 spec fn is_step_from(found: Step?, from: Post, heading: Heading) -> Bool {
   if from.toward(heading) is some(to)
       and from.left_of(heading) is some(left)

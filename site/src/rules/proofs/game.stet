@@ -16,10 +16,29 @@ pub proof fn step_by_its_left(land: Parcel, furrow: Furrow, heading: Heading) {
 
   unfold may_step(land, furrow, heading)
   if from.toward(heading) is some(to) and not furrow.crosses(from, to) {
-    step_has_two_sides(furrow, from, heading, to)
+    parcel.step_has_two_sides(furrow, from, heading, to)
     if from.left_of(heading) is some(left) and from.right_of(heading) is some(right) {
       parcel.open_across(furrow, from, to, left, right)
     }
+  }
+}
+
+// A step that hasn't been taken has the parcel on both of its sides, or on neither.
+proof fn sides_go_together(land: Parcel, furrow: Furrow, heading: Heading) {
+  spec from = furrow.tip()
+
+  require is_enclosed(land, furrow)
+
+  claim if from.toward(heading) is some(to)
+      and from.left_of(heading) is some(left)
+      and from.right_of(heading) is some(right) {
+    furrow.has_line(from, to) or land.has(left) == land.has(right)
+  }
+
+  if from.toward(heading) is some(to)
+      and from.left_of(heading) is some(left)
+      and from.right_of(heading) is some(right) {
+    parcel.open_across(furrow, from, to, left, right)
   }
 }
 

@@ -1,18 +1,6 @@
 // Lemmas about which wedges the furrow parts.
 part of parcel
 
-pub spec fn is_open_border(one: Wedge, other: Wedge, furrow: Furrow) -> Bool {
-  any border in one.borders() {
-    border.beyond == other and not furrow.has_line(border.from, border.to)
-  }
-}
-
-pub proof fn open_by_borders(one: Wedge, other: Wedge, furrow: Furrow) {
-  claim is_open(one, other, furrow) == is_open_border(one, other, furrow)
-
-  unfold is_open(one, other, furrow)
-}
-
 proof fn open_both_ways(one: Wedge, other: Wedge, furrow: Furrow) {
   about is_open(one, other, furrow)
   claim is_open(one, other, furrow) == is_open(other, one, furrow)
