@@ -3,7 +3,8 @@
 A stray airship is dragging its anchor through a field that two farmers share. They take turns to steer it, one step at a time. Whenever a step cuts the parcel in two, the *other* farmer chooses which half stays in play, and the rest is harvested and sewn into a patchwork. Play against the computer at three strengths, play a friend at the same screen, or watch two computers.
 
     stet run --watch    # serves it at http://127.0.0.1:8080
-    stet test           # needs Chromium, for the canvas
+    stet test           # needs Chromium, for the canvas; add --scripts for test/, which needs Python
+    stet prove          # checks what's proved, below
     stet release        # writes the site to site/dist
 
 Click a post to steer, and a half or its card to keep it. Pointing at either shows what it would do. **Hint** dots the furrow that the search expects, and the computer says why it kept each half. A finished game can be replayed, and the current one is kept in the browser. **Rules** lists the keys.
@@ -36,26 +37,39 @@ A hint of the first or third kind says who can force a win. When this order sets
 
 ## What's proved
 
-These hold for every game, whatever the page's handlers do. The claims are in site/src/rules.
+Each proof covers the calls that return, so none rules out a panic. It stops where the page takes over, which is only tested.
 
-- The furrow is one unbroken line of single steps, and never retraces itself or crosses itself between posts.
-- A parcel splits only when the furrow runs along every border between its halves, and neither is empty. After a step that offers no choice, the parcel is still in one piece. Both rest on the list of which bits of land border each other, which is only tested.
-- Each step passes the turn. A choice harvests the other half at the current price, with the chooser's rival as its cutter, and either leaves the chosen half in play or ends the game.
+These hold for every game, whatever the page's handlers do. The claims are in site/src/rules, and speak of a map of the field, with its posts and triangles.
+
+- Just the moves under "The rules" are allowed, and any other changes nothing. A game that isn't over always has a move, and no game goes on for ever.
+- The furrow is one unbroken line of single steps from the west hedge, and never retraces itself or crosses itself between posts.
+- A step splits the parcel exactly when it reaches the hedge or the furrow. The furrow then runs along every edge that the halves share, and each half is one piece that isn't empty. After any other step, the parcel is still in one piece.
+- Poppy steers first, and each step passes the turn. A choice harvests the other half, with the chooser's rival as its cutter.
+- The game ends exactly when the half that's kept has no sheaves or no step, and that half then pays nobody double. Otherwise it stays in play.
 - Every sheaf is either standing or in exactly one harvest, and none is standing when the game ends. A harvest is never changed afterward.
-- A harvest pays each farmer its price for each of their own sheaves, twice that if they cut it, and nothing for the rival's.
+- Each harvest, including the last parcel, sells at 20 less one for each earlier harvest that had a sheaf, and never under 1. It pays each farmer that price for each of their own sheaves, twice that if they cut it, and nothing for the rival's.
+- A farmer's total is the sum of those payments. The farmer with more coins leads, or has won, and equal totals are a draw.
+- Every field has 16 sheaves for each farmer, no two in a square, and its south mirrors its north with the owners swapped.
 
-These hold for the search that the computer and the hint share, in every position and however far it looks. The claims are in site/src/search, and rest on its faster copy of the rules, which is only tested.
+These hold for the search that the computer and the hint share, in every position and however far it looks. The claims are in site/src/search.
 
-- It picks a legal move whenever there is one, and never gives up a win that it can force.
+- Its faster copy of the rules starts from the real game, allows the same moves, and after each has the same land, furrow, turn, price, lead and ending. The claims below are about play on that copy.
+- It rates every legal move, picks one whenever there is one, and never gives up a win that it can force.
 - It never picks a move that lets the rival force a win, or force it sooner, while another move doesn't.
 - It rates a move as a forced win, or as a forced loss, exactly when it is one.
+- Its figures are right. A choice's harvest is what the other half adds to the chooser's lead. With the play left, that comes to the lead that best play by both farmers reaches, when they put winning first. Where the look-ahead stops, each standing sheaf counts at that moment's price.
+- Of the moves that are level on winning and losing, it picks one with the best harvest and play left together.
+
+One thing is proved of the picture: drawing a harvest's buttons asks for one at each of its sheaves, with that sheaf's owner and what it sold for.
 
 ## What's only tested
 
-- That just the steps above are allowed, that a cut is complete exactly when it meets the hedge or the furrow, that the price falls, when a game ends, that it always does, the farmers' totals, and who has won.
-- That the fields are mirrored, with 16 sheaves for each farmer.
-- The rest of the search: its figures, that the best lead settles level moves, and that the dots after a step come to the hint's figure. Its copy of the rules is compared with the real ones move by move through random games. Its ratings are compared with plain minimax on the real rules up to three steps deep, and the move that it picks up to four. Its moves go through the real rules like anyone's.
-- The page: that it plays or hints the move that the search picked, what it says about that, its figures, the colors at chosen points of the canvas, the keys, undo, replay, saving, two tabs at once and small screens. How it looks was checked by eye.
+- How far each strength and the hint look. Each is tried in the page, on a position where no other depth from 1 to 12 gives the same answer.
+- That the dots after a step can be played, and come to the hint's figure. That the search ends, and how long it takes.
+- That left, right and the compass points are the right way round.
+- The search as it's built. It's compared with plain minimax on the real rules, up to four steps deep in random games, and at 5, 8 and 11 steps in three small endings. Its moves go through the real rules like anyone's.
+- The page: that it plays or hints the move that the search picked, what it says about that, its figures, the colors at chosen points of the canvas, the keys, undo, replay, saving, two tabs at once and small screens.
+- The numbers that reach the canvas. test/painted-numbers.py plays one game in the built page, and reads the text, place and color of each button, half and barn's takings. How it all looks was checked by eye.
 
 ## The code
 
@@ -65,5 +79,7 @@ These hold for the search that the computer and the hint share, in every positio
 | search/ | Alpha-beta search on bitboards, which runs as Wasm in a worker |
 | picture/ | Everything that's drawn on the canvas |
 | ui/ | The saved game, the computer's turns, and the views |
+
+The lemmas are in rules/proofs and search/proofs. They can be skipped, since the claims that they prove stand beside the code.
 
 The page uses Stet's look, icons, dialog, shortcuts and data table. It leaves out extra/undo, since the list of moves that's saved already gives undo and replay, and outlasts a reload. It leaves out toasts too, since the computer's reasons have to stay up for as long as someone wants to read them.
