@@ -1,6 +1,7 @@
-import test_tabs { BrowserTab, css, wait }
+import test_tabs { BrowserTab, css, open_blank_tab, wait }
 import ../helpers { click_all, color_at, cut_corner, headline, open_game, save, scores }
 import ../picture/layout { Point, point, wedge_center }
+import ../rules/grid { Wedge }
 import ../rules/record { Record }
 import ../rules/sowing { sow }
 
@@ -19,6 +20,16 @@ test "every sheaf is drawn where it stands, in its farmer's color" {
     color = color_at(tab, wedge_center(sheaf.wedge) + point(-10.0, 4.0))
     expect color == if sheaf.owner == :poppy { red } else { blue }
   }
+}
+
+test "the south of the field is drawn in a window that's 320 pixels wide" {
+  tab = open_blank_tab()
+  tab.resize(320, 640)
+  tab.visit("/")
+  wait(100ms)
+
+  poppys_sheaf = wedge_center(Wedge { column: 6, row: 5, side: :north })
+  expect color_at(tab, poppys_sheaf + point(-10.0, 4.0)) == red
 }
 
 test "steering plows a furrow, which can't be retraced or crossed" {
