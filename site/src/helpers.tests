@@ -6,6 +6,12 @@ import ./rules/record { Record }
 
 pub const storage_key = "anchor-in-the-wheat"
 
+// The sizes of windows from a small phone to a large monitor, with the phones held both ways.
+pub const windows: List<(Int, Int)> = [
+  (320, 568), (568, 320), (360, 740), (667, 375), (800, 390), (820, 1180), (800, 690), (1280, 620),
+  (1920, 1080),
+]
+
 pub fn open_page() -> BrowserTab {
   tab = open_tab("/")
   tab.set_frame_rate(2)

@@ -1,5 +1,5 @@
 import test_tabs { BrowserTab, css, open_blank_tab, wait }
-import ../helpers { click_all, color_at, cut_corner, headline, open_game, save, scores }
+import ../helpers { click_all, color_at, cut_corner, headline, open_game, save, scores, windows }
 import ../picture/layout { Point, point, wedge_center }
 import ../rules/grid { Wedge }
 import ../rules/record { Record }
@@ -54,6 +54,28 @@ fn ground_at(tab: BrowserTab, at: Point) -> Str {
     "red"
   } else {
     "wheat"
+  }
+}
+
+// This goes by hue, since a small sheaf's pixels are blended with its rim.
+fn expect_every_sheaf_in_place(tab: BrowserTab) {
+  wait(1s)
+  for sheaf in sow(1) {
+    hue = ground_at(tab, wedge_center(sheaf.wedge) + point(-10.0, 4.0))
+    expect hue == if sheaf.owner == :poppy { "red" } else { "blue" }
+  }
+}
+
+test "the whole field is drawn in any window, both as it opens and once it's turned and zoomed" {
+  set_time_limit(120s)
+  tab = open_blank_tab()
+  tab.set_frame_rate(2)
+  for (width, height) in windows {
+    tab.resize(width, height)
+    tab.visit("/")
+    expect_every_sheaf_in_place(tab)
+    tab.resize(height, width, pixel_ratio: 2.0)
+    expect_every_sheaf_in_place(tab)
   }
 }
 
