@@ -32,9 +32,10 @@ pub fn noise(index: Int, salt: Int) -> F64 {
 // Makes the pen's canvas so many pixels wide, and scales the picture's units to fill it.
 pub fn fit(pen: Pen, pixels: Int) {
   scale = F64(pixels) / layout.width
-  if pen.canvas.width != pixels {
+  height = (layout.height * scale).to_int_clamped(1, 4000)
+  if pen.canvas.width != pixels or pen.canvas.height != height {
     pen.canvas.width = pixels
-    pen.canvas.height = (layout.height * scale).to_int_clamped(1, 4000)
+    pen.canvas.height = height
   }
 
   pen.set_transform(scale, 0, 0, scale, 0, 0)
