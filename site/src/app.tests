@@ -51,6 +51,23 @@ test "the page fits a phone, a tablet and a small laptop, with a choice and a le
   }
 }
 
+test "a small phone shows all of the toolbar and the ledger" {
+  tab = open_game()
+  cut_corner(tab)
+  tab.click("Keep half 2")
+  tab.resize(320, 568)
+  expect not tab.overflows_horizontally(css("html"))
+  expect not tab.overflows_horizontally(css(".ledger"))
+}
+
+test "a phone on its side has room for the posts' buttons" {
+  tab = open_game()
+  tab.set_reduced_motion(true)
+  tab.resize(667, 375)
+  rings = tab.bounding_boxes(css(".post span"))
+  expect not rings[0].overlaps(rings[1])
+}
+
 test "random clicking never breaks the page" {
   set_time_limit(120s)
   tab = open_game()
