@@ -1,5 +1,7 @@
-import test_tabs { css }
-import ./helpers { click_all, cut_corner, headline, open_game, scores }
+import test_tabs { BrowserTab, css, wait }
+import ./helpers { click_all, cut_corner, headline, open_game, open_saved, save, scores, windows }
+import ./rules/game { long_game_moves }
+import ./rules/record { Record }
 
 with test_tabs
 
@@ -66,6 +68,46 @@ test "a phone on its side has room for the posts' buttons" {
   tab.resize(667, 375)
   rings = tab.bounding_boxes(css(".post span"))
   expect not rings[0].overlaps(rings[1])
+}
+
+fn expect_to_fit_every_window(tab: BrowserTab, parts: [Str]) {
+  for (width, height) in windows {
+    tab.resize(width, height)
+    cut_off = parts.filter(part => tab.overflows_horizontally(css(part)))
+    expect cut_off.map(part => "{part} at {width} by {height}") == []
+  }
+}
+
+test "nothing is cut off in any window, during a choice, after a long game or in a dialog" {
+  set_time_limit(120s)
+  parts = ["html", ".scores", ".purse", ".toolbar", ".toolbar button", ".ledger", "td", "th"]
+  tab = open_game()
+  cut_corner(tab)
+  click_all(tab, ["Keep half 2", "Steer south-east", "Steer east", "Cut north-east", "Hint"])
+  wait(1s)
+  expect_to_fit_every_window(tab, parts + [".choice", ".option", ".remark p"])
+
+  // This sale has the widest figures.
+  tab.click("Keep half 1")
+  expect_to_fit_every_window(tab, parts + [".replay"])
+  save(tab, Record { cornflower: :person, moves: long_game_moves })
+  expect_to_fit_every_window(tab, parts)
+  for label in ["Rules", "New game"] {
+    tab.click(label)
+    expect_to_fit_every_window(tab, ["dialog"])
+    tab.press("escape")
+  }
+}
+
+test "no two posts' buttons overlap in any window" {
+  set_time_limit(120s)
+  tab = open_saved(Record { cornflower: :person, moves: [:steer(:east)] })
+  tab.set_reduced_motion(true)
+  for (width, height) in windows {
+    tab.resize(width, height)
+    rings = tab.bounding_boxes(css(".post span"))
+    for ring in rings { expect rings.count(other => other.overlaps(ring)) == 1 }
+  }
 }
 
 test "random clicking never breaks the page" {

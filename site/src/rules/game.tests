@@ -42,25 +42,27 @@ fn sensible_moves(game: Game, keeps_larger: Bool) -> List<Move> {
   game.legal_moves()
 }
 
-// Every position of a game with 22 sales. Random games never last until the price stops falling.
+// A game on field 1 with 22 sales. Random games never last until the price stops falling.
+pub const long_game_moves: List<Move> = [
+  :steer(:south_east), :steer(:west), :keep(:left), :steer(:south_east), :steer(:north),
+  :keep(:right), :steer(:north_east), :steer(:north), :steer(:west), :steer(:south_east),
+  :keep(:right), :steer(:south), :steer(:south_west), :keep(:left), :steer(:south_east),
+  :keep(:left), :steer(:north), :steer(:south_east), :keep(:left), :steer(:north_east),
+  :steer(:north), :steer(:south_east), :steer(:west), :keep(:left), :steer(:south_east),
+  :keep(:left), :steer(:north), :keep(:right), :steer(:south_east), :keep(:left), :steer(:north),
+  :steer(:east), :keep(:left), :steer(:north_west), :steer(:east), :keep(:left),
+  :steer(:north_west), :steer(:north), :steer(:south_west), :steer(:east), :keep(:right),
+  :steer(:south), :keep(:right), :steer(:north_west), :keep(:left), :steer(:south),
+  :steer(:north_west), :steer(:east), :keep(:left), :steer(:north), :steer(:south_west),
+  :keep(:right), :steer(:north), :steer(:west), :steer(:north), :steer(:south_east), :keep(:left),
+  :steer(:north), :steer(:east), :steer(:south), :keep(:left), :steer(:north_east),
+  :steer(:south), :keep(:left), :steer(:east), :keep(:left), :steer(:north_west), :keep(:left),
+]
+
+// Every position of that game.
 pub fn long_game() -> List<Game> {
-  moves: List<Move> = [
-    :steer(:south_east), :steer(:west), :keep(:left), :steer(:south_east), :steer(:north),
-    :keep(:right), :steer(:north_east), :steer(:north), :steer(:west), :steer(:south_east),
-    :keep(:right), :steer(:south), :steer(:south_west), :keep(:left), :steer(:south_east),
-    :keep(:left), :steer(:north), :steer(:south_east), :keep(:left), :steer(:north_east),
-    :steer(:north), :steer(:south_east), :steer(:west), :keep(:left), :steer(:south_east),
-    :keep(:left), :steer(:north), :keep(:right), :steer(:south_east), :keep(:left), :steer(:north),
-    :steer(:east), :keep(:left), :steer(:north_west), :steer(:east), :keep(:left),
-    :steer(:north_west), :steer(:north), :steer(:south_west), :steer(:east), :keep(:right),
-    :steer(:south), :keep(:right), :steer(:north_west), :keep(:left), :steer(:south),
-    :steer(:north_west), :steer(:east), :keep(:left), :steer(:north), :steer(:south_west),
-    :keep(:right), :steer(:north), :steer(:west), :steer(:north), :steer(:south_east), :keep(:left),
-    :steer(:north), :steer(:east), :steer(:south), :keep(:left), :steer(:north_east),
-    :steer(:south), :keep(:left), :steer(:east), :keep(:left), :steer(:north_west), :keep(:left),
-  ]
   var games: List<Game> = [Game(sow(1))]
-  for move in moves { games.push(games[games.size - 1].after(move)) }
+  for move in long_game_moves { games.push(games[games.size - 1].after(move)) }
   games
 }
 
