@@ -36,7 +36,7 @@ dialog h2 { font: 700 1.5rem / 1.2 var(--font-heading) }
     "stage masthead" auto
     "stage scores" auto
     "stage panel" minmax(0, 1fr)
-    / minmax(0, calc((100dvh - 2 * var(--margin)) * 800 / 850)) minmax(21rem, 27rem);
+    / minmax(15rem, calc((100dvh - 2 * var(--margin)) * 800 / 850)) minmax(21rem, 27rem);
   justify-content: center;
   gap: 12px 28px;
   height: 100dvh;

@@ -9,7 +9,9 @@
   background: var(--sheet);
 }
 
-.ledger :global(:is(td, th)) { height: 1.9rem; padding: 0 10px; background: var(--sheet); white-space: nowrap }
+/* The columns give up their spare room before the table scrolls sideways. */
+.ledger :global(table) { min-width: 0; table-layout: auto }
+.ledger :global(:is(td, th)) { height: 1.9rem; padding: 0 7px; background: var(--sheet); white-space: nowrap }
 
 .nobody { --farmer: #969868 }
 .takings small { color: var(--muted-foreground) }

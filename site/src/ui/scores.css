@@ -30,3 +30,7 @@
 span { font-weight: 600 }
 strong { font: 700 2.1rem / 1.1 var(--font-heading); font-variant-numeric: lining-nums }
 small { color: var(--muted-foreground) }
+
+@media (max-width: 359px) {
+  .scores { gap: 2px }
+}
