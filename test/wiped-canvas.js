@@ -1,14 +1,11 @@
-// Runs in the page, ahead of its own code. It wipes the canvases of a finished game, and reports
-// whether that changed the picture.
-localStorage.setItem("anchor-in-the-wheat", JSON.stringify({
-  field: 1,
-  poppy: "person",
-  cornflower: "person",
-  moves: [
-    { steer: "north_east" }, { steer: "north_east" }, { steer: "north" }, { keep: "right" },
-    { steer: "south_east" }, { steer: "east" }, { steer: "north_east" }, { keep: "left" },
-  ],
-}));
+// Runs in the page, ahead of its own code. At each move of a game, it wipes each canvas and then
+// all of them, and reports the times when that changed the picture.
+const moves = [
+  { steer: "north_east" }, { steer: "north_east" }, { steer: "north" }, { keep: "right" },
+  { steer: "south_east" }, { steer: "east" }, { steer: "north_east" }, { keep: "left" },
+];
+const record = { field: 1, poppy: "person", cornflower: "person", moves };
+localStorage.setItem("anchor-in-the-wheat", JSON.stringify(record));
 
 const pens = new Set();
 const getContext = HTMLCanvasElement.prototype.getContext;
@@ -33,12 +30,28 @@ async function picture() {
   return document.querySelector("canvas").toDataURL();
 }
 
+function rewindTo(move) {
+  const slider = document.querySelector("input[type=range]");
+  slider.value = move;
+  slider.dispatchEvent(new Event("input", { bubbles: true }));
+}
+
 async function changes() {
   while (pens.size === 0) await frame();
-  const before = await picture();
-  if (await picture() !== before) return ["nothing at all"];
-  pens.forEach(wipe);
-  return await picture() === before ? [] : ["every canvas was wiped"];
+  const found = [];
+  for (let move = 0; move <= moves.length; move++) {
+    const earlier = await picture();
+    rewindTo(move);
+    const before = await picture();
+    if (before === earlier) found.push(`winding to move ${move}, which showed nothing new`);
+
+    const each = [...pens].map((pen, i) => [`canvas ${i}`, [pen]]);
+    for (const [name, wiped] of [["no canvas", []], ...each, ["every canvas", [...pens]]]) {
+      wiped.forEach(wipe);
+      if (await picture() !== before) found.push(`${name} was wiped at move ${move}`);
+    }
+  }
+  return found;
 }
 
 changes().then(found => fetch("report", { method: "POST", body: JSON.stringify(found) }));

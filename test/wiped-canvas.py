@@ -10,4 +10,4 @@ from built_page import report_for
 
 changed = report_for(__file__, "--force-prefers-reduced-motion")
 if changed:
-    sys.exit("the picture didn't come back after " + ", or after ".join(changed))
+    sys.exit("\n".join(f"the picture was wrong after {it}" for it in changed))
