@@ -1,5 +1,5 @@
-import test_tabs { css }
-import ../helpers { headline, open_game, open_page, scores }
+import test_tabs { BrowserTab, css }
+import ../helpers { cut_corner, headline, open_game, open_page, saved_moves, scores }
 
 with test_tabs
 
@@ -33,4 +33,17 @@ test "keys don't play behind the rules" {
   tab.press("d")
   tab.click("Back to the field")
   expect not tab.is_visible("How to play") and tab.is_disabled("Undo")
+}
+
+fn hold(tab: BrowserTab, key: Str) {
+  tab.key_down(key)
+  for _ in 0..3 { tab.key_repeat(key) }
+  tab.key_up(key)
+}
+
+test "holding U takes back one move, and not the whole game" {
+  tab = open_game()
+  cut_corner(tab)
+  hold(tab, "u")
+  expect saved_moves(tab).size == 2
 }
