@@ -1,5 +1,8 @@
-import test_tabs { BrowserTab, css }
-import ../helpers { cut_corner, headline, open_game, open_page, saved_moves, scores }
+import test_tabs { BrowserTab, css, wait }
+import ../helpers {
+  cut_corner, headline, open_game, open_page, open_saved, save, saved_moves, scores,
+}
+import ../rules/record { Record }
 
 with test_tabs
 
@@ -37,7 +40,11 @@ test "keys don't play behind the rules" {
 
 fn hold(tab: BrowserTab, key: Str) {
   tab.key_down(key)
-  for _ in 0..3 { tab.key_repeat(key) }
+  for _ in 0..3 {
+    wait(1s)
+    tab.key_repeat(key)
+  }
+
   tab.key_up(key)
 }
 
@@ -46,4 +53,22 @@ test "holding U takes back one move, and not the whole game" {
   cut_corner(tab)
   hold(tab, "u")
   expect saved_moves(tab).size == 2
+}
+
+test "holding any key plays just as tapping it does, against a friend or the computer" {
+  set_time_limit(120s)
+  keys = Heading.all.map(letter_for) + ["up", "right", "down", "left", "1", "2", "u"]
+  moves: List<Move> = [:steer(:east), :steer(:east), :steer(:north_east), :steer(:south_east)]
+  start = Record { cornflower: each(:person, :farmhand), moves }
+  tab = open_saved(start)
+  tab.set_frame_rate(1)
+  for key in keys {
+    save(tab, start)
+    tab.press(key)
+    wait(3s)
+    tapped = saved_moves(tab)
+    save(tab, start)
+    hold(tab, key)
+    expect saved_moves(tab) == tapped
+  }
 }
