@@ -58,8 +58,9 @@ fn keeping(half: Half) -> Command<Order> {
   }
 }
 
+// A held key counts once. The listener still hears its repeats, so that they don't scroll the page.
 pub fn press(key: KeyEvent) {
-  if @listener.press(key, @active) is some(order) { run(order) }
+  if @listener.press(key, @active) is some(order) and not key.repeat { run(order) }
 }
 
 pub fn run(order: Order) {
