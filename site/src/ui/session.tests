@@ -1,7 +1,7 @@
 import json
-import test_tabs { css, wait }
+import test_tabs { BrowserTab, css, wait }
 import ../helpers {
-  click_all, cut_corner, headline, open_game, open_page, save, scores, storage_key,
+  click_all, cut_corner, headline, open_game, open_page, save, saved_moves, scores, storage_key,
 }
 
 with test_tabs
@@ -58,4 +58,18 @@ test "the game can be played when nothing can be saved" {
   cut_corner(tab)
   tab.click("Keep half 2")
   expect scores(tab) == ["80", "19", "20"]
+}
+
+// Saves a game as another tab would, in the moment before this one is told.
+fn save_unheard(tab: BrowserTab, record: Record) {
+  tab.store(:local, storage_key, json.encode(record), is_heard: false)
+}
+
+test "an undo doesn't erase a game that another tab has just saved" {
+  tab = open_game()
+  cut_corner(tab)
+  moves: List<Move> = [:steer(:east), :steer(:east), :steer(:east), :steer(:east)]
+  save_unheard(tab, Record { field: 5, cornflower: :person, moves })
+  tab.click("Undo")
+  expect saved_moves(tab) == moves
 }
