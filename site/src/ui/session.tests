@@ -3,6 +3,7 @@ import test_tabs { BrowserTab, css, wait }
 import ../helpers {
   click_all, cut_corner, headline, open_game, open_page, save, saved_moves, scores, storage_key,
 }
+import ../rules/record { Player }
 
 with test_tabs
 
@@ -72,4 +73,23 @@ test "an undo doesn't erase a game that another tab has just saved" {
   save_unheard(tab, Record { field: 5, cornflower: :person, moves })
   tab.click("Undo")
   expect saved_moves(tab) == moves
+}
+
+test "nothing but a new game replaces one that this tab hasn't shown" {
+  set_time_limit(120s)
+  cut: List<Move> = [:steer(:north_east), :steer(:north_east), :steer(:north)]
+  ending = cut[..2] + [Move.steer(:north_east), :keep(:left)]
+  newer = Record { field: 5, cornflower: :person, moves: [:steer(:east)] }
+  tab = open_page()
+  for cornflower in [Player.person, :farmhand] {
+    for moves in [cut[..1], cut[..2], cut[..], ending[..]] {
+      for key in ["d", "1", "u", "h"] {
+        save(tab, Record { cornflower, moves })
+        save_unheard(tab, newer)
+        tab.press(key)
+        wait(2s)
+        expect tab.stored(:local, storage_key) == json.encode(newer)
+      }
+    }
+  }
 }
