@@ -32,9 +32,14 @@ pub live own_moves = @game.legal_moves().filter(_ => @is_persons_turn)
 // The move to show on the field before it's made.
 pub live considered = @game.legal_moves().first_where(move => move == @pointed_at)
 
-pub fn start(record: Record) {
+// What was being looked at belongs to the game as it was.
+fn look_away() {
   @pointed_at = none
   @rewound = none
+}
+
+pub fn start(record: Record) {
+  look_away()
   @saved.set(record)
 }
 
@@ -43,7 +48,7 @@ pub fn rewind_to(count: Int) {
 }
 
 pub fn undo() {
-  if @undone is some(earlier) { start(earlier) }
+  if @undone is some(earlier) { amend(earlier) }
 }
 
 pub fn consider(move: Move?) {
@@ -63,10 +68,12 @@ pub fn play_for_computer(move: Move) {
 }
 
 fn add_move(move: Move) {
-  @pointed_at = none
-  before = @record
-  after = Record { ..before, moves: before.moves[..@move_count] + [move] }
+  amend(Record { ..@record, moves: @record.moves[..@move_count] + [move] })
+}
 
-  // Another tab may have moved first.
+// This does nothing to a game that another tab has changed first.
+fn amend(after: Record) {
+  look_away()
+  before = @record
   @saved.change(it => if it == before { it = copy after })
 }

@@ -57,7 +57,7 @@ test "the game can be played when nothing can be saved" {
   tab = open_game()
   tab.set_storage_full(true)
   cut_corner(tab)
-  tab.click("Keep half 2")
+  click_all(tab, ["Keep half 1", "Undo", "Keep half 2"])
   expect scores(tab) == ["80", "19", "20"]
 }
 
