@@ -1,8 +1,10 @@
 import json
 import test_tabs { BrowserTab, css, wait }
 import ../helpers {
-  click_all, cut_corner, headline, open_game, open_page, save, saved_moves, scores, storage_key,
+  click_all, color_at, cut_corner, headline, open_game, open_page, open_saved, save, saved_moves,
+  scores, storage_key,
 }
+import ../picture/layout { point }
 import ../rules/record { Player }
 
 with test_tabs
@@ -92,4 +94,17 @@ test "nothing but a new game replaces one that this tab hasn't shown" {
       }
     }
   }
+}
+
+test "the computer's aim goes when another tab makes its move first" {
+  earth = (69, 42, 20)
+  tab = open_saved(Record { moves: [:steer(:east)] })
+  tab.set_frame_rate(20)
+  wait(600ms)
+
+  // This is the fifth dot of a step to the north-east, and then of the next one.
+  expect color_at(tab, point(184.3, 469.7)) == earth
+  save(tab, Record { moves: [:steer(:east), :steer(:north_east)] })
+  wait(500ms)
+  expect color_at(tab, point(284.3, 369.7)) != earth
 }
