@@ -4,7 +4,8 @@ import ../helpers {
   click_all, color_at, cut_corner, headline, open_game, open_page, open_saved, save, saved_moves,
   scores, storage_key,
 }
-import ../picture/layout { point }
+import ../picture/layout { point, post_point }
+import ../rules/grid { Heading }
 import ../rules/record { Player }
 
 with test_tabs
@@ -107,4 +108,48 @@ test "the computer's aim goes when another tab makes its move first" {
   save(tab, Record { moves: [:steer(:east), :steer(:north_east)] })
   wait(500ms)
   expect color_at(tab, point(284.3, 369.7)) != earth
+}
+
+// The page's words, the cards that are marked, and the ground on each way out of the anchor's post.
+fn appearance(tab: BrowserTab, shown: Record) -> (Text, Int, List<(Int, Int, Int)>) {
+  wait(500ms)
+  position = shown.positions().last() else panic("a game has a first position")
+  colors = Heading.all.map(heading => {
+    way = point(F64(heading.dx), F64(heading.dy))
+    color_at(tab, post_point(position.furrow.tip()) + way * (36.5 / way.length()))
+  })
+
+  (tab.screen(), tab.count(css(".picked, .hinted")), colors)
+}
+
+type Doing = aiming | choosing | hinting | looking_back
+
+test "whatever a tab was doing, a game from another tab looks as it does after a reload" {
+  set_time_limit(120s)
+  cut: List<Move> = [:steer(:north_east), :steer(:north_east), :steer(:north)]
+  ending = cut[..2] + [Move.steer(:north_east), :keep(:left)]
+  doing = each(Doing.aiming, Doing.choosing, Doing.hinting, Doing.looking_back)
+  moves = match doing {
+    :aiming | :hinting => [Move.steer(:east)]
+    :choosing => cut
+    :looking_back => ending
+  }
+
+  tab = open_page()
+  tab.set_reduced_motion(true)
+  for later in [[Move.steer(:east), :steer(:north_east)], cut, ending] {
+    is_computers = doing is :aiming | :choosing
+    save(tab, Record { cornflower: if is_computers { :farmhand } else { :person }, moves })
+    if doing == :hinting { tab.press("h") }
+    if doing == :looking_back { tab.type("Move", "1") }
+    wait(if doing == :aiming { 600ms } else { 1s })
+
+    // The other tab takes the game back to its start, and plays on from there.
+    newer = Record { cornflower: :person, moves: later }
+    save(tab, Record { ..newer, moves: [] })
+    save(tab, newer)
+    shown = appearance(tab, newer)
+    tab.reload()
+    expect shown == appearance(tab, newer)
+  }
 }
