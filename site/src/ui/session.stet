@@ -3,7 +3,7 @@ import storage
 import ../rules/game { Move }
 import ../rules/record { Record }
 
-live saved = storage.slot("anchor-in-the-wheat", Record {})
+live saved = storage.slot("anchor-in-the-wheat", Record {}, on.outside_change: look_away())
 var pointed_at: Move? = none
 var rewound: (Record, Int)? = none
 
