@@ -149,6 +149,18 @@ test "the computer keeps a half that wins, though the other has the better lead"
   expect headline(tab) == "Cornflower wins, 597 to 374"
 }
 
+test "the computer says why it kept the half that ended the game" {
+  moves: List<Move> = [
+    :steer(:north_east), :steer(:north_east), :steer(:east), :steer(:north_west), :keep(:left),
+    :steer(:south),
+  ]
+  tab = open_saved(Record { field: 79, moves })
+  expect becomes_true(5s, () => headline(tab).contains(" wins, "))
+
+  // The harvest is 19 less 3 × 38, and the last parcel has one sheaf of Cornflower's.
+  expect remark(tab).contains("that's −95 from the harvest and +18 from the play left.")
+}
+
 // The rest are positions where no other depth from 1 to 12 gives the same step, or the same
 // figures.
 
