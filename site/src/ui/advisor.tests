@@ -161,6 +161,23 @@ test "the computer says why it kept the half that ended the game" {
   expect remark(tab).contains("that's −95 from the harvest and +18 from the play left.")
 }
 
+test "all through a game, the remark is about the latest choice that's on the field" {
+  set_time_limit(120s)
+  start = Record { field: each(2, 79), poppy: :farmhand, cornflower: :farmhand }
+  tab = open_saved(start)
+  tab.set_frame_rate(1)
+  loop {
+    wait(1s)
+    positions = Record { ..start, moves: saved_moves(tab) }.positions()
+    chosen_from = positions[..positions.size - 1].last_where(it => it.phase is :choosing(_))
+    expect remark(tab).cut(' ').0 == (chosen_from.map(it => it.turn().label) else "")
+    if positions[positions.size - 1].phase is :over { break }
+  }
+
+  tab.type("Move", "1")
+  expect remark(tab) == ""
+}
+
 // The rest are positions where no other depth from 1 to 12 gives the same step, or the same
 // figures.
 
