@@ -11,7 +11,7 @@ import ./words
 pub view Panel() {
   <section class="panel" aria-label="The play" tabindex="-1">
     <div class="prompt" role="status">
-      if session.shown_count < session.move_count {
+      if session.is_looking_back {
         <h2>"Looking back"</h2>
         <p>"This is the field after move {session.shown_count} of {session.move_count}."</p>
       } else {
@@ -21,10 +21,10 @@ pub view Panel() {
     </div>
     if session.is_finished {
       <Replay/>
-    } else {
-      if session.game.phase is :choosing(_) { <Choice/> }
-      <Remark/>
+    } else if session.game.phase is :choosing(_) {
+      <Choice/>
     }
+    <Remark/>
     if ledger.has_sales { <Ledger/> } else { <Primer/> }
     <Toolbar/>
   </section>
@@ -34,7 +34,7 @@ view Remark() {
   <div class="remark" aria-live="polite">
     if advisor.hint is some(advice) {
       <p><b>"The pilot calls down: "</b>{words.hint(session.game.turn(), advice.ratings)}</p>
-    } else if advisor.latest_choice is some(choice) {
+    } else if advisor.latest_choice is some(choice) and not session.is_looking_back {
       <p class={choice.farmer.name}>
         <b>"{choice.farmer.label} chose the last harvest. "</b>
         {words.reasons(choice.farmer, choice.kept, choice.rejected)}

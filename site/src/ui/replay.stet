@@ -8,8 +8,8 @@ pub view Replay() {
   task play_through {
     run while @is_playing
 
-    if session.shown_count == session.move_count { session.rewind_to(0) }
-    while session.shown_count < session.move_count {
+    if not session.is_looking_back { session.rewind_to(0) }
+    while session.is_looking_back {
       await sleep(420ms)
       session.rewind_to(session.shown_count + 1)
     }

@@ -19,6 +19,7 @@ pub live shown_count = if @rewound is some((record, count)) and record == @recor
   @move_count
 }
 
+pub live is_looking_back = @shown_count < @move_count
 pub live game = @positions[@shown_count]
 
 live undone = @record.undone(@positions)
