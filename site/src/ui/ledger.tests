@@ -39,3 +39,16 @@ test "bare land isn't a sale, and pointing at a sale lights up its own patch" {
   wait(1s)
   expect color_at(tab, sold_edge) != (255, 255, 255)
 }
+
+test "Tab goes on from the ledger to a sale, and lights up its patch until it moves on" {
+  tab = open_game()
+  cut_corner(tab)
+  tab.click("Keep half 2")
+  edge = point(250.0, 254.0)
+  tab.press_in(css(".ledger"), "tab")
+  wait(1s)
+  expect color_at(tab, edge) == (255, 255, 255)
+  tab.press("tab")
+  wait(1s)
+  expect color_at(tab, edge) != (255, 255, 255)
+}
