@@ -1,7 +1,9 @@
 import test_tabs { BrowserTab, css, open_blank_tab, wait }
-import ../helpers { click_all, color_at, cut_corner, headline, open_game, save, scores, windows }
-import ../picture/layout { Point, point, wedge_center }
-import ../rules/grid { Wedge }
+import ../helpers {
+  click_all, color_at, cut_corner, headline, open_game, open_saved, save, scores, windows,
+}
+import ../picture/layout { Point, point, post_point, wedge_center }
+import ../rules/grid { Heading, Wedge }
 import ../rules/record { Record }
 import ../rules/sowing { sow }
 
@@ -175,4 +177,43 @@ test "a click on the field can't make the computer's choice for it" {
   tab.pointer_down()
   tab.pointer_up()
   expect headline(tab) == "Cornflower is choosing…"
+}
+
+test "whatever pointing shows on the field, Tab can show too" {
+  set_time_limit(120s)
+  second_cut =
+    corner_cut + [Move.keep(:right), :steer(:south_east), :steer(:east), :steer(:north_east)]
+  record = Record { cornflower: :person, moves: each(second_cut, second_cut + [Move.keep(:right)]) }
+  tab = open_saved(record)
+  tab.set_reduced_motion(true)
+  game = record.positions().last() else panic("a game has a first position")
+  spots = spots_by_furrow(game.furrow.posts.map(post_point))
+  at_rest = colors_at(tab, spots)
+
+  by_keyboard = List.filled_by(12, _ => {
+    tab.press("tab")
+    colors_at(tab, spots)
+  })
+
+  for selector in [".post", ".option", "tbody tr"] {
+    for n in 1..=tab.count(css(selector)) {
+      tab.hover(css(":nth-child({n} of {selector})"))
+      by_mouse = colors_at(tab, spots)
+      expect by_mouse != at_rest and by_keyboard.has(by_mouse)
+    }
+  }
+}
+
+// The middle of each step, and the fourth dot of each step that might come next.
+fn spots_by_furrow(posts: [Point]) -> List<Point> {
+  plowed = List.filled_by(posts.size - 1, i => posts[i].part_way_to(posts[i + 1], 0.5))
+  plowed + Heading.all.map(heading => {
+    way = point(F64(heading.dx), F64(heading.dy))
+    posts[posts.size - 1] + way * (36.5 / way.length())
+  })
+}
+
+fn colors_at(tab: BrowserTab, spots: [Point]) -> List<(Int, Int, Int)> {
+  wait(500ms)
+  spots.map(at => color_at(tab, at))
 }
