@@ -1,4 +1,4 @@
-// Every sale so far. Pointing at one lights up its patch in the picture.
+// Every sale so far. Pointing at one, or giving it the focus, lights up its patch in the picture.
 import fields
 import extra/data_table
 import ../rules/harvest { Farmer, Harvest, count_owned }
@@ -58,7 +58,10 @@ pub view Ledger() {
         index={index}
         row={row}
         cell={Cell}
+        tabindex="0"
         on.pointerenter={@lit_patch = row.record.patch}
+        on.focus={@lit_patch = row.record.patch}
+        on.blur={@lit_patch = none}
       />
     }
   </data_table.Table>
