@@ -1,6 +1,6 @@
 // A game as it's written down: which field, who is playing, and the moves so far.
 import json { Json }
-import ./game { Game, Move }
+import ./game { Game, Move, leads_to }
 import ./harvest { Farmer }
 import ./sowing { FieldNumber, sow }
 
@@ -33,10 +33,21 @@ pub fn Record.waits_for_person(self, game: Game) -> Bool {
 // a record that's been tampered with has.
 pub fn Record.positions(self) -> List<Game> {
   claim 1 <= result.size <= @moves.size + 1
+  claim result[0].sown == sow(@field) and result[0].furrow.steps() == 0
+  claim result[0].harvests.is_empty()
+
+  // The moves are made in order, and none is dropped unless the rules refuse one.
+  claim every i in 1..result.size { leads_to(result[i - 1], @moves[i - 1], result[i]) }
+  claim if @moves.get(result.size - 1) is some(move) { not result[result.size - 1].allows(move) }
 
   var game = Game(sow(@field))
   var positions: List<Game> = [game]
-  for move in @moves {
+  for at, move in @moves {
+    invariant positions.size == at + 1 and identical(positions[at], game)
+    invariant every i in 1..positions.size {
+      leads_to(positions[i - 1], @moves[i - 1], positions[i])
+    }
+
     if not game.play(move) { break }
     positions.push(game)
   }
@@ -47,6 +58,16 @@ pub fn Record.positions(self) -> List<Game> {
 // Goes back to just before the last move that a person made, or is none if nobody has made one.
 pub fn Record.undone(self, positions: [Game]) -> Record? {
   require 1 <= positions.size <= @moves.size + 1
+  spec made = positions.size - 1
+  claim (result is none) == every i in 0..made { not @waits_for_person(positions[i]) }
+
+  // It's the same game, less one move of a person's and any of the computer's that followed.
+  claim if result is some(earlier) {
+    kept = earlier.moves.size
+    kept < made
+      and earlier == Record { ..self, moves: @moves[..kept] }
+      and every i in kept..made { @waits_for_person(positions[i]) == (i == kept) }
+  }
 
   count = try positions[..positions.size - 1].find_last_where(game => @waits_for_person(game))
   Record { ..self, moves: @moves[..count] }
