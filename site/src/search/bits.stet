@@ -139,10 +139,13 @@ pub fn Land.flooded(self, parcel: Land, plowed: Lines) -> Land {
 
   var land = self
   loop {
+    // The first round drops any land that's outside the parcel, and each later one adds some.
+    decreases (land.without(parcel).weight(), parcel.without(land).weight())
     invariant if @is_in_field() and parcel.is_in_field() { is_flooding(land, self, parcel, plowed) }
 
     spread = land.spread(plowed).within(parcel)
     proof if @is_in_field() and parcel.is_in_field() { flood_goes_on(land, self, parcel, plowed) }
+    proof flood_grows(land, parcel, plowed)
     if spread == land { return land }
     land = spread
   }

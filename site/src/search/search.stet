@@ -53,6 +53,9 @@ export fn advise(board: Board, depth: u8, seed: u32) -> Advice {
   spec mover = board.turn
   spec rival = board.turn.rival()
 
+  // The computer is never left thinking for ever.
+  claim terminates
+
   // It picks a legal move whenever there is one.
   claim every move in every_move {
     if is_legal(board, move) {
@@ -99,6 +102,7 @@ export fn advise(board: Board, depth: u8, seed: u32) -> Advice {
   ratings = rate_moves(board, depth, seed)
   var best = ratings.first().map(it => it.move), steps_left = Int(depth)
   while best is some(move) {
+    decreases (max(steps_left, 0), Int(position.stage == :choosing))
     invariant (line.first() else best) == ratings.first().map(it => it.move)
 
     line.push(move)
@@ -218,6 +222,8 @@ spec fn names_winner(found: Worth, low: Worth, high: Worth, wins: Bool, loses: B
 // The worth that the farmer to move can be sure of, by alpha-beta search. It's only exact between
 // `low` and `high`, since outside them one of the farmers already has a better line elsewhere.
 fn value(board: Board, depth: Int, low: Worth, high: Worth) -> Worth {
+  decreases (max(depth, 0), Int(board.stage == :choosing), 0)
+
   proved require low < high
   spec wins = can_force_win(board.turn, board, depth)
   spec loses = can_force_win(board.turn.rival(), board, depth)
@@ -255,6 +261,8 @@ fn value(board: Board, depth: Int, low: Worth, high: Worth) -> Worth {
 
 // A step passes the turn to the rival, but a choice doesn't.
 fn value_after(next: Board, move: Move, depth: Int, low: Worth, high: Worth) -> Worth {
+  decreases (max(steps_after(move, depth), 0), Int(next.stage == :choosing), 1)
+
   proved require low < high
   spec mover = if move is :steer(_) { next.turn.rival() } else { next.turn }
   spec wins = can_force_win(mover, next, steps_after(move, depth))

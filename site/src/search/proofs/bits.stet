@@ -138,6 +138,34 @@ proof fn flood_goes_on(land: Land, start: Land, parcel: Land, plowed: Lines) {
   }
 }
 
+// Land that loses a wedge gets lighter.
+spec fn Land.weight(self) -> Int { Int(@north) + Int(@east) + Int(@south) + Int(@west) }
+
+proof fn flood_grows(land: Land, parcel: Land, plowed: Lines) {
+  spec spread = land.spread(plowed)
+  spec next = spread.within(parcel)
+  claim next.without(parcel).weight() == 0
+  claim if next != land and land.without(parcel).weight() == 0 {
+    parcel.without(next).weight() < parcel.without(land).weight()
+  }
+
+  prove land.without(spread) == Land {}
+  if land.without(parcel).weight() == 0 {
+    word_grows(land.north, spread.north, parcel.north)
+    word_grows(land.east, spread.east, parcel.east)
+    word_grows(land.south, spread.south, parcel.south)
+    word_grows(land.west, spread.west, parcel.west)
+  }
+}
+
+proof fn word_grows(word: u64, spread: u64, mask: u64) {
+  spec (before, after) = (Int(mask & ~word), Int(mask & ~(spread & mask)))
+
+  require word & ~mask == 0 and word & ~spread == 0
+
+  claim after <= before and (after < before or (spread & mask) == word) by bits
+}
+
 pub proof fn one_more_line(plowed: Lines, more: Lines, from: Post, to: Post) {
   spec line = line_between(from, to)
 
