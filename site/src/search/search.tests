@@ -134,15 +134,16 @@ test "the expected line can really be played" (number: FieldNumber, seed: u32) {
   for move in advise(board_of(game), 4, seed).line { expect game.play(move) }
 }
 
-test "the line that follows a step comes to the lead that the step was given" (
+test "the line that follows a move comes to the lead and the fate that the move was given" (
   number: FieldNumber,
   seed: u32,
 ) {
-  for start in random_game(number, seed).filter(it => it.phase == :steering) {
+  for start in random_game(number, seed).filter(it => it.phase != :over) {
     advice = advise(board_of(start), 4, seed)
     var end = copy start
     for move in advice.line { end = end.after(move) }
-    (_, lead) = minimax(end, start.turn(), 0)
+    (winner, lead) = minimax(end, start.turn(), 0)
+    expect advice.ratings[0].fate == [Fate.loss, :open, :win][winner + 1]
     expect lead == lead_of(start.turn(), start) + advice.ratings[0].total()
   }
 }
