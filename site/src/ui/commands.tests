@@ -2,6 +2,7 @@ import test_tabs { BrowserTab, css, wait }
 import ../helpers {
   cut_corner, headline, open_game, open_page, open_saved, save, saved_moves, scores,
 }
+import ../picture/layout { point }
 import ../rules/record { Record }
 
 with test_tabs
@@ -18,6 +19,35 @@ test "the letters lie round S as their headings do" {
   for heading in Heading.all {
     key = ["qwe", "asd", "zxc"][heading.dy + 1][heading.dx + 1]
     expect letter_for(heading) == "{Char(key)}"
+  }
+}
+
+test "each compass point's button, letter and arrow key lead that way on the screen" {
+  set_time_limit(120s)
+  ways = [
+    ("north-west", -1, -1, "q"), ("north", 0, -1, "w up"), ("north-east", 1, -1, "e"),
+    ("west", -1, 0, "a left"), ("east", 1, 0, "d right"), ("south-west", -1, 1, "z"),
+    ("south", 0, 1, "x down"), ("south-east", 1, 1, "c"),
+  ]
+  tab = open_page()
+  for (name, across, down, keys) in ways {
+    // The anchor comes to the post at (3, 3) by a way that leaves this one open.
+    moves: List<Move> = if down < 0 {
+      [:steer(:south_east), :steer(:east), :steer(:east), :steer(:north)]
+    } else {
+      [:steer(:north_east), :steer(:east), :steer(:east), :steer(:south)]
+    }
+
+    for key in keys.split(' ') {
+      save(tab, Record { cornflower: :person, moves })
+      (picture, button) = (tab.bounding_box(css("canvas")), tab.bounding_box("Steer {name}"))
+      middle =
+        point(button.x + button.width / 2.0 - picture.x, button.y + button.height / 2.0 - picture.y)
+      post = point(350.0, 504.0) + point(F64(across), F64(down)) * 100.0
+      expect (middle * (800.0 / picture.width) - post).length() < 1.0
+      tab.press(key)
+      expect tab.name_of(css("canvas")).contains("{3 + across} east and {3 + down} south")
+    }
   }
 }
 
