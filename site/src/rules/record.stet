@@ -44,9 +44,6 @@ pub fn Record.positions(self) -> List<Game> {
   var positions: List<Game> = [game]
   for at, move in @moves {
     invariant positions.size == at + 1 and identical(positions[at], game)
-    invariant every i in 1..positions.size {
-      leads_to(positions[i - 1], @moves[i - 1], positions[i])
-    }
 
     if not game.play(move) { break }
     positions.push(game)

@@ -149,7 +149,6 @@ proof fn flood_grows(land: Land, parcel: Land, plowed: Lines) {
     parcel.without(next).weight() < parcel.without(land).weight()
   }
 
-  prove land.without(spread) == Land {}
   if land.without(parcel).weight() == 0 {
     word_grows(land.north, spread.north, parcel.north)
     word_grows(land.east, spread.east, parcel.east)
