@@ -110,6 +110,14 @@ test "no two posts' buttons overlap in any window" {
   }
 }
 
+test "the paper reaches the foot of any window, however tall" {
+  tab = open_game()
+  for (width, height) in [(1080, 1920)] + windows {
+    tab.resize(width, height)
+    expect tab.bounding_box(css("body")).height >= F64(height)
+  }
+}
+
 test "random clicking never breaks the page" {
   set_time_limit(120s)
   tab = open_game()
