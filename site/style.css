@@ -25,6 +25,7 @@
 
 .cornflower .token { border-radius: 22% }
 
+body { min-height: 100dvh }
 body, dialog { background: var(--paper) }
 dialog h2 { font: 700 1.5rem / 1.2 var(--font-heading) }
 
