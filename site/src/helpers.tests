@@ -1,7 +1,8 @@
 import json
-import test_tabs { BrowserTab, css, open_tab }
-import ./picture/layout { Point }
+import test_tabs { BrowserTab, css, open_tab, wait }
+import ./picture/layout { Point, point, post_point }
 import ./rules/game { Move }
+import ./rules/grid { Heading }
 import ./rules/record { Record }
 
 pub const storage_key = "anchor-in-the-wheat"
@@ -62,4 +63,26 @@ pub fn color_at(tab: BrowserTab, at: Point) -> (Int, Int, Int) {
   scale = tab.bounding_box(css("canvas")).width / 800.0
   color = tab.color_at(css("canvas"), at.x * scale, at.y * scale)
   (color.r, color.g, color.b)
+}
+
+// The colors at the middle of each of this game's steps, and at the fourth dot of any step that
+// might come next. That's where a preview or a lit patch shows.
+pub fn colors_by_furrow(tab: BrowserTab, record: Record) -> List<(Int, Int, Int)> {
+  game = record.positions().last() else panic("a game has a first position")
+  posts = game.furrow.posts.map(post_point)
+  plowed = List.filled_by(posts.size - 1, i => posts[i].part_way_to(posts[i + 1], 0.5))
+  ahead = Heading.all.map(heading => {
+    way = point(F64(heading.dx), F64(heading.dy))
+    post_point(game.furrow.tip()) + way * (36.5 / way.length())
+  })
+
+  wait(500ms)
+  (plowed + ahead).map(at => color_at(tab, at))
+}
+
+// The point of the picture that's under the middle of a control.
+pub fn point_under(tab: BrowserTab, target: Str) -> Point {
+  (picture, box) = (tab.bounding_box(css("canvas")), tab.bounding_box(target))
+  middle = point(box.x + box.width / 2.0 - picture.x, box.y + box.height / 2.0 - picture.y)
+  middle * (800.0 / picture.width)
 }

@@ -1,6 +1,6 @@
 import test_tabs { BrowserTab, css, wait }
 import ../helpers {
-  cut_corner, headline, open_game, open_page, open_saved, save, saved_moves, scores,
+  cut_corner, headline, open_game, open_page, open_saved, point_under, save, saved_moves, scores,
 }
 import ../picture/layout { point }
 import ../rules/record { Record }
@@ -40,11 +40,8 @@ test "each compass point's button, letter and arrow key lead that way on the scr
 
     for key in keys.split(' ') {
       save(tab, Record { cornflower: :person, moves })
-      (picture, button) = (tab.bounding_box(css("canvas")), tab.bounding_box("Steer {name}"))
-      middle =
-        point(button.x + button.width / 2.0 - picture.x, button.y + button.height / 2.0 - picture.y)
       post = point(350.0, 504.0) + point(F64(across), F64(down)) * 100.0
-      expect (middle * (800.0 / picture.width) - post).length() < 1.0
+      expect (point_under(tab, "Steer {name}") - post).length() < 1.0
       tab.press(key)
       expect tab.name_of(css("canvas")).contains("{3 + across} east and {3 + down} south")
     }

@@ -1,11 +1,10 @@
 import json
 import test_tabs { BrowserTab, css, wait }
 import ../helpers {
-  click_all, color_at, cut_corner, headline, open_game, open_page, open_saved, save, saved_moves,
-  scores, storage_key,
+  click_all, color_at, colors_by_furrow, cut_corner, headline, open_game, open_page, open_saved,
+  save, saved_moves, scores, storage_key,
 }
-import ../picture/layout { point, post_point }
-import ../rules/grid { Heading }
+import ../picture/layout { point }
 import ../rules/record { Player }
 
 with test_tabs
@@ -110,16 +109,9 @@ test "the computer's aim goes when another tab makes its move first" {
   expect color_at(tab, point(284.3, 369.7)) != earth
 }
 
-// The page's words, the cards that are marked, and the ground on each way out of the anchor's post.
-fn appearance(tab: BrowserTab, shown: Record) -> (Text, Int, List<(Int, Int, Int)>) {
-  wait(500ms)
-  position = shown.positions().last() else panic("a game has a first position")
-  colors = Heading.all.map(heading => {
-    way = point(F64(heading.dx), F64(heading.dy))
-    color_at(tab, post_point(position.furrow.tip()) + way * (36.5 / way.length()))
-  })
-
-  (tab.screen(), tab.count(css(".picked, .hinted")), colors)
+// What's marked on the field, which cards are marked, and the page's words.
+fn appearance(tab: BrowserTab, shown: Record) -> (List<(Int, Int, Int)>, Int, Text) {
+  (colors_by_furrow(tab, shown), tab.count(css(".picked, .hinted")), tab.screen())
 }
 
 type Doing = aiming | choosing | hinting | looking_back

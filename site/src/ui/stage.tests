@@ -1,9 +1,10 @@
 import test_tabs { BrowserTab, css, open_blank_tab, wait }
 import ../helpers {
-  click_all, color_at, cut_corner, headline, open_game, open_saved, save, scores, windows,
+  click_all, color_at, colors_by_furrow, cut_corner, headline, open_game, open_saved, point_under,
+  save, scores, windows,
 }
-import ../picture/layout { Point, point, post_point, wedge_center }
-import ../rules/grid { Heading, Wedge }
+import ../picture/layout { Point, point, wedge_center }
+import ../rules/grid { Wedge }
 import ../rules/record { Record }
 import ../rules/sowing { sow }
 
@@ -151,10 +152,7 @@ test "a patch that's taken back grows wheat again, and another can take its plac
 
 test "a post's button lies over the post that it steers to" {
   tab = open_game()
-  (picture, button) = (tab.bounding_box(css("canvas")), tab.bounding_box("Steer north-east"))
-  middle =
-    point(button.x + button.width / 2.0 - picture.x, button.y + button.height / 2.0 - picture.y)
-  expect (middle * (800.0 / picture.width) - point(150.0, 404.0)).length() < 1.0
+  expect (point_under(tab, "Steer north-east") - point(150.0, 404.0)).length() < 1.0
 }
 
 test "with reduced motion, the picture is still, and a step shows at once" {
@@ -186,34 +184,18 @@ test "whatever pointing shows on the field, Tab can show too" {
   record = Record { cornflower: :person, moves: each(second_cut, second_cut + [Move.keep(:right)]) }
   tab = open_saved(record)
   tab.set_reduced_motion(true)
-  game = record.positions().last() else panic("a game has a first position")
-  spots = spots_by_furrow(game.furrow.posts.map(post_point))
-  at_rest = colors_at(tab, spots)
+  at_rest = colors_by_furrow(tab, record)
 
   by_keyboard = List.filled_by(12, _ => {
     tab.press("tab")
-    colors_at(tab, spots)
+    colors_by_furrow(tab, record)
   })
 
   for selector in [".post", ".option", "tbody tr"] {
     for n in 1..=tab.count(css(selector)) {
       tab.hover(css(":nth-child({n} of {selector})"))
-      by_mouse = colors_at(tab, spots)
+      by_mouse = colors_by_furrow(tab, record)
       expect by_mouse != at_rest and by_keyboard.has(by_mouse)
     }
   }
-}
-
-// The middle of each step, and the fourth dot of each step that might come next.
-fn spots_by_furrow(posts: [Point]) -> List<Point> {
-  plowed = List.filled_by(posts.size - 1, i => posts[i].part_way_to(posts[i + 1], 0.5))
-  plowed + Heading.all.map(heading => {
-    way = point(F64(heading.dx), F64(heading.dy))
-    posts[posts.size - 1] + way * (36.5 / way.length())
-  })
-}
-
-fn colors_at(tab: BrowserTab, spots: [Point]) -> List<(Int, Int, Int)> {
-  wait(500ms)
-  spots.map(at => color_at(tab, at))
 }
