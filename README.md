@@ -7,9 +7,19 @@ A stray airship is dragging its anchor through a field that two farmers share. T
     stet prove          # checks what's proved, below
     stet release        # writes the site to site/dist
 
-Click a post to steer, and a half or its card to keep it. Pointing at either shows what it would do. **Hint** dots the furrow that the search expects, and the computer says why it kept each half. A finished game can be replayed, and the current one is kept in the browser. **Rules** lists the keys.
+Click a post to steer, and a half or its card to keep it. Pointing at either, or tabbing to it, shows what it would do, and a sale in the ledger lights up its patch in the same way. **Hint** dots the furrow that the search expects, and the computer says why it kept each half, until the next choice or a reload. A finished game can be replayed, and the current one is kept in the browser. **Rules** lists the keys. A key that's held counts once.
 
 It's written in Stet, whose pages are experimental. It has only been tried in Chromium.
+
+## Open questions
+
+The brief doesn't settle these, so they stand as they were built.
+
+- **Should the prices stay?** Doubling and the falling price are this page's own, and steering second seems to help a little. Both are under "The rules".
+- **Should there be a redo?** An undo can't be taken back, and a new game replaces the only saved one, finished or not.
+- **Should the computer's reasons be saved?** A reload loses them, and the replay doesn't show them.
+- **Should a hint for a lost game dot the longest defense?** Its first move puts the loss off, but the dots after it keep the loss small.
+- **Should the arrow keys steer while the ledger has the focus?** They do, though someone there may mean to scroll it.
 
 ## The rules
 
@@ -50,10 +60,13 @@ These hold for every game, whatever the page's handlers do. The claims are in si
 - Each harvest, including the last parcel, sells at 20 less one for each earlier harvest that had a sheaf, and never under 1. It pays each farmer that price for each of their own sheaves, twice that if they cut it, and nothing for the rival's.
 - A farmer's total is the sum of those payments. The farmer with more coins leads, or has won, and equal totals are a draw.
 - Every field has 16 sheaves for each farmer, no two in a square, and its south mirrors its north with the owners swapped.
+- A saved game is played back on its own field, move by move, as far as any move that the rules refuse. Undo goes back to just before a person's last move. Reading and saving the game, and telling a person's turn from the computer's, are only tested.
+- What a half's card is made from is the game after that half is kept, the other half's sale and the sheaves that stay. Putting those on the card is only tested.
 
 These hold for the search that the computer and the hint share, in every position and however far it looks. The claims are in site/src/search.
 
 - Its faster copy of the rules starts from the real game, allows the same moves, and after each has the same land, furrow, turn, price, lead and ending. The claims below are about play on that copy.
+- It never runs for ever.
 - It rates every legal move, picks one whenever there is one, and never gives up a win that it can force.
 - It never picks a move that lets the rival force a win, or force it sooner, while another move doesn't.
 - It rates a move as a forced win, or as a forced loss, exactly when it is one.
@@ -65,10 +78,11 @@ One thing is proved of the picture: drawing a harvest's buttons asks for one at 
 ## What's only tested
 
 - How far each strength and the hint look. Each is tried in the page, on a position where no other depth from 1 to 12 gives the same answer.
-- That the dots after a step can be played, and come to the hint's figure. That the search ends, and how long it takes.
+- That the hint's dots can be played, and come to its figure and its verdict. How long the search takes was only measured by hand.
 - That left, right and the compass points are the right way round.
 - The search as it's built. It's compared with plain minimax on the real rules, up to four steps deep in random games, and at 5, 8 and 11 steps in three small endings. Its moves go through the real rules like anyone's.
-- The page: that it plays or hints the move that the search picked, what it says about that, its figures, the colors at chosen points of the canvas, the keys, undo, replay, saving, two tabs at once and small screens.
+- The page: that it plays or hints the move that the search picked, what it says about that, its figures, the colors at chosen points of the canvas, the keys, undo, replay, saving, two tabs at once, and windows from 320 to 1920 pixels wide.
+- That the picture comes back after the browser has wiped its canvases, which test/wiped-canvas.py does at each move of one game.
 - The numbers that reach the canvas. test/painted-numbers.py plays one game in the built page, and reads the text, place and color of each button, half and barn's takings. How it all looks was checked by eye.
 
 ## The code
