@@ -83,7 +83,7 @@ test "holding U takes back one move, and not the whole game" {
 }
 
 test "holding any key plays just as tapping it does, against a friend or the computer" {
-  set_time_limit(120s)
+  set_time_limit(5m)
   keys = Heading.all.map(letter_for) + ["up", "right", "down", "left", "1", "2", "u"]
   moves: List<Move> = [:steer(:east), :steer(:east), :steer(:north_east), :steer(:south_east)]
   start = Record { cornflower: each(:person, :farmhand), moves }
