@@ -7,19 +7,9 @@ A stray airship is dragging its anchor through a field that two farmers share. T
     stet prove          # checks what's proved, below
     stet release        # writes the site to site/dist
 
-Click a post to steer, and a half or its card to keep it. Pointing at either, or tabbing to it, shows what it would do, and a sale in the ledger lights up its patch in the same way. **Hint** dots the furrow that the search expects, and the computer says why it kept each half, until the next choice or a reload. A finished game can be replayed, and the current one is kept in the browser. **Rules** lists the keys. A key that's held counts once.
+Click a post to steer, and a half or its card to keep it. Pointing at either, or tabbing to it, shows what it would do, and a sale in the ledger lights up its patch in the same way. **Hint** dots the furrow that the search expects, and the computer says why it kept each half, until the next choice or a reload. A finished game can be replayed, and the current one is kept in the browser. **Rules** lists the keys. A key that's held counts once, and the arrow keys steer even while the ledger has the focus. There's no redo, and a new game replaces the only saved one.
 
 It's written in Stet, whose pages are experimental. It has only been tried in Chromium.
-
-## Open questions
-
-The brief doesn't settle these, so they stand as they were built.
-
-- **Should the prices stay?** Doubling and the falling price are this page's own, and steering second seems to help a little. Both are under "The rules".
-- **Should there be a redo?** An undo can't be taken back, and a new game replaces the only saved one, finished or not.
-- **Should the computer's reasons be saved?** A reload loses them, and the replay doesn't show them.
-- **Should a hint for a lost game dot the longest defense?** Its first move puts the loss off, but the dots after it keep the loss small.
-- **Should the arrow keys steer while the ledger has the focus?** They do, though someone there may mean to scroll it.
 
 ## The rules
 
@@ -27,21 +17,35 @@ The brief doesn't settle these, so they stand as they were built.
 - A step that reaches the hedge or the furrow completes a cut. The cutter's rival keeps one half, and takes the next step.
 - The other half pays each farmer for their own sheaves in it, and **the cutter is paid double**.
 - A sheaf's price opens at 20, and **drops by one** after each harvest that has a sheaf in it, down to 1.
-- The game ends when the half that's kept has no sheaves, or no step for the anchor. That half is then harvested too, and pays nobody double. Most coins wins.
+- The game ends when the half that's kept has no sheaves, or the anchor has neither a step nor a lift. That half is then harvested too, and pays nobody double. Most coins wins.
 
 The brief leaves the prices open, and the two in bold are this page's own. Since every sheaf pays its owner in the end, one fixed price would draw every game. Doubling makes a cut worth fighting for, and the falling price makes it matter whose sheaves go first.
 
-Each field's south mirrors its north with the owners swapped. Steering second may help a little: in trials between equal computers, Cornflower won 46 to 58% of the games.
+Each field's south mirrors its north with the owners swapped. Steering second may help a little: in Sudden stop trials between equal computers, Cornflower won 46 to 58% of the games.
+
+### Two kinds of game, and the lift
+
+**Full harvest** has lifts, and **Sudden stop** has none. The kind is saved with the game, and New game opens on the current one. A first visit gets Full harvest, and a game that was saved before there were kinds opens as Sudden stop.
+
+- When the half that's kept has a sheaf but no step, the other half is harvested as usual. Then the *cutter* must lift the anchor to one of the eight nearest posts. That post has to be on the hedge or the furrow, with a step from it through the kept half. The anchor may pass over anything.
+- The chooser then steers from there. All the furrow dug so far still counts, for retracing, crossing and completing a cut.
+- A lift isn't a step. It digs nothing, cuts nothing, and changes no coins or price. There's no limit on lifts, and no lift at any other time.
+- A lift is a move of its own for undo, saving, the replay and a second tab.
+
+These must always hold:
+
+- A Full harvest game always ends, and never while a sheaf stands in a parcel that a step from any post could still go through. So its last parcel has one sheaf at most.
+- With lifts or without, the furrow never retraces itself, a parcel splits only when a cut is complete, and every sheaf is harvested exactly once.
 
 ## How the computer and the hint choose
 
-A farmer can *force a win* if the game ends with that farmer ahead, whatever the rival does, within the steps looked ahead and their choices. The Farmhand looks 2 steps ahead, the Neighbor 5, the Old hand 11 and the hint 8. For steps and choices alike, they prefer:
+A farmer can *force a win* if the game ends with that farmer ahead, whatever the rival does, within the steps looked ahead and their choices and lifts. The Farmhand looks 2 steps ahead, the Neighbor 5, the Old hand 11 and the hint 8. A lift uses none of those steps, and the cutter picks its post. For steps, choices and lifts alike, they prefer:
 
 1. A move after which the mover can force a win.
 2. A move after which neither farmer can, which includes a draw.
 3. A move after which the rival can, and of those the one that puts the loss off for the most steps.
 
-Among moves that are still level, the best expected lead decides, from harvest and play left together. So a larger win is preferred to a quicker one. That lead, in coins, is what the play comes to if both farmers put winning before coins. The hint's dots show that play, in which a farmer who is bound to lose keeps the loss small, though the computer would put it off.
+Among moves that are still level, the best expected lead decides, from harvest and play left together. So a larger win is preferred to a quicker one. That lead, in coins, is what the play comes to if both farmers put winning before coins. The hint's dots show that play, in which a farmer who is bound to lose keeps the loss small, though the computer would put it off. Its steps are numbered, in the color of the farmer who takes each, and a lift is an arc with no number.
 
 A hint of the first or third kind says who can force a win. When this order sets two halves apart, the reason says so, even if the lead would have picked the same one.
 
