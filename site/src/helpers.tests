@@ -69,8 +69,7 @@ pub fn color_at(tab: BrowserTab, at: Point) -> (Int, Int, Int) {
 // might come next. That's where a preview or a lit patch shows.
 pub fn colors_by_furrow(tab: BrowserTab, record: Record) -> List<(Int, Int, Int)> {
   game = record.positions().last() else panic("a game has a first position")
-  posts = game.furrow.posts.map(post_point)
-  plowed = List.filled_by(posts.size - 1, i => posts[i].part_way_to(posts[i + 1], 0.5))
+  plowed = game.furrow.lines.map(it => post_point(it.from).part_way_to(post_point(it.to), 0.5))
   ahead = Heading.all.map(heading => {
     way = point(F64(heading.dx), F64(heading.dy))
     post_point(game.furrow.tip()) + way * (36.5 / way.length())

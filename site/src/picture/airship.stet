@@ -12,18 +12,20 @@ const canvas_color = "#f6e7c3"
 const trim_color = "#2f6f6a"
 const anchor_height = 40.0
 
-pub fn draw_furrow(pen: Pen, trail: [Point]) {
-  line(pen, trail, "#96683a", 9.0)
-  line(pen, trail, "#452a14", 5.0)
+pub fn draw_furrow(pen: Pen, trail: [[Point; 2]]) {
+  pen.begin_path()
+  for step in trail { add_line(pen, step) }
+  stroke(pen, "#96683a", 9.0)
+  stroke(pen, "#452a14", 5.0)
 
   // Clods are thrown up along both banks.
   pen.begin_path()
-  for step in 1..trail.size {
-    along = trail[step] - trail[step - 1]
+  for step, [from, to] in trail {
+    along = to - from
     for clod in 0..(along.length() / 9.0).to_int_clamped(0, 16) {
-      (bank, size) = (if clod % 2 == 0 { 4.6 } else { -4.6 }, 1.0 + 1.4 * noise(clod, step))
+      (bank, size) = (if clod % 2 == 0 { 4.6 } else { -4.6 }, 1.0 + 1.4 * noise(clod, step + 1))
       offset = (along * (F64(clod) * 9.0) + point(-along.y, along.x) * bank) / along.length()
-      add_circle(pen, trail[step - 1] + offset, size)
+      add_circle(pen, from + offset, size)
     }
   }
 

@@ -9,7 +9,7 @@ import ./shape { Shape, shape_of }
 
 pub data Marks {
   // The steps that would be plowed.
-  aim: List<Point> = [],
+  aim: List<[Point; 2]> = [],
   halves: List<(Half, Shape)> = [],
   // The patch that would be harvested.
   ghost: Patch? = none,
@@ -23,13 +23,14 @@ pub fn marks_for(game: Game, considered: Move?) -> Marks {
   after = game.after(move)
   match move {
     :steer(_) => Marks {
-      aim: [post_point(game.furrow.tip()), post_point(after.furrow.tip())],
+      aim: [[post_point(game.furrow.tip()), post_point(after.furrow.tip())]],
       halves: halves_of(after),
     }
     :keep(kept) => Marks {
       halves: halves_of(game).filter(((half, _)) => half == kept),
       ghost: patch_of(after.harvests[game.harvests.size]),
     }
+    :lift(_) => Marks {}
   }
 }
 
@@ -39,7 +40,10 @@ pub fn marks_for_line(game: Game, moves: [Move]) -> Marks {
   for move in moves { end = end.after(move) }
   Marks {
     ..marks_for(game, moves.first()),
-    aim: end.furrow.posts[game.furrow.steps()..].map(post_point),
+    aim: end.furrow.lines[game.furrow.steps()..].map(it => [
+      post_point(it.from),
+      post_point(it.to),
+    ]),
   }
 }
 
@@ -75,7 +79,7 @@ pub fn draw_ground_marks(pen: Pen, marks: Marks, next_index: Int) {
   if marks.ghost is some(patch) { patchwork.draw_cloth(pen, patch, next_index, 0.85) }
 
   pen.set_line_dash([1.0, 11.0])
-  line(pen, marks.aim, "#452a14", 7.0)
+  for step in marks.aim { line(pen, step, "#452a14", 7.0) }
   pen.set_line_dash(List<F64>())
 }
 

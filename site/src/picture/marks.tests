@@ -9,7 +9,7 @@ test "a step that would complete a cut shows its halves, and another step doesn'
   game = steered(small_crop(), [:north_east, :north_east])
   expect half_sizes(marks_for(game, :steer(:north))) == [(:left, 16), (:right, 152)]
   plain = marks_for(game, :steer(:east))
-  expect plain.halves.is_empty() and plain.aim == [point(250.0, 304.0), point(350.0, 304.0)]
+  expect plain.halves.is_empty() and plain.aim == [[point(250.0, 304.0), point(350.0, 304.0)]]
 }
 
 test "thinking of keeping one half shows the other as a harvest" {
@@ -21,5 +21,6 @@ test "thinking of keeping one half shows the other as a harvest" {
 test "a line of play is dotted from the anchor on, through its cuts" {
   game = steered(small_crop(), [:north_east, :north_east])
   marks = marks_for_line(game, [:steer(:north), :keep(:right), :steer(:south_east)])
-  expect marks.aim == [point(250.0, 304.0), point(250.0, 204.0), point(350.0, 304.0)]
+  expect marks.aim
+    == [[point(250.0, 304.0), point(250.0, 204.0)], [point(250.0, 204.0), point(350.0, 304.0)]]
 }

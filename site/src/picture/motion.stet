@@ -1,6 +1,6 @@
 // The game changes in jumps, and the picture follows it smoothly. Nothing waits for the picture, so
 // a quick player or an undo can never leave it in the middle of something.
-import ../rules/game { Game }
+import ../rules/game { Game, gate }
 import ./layout { Point, point, post_point, width }
 
 const steps_a_second = 2.8
@@ -45,16 +45,22 @@ fn eased(value: F64, target: F64, seconds: F64) -> F64 {
   target + (value - target) * (-1.2 * seconds).exp()
 }
 
-// The part of the furrow that's drawn so far.
-pub fn Motion.trail(self, game: Game) -> List<Point> {
-  points = game.furrow.posts.map(post_point)
-  whole = @plowed.floor().to_int_clamped(0, points.size - 1)
-  next = points.get(whole + 1) else return points
-  points[..whole + 1] + [points[whole].part_way_to(next, @plowed - F64(whole))]
+// The ends of each step of the furrow, as far as it's drawn.
+pub fn Motion.trail(self, game: Game) -> List<[Point; 2]> {
+  var trail = List<[Point; 2]>()
+  for i, line in game.furrow.lines {
+    share = min(1.0, @plowed - F64(i))
+    from = post_point(line.from)
+    if share > 0.0 {
+      trail.push([from, from.part_way_to(post_point(line.to), share)])
+    }
+  }
+
+  trail
 }
 
 pub fn Motion.anchor(self, game: Game) -> Point {
-  @trail(game).last() else panic("a furrow has at least one post")
+  @trail(game).last().map(step => step[1]) else post_point(gate)
 }
 
 pub fn Motion.ship(self) -> Point {

@@ -1,45 +1,60 @@
-// The line that the anchor has plowed.
+// The lines that the anchor has plowed, and the post where it stands.
 import ./grid { Post }
 
-pub type Furrow { pub readonly posts: List<Post> }
-  claim not @posts.is_empty()
-  // It's one unbroken line, made of single steps.
-  claim every i in 1..@posts.size { @posts[i - 1].is_next_to(@posts[i]) }
+// What one step digs.
+pub data Line { from: Post, to: Post }
+
+// A lift digs nothing, so it only shows as a gap between the end of one line and what comes next.
+pub type Furrow { pub readonly lines: List<Line>, anchor: Post }
+  claim every line in @lines { line.from.is_next_to(line.to) }
+  // Each step starts from the hedge or the earlier furrow, and so will the next.
+  claim every i, line in @lines { is_reached(line.from, @lines, i) }
+  claim is_reached(@anchor, @lines, @lines.size)
   // It never retraces or crosses itself.
-  claim every later in 1..@posts.size {
-    every earlier in 1..later {
-      not overlap(@posts[earlier - 1], @posts[earlier], @posts[later - 1], @posts[later])
-    }
+  claim every later in 0..@lines.size {
+    every earlier in 0..later { not overlap(@lines[earlier], @lines[later]) }
   }
 
-// Whether the steps from a to b and from c to d have the same midpoint. They do if they're the
-// same line, in either direction, or the two diagonals of one square.
-fn overlap(a: Post, b: Post, c: Post, d: Post) -> Bool {
-  a.x + b.x == c.x + d.x and a.y + b.y == c.y + d.y
+// The post is on the hedge, or one of the first `count` lines ends there.
+pub spec fn is_reached(post: Post, lines: [Line], count: Int) -> Bool {
+  post.is_on_hedge() or any i, line in lines { i < count and line.to == post }
 }
 
-pub fn Furrow.new(start: Post) -> Furrow { Furrow { posts: [start] } }
+// Whether two lines have the same midpoint. They do if they're the same line, in either direction,
+// or the two diagonals of one square.
+fn overlap(a: Line, b: Line) -> Bool {
+  a.from.x + a.to.x == b.from.x + b.to.x and a.from.y + a.to.y == b.from.y + b.to.y
+}
 
-pub fn Furrow.tip(self) -> Post { @posts[@posts.size - 1] }
+pub fn Furrow.new(start: Post) -> Furrow {
+  proved require start.is_on_hedge()
 
-pub fn Furrow.steps(self) -> Size { @posts.size - 1 }
+  Furrow { lines: [], anchor: start }
+}
 
-// Whether the anchor has gone straight between these two posts, in either direction.
+pub fn Furrow.tip(self) -> Post { @anchor }
+
+pub fn Furrow.steps(self) -> Size { @lines.size }
+
+// Where the step with this index began, or else where the next one will.
+pub fn Furrow.start_of(self, step: Int) -> Post { @lines.get(step)?.from else @anchor }
+
+// The anchor has never been lifted.
+pub spec fn Furrow.is_unbroken(self) -> Bool {
+  every i, line in @lines { line.to == @start_of(i + 1) }
+}
+
+// Whether the anchor has plowed straight between these two posts, in either direction.
 pub spec fn Furrow.has_line(self, a: Post, b: Post) -> Bool {
-  any i in 1..@posts.size {
-    (@posts[i - 1] == a and @posts[i] == b) or (@posts[i - 1] == b and @posts[i] == a)
+  any line in @lines {
+    (line.from == a and line.to == b) or (line.from == b and line.to == a)
   }
 }
 
 pub fn Furrow.joins(self, a: Post, b: Post) -> Bool {
   claim result == @has_line(a, b)
 
-  for i in 1..@posts.size {
-    (from, to) = (@posts[i - 1], @posts[i])
-    if (from == a and to == b) or (from == b and to == a) { return true }
-  }
-
-  false
+  @lines.any(line => (line.from == a and line.to == b) or (line.from == b and line.to == a))
 }
 
 // The line between these posts is a diagonal, and the anchor has gone along its square's other one.
@@ -47,53 +62,57 @@ pub spec fn Furrow.crosses(self, a: Post, b: Post) -> Bool {
   a.x != b.x and a.y != b.y and @has_line(Post { x: a.x, y: b.y }, Post { x: b.x, y: a.y })
 }
 
-// The post is on the hedge, or the anchor has already been there.
-pub spec fn Furrow.meets(self, post: Post) -> Bool { post.is_on_hedge() or @posts.has(post) }
-
-pub fn Furrow.can_reach(self, post: Post) -> Bool {
+// Whether the post is on the hedge or the furrow.
+pub fn Furrow.meets(self, post: Post) -> Bool {
   claim result
-    == (@tip().is_next_to(post)
-      and every i in 1..@posts.size { not overlap(@posts[i - 1], @posts[i], @tip(), post) })
-  claim result
-    == (@tip().is_next_to(post) and not @has_line(@tip(), post) and not @crosses(@tip(), post))
+    == (post.is_on_hedge() or any line in @lines { line.from == post or line.to == post })
 
-  for i in 1..@posts.size {
-    if overlap(@posts[i - 1], @posts[i], @tip(), post) { return false }
+  post.is_on_hedge() or @lines.any(line => line.to == post)
+}
+
+pub fn Furrow.can_plow(self, from: Post, to: Post) -> Bool {
+  claim result
+    == (from.is_next_to(to) and every line in @lines { not overlap(line, Line { from, to }) })
+  claim result == (from.is_next_to(to) and not @has_line(from, to) and not @crosses(from, to))
+
+  for line in @lines {
+    if overlap(line, Line { from, to }) { return false }
   }
 
-  @tip().is_next_to(post)
+  from.is_next_to(to)
 }
 
 pub fn Furrow.extend(edit self, post: Post) {
-  proved require @can_reach(post)
-  claim @posts == old @posts + [post]
+  proved require @can_plow(@tip(), post)
+  claim @lines == old @lines + [Line { from: old @tip(), to: post }] and @tip() == post
 
-  @posts.push(post)
+  @lines.push(Line { from: @anchor, to: post })
+  @anchor = post
+}
+
+pub fn Furrow.lift_to(edit self, post: Post) {
+  proved require @meets(post)
+  claim identical(@lines, old @lines) and @tip() == post
+
+  @anchor = post
 }
 
 // This is the brief's rule in its own words, with no midpoints in it.
 pub proof fn never_retraces(furrow: Furrow) {
-  spec posts = furrow.posts
-  claim every later in 1..posts.size {
-    every earlier in 1..later {
-      (posts[earlier - 1], posts[earlier]) != (posts[later - 1], posts[later])
-        and (posts[earlier - 1], posts[earlier]) != (posts[later], posts[later - 1])
+  claim every i, later in furrow.lines {
+    every earlier in furrow.lines[..i] {
+      earlier != later and earlier != Line { from: later.to, to: later.from }
     }
   }
 }
 
 // No two steps have the same midpoint, and the field has 15 by 13 of those. So every game ends.
 pub proof fn has_an_end(furrow: Furrow) {
-  spec posts = furrow.posts
   claim furrow.steps() <= 15 * 13
 
   pigeonhole_in_range(
-    range_list(1, posts.size),
-    i => if 1 <= i < posts.size {
-      15 * (posts[i - 1].y + posts[i].y) + posts[i - 1].x + posts[i].x
-    } else {
-      0
-    },
+    furrow.lines,
+    line => 15 * (line.from.y + line.to.y) + line.from.x + line.to.x,
     0,
     15 * 13,
   )

@@ -1,5 +1,5 @@
 // A whole game. Its fields can only be changed here, so no part of the page can break its claims.
-import ./furrow { Furrow }
+import ./furrow { Furrow, Line }
 import ./grid { Heading, Post, Wedge, adjoin, rows, runs_between, whole_field }
 import ./harvest { Farmer, Harvest, Price, Sheaf, opening_price, owed, sheaves_in }
 import ./parcel {
@@ -11,16 +11,24 @@ part proofs/game
 // The anchor comes over the middle of the west hedge.
 pub const gate = Post { x: 0, y: rows / 2 }
 
-pub type Move = steer(Heading) | keep(Half)
-pub type Phase = steering | choosing(Cut) | over
+// Only a Full harvest game has lifts.
+pub table Kind | label: Str {
+  full_harvest | "Full harvest"
+  sudden_stop  | "Sudden stop"
+}
 
-pub const every_move: List<Move> =
-  Heading.all.map(heading => Move.steer(heading)) + Half.all.map(half => Move.keep(half))
+pub type Move = steer(Heading) | keep(Half) | lift(Heading)
+pub type Phase = steering | choosing(Cut) | lifting | over
+
+pub const every_move: List<Move> = Heading.all.map(heading => Move.steer(heading))
+  + Half.all.map(half => Move.keep(half))
+  + Heading.all.map(heading => Move.lift(heading))
 
 // The search's claims go through this list, so a move that it left out would escape them.
 claim every move: Move { every_move.has(move) }
 
 pub type Game {
+  pub readonly kind: Kind,
   pub readonly sown: List<Sheaf>,
   pub readonly furrow: Furrow,
   // This is the land that's still in play.
@@ -41,8 +49,12 @@ pub type Game {
   claim @price == price_after(@harvests)
   claim every i, harvest in @harvests { harvest.price == price_after(@harvests[..i]) }
   // The furrow starts at the gate, and the land in play is one piece that it and the hedge enclose.
-  claim @furrow.posts[0] == gate and is_enclosed(@parcel, @furrow)
-  claim if @phase is :steering { is_one_piece(@parcel, @furrow) }
+  claim @furrow.start_of(0) == gate and is_enclosed(@parcel, @furrow)
+  claim if @phase is :steering | :lifting { is_one_piece(@parcel, @furrow) }
+  // Nothing comes before the first step.
+  claim @phase is :steering or @furrow.steps() > 0
+  // In Sudden stop, the anchor is never lifted.
+  claim if @kind == :sudden_stop { @phase is not :lifting and @furrow.is_unbroken() }
   // There's only a choice to make when a cut is complete.
   claim if @phase is :choosing(cut) {
     divides(cut, @parcel)
@@ -57,21 +69,22 @@ pub spec fn price_after(harvests: [Harvest]) -> Int {
   max(20 - harvests.count(it => it.sheaves.size > 0), 1)
 }
 
-pub fn Game.new(sown: List<Sheaf>) -> Game {
+pub fn Game.new(sown: List<Sheaf>, kind: Kind) -> Game {
   proved require sown.all_distinct(sheaf => sheaf.wedge)
-  claim result.sown == sown and result.harvests.is_empty()
+  claim result.sown == sown and result.kind == kind and result.harvests.is_empty()
   claim result.furrow.steps() == 0 and result.turn() == :poppy and result.allows(:steer(:east))
 
   (furrow, field) = (Furrow(gate), whole_field())
   proof parcel.unplowed_land_is_one_piece(field, furrow)
-  proof step_by_its_left(field, furrow, :east)
-  Game { sown, furrow, parcel: field, harvests: [], price: opening_price, phase: :steering }
+  proof step_by_its_left(field, furrow, gate, :east)
+  Game { kind, sown, furrow, parcel: field, harvests: [], price: opening_price, phase: :steering }
 }
 
 // The farmers take the steps in turn. So a cut is chosen from by the cutter's rival, who then
-// steers too.
+// steers too. Any lift between those is the cutter's.
 pub fn Game.turn(self) -> Farmer {
-  if @furrow.steps() % 2 == 0 { :poppy } else { :cornflower }
+  steerer: Farmer = if @furrow.steps() % 2 == 0 { :poppy } else { :cornflower }
+  if @phase is :lifting { steerer.rival() } else { steerer }
 }
 
 pub fn Game.standing(self) -> List<Sheaf> { sheaves_in(@parcel, @sown) }
@@ -101,10 +114,9 @@ pub fn Game.leader(self) -> Farmer? {
 
 // A step goes to the next post, with the parcel on both sides, so it can't run along the hedge. It
 // can't retrace the furrow, or cross it between posts.
-pub spec fn may_step(parcel: Parcel, furrow: Furrow, heading: Heading) -> Bool {
+pub spec fn may_step(parcel: Parcel, furrow: Furrow, from: Post, heading: Heading) -> Bool {
   opaque
 
-  from = furrow.tip()
   from.toward(heading) is some(to)
     and (any one in parcel {
       any other in parcel { runs_between(from, to, one, other) }
@@ -113,10 +125,23 @@ pub spec fn may_step(parcel: Parcel, furrow: Furrow, heading: Heading) -> Bool {
     and not furrow.crosses(from, to)
 }
 
+pub spec fn has_step(parcel: Parcel, furrow: Furrow, from: Post) -> Bool {
+  any heading: Heading { may_step(parcel, furrow, from, heading) }
+}
+
+// A lift goes over anything to the next post, which has to be on the hedge or the furrow, and have
+// a step through the parcel.
+pub spec fn may_lift(parcel: Parcel, furrow: Furrow, heading: Heading) -> Bool {
+  furrow.tip().toward(heading) is some(post)
+    and furrow.meets(post)
+    and has_step(parcel, furrow, post)
+}
+
 pub spec fn Game.allows(self, move: Move) -> Bool {
   match move {
-    :steer(heading) => @phase is :steering and may_step(@parcel, @furrow, heading)
+    :steer(heading) => @phase is :steering and may_step(@parcel, @furrow, @furrow.tip(), heading)
     :keep(_) => @phase is :choosing(_)
+    :lift(heading) => @phase is :lifting and may_lift(@parcel, @furrow, heading)
   }
 }
 
@@ -124,24 +149,25 @@ spec fn Game.can_go_on(self) -> Bool {
   any move: Move { @allows(move) }
 }
 
-// There's a sheaf on this land, and a step for the anchor.
-pub spec fn has_play_left(land: Parcel, furrow: Furrow, sown: [Sheaf]) -> Bool {
-  (any sheaf in sown { land.has(sheaf.wedge) })
-    and any heading: Heading { may_step(land, furrow, heading) }
+// What comes next once this land is kept. The anchor is only lifted when it has no step.
+pub spec fn phase_after_keeping(land: Parcel, furrow: Furrow, sown: [Sheaf], kind: Kind) -> Phase {
+  if every sheaf in sown { not land.has(sheaf.wedge) } { return :over }
+  if has_step(land, furrow, furrow.tip()) { return :steering }
+  has_lift = any heading: Heading { may_lift(land, furrow, heading) }
+  if kind == :full_harvest and has_lift { :lifting } else { :over }
 }
 
 // Where a step ends, and the wedges on its two sides.
 data Step { to: Post, left: Wedge, right: Wedge }
 
 // A step has to have the parcel on both sides, so it can't run along the hedge.
-fn step_through(parcel: Parcel, furrow: Furrow, heading: Heading) -> Step? {
+fn step_through(parcel: Parcel, furrow: Furrow, from: Post, heading: Heading) -> Step? {
   proved require is_enclosed(parcel, furrow)
-  claim (result is not none) == may_step(parcel, furrow, heading)
-  claim if result is some(step) { furrow.can_reach(step.to) and parcel.has(step.left) }
+  claim (result is not none) == may_step(parcel, furrow, from, heading)
+  claim if result is some(step) { furrow.can_plow(from, step.to) and parcel.has(step.left) }
 
-  from = furrow.tip()
-  proof step_by_its_left(parcel, furrow, heading)
-  proof sides_go_together(parcel, furrow, heading)
+  proof step_by_its_left(parcel, furrow, from, heading)
+  proof sides_go_together(parcel, furrow, from, heading)
   step = Step {
     to: try from.toward(heading),
     left: try from.left_of(heading),
@@ -149,23 +175,46 @@ fn step_through(parcel: Parcel, furrow: Furrow, heading: Heading) -> Step? {
   }
 
   is_inside = parcel.has(step.left) and parcel.has(step.right)
-  if is_inside and furrow.can_reach(step.to) { step } else { none }
+  if is_inside and furrow.can_plow(from, step.to) { step } else { none }
 }
 
-fn open_headings(parcel: Parcel, furrow: Furrow) -> List<Heading> {
+fn open_headings(parcel: Parcel, furrow: Furrow, from: Post) -> List<Heading> {
   proved require is_enclosed(parcel, furrow)
-  claim every heading: Heading { result.has(heading) == may_step(parcel, furrow, heading) }
+  claim every heading: Heading {
+    result.has(heading) == may_step(parcel, furrow, from, heading)
+  }
 
   var open = List<Heading>()
   for at, heading in Heading.all {
     invariant every it: Heading {
-      open.has(it) == (Int(it) < at and may_step(parcel, furrow, it))
+      open.has(it) == (Int(it) < at and may_step(parcel, furrow, from, it))
     }
 
-    if step_through(parcel, furrow, heading) is not none { open.push(heading) }
+    if step_through(parcel, furrow, from, heading) is not none { open.push(heading) }
   }
 
   open
+}
+
+// The post that a lift comes down on, or none if it can't go that way.
+fn landing(parcel: Parcel, furrow: Furrow, heading: Heading) -> Post? {
+  proved require is_enclosed(parcel, furrow)
+  claim result
+    == if may_lift(parcel, furrow, heading) { furrow.tip().toward(heading) } else { none }
+
+  post = try furrow.tip().toward(heading)
+  if furrow.meets(post) and not open_headings(parcel, furrow, post).is_empty() {
+    post
+  } else {
+    none
+  }
+}
+
+fn lift_headings(parcel: Parcel, furrow: Furrow) -> List<Heading> {
+  proved require is_enclosed(parcel, furrow)
+  claim every heading: Heading { result.has(heading) == may_lift(parcel, furrow, heading) }
+
+  Heading.all.filter(heading => landing(parcel, furrow, heading) is not none)
 }
 
 pub fn Game.legal_moves(self) -> List<Move> {
@@ -173,8 +222,9 @@ pub fn Game.legal_moves(self) -> List<Move> {
   claim result.is_empty() == not @can_go_on()
 
   match @phase {
-    :steering => open_headings(@parcel, @furrow).map(heading => Move.steer(heading))
+    :steering => open_headings(@parcel, @furrow, @furrow.tip()).map(heading => Move.steer(heading))
     :choosing(_) => [:keep(:left), :keep(:right)]
+    :lifting => lift_headings(@parcel, @furrow).map(heading => Move.lift(heading))
     :over => []
   }
 }
@@ -184,7 +234,7 @@ pub fn Game.play(edit self, move: Move) -> Bool {
   claim result == (old self).allows(move)
   claim if not result { identical(self, old self) }
   claim if result { leads_to(old self, move, self) }
-  claim @sown == old @sown
+  claim @sown == old @sown and @kind == old @kind
 
   // A game that isn't over always has a move.
   claim if result and @phase is not :over { @can_go_on() }
@@ -192,6 +242,7 @@ pub fn Game.play(edit self, move: Move) -> Bool {
   match move {
     :steer(heading) => @steer(heading)
     :keep(half) => @keep(half)
+    :lift(heading) => @lift(heading)
   }
 }
 
@@ -211,10 +262,13 @@ fn Game.steer(edit self, heading: Heading) -> Bool {
     @turn() == (old @turn()).rival() and @furrow.tip() == (old @furrow.tip()).toward(heading)
   }
 
-  claim if result { @furrow.posts == old @furrow.posts + [@furrow.tip()] }
+  claim if result {
+    @furrow.lines == old @furrow.lines + [Line { from: old @furrow.tip(), to: @furrow.tip() }]
+  }
 
-  // A step harvests nothing by itself, and doesn't end the game.
-  claim if result { @phase is not :over }
+  // A step harvests nothing by itself, and leads to neither a lift nor the end.
+  claim if result { @phase is :steering | :choosing(_) }
+  claim @kind == old @kind
   claim @parcel == old @parcel and @harvests == old @harvests and @sown == old @sown
 
   // A cut is complete just when the step reaches the hedge or the furrow.
@@ -238,7 +292,7 @@ fn Game.steer(edit self, heading: Heading) -> Bool {
   claim if result { took_step(old self, heading, self) }
 
   if @phase is not :steering { return false }
-  step = step_through(@parcel, @furrow, heading) else return false
+  step = step_through(@parcel, @furrow, @furrow.tip(), heading) else return false
   @furrow.extend(step.to)
   proof parcel.a_step_closes_its_edges(old @furrow, @furrow)
   if find_cut(@parcel, @furrow, step.left) is some(cut) {
@@ -248,7 +302,7 @@ fn Game.steer(edit self, heading: Heading) -> Bool {
   } else {
     proof parcel.step_that_doesnt_cut(@parcel, old @furrow, @furrow, heading, step.left, step.right)
     spec onward: Heading = if heading == :west { :west } else { :east }
-    proof step_by_its_left(@parcel, @furrow, onward)
+    proof step_by_its_left(@parcel, @furrow, step.to, onward)
     prove @allows(:steer(onward))
   }
 
@@ -258,7 +312,7 @@ fn Game.steer(edit self, heading: Heading) -> Bool {
 fn Game.keep(edit self, half: Half) -> Bool {
   claim result == (old @phase is :choosing(_))
   claim if not result { identical(self, old self) }
-  claim @furrow == old @furrow and @sown == old @sown
+  claim @furrow == old @furrow and @sown == old @sown and @kind == old @kind
 
   // The other half is the next harvest, at today's price, and the chooser isn't the one paid
   // double.
@@ -271,7 +325,7 @@ fn Game.keep(edit self, half: Half) -> Bool {
 
   // The game ends just when the chosen half has no play left in it.
   claim if old @phase is :choosing(cut) {
-    @phase == if has_play_left(cut.land(half), @furrow, @sown) { :steering } else { :over }
+    @phase == phase_after_keeping(cut.land(half), @furrow, @sown, @kind)
   }
 
   // The chosen half stays in play, or else the game ends and nobody is paid double for it.
@@ -301,20 +355,45 @@ fn Game.keep(edit self, half: Half) -> Bool {
   prove is_one_piece(cut.land(half), @furrow)
   @reap(cut.land(half.other()), @turn().rival())
   prove every wedge: Wedge { @parcel.has(wedge) == cut.land(half).has(wedge) }
-  prove every heading: Heading {
-    may_step(@parcel, @furrow, heading) == may_step(cut.land(half), @furrow, heading)
-  } by {
-    unfold may_step(@parcel, @furrow, heading)
-    unfold may_step(cut.land(half), @furrow, heading)
-  }
-
+  proof same_land_same_play(@parcel, cut.land(half), @furrow)
   prove @standing().is_empty() == every sheaf in @sown { not cut.land(half).has(sheaf.wedge) }
   proof moves_are_open_steps(self)
-  if @standing().is_empty() or @legal_moves().is_empty() {
+  has_sheaves = not @standing().is_empty()
+  if has_sheaves and not @legal_moves().is_empty() { return true }
+
+  if has_sheaves and @kind == :full_harvest and not lift_headings(@parcel, @furrow).is_empty() {
+    @phase = :lifting
+  } else {
     @reap(copy @parcel, none)
     @phase = :over
   }
 
+  true
+}
+
+fn Game.lift(edit self, heading: Heading) -> Bool {
+  claim result == (old self).allows(:lift(heading))
+  claim if not result { identical(self, old self) }
+
+  // A lift digs nothing, cuts nothing, and changes no coins or price.
+  claim @furrow.lines == old @furrow.lines and @parcel == old @parcel
+  claim @harvests == old @harvests and @price == old @price
+  claim @sown == old @sown and @kind == old @kind
+
+  // The lifter's rival then steers from the new post, and has a step there.
+  claim if result {
+    @turn() == (old @turn()).rival() and @furrow.tip() == (old @furrow.tip()).toward(heading)
+  }
+
+  claim if result { @phase is :steering and @can_go_on() }
+
+  // This sums those up, for the proof of the search's copy of the rules.
+  claim if result { made_lift(old self, heading, self) }
+
+  if @phase is not :lifting { return false }
+  post = landing(@parcel, @furrow, heading) else return false
+  @furrow.lift_to(post)
+  @phase = :steering
   true
 }
 
@@ -340,6 +419,7 @@ fn Game.reap(edit self, land: Parcel, cutter: Farmer?) {
   }
 
   claim @phase is :steering and identical(@furrow, old @furrow) and identical(@sown, old @sown)
+  claim @kind == old @kind
 
   harvest = Harvest { land, sheaves: sheaves_in(land, @sown), price: @price, cutter }
   @parcel = @parcel.difference(land)
@@ -366,9 +446,7 @@ pub proof fn only_a_complete_cut_splits(game: Game, left: Wedge, right: Wedge) {
       and cut.left.has(left)
       and cut.right.has(right)
       and adjoin(left, right) {
-    any i in 1..game.furrow.posts.size {
-      runs_between(game.furrow.posts[i - 1], game.furrow.posts[i], left, right)
-    }
+    any line in game.furrow.lines { runs_between(line.from, line.to, left, right) }
   }
 
   unfold parcel.is_open(left, right, game.furrow)

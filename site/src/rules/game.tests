@@ -17,15 +17,18 @@ pub fn small_crop() -> List<Sheaf> {
 }
 
 pub fn steered(sown: List<Sheaf>, headings: [Heading]) -> Game {
-  var game = Game(sown)
+  var game = Game(sown, :sudden_stop)
   for heading in headings { game = game.after(:steer(heading)) }
   game
 }
 
+// A test that calls this runs once for each kind of game.
+pub fn each_kind() -> Kind { each(Kind.sudden_stop, Kind.full_harvest) }
+
 // Every position of a game that's played at random, from the first to the last.
-pub fn random_game(number: FieldNumber, seed: u32) -> List<Game> {
+pub fn random_game(number: FieldNumber, seed: u32, kind: Kind) -> List<Game> {
   var rng = random.new(seed)
-  var games: List<Game> = [Game(sow(number))]
+  var games: List<Game> = [Game(sow(number), kind)]
   loop {
     game = games[games.size - 1]
     move = rng.choice(sensible_moves(game, rng.chance(0.9))) else return games
@@ -61,13 +64,13 @@ pub const long_game_moves: List<Move> = [
 
 // Every position of that game.
 pub fn long_game() -> List<Game> {
-  var games: List<Game> = [Game(sow(1))]
+  var games: List<Game> = [Game(sow(1), :sudden_stop)]
   for move in long_game_moves { games.push(games[games.size - 1].after(move)) }
   games
 }
 
 test "the first step has to leave the hedge" {
-  expect Game(small_crop()).legal_moves()
+  expect Game(small_crop(), :sudden_stop).legal_moves()
     == [:steer(:north_east), :steer(:east), :steer(:south_east)]
 }
 
@@ -107,7 +110,7 @@ test "the price falls with each sale of a long game, and stops at 1" {
 }
 
 test "just the listed moves are allowed" (number: FieldNumber, seed: u32) {
-  games = random_game(number, seed)
+  games = random_game(number, seed, each_kind())
   game = games[seed % games.size]
   for move in every_move {
     var tried = copy game
@@ -119,13 +122,14 @@ test "a cut is complete just when the anchor meets the hedge or its furrow" (
   number: FieldNumber,
   seed: u32,
 ) {
-  games = random_game(number, seed)
+  games = random_game(number, seed, each_kind())
   for i in 1..games.size {
     (before, game) = (games[i - 1], games[i])
     if before.phase != :steering { continue }
     tip = game.furrow.tip()
     is_on_hedge = tip.x == 0 or tip.x == columns or tip.y == 0 or tip.y == rows
-    expect (game.phase is :choosing(_)) == (is_on_hedge or before.furrow.posts.has(tip))
+    expect (game.phase is :choosing(_))
+      == (is_on_hedge or before.furrow.lines.any(line => line.from == tip or line.to == tip))
   }
 }
 
@@ -133,10 +137,121 @@ test "every game ends, with the whole field and all 32 sheaves harvested" (
   number: FieldNumber,
   seed: u32,
 ) {
-  game = random_game(number, seed).last() else panic("a game has a first position")
+  game = random_game(number, seed, each_kind()).last() else panic("a game has a first position")
   expect game.phase == :over
   expect game.harvests.sum(it => it.land.size) == 168
   for farmer in Farmer.all {
     expect game.harvests.sum(it => count_owned(it.sheaves, farmer)) == 16
+  }
+}
+
+// Cornflower keeps nearly all of field 1, with the anchor stuck on the west hedge.
+pub const stuck_moves: List<Move> = [
+  :steer(:north_east), :steer(:north), :steer(:south_west), :keep(:right),
+]
+
+// A whole game on field 1, in which Cornflower lifts the anchor and then keeps a triangle.
+pub const short_harvest_moves: List<Move> = [
+  :steer(:north_east), :steer(:north_west), :keep(:left), :lift(:south), :steer(:east),
+  :keep(:right),
+]
+
+pub fn on_field_1(moves: [Move], kind: Kind = :full_harvest) -> Game {
+  var game = Game(sow(1), kind)
+  for move in moves { game = game.after(move) }
+  game
+}
+
+fn takings(game: Game) -> (Int, Int) { (game.coins(:poppy), game.coins(:cornflower)) }
+
+test "the cutter lifts a stuck anchor, to a post on the hedge or the furrow that has a step" {
+  game = on_field_1(stuck_moves)
+  expect takings(game) == (40, 20) and game.price == 19 and game.standing().size == 30
+  expect game.phase == :lifting and game.turn() == :poppy
+  expect game.furrow.tip() == Post { x: 0, y: 2 }
+  expect game.legal_moves() == [:lift(:north), :lift(:north_east), :lift(:east), :lift(:south)]
+}
+
+test "a lift may pass over a patch, changes nothing but the post, and leaves the chooser to steer" {
+  stuck = on_field_1(stuck_moves)
+  game = stuck.after(:lift(:east))
+  expect game.furrow.tip() == Post { x: 1, y: 2 } and game.furrow.lines == stuck.furrow.lines
+  expect takings(game) == (40, 20) and game.price == 19 and game.turn() == :cornflower
+  expect game.legal_moves()
+    == [:steer(:north_east), :steer(:east), :steer(:south_east), :steer(:south)]
+}
+
+test "the furrow from before a lift completes a cut" {
+  cut = on_field_1(stuck_moves + [Move.lift(:north), :steer(:east)])
+  onward = cut.after(:keep(:left))
+  expect onward.harvests[1].sheaves.is_empty() and onward.harvests[1].cutter == :cornflower
+  expect onward.price == 19 and onward.turn() == :poppy and onward.phase == :steering
+  expect onward.furrow.tip() == Post { x: 1, y: 1 } and onward.legal_moves().size == 5
+
+  bare = cut.after(:keep(:right))
+  expect bare.phase == :over and takings(bare) == (325, 590)
+}
+
+test "a triangle has neither a step nor a lift, so it ends the game" {
+  expect on_field_1(short_harvest_moves[..3]).legal_moves() == [:lift(:south_east), :lift(:south)]
+  expect on_field_1(short_harvest_moves[..4]).legal_moves() == [Move.steer(:east)]
+
+  game = on_field_1(short_harvest_moves)
+  expect game.phase == :over and takings(game) == (319, 640)
+  expect game.furrow.steps() == 3 and game.harvests.size == 3
+  expect game.harvests[2].land.size == 2 and game.harvests[2].pay(:poppy) == 19
+}
+
+test "in Sudden stop, a stuck anchor ends the game" {
+  game = on_field_1(stuck_moves, kind: :sudden_stop)
+  expect game.phase == :over and takings(game) == (325, 305)
+}
+
+// The ticket's words, by way of the wedges' borders, which the rules don't use for a step.
+fn has_way_through(land: Parcel, furrow: Furrow, post: Post) -> Bool {
+  land.keys()
+    .flat_map(wedge => wedge.borders())
+    .any(
+      it => (it.from == post or it.to == post)
+        and land.has(it.beyond)
+        and furrow.can_plow(it.from, it.to)
+    )
+}
+
+const every_post = List.filled_by(8 * 7, i => Post { x: i % 8, y: i / 8 })
+
+test "there's a lift just when a kept half has a sheaf but no step, and to just the right posts" (
+  number: FieldNumber,
+  seed: u32,
+) {
+  set_time_limit(120s)
+  for game in random_game(number, seed, :full_harvest) {
+    :choosing(cut) = game.phase else continue
+    tip = game.furrow.tip()
+    dug = game.furrow.lines.flat_map(line => [line.from, line.to])
+    near = every_post.filter(it => tip.is_next_to(it) and (it.is_on_hedge() or dug.has(it)))
+    for half in Half.all {
+      land = cut.land(half)
+      is_stuck =
+        game.sown.any(it => land.has(it.wedge)) and not has_way_through(land, game.furrow, tip)
+      kept = game.after(:keep(half))
+      lifts = kept.legal_moves().filter(move => move is :lift(_))
+      expect Set.of(lifts.map(move => kept.after(move).furrow.tip()))
+        == Set.of(near.filter(post => is_stuck and has_way_through(land, game.furrow, post)))
+    }
+  }
+}
+
+test "no choice ends a Full harvest game while a step could go through a parcel with a sheaf" (
+  number: FieldNumber,
+  seed: u32,
+) {
+  set_time_limit(120s)
+  choices = random_game(number, seed, :full_harvest).filter(it => it.phase is :choosing(_))
+  for game in choices.flat_map(it => Half.all.map(half => it.after(:keep(half)))) {
+    last = game.harvests[game.harvests.size - 1]
+    if game.phase != :over or last.sheaves.is_empty() { continue }
+    expect last.sheaves.size == 1
+    expect not every_post.any(post => has_way_through(last.land, game.furrow, post))
   }
 }

@@ -48,7 +48,7 @@ pub fn Post.is_next_to(self, other: Post) -> Bool {
   self != other and (@x - other.x).abs() <= 1 and (@y - other.y).abs() <= 1
 }
 
-pub spec fn Post.is_on_hedge(self) -> Bool { @x == 0 or @x == columns or @y == 0 or @y == rows }
+pub fn Post.is_on_hedge(self) -> Bool { @x == 0 or @x == columns or @y == 0 or @y == rows }
 
 // The eight headings lead to the eight nearest posts.
 pub proof fn headings_go_all_round(from: Post, to: Post) {

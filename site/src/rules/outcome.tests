@@ -1,7 +1,7 @@
 import ./game { small_crop, steered }
 import ./grid { Heading }
 
-expect outcomes(Game(small_crop())).is_empty()
+expect outcomes(Game(small_crop(), :sudden_stop)).is_empty()
 
 test "each outcome has the other half's harvest, and its own half's sheaves" {
   both = outcomes(steered(small_crop(), [Heading.east; 7]))

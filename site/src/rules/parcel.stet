@@ -1,5 +1,5 @@
 // Finds out whether the furrow has cut a parcel in two.
-import ./furrow { Furrow }
+import ./furrow { Furrow, Line, is_reached }
 import ./grid { Heading, Post, Wedge, adjoin, runs_between }
 
 part proofs/parcel, proofs/pieces, proofs/shading

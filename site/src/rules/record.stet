@@ -40,7 +40,7 @@ pub fn Record.positions(self) -> List<Game> {
   claim every i in 1..result.size { leads_to(result[i - 1], @moves[i - 1], result[i]) }
   claim if @moves.get(result.size - 1) is some(move) { not result[result.size - 1].allows(move) }
 
-  var game = Game(sow(@field))
+  var game = Game(sow(@field), :sudden_stop)
   var positions: List<Game> = [game]
   for at, move in @moves {
     invariant positions.size == at + 1 and identical(positions[at], game)

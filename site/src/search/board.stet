@@ -1,7 +1,10 @@
 // The game again, in a form that's quick to copy and to play. Only the search uses it: every move
 // that it suggests still has to get past the real rules. It's proved to play just as they do.
-import ../rules/furrow { Furrow }
-import ../rules/game { Game, Move, leads_to, made_choice, may_step, took_step }
+import ../rules/furrow { Furrow, is_reached }
+import ../rules/game {
+  Game, Kind, Move, Phase, has_step, leads_to, made_choice, made_lift, may_lift, may_step,
+  took_step,
+}
 import ../rules/grid { Heading, Post, Wedge, columns, rows }
 import ../rules/harvest { Farmer, Harvest, Sheaf, count_owned, owed }
 import ../rules/parcel { Cut, Half, Parcel, is_enclosed, is_open }
@@ -9,11 +12,12 @@ import ./bits { Land, Lines, bit_at, index_of, land_of, line_between }
 
 part proofs/board
 
-pub type Stage = steering | choosing | over
+pub type Stage = steering | choosing | lifting | over
 
 pub type PostIndex = Int where 0 <= it < 8 * (rows + 1)
 
 pub data Board {
+  kind: Kind,
   stage: Stage,
   turn: Farmer,
   parcel: Land,
@@ -32,13 +36,9 @@ pub data Board {
 
 // The board stands for this game.
 pub spec fn Board.mirrors(self, game: Game) -> Bool {
-  has_same_phase = match game.phase {
-    :steering => @stage == :steering
-    :choosing(cut) => @stage == :choosing and covers(@left_half, cut.left)
-    :over => @stage == :over
-  }
-
-  has_same_phase
+  is_stage_of(@stage, game.phase)
+    and (if game.phase is :choosing(cut) { covers(@left_half, cut.left) })
+    and @kind == game.kind
     and @turn == game.turn()
     and @price == game.price
     and @lead == game.lead()
@@ -48,6 +48,15 @@ pub spec fn Board.mirrors(self, game: Game) -> Bool {
     and marks_lines(@plowed, game.furrow)
     and marks_posts(@reached_posts, game.furrow)
     and @tip == index_of(game.furrow.tip().x, game.furrow.tip().y)
+}
+
+spec fn is_stage_of(stage: Stage, phase: Phase) -> Bool {
+  match phase {
+    :steering => stage == :steering
+    :choosing(_) => stage == :choosing
+    :lifting => stage == :lifting
+    :over => stage == :over
+  }
 }
 
 spec fn covers(land: Land, parcel: Parcel) -> Bool {
@@ -132,34 +141,36 @@ fn hedge_posts() -> u64 {
 pub fn board_of(game: Game) -> Board {
   claim result.mirrors(game)
 
-  posts = game.furrow.posts
+  lines = game.furrow.lines
   var plowed = Lines {}, reached_posts = hedge_posts()
   proof bits.no_lines()
-  for i in 1..posts.size {
+  for at, line in lines {
     invariant every a: Post, b: Post {
       if a.is_next_to(b) {
-        plowed.has(a, b) == any k in 1..i {
-          (posts[k - 1] == a and posts[k] == b) or (posts[k - 1] == b and posts[k] == a)
+        plowed.has(a, b) == any it in lines[..at] {
+          (it.from == a and it.to == b) or (it.from == b and it.to == a)
         }
       }
     }
 
     invariant every post: Post {
-      has_bit(reached_posts, 8 * post.y + post.x) == (post.is_on_hedge() or posts[..i].has(post))
+      has_bit(reached_posts, 8 * post.y + post.x) == is_reached(post, lines, at)
     }
 
     spec before = plowed
-    plowed.add(line_between(posts[i - 1], posts[i]))
-    proof bits.one_more_line(before, plowed, posts[i - 1], posts[i])
-    proof one_more_post(reached_posts, posts[i])
-    reached_posts |= bit_at(posts[i].x, posts[i].y)
+    plowed.add(line_between(line.from, line.to))
+    proof bits.one_more_line(before, plowed, line.from, line.to)
+    proof one_more_post(reached_posts, line.to)
+    reached_posts |= bit_at(line.to.x, line.to.y)
   }
 
   prove marks_lines(plowed, game.furrow) and marks_posts(reached_posts, game.furrow)
   Board {
+    kind: game.kind,
     stage: match game.phase {
       :steering => :steering
       :choosing(_) => :choosing
+      :lifting => :lifting
       :over => :over
     },
     turn: game.turn(),
@@ -181,6 +192,15 @@ fn sheaves_of(game: Game, farmer: Farmer) -> Land {
   land_of(game.sown.filter(sheaf => sheaf.owner == farmer).map(sheaf => sheaf.wedge))
 }
 
+// The most moves that can come before the next step.
+pub spec fn Board.moves_before_step(self) -> Int {
+  match @stage {
+    :choosing => 2
+    :lifting => 1
+    :steering | :over => 0
+  }
+}
+
 // This is none if the move isn't allowed.
 pub fn Board.after(self, move: Move) -> Board? {
   // It allows just the moves that the game does, and after any of them it still mirrors the game.
@@ -194,15 +214,16 @@ pub fn Board.after(self, move: Move) -> Board? {
     }
   }
 
-  // One choice never leads straight to another, which is why a search comes to an end.
+  // Only a choice and a lift can come between two steps, which is why a search comes to an end.
   claim if result is some(next) {
-    (move is :keep(_)) == (@stage == :choosing) and (move is :steer(_) or next.stage != :choosing)
+    (move is :keep(_)) == (@stage == :choosing)
+      and (move is :steer(_) or next.moves_before_step() < @moves_before_step())
   }
 
   match move {
     :steer(heading) if @stage == :steering => {
       proof same_open_steps(self, heading)
-      step = try @open_step(heading)
+      step = try @open_step(@tip, heading)
       next = @after_step(step)
       proof same_steps(self, heading, step, next)
       next
@@ -212,13 +233,46 @@ pub fn Board.after(self, move: Move) -> Board? {
       proof same_choices(self, half, next)
       next
     }
+    :lift(heading) if @stage == :lifting => {
+      proof same_landings(self, heading)
+      next = @after_lift(try @landing(heading))
+      proof same_lifts(self, heading, next)
+      next
+    }
     else => none
   }
 }
 
-fn Board.open_step(self, heading: Heading) -> Step? {
-  step = try steps.by_index[8 * @tip + Int(heading)]
+fn Board.open_step(self, from: PostIndex, heading: Heading) -> Step? {
+  step = try steps.by_index[8 * from + Int(heading)]
   if step.left.within(@parcel).is_empty() or @plowed.block(step.line) { none } else { step }
+}
+
+fn Board.has_step(self, from: PostIndex) -> Bool {
+  claim never panics
+  claim result == any heading: Heading { @open_step(from, heading) is not none }
+
+  Heading.all.any(heading => @open_step(from, heading) is not none)
+}
+
+// The post that a lift comes down on, or none if it can't go that way.
+fn Board.landing(self, heading: Heading) -> PostIndex? {
+  claim never panics
+
+  post = try Post { x: @tip % 8, y: @tip / 8 }.toward(heading)
+  to = index_of(post.x, post.y)
+  if @reached_posts & bit_at(post.x, post.y) != 0 and @has_step(to) { to } else { none }
+}
+
+fn Board.has_lift(self) -> Bool {
+  claim never panics
+  claim result == any heading: Heading { @landing(heading) is not none }
+
+  Heading.all.any(heading => @landing(heading) is not none)
+}
+
+fn Board.after_lift(self, to: PostIndex) -> Board {
+  Board { ..self, stage: :steering, tip: to, turn: @turn.rival() }
 }
 
 fn Board.after_step(self, step: Step) -> Board {
@@ -240,19 +294,23 @@ fn Board.discarded_by(self, kept: Half) -> Land {
 
 fn Board.after_choice(self, half: Half) -> Board {
   next = @after_sale(half)
-  if next.has_play_left() { next } else { Board { ..next.reaped(next.parcel, none), stage: :over } }
+  match next.stage_after_sale() {
+    :over => Board { ..next.reaped(next.parcel, none), stage: :over }
+    :lifting => Board { ..next, stage: :lifting, turn: @turn.rival() }
+    else => next
+  }
 }
 
 fn Board.after_sale(self, kept: Half) -> Board {
   Board { ..@reaped(@discarded_by(kept), @turn.rival()), stage: :steering, left_half: Land {} }
 }
 
-fn Board.has_play_left(self) -> Bool {
+fn Board.stage_after_sale(self) -> Stage {
   claim never panics
-  claim result
-    == (@sheaves_in(@parcel) != (0, 0) and any heading: Heading { @open_step(heading) is not none })
 
-  Heading.all.any(heading => @open_step(heading) is not none) and @sheaves_in(@parcel) != (0, 0)
+  if @sheaves_in(@parcel) == (0, 0) { return :over }
+  if @has_step(@tip) { return :steering }
+  if @kind == :full_harvest and @has_lift() { :lifting } else { :over }
 }
 
 // Poppy's and then Cornflower's.

@@ -1,4 +1,4 @@
-import ../rules/game { every_move, long_game, random_game, small_crop, steered }
+import ../rules/game { each_kind, every_move, long_game, random_game, small_crop, steered }
 import ../rules/sowing { FieldNumber }
 
 fn expect_same_play(games: [Game]) {
@@ -16,7 +16,7 @@ test "the board allows the same moves as the rules, with the same results" (
   number: FieldNumber,
   seed: u32,
 ) {
-  expect_same_play(random_game(number, seed))
+  expect_same_play(random_game(number, seed, each_kind()))
 }
 
 test "the board follows the rules once the price has stopped falling" {
@@ -24,7 +24,7 @@ test "the board follows the rules once the price has stopped falling" {
 }
 
 test "the estimate is from the side of the farmer to move" {
-  expect board_of(Game(small_crop())).estimate() == -20
+  expect board_of(Game(small_crop(), :sudden_stop)).estimate() == -20
 
   // Poppy has 80 coins and a sheaf left, and Cornflower has 20 and three, at 19 each.
   north_sold = steered(small_crop(), [Heading.east; 7]).after(:keep(:right))

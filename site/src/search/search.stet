@@ -274,5 +274,6 @@ fn value_after(next: Board, move: Move, depth: Int, low: Worth, high: Worth) -> 
   match move {
     :steer(_) => value(next, depth - 1, high.to_rival(), low.to_rival()).to_rival()
     :keep(_) => value(next, depth, low, high)
+    :lift(_) => value(next, depth, high.to_rival(), low.to_rival()).to_rival()
   }
 }

@@ -38,7 +38,7 @@ fn expect_rated_as_by_minimax(game: Game, depth: Int, seed: u32) {
 
 test "every legal move is rated as plain minimax would rate it" (number: FieldNumber, seed: u32) {
   set_time_limit(120s)
-  games = random_game(number, seed)
+  games = random_game(number, seed, :sudden_stop)
   expect_rated_as_by_minimax(games[seed % games.size], 1 + number % 3, seed)
 }
 
@@ -73,7 +73,7 @@ test "so is every move at the Neighbor's depth, the hint's and the Old hand's" {
     ),
   ]
   for (field, depth, moves) in endings {
-    var game = Game(sow(field))
+    var game = Game(sow(field), :sudden_stop)
     for move in moves { game = game.after(move) }
     expect_rated_as_by_minimax(game, depth, 0)
 
@@ -119,7 +119,7 @@ test "a forced win comes first, a forced loss last and as late as can be, and th
   set_time_limit(120s)
 
   // Most forced wins come near the end of a game.
-  games = random_game(number, seed).filter(it => it.phase != :over)
+  games = random_game(number, seed, :sudden_stop).filter(it => it.phase != :over)
   depth = 1 + number % 4
   for game in [games[seed % games.size]] + games[max(games.size - 4, 0)..] {
     picked = advise(board_of(game), u8(depth), seed).line[0]
@@ -129,7 +129,7 @@ test "a forced win comes first, a forced loss last and as late as can be, and th
 }
 
 test "the expected line can really be played" (number: FieldNumber, seed: u32) {
-  games = random_game(number, seed)
+  games = random_game(number, seed, :sudden_stop)
   var game = copy games[seed % games.size]
   for move in advise(board_of(game), 4, seed).line { expect game.play(move) }
 }
@@ -138,7 +138,7 @@ test "the line that follows a move comes to the lead and the fate that the move 
   number: FieldNumber,
   seed: u32,
 ) {
-  for start in random_game(number, seed).filter(it => it.phase != :over) {
+  for start in random_game(number, seed, :sudden_stop).filter(it => it.phase != :over) {
     advice = advise(board_of(start), 4, seed)
     var end = copy start
     for move in advice.line { end = end.after(move) }
@@ -163,7 +163,7 @@ test "a worse harvest is taken for better play in the other half" {
   // This is the first such choice in some random games where neither half decides the game, so the
   // ratings are checked by minimax.
   for seed in 0..100 {
-    for game in random_game(1, u32(seed)).filter(it => it.phase is :choosing(_)) {
+    for game in random_game(1, u32(seed), :sudden_stop).filter(it => it.phase is :choosing(_)) {
       [best, other] = advise(board_of(game), 2, 0).ratings else panic("there are two halves")
       if best.harvest >= other.harvest
           or best.fate != :open
@@ -185,7 +185,7 @@ test "a farmer doesn't end the game in defeat while the other half plays on" (
   number: FieldNumber,
   seed: u32,
 ) {
-  for game in random_game(number, seed).filter(it => it.phase is :choosing(_)) {
+  for game in random_game(number, seed, :sudden_stop).filter(it => it.phase is :choosing(_)) {
     losing = game.legal_moves().filter(
       move => game.after(move).phase == :over and game.after(move).leader() == game.turn().rival()
     )
@@ -194,7 +194,7 @@ test "a farmer doesn't end the game in defeat while the other half plays on" (
 }
 
 fn winner(number: FieldNumber, poppy_depth: u8, cornflower_depth: u8) -> Farmer? {
-  var game = Game(sow(number))
+  var game = Game(sow(number), :sudden_stop)
   while game.phase != :over {
     depth = if game.turn() == :poppy { poppy_depth } else { cornflower_depth }
 

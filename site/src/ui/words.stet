@@ -32,8 +32,10 @@ pub fn headline(game: Game, is_persons_turn: Bool) -> Text {
   match game.phase {
     :steering if not is_persons_turn => "{game.turn().label} is steering…"
     :choosing(_) if not is_persons_turn => "{game.turn().label} is choosing…"
+    :lifting if not is_persons_turn => "{game.turn().label} is lifting the anchor…"
     :steering => "{game.turn().label}, steer the anchor"
     :choosing(_) => "{game.turn().label}, which half stays in play?"
+    :lifting => "{game.turn().label}, lift the anchor"
     :over => verdict(game)
   }
 }
@@ -42,6 +44,7 @@ pub fn guidance(game: Game) -> Text {
   match game.phase {
     :steering => "Each turn is one step, to a post with an arrow. A step that reaches the hedge or the furrow cuts the parcel in two."
     :choosing(_) => "The half that isn't kept is harvested. {game.turn().rival().label} made the cut, and is paid double."
+    :lifting => "The anchor has no step, so the cutter lifts it to a nearby post. {game.turn().rival().label} then steers from there."
     :over => ending(game)
   }
 }
@@ -91,9 +94,11 @@ pub fn reasons(farmer: Farmer, best: Rating, other: Rating) -> Text {
 }
 
 pub fn hint(farmer: Farmer, ratings: [Rating]) -> Text {
+  forecast = "The dots show how the play may go, which looks worth {signed(ratings[0].total())} to {farmer.label}'s lead."
   advice = match ratings[0].move {
     :keep(half) => "Keep half {half.number()}. {reasons(farmer, ratings[0], ratings[1])}"
-    :steer(heading) => "Go {heading.label}. The dots show how the play may go, which looks worth {signed(ratings[0].total())} to {farmer.label}'s lead."
+    :steer(heading) => "Go {heading.label}. {forecast}"
+    :lift(heading) => "Lift {heading.label}. {forecast}"
   }
 
   match ratings[0].fate {

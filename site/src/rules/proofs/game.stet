@@ -1,12 +1,9 @@
 // What the rules come to, in the form that other proofs use.
 part of game
 
-pub proof fn step_by_its_left(land: Parcel, furrow: Furrow, heading: Heading) {
-  spec from = furrow.tip()
-
+pub proof fn step_by_its_left(land: Parcel, furrow: Furrow, from: Post, heading: Heading) {
   require is_enclosed(land, furrow)
-
-  claim may_step(land, furrow, heading)
+  claim may_step(land, furrow, from, heading)
     == (from.toward(heading) is some(to)
       and from.left_of(heading) is some(left)
       and from.right_of(heading) is not none
@@ -14,7 +11,7 @@ pub proof fn step_by_its_left(land: Parcel, furrow: Furrow, heading: Heading) {
       and not furrow.has_line(from, to)
       and not furrow.crosses(from, to))
 
-  unfold may_step(land, furrow, heading)
+  unfold may_step(land, furrow, from, heading)
   if from.toward(heading) is some(to) and not furrow.crosses(from, to) {
     parcel.step_has_two_sides(furrow, from, heading, to)
     if from.left_of(heading) is some(left) and from.right_of(heading) is some(right) {
@@ -24,11 +21,8 @@ pub proof fn step_by_its_left(land: Parcel, furrow: Furrow, heading: Heading) {
 }
 
 // A step that hasn't been taken has the parcel on both of its sides, or on neither.
-proof fn sides_go_together(land: Parcel, furrow: Furrow, heading: Heading) {
-  spec from = furrow.tip()
-
+proof fn sides_go_together(land: Parcel, furrow: Furrow, from: Post, heading: Heading) {
   require is_enclosed(land, furrow)
-
   claim if from.toward(heading) is some(to)
       and from.left_of(heading) is some(left)
       and from.right_of(heading) is some(right) {
@@ -44,10 +38,20 @@ proof fn sides_go_together(land: Parcel, furrow: Furrow, heading: Heading) {
 
 proof fn moves_are_open_steps(game: Game) {
   require game.phase is :steering
-  claim game.can_go_on() == any heading: Heading { may_step(game.parcel, game.furrow, heading) }
+  claim game.can_go_on() == has_step(game.parcel, game.furrow, game.furrow.tip())
 
   prove every heading: Heading {
-    game.allows(:steer(heading)) == may_step(game.parcel, game.furrow, heading)
+    game.allows(:steer(heading)) == may_step(game.parcel, game.furrow, game.furrow.tip(), heading)
+  }
+}
+
+proof fn same_land_same_play(land: Parcel, same: Parcel, furrow: Furrow) {
+  require every wedge: Wedge { land.has(wedge) == same.has(wedge) }
+  claim every from: Post, heading: Heading {
+    may_step(land, furrow, from, heading) == may_step(same, furrow, from, heading)
+  } by {
+    unfold may_step(land, furrow, from, heading)
+    unfold may_step(same, furrow, from, heading)
   }
 }
 
@@ -73,12 +77,13 @@ pub proof fn halves_are_enclosed(game: Game) {
 pub spec fn took_step(before: Game, heading: Heading, after: Game) -> Bool {
   (from, to) = (before.furrow.tip(), after.furrow.tip())
   from.toward(heading) == to
-    and after.furrow.posts == before.furrow.posts + [to]
+    and after.furrow.lines == before.furrow.lines + [Line { from, to }]
     and after.parcel == before.parcel
     and after.sown == before.sown
+    and after.kind == before.kind
     and after.price == before.price
     and after.lead() == before.lead()
-    and after.phase is not :over
+    and after.phase is :steering | :choosing(_)
     and (after.phase is :choosing(_)) == before.furrow.meets(to)
     and if after.phase is :choosing(cut) {
       from.left_of(heading) is some(left) and cut.left.has(left)
@@ -91,14 +96,12 @@ pub spec fn made_choice(before: Game, half: Half, after: Game) -> Bool {
   last = after.harvests[after.harvests.size - 1]
   lead = before.lead() + owed(:poppy, sale) - owed(:cornflower, sale)
   price = price_beyond(sale)
-  is_kept = if has_play_left(cut.land(half), before.furrow, before.sown) {
-    after.phase is :steering
-      and after.lead() == lead
+  is_kept = if after.phase is not :over {
+    after.lead() == lead
       and after.price == price
       and every wedge: Wedge { after.parcel.has(wedge) == cut.land(half).has(wedge) }
   } else {
-    after.phase is :over
-      and last.cutter is none
+    last.cutter is none
       and last.price == price
       and after.lead() == lead + owed(:poppy, last) - owed(:cornflower, last)
       and after.price == price_beyond(last)
@@ -106,11 +109,24 @@ pub spec fn made_choice(before: Game, half: Half, after: Game) -> Bool {
   }
 
   is_kept
+    and after.phase == phase_after_keeping(cut.land(half), before.furrow, before.sown, before.kind)
+    and after.kind == before.kind
     and identical(after.furrow, before.furrow)
     and identical(after.sown, before.sown)
     and (every wedge: Wedge { sale.land.has(wedge) == cut.land(half.other()).has(wedge) })
     and sale.price == before.price
     and sale.cutter == before.turn().rival()
+}
+
+pub spec fn made_lift(before: Game, heading: Heading, after: Game) -> Bool {
+  before.furrow.tip().toward(heading) == after.furrow.tip()
+    and identical(after.furrow.lines, before.furrow.lines)
+    and after.parcel == before.parcel
+    and after.sown == before.sown
+    and after.kind == before.kind
+    and after.price == before.price
+    and after.lead() == before.lead()
+    and after.phase is :steering
 }
 
 pub spec fn price_beyond(sale: Harvest) -> Int {
@@ -123,5 +139,6 @@ pub spec fn leads_to(before: Game, move: Move, after: Game) -> Bool {
   match move {
     :steer(heading) => took_step(before, heading, after)
     :keep(half) => made_choice(before, half, after)
+    :lift(heading) => made_lift(before, heading, after)
   }
 }

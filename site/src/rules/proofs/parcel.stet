@@ -19,7 +19,7 @@ pub proof fn open_across(furrow: Furrow, a: Post, b: Post, one: Wedge, other: We
 
 // The furrow has gone one step further.
 pub spec fn extends(after: Furrow, before: Furrow) -> Bool {
-  after.posts == before.posts + [after.tip()]
+  after.lines == before.lines + [Line { from: before.tip(), to: after.tip() }]
 }
 
 pub proof fn a_step_closes_its_edges(before: Furrow, after: Furrow) {

@@ -2,7 +2,7 @@
 part of parcel
 
 pub proof fn unplowed_land_is_one_piece(land: Parcel, furrow: Furrow) {
-  require furrow.posts.size == 1
+  require furrow.lines.is_empty()
   claim is_one_piece(land, furrow)
 
   prove every part: Parcel, wedge: Wedge {
@@ -15,7 +15,7 @@ pub proof fn unplowed_land_is_one_piece(land: Parcel, furrow: Furrow) {
 }
 
 proof fn walk_to_corner(part: Parcel, furrow: Furrow, wedge: Wedge) {
-  require furrow.posts.size == 1 and is_enclosed(part, furrow)
+  require furrow.lines.is_empty() and is_enclosed(part, furrow)
   decreases wedge.column + wedge.row
   claim part.has(wedge) == part.has(Wedge { column: 0, row: 0, side: :north })
 
@@ -35,7 +35,7 @@ proof fn walk_to_corner(part: Parcel, furrow: Furrow, wedge: Wedge) {
 }
 
 proof fn unplowed_edge(part: Parcel, furrow: Furrow, one: Wedge, other: Wedge) {
-  require furrow.posts.size == 1 and is_enclosed(part, furrow) and adjoin(one, other)
+  require furrow.lines.is_empty() and is_enclosed(part, furrow) and adjoin(one, other)
   claim part.has(one) == part.has(other)
 
   unfold is_open(one, other, furrow)
@@ -101,19 +101,15 @@ pub proof fn step_that_doesnt_cut(
   left: Wedge,
   right: Wedge,
 ) {
-  require is_step(parcel, before, after, heading, left, right) and before.posts[0].is_on_hedge()
+  require is_step(parcel, before, after, heading, left, right)
   require is_joined(left, parcel, parcel, after)
   claim not before.meets(after.tip()) and is_one_piece(parcel, after)
   claim every way: Heading {
     after.tip().left_of(way) is some(wedge) and parcel.has(wedge)
   }
 
-  if after.tip().is_on_hedge() {
-    closing_step_parts(0, parcel, before, after, heading, left, right)
-  }
-
-  if before.posts.find(after.tip()) is some(first) {
-    closing_step_parts(first, parcel, before, after, heading, left, right)
+  if before.meets(after.tip()) {
+    closing_step_parts(parcel, before, after, heading, left, right)
   }
 
   a_step_closes_its_edges(before, after)

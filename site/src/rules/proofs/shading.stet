@@ -1,9 +1,10 @@
 // A step that meets the hedge or the furrow has land on its left that can't be reached from its
 // right.
 //
-// Such a step completes a line from hedge to hedge, or a loop. Shade each wedge that has an odd
-// number of that line's steps due north of it. The shade then changes across the line, and nowhere
-// else.
+// The furrow leads back from each end of such a step to the hedge. Together with the step, those
+// two ways make a line from hedge to hedge, or a loop. Shade each wedge that has an odd number of
+// that line's steps due north of it. The shade then changes across the step, and across no open
+// edge.
 part of parcel
 
 spec fn is_north_of(a: Post, b: Post, wedge: Wedge) -> Bool {
@@ -13,15 +14,6 @@ spec fn is_north_of(a: Post, b: Post, wedge: Wedge) -> Bool {
     and (a.y + b.y <= 2 * wedge.row
       or (is_in_square
         and (wedge.side == :south or wedge.side == if is_falling { :west } else { :east })))
-}
-
-// This counts the steps from one post of the list to a later one.
-spec fn is_shaded(posts: [Post], first: Int, last: Int, wedge: Wedge) -> Bool {
-  require 0 <= first <= last < posts.size
-  decreases last
-
-  if last == first { return false }
-  is_shaded(posts, first, last - 1, wedge) != is_north_of(posts[last - 1], posts[last], wedge)
 }
 
 // The wedges are in different columns, and the post is north of them, on the line between those.
@@ -35,57 +27,60 @@ proof fn shade_of_step(a: Post, b: Post, one: Wedge, other: Wedge) {
     == (runs_between(a, b, one, other) != (is_on_seam(a, one, other) != is_on_seam(b, one, other)))
 }
 
-proof fn shade_of_line(furrow: Furrow, first: Int, last: Int, one: Wedge, other: Wedge) {
-  spec posts = furrow.posts
-
-  require 0 <= first <= last < posts.size and adjoin(one, other)
-  require every i in 1..=last { not runs_between(posts[i - 1], posts[i], one, other) }
-  decreases last
-
-  claim (is_shaded(posts, first, last, one) != is_shaded(posts, first, last, other))
-    == (is_on_seam(posts[first], one, other) != is_on_seam(posts[last], one, other))
-
-  if last > first {
-    shade_of_line(furrow, first, last - 1, one, other)
-    shade_of_step(posts[last - 1], posts[last], one, other)
-  }
-}
-
 // A line that ends on the north hedge is carried on eastward along it.
 spec fn is_beyond(end: Post, wedge: Wedge) -> Bool { end.y == 0 and end.x <= wedge.column }
 
-spec fn shade(furrow: Furrow, first: Int, wedge: Wedge) -> Bool {
+// This counts the steps on the way back from a post to the hedge, along the first `count` lines.
+spec fn is_shaded(lines: [Line], count: Int, post: Post, wedge: Wedge) -> Bool {
+  require 0 <= count <= lines.size
+  decreases count
+
+  if count == 0 { return is_beyond(post, wedge) }
+  last = lines[count - 1]
+  if last.to != post { return is_shaded(lines, count - 1, post, wedge) }
+  is_shaded(lines, count - 1, last.from, wedge) != is_north_of(last.from, last.to, wedge)
+}
+
+proof fn shade_of_way_back(furrow: Furrow, count: Int, post: Post, one: Wedge, other: Wedge) {
+  spec lines = furrow.lines
+
+  require 0 <= count <= lines.size and is_reached(post, lines, count) and adjoin(one, other)
+  require every line in lines { not runs_between(line.from, line.to, one, other) }
+  decreases count
+
+  claim (is_shaded(lines, count, post, one) != is_shaded(lines, count, post, other))
+    == is_on_seam(post, one, other)
+
+  if count == 0 {
+    hedge_seam(post, one, other)
+  } else if lines[count - 1].to == post {
+    shade_of_way_back(furrow, count - 1, lines[count - 1].from, one, other)
+    shade_of_step(lines[count - 1].from, post, one, other)
+  } else {
+    shade_of_way_back(furrow, count - 1, post, one, other)
+  }
+}
+
+// This is for a step from the furrow's tip to `to`.
+spec fn shade(furrow: Furrow, to: Post, wedge: Wedge) -> Bool {
   opaque
 
-  require 0 <= first < furrow.posts.size
-
-  is_shaded(furrow.posts, first, furrow.posts.size - 1, wedge)
-    != (is_beyond(furrow.posts[first], wedge) != is_beyond(furrow.tip(), wedge))
+  (lines, from) = (furrow.lines, furrow.tip())
+  is_north_of(from, to, wedge)
+    != (is_shaded(lines, lines.size, from, wedge) != is_shaded(lines, lines.size, to, wedge))
 }
 
-// From this post on, the furrow is a loop, or goes from hedge to hedge.
-spec fn is_closed_from(furrow: Furrow, first: Int) -> Bool {
-  0 <= first < furrow.posts.size - 1
-    and (furrow.posts[first] == furrow.tip()
-      or (furrow.posts[first].is_on_hedge() and furrow.tip().is_on_hedge()))
-}
+proof fn shade_across(furrow: Furrow, to: Post, one: Wedge, other: Wedge) {
+  spec from = furrow.tip()
 
-proof fn shade_across(furrow: Furrow, first: Int, one: Wedge, other: Wedge) {
-  spec posts = furrow.posts
-  spec last = furrow.posts.size - 1
+  require from.is_next_to(to) and furrow.meets(to) and is_open(one, other, furrow)
 
-  require is_closed_from(furrow, first) and adjoin(one, other)
-  require every i in 1..last { not runs_between(posts[i - 1], posts[i], one, other) }
+  claim (shade(furrow, to, one) != shade(furrow, to, other)) == runs_between(from, to, one, other)
 
-  claim (shade(furrow, first, one) != shade(furrow, first, other))
-    == runs_between(posts[last - 1], posts[last], one, other)
-
-  shade_of_line(furrow, first, last - 1, one, other)
-  shade_of_step(posts[last - 1], posts[last], one, other)
-
-  // A loop's two ends cancel out, and so does carrying a line on along the hedge at each end.
-  hedge_seam(posts[first], one, other)
-  hedge_seam(posts[last], one, other)
+  no_step_between(furrow, one, other)
+  shade_of_step(from, to, one, other)
+  shade_of_way_back(furrow, furrow.lines.size, from, one, other)
+  shade_of_way_back(furrow, furrow.lines.size, to, one, other)
 }
 
 proof fn hedge_seam(post: Post, one: Wedge, other: Wedge) {
@@ -97,13 +92,11 @@ proof fn hedge_seam(post: Post, one: Wedge, other: Wedge) {
 
 proof fn no_step_between(furrow: Furrow, one: Wedge, other: Wedge) {
   require is_open(one, other, furrow)
-  claim adjoin(one, other) and every i in 1..furrow.posts.size {
-    not runs_between(furrow.posts[i - 1], furrow.posts[i], one, other)
-  }
+  claim adjoin(one, other)
+    and every line in furrow.lines { not runs_between(line.from, line.to, one, other) }
 }
 
 proof fn closing_step_parts(
-  first: Int,
   parcel: Parcel,
   before: Furrow,
   after: Furrow,
@@ -111,28 +104,26 @@ proof fn closing_step_parts(
   left: Wedge,
   right: Wedge,
 ) {
-  require is_step(parcel, before, after, heading, left, right) and is_closed_from(after, first)
+  require is_step(parcel, before, after, heading, left, right) and before.meets(after.tip())
   claim not is_joined(left, parcel, parcel, after)
 
-  step_has_two_sides(before, before.tip(), heading, after.tip())
-  open_across(before, before.tip(), after.tip(), left, right)
-  no_step_between(before, left, right)
-  shade_across(after, first, left, right)
-  prove shade(after, first, left) != shade(after, first, right)
+  to = after.tip()
+  step_has_two_sides(before, before.tip(), heading, to)
+  open_across(before, before.tip(), to, left, right)
+  shade_across(before, to, left, right)
+  prove shade(before, to, left) != shade(before, to, right)
 
+  a_step_closes_its_edges(before, after)
   prove every one: Wedge, other: Wedge {
-    if is_open(one, other, after) { shade(after, first, one) == shade(after, first, other) }
+    if is_open(one, other, after) { shade(before, to, one) == shade(before, to, other) }
   } by {
-    no_step_between(after, one, other)
-    shade_across(after, first, one, other)
+    shade_across(before, to, one, other)
   }
 
-  part = parcel_of(
-    parcel.keys().filter(wedge => shade(after, first, wedge) == shade(after, first, left))
-  )
+  part =
+    parcel_of(parcel.keys().filter(wedge => shade(before, to, wedge) == shade(before, to, left)))
   prove every wedge: Wedge {
-    part.has(wedge)
-      == (parcel.has(wedge) and shade(after, first, wedge) == shade(after, first, left))
+    part.has(wedge) == (parcel.has(wedge) and shade(before, to, wedge) == shade(before, to, left))
   }
 
   prove part.has(left) and not part.has(right)

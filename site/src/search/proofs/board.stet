@@ -12,32 +12,78 @@ proof fn step_in_table(from: Post, heading: Heading) {
   claim is_step_from(steps.by_index[8 * (8 * from.y + from.x) + Int(heading)], from, heading)
 }
 
-proof fn same_open_step(board: Board, land: Parcel, furrow: Furrow, heading: Heading) {
-  spec from = furrow.tip()
-
-  require covers(board.parcel, land)
+// The board has this land in play, and this furrow.
+spec fn has_ground(board: Board, land: Parcel, furrow: Furrow) -> Bool {
+  covers(board.parcel, land)
     and marks_lines(board.plowed, furrow)
+    and marks_posts(board.reached_posts, furrow)
+    and board.tip == 8 * furrow.tip().y + furrow.tip().x
     and is_enclosed(land, furrow)
-  require board.tip == 8 * from.y + from.x
+}
 
-  claim (board.open_step(heading) is not none) == may_step(land, furrow, heading)
-  claim if board.open_step(heading) is some(step) { is_step_from(step, from, heading) }
+proof fn same_open_step(board: Board, land: Parcel, furrow: Furrow, from: Post, heading: Heading) {
+  spec found = board.open_step(8 * from.y + from.x, heading)
+
+  require has_ground(board, land, furrow)
+
+  claim (found is not none) == may_step(land, furrow, from, heading)
+  claim if found is some(step) { is_step_from(step, from, heading) }
 
   step_in_table(from, heading)
-  game.step_by_its_left(land, furrow, heading)
+  game.step_by_its_left(land, furrow, from, heading)
   if from.toward(heading) is some(to) { bits.line_is_blocked(board.plowed, from, to) }
 }
 
 proof fn same_open_steps(board: Board, heading: Heading) {
   claim every it: Game {
     if board.mirrors(it) {
-      (board.open_step(heading) is not none) == may_step(it.parcel, it.furrow, heading)
-        and if board.open_step(heading) is some(step) {
+      (board.open_step(board.tip, heading) is not none)
+          == may_step(it.parcel, it.furrow, it.furrow.tip(), heading)
+        and if board.open_step(board.tip, heading) is some(step) {
           is_step_from(step, it.furrow.tip(), heading)
         }
     }
   } by {
-    same_open_step(board, it.parcel, it.furrow, heading)
+    same_open_step(board, it.parcel, it.furrow, it.furrow.tip(), heading)
+  }
+}
+
+proof fn same_has_step(board: Board, land: Parcel, furrow: Furrow, from: Post) {
+  require has_ground(board, land, furrow)
+  claim board.has_step(8 * from.y + from.x) == has_step(land, furrow, from)
+
+  prove every heading: Heading {
+    (board.open_step(8 * from.y + from.x, heading) is not none)
+      == may_step(land, furrow, from, heading)
+  } by {
+    same_open_step(board, land, furrow, from, heading)
+  }
+}
+
+proof fn same_landing(board: Board, land: Parcel, furrow: Furrow, heading: Heading) {
+  require has_ground(board, land, furrow)
+  claim (board.landing(heading) is not none) == may_lift(land, furrow, heading)
+  claim if board.landing(heading) is some(to) {
+    furrow.tip().toward(heading) is some(post) and to == 8 * post.y + post.x
+  }
+
+  prove Post { x: board.tip % 8, y: board.tip / 8 } == furrow.tip()
+
+  if furrow.tip().toward(heading) is some(post) {
+    same_has_step(board, land, furrow, post)
+    prove (board.reached_posts & bit_at(post.x, post.y) != 0)
+      == has_bit(board.reached_posts, 8 * post.y + post.x)
+    prove has_bit(board.reached_posts, 8 * post.y + post.x) == furrow.meets(post)
+  }
+}
+
+proof fn same_landings(board: Board, heading: Heading) {
+  claim every it: Game {
+    if board.mirrors(it) {
+      (board.landing(heading) is not none) == may_lift(it.parcel, it.furrow, heading)
+    }
+  } by {
+    same_landing(board, it.parcel, it.furrow, heading)
   }
 }
 
@@ -89,7 +135,8 @@ spec fn follows(next: Board, board: Board, move: Move) -> Bool {
 }
 
 proof fn same_steps(board: Board, heading: Heading, step: Step, next: Board) {
-  require board.open_step(heading) returns _ and board.open_step(heading) == step
+  require board.open_step(board.tip, heading) returns _
+    and board.open_step(board.tip, heading) == step
   require board.after_step(step) returns _ and board.after_step(step) == next
   claim follows(next, board, :steer(heading))
 
@@ -114,6 +161,31 @@ proof fn same_choices(board: Board, half: Half, next: Board) {
   } by {
     same_choice(board, before, half, next, after)
   }
+}
+
+proof fn same_lifts(board: Board, heading: Heading, next: Board) {
+  require board.landing(heading) is some(to) and board.after_lift(to) == next
+  claim follows(next, board, :lift(heading))
+
+  prove every before: Game, after: Game {
+    if board.mirrors(before)
+        and before.phase is :lifting
+        and leads_to(before, :lift(heading), after) {
+      next.mirrors(after)
+    }
+  } by {
+    same_lift(board, before, heading, next, after)
+  }
+}
+
+proof fn same_lift(board: Board, before: Game, heading: Heading, next: Board, after: Game) {
+  require board.mirrors(before) and before.phase is :lifting and made_lift(before, heading, after)
+  require board.landing(heading) is some(to) and board.after_lift(to) == next
+  claim next.mirrors(after)
+
+  same_landing(board, before.parcel, before.furrow, heading)
+  prove marks_lines(next.plowed, after.furrow)
+  prove marks_posts(next.reached_posts, after.furrow)
 }
 
 proof fn same_step(
@@ -226,18 +298,21 @@ proof fn same_first_sale(board: Board, before: Game, half: Half, after: Game) {
   }
 }
 
-proof fn same_play_left(board: Board, land: Parcel, furrow: Furrow, sown: [Sheaf]) {
-  require covers(board.parcel, land) and marks_lines(board.plowed, furrow) and has_crop(board, sown)
-  require is_enclosed(land, furrow) and board.tip == 8 * furrow.tip().y + furrow.tip().x
+proof fn same_stage(board: Board, land: Parcel, furrow: Furrow, sown: [Sheaf]) {
+  require has_ground(board, land, furrow) and has_crop(board, sown)
   require sown.size <= Size.max_items()
-  claim board.has_play_left() returns _
-    and board.has_play_left() == game.has_play_left(land, furrow, sown)
+  claim board.stage_after_sale() returns _
+    and is_stage_of(
+      board.stage_after_sale(),
+      game.phase_after_keeping(land, furrow, sown, board.kind),
+    )
 
   same_sheaves(board, board.parcel, land, sown)
+  same_has_step(board, land, furrow, furrow.tip())
   prove every heading: Heading {
-    (board.open_step(heading) is not none) == may_step(land, furrow, heading)
+    (board.landing(heading) is not none) == may_lift(land, furrow, heading)
   } by {
-    same_open_step(board, land, furrow, heading)
+    same_landing(board, land, furrow, heading)
   }
 }
 
@@ -250,7 +325,7 @@ proof fn same_choice(board: Board, before: Game, half: Half, next: Board, after:
     same_first_sale(board, before, half, after)
     sold = board.after_sale(half)
     game.halves_are_enclosed(before)
-    same_play_left(sold, cut.land(half), before.furrow, before.sown)
+    same_stage(sold, cut.land(half), before.furrow, before.sown)
     if after.phase is :over {
       same_reaping(
         sold,
