@@ -5,9 +5,9 @@ import ../rules/harvest { Farmer }
 import ./board { Board }
 
 // The game ends with this farmer ahead, whatever the rival does, within `steps` steps and their
-// choices.
+// choices and lifts.
 pub spec fn can_force_win(farmer: Farmer, board: Board, steps: Int) -> Bool {
-  decreases (max(steps, 0), if board.stage == :choosing { 1 } else { 0 })
+  decreases (max(steps, 0), board.moves_before_step())
 
   if board.stage == :over {
     return if farmer == :poppy { board.lead > 0 } else { board.lead < 0 }
@@ -35,9 +35,9 @@ pub spec fn lets_win(farmer: Farmer, board: Board, move: Move, steps: Int) -> Bo
 pub type Standing = (Int, Int)
 
 // Whatever the rival does, this farmer can stand at least as well as `goal` once the game has
-// ended, or once `steps` steps and their choices are over.
+// ended, or once `steps` steps and their choices and lifts are over.
 pub spec fn can_secure(farmer: Farmer, board: Board, steps: Int, goal: Standing) -> Bool {
-  decreases (max(steps, 0), if board.stage == :choosing { 1 } else { 0 })
+  decreases (max(steps, 0), board.moves_before_step())
 
   if board.stage == :over {
     return (board.lead_of(farmer).sign(), board.lead_of(farmer)) >= goal
@@ -84,7 +84,7 @@ spec fn played(board: Board, move: Move) -> Board? {
 }
 
 pub proof fn more_steps_keep_a_win(farmer: Farmer, board: Board, fewer: Int, more: Int) {
-  decreases (max(fewer, 0), if board.stage == :choosing { 1 } else { 0 })
+  decreases (max(fewer, 0), board.moves_before_step())
 
   about can_force_win(farmer, board, fewer), can_force_win(farmer, board, more)
   claim if fewer <= more and can_force_win(farmer, board, fewer) {
@@ -110,7 +110,7 @@ pub proof fn less_is_secure_too(
   more: Standing,
   less: Standing,
 ) {
-  decreases (max(steps, 0), if board.stage == :choosing { 1 } else { 0 })
+  decreases (max(steps, 0), board.moves_before_step())
 
   about can_secure(farmer, board, steps, more), can_secure(farmer, board, steps, less)
   claim if less <= more and can_secure(farmer, board, steps, more) {

@@ -1,7 +1,9 @@
-// Looks ahead through steps and choices together. A cut is only worth what's left of it after the
-// rival's best choice, and a choice is worth its harvest and then the best play in the other half.
+// Looks ahead through steps, choices and lifts together. A cut is only worth what's left of it
+// after the rival's best choice, and a choice is worth its harvest and then the best play in the
+// other half.
 import random
 import ../rules/game { Move, every_move }
+import ../rules/harvest { Farmer }
 import ./board { Board }
 import ./forcing {
   Standing, can_force_win, can_secure, ends_game, is_legal, lets_secure, lets_win, steps_after,
@@ -17,7 +19,7 @@ pub data Rating {
   // The least depth at which a loss can be seen, so more puts it off for longer. It's 0 for a move
   // that doesn't lose.
   loss_depth: Int,
-  // This comes from the half that the move discards, so it's 0 for a step.
+  // This comes from the half that the move discards, so it's 0 for a step or a lift.
   harvest: Int,
   // This is expected from the land that stays in play.
   play_left: Int,
@@ -48,7 +50,7 @@ spec fn Worth.own(self) -> Standing { (@winner, @lead) }
 
 spec fn Worth.rivals(self) -> Standing { (-@winner, -@lead) }
 
-// Looks `depth` steps ahead, and through every choice on the way. `seed` settles ties.
+// Looks `depth` steps ahead, and through every choice and lift on the way. `seed` settles ties.
 export fn advise(board: Board, depth: u8, seed: u32) -> Advice {
   spec mover = board.turn
   spec rival = board.turn.rival()
@@ -102,7 +104,7 @@ export fn advise(board: Board, depth: u8, seed: u32) -> Advice {
   ratings = rate_moves(board, depth, seed)
   var best = ratings.first().map(it => it.move), steps_left = Int(depth)
   while best is some(move) {
-    decreases (max(steps_left, 0), Int(position.stage == :choosing))
+    decreases (max(steps_left, 0), position.moves_before_step())
     invariant (line.first() else best) == ratings.first().map(it => it.move)
 
     line.push(move)
@@ -178,7 +180,7 @@ fn rate(board: Board, move: Move, depth: Int) -> Rating? {
   claim if result is some(rating) { has_true_figures(rating, board, depth) }
 
   next = try board.after(move)
-  worth = value_after(next, move, depth, below_any, above_any)
+  worth = value_after(board.turn, next, move, depth, below_any, above_any)
   fate: Fate = match worth.winner {
     1 => :win
     0 => :open
@@ -190,7 +192,7 @@ fn rate(board: Board, move: Move, depth: Int) -> Rating? {
   Rating {
     move,
     fate,
-    loss_depth: if fate == :loss { loss_depth(next, move, depth) } else { 0 },
+    loss_depth: if fate == :loss { loss_depth(board.turn, next, move, depth) } else { 0 },
     harvest,
     play_left: worth.lead - board.banked() - harvest,
     ends_game: next.stage == :over,
@@ -198,14 +200,14 @@ fn rate(board: Board, move: Move, depth: Int) -> Rating? {
 }
 
 // This is for a move that's known to lose at `depth`.
-fn loss_depth(next: Board, move: Move, depth: Int) -> Int {
-  spec rival = if move is :steer(_) { next.turn } else { next.turn.rival() }
+fn loss_depth(mover: Farmer, next: Board, move: Move, depth: Int) -> Int {
+  spec rival = mover.rival()
   claim result == depth
     or (0 <= result < depth and can_force_win(rival, next, steps_after(move, result)))
   claim every steps in 0..result { not can_force_win(rival, next, steps_after(move, steps)) }
 
   for steps in 0..depth {
-    if value_after(next, move, steps, below_any, above_any).winner < 0 { return steps }
+    if value_after(mover, next, move, steps, below_any, above_any).winner < 0 { return steps }
   }
 
   depth
@@ -222,7 +224,7 @@ spec fn names_winner(found: Worth, low: Worth, high: Worth, wins: Bool, loses: B
 // The worth that the farmer to move can be sure of, by alpha-beta search. It's only exact between
 // `low` and `high`, since outside them one of the farmers already has a better line elsewhere.
 fn value(board: Board, depth: Int, low: Worth, high: Worth) -> Worth {
-  decreases (max(depth, 0), Int(board.stage == :choosing), 0)
+  decreases (max(depth, 0), board.moves_before_step(), 0)
 
   proved require low < high
   spec wins = can_force_win(board.turn, board, depth)
@@ -252,28 +254,32 @@ fn value(board: Board, depth: Int, low: Worth, high: Worth) -> Worth {
     }
 
     next = board.after(move) else continue
-    best = max(best, value_after(next, move, depth, best, high))
+    best = max(best, value_after(board.turn, next, move, depth, best, high))
     if best >= high { break }
   }
 
   best
 }
 
-// A step passes the turn to the rival, but a choice doesn't.
-fn value_after(next: Board, move: Move, depth: Int, low: Worth, high: Worth) -> Worth {
-  decreases (max(steps_after(move, depth), 0), Int(next.stage == :choosing), 1)
+// A step or a lift passes the turn to the rival, but a choice only does if it leads to a lift.
+fn value_after(
+  mover: Farmer,
+  next: Board,
+  move: Move,
+  depth: Int,
+  low: Worth,
+  high: Worth,
+) -> Worth {
+  decreases (max(steps_after(move, depth), 0), next.moves_before_step(), 1)
 
   proved require low < high
-  spec mover = if move is :steer(_) { next.turn.rival() } else { next.turn }
   spec wins = can_force_win(mover, next, steps_after(move, depth))
   spec loses = can_force_win(mover.rival(), next, steps_after(move, depth))
   claim names_winner(result, low, high, wins, loses)
   claim result <= low or can_secure(mover, next, steps_after(move, depth), result.own())
   claim result >= high or can_secure(mover.rival(), next, steps_after(move, depth), result.rivals())
 
-  match move {
-    :steer(_) => value(next, depth - 1, high.to_rival(), low.to_rival()).to_rival()
-    :keep(_) => value(next, depth, low, high)
-    :lift(_) => value(next, depth, high.to_rival(), low.to_rival()).to_rival()
-  }
+  steps = if move is :steer(_) { depth - 1 } else { depth }
+  if next.turn == mover { return value(next, steps, low, high) }
+  value(next, steps, high.to_rival(), low.to_rival()).to_rival()
 }

@@ -1,4 +1,4 @@
-import ../rules/game { Game, random_game, steered }
+import ../rules/game { Game, Kind, each_kind, on_field_1, random_game, steered, stuck_moves }
 import ../rules/grid { Heading }
 import ../rules/harvest { Farmer, Sheaf, count_owned, sheaf }
 import ../rules/sowing { FieldNumber, sow }
@@ -38,8 +38,29 @@ fn expect_rated_as_by_minimax(game: Game, depth: Int, seed: u32) {
 
 test "every legal move is rated as plain minimax would rate it" (number: FieldNumber, seed: u32) {
   set_time_limit(120s)
-  games = random_game(number, seed, :sudden_stop)
+  games = random_game(number, seed, each_kind())
   expect_rated_as_by_minimax(games[seed % games.size], 1 + number % 3, seed)
+}
+
+test "so is a lift, and the choice and the cut that lead to it" (number: FieldNumber, seed: u32) {
+  set_time_limit(120s)
+  games = random_game(number, seed, :full_harvest)
+  stuck = games.find_last_where(it => it.phase == :lifting) else return
+  for game in games[stuck - 2..stuck + 1] { expect_rated_as_by_minimax(game, 1 + number % 2, seed) }
+}
+
+test "the cutter picks the post that's best for the cutter, at every strength" {
+  stuck = board_of(on_field_1([
+    :steer(:north_east), :steer(:north_east), :steer(:north_west), :keep(:right),
+  ]))
+  expect advise(stuck, 8, 0).ratings.map(it => (it.move, it.total()))
+    == [(:lift(:east), 18), (:lift(:south_east), -35)]
+  for depth in [2, 5, 11] { expect advise(stuck, u8(depth), 0).line[0] == :lift(:east) }
+}
+
+test "a lift uses none of the steps that are looked ahead" {
+  line = advise(board_of(on_field_1(stuck_moves)), 3, 0).line
+  expect line[0] is :lift(_) and line.count(move => move is :steer(_)) == 3
 }
 
 // The anchor is shut into a small parcel, so that every line can be tried on the real rules.
@@ -119,7 +140,7 @@ test "a forced win comes first, a forced loss last and as late as can be, and th
   set_time_limit(120s)
 
   // Most forced wins come near the end of a game.
-  games = random_game(number, seed, :sudden_stop).filter(it => it.phase != :over)
+  games = random_game(number, seed, each_kind()).filter(it => it.phase != :over)
   depth = 1 + number % 4
   for game in [games[seed % games.size]] + games[max(games.size - 4, 0)..] {
     picked = advise(board_of(game), u8(depth), seed).line[0]
@@ -129,7 +150,7 @@ test "a forced win comes first, a forced loss last and as late as can be, and th
 }
 
 test "the expected line can really be played" (number: FieldNumber, seed: u32) {
-  games = random_game(number, seed, :sudden_stop)
+  games = random_game(number, seed, each_kind())
   var game = copy games[seed % games.size]
   for move in advise(board_of(game), 4, seed).line { expect game.play(move) }
 }
@@ -138,7 +159,8 @@ test "the line that follows a move comes to the lead and the fate that the move 
   number: FieldNumber,
   seed: u32,
 ) {
-  for start in random_game(number, seed, :sudden_stop).filter(it => it.phase != :over) {
+  set_time_limit(120s)
+  for start in random_game(number, seed, each_kind()).filter(it => it.phase != :over) {
     advice = advise(board_of(start), 4, seed)
     var end = copy start
     for move in advice.line { end = end.after(move) }
@@ -185,7 +207,7 @@ test "a farmer doesn't end the game in defeat while the other half plays on" (
   number: FieldNumber,
   seed: u32,
 ) {
-  for game in random_game(number, seed, :sudden_stop).filter(it => it.phase is :choosing(_)) {
+  for game in random_game(number, seed, each_kind()).filter(it => it.phase is :choosing(_)) {
     losing = game.legal_moves().filter(
       move => game.after(move).phase == :over and game.after(move).leader() == game.turn().rival()
     )
@@ -193,8 +215,8 @@ test "a farmer doesn't end the game in defeat while the other half plays on" (
   }
 }
 
-fn winner(number: FieldNumber, poppy_depth: u8, cornflower_depth: u8) -> Farmer? {
-  var game = Game(sow(number), :sudden_stop)
+fn winner(number: FieldNumber, poppy_depth: u8, cornflower_depth: u8, kind: Kind) -> Farmer? {
+  var game = Game(sow(number), kind)
   while game.phase != :over {
     depth = if game.turn() == :poppy { poppy_depth } else { cornflower_depth }
 
@@ -208,7 +230,8 @@ fn winner(number: FieldNumber, poppy_depth: u8, cornflower_depth: u8) -> Farmer?
 
 test "looking further ahead wins most games, from either side" {
   set_time_limit(120s)
+  kind = each_kind()
   fields = List.filled_by(100, i => i + 1)
-  expect fields.count(number => winner(number, 5, 2) == :poppy) >= 80
-  expect fields.count(number => winner(number, 2, 5) == :cornflower) >= 80
+  expect fields.count(number => winner(number, 5, 2, kind) == :poppy) >= 80
+  expect fields.count(number => winner(number, 2, 5, kind) == :cornflower) >= 80
 }
