@@ -51,7 +51,8 @@ spec fn Worth.own(self) -> Standing { (@winner, @lead) }
 spec fn Worth.rivals(self) -> Standing { (-@winner, -@lead) }
 
 // Looks `depth` steps ahead, and through every choice and lift on the way. `seed` settles ties.
-export fn advise(board: Board, depth: u8, seed: u32) -> Advice {
+// Without `wants_replies`, the line has only the best move, which takes about half the time.
+export fn advise(board: Board, depth: u8, seed: u32, wants_replies: Bool = true) -> Advice {
   spec mover = board.turn
   spec rival = board.turn.rival()
 
@@ -110,7 +111,7 @@ export fn advise(board: Board, depth: u8, seed: u32) -> Advice {
     line.push(move)
     position = position.after(move) else panic("only legal moves are rated")
     if move is :steer(_) { steps_left -= 1 }
-    if steps_left <= 0 { break }
+    if steps_left <= 0 or not wants_replies { break }
 
     // The line has to come to the lead that was rated, so here a loser gives no coins for time.
     replies = rate_moves(position, steps_left, seed)

@@ -155,6 +155,16 @@ test "the expected line can really be played" (number: FieldNumber, seed: u32) {
   for move in advise(board_of(game), 4, seed).line { expect game.play(move) }
 }
 
+test "leaving out the replies changes neither the move nor the ratings" (
+  number: FieldNumber,
+  seed: u32,
+) {
+  games = random_game(number, seed, each_kind()).filter(it => it.phase != :over)
+  board = board_of(games[seed % games.size])
+  full = advise(board, 4, seed)
+  expect advise(board, 4, seed, wants_replies: false) == Advice { ..full, line: full.line[..1] }
+}
+
 test "the line that follows a move comes to the lead and the fate that the move was given" (
   number: FieldNumber,
   seed: u32,

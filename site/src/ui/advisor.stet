@@ -36,7 +36,7 @@ task take_turn {
 
   depth = session.record.player(session.game.turn()).depth else return
   await sleep(if session.game.phase is :choosing(_) { 700ms } else { 450ms })
-  advice = await think(depth)
+  advice = await think(depth, wants_replies: false)
   if session.game.phase is :choosing(_) { remember(advice) }
   await session.play_for_computer(advice.line[0])
 }
@@ -57,8 +57,9 @@ pub action ask_for_hint() {
 }
 
 // The same position always gets the same answer, so taking a move back can't fish for a worse one.
-fn think(depth: u8) -> Advice {
+fn think(depth: u8, wants_replies: Bool = true) -> Advice {
   board = board_of(session.game)
   seed = u32(1000 * session.record.field + session.game.furrow.steps())
-  (await worker.run(() => advise(board, depth, seed))) else advise(board, depth, seed)
+  (await worker.run(() => advise(board, depth, seed, wants_replies: wants_replies)))
+    else advise(board, depth, seed, wants_replies: wants_replies)
 }
