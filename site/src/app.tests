@@ -1,6 +1,9 @@
 import test_tabs { BrowserTab, css, wait }
-import ./helpers { click_all, cut_corner, headline, open_game, open_saved, save, scores, windows }
-import ./rules/game { long_game_moves }
+import ./helpers {
+  click_all, cut_corner, full_harvest, headline, open_game, open_saved, post_labels, save, scores,
+  windows,
+}
+import ./rules/game { long_game_moves, short_harvest_moves }
 import ./rules/record { Record }
 
 with test_tabs
@@ -38,6 +41,38 @@ test "an option that would end the game says so, with the final score" {
   expect tab.texts(css(".half-1 .play-left")) == ["Ends the game. Poppy wins, 598 to 318."]
   tab.click("Keep half 1")
   expect headline(tab) == "Poppy wins, 598 to 318" and tab.count(css(".post, .option")) == 0
+}
+
+test "a card says who would lift the anchor, who then does, and the chooser steers on" {
+  tab = open_saved(full_harvest([]))
+  click_all(tab, ["Steer north-east", "Steer north", "Cut south-west"])
+  expect tab.texts(css(".play-left"))
+    == ["The anchor has 1 way on.", "Poppy would lift the anchor, with 4 posts to pick from."]
+
+  tab.click("Keep half 2")
+  expect headline(tab) == "Poppy, lift the anchor" and scores(tab) == ["40", "19", "20"]
+  expect tab.texts(css(".purse small")) == ["15 sheaves left", "15 sheaves left"]
+  expect tab.texts(css(".purse.up span")) == ["Poppy"]
+  expect post_labels(tab) == ["Lift north", "Lift north-east", "Lift east", "Lift south"]
+  expect tab.count(css(".post .lifts")) == 4
+
+  tab.click("Lift east")
+  expect headline(tab) == "Cornflower, steer the anchor" and scores(tab) == ["40", "19", "20"]
+  expect post_labels(tab) == ["Steer north-east", "Steer east", "Steer south-east", "Steer south"]
+  expect tab.count(css(".post .lifts")) == 0
+}
+
+test "a Full harvest game ends in a triangle, and its lift isn't counted as a step" {
+  tab = open_saved(full_harvest(short_harvest_moves[..2]))
+  expect tab.texts(css(".half-1 .play-left"))
+    == ["Cornflower would lift the anchor, with 2 posts to pick from."]
+  click_all(tab, ["Keep half 1", "Lift south", "Cut east"])
+  expect tab.texts(css(".half-2 .play-left")) == ["Ends the game. Cornflower wins, 640 to 319."]
+  tab.click("Keep half 2")
+  expect scores(tab) == ["319", "3", "640"] and tab.is_visible("in 3 steps")
+  expect tab.texts(css(".prompt p")) == [
+    "The anchor had no step left and no post to lift to, so the last parcel's 1 sheaf sold at the plain price of 19.",
+  ]
 }
 
 test "the page fits a phone, a tablet and a small laptop, with a choice and a ledger showing" {

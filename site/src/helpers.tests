@@ -39,6 +39,11 @@ pub fn open_saved(record: Record) -> BrowserTab {
   tab
 }
 
+// A Full harvest game between two people, on field 1.
+pub fn full_harvest(moves: [Move]) -> Record {
+  Record { kind: :full_harvest, cornflower: :person, moves }
+}
+
 pub fn saved_moves(tab: BrowserTab) -> List<Move> {
   text = tab.stored(:local, storage_key) else panic("nothing is saved")
   (json.try_decode<Record>(text) else panic("that isn't a record")).moves
@@ -57,6 +62,11 @@ pub fn cut_corner(tab: BrowserTab) {
 pub fn scores(tab: BrowserTab) -> List<Text> { tab.texts(css(".scores strong")) }
 
 pub fn headline(tab: BrowserTab) -> Text { tab.texts(css(".prompt h2")).join("") }
+
+// The labels of the buttons on the field.
+pub fn post_labels(tab: BrowserTab) -> List<Text> {
+  List.filled_by(tab.count(css(".post")), i => tab.name_of(css(":nth-child({i + 1} of .post)")))
+}
 
 // The canvas's color at a point of the picture.
 pub fn color_at(tab: BrowserTab, at: Point) -> (Int, Int, Int) {

@@ -1,6 +1,6 @@
-// A game as it's written down: which field, who is playing, and the moves so far.
+// A game as it's written down: which field and kind, who is playing, and the moves so far.
 import json { Json }
-import ./game { Game, Move, leads_to }
+import ./game { Game, Kind, Move, leads_to }
 import ./harvest { Farmer }
 import ./sowing { FieldNumber, sow }
 
@@ -14,6 +14,8 @@ pub table Player | label: Str | depth: u8? {
 
 pub data Record {
   field: FieldNumber = 1,
+  // A game that was saved before there were kinds has none, and was played without lifts.
+  kind: Kind = :sudden_stop,
   poppy: Player = :person,
   cornflower: Player = :farmhand,
   moves: List<Move> = [],
@@ -34,13 +36,13 @@ pub fn Record.waits_for_person(self, game: Game) -> Bool {
 pub fn Record.positions(self) -> List<Game> {
   claim 1 <= result.size <= @moves.size + 1
   claim result[0].sown == sow(@field) and result[0].furrow.steps() == 0
-  claim result[0].harvests.is_empty()
+  claim result[0].kind == @kind and result[0].harvests.is_empty()
 
   // The moves are made in order, and none is dropped unless the rules refuse one.
   claim every i in 1..result.size { leads_to(result[i - 1], @moves[i - 1], result[i]) }
   claim if @moves.get(result.size - 1) is some(move) { not result[result.size - 1].allows(move) }
 
-  var game = Game(sow(@field), :sudden_stop)
+  var game = Game(sow(@field), @kind)
   var positions: List<Game> = [game]
   for at, move in @moves {
     invariant positions.size == at + 1 and identical(positions[at], game)

@@ -1,3 +1,6 @@
+import ./game { stuck_moves }
+import ./grid { Heading }
+
 test "a record is replayed as far as its first illegal move" {
   record = Record {
     field: 1,
@@ -5,6 +8,24 @@ test "a record is replayed as far as its first illegal move" {
   }
 
   expect record.positions().map(game => game.furrow.steps()) == [0, 1, 2]
+}
+
+fn moves_played(kind: Kind, moves: List<Move>) -> Int {
+  Record { kind, moves }.positions().size - 1
+}
+
+test "a lift that's missing, misplaced or in the wrong kind of game stops the playback" {
+  (lift, step) = (Move.lift(:east), Move.steer(:east))
+  expect moves_played(:full_harvest, stuck_moves + [lift, step]) == 6
+  expect moves_played(:full_harvest, stuck_moves + [Move.lift(:south_east), lift]) == 4
+  for heading in Heading.all {
+    expect moves_played(:full_harvest, stuck_moves + [Move.steer(heading), lift]) == 4
+    expect moves_played(:full_harvest, stuck_moves + [lift, :lift(heading), step]) == 5
+    expect moves_played(:full_harvest, [:steer(:north_east), :lift(heading), step]) == 1
+    for count in 0..=stuck_moves.size {
+      expect moves_played(:sudden_stop, stuck_moves[..count] + [Move.lift(heading), step]) == count
+    }
+  }
 }
 
 fn moves_after_undo(poppy: Player, cornflower: Player) -> Size? {
@@ -21,6 +42,13 @@ test "an undo takes back a person's last move, and the computer's since" {
   expect moves_after_undo(:person, :farmhand) == 2
   expect moves_after_undo(:farmhand, :farmhand) is none
   expect Record {}.undone(Record {}.positions()) is none
+}
+
+test "for an undo, a lift is the cutter's move" {
+  record = Record { kind: :full_harvest, moves: stuck_moves + [Move.lift(:east)] }
+  expect record.undone(record.positions())?.moves == stuck_moves
+  swapped = Record { ..record, poppy: :farmhand, cornflower: :person }
+  expect swapped.undone(swapped.positions()).map(it => it.moves.size) == 3
 }
 
 test "a record only follows on from its own past" {

@@ -46,8 +46,10 @@ live active = (@listed + @arrows).filter(command => match command.id {
   else => true
 })
 
+// The same keys lift the anchor when it's stuck.
 fn steering(heading: Heading, keys: Str) -> Command<Order> {
-  Command { id: Order.play(:steer(heading)), label: "Steer {heading.label}", keys }
+  move: Move = if session.game.phase is :lifting { :lift(heading) } else { :steer(heading) }
+  Command { id: Order.play(move), label: "Steer {heading.label}", keys }
 }
 
 fn keeping(half: Half) -> Command<Order> {

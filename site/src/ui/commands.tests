@@ -1,8 +1,10 @@
 import test_tabs { BrowserTab, css, wait }
 import ../helpers {
-  cut_corner, headline, open_game, open_page, open_saved, point_under, save, saved_moves, scores,
+  cut_corner, full_harvest, headline, open_game, open_page, open_saved, point_under, save,
+  saved_moves, scores,
 }
 import ../picture/layout { point }
+import ../rules/game { stuck_moves }
 import ../rules/record { Record }
 
 with test_tabs
@@ -48,6 +50,28 @@ test "each compass point's button, letter and arrow key lead that way on the scr
   }
 }
 
+test "a lift's button lies over its post, and works by the steering keys and by Tab" {
+  set_time_limit(120s)
+  ways: List<(Heading, Text)> = [
+    (:north, "w up"), (:north_east, "e"), (:east, "d right"), (:south, "x down"),
+  ]
+  tab = open_saved(full_harvest(stuck_moves))
+  for key in ["c", "a", "q", "z", "1", "2"] { tab.press(key) }
+  expect saved_moves(tab) == stuck_moves
+  for key in ["tab", "tab", "enter"] { tab.press(key) }
+  expect saved_moves(tab) == stuck_moves + [Move.lift(:north_east)]
+
+  for (heading, keys) in ways {
+    for key in keys.split(' ') {
+      save(tab, full_harvest(stuck_moves))
+      post = point(50.0, 404.0) + point(F64(heading.dx), F64(heading.dy)) * 100.0
+      expect (point_under(tab, "Lift {heading.label}") - post).length() < 1.0
+      tab.press(key)
+      expect saved_moves(tab) == stuck_moves + [Move.lift(heading)]
+    }
+  }
+}
+
 test "keys don't move for the computer" {
   tab = open_page()
   for key in ["d", "d", "d"] { tab.press(key) }
@@ -80,6 +104,12 @@ test "holding U takes back one move, and not the whole game" {
   cut_corner(tab)
   hold(tab, "u")
   expect saved_moves(tab).size == 2
+}
+
+test "holding a key for a lift doesn't take the rival's step too" {
+  tab = open_saved(full_harvest(stuck_moves))
+  hold(tab, "d")
+  expect saved_moves(tab) == stuck_moves + [Move.lift(:east)]
 }
 
 test "holding any key plays just as tapping it does, against a friend or the computer" {

@@ -1,5 +1,6 @@
 import test_tabs { BrowserTab, css, wait }
-import ../helpers { click_all, cut_corner, headline, open_game, scores }
+import ../helpers { click_all, cut_corner, full_harvest, headline, open_game, open_saved, scores }
+import ../rules/game { short_harvest_moves }
 
 with test_tabs
 
@@ -31,4 +32,13 @@ test "a replay runs to the end, and an undo in the middle of one goes back to th
   click_all(tab, ["Replay", "Undo", "Keep half 1"])
   wait(1s)
   expect headline(tab) == "Cornflower wins, 570 to 345"
+}
+
+test "the replay shows a lift as a move of its own" {
+  tab = open_saved(full_harvest(short_harvest_moves))
+  tab.type("Move", "3")
+  expect tab.name_of(css("canvas")).contains("0 east and 1 south") and tab.count(css(".post")) == 0
+  tab.type("Move", "4")
+  expect tab.name_of(css("canvas")).contains("0 east and 2 south")
+  expect tab.is_visible("This is the field after move 4 of 6.")
 }

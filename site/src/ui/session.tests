@@ -1,10 +1,11 @@
 import json
 import test_tabs { BrowserTab, css, wait }
 import ../helpers {
-  click_all, color_at, colors_by_furrow, cut_corner, headline, open_game, open_page, open_saved,
-  save, saved_moves, scores, storage_key,
+  click_all, color_at, colors_by_furrow, cut_corner, full_harvest, headline, open_game, open_page,
+  open_saved, save, saved_moves, scores, storage_key,
 }
 import ../picture/layout { point }
+import ../rules/game { stuck_moves }
 import ../rules/record { Player }
 
 with test_tabs
@@ -35,6 +36,21 @@ test "a game survives a reload, even in the middle of a choice" {
   tab.reload()
   tab.click("Keep half 2")
   expect scores(tab) == ["80", "19", "20"]
+}
+
+test "a lift is a move of its own for a second tab, a reload and undo" {
+  (tab, second) = (open_saved(full_harvest(stuck_moves)), open_page())
+  expect headline(second) == "Poppy, lift the anchor"
+  tab.click("Lift east")
+  lifted = tab.screen()
+  expect lifted.contains("1 east and 2 south") and second.screen() == lifted
+  tab.reload()
+  expect tab.screen() == lifted
+
+  tab.click("Undo")
+  expect headline(tab) == "Poppy, lift the anchor" and headline(second) == headline(tab)
+  tab.click("Undo")
+  expect headline(tab) == "Cornflower, which half stays in play?"
 }
 
 test "the computer moves only once when the game is open in two tabs" {

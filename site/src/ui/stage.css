@@ -53,6 +53,11 @@ canvas {
 @keyframes sprout { from { scale: 0.2; opacity: 0 } }
 
 .post span.cuts { color: #fffaee; background: #342316; border-color: #fffaee }
+
+/* A lift's post is a diamond, so that it looks like neither a step's nor a sheaf. */
+.post span.lifts { rotate: 45deg; border-radius: 18%; border-color: var(--paint); color: var(--paint) }
+.post span.lifts :global(svg) { rotate: -45deg }
+
 .post.hinted span { scale: 1.25; box-shadow: 0 0 0 5px #2f6f6a, 0 0 0 9px rgb(255 250 238 / 0.7) }
 .post :global(svg) { width: 68%; height: 68%; stroke-width: 2.6 }
 .post:hover span, .post:focus-visible span { scale: 1.25 }

@@ -34,7 +34,11 @@ pub view Stage() {
     <Picture/>
     for heading in Heading.all {
       if session.own_moves.has(:steer(heading)) {
-        <PostButton key={session.game.furrow.steps()} heading={heading}/>
+        <StepButton key={session.game.furrow.steps()} heading={heading}/>
+      } else if session.own_moves.has(:lift(heading)) {
+        <PostButton move={:lift(heading)} label="Lift {heading.label}">
+          <span class="lifts"><Icon name={icons.anchor}/></span>
+        </PostButton>
       }
     }
   </div>
@@ -64,18 +68,12 @@ fn choice_under(event: PointerEvent) -> Move? {
   Move.keep(try Half.all.first_where(half => cut.land(half).has(wedge)))
 }
 
-view PostButton(heading: Heading) {
+view StepButton(heading: Heading) {
   live completes_cut = session.game.after(:steer(heading)).phase is :choosing(_)
 
-  post = session.game.furrow.tip().toward(heading) else return
-  at = layout.post_point(post)
-
-  <MoveButton
+  <PostButton
     move={:steer(heading)}
-    class="post plain {session.game.turn().name}"
-    style.left="{100.0 * at.x / layout.width}%"
-    style.top="{100.0 * at.y / layout.height}%"
-    aria-label={if @completes_cut { "Cut {heading.label}" } else { "Steer {heading.label}" }}
+    label={if @completes_cut { "Cut {heading.label}" } else { "Steer {heading.label}" }}
   >
     <span class.cuts={@completes_cut}>
       if @completes_cut {
@@ -84,6 +82,21 @@ view PostButton(heading: Heading) {
         <Icon name={icons.arrow_up} style.rotate="{45 * Int(heading)}deg"/>
       }
     </span>
+  </PostButton>
+}
+
+// This lies over the post that a step or a lift takes the anchor to.
+view PostButton(move: Move, label: Str, children: view()) {
+  live at = layout.post_point(session.game.after(move).furrow.tip())
+
+  <MoveButton
+    move={move}
+    class="post plain {session.game.turn().name}"
+    style.left="{100.0 * @at.x / layout.width}%"
+    style.top="{100.0 * @at.y / layout.height}%"
+    aria-label={label}
+  >
+    children()
   </MoveButton>
 }
 

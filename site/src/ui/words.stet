@@ -15,7 +15,7 @@ pub fn billing(record: Record) -> Text {
     (first, second) => "The {first.label} as Poppy, against the {second.label}"
   }
 
-  "Field {record.field} · {players}"
+  "Field {record.field} · {record.kind.label} · {players}"
 }
 
 pub fn picture_description(game: Game) -> Text {
@@ -52,12 +52,23 @@ pub fn guidance(game: Game) -> Text {
 fn ending(game: Game) -> Text {
   last = game.harvests.last() else panic("a game ends with a harvest")
   if last.sheaves.is_empty() { return "The last sheaf is in, and the airship drifts on." }
-  "The anchor had no step left, so the last parcel's {sheaf_count(last.sheaves.size)} sold at the plain price of {last.price}."
+  lack = if game.kind == :full_harvest {
+    "no step left and no post to lift to"
+  } else {
+    "no step left"
+  }
+
+  "The anchor had {lack}, so the last parcel's {sheaf_count(last.sheaves.size)} sold at the plain price of {last.price}."
 }
 
 pub fn play_left(outcome: Outcome) -> Text {
   if outcome.game.phase is :over { return "Ends the game. {verdict(outcome.game)}." }
-  "The anchor has {outcome.game.legal_moves().size.with_noun("way", "ways")} on."
+  count = outcome.game.legal_moves().size
+  if outcome.game.phase is :lifting {
+    return "{outcome.game.turn().label} would lift the anchor, with {count.with_noun("post", "posts")} to pick from."
+  }
+
+  "The anchor has {count.with_noun("way", "ways")} on."
 }
 
 fn signed(coins: Int) -> Text {

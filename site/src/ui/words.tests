@@ -73,7 +73,7 @@ test "a hint says who can force a win, if anyone can" {
   }
 }
 
-expect billing(Record { field: 7 }) == "Field 7 · You are Poppy, against the Farmhand"
+expect billing(Record { field: 7 }) == "Field 7 · Sudden stop · You are Poppy, against the Farmhand"
 
-expect billing(Record { poppy: :old_hand, cornflower: :person })
-  == "Field 1 · You are Cornflower, against the Old hand"
+expect billing(Record { kind: :full_harvest, poppy: :old_hand, cornflower: :person })
+  == "Field 1 · Full harvest · You are Cornflower, against the Old hand"
