@@ -150,6 +150,11 @@ pub const stuck_moves: List<Move> = [
   :steer(:north_east), :steer(:north), :steer(:south_west), :keep(:right),
 ]
 
+// The same on the north hedge, where Poppy may lift east or south-east.
+pub const two_post_moves: List<Move> = [
+  :steer(:north_east), :steer(:north_east), :steer(:north_west), :keep(:right),
+]
+
 // A whole game on field 1, in which Cornflower lifts the anchor and then keeps a triangle.
 pub const short_harvest_moves: List<Move> = [
   :steer(:north_east), :steer(:north_west), :keep(:left), :lift(:south), :steer(:east),

@@ -1,4 +1,6 @@
-import ../rules/game { Game, Kind, each_kind, on_field_1, random_game, steered, stuck_moves }
+import ../rules/game {
+  Game, Kind, each_kind, on_field_1, random_game, steered, stuck_moves, two_post_moves,
+}
 import ../rules/grid { Heading }
 import ../rules/harvest { Farmer, Sheaf, count_owned, sheaf }
 import ../rules/sowing { FieldNumber, sow }
@@ -50,9 +52,7 @@ test "so is a lift, and the choice and the cut that lead to it" (number: FieldNu
 }
 
 test "the cutter picks the post that's best for the cutter, at every strength" {
-  stuck = board_of(on_field_1([
-    :steer(:north_east), :steer(:north_east), :steer(:north_west), :keep(:right),
-  ]))
+  stuck = board_of(on_field_1(two_post_moves))
   expect advise(stuck, 8, 0).ratings.map(it => (it.move, it.total()))
     == [(:lift(:east), 18), (:lift(:south_east), -35)]
   for depth in [2, 5, 11] { expect advise(stuck, u8(depth), 0).line[0] == :lift(:east) }

@@ -1,8 +1,9 @@
 import test_tabs { BrowserTab, becomes_true, css, wait }
 import ../helpers {
-  click_all, cut_corner, headline, open_game, open_page, open_saved, save, saved_moves, scores,
+  click_all, cut_corner, full_harvest, headline, open_game, open_page, open_saved, save,
+  saved_moves, scores,
 }
-import ../rules/game { Move }
+import ../rules/game { Move, two_post_moves }
 import ../rules/grid { Heading }
 import ../rules/record { Player }
 
@@ -176,6 +177,33 @@ test "all through a game, the remark is about the latest choice that's on the fi
 
   tab.type("Move", "1")
   expect remark(tab) == ""
+}
+
+test "the hint advises on a lift, with its figure" {
+  tab = open_saved(full_harvest(two_post_moves))
+  expect hinted(tab) == "Lift east"
+  expect remark(tab)
+    == "The pilot calls down: Lift east. The dots show how the play may go, which looks worth +18 to Poppy's lead. The next best, south-east, comes to −35."
+}
+
+test "the computer makes its own lift, which nobody can make for it, and then waits for the chooser" {
+  set_time_limit(120s)
+  poppy = each(Player.farmhand, Player.neighbor, Player.old_hand)
+  tab = open_saved(Record { ..full_harvest(two_post_moves[..3]), poppy })
+  tab.click("Keep half 2")
+  tab.press("c")
+  expect headline(tab) == "Poppy is lifting the anchor…" and tab.count(css(".post")) == 0
+  wait(3s)
+  expect saved_moves(tab) == two_post_moves + [Move.lift(:east)]
+  expect headline(tab) == "Cornflower, steer the anchor"
+}
+
+test "the computer waits for a person's lift, and then steers" {
+  tab = open_saved(Record { ..full_harvest(two_post_moves), cornflower: :farmhand })
+  wait(3s)
+  tab.click("Lift east")
+  expect headline(tab) == "Cornflower is steering…"
+  expect becomes_true(5s, () => saved_moves(tab).last() is some(:steer(_)))
 }
 
 // The rest are positions where no other depth from 1 to 12 gives the same step, or the same

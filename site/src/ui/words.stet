@@ -104,12 +104,20 @@ pub fn reasons(farmer: Farmer, best: Rating, other: Rating) -> Text {
   "For {farmer.label}'s lead, that's {reckoning(best)}. The other half {rejected}."
 }
 
+// What the second best post for a lift comes to, or nothing if there's only one.
+fn next_best_lift(farmer: Farmer, ratings: [Rating]) -> Text {
+  [best, other, ..] = ratings else return ""
+  :lift(heading) = other.move else panic("a lift is only rated against other lifts")
+  fault = objection(farmer, best, other).map(it => ", and is ruled out because it {it}") else ""
+  " The next best, {heading.label}, comes to {signed(other.total())}{fault}."
+}
+
 pub fn hint(farmer: Farmer, ratings: [Rating]) -> Text {
   forecast = "The dots show how the play may go, which looks worth {signed(ratings[0].total())} to {farmer.label}'s lead."
   advice = match ratings[0].move {
     :keep(half) => "Keep half {half.number()}. {reasons(farmer, ratings[0], ratings[1])}"
     :steer(heading) => "Go {heading.label}. {forecast}"
-    :lift(heading) => "Lift {heading.label}. {forecast}"
+    :lift(heading) => "Lift {heading.label}. {forecast}{next_best_lift(farmer, ratings)}"
   }
 
   match ratings[0].fate {

@@ -65,12 +65,20 @@ test "a half that's kept for more than coins says what for" {
 }
 
 test "a hint says who can force a win, if anyone can" {
-  for move in [Move.steer(:north), :keep(:left)] {
+  for move in [Move.steer(:north), :keep(:left), :lift(:east)] {
     plain = hint(:poppy, [rated(move, :open); 2])
     expect not plain.contains("win")
     expect hint(:poppy, [rated(move, :win); 2]) == "Poppy can force a win. {plain}"
     expect hint(:poppy, [rated(move, :loss, 3); 2]) == "Cornflower can force a win. {plain}"
   }
+}
+
+test "a hint for a lift says what's wrong with the next best post, if there is one" {
+  best = rated(:lift(:east), :open)
+  expect hint(:poppy, [best]).ends_with("worth +12 to Poppy's lead.")
+  expect hint(:poppy, [best, rated(:lift(:south), :loss, 3)]).ends_with(
+    "The next best, south, comes to +12, and is ruled out because it would let Cornflower force a win."
+  )
 }
 
 expect billing(Record { field: 7 }) == "Field 7 · Sudden stop · You are Poppy, against the Farmhand"
