@@ -35,21 +35,27 @@ pub fn draw_furrow(pen: Pen, trail: [[Point; 2]]) {
 pub fn draw_airship(pen: Pen, motion: Motion, game: Game) {
   ship = motion.ship()
   winch = ship + point(-14.0, 60.0)
-  lift = motion.hoisted * motion.hoisted * (3.0 - 2.0 * motion.hoisted)
-  anchor = motion.anchor(game).part_way_to(winch + point(-3.0, anchor_height + 8.0), lift)
+  wound_in = motion.hoisted * motion.hoisted * (3.0 - 2.0 * motion.hoisted)
+  anchor = motion.anchor(game).part_way_to(winch + point(-3.0, anchor_height + 8.0), wound_in)
+
+  // In a lift, the anchor comes nearer to the eye, and leaves its shadow on the ground.
+  (leg, share) = motion.leg(game)
+  rise = leg.rise(share)
+  size = 1.0 + 0.4 * rise
+  oval(pen, leg.ground(share), 20.0, 7.0, "rgb(40 24 8 / {(0.4 * rise).to_fixed(2)})")
 
   // The shank leans toward the airship, and the rope sags between them.
   pull = (winch - anchor) / (winch - anchor).length()
-  ring = anchor + pull * anchor_height
+  ring = anchor + pull * (anchor_height * size)
   sag = ring.part_way_to(winch, 0.5)
-    + point(1.0, 0.6) * ((26.0 + 5.0 * motion.seconds.sin()) * (1.0 - lift))
+    + point(1.0, 0.6) * ((26.0 + 5.0 * motion.seconds.sin()) * (1.0 - max(wound_in, rise)))
   pen.begin_path()
   pen.move_to(ring.x, ring.y)
   pen.quadratic_curve_to(sag.x, sag.y, winch.x, winch.y)
   stroke(pen, "rgb(255 248 226 / 0.55)", 3.6)
   stroke(pen, "#5a4128", 1.6)
 
-  placed(pen, anchor, 1.0, () => {
+  placed(pen, anchor, size, () => {
     pen.rotate(pull.y.atan2(pull.x) + pi / 2.0)
     draw_anchor(pen)
   })

@@ -1,9 +1,11 @@
 // The game changes in jumps, and the picture follows it smoothly. Nothing waits for the picture, so
 // a quick player or an undo can never leave it in the middle of something.
 import ../rules/game { Game, gate }
-import ./layout { Point, point, post_point, width }
+import ./layout { Point, point, width }
+import ./route { Leg, route_of }
 
 const steps_a_second = 2.8
+const lifts_a_second = 1.4
 const cruising_height = 62.0
 
 // The airship stays between the barns.
@@ -11,8 +13,8 @@ const ship_margin = 215.0
 
 pub data Motion {
   seconds: F64 = 0.0,
-  // How many of the furrow's steps are drawn, including a part of the last.
-  plowed: F64 = 0.0,
+  // How many of the anchor's steps and lifts are drawn, including a part of the last.
+  traveled: F64 = 0.0,
   ship_x: F64 = -120.0,
   // The seconds since each harvest.
   ages: List<F64> = [],
@@ -30,8 +32,9 @@ pub fn settled(game: Game) -> Motion {
 
 pub fn Motion.advance(edit self, game: Game, seconds: F64) {
   @seconds += seconds
-  steps = F64(game.furrow.steps())
-  @plowed = min(steps, @plowed + seconds * steps_a_second * max(1.0, steps - @plowed))
+  legs = F64(route_of(game.furrow).size)
+  speed = if @leg(game).0.is_lift { lifts_a_second } else { steps_a_second }
+  @traveled = min(legs, @traveled + seconds * speed * max(1.0, legs - @traveled))
   @ages = List.filled_by(game.harvests.size, i => (@ages.get(i) else 0.0) + seconds)
 
   is_over = game.phase is :over
@@ -48,19 +51,25 @@ fn eased(value: F64, target: F64, seconds: F64) -> F64 {
 // The ends of each step of the furrow, as far as it's drawn.
 pub fn Motion.trail(self, game: Game) -> List<[Point; 2]> {
   var trail = List<[Point; 2]>()
-  for i, line in game.furrow.lines {
-    share = min(1.0, @plowed - F64(i))
-    from = post_point(line.from)
-    if share > 0.0 {
-      trail.push([from, from.part_way_to(post_point(line.to), share)])
-    }
+  for i, leg in route_of(game.furrow) {
+    share = min(1.0, @traveled - F64(i))
+    if share > 0.0 and not leg.is_lift { trail.push([leg.ground(0.0), leg.ground(share)]) }
   }
 
   trail
 }
 
+// The leg that the anchor is on, and the share of it that's done.
+pub fn Motion.leg(self, game: Game) -> (Leg, F64) {
+  route = route_of(game.furrow)
+  if route.is_empty() { return (Leg { from: gate, to: gate }, 0.0) }
+  index = @traveled.floor().to_int_clamped(0, route.size - 1)
+  (route[index], @traveled - F64(index))
+}
+
 pub fn Motion.anchor(self, game: Game) -> Point {
-  @trail(game).last().map(step => step[1]) else post_point(gate)
+  (leg, share) = @leg(game)
+  leg.at(share)
 }
 
 pub fn Motion.ship(self) -> Point {

@@ -1,4 +1,5 @@
-import ../rules/game { small_crop, steered }
+import ../rules/game { on_field_1, small_crop, steered, stuck_moves }
+import ./layout { post_point }
 
 test "the anchor is dragged to its new post, and stops there" {
   game = steered(small_crop(), [:east])
@@ -9,10 +10,27 @@ test "the anchor is dragged to its new post, and stops there" {
   expect motion.trail(game) == [[point(50.0, 504.0), point(150.0, 504.0)]]
 }
 
+test "a lift raises the anchor, swings it across and sets it down, and plows nothing" {
+  stuck = on_field_1(stuck_moves)
+  for lift in stuck.legal_moves() {
+    game = stuck.after(lift)
+    (from, to) = (post_point(stuck.furrow.tip()), post_point(game.furrow.tip()))
+    var motion = settled(stuck)
+    plowed = motion.trail(stuck)
+    motion.advance(game, 0.5 / lifts_a_second)
+    expect motion.anchor(game).y == (from.y + to.y) / 2.0 - 45.0 and motion.trail(game) == plowed
+    motion.advance(game, 10.0)
+    expect motion.anchor(game) == to and motion.trail(game) == plowed
+
+    onward = game.after(:steer(:east))
+    expect settled(onward).trail(onward) == plowed + [[to, to + point(100.0, 0.0)]]
+  }
+}
+
 test "a game that's taken back leaves nothing of itself in the picture" {
   finished = steered(small_crop(), [:north_east, :north_east, :north_east]).after(:keep(:left))
   var motion = settled(finished)
   expect motion.ages.size == 2 and motion.hoisted == 1.0
   motion.advance(Game(small_crop(), :sudden_stop), 0.01)
-  expect motion.plowed == 0.0 and motion.ages.is_empty() and motion.hoisted == 0.0
+  expect motion.traveled == 0.0 and motion.ages.is_empty() and motion.hoisted == 0.0
 }

@@ -1,9 +1,10 @@
 import test_tabs { BrowserTab, css, open_blank_tab, wait }
 import ../helpers {
-  click_all, color_at, colors_by_furrow, cut_corner, headline, open_game, open_saved, point_under,
-  save, scores, windows,
+  click_all, color_at, colors_by_furrow, cut_corner, full_harvest, headline, open_game, open_saved,
+  point_under, save, scores, windows,
 }
 import ../picture/layout { Point, point, wedge_center }
+import ../rules/game { stuck_moves }
 import ../rules/grid { Wedge }
 import ../rules/record { Record }
 import ../rules/sowing { sow }
@@ -44,6 +45,22 @@ test "steering plows a furrow, which can't be retraced or crossed" {
   expect tab.is_visible("Cut west") and tab.is_visible("Steer east")
   expect tab.count(css(".post")) == 6
   expect not tab.is_visible("Steer north") and not tab.is_visible("Cut north-west")
+}
+
+test "no furrow is drawn under a lift, in play or in the replay" {
+  set_time_limit(120s)
+  (under_lift, next_step) = (point(100.0, 404.0), point(150.0, 454.0))
+  tab = open_saved(full_harvest(stuck_moves))
+  wait(1s)
+  cloth = color_at(tab, under_lift)
+  click_all(tab, ["Lift east", "Steer south", "Cut west", "Keep half 2"])
+  wait(4s)
+  expect color_at(tab, under_lift) == cloth and color_at(tab, next_step) == earth
+  for move in 4..=8 {
+    tab.type("Move", "{move}")
+    wait(1s)
+    expect color_at(tab, under_lift) == cloth and cloth != earth
+  }
 }
 
 // Tells cloth from wheat by its hue, since each has a pattern.
