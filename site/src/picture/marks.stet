@@ -1,15 +1,23 @@
 // What's drawn over the field to show a choice, or a move that someone is thinking of.
 import browser
 import ../rules/game { Game, Move }
+import ../rules/harvest { Farmer }
 import ../rules/parcel { Half }
-import ./layout { Point, post_point }
-import ./paint { Pen, cream, disc, fill, line, stroke, write }
+import ./layout { Point, point, post_point }
+import ./paint { Pen, add_line, color_of, cream, disc, fill, line, stroke, write }
 import ./patchwork { Patch, patch_of, trace_area, trace_outline }
+import ./route { Leg }
 import ./shape { Shape, shape_of }
+
+// A step or a lift that a farmer might make.
+pub data Course { leg: Leg, farmer: Farmer }
 
 pub data Marks {
   // The steps that would be plowed.
   aim: List<[Point; 2]> = [],
+  lifts: List<Course> = [],
+  // The steps that the rival would have after a lift.
+  replies: List<Course> = [],
   halves: List<(Half, Shape)> = [],
   // The patch that would be harvested.
   ghost: Patch? = none,
@@ -30,8 +38,16 @@ pub fn marks_for(game: Game, considered: Move?) -> Marks {
       halves: halves_of(game).filter(((half, _)) => half == kept),
       ghost: patch_of(after.harvests[game.harvests.size]),
     }
-    :lift(_) => Marks {}
+    :lift(_) => Marks {
+      lifts: [course_of(game, move)],
+      replies: after.legal_moves().map(step => course_of(after, step)),
+    }
   }
+}
+
+fn course_of(game: Game, move: Move) -> Course {
+  (from, to) = (game.furrow.tip(), game.after(move).furrow.tip())
+  Course { leg: Leg { from, to, is_lift: move is :lift(_) }, farmer: game.turn() }
 }
 
 // Marks the first of some legal moves, and dots the furrow that they would all plow.
@@ -91,9 +107,29 @@ pub fn draw_top_marks(pen: Pen, marks: Marks) {
   }
 
   if marks.ghost is some(patch) { patchwork.draw_buttons(pen, patch.harvest) }
+  for course in marks.replies + marks.lifts { draw_arrow(pen, course) }
   for (half, shape) in marks.halves {
     disc(pen, shape.label, 21.0, cream.css())
     disc(pen, shape.label, 18.5, half_color(half))
     write(pen, "{half.number()}", shape.label, 25, "white")
   }
+}
+
+// A lift's arrow is bowed to its left. Any arrow stops short of its post, which may have a button.
+fn draw_arrow(pen: Pen, course: Course) {
+  leg = course.leg
+  way = leg.ground(1.0) - leg.ground(0.0)
+  shaft = List.filled_by(13, i => {
+    share = 0.76 * F64(i) / 12.0
+    leg.ground(share) + point(way.y, -way.x) * (0.25 * leg.rise(share))
+  })
+
+  tip = shaft[12]
+  back = (shaft[11] - tip) * (11.0 / (shaft[11] - tip).length())
+  aside = point(-back.y, back.x) * 0.7
+  pen.begin_path()
+  add_line(pen, shaft)
+  add_line(pen, [tip + back + aside, tip, tip + back - aside])
+  stroke(pen, cream.css(), 9.0)
+  stroke(pen, color_of(course.farmer).css(), 4.5)
 }

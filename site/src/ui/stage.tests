@@ -63,6 +63,17 @@ test "no furrow is drawn under a lift, in play or in the replay" {
   }
 }
 
+test "pointing at a lift's post, or tabbing to it, shows the rival's steps from there" {
+  (east_step, south_step, arc) = (point(200.0, 404.0), point(150.0, 454.0), point(100.0, 379.0))
+  tab = open_saved(full_harvest(stuck_moves))
+  if each(true, false) { tab.hover("Lift east") } else { tab.focus("Lift east") }
+  wait(1s)
+  expect [east_step, south_step, arc].map(at => color_at(tab, at)) == [blue, blue, red]
+  tab.hover("Lift north")
+  wait(1s)
+  expect color_at(tab, east_step) != blue and color_at(tab, point(100.0, 304.0)) == blue
+}
+
 // Tells cloth from wheat by its hue, since each has a pattern.
 fn ground_at(tab: BrowserTab, at: Point) -> Str {
   (r, g, b) = color_at(tab, at)
