@@ -1,5 +1,5 @@
 // Runs in the page, ahead of its own code. It plays a game on field 1, and reports all the text
-// that the canvas is given at four moments of it.
+// that the canvas is given at four moments of it, and then for a hint in another game.
 localStorage.setItem("anchor-in-the-wheat", JSON.stringify({
   field: 1,
   poppy: "person",
@@ -7,12 +7,20 @@ localStorage.setItem("anchor-in-the-wheat", JSON.stringify({
   moves: [{ steer: "north_east" }, { steer: "north_east" }, { steer: "north" }],
 }));
 
+// This is the color of the last shape that was filled, which a hint's number is written on.
+let ground;
+const fill = CanvasRenderingContext2D.prototype.fill;
+CanvasRenderingContext2D.prototype.fill = function () {
+  ground = this.fillStyle;
+  fill.call(this);
+};
+
 let painted = [];
 const fillText = CanvasRenderingContext2D.prototype.fillText;
 CanvasRenderingContext2D.prototype.fillText = function (text, x, y) {
   const at = this.getTransform().transformPoint({ x, y });
   const scale = 800 / this.canvas.width;
-  painted.push({ text, x: at.x * scale, y: at.y * scale, color: this.fillStyle });
+  painted.push({ text, x: at.x * scale, y: at.y * scale, color: this.fillStyle, ground });
   fillText.call(this, text, x, y);
 };
 
@@ -67,7 +75,14 @@ async function play() {
   for (const label of ["Steer south-east", "Steer east", "Cut north-east", "Keep half 1"]) {
     await press(label);
   }
-  return { choice, preview, sale, end: await frameWhere(texts => !hasTakings(texts)) };
+  const end = await frameWhere(texts => !hasTakings(texts));
+
+  // This undoes the whole game, steers east twice, and asks for a hint.
+  for (const key of "uuuuuuuuddh") {
+    document.querySelector("main").dispatchEvent(new KeyboardEvent("keydown", { key, bubbles: true }));
+    await frame();
+  }
+  return { choice, preview, sale, end, hint: await frameWhere(texts => texts.length > 0) };
 }
 
 play().then(frames => fetch("report", { method: "POST", body: JSON.stringify(frames) }));

@@ -58,3 +58,16 @@ for moment, numbers in expected.items():
     painted = read(frames[moment])
     if painted != sorted(numbers):
         sys.exit(f"at the {moment}, expected\n{sorted(numbers)}\nbut it painted\n{painted}")
+
+# After east, east, the hint's line loops through these posts. Each step has its number at its
+# middle, on a tag of its farmer's color. The number's baseline is 8 below that middle.
+LOOP = [(2, 3), (3, 4), (4, 4), (5, 4), (4, 3), (4, 4), (3, 3), (4, 3), (5, 2)]
+tags = [
+    (f"{'PC'[i % 2]}{i + 1}", 50 + 50 * (a[0] + b[0]), 204 + 50 * (a[1] + b[1]) + 8)
+    for i, (a, b) in enumerate(zip(LOOP, LOOP[1:]))
+]
+painted = [
+    (INKS[it["ground"]] + it["text"], round(it["x"]), round(it["y"])) for it in frames["hint"]
+]
+if painted != tags:
+    sys.exit(f"for the hint, expected\n{tags}\nbut it painted\n{painted}")

@@ -1,10 +1,11 @@
 // What's drawn over the field to show a choice, or a move that someone is thinking of.
 import browser
+import math { pi }
 import ../rules/game { Game, Move }
 import ../rules/harvest { Farmer }
 import ../rules/parcel { Half }
 import ./layout { Point, point, post_point }
-import ./paint { Pen, add_line, color_of, cream, disc, fill, line, stroke, write }
+import ./paint { Pen, add_line, color_of, cream, disc, fill, line, placed, stroke, write }
 import ./patchwork { Patch, patch_of, trace_area, trace_outline }
 import ./route { Leg }
 import ./shape { Shape, shape_of }
@@ -13,8 +14,10 @@ import ./shape { Shape, shape_of }
 pub data Course { leg: Leg, farmer: Farmer }
 
 pub data Marks {
-  // The steps that would be plowed.
-  aim: List<[Point; 2]> = [],
+  // The step that would be plowed.
+  aim: List<Point> = [],
+  // The steps that a hint expects, in order.
+  forecast: List<Course> = [],
   lifts: List<Course> = [],
   // The steps that the rival would have after a lift.
   replies: List<Course> = [],
@@ -31,7 +34,7 @@ pub fn marks_for(game: Game, considered: Move?) -> Marks {
   after = game.after(move)
   match move {
     :steer(_) => Marks {
-      aim: [[post_point(game.furrow.tip()), post_point(after.furrow.tip())]],
+      aim: [post_point(game.furrow.tip()), post_point(after.furrow.tip())],
       halves: halves_of(after),
     }
     :keep(kept) => Marks {
@@ -50,17 +53,19 @@ fn course_of(game: Game, move: Move) -> Course {
   Course { leg: Leg { from, to, is_lift: move is :lift(_) }, farmer: game.turn() }
 }
 
-// Marks the first of some legal moves, and dots the furrow that they would all plow.
-pub fn marks_for_line(game: Game, moves: [Move]) -> Marks {
-  var end = game
-  for move in moves { end = end.after(move) }
-  Marks {
-    ..marks_for(game, moves.first()),
-    aim: end.furrow.lines[game.furrow.steps()..].map(it => [
-      post_point(it.from),
-      post_point(it.to),
-    ]),
+// Marks the first of some legal moves, and the steps and lifts of them all. The rival's replies to
+// a lift would crowd the line, so they only show while that lift is pointed at.
+pub fn marks_for_line(game: Game, moves: [Move], is_pointed_at: Bool = false) -> Marks {
+  var marks = Marks { ..marks_for(game, moves.first()), aim: [], lifts: [] }
+  if not is_pointed_at { marks.replies.clear() }
+  var position = game
+  for move in moves {
+    if move is :steer(_) { marks.forecast.push(course_of(position, move)) }
+    if move is :lift(_) { marks.lifts.push(course_of(position, move)) }
+    position = position.after(move)
   }
+
+  marks
 }
 
 fn halves_of(game: Game) -> List<(Half, Shape)> {
@@ -95,7 +100,11 @@ pub fn draw_ground_marks(pen: Pen, marks: Marks, next_index: Int) {
   if marks.ghost is some(patch) { patchwork.draw_cloth(pen, patch, next_index, 0.85) }
 
   pen.set_line_dash([1.0, 11.0])
-  for step in marks.aim { line(pen, step, "#452a14", 7.0) }
+  line(pen, marks.aim, "#452a14", 7.0)
+  for step in marks.forecast {
+    line(pen, [step.leg.ground(0.0), step.leg.ground(1.0)], color_of(step.farmer).css(), 7.0)
+  }
+
   pen.set_line_dash(List<F64>())
 }
 
@@ -113,6 +122,26 @@ pub fn draw_top_marks(pen: Pen, marks: Marks) {
     disc(pen, shape.label, 18.5, half_color(half))
     write(pen, "{half.number()}", shape.label, 25, "white")
   }
+
+  for i, step in marks.forecast { draw_number(pen, step, i + 1) }
+}
+
+// No two steps have the same middle, so their numbers never overlap. Each tag points the way that
+// its step goes, which also tells it from a sheaf.
+fn draw_number(pen: Pen, step: Course, number: Int) {
+  middle = step.leg.ground(0.5)
+  way = middle - step.leg.ground(0.0)
+  placed(pen, middle, 1.0, () => {
+    pen.rotate(way.y.atan2(way.x))
+    pen.begin_path()
+    pen.arc(0, 0, 14, 0.3 * pi, 1.7 * pi)
+    pen.line_to(24, 0)
+    pen.close_path()
+    fill(pen, color_of(step.farmer).css())
+    stroke(pen, cream.css(), 2.5)
+  })
+
+  write(pen, "{number}", middle, 21, "white")
 }
 
 // A lift's arrow is bowed to its left. Any arrow stops short of its post, which may have a button.

@@ -9,7 +9,7 @@ test "a step that would complete a cut shows its halves, and another step doesn'
   game = steered(small_crop(), [:north_east, :north_east])
   expect half_sizes(marks_for(game, :steer(:north))) == [(:left, 16), (:right, 152)]
   plain = marks_for(game, :steer(:east))
-  expect plain.halves.is_empty() and plain.aim == [[point(250.0, 304.0), point(350.0, 304.0)]]
+  expect plain.halves.is_empty() and plain.aim == [point(250.0, 304.0), point(350.0, 304.0)]
 }
 
 test "thinking of keeping one half shows the other as a harvest" {
@@ -31,6 +31,20 @@ test "thinking of a lift shows it, and the steps that the rival would have" {
 test "a line of play is dotted from the anchor on, through its cuts" {
   game = steered(small_crop(), [:north_east, :north_east])
   marks = marks_for_line(game, [:steer(:north), :keep(:right), :steer(:south_east)])
-  expect marks.aim
-    == [[point(250.0, 304.0), point(250.0, 204.0)], [point(250.0, 204.0), point(350.0, 304.0)]]
+  expect described(marks.forecast) == ["Poppy 2,1 2,0", "Cornflower 2,0 3,1"]
+}
+
+test "a lift in a line of play is the cutter's, and is neither dotted nor numbered" {
+  marks = marks_for_line(
+    on_field_1(stuck_moves[..2]),
+    stuck_moves[2..] + [Move.lift(:east), :steer(:south)],
+  )
+  expect described(marks.forecast) == ["Poppy 1,1 0,2", "Cornflower 1,2 1,3"]
+  expect described(marks.lifts) == ["Poppy 0,2 1,2"] and marks.aim.is_empty()
+}
+
+test "pointing at the lift that a hint advises still shows the rival's steps" {
+  (game, line) = (on_field_1(stuck_moves), [Move.lift(:east), :steer(:south)])
+  expect marks_for_line(game, line).replies.is_empty()
+  expect marks_for_line(game, line, is_pointed_at: true).replies.size == 4
 }

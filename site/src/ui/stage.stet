@@ -24,7 +24,7 @@ live lit_shape = if ledger.lit_patch is some(i) { @scenery.patches.get(i)?.shape
 // A hint stays on the field except while some other move is being thought of.
 live move_marks = match advisor.hint {
   some(advice) if session.considered is none or session.considered == advice.line[0] =>
-    marks_for_line(session.game, advice.line)
+    marks_for_line(session.game, advice.line, is_pointed_at: session.considered is not none)
   else => marks_for(session.game, session.considered)
 }
 
