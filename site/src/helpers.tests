@@ -19,10 +19,11 @@ pub fn open_page() -> BrowserTab {
   tab
 }
 
-// This is on field 1, whose sheaves the tests' figures were worked out from by hand.
+// This is Sudden stop on field 1, whose sheaves the tests' figures were worked out from by hand.
 pub fn open_game(poppy: Str = "person", cornflower: Str = "person") -> BrowserTab {
   tab = open_page()
   tab.click("New game")
+  tab.click(css("input[value=sudden_stop]"))
   tab.type("Field number", "1")
   tab.type(css("select[name=poppy]"), poppy)
   tab.type(css("select[name=cornflower]"), cornflower)

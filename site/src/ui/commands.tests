@@ -89,6 +89,18 @@ test "keys don't play behind the rules" {
   expect not tab.is_visible("How to play") and tab.is_disabled("Undo")
 }
 
+test "the rules explain lifts and both kinds of game" {
+  tab = open_page()
+  tab.press("?")
+  for words in [
+    "Full harvest. A stuck anchor is lifted",
+    "Sudden stop. A stuck anchor ends",
+    "The cutter must lift",
+  ] {
+    expect tab.has_text(css("dialog"), words)
+  }
+}
+
 fn hold(tab: BrowserTab, key: Str) {
   tab.key_down(key)
   for _ in 0..3 {

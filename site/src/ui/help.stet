@@ -2,8 +2,10 @@
 import icons { Icon }
 import widgets/dialog
 import widgets/shortcuts
+import ../rules/game { Kind }
 import ../rules/harvest { opening_price }
 import ./commands
+import ./words
 
 pub view Primer() {
   <ol class="primer">
@@ -51,12 +53,27 @@ pub view Help(on.close) {
         "The price opens at {opening_price} coins a sheaf, and drops by one after each harvest that has a sheaf in it, though never below 1."
       </li>
       <li>
-        "The game ends when the half that's kept has no sheaves, or no step for the anchor. It's then harvested too, and pays nobody double."
+        "The game ends when the half that's kept has no sheaves, or the anchor has neither a step nor a lift. That half is then harvested too, and pays nobody double."
       </li>
+    </ul>
+    <h3>"Two kinds of game"</h3>
+    <p>
+      "The anchor is stuck when the half that's kept has a sheaf, but no step from the anchor's post."
+    </p>
+    <ul>
+      for kind in Kind.all { <li><b>"{kind.label}. "</b>{words.explanation(kind)}</li> }
+    </ul>
+    <h3>"Lifts, in Full harvest"</h3>
+    <ul>
+      <li>
+        "The cutter must lift a stuck anchor, over anything, to one of the eight nearest posts. That post has to be on the hedge or the furrow, with a step from it through the half that's kept. Diamonds mark those posts."
+      </li>
+      <li>"The chooser then steers from there, and all the furrow dug so far still counts."</li>
+      <li>"A lift isn't a step. It digs nothing, cuts nothing, and changes no coins or price."</li>
     </ul>
     <h3>"Keys"</h3>
     <shortcuts.Sheet commands={commands.listed}/>
-    <p class="muted">"The arrow keys steer too."</p>
+    <p class="muted">"The arrow keys steer too, and the steering keys also lift."</p>
     <footer><button class="primary" on.click={on.close()}>"Back to the field"</button></footer>
   </dialog.Dialog>
 }

@@ -1,24 +1,28 @@
 // The form that sets up a game.
 import widgets/dialog
+import ../rules/game { Kind }
 import ../rules/harvest { Farmer }
 import ../rules/record { Player, Record }
 import ../rules/sowing { FieldNumber }
 import ./session
+import ./words
 
 pub view NewGame(on.close) {
   var field: FieldNumber? = FieldNumber.of(1 + Random.below(9999))
+  var kind = session.record.kind
   var poppy = session.record.poppy
   var cornflower = session.record.cornflower
 
   fn start() {
     number = @field else return
-    session.start(Record { field: number, poppy: @poppy, cornflower: @cornflower })
+    session.start(Record { field: number, kind: @kind, poppy: @poppy, cornflower: @cornflower })
     on.close()
   }
 
   <dialog.Dialog aria-label="Set up a game" on.close={on.close()}>
     <form on.submit={start()}>
       <h2>"New game"</h2>
+      <KindField kind={edit @kind}/>
       <PlayerField farmer={:poppy} order="first" player={edit @poppy}/>
       <PlayerField farmer={:cornflower} order="second" player={edit @cornflower}/>
       <label>
@@ -32,6 +36,25 @@ pub view NewGame(on.close) {
       </footer>
     </form>
   </dialog.Dialog>
+}
+
+view KindField(edit kind: Kind) {
+  <fieldset>
+    <legend>"Kind of game"</legend>
+    for choice in Kind.all {
+      <label>
+        <input
+          type="radio"
+          name="kind"
+          value={choice.name}
+          checked={@kind == choice}
+          on.change={@kind = choice}
+        />
+        {choice.label}
+        <small>{words.explanation(choice)}</small>
+      </label>
+    }
+  </fieldset>
 }
 
 view PlayerField(farmer: Farmer, order: Str, edit player: Player) {

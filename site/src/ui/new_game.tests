@@ -1,5 +1,5 @@
-import test_tabs { css }
-import ../helpers { click_all, cut_corner, headline, open_game, scores }
+import test_tabs { BrowserTab, css }
+import ../helpers { click_all, cut_corner, headline, open_game, open_page, scores, storage_key }
 
 with test_tabs
 
@@ -23,4 +23,54 @@ test "a new game starts afresh, with the same players unless they're changed" {
   expect tab.value(css("select[name=cornflower]")) == "person"
   click_all(tab, ["Drop the anchor", "Steer east"])
   expect scores(tab) == ["0", "20", "0"] and headline(tab) == "Cornflower, steer the anchor"
+}
+
+fn billing(tab: BrowserTab) -> Text { tab.texts(css(".masthead p")).join("") }
+
+fn chosen_kinds(tab: BrowserTab) -> List<Kind> {
+  Kind.all.filter(kind => tab.is_checked(css("input[value={kind.name}]")))
+}
+
+test "a first visit gets Full harvest, and still has it once a move is saved" {
+  tab = open_page()
+  expect billing(tab) == "Field 1 · Full harvest · You are Poppy, against the Farmhand"
+  tab.click("Steer east")
+  tab.reload()
+  expect billing(tab).starts_with("Field 1 · Full harvest · ")
+  tab.click("New game")
+  expect chosen_kinds(tab) == [Kind.full_harvest]
+}
+
+test "each kind is explained, plays by its own rules, and is what the form next opens on" {
+  set_time_limit(120s)
+  tab = open_game()
+  cards = [
+    (Kind.full_harvest, "Poppy would lift the anchor, with 4 posts to pick from."),
+    (Kind.sudden_stop, "Ends the game. Poppy wins, 325 to 305."),
+  ]
+  tab.click("New game")
+  for (kind, card) in cards {
+    tab.click(css("label small", text: words.explanation(kind)))
+    tab.type("Field number", "1")
+    click_all(tab, ["Drop the anchor", "Steer north-east", "Steer north", "Cut south-west"])
+    expect billing(tab) == "Field 1 · {kind.label} · Two people, taking turns"
+    expect tab.texts(css(".half-2 .play-left")) == [card]
+    tab.click("New game")
+    expect chosen_kinds(tab) == [kind]
+  }
+}
+
+test "a game that was saved before there were kinds opens as Sudden stop" {
+  tab = open_page()
+  moves = `[{"steer":"north_east"},{"steer":"north"},{"steer":"south_west"},{"keep":"right"}]`
+  tab.store(
+    :local,
+    storage_key,
+    `{"field":1,"poppy":"person","cornflower":"person","moves":` + moves + "}",
+  )
+  tab.reload()
+  expect billing(tab) == "Field 1 · Sudden stop · Two people, taking turns"
+  expect headline(tab) == "Poppy wins, 325 to 305"
+  tab.click("New game")
+  expect chosen_kinds(tab) == [Kind.sudden_stop]
 }

@@ -3,7 +3,9 @@ import storage
 import ../rules/game { Move }
 import ../rules/record { Record }
 
-live saved = storage.slot("anchor-in-the-wheat", Record {}, on.outside_change: look_away())
+const first_game = Record { kind: :full_harvest }
+
+live saved = storage.slot("anchor-in-the-wheat", first_game, on.outside_change: look_away())
 var pointed_at: Move? = none
 var rewound: (Record, Int)? = none
 

@@ -1,11 +1,16 @@
 // The sentences that describe a game.
-import ../rules/game { Game }
+import ../rules/game { Game, Kind }
 import ../rules/harvest { Farmer }
 import ../rules/outcome { Outcome }
 import ../rules/record { Record }
 import ../search/search { Rating }
 
 pub fn sheaf_count(count: Int) -> Text { count.with_noun("sheaf", "sheaves") }
+
+pub table explanation(kind: Kind) -> Str {
+  :full_harvest => "A stuck anchor is lifted, and play goes on."
+  :sudden_stop  => "A stuck anchor ends the game, whatever is left."
+}
 
 pub fn billing(record: Record) -> Text {
   players = match (record.poppy, record.cornflower) {
