@@ -64,3 +64,10 @@ dialog h2 { font: 700 1.5rem / 1.2 var(--font-heading) }
 
   .masthead h1 { font-size: 1.5rem }
 }
+
+/* A phone has room for the field and both halves' cards only if all around the field is tight. */
+@media (max-width: 480px) {
+  .game { gap: 6px; padding-top: 6px }
+  .masthead h1 { font-size: 1.25rem }
+  .masthead p { margin: 0; font-size: 0.8rem; line-height: 1.25 }
+}

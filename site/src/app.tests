@@ -1,10 +1,10 @@
-import test_tabs { BrowserTab, css, wait }
+import test_tabs { BrowserTab, css, open_blank_tab, wait }
 import ./helpers {
   click_all, cut_corner, full_harvest, headline, open_game, open_saved, post_labels, save, scores,
   windows,
 }
-import ./rules/game { long_game_moves, short_harvest_moves }
-import ./rules/record { Record }
+import ./rules/game { Kind, long_game_moves, short_harvest_moves, stuck_moves }
+import ./rules/record { Player, Record }
 
 with test_tabs
 
@@ -95,6 +95,26 @@ test "a small phone shows all of the toolbar and the ledger" {
   tab.resize(320, 568)
   expect not tab.overflows_horizontally(css("html"))
   expect not tab.overflows_horizontally(css(".ledger"))
+}
+
+test "at 390 by 800, the field and both cards fit without scrolling" {
+  set_time_limit(120s)
+  tab = open_blank_tab()
+  if each(false, true) { tab.add_touch_screen() }
+  tab.resize(390, 800)
+  tab.visit("/")
+
+  // These have the longest cards and headline, and two computers have the longest billing.
+  for moves in [stuck_moves[..3], short_harvest_moves[..2]] {
+    for kind in Kind.all {
+      for player in [Player.person, :farmhand] {
+        save(tab, Record { kind, poppy: player, cornflower: player, moves })
+        boxes = tab.bounding_boxes(css("h1, canvas, .option"))
+        expect boxes.size == 4 and boxes[1].width == 370.0
+        for box in boxes { expect box.y >= 0.0 and box.y + box.height <= 800.0 }
+      }
+    }
+  }
 }
 
 test "a phone on its side has room for the posts' buttons" {

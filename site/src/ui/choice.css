@@ -42,3 +42,11 @@
 .figure { color: var(--farmer); font-weight: 700; white-space: nowrap }
 .play-left { font-size: 0.85rem; line-height: 1.3 }
 .play-left.final { font-weight: 700 }
+
+@media (max-width: 480px) {
+  .choice { gap: 8px }
+  .option { gap: 2px; padding: 5px 8px; font-size: 0.875rem; line-height: 1.2 }
+  .title { font-size: 0.95rem }
+  .pair { margin-bottom: 2px }
+  .play-left { font-size: 0.8rem; line-height: 1.2 }
+}

@@ -24,3 +24,10 @@
 @media (max-width: 640px), (max-aspect-ratio: 9 / 8), (max-height: 680px) {
   .panel > :global(:is(.ledger, .primer)) { order: 1 }
 }
+
+@media (max-width: 480px) {
+  .panel { gap: 6px }
+  .prompt { min-height: 3.6rem }
+  .prompt h2 { margin: 0; font-size: 1.15rem }
+  .prompt p { font-size: 0.8rem; line-height: 1.3 }
+}

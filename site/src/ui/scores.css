@@ -31,6 +31,11 @@ span { font-weight: 600 }
 strong { font: 700 2.1rem / 1.1 var(--font-heading); font-variant-numeric: lining-nums }
 small { color: var(--muted-foreground) }
 
+@media (max-width: 480px) {
+  .purse, .price { padding-block: 1px; font-size: 0.875rem; line-height: 1.15 }
+  strong { font-size: 1.5rem }
+}
+
 @media (max-width: 359px) {
   .scores { gap: 2px }
 }
