@@ -214,7 +214,16 @@ fn lift_headings(parcel: Parcel, furrow: Furrow) -> List<Heading> {
   proved require is_enclosed(parcel, furrow)
   claim every heading: Heading { result.has(heading) == may_lift(parcel, furrow, heading) }
 
-  Heading.all.filter(heading => landing(parcel, furrow, heading) is not none)
+  var open = List<Heading>()
+  for at, heading in Heading.all {
+    invariant every it: Heading {
+      open.has(it) == (Int(it) < at and may_lift(parcel, furrow, it))
+    }
+
+    if landing(parcel, furrow, heading) is not none { open.push(heading) }
+  }
+
+  open
 }
 
 pub fn Game.legal_moves(self) -> List<Move> {
@@ -320,8 +329,11 @@ fn Game.keep(edit self, half: Half) -> Bool {
     @harvests.get(old @harvests.size) is some(harvest)
       and harvest.land == cut.land(half.other())
       and harvest.price == old @price
-      and harvest.cutter == @turn().rival()
+      and harvest.cutter == (old @turn()).rival()
   }
+
+  // Any lift is the cutter's, and otherwise the chooser moves again.
+  claim if result { (@turn() != old @turn()) == (@phase is :lifting) }
 
   // The game ends just when the chosen half has no play left in it.
   claim if old @phase is :choosing(cut) {
@@ -394,6 +406,8 @@ fn Game.lift(edit self, heading: Heading) -> Bool {
   post = landing(@parcel, @furrow, heading) else return false
   @furrow.lift_to(post)
   @phase = :steering
+  proof same_lines_same_play(@parcel, old @furrow, @furrow)
+  proof moves_are_open_steps(self)
   true
 }
 

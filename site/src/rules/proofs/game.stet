@@ -55,6 +55,16 @@ proof fn same_land_same_play(land: Parcel, same: Parcel, furrow: Furrow) {
   }
 }
 
+proof fn same_lines_same_play(land: Parcel, furrow: Furrow, lifted: Furrow) {
+  require identical(furrow.lines, lifted.lines)
+  claim every from: Post, heading: Heading {
+    may_step(land, furrow, from, heading) == may_step(land, lifted, from, heading)
+  } by {
+    unfold may_step(land, furrow, from, heading)
+    unfold may_step(land, lifted, from, heading)
+  }
+}
+
 // It's a loose limit, which only has to show that adding to a lead can't overflow.
 pub proof fn lead_is_limited(game: Game) {
   claim game.lead().abs() <= 1 << 61
