@@ -1,12 +1,12 @@
 // A whole game. Its fields can only be changed here, so no part of the page can break its claims.
 import ./furrow { Furrow, Line }
-import ./grid { Heading, Post, Wedge, adjoin, rows, runs_between, whole_field }
+import ./grid { Heading, Post, Side, Wedge, adjoin, rows, runs_between, whole_field }
 import ./harvest { Farmer, Harvest, Price, Sheaf, opening_price, owed, sheaves_in }
 import ./parcel {
   Cut, Half, Parcel, divides, find_cut, is_enclosed, is_fenced, is_joined, is_one_piece,
 }
 
-part proofs/game
+part proofs/ending, proofs/game
 
 // The anchor comes over the middle of the west hedge.
 pub const gate = Post { x: 0, y: rows / 2 }
@@ -61,6 +61,9 @@ pub type Game {
       and is_fenced(cut.left, @parcel, @furrow)
       and is_one_piece(cut.left, @furrow)
       and is_one_piece(cut.right, @furrow)
+  }
+  claim if @phase is :choosing(cut) {
+    is_beside(cut.left, @furrow.tip()) and is_beside(cut.right, @furrow.tip())
   }
   claim if @phase is :over { @parcel.is_empty() }
 
@@ -306,6 +309,8 @@ fn Game.steer(edit self, heading: Heading) -> Bool {
   proof parcel.a_step_closes_its_edges(old @furrow, @furrow)
   if find_cut(@parcel, @furrow, step.left) is some(cut) {
     proof parcel.step_that_cuts(cut, @parcel, old @furrow, @furrow, heading, step.left, step.right)
+    proof step_ends_beside(old @furrow.tip(), heading, step.to, step.left)
+    proof step_ends_beside(old @furrow.tip(), heading, step.to, step.right)
     @phase = :choosing(cut)
     prove @allows(:keep(:left))
   } else {
@@ -464,4 +469,48 @@ pub proof fn only_a_complete_cut_splits(game: Game, left: Wedge, right: Wedge) {
   }
 
   unfold parcel.is_open(left, right, game.furrow)
+}
+
+// A Full harvest game never ends while a sheaf stands in a parcel that a step from any post could
+// go through. So on a field with no two sheaves in a square, its last parcel has one at most.
+pub proof fn full_harvest_leaves_no_crop(before: Game, move: Move, after: Game) {
+  require before.kind == :full_harvest and leads_to(before, move, after) and after.phase is :over
+  claim after.harvests.last() is some(last)
+    and (last.sheaves.is_empty()
+      or every post: Post { not has_step(last.land, after.furrow, post) })
+  claim if before.sown.all_distinct(it => (it.wedge.column, it.wedge.row)) {
+    after.harvests.last() is some(last) and last.sheaves.size <= 1
+  }
+
+  unfold leads_to(before, move, after)
+  if move is :keep(half)
+      and before.phase is :choosing(cut)
+      and after.harvests.last() is some(last)
+      and not last.sheaves.is_empty() {
+    prove before.sown.has(last.sheaves[0]) and cut.land(half).has(last.sheaves[0].wedge)
+    halves_are_enclosed(before)
+    stuck_land_is_spent(cut.land(half), before.furrow)
+    same_land_same_play(cut.land(half), last.land, before.furrow)
+    one_sheaf_to_a_square(last.land, before.sown, last.sheaves)
+  }
+}
+
+// The most moves that the game could still have. Each step may bring a choice and a lift.
+spec fn Game.moves_left(self) -> Int {
+  before_step = match @phase {
+    :choosing(_) => 2
+    :lifting => 1
+    :steering | :over => 0
+  }
+
+  3 * (15 * 13 - @furrow.steps()) + before_step
+}
+
+// There's no limit on lifts, but they can't keep a game going for ever.
+pub proof fn every_game_ends(before: Game, move: Move, after: Game) {
+  require before.allows(move) and leads_to(before, move, after)
+  claim 0 <= after.moves_left() < before.moves_left()
+
+  unfold leads_to(before, move, after)
+  furrow.has_an_end(after.furrow)
 }
