@@ -156,7 +156,9 @@ test "nothing is cut off in any window, during a choice, after a long game or in
 
 test "no two posts' buttons overlap in any window" {
   set_time_limit(120s)
-  tab = open_saved(Record { cornflower: :person, moves: [:steer(:east)] })
+  tab = open_saved(
+    each(Record { cornflower: :person, moves: [:steer(:east)] }, full_harvest(stuck_moves))
+  )
   tab.set_reduced_motion(true)
   for (width, height) in windows {
     tab.resize(width, height)
@@ -175,7 +177,7 @@ test "the paper reaches the foot of any window, however tall" {
 
 test "random clicking never breaks the page" {
   set_time_limit(120s)
-  tab = open_game()
+  tab = if each(false, true) { open_saved(full_harvest(stuck_moves)) } else { open_game() }
   tab.run_random_steps(60)
   expect scores(tab).size == 3
 }

@@ -35,6 +35,18 @@ test "two computers play a game to its end" {
   expect headline(tab) == "Cornflower wins, {cornflower} to {poppy}"
 }
 
+test "two computers lift their way to the end of a Full harvest game" {
+  set_time_limit(5m)
+  start = Record { ..full_harvest(two_post_moves), poppy: :neighbor, cornflower: :neighbor }
+  tab = open_saved(start)
+  tab.set_frame_rate(1)
+  expect becomes_true(5m, () => tab.count(css(".replay")) == 1)
+  record = Record { ..start, moves: saved_moves(tab) }
+  expect record.moves.count(move => move is :lift(_)) > 1
+  expect record.positions()[record.moves.size].harvests.last() is some(last)
+    and last.sheaves.size <= 1
+}
+
 test "the computer keeps the better half, says why, and takes that back with an undo" {
   tab = open_page()
   moves: List<Move> = [:steer(:north_east), :steer(:north_east)]
