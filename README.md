@@ -1,15 +1,19 @@
 # The Anchor in the Wheat
 
-A stray airship is dragging its anchor through a field that two farmers share. They take turns to steer it, one step at a time. Whenever a step cuts the parcel in two, the *other* farmer chooses which half stays in play, and the rest is harvested and sewn into a patchwork. Play against the computer at three strengths, play a friend at the same screen, or watch two computers.
+A stray airship is dragging its anchor through a field that two farmers share. They take turns to steer it, one step at a time. Whenever a step cuts the parcel in two, the *other* farmer chooses which half stays in play, and the rest is harvested and sewn into a patchwork. In a Full harvest game, the airship lifts the anchor when it's stuck. Play against the computer at three strengths, play a friend at the same screen, or watch two computers.
 
     stet run --watch    # serves it at http://127.0.0.1:8080
     stet test           # needs Chromium, for the canvas; add --scripts for test/, which needs Python
     stet prove          # checks what's proved, below
     stet release        # writes the site to site/dist
 
-Click a post to steer, and a half or its card to keep it. Pointing at either, or tabbing to it, shows what it would do, and a sale in the ledger lights up its patch in the same way. **Hint** dots the furrow that the search expects, and the computer says why it kept each half, until the next choice or a reload. A finished game can be replayed, and the current one is kept in the browser. **Rules** lists the keys. A key that's held counts once, and the arrow keys steer even while the ledger has the focus. There's no redo, and a new game replaces the only saved one.
+Click a post to steer or lift, and a half or its card to keep it. Pointing at either, or tabbing to it, shows what it would do, and a sale in the ledger lights up its patch in the same way. **Hint** dots and numbers the steps that the search expects, and the computer says why it kept each half, until the next choice or a reload. A finished game can be replayed, and the current one is kept in the browser. **Rules** lists the keys. A key that's held counts once, and the arrow keys steer even while the ledger has the focus. There's no redo, and a new game replaces the only saved one.
 
 It's written in Stet, whose pages are experimental. It has only been tried in Chromium.
+
+## Open questions
+
+- **Should a hint for a lift name the next best post?** The ticket asks for the hint's figure, and its fifth case gives the other post's too. So the hint gives both, as it does for the halves.
 
 ## The rules
 
@@ -56,20 +60,22 @@ Each proof covers the calls that return, so none rules out a panic. It stops whe
 These hold for every game, whatever the page's handlers do. The claims are in site/src/rules, and speak of a map of the field, with its posts and triangles.
 
 - Just the moves under "The rules" are allowed, and any other changes nothing. A game that isn't over always has a move, and no game goes on for ever.
-- The furrow is one unbroken line of single steps from the west hedge, and never retraces itself or crosses itself between posts.
+- The furrow is made of single steps. The first is from the west hedge, and each later one from the hedge or the furrow. It never retraces itself or crosses itself between posts. In Sudden stop, it's one unbroken line, and there's never a lift.
 - A step splits the parcel exactly when it reaches the hedge or the furrow. The furrow then runs along every edge that the halves share, and each half is one piece that isn't empty. After any other step, the parcel is still in one piece.
 - Poppy steers first, and each step passes the turn. A choice harvests the other half, with the chooser's rival as its cutter.
-- The game ends exactly when the half that's kept has no sheaves or no step, and that half then pays nobody double. Otherwise it stays in play.
+- The game ends exactly when the half that's kept has no sheaves, or has neither a step nor a lift, and that half then pays nobody double. Otherwise it stays in play.
+- A lift comes exactly when a Full harvest game's kept half has a sheaf, no step and a post to lift to. The cutter makes it, and the chooser then has a step. It changes no furrow, land, coins or price.
+- A Full harvest game never ends with a sheaf in a last parcel that a step from any post could go through, and that parcel has one sheaf at most.
 - Every sheaf is either standing or in exactly one harvest, and none is standing when the game ends. A harvest is never changed afterward.
 - Each harvest, including the last parcel, sells at 20 less one for each earlier harvest that had a sheaf, and never under 1. It pays each farmer that price for each of their own sheaves, twice that if they cut it, and nothing for the rival's.
 - A farmer's total is the sum of those payments. The farmer with more coins leads, or has won, and equal totals are a draw.
 - Every field has 16 sheaves for each farmer, no two in a square, and its south mirrors its north with the owners swapped.
-- A saved game is played back on its own field, move by move, as far as any move that the rules refuse. Undo goes back to just before a person's last move. Reading and saving the game, and telling a person's turn from the computer's, are only tested.
+- A saved game is played back on its own field and as its own kind, move by move, as far as any move that the rules refuse. Undo goes back to just before a person's last move. Reading and saving the game, and telling a person's turn from the computer's, are only tested.
 - What a half's card is made from is the game after that half is kept, the other half's sale and the sheaves that stay. Putting those on the card is only tested.
 
 These hold for the search that the computer and the hint share, in every position and however far it looks. The claims are in site/src/search.
 
-- Its faster copy of the rules starts from the real game, allows the same moves, and after each has the same land, furrow, turn, price, lead and ending. The claims below are about play on that copy.
+- Its faster copy of the rules starts from the real game, allows the same moves, and after each has the same land, furrow, anchor, turn, price, lead and ending. The claims below are about play on that copy.
 - It never runs for ever.
 - It rates every legal move, picks one whenever there is one, and never gives up a win that it can force.
 - It never picks a move that lets the rival force a win, or force it sooner, while another move doesn't.
@@ -84,10 +90,11 @@ One thing is proved of the picture: drawing a harvest's buttons asks for one at 
 - How far each strength and the hint look. Each is tried in the page, on a position where no other depth from 1 to 12 gives the same answer.
 - That the hint's dots can be played, and come to its figure and its verdict. How long the search takes was only measured by hand.
 - That left, right and the compass points are the right way round.
-- The search as it's built. It's compared with plain minimax on the real rules, up to four steps deep in random games, and at 5, 8 and 11 steps in three small endings. Its moves go through the real rules like anyone's.
-- The page: that it plays or hints the move that the search picked, what it says about that, its figures, the colors at chosen points of the canvas, the keys, undo, replay, saving, two tabs at once, and windows from 320 to 1920 pixels wide.
+- The search as it's built. It's compared with plain minimax on the real rules, up to four steps deep in random games of both kinds, and at 5, 8 and 11 steps in three small Sudden stop endings. Its moves go through the real rules like anyone's.
+- The page: that it plays or hints the move that the search picked, what it says about that, its figures, the colors at chosen points of the canvas, the keys, undo, replay, saving, which kind a first visit and an old save get, two tabs at once, and windows from 320 to 1920 pixels wide. At 390 by 800, the field and both cards fit without scrolling.
+- That the anchor swings through the air in a lift, with no furrow drawn under it, and that pointing at a lift shows the rival's steps.
 - That the picture comes back after the browser has wiped its canvases, which test/wiped-canvas.py does at each move of one game.
-- The numbers that reach the canvas. test/painted-numbers.py plays one game in the built page, and reads the text, place and color of each button, half and barn's takings. How it all looks was checked by eye.
+- The numbers that reach the canvas. test/painted-numbers.py plays one game in the built page, and reads the text, place and color of each button, half and barn's takings, and then of a hint's numbers. How it all looks was checked by eye.
 
 ## The code
 
