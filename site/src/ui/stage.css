@@ -55,7 +55,14 @@ canvas {
 .post span.cuts { color: #fffaee; background: #342316; border-color: #fffaee }
 
 /* A lift's post is a diamond, so that it looks like neither a step's nor a sheaf. */
-.post span.lifts { rotate: 45deg; border-radius: 18%; border-color: var(--paint); color: var(--paint) }
+.post span.lifts {
+  width: max(42%, 20px);
+  rotate: 45deg;
+  border-color: var(--paint);
+  border-radius: 18%;
+  color: var(--paint);
+}
+
 .post span.lifts :global(svg) { rotate: -45deg }
 
 .post.hinted span { scale: 1.25; box-shadow: 0 0 0 5px #2f6f6a, 0 0 0 9px rgb(255 250 238 / 0.7) }
