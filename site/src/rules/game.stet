@@ -380,6 +380,9 @@ fn Game.keep(edit self, half: Half) -> Bool {
 
   if has_sheaves and @kind == :full_harvest and not lift_headings(@parcel, @furrow).is_empty() {
     @phase = :lifting
+
+    // Passing the game to a lemma settles its claims here, which keeps the rest of the proof short.
+    proof moves_are_lifts(self)
   } else {
     @reap(copy @parcel, none)
     @phase = :over

@@ -45,6 +45,15 @@ proof fn moves_are_open_steps(game: Game) {
   }
 }
 
+proof fn moves_are_lifts(game: Game) {
+  require game.phase is :lifting
+  claim game.can_go_on() == any heading: Heading { may_lift(game.parcel, game.furrow, heading) }
+
+  prove every heading: Heading {
+    game.allows(:lift(heading)) == may_lift(game.parcel, game.furrow, heading)
+  }
+}
+
 proof fn same_land_same_play(land: Parcel, same: Parcel, furrow: Furrow) {
   require every wedge: Wedge { land.has(wedge) == same.has(wedge) }
   claim every from: Post, heading: Heading {
