@@ -414,7 +414,6 @@ fn Game.lift(edit self, heading: Heading) -> Bool {
   post = landing(@parcel, @furrow, heading) else return false
   @furrow.lift_to(post)
   @phase = :steering
-  proof same_lines_same_play(@parcel, old @furrow, @furrow)
   proof moves_are_open_steps(self)
   true
 }
@@ -514,6 +513,5 @@ pub proof fn every_game_ends(before: Game, move: Move, after: Game) {
   require before.allows(move) and leads_to(before, move, after)
   claim 0 <= after.moves_left() < before.moves_left()
 
-  unfold leads_to(before, move, after)
   furrow.has_an_end(after.furrow)
 }

@@ -93,32 +93,12 @@ proof fn no_way_out(land: Parcel, furrow: Furrow, wedge: Wedge, other: Wedge) {
 
   if share_square(wedge, other) { return }
   (a, b) = (wedge.corner(0), wedge.corner(1))
-  prove adjoin(wedge, other)
-  outer_edge(wedge, other)
-  parcel.open_across(furrow, a, b, wedge, other)
   square_is_split(land, furrow, wedge)
-  diagonal_meets_edge(furrow, wedge)
   if furrow.meets(a) {
     line_is_shut(land, furrow, a, b, wedge, other)
   } else {
     line_is_shut(land, furrow, b, a, wedge, other)
   }
-}
-
-proof fn outer_edge(wedge: Wedge, other: Wedge) {
-  spec (a, b) = (wedge.corner(0), wedge.corner(1))
-
-  require adjoin(wedge, other) and not share_square(wedge, other)
-
-  claim runs_between(a, b, wedge, other) and runs_between(b, a, wedge, other)
-  claim is_corner_of_square(a, wedge)
-    and is_corner_of_square(b, wedge)
-    and (a.x == b.x or a.y == b.y)
-}
-
-proof fn diagonal_meets_edge(furrow: Furrow, wedge: Wedge) {
-  require is_split(wedge, furrow)
-  claim furrow.meets(wedge.corner(0)) or furrow.meets(wedge.corner(1))
 }
 
 proof fn land_is_in_one_square(land: Parcel, furrow: Furrow, wedge: Wedge) {
@@ -135,17 +115,9 @@ proof fn land_is_in_one_square(land: Parcel, furrow: Furrow, wedge: Wedge) {
   }
 
   prove is_enclosed(part, furrow)
-  unfold is_one_piece(land, furrow)
 }
 
 // A step within a square is a diagonal, which would retrace or cross the one that's there.
-proof fn split_square_is_shut(furrow: Furrow, from: Post, to: Post, one: Wedge, other: Wedge) {
-  require is_split(one, furrow) and share_square(one, other) and runs_between(from, to, one, other)
-  claim furrow.has_line(from, to) or furrow.crosses(from, to)
-
-  prove from.x + to.x == 2 * one.column + 1 and from.y + to.y == 2 * one.row + 1
-}
-
 proof fn no_step_in_triangle(
   land: Parcel,
   furrow: Furrow,
@@ -155,17 +127,6 @@ proof fn no_step_in_triangle(
 ) {
   require is_split(wedge, furrow) and every it in land { share_square(wedge, it) }
   claim not may_step(land, furrow, from, heading)
-
-  unfold may_step(land, furrow, from, heading)
-  if from.toward(heading) is some(to) {
-    prove every one: Wedge, other: Wedge {
-      if land.has(one) and land.has(other) and runs_between(from, to, one, other) {
-        furrow.has_line(from, to) or furrow.crosses(from, to)
-      }
-    } by {
-      split_square_is_shut(furrow, from, to, one, other)
-    }
-  }
 }
 
 proof fn stuck_land_is_spent(land: Parcel, furrow: Furrow) {

@@ -58,19 +58,6 @@ proof fn same_land_same_play(land: Parcel, same: Parcel, furrow: Furrow) {
   require every wedge: Wedge { land.has(wedge) == same.has(wedge) }
   claim every from: Post, heading: Heading {
     may_step(land, furrow, from, heading) == may_step(same, furrow, from, heading)
-  } by {
-    unfold may_step(land, furrow, from, heading)
-    unfold may_step(same, furrow, from, heading)
-  }
-}
-
-proof fn same_lines_same_play(land: Parcel, furrow: Furrow, lifted: Furrow) {
-  require identical(furrow.lines, lifted.lines)
-  claim every from: Post, heading: Heading {
-    may_step(land, furrow, from, heading) == may_step(land, lifted, from, heading)
-  } by {
-    unfold may_step(land, furrow, from, heading)
-    unfold may_step(land, lifted, from, heading)
   }
 }
 

@@ -52,6 +52,7 @@ proof fn shade_of_way_back(furrow: Furrow, count: Int, post: Post, one: Wedge, o
     == is_on_seam(post, one, other)
 
   if count == 0 {
+    // The way has come to the hedge, and carrying it on along that leaves no other seam.
     hedge_seam(post, one, other)
   } else if lines[count - 1].to == post {
     shade_of_way_back(furrow, count - 1, lines[count - 1].from, one, other)
@@ -79,6 +80,8 @@ proof fn shade_across(furrow: Furrow, to: Post, one: Wedge, other: Wedge) {
 
   no_step_between(furrow, one, other)
   shade_of_step(from, to, one, other)
+
+  // The step leaves a seam south of each of its ends, and that end's way back cancels it.
   shade_of_way_back(furrow, furrow.lines.size, from, one, other)
   shade_of_way_back(furrow, furrow.lines.size, to, one, other)
 }

@@ -67,14 +67,7 @@ proof fn same_landing(board: Board, land: Parcel, furrow: Furrow, heading: Headi
     furrow.tip().toward(heading) is some(post) and to == 8 * post.y + post.x
   }
 
-  prove Post { x: board.tip % 8, y: board.tip / 8 } == furrow.tip()
-
-  if furrow.tip().toward(heading) is some(post) {
-    same_has_step(board, land, furrow, post)
-    prove (board.reached_posts & bit_at(post.x, post.y) != 0)
-      == has_bit(board.reached_posts, 8 * post.y + post.x)
-    prove has_bit(board.reached_posts, 8 * post.y + post.x) == furrow.meets(post)
-  }
+  if furrow.tip().toward(heading) is some(post) { same_has_step(board, land, furrow, post) }
 }
 
 proof fn same_landings(board: Board, heading: Heading) {
