@@ -13,7 +13,10 @@ It's written in Stet, whose pages are experimental. It has only been tried in Ch
 
 ## Open questions
 
-- **Should a hint for a lift name the next best post?** The ticket asks for the hint's figure, and its fifth case gives the other post's too. So the hint gives both, as it does for the halves.
+The ticket for the switch has no case for either of these.
+
+- **Should a switch reopen a Sudden stop game that ended with a stuck anchor?** Playing on would take back the last patch and its coins, which a switch never does. Leaving it ended would make a Full harvest game that ended with a step still to take, which must never happen. So the switch is off for just those games. Undo the last choice, and it works again.
+- **Should a switch to Sudden stop cancel a lift that's due?** That would end the game and sell the last parcel, but a switch keeps the coins and the farmer to move. So that one lift is still made.
 
 ## The rules
 
@@ -36,10 +39,22 @@ Each field's south mirrors its north with the owners swapped. Steering second ma
 - A lift isn't a step. It digs nothing, cuts nothing, and changes no coins or price. There's no limit on lifts, and no lift at any other time.
 - A lift is a move of its own for undo, saving, the replay and a second tab.
 
-These must always hold:
+### Switching the kind
+
+The kind's name, beside the field's number, switches the current game to the other kind, and so does K. It asks for no confirmation.
+
+- Play goes on from the same position, with the same players and the same farmer to move. Each earlier move stays as it was played, so a game that's now Sudden stop may have lifts behind it, or one that's still due.
+- The cards, the hint and the computer go by the new kind at once. A hint or a computer's reason is only shown in the kind that it was worked out for.
+- The new kind is saved, a second tab follows it, and New game opens on it.
+- A switch isn't a move. Undo leaves the kind as it is, even when it goes back to before the switch, and the replay has no stop for it.
+- A finished game can be switched too, and stays finished, unless it ended in Sudden stop where Full harvest would have lifted the anchor.
+
+### What must always hold
 
 - A Full harvest game always ends, and never while a sheaf stands in a parcel that a step from any post could still go through. So its last parcel has one sheaf at most.
 - With lifts or without, the furrow never retraces itself, a parcel splits only when a cut is complete, and every sheaf is harvested exactly once.
+- A switch never changes the furrow, the patches, the coins or the price, and a reload after one shows the same game.
+- A game that's never switched plays and pays as it did before there was a switch.
 
 ## How the computer and the hint choose
 
@@ -51,7 +66,7 @@ A farmer can *force a win* if the game ends with that farmer ahead, whatever the
 
 Among moves that are still level, the best expected lead decides, from harvest and play left together. So a larger win is preferred to a quicker one. That lead, in coins, is what the play comes to if both farmers put winning before coins. The hint's dots show that play, in which a farmer who is bound to lose keeps the loss small, though the computer would put it off. Its steps are numbered, in the color of the farmer who takes each, and a lift is an arc with no number.
 
-A hint of the first or third kind says who can force a win. When this order sets two halves apart, the reason says so, even if the lead would have picked the same one.
+A hint of the first or third kind says who can force a win. When this order sets two halves apart, the reason says so, even if the lead would have picked the same one. A hint for a lift also names the next best post, and gives its figure.
 
 ## What's proved
 
