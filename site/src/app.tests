@@ -71,8 +71,19 @@ test "a Full harvest game ends in a triangle, and its lift isn't counted as a st
   tab.click("Keep half 2")
   expect scores(tab) == ["319", "3", "640"] and tab.is_visible("in 3 steps")
   expect tab.texts(css(".prompt p")) == [
-    "The anchor had no step left and no post to lift to, so the last parcel's 1 sheaf sold at the plain price of 19.",
+    "The anchor had no step left and no post to lift to, so the last sheaf sold at the plain price of 19.",
   ]
+}
+
+test "an ending speaks of the last sheaf, or counts them if there are more" {
+  tab = open_game()
+  click_all(tab, ["Steer north-east", "Cut north-west", "Keep half 1"])
+  expect headline(tab) == "Cornflower wins, 640 to 319"
+  expect tab.texts(css(".prompt p"))
+    == ["The anchor had no step left, so the last sheaf sold at the plain price of 19."]
+
+  save(tab, Record { cornflower: :person, moves: stuck_moves })
+  expect tab.has_text(css(".prompt p"), "so the last parcel's 30 sheaves sold at the plain price")
 }
 
 test "the page fits a phone, a tablet and a small laptop, with a choice and a ledger showing" {

@@ -63,7 +63,8 @@ fn ending(game: Game) -> Text {
     "no step left"
   }
 
-  "The anchor had {lack}, so the last parcel's {sheaf_count(last.sheaves.size)} sold at the plain price of {last.price}."
+  crop = if last.sheaves.size == 1 { "sheaf" } else { "parcel's {last.sheaves.size} sheaves" }
+  "The anchor had {lack}, so the last {crop} sold at the plain price of {last.price}."
 }
 
 pub fn play_left(outcome: Outcome) -> Text {

@@ -7,7 +7,7 @@ test "an ending says why it came" {
   wedged = steered(small_crop(), [Heading.north_east; 3]).after(:keep(:left))
   expect headline(wedged, false) == "Poppy wins, 99 to 80"
   expect guidance(wedged)
-    == "The anchor had no step left, so the last parcel's 1 sheaf sold at the plain price of 19."
+    == "The anchor had no step left, so the last sheaf sold at the plain price of 19."
 
   crop = [
     sheaf(:poppy, 0, 0, :north), sheaf(:cornflower, 1, 0, :north), sheaf(:cornflower, 2, 0, :north),
