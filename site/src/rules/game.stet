@@ -11,10 +11,14 @@ part proofs/ending, proofs/game
 // The anchor comes over the middle of the west hedge.
 pub const gate = Post { x: 0, y: rows / 2 }
 
-// Only a Full harvest game has lifts.
+// Only a choice that's made in Full harvest can lead to a lift.
 pub table Kind | label: Str {
   full_harvest | "Full harvest"
   sudden_stop  | "Sudden stop"
+}
+
+pub fn Kind.other(self) -> Kind {
+  if self == :full_harvest { :sudden_stop } else { :full_harvest }
 }
 
 pub type Move = steer(Heading) | keep(Half) | lift(Heading)
@@ -53,8 +57,6 @@ pub type Game {
   claim if @phase is :steering | :lifting { is_one_piece(@parcel, @furrow) }
   // Nothing comes before the first step.
   claim @phase is :steering or @furrow.steps() > 0
-  // In Sudden stop, the anchor is never lifted.
-  claim if @kind == :sudden_stop { @phase is not :lifting and @furrow.is_unbroken() }
   // There's only a choice to make when a cut is complete.
   claim if @phase is :choosing(cut) {
     divides(cut, @parcel)
@@ -66,6 +68,9 @@ pub type Game {
     is_beside(cut.left, @furrow.tip()) and is_beside(cut.right, @furrow.tip())
   }
   claim if @phase is :over { @parcel.is_empty() }
+  claim if @phase is :over {
+    @harvests.last() is some(last) and is_enclosed(last.land, @furrow)
+  }
 
 // The price opens at 20, and each harvest that has a sheaf in it takes one off, down to 1.
 pub spec fn price_after(harvests: [Harvest]) -> Int {
@@ -418,6 +423,35 @@ fn Game.lift(edit self, heading: Heading) -> Bool {
   true
 }
 
+// The game is over, though a step could still go through a last parcel that had a sheaf.
+pub fn Game.was_cut_short(self) -> Bool {
+  claim result
+    == (@phase is :over
+      and @harvests.last() is some(last)
+      and not last.sheaves.is_empty()
+      and any post: Post { has_step(last.land, @furrow, post) })
+
+  if @phase is not :over { return false }
+  last = @harvests.last() else panic("a game ends with a harvest")
+  not last.sheaves.is_empty()
+    and grid.all_posts.any(post => not open_headings(last.land, @furrow, post).is_empty())
+}
+
+// A Full harvest game is never cut short, and playing on would take back the last patch and its
+// coins. So a game that was can't become one, and this returns false.
+pub fn Game.switch_to(edit self, kind: Kind) -> Bool {
+  claim result == not (kind == :full_harvest and (old self).was_cut_short())
+
+  // Nothing else changes, so a lift that's due is still made.
+  claim identical(self, if result { (old self).in_kind(kind) } else { old self })
+
+  if kind == :full_harvest and @was_cut_short() { return false }
+  @kind = kind
+  true
+}
+
+pub spec fn Game.in_kind(self, kind: Kind) -> Game { Game { ..self, kind } }
+
 // Takes some land out of play, and sells the sheaves on it.
 fn Game.reap(edit self, land: Parcel, cutter: Farmer?) {
   proved require (every wedge in land { @parcel.has(wedge) }) and is_enclosed(land, @furrow)
@@ -495,6 +529,18 @@ pub proof fn full_harvest_leaves_no_crop(before: Game, move: Move, after: Game) 
     same_land_same_play(cut.land(half), last.land, before.furrow)
     one_sheaf_to_a_square(last.land, before.sown, last.sheaves)
   }
+}
+
+// Sudden stop never brings a lift. So in a game that's never been anything else, the furrow is one
+// unbroken line.
+pub proof fn sudden_stop_never_lifts(before: Game, move: Move, after: Game) {
+  require before.kind == :sudden_stop and before.allows(move) and leads_to(before, move, after)
+  claim after.phase is not :lifting
+  claim if before.phase is not :lifting and before.furrow.is_unbroken() {
+    after.furrow.is_unbroken()
+  }
+
+  unfold leads_to(before, move, after)
 }
 
 // The most moves that the game could still have. Each step may bring a choice and a lift.
