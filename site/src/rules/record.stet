@@ -14,11 +14,14 @@ pub table Player | label: Str | depth: u8? {
 
 pub data Record {
   field: FieldNumber = 1,
-  // A game that was saved before there were kinds has none, and was played without lifts.
+  // This is the kind that the game is now. One that was saved before there were kinds has none, and
+  // was played without lifts.
   kind: Kind = :sudden_stop,
   poppy: Player = :person,
   cornflower: Player = :farmhand,
   moves: List<Move> = [],
+  // The indexes of the moves that were made while the game was of the other kind.
+  in_other_kind: List<Int> = [],
 }
 
 pub Record is Json
@@ -31,27 +34,66 @@ pub fn Record.waits_for_person(self, game: Game) -> Bool {
   game.phase is not :over and @player(game.turn()) == :person
 }
 
-// The game before any move, and after each one. This stops at a move that isn't allowed, which only
-// a record that's been tampered with has.
+// The kind that the game was when the move with this index was made.
+fn Record.kind_at(self, index: Int) -> Kind {
+  if @in_other_kind.has(index) { @kind.other() } else { @kind }
+}
+
+// The game before any move, and after each one. Each move is made in the kind that it first was,
+// and each position is left in the current kind. This stops at a move that isn't allowed, which
+// only a record that's been tampered with has.
 pub fn Record.positions(self) -> List<Game> {
   claim 1 <= result.size <= @moves.size + 1
   claim result[0].sown == sow(@field) and result[0].furrow.steps() == 0
-  claim result[0].kind == @kind and result[0].harvests.is_empty()
+  claim result[0].harvests.is_empty() and every game in result { game.kind == @kind }
 
-  // The moves are made in order, and none is dropped unless the rules refuse one.
-  claim every i in 1..result.size { leads_to(result[i - 1], @moves[i - 1], result[i]) }
-  claim if @moves.get(result.size - 1) is some(move) { not result[result.size - 1].allows(move) }
+  // The moves are made in order.
+  claim every i in 1..result.size {
+    kind = @kind_at(i - 1)
+    leads_to(result[i - 1].in_kind(kind), @moves[i - 1], result[i].in_kind(kind))
+  }
+
+  // None is dropped unless the rules refuse it, or it would cut a Full harvest game short.
+  claim if @moves.get(result.size - 1) is some(move) {
+    last = result[result.size - 1].in_kind(@kind_at(result.size - 1))
+    not last.allows(move)
+      or (@kind == :full_harvest
+        and any ended: Game { leads_to(last, move, ended) and ended.was_cut_short() })
+  }
 
   var game = Game(sow(@field), @kind)
   var positions: List<Game> = [game]
   for at, move in @moves {
     invariant positions.size == at + 1 and identical(positions[at], game)
 
-    if not game.play(move) { break }
+    if not (game.switch_to(@kind_at(at)) and game.play(move) and game.switch_to(@kind)) { break }
     positions.push(game)
   }
 
   positions
+}
+
+// The same game with only its first moves. It stays the kind that it is now, and so is its next
+// move.
+pub fn Record.up_to(self, count: Int) -> Record {
+  require 0 <= count <= @moves.size
+  claim result == Record { ..self, moves: @moves[..count], in_other_kind: result.in_other_kind }
+  claim every i: Int {
+    result.kind_at(i) == if i < count { @kind_at(i) } else { @kind }
+  }
+
+  Record { ..self, moves: @moves[..count], in_other_kind: @in_other_kind.filter(i => i < count) }
+}
+
+// The same game in the other kind, or none if the rules refuse the switch.
+pub fn Record.switched(self, positions: [Game]) -> Record? {
+  require 1 <= positions.size <= @moves.size + 1
+
+  made = positions.size - 1
+  var game = copy positions[made]
+  if not game.switch_to(@kind.other()) { return none }
+  in_other_kind = List.filled_by(made, i => i).filter(i => not @in_other_kind.has(i))
+  Record { ..self, kind: game.kind, moves: @moves[..made], in_other_kind }
 }
 
 // Goes back to just before the last move that a person made, or is none if nobody has made one.
@@ -64,15 +106,16 @@ pub fn Record.undone(self, positions: [Game]) -> Record? {
   claim if result is some(earlier) {
     kept = earlier.moves.size
     kept < made
-      and earlier == Record { ..self, moves: @moves[..kept] }
+      and earlier == @up_to(kept)
       and every i in kept..made { @waits_for_person(positions[i]) == (i == kept) }
   }
 
   count = try positions[..positions.size - 1].find_last_where(game => @waits_for_person(game))
-  Record { ..self, moves: @moves[..count] }
+  @up_to(count)
 }
 
-// The moves that have been made since an earlier record, if this is the same game gone further.
+// The moves that have been made since an earlier record, if this is the same game gone further in
+// the same kind.
 pub fn Record.moves_since(self, earlier: Record) -> List<Move>? {
   count = earlier.moves.size
   if count > @moves.size or (Record { ..self, moves: @moves[..count] }) != earlier { return none }

@@ -71,7 +71,9 @@ pub fn play_for_computer(move: Move) {
 }
 
 fn add_move(move: Move) {
-  amend(Record { ..@record, moves: @record.moves[..@move_count] + [move] })
+  var after = @record.up_to(@move_count)
+  after.moves.push(move)
+  amend(after)
 }
 
 // This does nothing to a game that another tab has changed first.
