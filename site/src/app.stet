@@ -1,5 +1,7 @@
 import site
+import widgets/tooltips
 import ./ui/commands
+import ./ui/kind_switch { KindSwitch }
 import ./ui/panel { Panel }
 import ./ui/scores { Scores }
 import ./ui/session
@@ -12,10 +14,11 @@ view Page() {
   <main class="game" on.keydown={commands.press(event)}>
     <header class="masthead">
       <h1>"The Anchor in the Wheat"</h1>
-      <p>{words.billing(session.record)}</p>
+      <p>"Field {session.record.field} · "<KindSwitch/>" · {words.players(session.record)}"</p>
     </header>
     <Scores/>
     <Stage/>
     <Panel/>
+    <tooltips.Tooltips/>
   </main>
 }

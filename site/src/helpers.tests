@@ -64,6 +64,8 @@ pub fn scores(tab: BrowserTab) -> List<Text> { tab.texts(css(".scores strong")) 
 
 pub fn headline(tab: BrowserTab) -> Text { tab.texts(css(".prompt h2")).join("") }
 
+pub fn shown_kind(tab: BrowserTab) -> Text { tab.texts(css(".kind-switch b")).join("") }
+
 // The labels of the buttons on the field.
 pub fn post_labels(tab: BrowserTab) -> List<Text> {
   List.filled_by(tab.count(css(".post")), i => tab.name_of(css(":nth-child({i + 1} of .post)")))

@@ -13,10 +13,10 @@ type Row = Int where 0 <= it < rows
 // Posts and squares are counted from the north-west corner.
 pub data Post { x: PostX, y: PostY }
 
-pub const all_posts: List<Post> = List.filled_by(
-  (columns + 1) * (rows + 1),
-  i => Post { x: i % (columns + 1), y: i / (columns + 1) },
-)
+pub const all_posts: List<Post> = List.filled_by((columns + 1) * (rows + 1), i => Post {
+  x: i % (columns + 1),
+  y: i / (columns + 1),
+})
 
 pub table Side | dx: Int | dy: Int {
   north        | 0       | -1

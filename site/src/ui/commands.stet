@@ -7,7 +7,7 @@ import ./advisor
 import ./session
 
 pub type Dialog = rules | new_game
-pub type Order = play(Move) | undo | hint | open(Dialog)
+pub type Order = play(Move) | undo | hint | switch_kind | open(Dialog)
 
 pub var open_dialog: Dialog? = none
 var listener = shortcuts.Listener()
@@ -31,6 +31,7 @@ pub live listed: List<Command<Order>> = Heading.all.map(
   + [
     Command { id: Order.undo, label: "Undo", keys: "u" },
     Command { id: Order.hint, label: "Hint", keys: "h" },
+    Command { id: Order.switch_kind, label: "Switch kind", keys: "k" },
     Command { id: Order.open(:new_game), label: "New game", keys: "n" },
     Command { id: Order.open(:rules), label: "Rules", keys: "?" },
   ]
@@ -70,6 +71,7 @@ pub fn run(order: Order) {
     :play(move) => session.play(move)
     :undo => session.undo()
     :hint => advisor.ask_for_hint()
+    :switch_kind => session.switch_kind()
     :open(dialog) => @open_dialog = dialog
   }
 }

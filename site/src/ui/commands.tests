@@ -1,7 +1,7 @@
 import test_tabs { BrowserTab, css, wait }
 import ../helpers {
   cut_corner, full_harvest, headline, open_game, open_page, open_saved, point_under, save,
-  saved_moves, scores,
+  saved_moves, scores, shown_kind,
 }
 import ../picture/layout { point }
 import ../rules/game { stuck_moves }
@@ -58,7 +58,9 @@ test "a lift's button lies over its post, and works by the steering keys and by 
   tab = open_saved(full_harvest(stuck_moves))
   for key in ["c", "a", "q", "z", "1", "2"] { tab.press(key) }
   expect saved_moves(tab) == stuck_moves
-  for key in ["tab", "tab", "enter"] { tab.press(key) }
+
+  // The kind's switch comes first.
+  for key in ["tab", "tab", "tab", "enter"] { tab.press(key) }
   expect saved_moves(tab) == stuck_moves + [Move.lift(:north_east)]
 
   for (heading, keys) in ways {
@@ -89,16 +91,20 @@ test "keys don't play behind the rules" {
   expect not tab.is_visible("How to play") and tab.is_disabled("Undo")
 }
 
-test "the rules explain lifts and both kinds of game" {
+test "the rules explain lifts, both kinds of game and the switch" {
   tab = open_page()
   tab.press("?")
   for words in [
     "Full harvest. A stuck anchor is lifted",
     "Sudden stop. A stuck anchor ends",
     "The cutter must lift",
+    "To switch this game to the other kind",
   ] {
     expect tab.has_text(css("dialog"), words)
   }
+
+  expect tab.texts(css(".shortcuts dt")).find("Switch kind") is some(row)
+    and tab.texts(css(".shortcuts dd"))[row] == "K"
 }
 
 fn hold(tab: BrowserTab, key: Str) {
@@ -116,6 +122,12 @@ test "holding U takes back one move, and not the whole game" {
   cut_corner(tab)
   hold(tab, "u")
   expect saved_moves(tab).size == 2
+}
+
+test "holding K switches the kind once" {
+  tab = open_game()
+  hold(tab, "k")
+  expect shown_kind(tab) == "Full harvest"
 }
 
 test "holding a key for a lift doesn't take the rival's step too" {

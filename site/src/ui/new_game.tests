@@ -33,10 +33,10 @@ fn chosen_kinds(tab: BrowserTab) -> List<Kind> {
 
 test "a first visit gets Full harvest, and still has it once a move is saved" {
   tab = open_page()
-  expect billing(tab) == "Field 1 · Full harvest · You are Poppy, against the Farmhand"
+  expect billing(tab) == "Field 1 · Full harvest Switch · You are Poppy, against the Farmhand"
   tab.click("Steer east")
   tab.reload()
-  expect billing(tab).starts_with("Field 1 · Full harvest · ")
+  expect billing(tab).starts_with("Field 1 · Full harvest Switch · ")
   tab.click("New game")
   expect chosen_kinds(tab) == [Kind.full_harvest]
 }
@@ -53,7 +53,7 @@ test "each kind is explained, plays by its own rules, and is what the form next 
     tab.click(css("label small", text: words.explanation(kind)))
     tab.type("Field number", "1")
     click_all(tab, ["Drop the anchor", "Steer north-east", "Steer north", "Cut south-west"])
-    expect billing(tab) == "Field 1 · {kind.label} · Two people, taking turns"
+    expect billing(tab) == "Field 1 · {kind.label} Switch · Two people, taking turns"
     expect tab.texts(css(".half-2 .play-left")) == [card]
     tab.click("New game")
     expect chosen_kinds(tab) == [kind]
@@ -69,7 +69,7 @@ test "a game that was saved before there were kinds opens as Sudden stop" {
     `{"field":1,"poppy":"person","cornflower":"person","moves":` + moves + "}",
   )
   tab.reload()
-  expect billing(tab) == "Field 1 · Sudden stop · Two people, taking turns"
+  expect billing(tab) == "Field 1 · Sudden stop Switch · Two people, taking turns"
   expect headline(tab) == "Poppy wins, 325 to 305"
   tab.click("New game")
   expect chosen_kinds(tab) == [Kind.sudden_stop]

@@ -27,6 +27,9 @@ pub live game = @positions[@shown_count]
 live undone = @record.undone(@positions)
 pub live can_undo = @undone is not none
 
+live switched = @record.switched(@positions)
+pub live can_switch = @switched is not none
+
 pub live is_persons_turn = not @is_finished and @record.waits_for_person(@game)
 
 // The moves that someone at the page may make now.
@@ -52,6 +55,14 @@ pub fn rewind_to(count: Int) {
 
 pub fn undo() {
   if @undone is some(earlier) { amend(earlier) }
+}
+
+// A replay keeps its place, since the game has the same moves as before.
+pub fn switch_kind() {
+  after = @switched else return
+  place = if @is_looking_back { (after, @shown_count) } else { none }
+  amend(after)
+  @rewound = place
 }
 
 pub fn consider(move: Move?) {

@@ -101,7 +101,7 @@ test "nothing but a new game replaces one that this tab hasn't shown" {
   tab = open_page()
   for cornflower in [Player.person, :farmhand] {
     for moves in [cut[..1], cut[..2], cut[..], ending[..]] {
-      for key in ["d", "1", "u", "h"] {
+      for key in ["d", "1", "u", "h", "k"] {
         save(tab, Record { cornflower, moves })
         save_unheard(tab, newer)
         tab.press(key)

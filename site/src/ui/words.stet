@@ -12,15 +12,13 @@ pub table explanation(kind: Kind) -> Str {
   :sudden_stop  => "A stuck anchor ends the game, whatever is left."
 }
 
-pub fn billing(record: Record) -> Text {
-  players = match (record.poppy, record.cornflower) {
+pub fn players(record: Record) -> Text {
+  match (record.poppy, record.cornflower) {
     (:person, :person) => "Two people, taking turns"
     (:person, computer) => "You are Poppy, against the {computer.label}"
     (computer, :person) => "You are Cornflower, against the {computer.label}"
     (first, second) => "The {first.label} as Poppy, against the {second.label}"
   }
-
-  "Field {record.field} · {record.kind.label} · {players}"
 }
 
 pub fn picture_description(game: Game) -> Text {

@@ -81,7 +81,7 @@ test "a hint for a lift says what's wrong with the next best post, if there is o
   )
 }
 
-expect billing(Record { field: 7 }) == "Field 7 · Sudden stop · You are Poppy, against the Farmhand"
+expect players(Record {}) == "You are Poppy, against the Farmhand"
 
-expect billing(Record { kind: :full_harvest, poppy: :old_hand, cornflower: :person })
-  == "Field 1 · Full harvest · You are Cornflower, against the Old hand"
+expect players(Record { poppy: :old_hand, cornflower: :person })
+  == "You are Cornflower, against the Old hand"

@@ -1,0 +1,97 @@
+import test_tabs { BrowserTab, css, wait }
+import ../helpers {
+  click_all, full_harvest, headline, open_game, open_page, open_saved, post_labels, saved_moves,
+  scores, shown_kind, storage_key,
+}
+
+with test_tabs
+
+const three_steps: List<Text> = ["Steer north-east", "Steer north", "Cut south-west"]
+
+fn click_switch(tab: BrowserTab) { tab.click(css(".kind-switch")) }
+
+fn second_card(tab: BrowserTab) -> Text { tab.texts(css(".half-2 .play-left")).join("") }
+
+fn tooltip(tab: BrowserTab) -> Text {
+  wait(1s)
+  tab.texts(css("[role=tooltip]")).join("")
+}
+
+test "a switch to Full harvest changes the cards, and the choice then leads to a lift" {
+  tab = open_game()
+  click_all(tab, three_steps)
+  expect second_card(tab) == "Ends the game. Poppy wins, 325 to 305."
+  click_switch(tab)
+  expect shown_kind(tab) == "Full harvest"
+  expect headline(tab) == "Cornflower, which half stays in play?"
+  expect second_card(tab) == "Poppy would lift the anchor, with 4 posts to pick from."
+  tab.click("Keep half 2")
+  expect scores(tab) == ["40", "19", "20"] and headline(tab) == "Poppy, lift the anchor"
+}
+
+test "K switches to Sudden stop, and the replay has no stop for that" {
+  tab = open_saved(full_harvest([]))
+  click_all(tab, three_steps)
+  tab.press("k")
+  expect shown_kind(tab) == "Sudden stop"
+  tab.click("Keep half 2")
+  expect headline(tab) == "Poppy wins, 325 to 305" and tab.attribute("Move", "max") == "4"
+}
+
+test "the switch says what it does, and works by Tab" {
+  tab = open_saved(full_harvest([]))
+  tab.press("tab")
+  expect tab.is_focused("Full harvest. Switch to Sudden stop")
+  expect tooltip(tab).starts_with("Switch to Sudden stop, without starting over")
+  tab.press(each("enter", "space"))
+  expect tab.is_focused("Sudden stop. Switch to Full harvest")
+}
+
+fn expect_corner_sold(tab: BrowserTab, kind: Str) {
+  expect shown_kind(tab) == kind and scores(tab) == ["20", "19", "0"]
+  expect headline(tab) == "Poppy, steer the anchor" and tab.count(css("tbody tr")) == 1
+  expect post_labels(tab) == ["Cut north-east", "Steer east"]
+}
+
+test "an old save's switch lasts through a reload, a second tab, New game and an undo" {
+  set_time_limit(120s)
+  (tab, second) = (open_page(), open_page())
+  moves = `[{"steer":"north_east"},{"steer":"north_west"},{"keep":"right"}]`
+  tab.store(
+    :local,
+    storage_key,
+    `{"field":1,"poppy":"person","cornflower":"person","moves":` + moves + "}",
+  )
+  tab.reload()
+  expect_corner_sold(tab, "Sudden stop")
+  click_switch(tab)
+  for it in [tab, second] { expect_corner_sold(it, "Full harvest") }
+  tab.reload()
+  expect_corner_sold(tab, "Full harvest")
+
+  tab.click("New game")
+  expect tab.is_checked(css("input[value=full_harvest]"))
+  click_all(tab, ["Cancel", "Undo"])
+  expect headline(tab) == "Poppy, which half stays in play?" and shown_kind(tab) == "Full harvest"
+}
+
+test "two switches before any move leave nothing to undo" {
+  tab = if each(false, true) { open_page() } else { open_game() }
+  kind = shown_kind(tab)
+  click_switch(tab)
+  expect shown_kind(tab) != kind and tab.is_disabled("Undo")
+  click_switch(tab)
+  expect shown_kind(tab) == kind and tab.is_disabled("Undo")
+  expect headline(tab) == "Poppy, steer the anchor"
+}
+
+test "K does nothing while New game or Rules is open" {
+  tab = open_page()
+  tab.click(each("New game", "Rules"))
+  tab.press("k")
+  expect shown_kind(tab) == "Full harvest"
+  tab.click(css("dialog h2"))
+  tab.press("k")
+  tab.press("escape")
+  expect shown_kind(tab) == "Full harvest"
+}
