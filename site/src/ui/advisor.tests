@@ -1,9 +1,9 @@
 import test_tabs { BrowserTab, becomes_true, css, wait }
 import ../helpers {
-  click_all, cut_corner, full_harvest, headline, open_game, open_page, open_saved, save,
-  saved_moves, scores,
+  click_all, colors_by_furrow, cut_corner, full_harvest, headline, open_game, open_page, open_saved,
+  save, saved_moves, scores,
 }
-import ../rules/game { Move, two_post_moves }
+import ../rules/game { Move, stuck_moves, two_post_moves }
 import ../rules/grid { Heading }
 import ../rules/record { Player }
 
@@ -216,6 +216,66 @@ test "the computer waits for a person's lift, and then steers" {
   tab.click("Lift east")
   expect headline(tab) == "Cornflower is steering…"
   expect becomes_true(5s, () => saved_moves(tab).last() is some(:steer(_)))
+}
+
+test "a switch takes away the hint, and the next one goes by the new kind" {
+  record = Record { cornflower: :person, moves: stuck_moves[..3] }
+  tab = open_saved(record)
+  tab.set_reduced_motion(true)
+  at_rest = colors_by_furrow(tab, record)
+  expect hinted(tab) == "Keep half 1" and colors_by_furrow(tab, record) != at_rest
+  expect remark(tab).starts_with("The pilot calls down: Poppy can force a win. Keep half 1. ")
+
+  tab.press("k")
+  expect tab.count(css(".hinted, .remark p")) == 0 and colors_by_furrow(tab, record) == at_rest
+  expect hinted(tab) == "Keep half 2"
+  expect remark(tab).contains("that's −20 from the harvest and 0 from the play left.")
+}
+
+test "a hint that arrives after a switch isn't shown" {
+  tab = open_game()
+  for key in ["h", "k"] { tab.press(key) }
+  wait(1s)
+  expect tab.count(css(".hinted, .remark p")) == 0
+}
+
+test "the computer chooses by the new kind, even if it had already picked the other half" {
+  set_time_limit(120s)
+  record = Record { moves: stuck_moves[..3] }
+  expect computers_move(record) == :keep(:left)
+
+  // The game is open in two tabs, whose computers both have to stop.
+  (second, tab) = (open_page(), open_page())
+  save(tab, record)
+  is_aiming = each(false, true)
+  if is_aiming {
+    expect becomes_true(2s, () => tab.count(css(".half-1.picked")) == 1)
+  }
+
+  tab.press("k")
+  expect tab.count(css(".picked")) == 0 and second.count(css(".picked")) == 0
+  wait(3s)
+  expect saved_moves(tab) == stuck_moves and headline(second) == "Poppy, lift the anchor"
+}
+
+test "a switch takes away the computer's reason, and play doesn't bring it back" {
+  tab = open_saved(Record { kind: :full_harvest, moves: stuck_moves[..3] })
+  expect becomes_true(5s, () => remark(tab).starts_with("Cornflower chose the last harvest."))
+  tab.press("k")
+  expect remark(tab) == ""
+  tab.click("Lift east")
+  expect remark(tab) == ""
+}
+
+test "the hint and the computer still make a lift that was due before a switch to Sudden stop" {
+  tab = open_saved(full_harvest(two_post_moves))
+  tab.press("k")
+  expect hinted(tab).starts_with("Lift ")
+
+  save(tab, Record { ..full_harvest(two_post_moves), poppy: :farmhand })
+  tab.press("k")
+  expect becomes_true(5s, () => headline(tab) == "Cornflower, steer the anchor")
+  expect saved_moves(tab).last() is some(:lift(_))
 }
 
 // The rest are positions where no other depth from 1 to 12 gives the same step, or the same
