@@ -120,8 +120,8 @@ test "at 390 by 800, the field and both cards fit without scrolling" {
     for kind in Kind.all {
       for player in [Player.person, :farmhand] {
         save(tab, Record { kind, poppy: player, cornflower: player, moves })
-        boxes = tab.bounding_boxes(css("h1, canvas, .option"))
-        expect boxes.size == 4 and boxes[1].width == 370.0
+        boxes = tab.bounding_boxes(css("h1, .kind-switch, canvas, .option"))
+        expect boxes.size == 5 and boxes[2].width == 370.0
         for box in boxes { expect box.y >= 0.0 and box.y + box.height <= 800.0 }
       }
     }

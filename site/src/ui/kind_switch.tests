@@ -1,8 +1,10 @@
 import test_tabs { BrowserTab, css, wait }
 import ../helpers {
-  click_all, full_harvest, headline, open_game, open_page, open_saved, post_labels, saved_moves,
-  scores, shown_kind, storage_key,
+  click_all, full_harvest, headline, open_game, open_page, open_saved, post_labels, save, scores,
+  shown_kind, storage_key,
 }
+import ../rules/game { Move, short_harvest_moves, stuck_moves }
+import ../rules/record { Record }
 
 with test_tabs
 
@@ -94,4 +96,58 @@ test "K does nothing while New game or Rules is open" {
   tab.press("k")
   tab.press("escape")
   expect shown_kind(tab) == "Full harvest"
+}
+
+// All that the page says, apart from the kind.
+fn game_shown(tab: BrowserTab) -> List<Text> {
+  tab.texts(css(".scores, .prompt h2, tbody tr")) + post_labels(tab) + [tab.name_of(css("canvas"))]
+}
+
+test "a switch to Sudden stop changes nothing before, during or after a lift, even with a reload" {
+  set_time_limit(120s)
+  tab = open_page()
+  for count in 2..=short_harvest_moves.size {
+    save(tab, full_harvest(short_harvest_moves[..count]))
+    before = game_shown(tab)
+    for kind in ["Sudden stop", "Full harvest"] {
+      tab.press("k")
+      expect shown_kind(tab) == kind and game_shown(tab) == before
+      tab.reload()
+      expect shown_kind(tab) == kind and game_shown(tab) == before
+    }
+  }
+}
+
+test "undo goes back through a lift and its choice, which then ends a Sudden stop game" {
+  tab = open_saved(full_harvest(stuck_moves + [Move.lift(:east)]))
+  click_switch(tab)
+  tab.click("Undo")
+  expect headline(tab) == "Poppy, lift the anchor" and shown_kind(tab) == "Sudden stop"
+  click_all(tab, ["Undo", "Keep half 2"])
+  expect headline(tab) == "Poppy wins, 325 to 305"
+}
+
+test "a game that Sudden stop cut short says why it can't switch, until that's undone" {
+  tab = open_saved(Record { cornflower: :person, moves: stuck_moves })
+  expect tab.attribute(css(".kind-switch"), "aria-disabled") == "true"
+  tab.hover(css(".kind-switch"))
+  expect tooltip(tab) == "It's too late to switch, since a stuck anchor has ended this game"
+  for key in ["k", "tab", "enter"] {
+    tab.press(key)
+    expect shown_kind(tab) == "Sudden stop" and headline(tab) == "Poppy wins, 325 to 305"
+  }
+
+  tab.click("Undo")
+  click_switch(tab)
+  tab.click("Keep half 2")
+  expect headline(tab) == "Poppy, lift the anchor"
+}
+
+test "a replay keeps its place through a switch, and still has its lift" {
+  tab = open_saved(full_harvest(short_harvest_moves))
+  tab.type("Move", "4")
+  before = game_shown(tab)
+  click_switch(tab)
+  expect shown_kind(tab) == "Sudden stop" and game_shown(tab) == before
+  expect tab.is_visible("This is the field after move 4 of 6.")
 }
