@@ -531,6 +531,25 @@ pub proof fn full_harvest_leaves_no_crop(before: Game, move: Move, after: Game) 
   }
 }
 
+// The same goes for a game that ended in Sudden stop, if it may be switched to Full harvest.
+pub proof fn a_switch_leaves_no_crop(before: Game, move: Move, after: Game) {
+  require leads_to(before, move, after) and after.phase is :over and not after.was_cut_short()
+  claim if before.sown.all_distinct(it => (it.wedge.column, it.wedge.row)) {
+    after.harvests.last() is some(last) and last.sheaves.size <= 1
+  }
+
+  unfold leads_to(before, move, after)
+  if move is :keep(half)
+      and before.phase is :choosing(cut)
+      and after.harvests.last() is some(last)
+      and not last.sheaves.is_empty() {
+    halves_are_enclosed(before)
+    same_land_same_play(cut.land(half), last.land, before.furrow)
+    stuck_land_is_spent(cut.land(half), before.furrow)
+    one_sheaf_to_a_square(last.land, before.sown, last.sheaves)
+  }
+}
+
 // Sudden stop never brings a lift. So in a game that's never been anything else, the furrow is one
 // unbroken line.
 pub proof fn sudden_stop_never_lifts(before: Game, move: Move, after: Game) {

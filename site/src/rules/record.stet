@@ -61,6 +61,16 @@ pub fn Record.positions(self) -> List<Game> {
         and any ended: Game { leads_to(last, move, ended) and ended.was_cut_short() })
   }
 
+  // However it has been switched, a Full harvest game is never cut short.
+  claim if @kind == :full_harvest {
+    every game in result { not game.was_cut_short() }
+  }
+
+  // In a Sudden stop game that's never been switched, the anchor is never lifted.
+  claim if @kind == :sudden_stop and @in_other_kind.is_empty() {
+    every game in result { game.phase is not :lifting and game.furrow.is_unbroken() }
+  }
+
   var game = Game(sow(@field), @kind)
   var positions: List<Game> = [game]
   for at, move in @moves {
@@ -88,6 +98,16 @@ pub fn Record.up_to(self, count: Int) -> Record {
 // The same game in the other kind, or none if the rules refuse the switch.
 pub fn Record.switched(self, positions: [Game]) -> Record? {
   require 1 <= positions.size <= @moves.size + 1
+  claim (result is none)
+    == (@kind == :sudden_stop and positions[positions.size - 1].was_cut_short())
+
+  // It has the same field, players and moves, and each of those is still of the kind that it was.
+  claim if result is some(other) {
+    other.kind != @kind
+      and (other.field, other.poppy, other.cornflower) == (@field, @poppy, @cornflower)
+      and other.moves == @moves[..positions.size - 1]
+      and every i in 0..other.moves.size { other.kind_at(i) == @kind_at(i) }
+  }
 
   made = positions.size - 1
   var game = copy positions[made]
