@@ -433,6 +433,7 @@ pub fn Game.was_cut_short(self) -> Bool {
 
   if @phase is not :over { return false }
   last = @harvests.last() else panic("a game ends with a harvest")
+  prove every post: Post { grid.all_posts[8 * post.y + post.x] == post }
   not last.sheaves.is_empty()
     and grid.all_posts.any(post => not open_headings(last.land, @furrow, post).is_empty())
 }

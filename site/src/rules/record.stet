@@ -1,8 +1,12 @@
 // A game as it's written down: which field and kind, who is playing, and the moves so far.
 import json { Json }
-import ./game { Game, Kind, Move, leads_to }
+import ./furrow { Furrow }
+import ./game { Game, Kind, Move, gate, leads_to }
+import ./grid { whole_field }
 import ./harvest { Farmer }
 import ./sowing { FieldNumber, sow }
+
+part proofs/record
 
 // `depth` is how many steps the computer looks ahead.
 pub table Player | label: Str | depth: u8? {
@@ -56,9 +60,7 @@ pub fn Record.positions(self) -> List<Game> {
   // None is dropped unless the rules refuse it, or it would cut a Full harvest game short.
   claim if @moves.get(result.size - 1) is some(move) {
     last = result[result.size - 1].in_kind(@kind_at(result.size - 1))
-    not last.allows(move)
-      or (@kind == :full_harvest
-        and any ended: Game { leads_to(last, move, ended) and ended.was_cut_short() })
+    not last.allows(move) or (@kind == :full_harvest and last.after(move).was_cut_short())
   }
 
   // However it has been switched, a Full harvest game is never cut short.
@@ -69,6 +71,15 @@ pub fn Record.positions(self) -> List<Game> {
   // In a Sudden stop game that's never been switched, the anchor is never lifted.
   claim if @kind == :sudden_stop and @in_other_kind.is_empty() {
     every game in result { game.phase is not :lifting and game.furrow.is_unbroken() }
+  }
+
+  // These say exactly what each position is, for the proof that compares two records.
+  claim identical(result[0].parcel, whole_field()) and identical(result[0].sown, sow(@field))
+  claim identical(result[0].furrow, Furrow(gate)) and result[0].phase is :steering
+  claim every i in 1..result.size {
+    before = result[i - 1].in_kind(@kind_at(i - 1))
+    before.allows(@moves[i - 1])
+      and identical(result[i], before.after(@moves[i - 1]).in_kind(@kind))
   }
 
   var game = Game(sow(@field), @kind)
@@ -140,4 +151,21 @@ pub fn Record.moves_since(self, earlier: Record) -> List<Move>? {
   count = earlier.moves.size
   if count > @moves.size or (Record { ..self, moves: @moves[..count] }) != earlier { return none }
   @moves[count..]
+}
+
+// The page shows what a record plays back to, and so does a reload. After a switch, that's the same
+// game at every move, with the same furrow, patches, price and farmer to move.
+pub proof fn a_switch_changes_only_the_kind(record: Record) {
+  claim if record.positions() returns before
+      and record.switched(before) returns some(other)
+      and other.positions() returns after {
+    after.size == before.size
+      and every i, game in after { identical(game, before[i].in_kind(other.kind)) }
+  }
+
+  if record.positions() returns before
+      and record.switched(before) returns some(other)
+      and other.positions() returns after {
+    same_positions(record, other, before, after, before.size - 1)
+  }
 }

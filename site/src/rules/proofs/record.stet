@@ -1,0 +1,29 @@
+// Why a switched record plays back to the same positions, one move at a time.
+part of record
+
+proof fn same_positions(
+  record: Record,
+  other: Record,
+  before: List<Game>,
+  after: List<Game>,
+  last: Int,
+) {
+  require record.positions() returns _ and identical(record.positions(), before)
+  require record.switched(before) returns _ and identical(record.switched(before), some(other))
+  require other.positions() returns _ and identical(other.positions(), after)
+  require 0 <= last < before.size
+  decreases last
+  claim last < after.size
+  claim every i in 0..=last { identical(after[i], before[i].in_kind(other.kind)) }
+
+  if last == 0 { return }
+  same_positions(record, other, before, after, last - 1)
+  (move, kind) = (record.moves[last - 1], record.kind_at(last - 1))
+  prove other.moves[last - 1] == move and other.kind_at(last - 1) == kind
+  prove identical(after[last - 1].in_kind(kind), before[last - 1].in_kind(kind))
+  prove before[last - 1].in_kind(kind).allows(move)
+  prove if last < before.size - 1 { before[last].phase is not :over }
+  prove if other.kind == :full_harvest { not before[last].was_cut_short() }
+  prove identical(before[last], before[last - 1].in_kind(kind).after(move).in_kind(record.kind))
+  prove before[last].was_cut_short() == before[last - 1].in_kind(kind).after(move).was_cut_short()
+}
