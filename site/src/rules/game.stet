@@ -434,8 +434,14 @@ pub fn Game.was_cut_short(self) -> Bool {
   if @phase is not :over { return false }
   last = @harvests.last() else panic("a game ends with a harvest")
   prove every post: Post { grid.all_posts[8 * post.y + post.x] == post }
-  not last.sheaves.is_empty()
-    and grid.all_posts.any(post => not open_headings(last.land, @furrow, post).is_empty())
+  not last.sheaves.is_empty() and grid.all_posts.any(post => can_step(last.land, @furrow, post))
+}
+
+fn can_step(parcel: Parcel, furrow: Furrow, from: Post) -> Bool {
+  proved require is_enclosed(parcel, furrow)
+  claim result == has_step(parcel, furrow, from)
+
+  not open_headings(parcel, furrow, from).is_empty()
 }
 
 // A Full harvest game is never cut short, and playing on would take back the last patch and its
@@ -539,7 +545,6 @@ pub proof fn a_switch_leaves_no_crop(before: Game, move: Move, after: Game) {
     after.harvests.last() is some(last) and last.sheaves.size <= 1
   }
 
-  unfold leads_to(before, move, after)
   if move is :keep(half)
       and before.phase is :choosing(cut)
       and after.harvests.last() is some(last)
@@ -559,8 +564,6 @@ pub proof fn sudden_stop_never_lifts(before: Game, move: Move, after: Game) {
   claim if before.phase is not :lifting and before.furrow.is_unbroken() {
     after.furrow.is_unbroken()
   }
-
-  unfold leads_to(before, move, after)
 }
 
 // The most moves that the game could still have. Each step may bring a choice and a lift.
