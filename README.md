@@ -7,7 +7,7 @@ A stray airship is dragging its anchor through a field that two farmers share. T
     stet prove          # checks what's proved, below
     stet release        # writes the site to site/dist
 
-Click a post to steer or lift, and a half or its card to keep it. Pointing at either, or tabbing to it, shows what it would do, and a sale in the ledger lights up its patch in the same way. **Hint** dots and numbers the steps that the search expects, and the computer says why it kept each half, until the next choice or a reload. A finished game can be replayed, and the current one is kept in the browser. **Rules** lists the keys. A key that's held counts once, and the arrow keys steer even while the ledger has the focus. There's no redo, and a new game replaces the only saved one.
+Click a post to steer or lift, and a half or its card to keep it. Click the kind's name to switch the game to the other kind. Pointing at either, or tabbing to it, shows what it would do, and a sale in the ledger lights up its patch in the same way. **Hint** dots and numbers the steps that the search expects, and the computer says why it kept each half, until the next choice or a reload. A finished game can be replayed, and the current one is kept in the browser. **Rules** lists the keys. A key that's held counts once, and the arrow keys steer even while the ledger has the focus. There's no redo, and a new game replaces the only saved one.
 
 It's written in Stet, whose pages are experimental. It has only been tried in Chromium.
 
@@ -32,7 +32,7 @@ Each field's south mirrors its north with the owners swapped. Steering second ma
 
 ### Two kinds of game, and the lift
 
-**Full harvest** has lifts, and **Sudden stop** has none. The kind is saved with the game, and New game opens on the current one. A first visit gets Full harvest, and a game that was saved before there were kinds opens as Sudden stop.
+In **Full harvest** a choice may bring a lift, and in **Sudden stop** it never does. The kind is saved with the game, and New game opens on the current one. A first visit gets Full harvest, and a game that was saved before there were kinds opens as Sudden stop.
 
 - When the half that's kept has a sheaf but no step, the other half is harvested as usual. Then the *cutter* must lift the anchor to one of the eight nearest posts. That post has to be on the hedge or the furrow, with a step from it through the kept half. The anchor may pass over anything.
 - The chooser then steers from there. All the furrow dug so far still counts, for retracing, crossing and completing a cut.
@@ -75,17 +75,18 @@ Each proof covers the calls that return, so none rules out a panic. It stops whe
 These hold for every game, whatever the page's handlers do. The claims are in site/src/rules, and speak of a map of the field, with its posts and triangles.
 
 - Just the moves under "The rules" are allowed, and any other changes nothing. A game that isn't over always has a move, and no game goes on for ever.
-- The furrow is made of single steps. The first is from the west hedge, and each later one from the hedge or the furrow. It never retraces itself or crosses itself between posts. In Sudden stop, it's one unbroken line, and there's never a lift.
+- The furrow is made of single steps. The first is from the west hedge, and each later one from the hedge or the furrow. It never retraces itself or crosses itself between posts. A move that's made in Sudden stop never brings a lift, and in a Sudden stop game that's never been switched, the furrow is one unbroken line.
 - A step splits the parcel exactly when it reaches the hedge or the furrow. The furrow then runs along every edge that the halves share, and each half is one piece that isn't empty. After any other step, the parcel is still in one piece.
 - Poppy steers first, and each step passes the turn. A choice harvests the other half, with the chooser's rival as its cutter.
 - The game ends exactly when the half that's kept has no sheaves, or has neither a step nor a lift, and that half then pays nobody double. Otherwise it stays in play.
 - A lift comes exactly when a Full harvest game's kept half has a sheaf, no step and a post to lift to. The cutter makes it, and the chooser then has a step. It changes no furrow, land, coins or price.
-- A Full harvest game never ends with a sheaf in a last parcel that a step from any post could go through, and that parcel has one sheaf at most.
+- A Full harvest game never ends with a sheaf in a last parcel that a step from any post could go through, and that parcel has one sheaf at most. That holds for one that was switched after it ended, too.
+- A switch changes the kind and nothing else. The switched record has the same field, players and moves, and plays back to the same game after every move. It's refused exactly when a Sudden stop game has ended with a sheaf in a last parcel that a step could go through.
 - Every sheaf is either standing or in exactly one harvest, and none is standing when the game ends. A harvest is never changed afterward.
 - Each harvest, including the last parcel, sells at 20 less one for each earlier harvest that had a sheaf, and never under 1. It pays each farmer that price for each of their own sheaves, twice that if they cut it, and nothing for the rival's.
 - A farmer's total is the sum of those payments. The farmer with more coins leads, or has won, and equal totals are a draw.
 - Every field has 16 sheaves for each farmer, no two in a square, and its south mirrors its north with the owners swapped.
-- A saved game is played back on its own field and as its own kind, move by move, as far as any move that the rules refuse. Undo goes back to just before a person's last move. Reading and saving the game, and telling a person's turn from the computer's, are only tested.
+- A saved game is played back on its own field, each move in the kind that it was made in, as far as any move that the rules refuse or that would end a Full harvest game too soon. Undo goes back to just before a person's last move, and keeps the current kind. Reading and saving the game, and telling a person's turn from the computer's, are only tested.
 - What a half's card is made from is the game after that half is kept, the other half's sale and the sheaves that stay. Putting those on the card is only tested.
 
 These hold for the search that the computer and the hint share, in every position and however far it looks. The claims are in site/src/search.
@@ -107,6 +108,7 @@ One thing is proved of the picture: drawing a harvest's buttons asks for one at 
 - That left, right and the compass points are the right way round.
 - The search as it's built. It's compared with plain minimax on the real rules, up to four steps deep in random games of both kinds, and at 5, 8 and 11 steps in three small Sudden stop endings. Its moves go through the real rules like anyone's.
 - The page: that it plays or hints the move that the search picked, what it says about that, its figures, the colors at chosen points of the canvas, the keys, undo, replay, saving, which kind a first visit and an old save get, two tabs at once, and windows from 320 to 1920 pixels wide. At 390 by 800, the field and both cards fit without scrolling.
+- The switch on the page: its button, tooltip and key, that the cards, the hint and the computer follow it at once, and that a hint or a reason for the other kind goes. That it's refused just where Full harvest would have lifted the anchor is tried in random games.
 - That the anchor swings through the air in a lift, with no furrow drawn under it, and that pointing at a lift shows the rival's steps.
 - That the picture comes back after the browser has wiped its canvases, which test/wiped-canvas.py does at each move of one game.
 - The numbers that reach the canvas. test/painted-numbers.py plays one game in the built page, and reads the text, place and color of each button, half and barn's takings, and then of a hint's numbers. How it all looks was checked by eye.
@@ -122,4 +124,4 @@ One thing is proved of the picture: drawing a harvest's buttons asks for one at 
 
 The lemmas are in rules/proofs and search/proofs. They can be skipped, since the claims that they prove stand beside the code.
 
-The page uses Stet's look, icons, dialog, shortcuts and data table. It leaves out extra/undo, since the list of moves that's saved already gives undo and replay, and outlasts a reload. It leaves out toasts too, since the computer's reasons have to stay up for as long as someone wants to read them.
+The page uses Stet's look, icons, dialog, shortcuts, tooltips and data table. It leaves out extra/undo, since the list of moves that's saved already gives undo and replay, and outlasts a reload. It leaves out toasts too, since the computer's reasons have to stay up for as long as someone wants to read them.
