@@ -70,9 +70,9 @@ A hint of the first or third kind says who can force a win. When this order sets
 
 ## What's proved
 
-Each proof covers the calls that return, so none rules out a panic. It stops where the page takes over, which is only tested.
+The proofs are about the rules and the search. The page that passes them each move, saves the game and shows their answers is only tested. No proof rules out a panic, which is an error that stops the code before it answers.
 
-These hold for every game, whatever the page's handlers do. The claims are in site/src/rules, and speak of a map of the field, with its posts and triangles.
+These hold for every game. The claims are in site/src/rules.
 
 - Just the moves under "The rules" are allowed, and any other changes nothing. A game that isn't over always has a move, and no game goes on for ever.
 - The furrow is made of single steps. The first is from the west hedge, and each later one from the hedge or the furrow. It never retraces itself or crosses itself between posts. A move that's made in Sudden stop never brings a lift, and in a Sudden stop game that's never been switched, the furrow is one unbroken line.
@@ -81,17 +81,18 @@ These hold for every game, whatever the page's handlers do. The claims are in si
 - The game ends exactly when the half that's kept has no sheaves, or has neither a step nor a lift, and that half then pays nobody double. Otherwise it stays in play.
 - A lift comes exactly when a Full harvest game's kept half has a sheaf, no step and a post to lift to. The cutter makes it, and the chooser then has a step. It changes no furrow, land, coins or price.
 - A Full harvest game never ends with a sheaf in a last parcel that a step from any post could go through, and that parcel has one sheaf at most. That holds for one that was switched after it ended, too.
-- A switch changes the kind and nothing else. The switched record has the same field, players and moves, and plays back to the same game after every move. It's refused exactly when a Sudden stop game has ended with a sheaf in a last parcel that a step could go through.
+- A switch changes the kind and nothing else. The field, players and moves are the same, and playing those moves back gives the same position after each. A switch is refused exactly when a Sudden stop game has ended with a sheaf in a last parcel that a step could go through.
 - Every sheaf is either standing or in exactly one harvest, and none is standing when the game ends. A harvest is never changed afterward.
 - Each harvest, including the last parcel, sells at 20 less one for each earlier harvest that had a sheaf, and never under 1. It pays each farmer that price for each of their own sheaves, twice that if they cut it, and nothing for the rival's.
 - A farmer's total is the sum of those payments. The farmer with more coins leads, or has won, and equal totals are a draw.
 - Every field has 16 sheaves for each farmer, no two in a square, and its south mirrors its north with the owners swapped.
-- A saved game is played back on its own field, each move in the kind that it was made in, as far as any move that the rules refuse or that would end a Full harvest game too soon. Undo goes back to just before a person's last move, and keeps the current kind. Reading and saving the game, and telling a person's turn from the computer's, are only tested.
-- What a half's card is made from is the game after that half is kept, the other half's sale and the sheaves that stay. Putting those on the card is only tested.
+- A saved game is played back on its own field, each move in the kind that it was made in. Playback only stops early at a move that the rules refuse, or that would end a Full harvest game too soon.
+- Undo goes back to just before a person's last move, and keeps the current kind. Telling a person's turn from the computer's is only tested.
+- The forecast for a half's card is what keeping that half really brings: the other half's sale, the sheaves that stay, and the position that follows.
 
-These hold for the search that the computer and the hint share, in every position and however far it looks. The claims are in site/src/search.
+These hold in every position for the search that the computer and the hint share. Here a forced win or loss is one within the steps that it looks ahead, and supposes that nobody switches the kind. So the computer can miss a win that's further off, and a switch can take away one that a hint has announced. The claims are in site/src/search.
 
-- Its faster copy of the rules starts from the real game, allows the same moves, and after each has the same land, furrow, anchor, turn, price, lead and ending. The claims below are about play on that copy.
+- It plays on a faster copy of the rules. That copy starts from the real game, allows the same moves, and after each has the same land, furrow, anchor, turn, price, lead and ending.
 - It never runs for ever.
 - It rates every legal move, picks one whenever there is one, and never gives up a win that it can force.
 - It never picks a move that lets the rival force a win, or force it sooner, while another move doesn't.
