@@ -1,7 +1,7 @@
 import test_tabs { BrowserTab, css, wait }
 import ../helpers {
-  click_all, full_harvest, headline, open_game, open_page, open_saved, post_labels, save, scores,
-  shown_kind, storage_key,
+  click_all, full_harvest, headline, open_game, open_page, open_saved, post_labels, save,
+  saved_moves, scores, shown_kind, storage_key,
 }
 import ../rules/game { Move, short_harvest_moves, stuck_moves }
 import ../rules/record { Record }
@@ -150,4 +150,58 @@ test "a replay keeps its place through a switch, and still has its lift" {
   click_switch(tab)
   expect shown_kind(tab) == "Sudden stop" and game_shown(tab) == before
   expect tab.is_visible("This is the field after move 4 of 6.")
+}
+
+test "a game with a lift, due or made, can't become Sudden stop until its choice is undone" {
+  tab = open_saved(full_harvest(stuck_moves))
+  tab.press("k")
+  expect shown_kind(tab) == "Full harvest" and scores(tab) == ["40", "19", "20"]
+  expect headline(tab) == "Poppy, lift the anchor"
+  for step in ["Lift east", "Undo"] {
+    tab.click(step)
+    tab.press("k")
+    expect shown_kind(tab) == "Full harvest"
+  }
+
+  tab.click("Undo")
+  expect headline(tab) == "Cornflower, which half stays in play?"
+  tab.press("k")
+  expect shown_kind(tab) == "Sudden stop"
+  tab.click("Keep half 2")
+  expect headline(tab) == "Poppy wins, 325 to 305"
+}
+
+// Opens a save from when any Full harvest game could be switched. That listed the moves that were
+// made in the other kind.
+fn open_old_switch(moves: List<Move>, in_other_kind: List<Int>) -> BrowserTab {
+  tab = open_page()
+  save(tab, Record { kind: :sudden_stop, cornflower: :person, moves, in_other_kind })
+  tab.reload()
+  tab
+}
+
+test "a Sudden stop save with a lift that's due opens as Full harvest" {
+  tab = open_old_switch(stuck_moves, [0, 1, 2, 3])
+  expect shown_kind(tab) == "Full harvest" and scores(tab) == ["40", "19", "20"]
+  expect headline(tab) == "Poppy, lift the anchor"
+  expect post_labels(tab) == ["Lift north", "Lift north-east", "Lift east", "Lift south"]
+}
+
+test "a Sudden stop save that ended after a lift opens as Full harvest, with another lift due" {
+  moves = stuck_moves + [Move.lift(:east), :steer(:north_east), :steer(:north_west), :keep(:right)]
+  tab = open_old_switch(moves, [0, 1, 2, 3, 4])
+  for _ in 0..2 {
+    expect shown_kind(tab) == "Full harvest" and scores(tab) == ["40", "19", "20"]
+    expect headline(tab) == "Poppy, lift the anchor"
+    expect post_labels(tab) == ["Lift east", "Lift south-east"]
+    tab.reload()
+  }
+
+  tab.click("Lift east")
+  expect saved_moves(tab) == moves + [Move.lift(:east)]
+}
+
+test "a save that was switched before its last choice stays a Sudden stop game that's over" {
+  tab = open_old_switch(stuck_moves, [0, 1, 2])
+  expect shown_kind(tab) == "Sudden stop" and headline(tab) == "Poppy wins, 325 to 305"
 }
