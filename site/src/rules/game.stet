@@ -41,6 +41,8 @@ pub type Game {
   pub readonly price: Price,
   pub readonly phase: Phase,
 }
+  // A Sudden stop game never has a lift, made or due, so its furrow is one unbroken line.
+  claim if @kind == :sudden_stop { @phase is not :lifting and @furrow.is_unbroken() }
   // No two sheaves stand in the same place.
   claim @sown.all_distinct(sheaf => sheaf.wedge)
   // Each wedge of the field is either in play or in exactly one harvest.
