@@ -11,13 +11,6 @@ Click a post to steer or lift, and a half or its card to keep it. Click the kind
 
 It's written in Stet, whose pages are experimental. It has only been tried in Chromium.
 
-## Open questions
-
-The ticket for the switch has no case for either of these.
-
-- **Should a switch reopen a Sudden stop game that ended with a stuck anchor?** Playing on would take back the last patch and its coins, which a switch never does. Leaving it ended would make a Full harvest game that ended with a step still to take, which must never happen. So the switch is off for just those games. Undo the last choice, and it works again.
-- **Should a switch to Sudden stop cancel a lift that's due?** That would end the game and sell the last parcel, but a switch keeps the coins and the farmer to move. So that one lift is still made.
-
 ## The rules
 
 - A step goes to one of the eight nearest posts, through the parcel that's in play. It can't retrace the furrow, cross it between posts, or run along the hedge.
@@ -43,14 +36,19 @@ In **Full harvest** a choice may bring a lift, and in **Sudden stop** it never d
 
 The kind's name, beside the field's number, switches the current game to the other kind, and so does K. It asks for no confirmation.
 
-- Play goes on from the same position, with the same players and the same farmer to move. Each earlier move stays as it was played, so a game that's now Sudden stop may have lifts behind it, or one that's still due.
+- Play goes on from the same position, with the same players and the same farmer to move. Each earlier move stays as it was played.
 - The cards, the hint and the computer go by the new kind at once. A hint or a computer's reason is only shown in the kind that it was worked out for.
 - The new kind is saved, a second tab follows it, and New game opens on it.
 - A switch isn't a move. Undo leaves the kind as it is, even when it goes back to before the switch, and the replay has no stop for it.
-- A finished game can be switched too, and stays finished, unless it ended in Sudden stop where Full harvest would have lifted the anchor.
+- A switch to Sudden stop is refused in any game that has a lift, made or due, even a finished one. Undoing the choice that brought the first lift allows it again.
+- A switch to Full harvest is refused once Sudden stop has ended the game where Full harvest would have lifted the anchor.
+- Any other finished game can be switched, and stays finished.
+
+One limit: a game that was saved as Sudden stop with a lift, made or due, opens as Full harvest with all its moves. If a stuck anchor had ended it, a lift is now due instead, so its last parcel is back in play.
 
 ### What must always hold
 
+- A Sudden stop game never has a lift, made or due, and its furrow is one unbroken line, whatever was switched, undone or reloaded.
 - A Full harvest game always ends, and never while a sheaf stands in a parcel that a step from any post could still go through. So its last parcel has one sheaf at most.
 - With lifts or without, the furrow never retraces itself, a parcel splits only when a cut is complete, and every sheaf is harvested exactly once.
 - A switch never changes the furrow, the patches, the coins or the price, and a reload after one shows the same game.

@@ -40,8 +40,14 @@ pub fn Furrow.steps(self) -> Size { @lines.size }
 pub fn Furrow.start_of(self, step: Int) -> Post { @lines.get(step)?.from else @anchor }
 
 // The anchor has never been lifted.
-pub spec fn Furrow.is_unbroken(self) -> Bool {
-  every i, line in @lines { line.to == @start_of(i + 1) }
+pub fn Furrow.is_unbroken(self) -> Bool {
+  claim result == every i, line in @lines { line.to == @start_of(i + 1) }
+
+  for i, line in @lines {
+    if line.to != @start_of(i + 1) { return false }
+  }
+
+  true
 }
 
 // Whether the anchor has plowed straight between these two posts, in either direction.

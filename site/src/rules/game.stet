@@ -11,7 +11,7 @@ part proofs/ending, proofs/game
 // The anchor comes over the middle of the west hedge.
 pub const gate = Post { x: 0, y: rows / 2 }
 
-// Only a choice that's made in Full harvest can lead to a lift.
+// Only a Full harvest game has lifts.
 pub table Kind | label: Str {
   full_harvest | "Full harvest"
   sudden_stop  | "Sudden stop"
@@ -446,20 +446,23 @@ fn can_step(parcel: Parcel, furrow: Furrow, from: Post) -> Bool {
   not open_headings(parcel, furrow, from).is_empty()
 }
 
-// A Full harvest game is never cut short, and playing on would take back the last patch and its
-// coins. So a game that was can't become one, and this returns false.
-pub fn Game.switch_to(edit self, kind: Kind) -> Bool {
-  claim result == not (kind == :full_harvest and (old self).was_cut_short())
+// A lift is due, or one has been made, which leaves a gap in the furrow.
+pub fn Game.has_lift(self) -> Bool { @phase is :lifting or not @furrow.is_unbroken() }
 
-  // Nothing else changes, so a lift that's due is still made.
-  claim identical(self, if result { (old self).in_kind(kind) } else { old self })
-
-  if kind == :full_harvest and @was_cut_short() { return false }
-  @kind = kind
-  true
+// Whether the game so far could have been played in the other kind. A switch never cancels a lift,
+// and never reopens a game, which would take back the last patch and its coins.
+pub fn Game.can_switch(self) -> Bool {
+  match @kind {
+    :full_harvest => not @has_lift()
+    :sudden_stop => not @was_cut_short()
+  }
 }
 
-pub spec fn Game.in_kind(self, kind: Kind) -> Game { Game { ..self, kind } }
+pub spec fn Game.in_kind(self, kind: Kind) -> Game {
+  require kind == :full_harvest or not @has_lift()
+
+  Game { ..self, kind }
+}
 
 // Takes some land out of play, and sells the sheaves on it.
 fn Game.reap(edit self, land: Parcel, cutter: Farmer?) {
@@ -555,16 +558,6 @@ pub proof fn a_switch_leaves_no_crop(before: Game, move: Move, after: Game) {
     same_land_same_play(cut.land(half), last.land, before.furrow)
     stuck_land_is_spent(cut.land(half), before.furrow)
     one_sheaf_to_a_square(last.land, before.sown, last.sheaves)
-  }
-}
-
-// Sudden stop never brings a lift. So in a game that's never been anything else, the furrow is one
-// unbroken line.
-pub proof fn sudden_stop_never_lifts(before: Game, move: Move, after: Game) {
-  require before.kind == :sudden_stop and before.allows(move) and leads_to(before, move, after)
-  claim after.phase is not :lifting
-  claim if before.phase is not :lifting and before.furrow.is_unbroken() {
-    after.furrow.is_unbroken()
   }
 }
 

@@ -260,40 +260,3 @@ test "no choice ends a Full harvest game while a step could go through a parcel 
     expect not every_post.any(post => has_way_through(last.land, game.furrow, post))
   }
 }
-
-fn switched(game: Game) -> Game {
-  var other = copy game
-  expect other.switch_to(game.kind.other())
-  other
-}
-
-test "a choice goes by the kind that the game has been switched to" {
-  lifting = switched(on_field_1(stuck_moves[..3], kind: :sudden_stop)).after(:keep(:right))
-  expect lifting.phase == :lifting and takings(lifting) == (40, 20)
-  ended = switched(on_field_1(stuck_moves[..3])).after(:keep(:right))
-  expect ended.phase == :over and takings(ended) == (325, 305)
-}
-
-test "a lift that's due is still made after a switch to Sudden stop" {
-  stuck = on_field_1(stuck_moves)
-  game = switched(stuck)
-  expect game.turn() == :poppy and game.legal_moves() == stuck.legal_moves()
-  expect game.after(:lift(:east)).turn() == :cornflower
-}
-
-test "a switch is only refused once Sudden stop has ended a game that Full harvest wouldn't have" (
-  number: FieldNumber,
-  seed: u32,
-) {
-  set_time_limit(120s)
-  for game in random_game(number, seed, :full_harvest) {
-    expect switched(switched(game)) == game
-    if game.phase is not :choosing(_) { continue }
-    for half in Half.all {
-      var stopped = switched(game).after(:keep(half))
-      is_refused = not stopped.switch_to(:full_harvest)
-      expect is_refused == (game.after(:keep(half)).phase == :lifting)
-      expect is_refused == (stopped.kind == :sudden_stop)
-    }
-  }
-}

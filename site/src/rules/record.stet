@@ -18,17 +18,38 @@ pub table Player | label: Str | depth: u8? {
 
 pub data Record {
   field: FieldNumber = 1,
-  // This is the kind that the game is now. One that was saved before there were kinds has none, and
-  // was played without lifts.
+  // A game that was saved before there were kinds has none, and was played without lifts.
   kind: Kind = :sudden_stop,
   poppy: Player = :person,
   cornflower: Player = :farmhand,
   moves: List<Move> = [],
-  // The indexes of the moves that were made while the game was of the other kind.
-  in_other_kind: List<Int> = [],
 }
 
-pub Record is Json
+pub Record is Json { removed = ["in_other_kind"] }
+
+// A game with a lift could once be switched to Sudden stop. Saves from then also have the indexes
+// of the moves that were made while the game was of the other kind.
+data Switches { in_other_kind: List<Int> = [] }
+Switches is Json
+
+pub fn read_save(text: Str) -> Record? {
+  record = try json.try_decode<Record>(text)
+  record.reopened((try json.try_decode<Switches>(text)).in_other_kind)
+}
+
+// A game that has a lift opens as Full harvest, whichever kind it was saved as.
+fn Record.reopened(self, in_other_kind: [Int]) -> Record {
+  claim result == Record { ..self, kind: result.kind }
+
+  if @kind == :full_harvest { return self }
+  harvest = Record { ..self, kind: :full_harvest }
+  positions = harvest.positions()
+  made = positions.size - 1
+
+  // A last choice that was made in Sudden stop ended the game, and brought no lift.
+  is_due = positions[made].phase is :lifting and in_other_kind.has(made - 1)
+  if is_due or not positions[made].furrow.is_unbroken() { harvest } else { self }
+}
 
 pub fn Record.player(self, farmer: Farmer) -> Player {
   if farmer == :poppy { @poppy } else { @cornflower }
@@ -38,48 +59,27 @@ pub fn Record.waits_for_person(self, game: Game) -> Bool {
   game.phase is not :over and @player(game.turn()) == :person
 }
 
-// The kind that the game was when the move with this index was made.
-fn Record.kind_at(self, index: Int) -> Kind {
-  if @in_other_kind.has(index) { @kind.other() } else { @kind }
-}
-
-// The game before any move, and after each one. Each move is made in the kind that it first was,
-// and each position is left in the current kind. This stops at a move that isn't allowed, which
-// only a record that's been tampered with has.
+// The game before any move, and after each one. This stops at a move that isn't allowed, which only
+// a record that's been tampered with has.
 pub fn Record.positions(self) -> List<Game> {
   claim 1 <= result.size <= @moves.size + 1
   claim result[0].sown == sow(@field) and result[0].furrow.steps() == 0
   claim result[0].harvests.is_empty() and every game in result { game.kind == @kind }
 
-  // The moves are made in order.
-  claim every i in 1..result.size {
-    kind = @kind_at(i - 1)
-    leads_to(result[i - 1].in_kind(kind), @moves[i - 1], result[i].in_kind(kind))
-  }
-
-  // None is dropped unless the rules refuse it, or it would cut a Full harvest game short.
-  claim if @moves.get(result.size - 1) is some(move) {
-    last = result[result.size - 1].in_kind(@kind_at(result.size - 1))
-    not last.allows(move) or (@kind == :full_harvest and last.after(move).was_cut_short())
-  }
+  // The moves are made in order, and none is dropped unless the rules refuse one.
+  claim every i in 1..result.size { leads_to(result[i - 1], @moves[i - 1], result[i]) }
+  claim if @moves.get(result.size - 1) is some(move) { not result[result.size - 1].allows(move) }
 
   // However it has been switched, a Full harvest game is never cut short.
   claim if @kind == :full_harvest {
     every game in result { not game.was_cut_short() }
   }
 
-  // In a Sudden stop game that's never been switched, the anchor is never lifted.
-  claim if @kind == :sudden_stop and @in_other_kind.is_empty() {
-    every game in result { game.phase is not :lifting and game.furrow.is_unbroken() }
-  }
-
   // These say exactly what each position is, for the proof that compares two records.
   claim identical(result[0].parcel, whole_field()) and identical(result[0].sown, sow(@field))
   claim identical(result[0].furrow, Furrow(gate)) and result[0].phase is :steering
   claim every i in 1..result.size {
-    before = result[i - 1].in_kind(@kind_at(i - 1))
-    before.allows(@moves[i - 1])
-      and identical(result[i], before.after(@moves[i - 1]).in_kind(@kind))
+    result[i - 1].allows(@moves[i - 1]) and identical(result[i], result[i - 1].after(@moves[i - 1]))
   }
 
   var game = Game(sow(@field), @kind)
@@ -87,44 +87,32 @@ pub fn Record.positions(self) -> List<Game> {
   for at, move in @moves {
     invariant positions.size == at + 1 and identical(positions[at], game)
 
-    if not (game.switch_to(@kind_at(at)) and game.play(move) and game.switch_to(@kind)) { break }
+    if not game.play(move) { break }
     positions.push(game)
   }
 
   positions
 }
 
-// The same game with only its first moves. It stays the kind that it is now, and so is its next
-// move.
+// The same game with only its first moves. It stays the kind that it is now.
 pub fn Record.up_to(self, count: Int) -> Record {
   require 0 <= count <= @moves.size
-  claim result == Record { ..self, moves: @moves[..count], in_other_kind: result.in_other_kind }
-  claim every i: Int {
-    result.kind_at(i) == if i < count { @kind_at(i) } else { @kind }
-  }
 
-  Record { ..self, moves: @moves[..count], in_other_kind: @in_other_kind.filter(i => i < count) }
+  Record { ..self, moves: @moves[..count] }
 }
 
 // The same game in the other kind, or none if the rules refuse the switch.
 pub fn Record.switched(self, positions: [Game]) -> Record? {
   require 1 <= positions.size <= @moves.size + 1
-  claim (result is none)
-    == (@kind == :sudden_stop and positions[positions.size - 1].was_cut_short())
-
-  // It has the same field, players and moves, and each of those is still of the kind that it was.
+  claim (result is none) == not positions[positions.size - 1].can_switch()
   claim if result is some(other) {
     other.kind != @kind
-      and (other.field, other.poppy, other.cornflower) == (@field, @poppy, @cornflower)
-      and other.moves == @moves[..positions.size - 1]
-      and every i in 0..other.moves.size { other.kind_at(i) == @kind_at(i) }
+      and other == Record { ..self, kind: other.kind, moves: @moves[..positions.size - 1] }
   }
 
   made = positions.size - 1
-  var game = copy positions[made]
-  if not game.switch_to(@kind.other()) { return none }
-  in_other_kind = List.filled_by(made, i => i).filter(i => not @in_other_kind.has(i))
-  Record { ..self, kind: game.kind, moves: @moves[..made], in_other_kind }
+  if not positions[made].can_switch() { return none }
+  Record { ..@up_to(made), kind: @kind.other() }
 }
 
 // Goes back to just before the last move that a person made, or is none if nobody has made one.
@@ -137,7 +125,7 @@ pub fn Record.undone(self, positions: [Game]) -> Record? {
   claim if result is some(earlier) {
     kept = earlier.moves.size
     kept < made
-      and earlier == @up_to(kept)
+      and earlier == Record { ..self, moves: @moves[..kept] }
       and every i in kept..made { @waits_for_person(positions[i]) == (i == kept) }
   }
 

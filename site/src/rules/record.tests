@@ -1,6 +1,8 @@
 import random
-import ./game { each_kind, stuck_moves }
+import ./game { Phase, each_kind, random_game, short_harvest_moves, stuck_moves }
 import ./grid { Heading }
+import ./harvest { Harvest }
+import ./parcel { Parcel }
 
 test "a record is replayed as far as its first illegal move" {
   record = Record {
@@ -69,35 +71,75 @@ fn after_switch(record: Record) -> Record {
   record.switched(record.positions()) else panic("the switch was refused")
 }
 
-test "a lift outlasts a switch to Sudden stop, and an undo takes back the lift but not the switch" {
-  record = after_switch(Record { kind: :full_harvest, moves: stuck_moves + [Move.lift(:east)] })
-  expect record.positions().size == 6 and latest(record).kind == :sudden_stop
+fn is_refused(record: Record) -> Bool { record.switched(record.positions()) is none }
 
-  earlier = record.undone(record.positions()) else panic("Poppy made the lift")
-  expect latest(earlier).kind == :sudden_stop and latest(earlier).phase == :lifting
+fn takings(game: Game) -> (Int, Int) { (game.coins(:poppy), game.coins(:cornflower)) }
+
+fn after_switch_and_choice(kind: Kind) -> Game {
+  latest(Record { ..after_switch(Record { kind, moves: stuck_moves[..3] }), moves: stuck_moves })
+}
+
+test "a choice goes by the kind that the game has been switched to" {
+  lifting = after_switch_and_choice(:sudden_stop)
+  expect lifting.phase == :lifting and takings(lifting) == (40, 20)
+  ended = after_switch_and_choice(:full_harvest)
+  expect ended.phase == :over and takings(ended) == (325, 305)
+}
+
+test "a switch to Sudden stop is refused from the choice that brings a lift, to the game's end" {
+  for count in 0..=short_harvest_moves.size {
+    record = Record { kind: :full_harvest, moves: short_harvest_moves[..count] }
+    expect is_refused(record) == (count >= 3)
+  }
 }
 
 test "a choice that's taken back is made again in the current kind" {
-  record = after_switch(Record { kind: :full_harvest, cornflower: :person, moves: stuck_moves })
+  moves: List<Move> = [:steer(:north_east), :steer(:north), :steer(:south_west), :keep(:left)]
+  record = after_switch(Record { kind: :full_harvest, cornflower: :person, moves })
   earlier = record.undone(record.positions()) else panic("Cornflower made the choice")
   expect latest(Record { ..earlier, moves: stuck_moves }).phase == :over
 }
 
 test "a record can't make a Full harvest game of one that was cut short" {
   ended = Record { moves: stuck_moves }
-  expect ended.switched(ended.positions()) is none
-  tampered = Record { ..ended, kind: :full_harvest, in_other_kind: [0, 1, 2, 3] }
-  expect latest(tampered).phase is :choosing(_)
+  expect is_refused(ended)
+  expect latest(Record { ..ended, kind: :full_harvest }).phase == :lifting
 }
 
 test "a switch can't bring back the moves after one that was refused" {
-  record = Record { moves: [:steer(:east), :lift(:north), :steer(:east)], in_other_kind: [-1, 9] }
-  expect after_switch(record)
-    == Record { kind: :full_harvest, moves: [:steer(:east)], in_other_kind: [0] }
+  record = Record { moves: [:steer(:east), :lift(:north), :steer(:east)] }
+  expect after_switch(record) == Record { kind: :full_harvest, moves: [:steer(:east)] }
 }
 
-// The model keeps every position as it was played, and never plays a record back.
-test "through any moves, switches and undos, a record plays back to the game that was played" (
+test "Sudden stop only refuses a switch once it has ended a game that Full harvest wouldn't have" (
+  field: FieldNumber,
+  seed: u32,
+) {
+  set_time_limit(120s)
+  games = random_game(field, seed, :sudden_stop)
+  var record = Record { field }
+  for i in 1..games.size {
+    (before, game) = (games[i - 1], games[i])
+    expect before.can_switch()
+    move = before.legal_moves().first_where(it => before.after(it) == game) else panic("no move")
+    if before.phase is :choosing(_) {
+      harvest = latest(after_switch(record))
+      for choice in before.legal_moves() {
+        expect before.after(choice).can_switch() == (harvest.after(choice).phase != :lifting)
+      }
+    }
+
+    record.moves.push(move)
+  }
+}
+
+// All that a game has, apart from its kind.
+fn land_and_coins(game: Game) -> (Furrow, Parcel, List<Harvest>, Int, Phase) {
+  (game.furrow, game.parcel, game.harvests, game.price, game.phase)
+}
+
+// The model keeps every position as it was first played, and never plays an earlier move again.
+test "through any moves, switches, undos and reloads, a record is the game that was played" (
   field: FieldNumber,
   seed: u32,
 ) {
@@ -106,19 +148,58 @@ test "through any moves, switches and undos, a record plays back to the game tha
   var record = Record { field, kind: each_kind(), cornflower: :person }
   var played: List<Game> = [Game(sow(field), record.kind)]
   for _ in 0..40 {
-    (positions, game) = (record.positions(), played[played.size - 1])
-    expect positions == played
+    positions = record.positions()
+    game = positions[positions.size - 1]
+    expect positions.map(land_and_coins) == played.map(land_and_coins)
+    expect read_save(json.encode(record)) == record
+    has_lift = played.any(it => it.phase == :lifting)
+    if record.kind == :sudden_stop { expect not has_lift }
+    if record.kind == :full_harvest { expect is_refused(record) == has_lift }
+
     roll = rng.below(6)
     if roll == 0 and record.undone(positions) is some(earlier) {
       record = earlier
       _ = played.pop()
     } else if roll <= 2 and record.switched(positions) is some(other) {
       expect after_switch(other) == record and other.moves_since(record) is none
-      for edit it in played { expect it.switch_to(record.kind.other()) }
       record = other
     } else if rng.choice(game.legal_moves()) is some(move) {
       record.moves.push(move)
       played.push(game.after(move))
     }
+  }
+}
+
+// A save from when a game with a lift could be switched.
+pub fn old_save(record: Record, in_other_kind: List<Int>) -> Text {
+  start = json.encode(record).strip_suffix("}") else panic("a record is an object")
+  "{start},\"in_other_kind\":{json.encode(in_other_kind)}}"
+}
+
+// The model plays as that page did, when each choice went by the kind of its moment.
+test "an old save keeps all its moves, and only changes its kind if it's Sudden stop with a lift" (
+  field: FieldNumber,
+  seed: u32,
+) {
+  set_time_limit(120s)
+  var rng = random.new(seed)
+  var game = Game(sow(field), :full_harvest)
+  var moves = List<Move>(), kinds = List<Kind>(), has_lift = false
+  for _ in 0..20 {
+    move = rng.choice(game.legal_moves()) else return
+    game = game.after(move)
+    moves.push(move)
+    kinds.push(if rng.chance(0.7) { :full_harvest } else { :sudden_stop })
+    is_cut_short = game.phase == :lifting and kinds.last() == Kind.sudden_stop
+    has_lift = has_lift or (game.phase == :lifting and not is_cut_short)
+    for kind in Kind.all {
+      if is_cut_short and kind == :full_harvest { continue }
+      in_other_kind = List.filled_by(moves.size, i => i).filter(i => kinds[i] != kind)
+      opened = Record { field, kind: if has_lift { :full_harvest } else { kind }, moves }
+      expect read_save(old_save(Record { field, kind, moves }, in_other_kind)) == opened
+      expect opened.positions().size == moves.size + 1
+    }
+
+    if is_cut_short { return }
   }
 }

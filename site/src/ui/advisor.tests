@@ -259,18 +259,20 @@ test "the computer chooses by the new kind, even if it had already picked the ot
 }
 
 test "a switch takes away the computer's reason, and play doesn't bring it back" {
-  tab = open_saved(Record { kind: :full_harvest, moves: stuck_moves[..3] })
-  expect becomes_true(5s, () => remark(tab).starts_with("Cornflower chose the last harvest."))
+  tab = open_saved(Record { moves: [:steer(:north_east), :steer(:north_east), :steer(:north)] })
+  expect becomes_true(5s, () => headline(tab) == "Poppy, steer the anchor")
+  expect remark(tab).starts_with("Cornflower chose the last harvest.")
   tab.press("k")
   expect remark(tab) == ""
-  tab.click("Lift east")
+  tab.click(css(":nth-child(1 of .post)"))
   expect remark(tab) == ""
 }
 
-test "the hint and the computer still make a lift that was due before a switch to Sudden stop" {
+test "a refused switch leaves the hint and the computer to make the lift that's due" {
   tab = open_saved(full_harvest(two_post_moves))
-  tab.press("k")
   expect hinted(tab).starts_with("Lift ")
+  tab.press("k")
+  expect tab.count(css(".hinted")) == 1
 
   save(tab, Record { ..full_harvest(two_post_moves), poppy: :farmhand })
   tab.press("k")

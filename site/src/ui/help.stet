@@ -64,7 +64,7 @@ pub view Help(on.close) {
       for kind in Kind.all { <li><b>"{kind.label}. "</b>{words.explanation(kind)}</li> }
     </ul>
     <p>
-      "To switch this game to the other kind, press the kind's name beside the field's number, or K. Play goes on from the same position, and a lift that's already due is still made. A switch isn't a move, so Undo leaves it alone. It's too late once Sudden stop has ended a game that a lift would have kept going, unless you undo that ending."
+      "To switch this game to the other kind, press the kind's name beside the field's number, or K. Play goes on from the same position. A switch isn't a move, so Undo leaves it alone. A game with a lift can't become Sudden stop. It's too late once Sudden stop has ended a game that a lift would have kept going, unless you undo that ending."
     </p>
     <h3>"Lifts, in Full harvest"</h3>
     <ul>

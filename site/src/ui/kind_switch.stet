@@ -16,6 +16,8 @@ pub view KindSwitch() {
     data-tip={
       if session.can_switch {
         "{@offer}, without starting over"
+      } else if @kind == :full_harvest {
+        "A game with a lift can't become Sudden stop"
       } else {
         "It's too late to switch, since a stuck anchor has ended this game"
       }

@@ -3,8 +3,8 @@ import ../helpers {
   click_all, full_harvest, headline, open_game, open_page, open_saved, post_labels, save,
   saved_moves, scores, shown_kind, storage_key,
 }
-import ../rules/game { Move, short_harvest_moves, stuck_moves }
-import ../rules/record { Record }
+import ../rules/game { Move, long_game_moves, short_harvest_moves, stuck_moves }
+import ../rules/record { Record, old_save }
 
 with test_tabs
 
@@ -103,28 +103,19 @@ fn game_shown(tab: BrowserTab) -> List<Text> {
   tab.texts(css(".scores, .prompt h2, tbody tr")) + post_labels(tab) + [tab.name_of(css("canvas"))]
 }
 
-test "a switch to Sudden stop changes nothing before, during or after a lift, even with a reload" {
+test "K changes nothing but the kind before a lift, and nothing at all after, even with a reload" {
   set_time_limit(120s)
   tab = open_page()
   for count in 2..=short_harvest_moves.size {
     save(tab, full_harvest(short_harvest_moves[..count]))
     before = game_shown(tab)
-    for kind in ["Sudden stop", "Full harvest"] {
+    for kind in [if count == 2 { "Sudden stop" } else { "Full harvest" }, "Full harvest"] {
       tab.press("k")
       expect shown_kind(tab) == kind and game_shown(tab) == before
       tab.reload()
       expect shown_kind(tab) == kind and game_shown(tab) == before
     }
   }
-}
-
-test "undo goes back through a lift and its choice, which then ends a Sudden stop game" {
-  tab = open_saved(full_harvest(stuck_moves + [Move.lift(:east)]))
-  click_switch(tab)
-  tab.click("Undo")
-  expect headline(tab) == "Poppy, lift the anchor" and shown_kind(tab) == "Sudden stop"
-  click_all(tab, ["Undo", "Keep half 2"])
-  expect headline(tab) == "Poppy wins, 325 to 305"
 }
 
 test "a game that Sudden stop cut short says why it can't switch, until that's undone" {
@@ -143,13 +134,16 @@ test "a game that Sudden stop cut short says why it can't switch, until that's u
   expect headline(tab) == "Poppy, lift the anchor"
 }
 
-test "a replay keeps its place through a switch, and still has its lift" {
-  tab = open_saved(full_harvest(short_harvest_moves))
-  tab.type("Move", "4")
-  before = game_shown(tab)
-  click_switch(tab)
-  expect shown_kind(tab) == "Sudden stop" and game_shown(tab) == before
-  expect tab.is_visible("This is the field after move 4 of 6.")
+test "a replay keeps its place through a switch, and through one that a later lift refuses" {
+  tab = open_page()
+  for (moves, kind) in [(long_game_moves, "Sudden stop"), (short_harvest_moves, "Full harvest")] {
+    save(tab, full_harvest(moves))
+    tab.type("Move", "2")
+    before = game_shown(tab)
+    click_switch(tab)
+    expect shown_kind(tab) == kind and game_shown(tab) == before
+    expect tab.is_visible("This is the field after move 2 of {moves.size}.")
+  }
 }
 
 test "a game with a lift, due or made, can't become Sudden stop until its choice is undone" {
@@ -171,11 +165,10 @@ test "a game with a lift, due or made, can't become Sudden stop until its choice
   expect headline(tab) == "Poppy wins, 325 to 305"
 }
 
-// Opens a save from when any Full harvest game could be switched. That listed the moves that were
-// made in the other kind.
 fn open_old_switch(moves: List<Move>, in_other_kind: List<Int>) -> BrowserTab {
   tab = open_page()
-  save(tab, Record { kind: :sudden_stop, cornflower: :person, moves, in_other_kind })
+  record = Record { kind: :sudden_stop, cornflower: :person, moves }
+  tab.store(:local, storage_key, old_save(record, in_other_kind))
   tab.reload()
   tab
 }

@@ -18,10 +18,4 @@ proof fn same_positions(
 
   if last == 0 { return }
   same_positions(record, other, before, after, last - 1)
-
-  // Both records make the next move from the same position and in the same kind, and neither stops.
-  (move, kind) = (record.moves[last - 1], record.kind_at(last - 1))
-  prove other.moves[last - 1] == move and other.kind_at(last - 1) == kind
-  prove if other.kind == :full_harvest { not before[last].was_cut_short() }
-  prove identical(before[last], before[last - 1].in_kind(kind).after(move).in_kind(record.kind))
 }
