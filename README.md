@@ -73,18 +73,18 @@ The proofs are about the rules and the search. The page that passes them each mo
 These hold for every game. The claims are in site/src/rules.
 
 - Just the moves under "The rules" are allowed, and any other changes nothing. A game that isn't over always has a move, and no game goes on for ever.
-- The furrow is made of single steps. The first is from the west hedge, and each later one from the hedge or the furrow. It never retraces itself or crosses itself between posts. A move that's made in Sudden stop never brings a lift, and in a Sudden stop game that's never been switched, the furrow is one unbroken line.
+- The furrow is made of single steps. The first is from the west hedge, and each later one from the hedge or the furrow. It never retraces itself or crosses itself between posts. A Sudden stop game never has a lift, made or due, and its furrow is one unbroken line, whatever was switched, undone or reloaded.
 - A step splits the parcel exactly when it reaches the hedge or the furrow. The furrow then runs along every edge that the halves share, and each half is one piece that isn't empty. After any other step, the parcel is still in one piece.
 - Poppy steers first, and each step passes the turn. A choice harvests the other half, with the chooser's rival as its cutter.
 - The game ends exactly when the half that's kept has no sheaves, or has neither a step nor a lift, and that half then pays nobody double. Otherwise it stays in play.
 - A lift comes exactly when a Full harvest game's kept half has a sheaf, no step and a post to lift to. The cutter makes it, and the chooser then has a step. It changes no furrow, land, coins or price.
 - A Full harvest game never ends with a sheaf in a last parcel that a step from any post could go through, and that parcel has one sheaf at most. That holds for one that was switched after it ended, too.
-- A switch changes the kind and nothing else. The field, players and moves are the same, and playing those moves back gives the same position after each. A switch is refused exactly when a Sudden stop game has ended with a sheaf in a last parcel that a step could go through.
+- A switch changes the kind and nothing else. The field, players and moves are the same, and playing those moves back gives the same position after each. A switch is refused exactly when a Full harvest game has had a choice that brought a lift, or Sudden stop has ended a game where Full harvest would have lifted the anchor.
 - Every sheaf is either standing or in exactly one harvest, and none is standing when the game ends. A harvest is never changed afterward.
 - Each harvest, including the last parcel, sells at 20 less one for each earlier harvest that had a sheaf, and never under 1. It pays each farmer that price for each of their own sheaves, twice that if they cut it, and nothing for the rival's.
 - A farmer's total is the sum of those payments. The farmer with more coins leads, or has won, and equal totals are a draw.
 - Every field has 16 sheaves for each farmer, no two in a square, and its south mirrors its north with the owners swapped.
-- A saved game is played back on its own field, each move in the kind that it was made in. Playback only stops early at a move that the rules refuse, or that would end a Full harvest game too soon.
+- A saved game is played back on its own field, and only stops early at a move that the rules refuse. Which kind an old save opens as is only tested.
 - Undo goes back to just before a person's last move, and keeps the current kind. Telling a person's turn from the computer's is only tested.
 - The forecast for a half's card is what keeping that half really brings: the other half's sale, the sheaves that stay, and the position that follows.
 
@@ -107,7 +107,8 @@ One thing is proved of the picture: drawing a harvest's buttons asks for one at 
 - That left, right and the compass points are the right way round.
 - The search as it's built. It's compared with plain minimax on the real rules, up to four steps deep in random games of both kinds, and at 5, 8 and 11 steps in three small Sudden stop endings. Its moves go through the real rules like anyone's.
 - The page: that it plays or hints the move that the search picked, what it says about that, its figures, the colors at chosen points of the canvas, the keys, undo, replay, saving, which kind a first visit and an old save get, two tabs at once, and windows from 320 to 1920 pixels wide. At 390 by 800, the field and both cards fit without scrolling.
-- The switch on the page: its button, tooltip and key, that the cards, the hint and the computer follow it at once, and that a hint or a reason for the other kind goes. That it's refused just where Full harvest would have lifted the anchor is tried in random games.
+- The switch on the page: its button, tooltip and key, that the cards, the hint and the computer follow it at once, and that a hint or a reason for the other kind goes.
+- That an old save opens with all its moves, and only changes its kind if it's Sudden stop with a lift. That's tried in random games that were switched at any move.
 - That the anchor swings through the air in a lift, with no furrow drawn under it, and that pointing at a lift shows the rival's steps.
 - That the picture comes back after the browser has wiped its canvases, which test/wiped-canvas.py does at each move of one game.
 - The numbers that reach the canvas. test/painted-numbers.py plays one game in the built page, and reads the text, place and color of each button, half and barn's takings, and then of a hint's numbers. How it all looks was checked by eye.

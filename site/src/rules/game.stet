@@ -43,6 +43,10 @@ pub type Game {
 }
   // A Sudden stop game never has a lift, made or due, so its furrow is one unbroken line.
   claim if @kind == :sudden_stop { @phase is not :lifting and @furrow.is_unbroken() }
+  // While a choice or a lift is due, the anchor stands at the end of the last step.
+  claim if @phase is :choosing(_) | :lifting {
+    @furrow.lines.last() is some(line) and line.to == @furrow.tip()
+  }
   // No two sheaves stand in the same place.
   claim @sown.all_distinct(sheaf => sheaf.wedge)
   // Each wedge of the field is either in play or in exactly one harvest.
@@ -558,6 +562,30 @@ pub proof fn a_switch_leaves_no_crop(before: Game, move: Move, after: Game) {
     same_land_same_play(cut.land(half), last.land, before.furrow)
     stuck_land_is_spent(cut.land(half), before.furrow)
     one_sheaf_to_a_square(last.land, before.sown, last.sheaves)
+  }
+}
+
+// A choice cuts a game short just where Sudden stop ends it and Full harvest would lift the anchor.
+pub proof fn cut_short_instead_of_a_lift(before: Game, half: Half, after: Game) {
+  require made_choice(before, half, after)
+  claim if before.phase is :choosing(cut) {
+    in_full = phase_after_keeping(cut.land(half), before.furrow, before.sown, :full_harvest)
+    after.was_cut_short() == (before.kind == :sudden_stop and in_full is :lifting)
+  }
+
+  if before.phase is :choosing(cut)
+      and after.phase is :over
+      and after.harvests.last() is some(last) {
+    land = cut.land(half)
+    halves_are_enclosed(before)
+    same_land_same_play(land, last.land, before.furrow)
+    prove every sheaf in before.sown { last.sheaves.has(sheaf) == land.has(sheaf.wedge) }
+    if not last.sheaves.is_empty() {
+      prove before.sown.has(last.sheaves[0]) and land.has(last.sheaves[0].wedge)
+      if not any heading: Heading { may_lift(land, before.furrow, heading) } {
+        stuck_land_is_spent(land, before.furrow)
+      }
+    }
   }
 }
 

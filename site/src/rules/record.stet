@@ -1,7 +1,10 @@
 // A game as it's written down: which field and kind, who is playing, and the moves so far.
 import json { Json }
 import ./furrow { Furrow }
-import ./game { Game, Kind, Move, gate, leads_to }
+import ./game {
+  Game, Kind, Move, a_lift_is_for_good, a_move_ignores_the_kind, full_harvest_leaves_no_crop, gate,
+  leads_to,
+}
 import ./grid { whole_field }
 import ./harvest { Farmer }
 import ./sowing { FieldNumber, sow }
@@ -75,11 +78,18 @@ pub fn Record.positions(self) -> List<Game> {
     every game in result { not game.was_cut_short() }
   }
 
+  // A game has a lift from the choice that brings its first one, to the end.
+  claim every i, game in result {
+    game.has_lift() == any earlier in 0..=i { result[earlier].phase is :lifting }
+  }
+
   // These say exactly what each position is, for the proof that compares two records.
   claim identical(result[0].parcel, whole_field()) and identical(result[0].sown, sow(@field))
   claim identical(result[0].furrow, Furrow(gate)) and result[0].phase is :steering
   claim every i in 1..result.size {
-    result[i - 1].allows(@moves[i - 1]) and identical(result[i], result[i - 1].after(@moves[i - 1]))
+    result[i - 1].allows(@moves[i - 1])
+      and result[i - 1].after(@moves[i - 1]) returns _
+      and identical(result[i], result[i - 1].after(@moves[i - 1]))
   }
 
   var game = Game(sow(@field), @kind)
@@ -88,6 +98,11 @@ pub fn Record.positions(self) -> List<Game> {
     invariant positions.size == at + 1 and identical(positions[at], game)
 
     if not game.play(move) { break }
+    proof a_lift_is_for_good(positions[at], move, game)
+    proof if @kind == :full_harvest and game.phase is :over {
+      full_harvest_leaves_no_crop(positions[at], move, game)
+    }
+
     positions.push(game)
   }
 

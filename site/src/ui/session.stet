@@ -5,7 +5,13 @@ import ../rules/record { Record, read_save }
 
 const first_game = Record { kind: :full_harvest }
 
-live saved = storage.slot("anchor-in-the-wheat", first_game, from_text: read_save, on.outside_change: look_away())
+live saved = storage.slot(
+  "anchor-in-the-wheat",
+  first_game,
+  from_text: read_save,
+  on.outside_change: look_away(),
+)
+
 var pointed_at: Move? = none
 var rewound: (Record, Int)? = none
 

@@ -148,3 +148,37 @@ pub spec fn leads_to(before: Game, move: Move, after: Game) -> Bool {
     :lift(heading) => made_lift(before, heading, after)
   }
 }
+
+// A lift always leaves a gap in the furrow, and nothing else does.
+pub proof fn a_lift_is_for_good(before: Game, move: Move, after: Game) {
+  require before.allows(move) and leads_to(before, move, after)
+  claim after.has_lift() == (before.has_lift() or after.phase is :lifting)
+
+  unfold leads_to(before, move, after)
+  if move is :lift(_) {
+    last = after.furrow.steps() - 1
+    prove before.furrow.lines[last].to == before.furrow.tip()
+    prove after.furrow.lines[last].to != after.furrow.start_of(last + 1)
+  }
+}
+
+// The kind only matters to a choice that leaves the anchor stuck, with a post to lift to.
+pub proof fn a_move_ignores_the_kind(game: Game, move: Move, other: Game) {
+  require not game.has_lift() and identical(other, game.in_kind(game.kind.other()))
+  claim if game.after(move) returns next and other.after(move) returns same and next.can_switch() {
+    not next.has_lift() and identical(same, next.in_kind(other.kind))
+  }
+
+  maps_go_by_entries()
+  if game.after(move) returns next and other.after(move) returns same and next.can_switch() {
+    a_lift_is_for_good(game, move, next)
+    unfold leads_to(game, move, next)
+    unfold leads_to(other, move, same)
+    if move is :keep(half) {
+      cut_short_instead_of_a_lift(game, half, next)
+      prove same.phase == next.phase
+      prove identical(same.parcel, next.parcel)
+      prove identical(same.harvests, next.harvests)
+    }
+  }
+}

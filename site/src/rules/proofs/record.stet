@@ -18,4 +18,10 @@ proof fn same_positions(
 
   if last == 0 { return }
   same_positions(record, other, before, after, last - 1)
+
+  // Both records make the next move from the same position, and it brings no lift in either kind.
+  prove if last < before.size - 1 { before[last].phase is not :over }
+  prove before[last].can_switch()
+  prove last < after.size
+  a_move_ignores_the_kind(before[last - 1], record.moves[last - 1], after[last - 1])
 }
