@@ -154,10 +154,9 @@ pub proof fn a_lift_is_for_good(before: Game, move: Move, after: Game) {
   require before.allows(move) and leads_to(before, move, after)
   claim after.has_lift() == (before.has_lift() or after.phase is :lifting)
 
-  unfold leads_to(before, move, after)
+  // The gap is between the end of the last step and the post where the anchor comes down.
   if move is :lift(_) {
     last = after.furrow.steps() - 1
-    prove before.furrow.lines[last].to == before.furrow.tip()
     prove after.furrow.lines[last].to != after.furrow.start_of(last + 1)
   }
 }
@@ -169,15 +168,11 @@ pub proof fn a_move_ignores_the_kind(game: Game, move: Move, other: Game) {
     not next.has_lift() and identical(same, next.in_kind(other.kind))
   }
 
-  maps_go_by_entries()
   if game.after(move) returns next and other.after(move) returns same and next.can_switch() {
     a_lift_is_for_good(game, move, next)
-    unfold leads_to(game, move, next)
-    unfold leads_to(other, move, same)
     if move is :keep(half) {
       cut_short_instead_of_a_lift(game, half, next)
       prove same.phase == next.phase
-      prove identical(same.parcel, next.parcel)
       prove identical(same.harvests, next.harvests)
     }
   }

@@ -22,6 +22,5 @@ proof fn same_positions(
   // Both records make the next move from the same position, and it brings no lift in either kind.
   prove if last < before.size - 1 { before[last].phase is not :over }
   prove before[last].can_switch()
-  prove last < after.size
   a_move_ignores_the_kind(before[last - 1], record.moves[last - 1], after[last - 1])
 }
