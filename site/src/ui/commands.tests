@@ -99,6 +99,10 @@ test "the rules explain lifts, both kinds of game and the switch" {
     "Sudden stop. A stuck anchor ends",
     "The cutter must lift",
     "To switch this game to the other kind",
+    "A game with a lift, made or due, can't become Sudden stop",
+    "A Sudden stop game that a stuck anchor has ended can't become Full harvest",
+    "Where a person plays, Undo",
+    "Between two computers, start a New game",
   ] {
     expect tab.has_text(css("dialog"), words)
   }

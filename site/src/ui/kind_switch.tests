@@ -1,4 +1,4 @@
-import test_tabs { BrowserTab, css, wait }
+import test_tabs { BrowserTab, becomes_true, css, open_blank_tab, wait }
 import ../helpers {
   click_all, full_harvest, headline, open_game, open_page, open_saved, post_labels, save,
   saved_moves, scores, shown_kind, storage_key,
@@ -197,4 +197,55 @@ test "a Sudden stop save that ended after a lift opens as Full harvest, with ano
 test "a save that was switched before its last choice stays a Sudden stop game that's over" {
   tab = open_old_switch(stuck_moves, [0, 1, 2])
   expect shown_kind(tab) == "Sudden stop" and headline(tab) == "Poppy wins, 325 to 305"
+}
+
+// It only counts in a live region, which is what a screen reader announces.
+fn refusal(tab: BrowserTab) -> Text { tab.texts(css("[role=status] .refusal")).join("") }
+
+fn shows_refusal(tab: BrowserTab, window_height: Int) -> Bool {
+  box = tab.bounding_box(css(".refusal"))
+  box.height > 0.0 and box.y >= 0.0 and box.y + box.height <= F64(window_height)
+}
+
+const lift_refusal = "A game with a lift can't become Sudden stop. To switch, Undo the choice that brought the first lift."
+
+test "K says that a game with a lift can't switch, until the next move, and then says it again" {
+  tab = open_saved(full_harvest(stuck_moves))
+  expect refusal(tab) == ""
+  tab.press("k")
+  expect refusal(tab) == lift_refusal
+  tab.click("Lift east")
+  expect refusal(tab) == ""
+  tab.press("k")
+  expect refusal(tab) == lift_refusal
+}
+
+test "a tap on a phone says that a stuck anchor has ended the game, until that's undone" {
+  tab = open_blank_tab()
+  tab.add_touch_screen()
+  tab.resize(390, 800)
+  tab.visit("/")
+  save(tab, Record { cornflower: :person, moves: short_harvest_moves[..3] })
+  expect headline(tab) == "Cornflower wins, 640 to 319"
+  tab.tap(css(".kind-switch"))
+  expect refusal(tab)
+    == "It's too late to switch, since a stuck anchor has ended this game. Undo that ending first."
+  expect shows_refusal(tab, 800)
+
+  tab.tap("Undo")
+  expect refusal(tab) == ""
+  tab.tap(css(".kind-switch"))
+  tab.tap("Keep half 1")
+  expect shown_kind(tab) == "Full harvest" and scores(tab) == ["300", "19", "640"]
+  expect headline(tab) == "Cornflower, lift the anchor"
+  expect post_labels(tab) == ["Lift south-east", "Lift south"]
+}
+
+test "between two computers, a refusal points to New game and not to Undo" {
+  set_time_limit(120s)
+  tab = open_game("farmhand", "farmhand")
+  expect becomes_true(2m, () => headline(tab) == "Poppy wins, 294 to 293")
+  tab.press("k")
+  expect refusal(tab)
+    == "It's too late to switch, since a stuck anchor has ended this game. For Full harvest, start a New game."
 }
