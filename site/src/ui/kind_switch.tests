@@ -1,10 +1,10 @@
 import test_tabs { BrowserTab, becomes_true, css, open_blank_tab, wait }
 import ../helpers {
   click_all, full_harvest, headline, open_game, open_page, open_saved, post_labels, save,
-  saved_moves, scores, shown_kind, storage_key,
+  saved_moves, scores, shown_kind, storage_key, windows,
 }
 import ../rules/game { Move, long_game_moves, short_harvest_moves, stuck_moves }
-import ../rules/record { Record, old_save }
+import ../rules/record { Player, Record, old_save }
 
 with test_tabs
 
@@ -248,4 +248,109 @@ test "between two computers, a refusal points to New game and not to Undo" {
   tab.press("k")
   expect refusal(tab)
     == "It's too late to switch, since a stuck anchor has ended this game. For Full harvest, start a New game."
+}
+
+fn saved_text(tab: BrowserTab) -> Text? { tab.stored(:local, storage_key) }
+
+// These have no lift, one that's due, one that's made, and one in a finished game. The last is cut
+// short.
+const games_to_switch: List<Record> = [
+  full_harvest(stuck_moves[..3]),
+  full_harvest(stuck_moves),
+  full_harvest(short_harvest_moves[..5]),
+  full_harvest(short_harvest_moves),
+  Record { moves: stuck_moves },
+]
+
+test "whoever plays, a press either switches or says why not, and what it advises then works" {
+  set_time_limit(5m)
+  (poppy, cornflower) = (each(Player.person, :farmhand), each(Player.person, :farmhand))
+  tab = open_page()
+  for game in games_to_switch {
+    for is_click in [false, true] {
+      save(tab, Record { ..game, poppy, cornflower })
+      (shown, saved) = (game_shown(tab), saved_text(tab))
+      if is_click { click_switch(tab) } else { tab.press("k") }
+      expect game_shown(tab) == shown
+      advice = refusal(tab)
+      expect advice.is_empty() == (shown_kind(tab) != game.kind.label)
+      if advice.is_empty() { continue }
+
+      expect saved_text(tab) == saved
+      expect advice.contains("Undo") == [poppy, cornflower].has(:person)
+      expect advice.contains("New game") != advice.contains("Undo")
+      while refusal(tab).contains("Undo") {
+        expect tab.is_enabled("Undo")
+        for key in ["u", "k"] { tab.press(key) }
+      }
+
+      if advice.contains("New game") {
+        click_all(tab, [
+          "New game",
+          css("input[value={game.kind.other().name}]"),
+          "Drop the anchor",
+        ])
+      }
+
+      expect shown_kind(tab) == game.kind.other().label and refusal(tab) == ""
+      wait(1s)
+    }
+  }
+}
+
+test "a refusal's words outlast a hint, a replay, the dialogs and a second press" {
+  set_time_limit(120s)
+  is_over = each(false, true)
+  tab = open_saved(full_harvest(if is_over { short_harvest_moves } else { stuck_moves }))
+  tab.press("k")
+  tab.click(if is_over { "Replay" } else { "Hint" })
+  for key in ["?", "escape", "n", "escape", "k", "a", "tab"] {
+    tab.press(key)
+    wait(2s)
+    expect refusal(tab) == lift_refusal
+  }
+}
+
+test "a refusal's words go with the computer's move, and with another tab's" {
+  set_time_limit(120s)
+  tab = open_saved(Record { ..full_harvest(stuck_moves), poppy: :farmhand })
+  tab.press("k")
+  expect refusal(tab) == lift_refusal
+  expect becomes_true(5s, () => headline(tab) == "Cornflower, steer the anchor")
+  expect refusal(tab) == ""
+
+  tab.press("k")
+  expect refusal(tab) == lift_refusal
+  second = open_page()
+  second.click(css(":nth-child(1 of .post)"))
+  expect refusal(tab) == ""
+}
+
+test "K brings a refusal's words into view in any window, however far it has scrolled" {
+  set_time_limit(120s)
+  tab = open_saved(full_harvest(short_harvest_moves))
+  for (width, height) in windows {
+    tab.resize(width, height)
+    tab.focus("New game")
+    tab.press("k")
+    expect refusal(tab) == lift_refusal and shows_refusal(tab, height)
+    expect not tab.overflows_horizontally(css("html"))
+  }
+}
+
+test "at 390 by 800, both cards still fit under a refusal's words" {
+  tab = open_page()
+  tab.resize(390, 800)
+  for player in [Player.person, :farmhand] {
+    save(tab, Record {
+      ..full_harvest(short_harvest_moves[..5]),
+      poppy: player,
+      cornflower: player,
+    })
+
+    tab.press("k")
+    boxes = tab.bounding_boxes(css(".refusal, .option"))
+    expect boxes.size == 3
+    for box in boxes { expect box.y >= 0.0 and box.y + box.height <= 800.0 }
+  }
 }
