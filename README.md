@@ -43,6 +43,7 @@ The kind's name, beside the field's number, switches the current game to the oth
 - A switch to Sudden stop is refused in any game that has a lift, made or due, even a finished one. Undoing the choice that brought the first lift allows it again.
 - A switch to Full harvest is refused once Sudden stop has ended the game where Full harvest would have lifted the anchor.
 - Any other finished game can be switched, and stays finished.
+- After a refused switch, by click, tap or K, words under the switch say why, and what would work: Undo where a person plays, and New game between two computers. They're announced, and scrolled into view. They stay until the next move, undo or new game, including the computer's or another tab's, or until a reload.
 
 One limit: a game that was saved as Sudden stop with a lift, made or due, opens as Full harvest with all its moves. If a stuck anchor had ended it, a lift is now due instead, so its last parcel is back in play.
 
@@ -52,6 +53,7 @@ One limit: a game that was saved as Sudden stop with a lift, made or due, opens 
 - A Full harvest game always ends, and never while a sheaf stands in a parcel that a step from any post could still go through. So its last parcel has one sheaf at most.
 - With lifts or without, the furrow never retraces itself, a parcel splits only when a cut is complete, and every sheaf is harvested exactly once.
 - A switch never changes the furrow, the patches, the coins or the price, and a reload after one shows the same game.
+- A refused switch changes nothing in the game or its save, and always says why.
 - A game that's never switched plays and pays as it did before there was a switch.
 
 ## How the computer and the hint choose
@@ -107,7 +109,7 @@ One thing is proved of the picture: drawing a harvest's buttons asks for one at 
 - That left, right and the compass points are the right way round.
 - The search as it's built. It's compared with plain minimax on the real rules, up to four steps deep in random games of both kinds, and at 5, 8 and 11 steps in three small Sudden stop endings. Its moves go through the real rules like anyone's.
 - The page: that it plays or hints the move that the search picked, what it says about that, its figures, the colors at chosen points of the canvas, the keys, undo, replay, saving, which kind a first visit and an old save get, two tabs at once, and windows from 320 to 1920 pixels wide. At 390 by 800, the field and both cards fit without scrolling.
-- The switch on the page: its button, tooltip and key, that the cards, the hint and the computer follow it at once, and that a hint or a reason for the other kind goes.
+- The switch on the page: its button, tooltip and key, that the cards, the hint and the computer follow it at once, and that a hint or a reason for the other kind goes. That a refusal leaves the save alone, says why in a live region that's in view, and gives advice that works. No screen reader was tried.
 - That an old save opens with all its moves, and only changes its kind if it's Sudden stop with a lift. That's tried in random games that were switched at any move.
 - That the anchor swings through the air in a lift, with no furrow drawn under it, and that pointing at a lift shows the rival's steps.
 - That the picture comes back after the browser has wiped its canvases, which test/wiped-canvas.py does at each move of one game.
@@ -124,4 +126,4 @@ One thing is proved of the picture: drawing a harvest's buttons asks for one at 
 
 The lemmas are in rules/proofs and search/proofs. They can be skipped, since the claims that they prove stand beside the code.
 
-The page uses Stet's look, icons, dialog, shortcuts, tooltips and data table. It leaves out extra/undo, since the list of moves that's saved already gives undo and replay, and outlasts a reload. It leaves out toasts too, since the computer's reasons have to stay up for as long as someone wants to read them.
+The page uses Stet's look, icons, dialog, shortcuts, tooltips and data table. It leaves out extra/undo, since the list of moves that's saved already gives undo and replay, and outlasts a reload. It leaves out toasts too, since the computer's reasons and a refusal's words have to stay up until the game moves on, and on a phone a toast would cover the cards.

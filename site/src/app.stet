@@ -1,7 +1,7 @@
 import site
 import widgets/tooltips
 import ./ui/commands
-import ./ui/kind_switch { KindSwitch }
+import ./ui/kind_switch { KindSwitch, Refusal }
 import ./ui/panel { Panel }
 import ./ui/scores { Scores }
 import ./ui/session
@@ -15,6 +15,7 @@ view Page() {
     <header class="masthead">
       <h1>"The Anchor in the Wheat"</h1>
       <p>"Field {session.record.field} · "<KindSwitch/>" · {words.players(session.record)}"</p>
+      <Refusal/>
     </header>
     <Scores/>
     <Stage/>

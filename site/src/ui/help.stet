@@ -64,7 +64,10 @@ pub view Help(on.close) {
       for kind in Kind.all { <li><b>"{kind.label}. "</b>{words.explanation(kind)}</li> }
     </ul>
     <p>
-      "To switch this game to the other kind, press the kind's name beside the field's number, or K. Play goes on from the same position. A switch isn't a move, so Undo leaves it alone. A game with a lift can't become Sudden stop. It's too late once Sudden stop has ended a game that a lift would have kept going, unless you undo that ending."
+      "To switch this game to the other kind, press the kind's name beside the field's number, or K. Play goes on from the same position. A switch isn't a move, so Undo leaves it alone."
+    </p>
+    <p>
+      "A game with a lift, made or due, can't become Sudden stop, even once it's over. A Sudden stop game that a stuck anchor has ended can't become Full harvest, if a lift would have kept it going. Where a person plays, Undo the choice that brought the first lift or that ending, and the switch works again. Between two computers, start a New game of the other kind."
     </p>
     <h3>"Lifts, in Full harvest"</h3>
     <ul>

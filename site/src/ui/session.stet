@@ -15,6 +15,9 @@ live saved = storage.slot(
 var pointed_at: Move? = none
 var rewound: (Record, Int)? = none
 
+// How many times the switch has been refused since the game last changed.
+pub var refusals = 0
+
 pub live record = @saved.value
 live positions = @record.positions()
 pub live move_count = @positions.size - 1
@@ -48,6 +51,7 @@ pub live considered = @game.legal_moves().first_where(move => move == @pointed_a
 fn look_away() {
   @pointed_at = none
   @rewound = none
+  @refusals = 0
 }
 
 pub fn start(record: Record) {
@@ -65,7 +69,11 @@ pub fn undo() {
 
 // A replay keeps its place, since the game has the same moves as before.
 pub fn switch_kind() {
-  after = @switched else return
+  after = @switched else {
+    @refusals += 1
+    return
+  }
+
   place = if @is_looking_back { (after, @shown_count) } else { none }
   amend(after)
   @rewound = place

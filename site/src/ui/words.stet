@@ -12,6 +12,21 @@ pub table explanation(kind: Kind) -> Str {
   :sudden_stop  => "A stuck anchor ends the game, whatever is left."
 }
 
+// Why a game of this kind can't be switched.
+pub table refusal(kind: Kind) -> Str {
+  :full_harvest => "A game with a lift can't become Sudden stop"
+  :sudden_stop  => "It's too late to switch, since a stuck anchor has ended this game"
+}
+
+// What would work instead. There's nothing to undo between two computers.
+pub fn remedy(kind: Kind, can_undo: Bool) -> Text {
+  if not can_undo { return "For {kind.other().label}, start a New game." }
+  match kind {
+    :full_harvest => "To switch, Undo the choice that brought the first lift."
+    :sudden_stop => "Undo that ending first."
+  }
+}
+
 pub fn players(record: Record) -> Text {
   match (record.poppy, record.cornflower) {
     (:person, :person) => "Two people, taking turns"
