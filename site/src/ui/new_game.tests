@@ -1,5 +1,8 @@
 import test_tabs { BrowserTab, css }
-import ../helpers { click_all, cut_corner, headline, open_game, open_page, scores, storage_key }
+import ../helpers {
+  click_all, cut_corner, headline, open_game, open_page, saved_moves, scores, storage_key,
+}
+import ../rules/game { Move }
 
 with test_tabs
 
@@ -73,4 +76,19 @@ test "a game that was saved before there were kinds opens as Sudden stop" {
   expect headline(tab) == "Poppy wins, 325 to 305"
   tab.click("New game")
   expect chosen_kinds(tab) == [Kind.sudden_stop]
+}
+
+fn warns(tab: BrowserTab) -> Bool { tab.is_visible("The game in play will be lost.") }
+
+test "N and then Enter keeps a game that's in play, and it takes the other button to lose it" {
+  tab = open_game()
+  for key in ["d", "n"] { tab.press(key) }
+  expect warns(tab) and tab.is_focused("Cancel")
+  tab.press("enter")
+  expect tab.count(css("dialog")) == 0 and headline(tab) == "Cornflower, steer the anchor"
+  expect saved_moves(tab) == [Move.steer(:east)]
+
+  tab.press("n")
+  tab.click("Drop the anchor")
+  expect headline(tab) == "Poppy, steer the anchor" and saved_moves(tab) == []
 }
