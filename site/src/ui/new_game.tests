@@ -1,8 +1,9 @@
-import test_tabs { BrowserTab, css }
+import test_tabs { BrowserTab, becomes_true, css }
 import ../helpers {
-  click_all, cut_corner, headline, open_game, open_page, saved_moves, scores, storage_key,
+  click_all, cut_corner, full_harvest, headline, open_game, open_page, open_saved, save,
+  saved_moves, scores, storage_key, windows,
 }
-import ../rules/game { Move }
+import ../rules/game { Move, short_harvest_moves }
 
 with test_tabs
 
@@ -91,4 +92,49 @@ test "N and then Enter keeps a game that's in play, and it takes the other butto
   tab.press("n")
   tab.click("Drop the anchor")
   expect headline(tab) == "Poppy, steer the anchor" and saved_moves(tab) == []
+}
+
+test "at each move of a game, however the form is opened, it warns just if there's play to lose" {
+  set_time_limit(120s)
+  is_click = each(false, true)
+  tab = open_page()
+  for count in 0..=short_harvest_moves.size {
+    is_in_play = 0 < count < short_harvest_moves.size
+    save(tab, full_harvest(short_harvest_moves[..count]))
+
+    // A finished game stays finished while it's wound back.
+    if count == short_harvest_moves.size { tab.type("Move", "2") }
+    if is_click { tab.click("New game") } else { tab.press("n") }
+    expect warns(tab) == is_in_play and tab.is_focused("Cancel") == is_in_play
+    tab.press("enter")
+    expect tab.count(css("dialog")) == 0
+    expect saved_moves(tab) == short_harvest_moves[..if is_in_play { count } else { 0 }]
+    expect billing(tab).starts_with("Field 1 ") == is_in_play
+  }
+}
+
+test "the warning comes if the computer moves behind the form, and leaves the focus alone" {
+  tab = open_saved(Record { poppy: :farmhand, cornflower: :person })
+  tab.press("n")
+  tab.focus("Field number")
+  expect not warns(tab)
+  expect becomes_true(5s, () => warns(tab))
+  expect tab.is_focused("Field number")
+}
+
+test "the warning is in view beside the buttons in any window" {
+  set_time_limit(120s)
+  tab = open_saved(full_harvest([:steer(:east)]))
+  tab.set_reduced_motion(true)
+  for (width, height) in windows {
+    tab.resize(width, height)
+    tab.press("n")
+    expect warns(tab) and not tab.overflows_horizontally(css("dialog"))
+    form = tab.bounding_box(css("dialog"))
+    for box in [tab.bounding_box(css(".warning")), tab.bounding_box("Cancel")] {
+      expect box.y >= form.y and box.y + box.height <= form.y + form.height
+    }
+
+    tab.press("escape")
+  }
 }
