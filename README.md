@@ -7,7 +7,7 @@ A stray airship is dragging its anchor through a field that two farmers share. T
     stet prove          # checks what's proved, below
     stet release        # writes the site to site/dist
 
-Click a post to steer or lift, and a half or its card to keep it. Click the kind's name to switch the game to the other kind. Pointing at either, or tabbing to it, shows what it would do, and a sale in the ledger lights up its patch in the same way. **Hint** dots and numbers the steps that the search expects, and the computer says why it kept each half, until the next choice or a reload. A finished game can be replayed, and the current one is kept in the browser. **Rules** lists the keys. A key that's held counts once, and the arrow keys steer even while the ledger has the focus. There's no redo, and a new game replaces the only saved one.
+Click a post to steer or lift, and a half or its card to keep it. Click the kind's name to switch the game to the other kind. Pointing at either, or tabbing to it, shows what it would do, and a sale in the ledger lights up its patch in the same way. **Hint** dots and numbers the steps that the search expects, and the computer says why it kept each half, until the next choice or a reload. A finished game can be replayed, and the current one is kept in the browser. **Rules** lists the keys. A key that's held counts once, and the arrow keys steer even while the ledger has the focus. There's no redo, and a new game replaces the only saved one. So while a game has a move and isn't over, New game says that it will be lost, and opens with the focus on Cancel.
 
 It's written in Stet, whose pages are experimental. It has only been tried in Chromium.
 
@@ -108,7 +108,7 @@ One thing is proved of the picture: drawing a harvest's buttons asks for one at 
 - That the hint's dots can be played, and come to its figure and its verdict. How long the search takes was only measured by hand.
 - That left, right and the compass points are the right way round.
 - The search as it's built. It's compared with plain minimax on the real rules, up to four steps deep in random games of both kinds, and at 5, 8 and 11 steps in three small Sudden stop endings. Its moves go through the real rules like anyone's.
-- The page: that it plays or hints the move that the search picked, what it says about that, its figures, the colors at chosen points of the canvas, the keys, undo, replay, saving, which kind a first visit and an old save get, two tabs at once, and windows from 320 to 1920 pixels wide. At 390 by 800, the field and both cards fit without scrolling.
+- The page: that it plays or hints the move that the search picked, what it says about that, its figures, the colors at chosen points of the canvas, the keys, undo, replay, saving, New game's warning, which kind a first visit and an old save get, two tabs at once, and windows from 320 to 1920 pixels wide. At 390 by 800, the field and both cards fit without scrolling.
 - The switch on the page: its button, tooltip and key, that the cards, the hint and the computer follow it at once, and that a hint or a reason for the other kind goes. That a refusal leaves the save alone, says why in a live region that's in view, and gives advice that works. No screen reader was tried.
 - That an old save opens with all its moves, and only changes its kind if it's Sudden stop with a lift. That's tried in random games that were switched at any move.
 - That the anchor swings through the air in a lift, with no furrow drawn under it, and that pointing at a lift shows the rival's steps.

@@ -13,6 +13,9 @@ pub view NewGame(on.close) {
   var poppy = session.record.poppy
   var cornflower = session.record.cornflower
 
+  // This doesn't follow the game, so a computer's move can't take the focus from a field.
+  var opens_on_cancel = session.is_in_play
+
   fn start() {
     number = @field else return
     session.start(Record { field: number, kind: @kind, poppy: @poppy, cornflower: @cornflower })
@@ -31,8 +34,20 @@ pub view NewGame(on.close) {
         <small>"From 1 to 9999. The same number always gives the same field."</small>
       </label>
       <footer>
-        <button type="button" on.click={on.close()}>"Cancel"</button>
-        <button class="primary" disabled={@field is none}>"Drop the anchor"</button>
+        if session.is_in_play {
+          <strong class="warning" id="warning">"The game in play will be lost."</strong>
+        }
+        <button
+          type="button"
+          autofocus={@opens_on_cancel}
+          aria-describedby="warning"
+          on.click={on.close()}
+        >
+          "Cancel"
+        </button>
+        <button class="primary" disabled={@field is none} aria-describedby="warning">
+          "Drop the anchor"
+        </button>
       </footer>
     </form>
   </dialog.Dialog>

@@ -22,6 +22,7 @@ pub live record = @saved.value
 live positions = @record.positions()
 pub live move_count = @positions.size - 1
 pub live is_finished = @positions[@move_count].phase is :over
+pub live is_in_play = @move_count > 0 and not @is_finished
 
 // A finished game can be wound back to look at, which doesn't change its record.
 pub live shown_count = if @rewound is some((record, count)) and record == @record {

@@ -1,0 +1,2 @@
+footer { flex-wrap: wrap }
+.warning { flex-basis: 100%; text-align: end }
