@@ -1,8 +1,14 @@
-// Runs in the page, ahead of its own code. It reports how each farmer's token is drawn, and the
-// words beside it.
-const moves = [{ steer: "north_east" }, { steer: "north" }, { steer: "south_west" }];
-const record = { field: 1, kind: "full_harvest", poppy: "person", cornflower: "person", moves };
-localStorage.setItem("anchor-in-the-wheat", JSON.stringify(record));
+// Runs in the page, ahead of its own code. On each screen that has tokens, it reports how they're
+// drawn, and the words beside them.
+const key = "anchor-in-the-wheat";
+const steps = (...headings) => headings.map(steer => ({ steer }));
+const cut = steps("north_east", "north", "south_west");
+
+// Poppy, Cornflower and nobody each have a sale in this game's ledger.
+const ended = [
+  ...steps("north_east", "north_east", "north"), { keep: "right" },
+  ...steps("south_east", "east", "north_east"), { keep: "left" },
+];
 
 const frame = () => new Promise(requestAnimationFrame);
 
@@ -28,6 +34,7 @@ function describe(token) {
   const isAt = part =>
     document.elementFromPoint(box.x + part * box.width, box.y + part * box.height) === token;
   return {
+    owner: ["poppy", "cornflower"].find(farmer => token.closest(`.${farmer}`)) ?? "nobody",
     beside: token.parentElement.textContent,
     shape: !isAt(0.5) ? "hidden" : isAt(0.1) ? "square" : "round",
     fill: fill(token),
@@ -37,15 +44,35 @@ function describe(token) {
 
 const tokensIn = selector => [...document.querySelectorAll(`${selector} .token`)].map(describe);
 
+// Saves a game as another tab would, and waits for it to be drawn.
+async function show(game, selector) {
+  const newValue = JSON.stringify({ field: 1, poppy: "person", cornflower: "person", ...game });
+  localStorage.setItem(key, newValue);
+  dispatchEvent(new StorageEvent("storage", { key, newValue, storageArea: localStorage }));
+  while (!document.querySelector(selector)) await frame();
+}
+
 async function report() {
-  while (!document.querySelector(".option")) await frame();
+  while (!document.querySelector(".scores")) await frame();
 
   // The browser rounds where a point is, so the tokens have to be large.
   document.documentElement.style.zoom = 4;
+  const tokens = {};
+  await show({ kind: "full_harvest", moves: cut }, ".option");
+  tokens["scores"] = tokensIn(".scores");
+  tokens["card 1"] = tokensIn(".half-1");
+  tokens["a choice"] = tokensIn("body");
+  await show({ cornflower: "farmhand", moves: cut }, ".option:disabled");
+  tokens["the computer's choice"] = tokensIn("body");
+  await show({ moves: ended }, ".replay");
+  tokens["an ending"] = tokensIn("body");
+  document.querySelector(".toolbar .primary").click();
+  while (!document.querySelector("dialog[open]")) await frame();
+  tokens["New game"] = tokensIn("dialog");
   return {
     is_forced: matchMedia("(forced-colors: active)").matches,
     is_dark: matchMedia("(prefers-color-scheme: dark)").matches,
-    tokens: { scores: tokensIn(".scores"), "card 1": tokensIn(".half-1") },
+    tokens,
   };
 }
 

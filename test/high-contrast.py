@@ -4,6 +4,9 @@ import sys
 
 from built_page import report_for
 
+# Without its color, the token for a sale that nobody cut would pass for Poppy's.
+SHAPES = {"poppy": "round", "cornflower": "square", "nobody": "hidden"}
+COUNTS = {"a choice": 10, "the computer's choice": 10, "an ending": 5, "New game": 2}
 WORDS = {
     "scores": [("round", "Poppy"), ("square", "Cornflower")],
     "card 1": [("round", "+600"), ("square", "+300"), ("round", "1"), ("square", "1")],
@@ -27,10 +30,13 @@ for theme, flags in [("light", []), ("dark", ["--force-dark-mode"])]:
     report = report_for(__file__, "--force-high-contrast", *flags)
     if not report["is_forced"] or report["is_dark"] != (theme == "dark"):
         sys.exit(f"Chromium didn't turn on {theme} high contrast")
-    for place, expected in WORDS.items():
-        found = [seen(token) for token in report["tokens"][place]]
+    for place, tokens in report["tokens"].items():
+        found = [seen(token) for token in tokens]
+        expected = WORDS.get(place) or [(SHAPES[it["owner"]], it["beside"]) for it in tokens]
         if found != expected:
             faults.append(f"{theme}, {place}: found {found}, and not {expected}")
+        if place in COUNTS and len(tokens) != COUNTS[place]:
+            faults.append(f"{theme}, {place}: found {len(tokens)} tokens, and not {COUNTS[place]}")
 
 if faults:
     sys.exit("\n".join(faults))
