@@ -112,6 +112,7 @@ One thing is proved of the picture: drawing a harvest's buttons asks for one at 
 - The switch on the page: its button, tooltip and key, that the cards, the hint and the computer follow it at once, and that a hint or a reason for the other kind goes. That a refusal leaves the save alone, says why in a live region that's in view, and gives advice that works. No screen reader was tried.
 - That an old save opens with all its moves, and only changes its kind if it's Sudden stop with a lift. That's tried in random games that were switched at any move.
 - That the anchor swings through the air in a lift, with no furrow drawn under it, and that pointing at a lift shows the rival's steps.
+- That each farmer's token shows in high contrast, light and dark, round for Poppy and square for Cornflower. test/high-contrast.py reads every token's shape and colors, with Chromium's own forced colors.
 - That the picture comes back after the browser has wiped its canvases, which test/wiped-canvas.py does at each move of one game.
 - The numbers that reach the canvas. test/painted-numbers.py plays one game in the built page, and reads the text, place and color of each button, half and barn's takings, and then of a hint's numbers. How it all looks was checked by eye.
 

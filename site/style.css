@@ -25,6 +25,12 @@
 
 .cornflower .token { border-radius: 22% }
 
+/* High contrast leaves only the shape, so a token that's no farmer's mustn't show as a round one. */
+@media (forced-colors: active) {
+  :is(.poppy, .cornflower) .token { forced-color-adjust: none; background: CanvasText }
+  .cornflower .token { border-radius: 0 }
+}
+
 body { min-height: 100dvh }
 body, dialog { background: var(--paper) }
 dialog h2 { font: 700 1.5rem / 1.2 var(--font-heading) }
