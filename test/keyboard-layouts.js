@@ -2,7 +2,7 @@
 // ones that did the wrong thing.
 const slot = "anchor-in-the-wheat";
 const steps = (...headings) => headings.map(steer => ({ steer }));
-const frame = () => new Promise(requestAnimationFrame);
+const drawn = () => new Promise(done => setTimeout(done));
 
 // Saves a game as another tab would.
 async function show(moves) {
@@ -10,14 +10,15 @@ async function show(moves) {
   const newValue = JSON.stringify(record);
   localStorage.setItem(slot, newValue);
   dispatchEvent(new StorageEvent("storage", { key: slot, newValue, storageArea: localStorage }));
-  await frame();
+  await drawn();
 }
 
-// `key` is what the key types, and `code` is its place.
-async function press(key, code) {
-  const event = new KeyboardEvent("keydown", { key, code, bubbles: true, cancelable: true });
-  document.querySelector("main").dispatchEvent(event);
-  await frame();
+// `key` is what the key types, and `code` is its place. This is true if it was a shortcut.
+async function press(key, code, held = {}) {
+  const init = { key, code, ...held, bubbles: true, cancelable: true };
+  const was_taken = !document.querySelector("main").dispatchEvent(new KeyboardEvent("keydown", init));
+  await drawn();
+  return was_taken;
 }
 
 function game() {
@@ -32,8 +33,44 @@ async function expectGame(key, code, expected) {
   if (game() !== expected) faults.push(`${key} at ${code} left "${game()}", and not "${expected}"`);
 }
 
+// What each layout types at the places of these US keys, and the US key that each should count as.
+const us = "12qwertyuiopasdfghjklzxcvbnm/";
+const layouts = [
+  ["Russian", "12йцукенгшщзфывапролдячсмить.", "12qwertyuiopasdfghjklzxcvbnm."],
+  ["Russian with Caps Lock", "12ЙЦУКЕНГШЩЗФЫВАПРОЛДЯЧСМИТЬ.", "12QWERTYUIOPASDFGHJKLZXCVBNM."],
+  ["Greek", "12;ςερτυθιοπασδφγηξκλζχψωβνμ/", "12;wertyuiopasdfghjklzxcvbnm/"],
+  ["Thai", "ๅ/ๆไำพะัีรนยฟหกดเ้่าสผปแอิืทฝ", "1/qwertyuiopasdfghjklzxcvbnm/"],
+  ["French", "&éazertyuiopqsdfghjklwxcvbn,!", "&_azertyuiopqsdfghjklwxcvbn,!"],
+  ["Turkish F", "12fgğıodrnhpuieaütkmljövcçzs.", "12fg__odrnhpuiea_tkmlj_vc_zs."],
+];
+
+const place = key => key === "/" ? "Slash" : key < "a" ? `Digit${key}` : `Key${key.toUpperCase()}`;
+
+// Between them, these have a step in each direction, and a choice.
+const positions = [
+  steps("east", "east"), steps("east", "east", "north"), steps("north_east", "north", "south_west"),
+];
+
+// All that a key does in each of those positions.
+async function effect(...key) {
+  const found = [];
+  for (const moves of positions) {
+    await show(moves);
+    const was_taken = await press(...key);
+    const dialog = document.querySelector("dialog");
+    found.push(was_taken ? `${game()} ${dialog?.ariaLabel ?? ""}` : "");
+    dialog?.querySelector("footer button").click();
+  }
+  return found.join();
+}
+
+async function expectSame(name, [key, code, held], counts_as) {
+  const [found, expected] = [await effect(key, code, held), await effect(counts_as, "", held)];
+  if (found !== expected) faults.push(`${name}: ${key} at ${code} didn't count as ${counts_as}`);
+}
+
 async function tryKeys() {
-  while (!document.querySelector("main")) await frame();
+  while (!document.querySelector("main")) await drawn();
 
   // These are Russian, and then French.
   await show([]);
@@ -42,6 +79,17 @@ async function tryKeys() {
   await expectGame("л", "KeyK", "sudden_stop");
   await show(steps("east", "east"));
   await expectGame("z", "KeyW", "full_harvest east east south_west");
+
+  for (const [name, typed, counts_as] of layouts) {
+    for (const [i, key] of [...us].entries()) {
+      await expectSame(name, [typed[i], place(key)], counts_as[i]);
+    }
+  }
+
+  await expectSame("Thai with Shift", ["ฦ", "Slash", { shiftKey: true }], "?");
+  await expectSame("Russian with Shift", ["?", "Digit7", { shiftKey: true }], "?");
+  await expectSame("Russian with Shift", ["В", "KeyD", { shiftKey: true }], "D");
+  await expectSame("Russian with Ctrl", ["в", "KeyD", { ctrlKey: true }], "d");
 }
 
 tryKeys().then(() => fetch("report", { method: "POST", body: JSON.stringify(faults) }));
