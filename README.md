@@ -9,6 +9,8 @@ A stray airship is dragging its anchor through a field that two farmers share. T
 
 Click a post to steer or lift, and a half or its card to keep it. Click the kind's name to switch the game to the other kind. Pointing at either, or tabbing to it, shows what it would do, and a sale in the ledger lights up its patch in the same way. **Hint** dots and numbers the steps that the search expects, and the computer says why it kept each half, until the next choice or a reload. A finished game can be replayed, and the current one is kept in the browser. **Rules** lists the keys. A key that's held counts once, and the arrow keys steer even while the ledger has the focus. There's no redo, and a new game replaces the only saved one. So while a game has a move and isn't over, New game says that it will be lost, and opens with the focus on Cancel.
 
+A key that types a letter of another alphabet, as on a Russian keyboard, counts as the key in that place on a US keyboard, for every shortcut. One limit: a Latin letter still goes by the letter, so the keys are scattered on a French keyboard. A key that types punctuation goes by that too, so a Greek keyboard has no key for north-west.
+
 It's written in Stet, whose pages are experimental. It has only been tried in Chromium.
 
 ## The rules
@@ -113,6 +115,7 @@ One thing is proved of the picture: drawing a harvest's buttons asks for one at 
 - That an old save opens with all its moves, and only changes its kind if it's Sudden stop with a lift. That's tried in random games that were switched at any move.
 - That the anchor swings through the air in a lift, with no furrow drawn under it, and that pointing at a lift shows the rival's steps.
 - That each farmer's token shows in high contrast, light and dark, round for Poppy and square for Cornflower. test/high-contrast.py reads every token's shape and colors, with Chromium's own forced colors.
+- The shortcuts on Russian, Greek, Thai, French and Turkish keyboards, whose key events test/keyboard-layouts.py imitates.
 - That the picture comes back after the browser has wiped its canvases, which test/wiped-canvas.py does at each move of one game.
 - The numbers that reach the canvas. test/painted-numbers.py plays one game in the built page, and reads the text, place and color of each button, half and barn's takings, and then of a hint's numbers. How it all looks was checked by eye.
 

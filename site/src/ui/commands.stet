@@ -4,6 +4,7 @@ import ../rules/game { Move }
 import ../rules/grid { Heading }
 import ../rules/parcel { Half }
 import ./advisor
+import ./keyboard { as_us_key }
 import ./session
 
 pub type Dialog = rules | new_game
@@ -63,7 +64,7 @@ fn keeping(half: Half) -> Command<Order> {
 
 // A held key counts once. The listener still hears its repeats, so that they don't scroll the page.
 pub fn press(key: KeyEvent) {
-  if @listener.press(key, @active) is some(order) and not key.repeat { run(order) }
+  if @listener.press(as_us_key(key), @active) is some(order) and not key.repeat { run(order) }
 }
 
 pub fn run(order: Order) {
