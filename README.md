@@ -7,7 +7,7 @@ A stray airship is dragging its anchor through a field that two farmers share. T
     stet prove          # checks what's proved, below
     stet release        # writes the site to site/dist
 
-Click a post to steer or lift, and a half or its card to keep it. Click the kind's name to switch the game to the other kind. Pointing at either, or tabbing to it, shows what it would do, and a sale in the ledger lights up its patch in the same way. **Hint** dots and numbers the steps that the search expects, and the computer says why it kept each half, until the next choice or a reload. A finished game can be replayed, and the current one is kept in the browser. **Rules** lists the keys. A key that's held counts once, and the arrow keys steer even while the ledger has the focus. There's no redo, and a new game replaces the only saved one. So while a game has a move and isn't over, New game says that it will be lost, and opens with the focus on Cancel.
+Click a post to steer or lift, and a half or its card to keep it. Click the kind's name to switch the game to the other kind. Pointing at either, or tabbing to it, shows what it would do, and a sale in the ledger lights up its patch in the same way. **Hint** dots and numbers the steps that the search expects, and the computer says why it kept each half, until the next choice or a reload. A finished game can be replayed, and the current one is kept in the browser. **Rules** lists the keys. A key that's held counts once, and the arrow keys steer even while the ledger has the focus or the window scrolls. A save that can't be read gives a first visit's game. There's no redo, and a new game replaces the only saved one. So while a game has a move and isn't over, New game says that it will be lost, and opens with the focus on Cancel.
 
 A key that types a letter of another alphabet, as on a Russian keyboard, counts as the key in that place on a US keyboard, for every shortcut. One limit: a Latin letter still goes by the letter, so the keys are scattered on a French keyboard. A key that types punctuation goes by that too, so a Greek keyboard has no key for north-west.
 

@@ -119,7 +119,11 @@ pub fn Record.up_to(self, count: Int) -> Record {
 // The same game in the other kind, or none if the rules refuse the switch.
 pub fn Record.switched(self, positions: [Game]) -> Record? {
   require 1 <= positions.size <= @moves.size + 1
-  claim (result is none) == not positions[positions.size - 1].can_switch()
+  spec game = positions[positions.size - 1]
+  claim (result is none)
+    == if game.kind == :full_harvest { game.has_lift() } else { game.was_cut_short() }
+
+  // It has the same field, players and moves.
   claim if result is some(other) {
     other.kind != @kind
       and other == Record { ..self, kind: other.kind, moves: @moves[..positions.size - 1] }
