@@ -3,8 +3,9 @@ import ./helpers {
   click_all, cut_corner, full_harvest, headline, open_game, open_saved, post_labels, save, scores,
   windows,
 }
-import ./rules/game { Kind, long_game_moves, short_harvest_moves, stuck_moves }
+import ./rules/game { Kind }
 import ./rules/record { Player, Record }
+import ./rules/samples { long_game, stuck_in_west, triangle_cut, west_cut }
 
 with test_tabs
 
@@ -63,7 +64,7 @@ test "a card says who would lift the anchor, who then does, and the chooser stee
 }
 
 test "a Full harvest game ends in a triangle, and its lift isn't counted as a step" {
-  tab = open_saved(full_harvest(short_harvest_moves[..2]))
+  tab = open_saved(full_harvest(triangle_cut))
   expect tab.texts(css(".half-1 .play-left"))
     == ["Cornflower would lift the anchor, with 2 posts to pick from."]
   click_all(tab, ["Keep half 1", "Lift south", "Cut east"])
@@ -82,7 +83,7 @@ test "an ending speaks of the last sheaf, or counts them if there are more" {
   expect tab.texts(css(".prompt p"))
     == ["The anchor had no step left, so the last sheaf sold at the plain price of 19."]
 
-  save(tab, Record { cornflower: :person, moves: stuck_moves })
+  save(tab, Record { cornflower: :person, moves: stuck_in_west })
   expect tab.has_text(css(".prompt p"), "so the last parcel's 30 sheaves sold at the plain price")
 }
 
@@ -116,7 +117,7 @@ test "at 390 by 800, the field and both cards fit without scrolling" {
   tab.visit("/")
 
   // These have the longest cards and headline, and two computers have the longest billing.
-  for moves in [stuck_moves[..3], short_harvest_moves[..2]] {
+  for moves in [west_cut, triangle_cut] {
     for kind in Kind.all {
       for player in [Player.person, :farmhand] {
         save(tab, Record { kind, poppy: player, cornflower: player, moves })
@@ -156,7 +157,7 @@ test "nothing is cut off in any window, during a choice, after a long game or in
   // This sale has the widest figures.
   tab.click("Keep half 1")
   expect_to_fit_every_window(tab, parts + [".replay"])
-  save(tab, Record { cornflower: :person, moves: long_game_moves })
+  save(tab, Record { cornflower: :person, moves: long_game })
   expect_to_fit_every_window(tab, parts)
   for label in ["Rules", "New game"] {
     tab.click(label)
@@ -168,7 +169,7 @@ test "nothing is cut off in any window, during a choice, after a long game or in
 test "no two posts' buttons overlap in any window" {
   set_time_limit(120s)
   tab = open_saved(
-    each(Record { cornflower: :person, moves: [:steer(:east)] }, full_harvest(stuck_moves))
+    each(Record { cornflower: :person, moves: [:steer(:east)] }, full_harvest(stuck_in_west))
   )
   tab.set_reduced_motion(true)
   for (width, height) in windows {
@@ -188,7 +189,7 @@ test "the paper reaches the foot of any window, however tall" {
 
 test "random clicking never breaks the page" {
   set_time_limit(120s)
-  tab = if each(false, true) { open_saved(full_harvest(stuck_moves)) } else { open_game() }
+  tab = if each(false, true) { open_saved(full_harvest(stuck_in_west)) } else { open_game() }
   tab.run_random_steps(60)
   expect scores(tab).size == 3
 }

@@ -4,6 +4,7 @@ import ./picture/layout { Point, point, post_point }
 import ./rules/game { Move }
 import ./rules/grid { Heading }
 import ./rules/record { Record }
+import ./rules/samples { latest }
 
 pub const storage_key = "anchor-in-the-wheat"
 
@@ -81,7 +82,7 @@ pub fn color_at(tab: BrowserTab, at: Point) -> (Int, Int, Int) {
 // The colors at the middle of each of this game's steps, and at the fourth dot of any step that
 // might come next. That's where a preview or a lit patch shows.
 pub fn colors_by_furrow(tab: BrowserTab, record: Record) -> List<(Int, Int, Int)> {
-  game = record.positions().last() else panic("a game has a first position")
+  game = latest(record)
   plowed = game.furrow.lines.map(it => post_point(it.from).part_way_to(post_point(it.to), 0.5))
   ahead = Heading.all.map(heading => {
     way = point(F64(heading.dx), F64(heading.dy))

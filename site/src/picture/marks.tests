@@ -1,4 +1,6 @@
-import ../rules/game { on_field_1, small_crop, steered, stuck_moves }
+import ../rules/samples {
+  before_west_cut, lifted_east, on_field_1, small_crop, steered, stuck_in_west,
+}
 import ./layout { point }
 
 fn half_sizes(marks: Marks) -> List<(Half, Int)> {
@@ -23,7 +25,7 @@ fn described(courses: [Course]) -> List<Text> {
 }
 
 test "thinking of a lift shows it, and the steps that the rival would have" {
-  marks = marks_for(on_field_1(stuck_moves), :lift(:east))
+  marks = marks_for(on_field_1(stuck_in_west), :lift(:east))
   expect marks.aim.is_empty() and described(marks.lifts) == ["Poppy 0,2 1,2"]
   expect described(marks.replies) == ["2,1", "2,2", "2,3", "1,3"].map(to => "Cornflower 1,2 {to}")
 }
@@ -36,15 +38,15 @@ test "a line of play is dotted from the anchor on, through its cuts" {
 
 test "a lift in a line of play is the cutter's, and is neither dotted nor numbered" {
   marks = marks_for_line(
-    on_field_1(stuck_moves[..2]),
-    stuck_moves[2..] + [Move.lift(:east), :steer(:south)],
+    on_field_1(before_west_cut),
+    lifted_east[before_west_cut.size..] + [Move.steer(:south)],
   )
   expect described(marks.forecast) == ["Poppy 1,1 0,2", "Cornflower 1,2 1,3"]
   expect described(marks.lifts) == ["Poppy 0,2 1,2"] and marks.aim.is_empty()
 }
 
 test "pointing at the lift that a hint advises still shows the rival's steps" {
-  (game, line) = (on_field_1(stuck_moves), [Move.lift(:east), :steer(:south)])
+  (game, line) = (on_field_1(stuck_in_west), [Move.lift(:east), :steer(:south)])
   expect marks_for_line(game, line).replies.is_empty()
   expect marks_for_line(game, line, is_pointed_at: true).replies.size == 4
 }

@@ -1,4 +1,4 @@
-import ../rules/game { on_field_1, small_crop, steered, stuck_moves }
+import ../rules/samples { on_field_1, small_crop, steered, stuck_in_west }
 import ./layout { post_point }
 
 test "the anchor is dragged to its new post, and stops there" {
@@ -11,7 +11,7 @@ test "the anchor is dragged to its new post, and stops there" {
 }
 
 test "a lift raises the anchor, swings it across and sets it down, and plows nothing" {
-  stuck = on_field_1(stuck_moves)
+  stuck = on_field_1(stuck_in_west)
   for lift in stuck.legal_moves() {
     game = stuck.after(lift)
     (from, to) = (post_point(stuck.furrow.tip()), post_point(game.furrow.tip()))

@@ -1,5 +1,5 @@
-import ../rules/game { each_kind, random_game }
 import ../rules/grid { whole_field }
+import ../rules/samples { each_kind, last_of, random_game }
 import ../rules/sowing { FieldNumber }
 import ./layout { wedge_under }
 
@@ -17,7 +17,7 @@ test "half a square has two sides and the two halves of a diagonal" {
 }
 
 test "a label is on its own land, and on no sheaf" (number: FieldNumber, seed: u32) {
-  game = random_game(number, seed, each_kind()).last() else return
+  game = last_of(random_game(number, seed, each_kind()))
   for harvest in game.harvests {
     wedge = wedge_under(shape_of(harvest.land, game.sown).label) else panic("it's off the field")
     expect harvest.land.has(wedge) and not game.sown.any(sheaf => sheaf.wedge == wedge)

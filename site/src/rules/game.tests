@@ -1,73 +1,10 @@
-import random
 import ./grid { columns }
 import ./harvest { count_owned, sheaf }
+import ./samples {
+  each_kind, last_of, lifted_in_triangle, long_game_positions, on_field_1, random_game, short_game,
+  small_crop, steered, stuck_in_triangle, stuck_in_west, takings,
+}
 import ./sowing { FieldNumber, sow }
-
-// Poppy has two sheaves in the north and one in the south, and Cornflower has one and three.
-pub fn small_crop() -> List<Sheaf> {
-  [
-    sheaf(:poppy, 1, 0, :south),
-    sheaf(:poppy, 4, 2, :south),
-    sheaf(:cornflower, 6, 1, :west),
-    sheaf(:poppy, 4, 3, :north),
-    sheaf(:cornflower, 0, 5, :east),
-    sheaf(:cornflower, 2, 4, :east),
-    sheaf(:cornflower, 5, 5, :north),
-  ]
-}
-
-pub fn steered(sown: List<Sheaf>, headings: [Heading]) -> Game {
-  var game = Game(sown, :sudden_stop)
-  for heading in headings { game = game.after(:steer(heading)) }
-  game
-}
-
-// A test that calls this runs once for each kind of game.
-pub fn each_kind() -> Kind { each(Kind.sudden_stop, Kind.full_harvest) }
-
-// Every position of a game that's played at random, from the first to the last.
-pub fn random_game(number: FieldNumber, seed: u32, kind: Kind) -> List<Game> {
-  var rng = random.new(seed)
-  var games: List<Game> = [Game(sow(number), kind)]
-  loop {
-    game = games[games.size - 1]
-    move = rng.choice(sensible_moves(game, rng.chance(0.9))) else return games
-    games.push(game.after(move))
-  }
-}
-
-// Keeping halves at random would end most games in a few steps.
-fn sensible_moves(game: Game, keeps_larger: Bool) -> List<Move> {
-  if keeps_larger and game.phase is :choosing(cut) {
-    return [:keep(if cut.left.size > cut.right.size { :left } else { :right })]
-  }
-
-  game.legal_moves()
-}
-
-// A game on field 1 with 22 sales. Random games never last until the price stops falling.
-pub const long_game_moves: List<Move> = [
-  :steer(:south_east), :steer(:west), :keep(:left), :steer(:south_east), :steer(:north),
-  :keep(:right), :steer(:north_east), :steer(:north), :steer(:west), :steer(:south_east),
-  :keep(:right), :steer(:south), :steer(:south_west), :keep(:left), :steer(:south_east),
-  :keep(:left), :steer(:north), :steer(:south_east), :keep(:left), :steer(:north_east),
-  :steer(:north), :steer(:south_east), :steer(:west), :keep(:left), :steer(:south_east),
-  :keep(:left), :steer(:north), :keep(:right), :steer(:south_east), :keep(:left), :steer(:north),
-  :steer(:east), :keep(:left), :steer(:north_west), :steer(:east), :keep(:left),
-  :steer(:north_west), :steer(:north), :steer(:south_west), :steer(:east), :keep(:right),
-  :steer(:south), :keep(:right), :steer(:north_west), :keep(:left), :steer(:south),
-  :steer(:north_west), :steer(:east), :keep(:left), :steer(:north), :steer(:south_west),
-  :keep(:right), :steer(:north), :steer(:west), :steer(:north), :steer(:south_east), :keep(:left),
-  :steer(:north), :steer(:east), :steer(:south), :keep(:left), :steer(:north_east),
-  :steer(:south), :keep(:left), :steer(:east), :keep(:left), :steer(:north_west), :keep(:left),
-]
-
-// Every position of that game.
-pub fn long_game() -> List<Game> {
-  var games: List<Game> = [Game(sow(1), :sudden_stop)]
-  for move in long_game_moves { games.push(games[games.size - 1].after(move)) }
-  games
-}
 
 test "the first step has to leave the hedge" {
   expect Game(small_crop(), :sudden_stop).legal_moves()
@@ -102,7 +39,7 @@ test "the game ends when the half that's kept has no sheaves" {
 }
 
 test "the price falls with each sale of a long game, and stops at 1" {
-  game = long_game().last() else panic("a game has a first position")
+  game = last_of(long_game_positions())
   sales = game.harvests.filter(it => not it.sheaves.is_empty())
   expect game.phase == :over and game.harvests.size > sales.size
   expect sales.map(it => Int(it.price))
@@ -137,7 +74,7 @@ test "every game ends, with the whole field and all 32 sheaves harvested" (
   number: FieldNumber,
   seed: u32,
 ) {
-  game = random_game(number, seed, each_kind()).last() else panic("a game has a first position")
+  game = last_of(random_game(number, seed, each_kind()))
   expect game.phase == :over
   expect game.harvests.sum(it => it.land.size) == 168
   for farmer in Farmer.all {
@@ -145,32 +82,8 @@ test "every game ends, with the whole field and all 32 sheaves harvested" (
   }
 }
 
-// Cornflower keeps nearly all of field 1, with the anchor stuck on the west hedge.
-pub const stuck_moves: List<Move> = [
-  :steer(:north_east), :steer(:north), :steer(:south_west), :keep(:right),
-]
-
-// The same on the north hedge, where Poppy may lift east or south-east.
-pub const two_post_moves: List<Move> = [
-  :steer(:north_east), :steer(:north_east), :steer(:north_west), :keep(:right),
-]
-
-// A whole game on field 1, in which Cornflower lifts the anchor and then keeps a triangle.
-pub const short_harvest_moves: List<Move> = [
-  :steer(:north_east), :steer(:north_west), :keep(:left), :lift(:south), :steer(:east),
-  :keep(:right),
-]
-
-pub fn on_field_1(moves: [Move], kind: Kind = :full_harvest) -> Game {
-  var game = Game(sow(1), kind)
-  for move in moves { game = game.after(move) }
-  game
-}
-
-fn takings(game: Game) -> (Int, Int) { (game.coins(:poppy), game.coins(:cornflower)) }
-
 test "the cutter lifts a stuck anchor, to a post on the hedge or the furrow that has a step" {
-  game = on_field_1(stuck_moves)
+  game = on_field_1(stuck_in_west)
   expect takings(game) == (40, 20) and game.price == 19 and game.standing().size == 30
   expect game.phase == :lifting and game.turn() == :poppy
   expect game.furrow.tip() == Post { x: 0, y: 2 }
@@ -178,7 +91,7 @@ test "the cutter lifts a stuck anchor, to a post on the hedge or the furrow that
 }
 
 test "a lift may pass over a patch, changes nothing but the post, and leaves the chooser to steer" {
-  stuck = on_field_1(stuck_moves)
+  stuck = on_field_1(stuck_in_west)
   game = stuck.after(:lift(:east))
   expect game.furrow.tip() == Post { x: 1, y: 2 } and game.furrow.lines == stuck.furrow.lines
   expect takings(game) == (40, 20) and game.price == 19 and game.turn() == :cornflower
@@ -187,7 +100,7 @@ test "a lift may pass over a patch, changes nothing but the post, and leaves the
 }
 
 test "the furrow from before a lift completes a cut" {
-  cut = on_field_1(stuck_moves + [Move.lift(:north), :steer(:east)])
+  cut = on_field_1(stuck_in_west + [Move.lift(:north), :steer(:east)])
   onward = cut.after(:keep(:left))
   expect onward.harvests[1].sheaves.is_empty() and onward.harvests[1].cutter == :cornflower
   expect onward.price == 19 and onward.turn() == :poppy and onward.phase == :steering
@@ -198,17 +111,17 @@ test "the furrow from before a lift completes a cut" {
 }
 
 test "a triangle has neither a step nor a lift, so it ends the game" {
-  expect on_field_1(short_harvest_moves[..3]).legal_moves() == [:lift(:south_east), :lift(:south)]
-  expect on_field_1(short_harvest_moves[..4]).legal_moves() == [Move.steer(:east)]
+  expect on_field_1(stuck_in_triangle).legal_moves() == [:lift(:south_east), :lift(:south)]
+  expect on_field_1(lifted_in_triangle).legal_moves() == [Move.steer(:east)]
 
-  game = on_field_1(short_harvest_moves)
+  game = on_field_1(short_game)
   expect game.phase == :over and takings(game) == (319, 640)
   expect game.furrow.steps() == 3 and game.harvests.size == 3
   expect game.harvests[2].land.size == 2 and game.harvests[2].pay(:poppy) == 19
 }
 
 test "in Sudden stop, a stuck anchor ends the game" {
-  game = on_field_1(stuck_moves, kind: :sudden_stop)
+  game = on_field_1(stuck_in_west, kind: :sudden_stop)
   expect game.phase == :over and takings(game) == (325, 305)
 }
 

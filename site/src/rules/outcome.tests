@@ -1,5 +1,5 @@
-import ./game { small_crop, steered }
 import ./grid { Heading }
+import ./samples { small_crop, steered }
 
 expect outcomes(Game(small_crop(), :sudden_stop)).is_empty()
 

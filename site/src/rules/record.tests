@@ -1,8 +1,12 @@
 import random
-import ./game { Phase, each_kind, random_game, short_harvest_moves, stuck_moves }
+import ./game { Phase }
 import ./grid { Heading }
 import ./harvest { Harvest }
 import ./parcel { Parcel }
+import ./samples {
+  each_kind, last_of, latest, lifted_east, random_game, short_game, stuck_in_west, takings,
+  west_cut,
+}
 
 test "a record is replayed as far as its first illegal move" {
   record = Record {
@@ -19,14 +23,15 @@ fn moves_played(kind: Kind, moves: List<Move>) -> Int {
 
 test "a lift that's missing, misplaced or in the wrong kind of game stops the playback" {
   (lift, step) = (Move.lift(:east), Move.steer(:east))
-  expect moves_played(:full_harvest, stuck_moves + [lift, step]) == 6
-  expect moves_played(:full_harvest, stuck_moves + [Move.lift(:south_east), lift]) == 4
+  expect moves_played(:full_harvest, stuck_in_west + [lift, step]) == 6
+  expect moves_played(:full_harvest, stuck_in_west + [Move.lift(:south_east), lift]) == 4
   for heading in Heading.all {
-    expect moves_played(:full_harvest, stuck_moves + [Move.steer(heading), lift]) == 4
-    expect moves_played(:full_harvest, stuck_moves + [lift, :lift(heading), step]) == 5
+    expect moves_played(:full_harvest, stuck_in_west + [Move.steer(heading), lift]) == 4
+    expect moves_played(:full_harvest, stuck_in_west + [lift, :lift(heading), step]) == 5
     expect moves_played(:full_harvest, [:steer(:north_east), :lift(heading), step]) == 1
-    for count in 0..=stuck_moves.size {
-      expect moves_played(:sudden_stop, stuck_moves[..count] + [Move.lift(heading), step]) == count
+    for count in 0..=stuck_in_west.size {
+      expect moves_played(:sudden_stop, stuck_in_west[..count] + [Move.lift(heading), step])
+        == count
     }
   }
 }
@@ -48,8 +53,8 @@ test "an undo takes back a person's last move, and the computer's since" {
 }
 
 test "for an undo, a lift is the cutter's move" {
-  record = Record { kind: :full_harvest, moves: stuck_moves + [Move.lift(:east)] }
-  expect record.undone(record.positions())?.moves == stuck_moves
+  record = Record { kind: :full_harvest, moves: lifted_east }
+  expect record.undone(record.positions())?.moves == stuck_in_west
   swapped = Record { ..record, poppy: :farmhand, cornflower: :person }
   expect swapped.undone(swapped.positions()).map(it => it.moves.size) == 3
 }
@@ -63,20 +68,14 @@ test "a record only follows on from its own past" {
   expect later.moves_since(Record { moves: [:steer(:north_east)] }) is none
 }
 
-fn latest(record: Record) -> Game {
-  record.positions().last() else panic("a game has a first position")
-}
-
 fn after_switch(record: Record) -> Record {
   record.switched(record.positions()) else panic("the switch was refused")
 }
 
 fn is_refused(record: Record) -> Bool { record.switched(record.positions()) is none }
 
-fn takings(game: Game) -> (Int, Int) { (game.coins(:poppy), game.coins(:cornflower)) }
-
 fn after_switch_and_choice(kind: Kind) -> Game {
-  latest(Record { ..after_switch(Record { kind, moves: stuck_moves[..3] }), moves: stuck_moves })
+  latest(Record { ..after_switch(Record { kind, moves: west_cut }), moves: stuck_in_west })
 }
 
 test "a choice goes by the kind that the game has been switched to" {
@@ -87,8 +86,8 @@ test "a choice goes by the kind that the game has been switched to" {
 }
 
 test "a switch to Sudden stop is refused from the choice that brings a lift, to the game's end" {
-  for count in 0..=short_harvest_moves.size {
-    record = Record { kind: :full_harvest, moves: short_harvest_moves[..count] }
+  for count in 0..=short_game.size {
+    record = Record { kind: :full_harvest, moves: short_game[..count] }
     expect is_refused(record) == (count >= 3)
   }
 }
@@ -97,11 +96,11 @@ test "a choice that's taken back is made again in the current kind" {
   moves: List<Move> = [:steer(:north_east), :steer(:north), :steer(:south_west), :keep(:left)]
   record = after_switch(Record { kind: :full_harvest, cornflower: :person, moves })
   earlier = record.undone(record.positions()) else panic("Cornflower made the choice")
-  expect latest(Record { ..earlier, moves: stuck_moves }).phase == :over
+  expect latest(Record { ..earlier, moves: stuck_in_west }).phase == :over
 }
 
 test "a record can't make a Full harvest game of one that was cut short" {
-  ended = Record { moves: stuck_moves }
+  ended = Record { moves: stuck_in_west }
   expect is_refused(ended)
   expect latest(Record { ..ended, kind: :full_harvest }).phase == :lifting
 }
@@ -149,7 +148,7 @@ test "through any moves, switches, undos and reloads, a record is the game that 
   var played: List<Game> = [Game(sow(field), record.kind)]
   for _ in 0..40 {
     positions = record.positions()
-    game = positions[positions.size - 1]
+    game = last_of(positions)
     expect positions.map(land_and_coins) == played.map(land_and_coins)
     expect read_save(json.encode(record)) == record
     has_lift = played.any(it => it.phase == :lifting)

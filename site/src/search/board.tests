@@ -1,4 +1,5 @@
-import ../rules/game { each_kind, every_move, long_game, random_game, small_crop, steered }
+import ../rules/game { every_move }
+import ../rules/samples { each_kind, long_game_positions, random_game, small_crop, steered }
 import ../rules/sowing { FieldNumber }
 
 fn expect_same_play(games: [Game]) {
@@ -20,7 +21,7 @@ test "the board allows the same moves as the rules, with the same results" (
 }
 
 test "the board follows the rules once the price has stopped falling" {
-  expect_same_play(long_game())
+  expect_same_play(long_game_positions())
 }
 
 test "the estimate is from the side of the farmer to move" {

@@ -1,8 +1,9 @@
-import ../rules/game {
-  Game, Kind, each_kind, on_field_1, random_game, steered, stuck_moves, two_post_moves,
-}
+import ../rules/game { Game, Kind }
 import ../rules/grid { Heading }
 import ../rules/harvest { Farmer, Sheaf, count_owned, sheaf }
+import ../rules/samples {
+  after_moves, each_kind, on_field_1, random_game, steered, stuck_in_north, stuck_in_west,
+}
 import ../rules/sowing { FieldNumber, sow }
 import ./board { board_of }
 
@@ -52,14 +53,14 @@ test "so is a lift, and the choice and the cut that lead to it" (number: FieldNu
 }
 
 test "the cutter picks the post that's best for the cutter, at every strength" {
-  stuck = board_of(on_field_1(two_post_moves))
+  stuck = board_of(on_field_1(stuck_in_north))
   expect advise(stuck, 8, 0).ratings.map(it => (it.move, it.total()))
     == [(:lift(:east), 18), (:lift(:south_east), -35)]
   for depth in [2, 5, 11] { expect advise(stuck, u8(depth), 0).line[0] == :lift(:east) }
 }
 
 test "a lift uses none of the steps that are looked ahead" {
-  line = advise(board_of(on_field_1(stuck_moves)), 3, 0).line
+  line = advise(board_of(on_field_1(stuck_in_west)), 3, 0).line
   expect line[0] is :lift(_) and line.count(move => move is :steer(_)) == 3
 }
 
@@ -94,8 +95,7 @@ test "so is every move at the Neighbor's depth, the hint's and the Old hand's" {
     ),
   ]
   for (field, depth, moves) in endings {
-    var game = Game(sow(field), :sudden_stop)
-    for move in moves { game = game.after(move) }
+    game = after_moves(Game(sow(field), :sudden_stop), moves)
     expect_rated_as_by_minimax(game, depth, 0)
 
     // The last of those steps makes a difference.
@@ -172,9 +172,7 @@ test "the line that follows a move comes to the lead and the fate that the move 
   set_time_limit(120s)
   for start in random_game(number, seed, each_kind()).filter(it => it.phase != :over) {
     advice = advise(board_of(start), 4, seed)
-    var end = copy start
-    for move in advice.line { end = end.after(move) }
-    (winner, lead) = minimax(end, start.turn(), 0)
+    (winner, lead) = minimax(after_moves(start, advice.line), start.turn(), 0)
     expect advice.ratings[0].fate == [Fate.loss, :open, :win][winner + 1]
     expect lead == lead_of(start.turn(), start) + advice.ratings[0].total()
   }

@@ -3,9 +3,10 @@ import ../helpers {
   click_all, colors_by_furrow, cut_corner, full_harvest, headline, open_game, open_page, open_saved,
   save, saved_moves, scores,
 }
-import ../rules/game { Move, stuck_moves, two_post_moves }
+import ../rules/game { Move }
 import ../rules/grid { Heading }
 import ../rules/record { Player }
+import ../rules/samples { last_of, latest, north_cut, stuck_in_north, stuck_in_west, west_cut }
 
 with test_tabs
 
@@ -37,14 +38,14 @@ test "two computers play a game to its end" {
 
 test "two computers lift their way to the end of a Full harvest game" {
   set_time_limit(5m)
-  start = Record { ..full_harvest(two_post_moves), poppy: :neighbor, cornflower: :neighbor }
+  start = Record { ..full_harvest(stuck_in_north), poppy: :neighbor, cornflower: :neighbor }
   tab = open_saved(start)
   tab.set_frame_rate(1)
   expect becomes_true(5m, () => tab.count(css(".replay")) == 1)
   record = Record { ..start, moves: saved_moves(tab) }
   expect record.moves.count(move => move is :lift(_)) > 1
-  expect record.positions()[record.moves.size].harvests.last() is some(last)
-    and last.sheaves.size <= 1
+  expect record.positions().size == record.moves.size + 1
+  expect latest(record).harvests.last() is some(last) and last.sheaves.size <= 1
 }
 
 test "the computer keeps the better half, says why, and takes that back with an undo" {
@@ -184,7 +185,7 @@ test "all through a game, the remark is about the latest choice that's on the fi
     positions = Record { ..start, moves: saved_moves(tab) }.positions()
     chosen_from = positions[..positions.size - 1].last_where(it => it.phase is :choosing(_))
     expect remark(tab).cut(' ').0 == (chosen_from.map(it => it.turn().label) else "")
-    if positions[positions.size - 1].phase is :over { break }
+    if last_of(positions).phase is :over { break }
   }
 
   tab.type("Move", "1")
@@ -192,7 +193,7 @@ test "all through a game, the remark is about the latest choice that's on the fi
 }
 
 test "the hint advises on a lift, with its figure" {
-  tab = open_saved(full_harvest(two_post_moves))
+  tab = open_saved(full_harvest(stuck_in_north))
   expect hinted(tab) == "Lift east"
   expect remark(tab)
     == "The pilot calls down: Lift east. The dots show how the play may go, which looks worth +18 to Poppy's lead. The next best, south-east, comes to −35."
@@ -201,17 +202,17 @@ test "the hint advises on a lift, with its figure" {
 test "the computer makes its own lift, which nobody can make for it, and then waits for the chooser" {
   set_time_limit(120s)
   poppy = each(Player.farmhand, Player.neighbor, Player.old_hand)
-  tab = open_saved(Record { ..full_harvest(two_post_moves[..3]), poppy })
+  tab = open_saved(Record { ..full_harvest(north_cut), poppy })
   tab.click("Keep half 2")
   tab.press("c")
   expect headline(tab) == "Poppy is lifting the anchor…" and tab.count(css(".post")) == 0
   wait(3s)
-  expect saved_moves(tab) == two_post_moves + [Move.lift(:east)]
+  expect saved_moves(tab) == stuck_in_north + [Move.lift(:east)]
   expect headline(tab) == "Cornflower, steer the anchor"
 }
 
 test "the computer waits for a person's lift, and then steers" {
-  tab = open_saved(Record { ..full_harvest(two_post_moves), cornflower: :farmhand })
+  tab = open_saved(Record { ..full_harvest(stuck_in_north), cornflower: :farmhand })
   wait(3s)
   tab.click("Lift east")
   expect headline(tab) == "Cornflower is steering…"
@@ -219,7 +220,7 @@ test "the computer waits for a person's lift, and then steers" {
 }
 
 test "a switch takes away the hint, and the next one goes by the new kind" {
-  record = Record { cornflower: :person, moves: stuck_moves[..3] }
+  record = Record { cornflower: :person, moves: west_cut }
   tab = open_saved(record)
   tab.set_reduced_motion(true)
   at_rest = colors_by_furrow(tab, record)
@@ -241,7 +242,7 @@ test "a hint that arrives after a switch isn't shown" {
 
 test "the computer chooses by the new kind, even if it had already picked the other half" {
   set_time_limit(120s)
-  record = Record { moves: stuck_moves[..3] }
+  record = Record { moves: west_cut }
   expect computers_move(record) == :keep(:left)
 
   // The game is open in two tabs, whose computers both have to stop.
@@ -255,7 +256,7 @@ test "the computer chooses by the new kind, even if it had already picked the ot
   tab.press("k")
   expect tab.count(css(".picked")) == 0 and second.count(css(".picked")) == 0
   wait(3s)
-  expect saved_moves(tab) == stuck_moves and headline(second) == "Poppy, lift the anchor"
+  expect saved_moves(tab) == stuck_in_west and headline(second) == "Poppy, lift the anchor"
 }
 
 test "a switch takes away the computer's reason, and play doesn't bring it back" {
@@ -269,12 +270,12 @@ test "a switch takes away the computer's reason, and play doesn't bring it back"
 }
 
 test "a refused switch leaves the hint and the computer to make the lift that's due" {
-  tab = open_saved(full_harvest(two_post_moves))
+  tab = open_saved(full_harvest(stuck_in_north))
   expect hinted(tab).starts_with("Lift ")
   tab.press("k")
   expect tab.count(css(".hinted")) == 1
 
-  save(tab, Record { ..full_harvest(two_post_moves), poppy: :farmhand })
+  save(tab, Record { ..full_harvest(stuck_in_north), poppy: :farmhand })
   tab.press("k")
   expect becomes_true(5s, () => headline(tab) == "Cornflower, steer the anchor")
   expect saved_moves(tab).last() is some(:lift(_))

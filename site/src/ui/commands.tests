@@ -4,8 +4,8 @@ import ../helpers {
   saved_moves, scores, shown_kind,
 }
 import ../picture/layout { point }
-import ../rules/game { stuck_moves }
 import ../rules/record { Record }
+import ../rules/samples { lifted_east, stuck_in_west }
 
 with test_tabs
 
@@ -55,21 +55,21 @@ test "a lift's button lies over its post, and works by the steering keys and by 
   ways: List<(Heading, Text)> = [
     (:north, "w up"), (:north_east, "e"), (:east, "d right"), (:south, "x down"),
   ]
-  tab = open_saved(full_harvest(stuck_moves))
+  tab = open_saved(full_harvest(stuck_in_west))
   for key in ["c", "a", "q", "z", "1", "2"] { tab.press(key) }
-  expect saved_moves(tab) == stuck_moves
+  expect saved_moves(tab) == stuck_in_west
 
   // The kind's switch comes first.
   for key in ["tab", "tab", "tab", "enter"] { tab.press(key) }
-  expect saved_moves(tab) == stuck_moves + [Move.lift(:north_east)]
+  expect saved_moves(tab) == stuck_in_west + [Move.lift(:north_east)]
 
   for (heading, keys) in ways {
     for key in keys.split(' ') {
-      save(tab, full_harvest(stuck_moves))
+      save(tab, full_harvest(stuck_in_west))
       post = point(50.0, 404.0) + point(F64(heading.dx), F64(heading.dy)) * 100.0
       expect (point_under(tab, "Lift {heading.label}") - post).length() < 1.0
       tab.press(key)
-      expect saved_moves(tab) == stuck_moves + [Move.lift(heading)]
+      expect saved_moves(tab) == stuck_in_west + [Move.lift(heading)]
     }
   }
 }
@@ -135,9 +135,9 @@ test "holding K switches the kind once" {
 }
 
 test "holding a key for a lift doesn't take the rival's step too" {
-  tab = open_saved(full_harvest(stuck_moves))
+  tab = open_saved(full_harvest(stuck_in_west))
   hold(tab, "d")
-  expect saved_moves(tab) == stuck_moves + [Move.lift(:east)]
+  expect saved_moves(tab) == lifted_east
 }
 
 test "holding any key plays just as tapping it does, against a friend or the computer" {

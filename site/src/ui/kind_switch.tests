@@ -3,8 +3,11 @@ import ../helpers {
   click_all, full_harvest, headline, open_game, open_page, open_saved, post_labels, save,
   saved_moves, scores, shown_kind, storage_key, windows,
 }
-import ../rules/game { Move, long_game_moves, short_harvest_moves, stuck_moves }
+import ../rules/game { Move }
 import ../rules/record { Player, Record, old_save }
+import ../rules/samples {
+  long_game, short_game, stuck_in_triangle, stuck_in_west, triangle_halved, west_cut,
+}
 
 with test_tabs
 
@@ -106,8 +109,8 @@ fn game_shown(tab: BrowserTab) -> List<Text> {
 test "K changes nothing but the kind before a lift, and nothing at all after, even with a reload" {
   set_time_limit(120s)
   tab = open_page()
-  for count in 2..=short_harvest_moves.size {
-    save(tab, full_harvest(short_harvest_moves[..count]))
+  for count in 2..=short_game.size {
+    save(tab, full_harvest(short_game[..count]))
     before = game_shown(tab)
     for kind in [if count == 2 { "Sudden stop" } else { "Full harvest" }, "Full harvest"] {
       tab.press("k")
@@ -119,7 +122,7 @@ test "K changes nothing but the kind before a lift, and nothing at all after, ev
 }
 
 test "a game that Sudden stop cut short says why it can't switch, until that's undone" {
-  tab = open_saved(Record { cornflower: :person, moves: stuck_moves })
+  tab = open_saved(Record { cornflower: :person, moves: stuck_in_west })
   expect tab.attribute(css(".kind-switch"), "aria-disabled") == "true"
   tab.hover(css(".kind-switch"))
   expect tooltip(tab) == "It's too late to switch, since a stuck anchor has ended this game"
@@ -136,7 +139,7 @@ test "a game that Sudden stop cut short says why it can't switch, until that's u
 
 test "a replay keeps its place through a switch, and through one that a later lift refuses" {
   tab = open_page()
-  for (moves, kind) in [(long_game_moves, "Sudden stop"), (short_harvest_moves, "Full harvest")] {
+  for (moves, kind) in [(long_game, "Sudden stop"), (short_game, "Full harvest")] {
     save(tab, full_harvest(moves))
     tab.type("Move", "2")
     before = game_shown(tab)
@@ -147,7 +150,7 @@ test "a replay keeps its place through a switch, and through one that a later li
 }
 
 test "a game with a lift, due or made, can't become Sudden stop until its choice is undone" {
-  tab = open_saved(full_harvest(stuck_moves))
+  tab = open_saved(full_harvest(stuck_in_west))
   tab.press("k")
   expect shown_kind(tab) == "Full harvest" and scores(tab) == ["40", "19", "20"]
   expect headline(tab) == "Poppy, lift the anchor"
@@ -174,14 +177,15 @@ fn open_old_switch(moves: List<Move>, in_other_kind: List<Int>) -> BrowserTab {
 }
 
 test "a Sudden stop save with a lift that's due opens as Full harvest" {
-  tab = open_old_switch(stuck_moves, [0, 1, 2, 3])
+  tab = open_old_switch(stuck_in_west, [0, 1, 2, 3])
   expect shown_kind(tab) == "Full harvest" and scores(tab) == ["40", "19", "20"]
   expect headline(tab) == "Poppy, lift the anchor"
   expect post_labels(tab) == ["Lift north", "Lift north-east", "Lift east", "Lift south"]
 }
 
 test "a Sudden stop save that ended after a lift opens as Full harvest, with another lift due" {
-  moves = stuck_moves + [Move.lift(:east), :steer(:north_east), :steer(:north_west), :keep(:right)]
+  moves =
+    stuck_in_west + [Move.lift(:east), :steer(:north_east), :steer(:north_west), :keep(:right)]
   tab = open_old_switch(moves, [0, 1, 2, 3, 4])
   for _ in 0..2 {
     expect shown_kind(tab) == "Full harvest" and scores(tab) == ["40", "19", "20"]
@@ -195,7 +199,7 @@ test "a Sudden stop save that ended after a lift opens as Full harvest, with ano
 }
 
 test "a save that was switched before its last choice stays a Sudden stop game that's over" {
-  tab = open_old_switch(stuck_moves, [0, 1, 2])
+  tab = open_old_switch(stuck_in_west, [0, 1, 2])
   expect shown_kind(tab) == "Sudden stop" and headline(tab) == "Poppy wins, 325 to 305"
 }
 
@@ -210,7 +214,7 @@ fn shows_refusal(tab: BrowserTab, window_height: Int) -> Bool {
 const lift_refusal = "A game with a lift can't become Sudden stop. To switch, Undo the choice that brought the first lift."
 
 test "K says that a game with a lift can't switch, until the next move, and then says it again" {
-  tab = open_saved(full_harvest(stuck_moves))
+  tab = open_saved(full_harvest(stuck_in_west))
   expect refusal(tab) == ""
   tab.press("k")
   expect refusal(tab) == lift_refusal
@@ -225,7 +229,7 @@ test "a tap on a phone says that a stuck anchor has ended the game, until that's
   tab.add_touch_screen()
   tab.resize(390, 800)
   tab.visit("/")
-  save(tab, Record { cornflower: :person, moves: short_harvest_moves[..3] })
+  save(tab, Record { cornflower: :person, moves: stuck_in_triangle })
   expect headline(tab) == "Cornflower wins, 640 to 319"
   tab.tap(css(".kind-switch"))
   expect refusal(tab)
@@ -255,11 +259,11 @@ fn saved_text(tab: BrowserTab) -> Text? { tab.stored(:local, storage_key) }
 // These have no lift, one that's due, one that's made, and one in a finished game. The last is cut
 // short.
 const games_to_switch: List<Record> = [
-  full_harvest(stuck_moves[..3]),
-  full_harvest(stuck_moves),
-  full_harvest(short_harvest_moves[..5]),
-  full_harvest(short_harvest_moves),
-  Record { moves: stuck_moves },
+  full_harvest(west_cut),
+  full_harvest(stuck_in_west),
+  full_harvest(triangle_halved),
+  full_harvest(short_game),
+  Record { moves: stuck_in_west },
 ]
 
 test "whoever plays, a press either switches or says why not, and what it advises then works" {
@@ -301,7 +305,7 @@ test "whoever plays, a press either switches or says why not, and what it advise
 test "a refusal's words outlast a hint, a replay, the dialogs and a second press" {
   set_time_limit(120s)
   is_over = each(false, true)
-  tab = open_saved(full_harvest(if is_over { short_harvest_moves } else { stuck_moves }))
+  tab = open_saved(full_harvest(if is_over { short_game } else { stuck_in_west }))
   tab.press("k")
   tab.click(if is_over { "Replay" } else { "Hint" })
   for key in ["?", "escape", "n", "escape", "k", "a", "tab"] {
@@ -313,7 +317,7 @@ test "a refusal's words outlast a hint, a replay, the dialogs and a second press
 
 test "a refusal's words go with the computer's move, and with another tab's" {
   set_time_limit(120s)
-  tab = open_saved(Record { ..full_harvest(stuck_moves), poppy: :farmhand })
+  tab = open_saved(Record { ..full_harvest(stuck_in_west), poppy: :farmhand })
   tab.press("k")
   expect refusal(tab) == lift_refusal
   expect becomes_true(5s, () => headline(tab) == "Cornflower, steer the anchor")
@@ -328,7 +332,7 @@ test "a refusal's words go with the computer's move, and with another tab's" {
 
 test "K brings a refusal's words into view in any window, however far it has scrolled" {
   set_time_limit(120s)
-  tab = open_saved(full_harvest(short_harvest_moves))
+  tab = open_saved(full_harvest(short_game))
   for (width, height) in windows {
     tab.resize(width, height)
     tab.focus("New game")
@@ -342,11 +346,7 @@ test "at 390 by 800, both cards still fit under a refusal's words" {
   tab = open_page()
   tab.resize(390, 800)
   for player in [Player.person, :farmhand] {
-    save(tab, Record {
-      ..full_harvest(short_harvest_moves[..5]),
-      poppy: player,
-      cornflower: player,
-    })
+    save(tab, Record { ..full_harvest(triangle_halved), poppy: player, cornflower: player })
 
     tab.press("k")
     boxes = tab.bounding_boxes(css(".refusal, .option"))

@@ -3,7 +3,8 @@ import ../helpers {
   click_all, cut_corner, full_harvest, headline, open_game, open_page, open_saved, save,
   saved_moves, scores, storage_key, windows,
 }
-import ../rules/game { Move, short_harvest_moves }
+import ../rules/game { Move }
+import ../rules/samples { short_game }
 
 with test_tabs
 
@@ -98,17 +99,17 @@ test "at each move of a game, however the form is opened, it warns just if there
   set_time_limit(120s)
   is_click = each(false, true)
   tab = open_page()
-  for count in 0..=short_harvest_moves.size {
-    is_in_play = 0 < count < short_harvest_moves.size
-    save(tab, full_harvest(short_harvest_moves[..count]))
+  for count in 0..=short_game.size {
+    is_in_play = 0 < count < short_game.size
+    save(tab, full_harvest(short_game[..count]))
 
     // A finished game stays finished while it's wound back.
-    if count == short_harvest_moves.size { tab.type("Move", "2") }
+    if count == short_game.size { tab.type("Move", "2") }
     if is_click { tab.click("New game") } else { tab.press("n") }
     expect warns(tab) == is_in_play and tab.is_focused("Cancel") == is_in_play
     tab.press("enter")
     expect tab.count(css("dialog")) == 0
-    expect saved_moves(tab) == short_harvest_moves[..if is_in_play { count } else { 0 }]
+    expect saved_moves(tab) == short_game[..if is_in_play { count } else { 0 }]
     expect billing(tab).starts_with("Field 1 ") == is_in_play
   }
 }

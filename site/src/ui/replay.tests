@@ -1,6 +1,6 @@
 import test_tabs { BrowserTab, css, wait }
 import ../helpers { click_all, cut_corner, full_harvest, headline, open_game, open_saved, scores }
-import ../rules/game { short_harvest_moves }
+import ../rules/samples { short_game }
 
 with test_tabs
 
@@ -35,7 +35,7 @@ test "a replay runs to the end, and an undo in the middle of one goes back to th
 }
 
 test "the replay shows a lift as a move of its own" {
-  tab = open_saved(full_harvest(short_harvest_moves))
+  tab = open_saved(full_harvest(short_game))
   tab.type("Move", "3")
   expect tab.name_of(css("canvas")).contains("0 east and 1 south") and tab.count(css(".post")) == 0
   tab.type("Move", "4")

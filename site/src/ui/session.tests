@@ -5,8 +5,8 @@ import ../helpers {
   open_saved, save, saved_moves, scores, storage_key,
 }
 import ../picture/layout { point }
-import ../rules/game { stuck_moves }
 import ../rules/record { Player }
+import ../rules/samples { stuck_in_west }
 
 with test_tabs
 
@@ -39,7 +39,7 @@ test "a game survives a reload, even in the middle of a choice" {
 }
 
 test "a lift is a move of its own for a second tab, a reload and undo" {
-  (tab, second) = (open_saved(full_harvest(stuck_moves)), open_page())
+  (tab, second) = (open_saved(full_harvest(stuck_in_west)), open_page())
   expect headline(second) == "Poppy, lift the anchor"
   tab.click("Lift east")
   lifted = tab.screen()

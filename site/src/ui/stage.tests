@@ -4,9 +4,9 @@ import ../helpers {
   point_under, save, scores, windows,
 }
 import ../picture/layout { Point, point, wedge_center }
-import ../rules/game { stuck_moves }
 import ../rules/grid { Wedge }
 import ../rules/record { Record }
+import ../rules/samples { stuck_in_west }
 import ../rules/sowing { sow }
 
 with test_tabs
@@ -50,7 +50,7 @@ test "steering plows a furrow, which can't be retraced or crossed" {
 test "no furrow is drawn under a lift, in play or in the replay" {
   set_time_limit(120s)
   (under_lift, next_step) = (point(100.0, 404.0), point(150.0, 454.0))
-  tab = open_saved(full_harvest(stuck_moves))
+  tab = open_saved(full_harvest(stuck_in_west))
   wait(1s)
   cloth = color_at(tab, under_lift)
   click_all(tab, ["Lift east", "Steer south", "Cut west", "Keep half 2"])
@@ -65,7 +65,7 @@ test "no furrow is drawn under a lift, in play or in the replay" {
 
 test "pointing at a lift's post, or tabbing to it, shows the rival's steps from there" {
   (east_step, south_step, arc) = (point(200.0, 404.0), point(150.0, 454.0), point(100.0, 379.0))
-  tab = open_saved(full_harvest(stuck_moves))
+  tab = open_saved(full_harvest(stuck_in_west))
   if each(true, false) { tab.hover("Lift east") } else { tab.focus("Lift east") }
   wait(1s)
   expect [east_step, south_step, arc].map(at => color_at(tab, at)) == [blue, blue, red]

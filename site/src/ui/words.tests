@@ -1,6 +1,7 @@
-import ../rules/game { Move, small_crop, steered }
+import ../rules/game { Move }
 import ../rules/grid { Heading }
 import ../rules/harvest { sheaf }
+import ../rules/samples { small_crop, steered }
 import ../search/search { Fate }
 
 test "an ending says why it came" {
