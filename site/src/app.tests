@@ -1,11 +1,14 @@
 import test_tabs { BrowserTab, css, open_blank_tab, wait }
 import ./helpers {
-  click_all, cut_corner, full_harvest, headline, open_game, open_saved, post_labels, save, scores,
+  click_all, full_harvest, headline, open_game, open_saved, play_to, post_labels, save, scores,
   windows,
 }
 import ./rules/game { Kind }
 import ./rules/record { Player, Record }
-import ./rules/samples { long_game, stuck_in_west, triangle_cut, west_cut }
+import ./rules/samples {
+  corner_cut, corner_sold, long_game, slant_cut, strip_cut, stuck_in_triangle, stuck_in_west,
+  triangle_cut, west_cut,
+}
 
 with test_tabs
 
@@ -22,7 +25,7 @@ test "the farmers take turns, and a cut gives the other one a choice" {
 
 test "each option says what it pays and what it leaves, and then does that" {
   tab = open_game()
-  cut_corner(tab)
+  play_to(tab, corner_cut)
   expect tab.texts(css(".half-1 .figure")) == ["+560", "+300", "2", "1"]
   expect tab.texts(css(".half-1 small")) == ["Coins now, from half 2", "Sheaves left in half 1"]
   expect tab.texts(css(".half-2 .figure")) == ["+80", "+20", "14", "15"]
@@ -36,7 +39,7 @@ test "each option says what it pays and what it leaves, and then does that" {
 
 test "an option that would end the game says so, with the final score" {
   tab = open_game()
-  click_all(tab, ["Steer north-east", "Steer north-east", "Cut north-east"])
+  play_to(tab, slant_cut)
 
   // Half 2 pays 14 × 40 and 14 × 20, and then half 1 pays each farmer 2 × 19.
   expect tab.texts(css(".half-1 .play-left")) == ["Ends the game. Poppy wins, 598 to 318."]
@@ -46,7 +49,7 @@ test "an option that would end the game says so, with the final score" {
 
 test "a card says who would lift the anchor, who then does, and the chooser steers on" {
   tab = open_saved(full_harvest([]))
-  click_all(tab, ["Steer north-east", "Steer north", "Cut south-west"])
+  play_to(tab, west_cut)
   expect tab.texts(css(".play-left"))
     == ["The anchor has 1 way on.", "Poppy would lift the anchor, with 4 posts to pick from."]
 
@@ -78,7 +81,7 @@ test "a Full harvest game ends in a triangle, and its lift isn't counted as a st
 
 test "an ending speaks of the last sheaf, or counts them if there are more" {
   tab = open_game()
-  click_all(tab, ["Steer north-east", "Cut north-west", "Keep half 1"])
+  play_to(tab, stuck_in_triangle)
   expect headline(tab) == "Cornflower wins, 640 to 319"
   expect tab.texts(css(".prompt p"))
     == ["The anchor had no step left, so the last sheaf sold at the plain price of 19."]
@@ -90,8 +93,7 @@ test "an ending speaks of the last sheaf, or counts them if there are more" {
 test "the page fits a phone, a tablet and a small laptop, with a choice and a ledger showing" {
   set_time_limit(120s)
   tab = open_game()
-  cut_corner(tab)
-  click_all(tab, ["Keep half 2", "Steer south-east", "Steer east", "Cut north-east"])
+  play_to(tab, strip_cut)
   for (width, height) in [(360, 740), (820, 1180), (800, 390), (1280, 620)] {
     tab.resize(width, height)
     expect not tab.overflows_horizontally(css("html"))
@@ -102,8 +104,7 @@ test "the page fits a phone, a tablet and a small laptop, with a choice and a le
 
 test "a small phone shows all of the toolbar and the ledger" {
   tab = open_game()
-  cut_corner(tab)
-  tab.click("Keep half 2")
+  play_to(tab, corner_sold)
   tab.resize(320, 568)
   expect not tab.overflows_horizontally(css("html"))
   expect not tab.overflows_horizontally(css(".ledger"))
@@ -149,8 +150,8 @@ test "nothing is cut off in any window, during a choice, after a long game or in
   set_time_limit(120s)
   parts = ["html", ".scores", ".purse", ".toolbar", ".toolbar button", ".ledger", "td", "th"]
   tab = open_game()
-  cut_corner(tab)
-  click_all(tab, ["Keep half 2", "Steer south-east", "Steer east", "Cut north-east", "Hint"])
+  play_to(tab, strip_cut)
+  tab.click("Hint")
   wait(1s)
   expect_to_fit_every_window(tab, parts + [".choice", ".option", ".remark p"])
 

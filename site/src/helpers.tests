@@ -4,7 +4,7 @@ import ./picture/layout { Point, point, post_point }
 import ./rules/game { Move }
 import ./rules/grid { Heading }
 import ./rules/record { Record }
-import ./rules/samples { latest }
+import ./rules/samples { latest, on_field_1 }
 
 pub const storage_key = "anchor-in-the-wheat"
 
@@ -55,9 +55,18 @@ pub fn click_all(tab: BrowserTab, labels: [Str]) {
   for label in labels { tab.click(label) }
 }
 
-// Poppy cuts off the north-west corner. That's half 1, with two of her sheaves and one of his.
-pub fn cut_corner(tab: BrowserTab) {
-  click_all(tab, ["Steer north-east", "Steer north-east", "Cut north"])
+// Two people press the buttons that take the game on field 1 from where it is to this position.
+pub fn play_to(tab: BrowserTab, moves: [Move]) {
+  saved = saved_moves(tab)
+  expect moves[..saved.size] == saved
+  for i in saved.size..moves.size {
+    tab.click(match moves[i] {
+      :steer(heading) if on_field_1(moves[..i + 1]).phase is :choosing(_) => "Cut {heading.label}"
+      :steer(heading) => "Steer {heading.label}"
+      :keep(half) => "Keep half {half.number()}"
+      :lift(heading) => "Lift {heading.label}"
+    })
+  }
 }
 
 // Poppy's coins, the price or at the end the number of patches, and Cornflower's coins.
@@ -71,6 +80,9 @@ pub fn shown_kind(tab: BrowserTab) -> Text { tab.texts(css(".kind-switch b")).jo
 pub fn post_labels(tab: BrowserTab) -> List<Text> {
   List.filled_by(tab.count(css(".post")), i => tab.name_of(css(":nth-child({i + 1} of .post)")))
 }
+
+// The furrow's color.
+pub const earth = (69, 42, 20)
 
 // The canvas's color at a point of the picture.
 pub fn color_at(tab: BrowserTab, at: Point) -> (Int, Int, Int) {

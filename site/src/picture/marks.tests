@@ -1,5 +1,6 @@
 import ../rules/samples {
-  before_west_cut, lifted_east, on_field_1, small_crop, steered, stuck_in_west,
+  before_corner_cut, before_west_cut, corner_cut, lifted_east, on_field_1, on_small_crop,
+  stuck_in_west,
 }
 import ./layout { point }
 
@@ -8,14 +9,14 @@ fn half_sizes(marks: Marks) -> List<(Half, Int)> {
 }
 
 test "a step that would complete a cut shows its halves, and another step doesn't" {
-  game = steered(small_crop(), [:north_east, :north_east])
+  game = on_small_crop(before_corner_cut)
   expect half_sizes(marks_for(game, :steer(:north))) == [(:left, 16), (:right, 152)]
   plain = marks_for(game, :steer(:east))
   expect plain.halves.is_empty() and plain.aim == [point(250.0, 304.0), point(350.0, 304.0)]
 }
 
 test "thinking of keeping one half shows the other as a harvest" {
-  marks = marks_for(steered(small_crop(), [:north_east, :north_east, :north]), :keep(:right))
+  marks = marks_for(on_small_crop(corner_cut), :keep(:right))
   expect half_sizes(marks) == [(:right, 152)]
   expect marks.ghost.map(patch => patch.harvest.land.size) == 16
 }
@@ -31,7 +32,7 @@ test "thinking of a lift shows it, and the steps that the rival would have" {
 }
 
 test "a line of play is dotted from the anchor on, through its cuts" {
-  game = steered(small_crop(), [:north_east, :north_east])
+  game = on_small_crop(before_corner_cut)
   marks = marks_for_line(game, [:steer(:north), :keep(:right), :steer(:south_east)])
   expect described(marks.forecast) == ["Poppy 2,1 2,0", "Cornflower 2,0 3,1"]
 }

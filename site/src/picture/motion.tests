@@ -1,9 +1,9 @@
-import ../rules/samples { on_field_1, small_crop, steered, stuck_in_west }
+import ../rules/samples { on_field_1, on_small_crop, stuck_in_corner, stuck_in_west }
 import ./layout { post_point }
 
 test "the anchor is dragged to its new post, and stops there" {
-  game = steered(small_crop(), [:east])
-  var motion = settled(Game(small_crop(), :sudden_stop))
+  game = on_small_crop([:steer(:east)])
+  var motion = settled(on_small_crop([]))
   motion.advance(game, 0.5 / steps_a_second)
   expect motion.anchor(game) == point(100.0, 504.0)
   motion.advance(game, 10.0)
@@ -28,9 +28,9 @@ test "a lift raises the anchor, swings it across and sets it down, and plows not
 }
 
 test "a game that's taken back leaves nothing of itself in the picture" {
-  finished = steered(small_crop(), [:north_east, :north_east, :north_east]).after(:keep(:left))
+  finished = on_small_crop(stuck_in_corner)
   var motion = settled(finished)
   expect motion.ages.size == 2 and motion.hoisted == 1.0
-  motion.advance(Game(small_crop(), :sudden_stop), 0.01)
+  motion.advance(on_small_crop([]), 0.01)
   expect motion.traveled == 0.0 and motion.ages.is_empty() and motion.hoisted == 0.0
 }

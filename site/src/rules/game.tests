@@ -1,18 +1,19 @@
 import ./grid { columns }
 import ./harvest { count_owned, sheaf }
 import ./samples {
-  each_kind, last_of, lifted_in_triangle, long_game_positions, on_field_1, random_game, short_game,
-  small_crop, steered, stuck_in_triangle, stuck_in_west, takings,
+  cut_across, each_kind, last_of, lifted_in_triangle, long_game_positions, on_field_1,
+  on_small_crop, random_game, short_game, small_crop, stuck_in_corner, stuck_in_triangle,
+  stuck_in_west, takings,
 }
 import ./sowing { FieldNumber, sow }
 
 test "the first step has to leave the hedge" {
-  expect Game(small_crop(), :sudden_stop).legal_moves()
+  expect on_small_crop([]).legal_moves()
     == [:steer(:north_east), :steer(:east), :steer(:south_east)]
 }
 
 test "the cutter's rival chooses, the other half pays both, and the chooser steers on" {
-  cut = steered(small_crop(), [Heading.east; 7])
+  cut = cut_across(small_crop())
   expect cut.turn() == :cornflower and cut.harvests.is_empty()
 
   north_sold = cut.after(:keep(:right))
@@ -27,14 +28,13 @@ test "the cutter's rival chooses, the other half pays both, and the chooser stee
 
 test "a wedged anchor ends the game, and the last parcel pays nobody double" {
   // The last step meets the north hedge at a slant, which leaves no room on the west side.
-  cut = steered(small_crop(), [:north_east, :north_east, :north_east])
-  game = cut.after(:keep(:left))
+  game = on_small_crop(stuck_in_corner)
   expect game.phase == :over and game.legal_moves().is_empty()
   expect game.harvests.map(it => (it.pay(:poppy), it.pay(:cornflower))) == [(80, 80), (19, 0)]
 }
 
 test "the game ends when the half that's kept has no sheaves" {
-  game = steered([sheaf(:poppy, 0, 0, :north)], [Heading.east; 7]).after(:keep(:right))
+  game = cut_across([sheaf(:poppy, 0, 0, :north)]).after(:keep(:right))
   expect game.phase == :over and game.coins(:poppy) == 40
 }
 

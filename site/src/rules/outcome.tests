@@ -1,10 +1,9 @@
-import ./grid { Heading }
-import ./samples { small_crop, steered }
+import ./samples { cut_across, on_small_crop, small_crop }
 
-expect outcomes(Game(small_crop(), :sudden_stop)).is_empty()
+expect outcomes(on_small_crop([])).is_empty()
 
 test "each outcome has the other half's harvest, and its own half's sheaves" {
-  both = outcomes(steered(small_crop(), [Heading.east; 7]))
+  both = outcomes(cut_across(small_crop()))
   expect both.map(it => (it.half, it.harvest.pay(:poppy), it.kept_sheaves.size))
     == [(:left, 40, 3), (:right, 80, 4)]
 }

@@ -4,8 +4,8 @@ import ./grid { Heading }
 import ./harvest { Harvest }
 import ./parcel { Parcel }
 import ./samples {
-  each_kind, last_of, latest, lifted_east, random_game, short_game, stuck_in_west, takings,
-  west_cut,
+  corner_sold, each_kind, last_of, latest, lifted_east, random_game, short_game, stuck_in_west,
+  takings, west_cut,
 }
 
 test "a record is replayed as far as its first illegal move" {
@@ -38,9 +38,7 @@ test "a lift that's missing, misplaced or in the wrong kind of game stops the pl
 
 fn moves_after_undo(poppy: Player, cornflower: Player) -> Size? {
   // Poppy's second step is a cut. Cornflower then chooses, and steers.
-  moves: List<Move> = [
-    :steer(:north_east), :steer(:north_east), :steer(:north), :keep(:right), :steer(:south_east),
-  ]
+  moves = corner_sold + [Move.steer(:south_east)]
   record = Record { poppy, cornflower, moves }
   record.undone(record.positions()).map(it => it.moves.size)
 }
@@ -93,7 +91,7 @@ test "a switch to Sudden stop is refused from the choice that brings a lift, to 
 }
 
 test "a choice that's taken back is made again in the current kind" {
-  moves: List<Move> = [:steer(:north_east), :steer(:north), :steer(:south_west), :keep(:left)]
+  moves = west_cut + [Move.keep(:left)]
   record = after_switch(Record { kind: :full_harvest, cornflower: :person, moves })
   earlier = record.undone(record.positions()) else panic("Cornflower made the choice")
   expect latest(Record { ..earlier, moves: stuck_in_west }).phase == :over

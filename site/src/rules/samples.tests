@@ -2,10 +2,24 @@
 // and is for field 1.
 import random
 import ./game { Game, Kind, Move }
-import ./grid { Heading }
 import ./harvest { Sheaf, sheaf }
 import ./record { Record }
 import ./sowing { FieldNumber, sow }
+
+// Poppy cuts off the north-west corner. That's half 1, with two of her sheaves and one of his, and
+// Cornflower keeps the rest.
+pub const before_corner_cut: List<Move> = [:steer(:north_east), :steer(:north_east)]
+pub const corner_cut = before_corner_cut + [Move.steer(:north)]
+pub const corner_sold = corner_cut + [Move.keep(:right)]
+
+// He then cuts off a strip by the north hedge, with one sheaf of each farmer's. Poppy keeps the
+// strip, where the anchor is stuck.
+pub const strip_cut = corner_sold + [Move.steer(:south_east), :steer(:east), :steer(:north_east)]
+pub const stuck_in_strip = strip_cut + [Move.keep(:left)]
+
+// Poppy cuts that corner at a slant instead. Cornflower keeps it, and the anchor is stuck.
+pub const slant_cut = before_corner_cut + [Move.steer(:north_east)]
+pub const stuck_in_corner = slant_cut + [Move.keep(:left)]
 
 // Poppy cuts off a sliver by the west hedge. Cornflower keeps the rest, where the anchor is stuck,
 // and in Full harvest Poppy has four posts to lift it to.
@@ -72,9 +86,12 @@ pub fn small_crop() -> List<Sheaf> {
   ]
 }
 
-// A Sudden stop game after its first steps.
-pub fn steered(sown: List<Sheaf>, headings: [Heading]) -> Game {
-  after_moves(Game(sown, :sudden_stop), headings.map(heading => Move.steer(heading)))
+// A Sudden stop game on that crop.
+pub fn on_small_crop(moves: [Move]) -> Game { after_moves(Game(small_crop(), :sudden_stop), moves) }
+
+// A Sudden stop game in which Poppy has just cut the north from the south.
+pub fn cut_across(sown: List<Sheaf>) -> Game {
+  after_moves(Game(sown, :sudden_stop), [Move.steer(:east); 7])
 }
 
 // A test that calls this runs once for each kind of game.

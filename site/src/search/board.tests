@@ -1,5 +1,7 @@
 import ../rules/game { every_move }
-import ../rules/samples { each_kind, long_game_positions, random_game, small_crop, steered }
+import ../rules/samples {
+  cut_across, each_kind, long_game_positions, on_small_crop, random_game, small_crop,
+}
 import ../rules/sowing { FieldNumber }
 
 fn expect_same_play(games: [Game]) {
@@ -25,9 +27,9 @@ test "the board follows the rules once the price has stopped falling" {
 }
 
 test "the estimate is from the side of the farmer to move" {
-  expect board_of(Game(small_crop(), :sudden_stop)).estimate() == -20
+  expect board_of(on_small_crop([])).estimate() == -20
 
   // Poppy has 80 coins and a sheaf left, and Cornflower has 20 and three, at 19 each.
-  north_sold = steered(small_crop(), [Heading.east; 7]).after(:keep(:right))
+  north_sold = cut_across(small_crop()).after(:keep(:right))
   expect board_of(north_sold).estimate() == -22
 }

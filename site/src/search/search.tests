@@ -1,8 +1,7 @@
 import ../rules/game { Game, Kind }
-import ../rules/grid { Heading }
 import ../rules/harvest { Farmer, Sheaf, count_owned, sheaf }
 import ../rules/samples {
-  after_moves, each_kind, on_field_1, random_game, steered, stuck_in_north, stuck_in_west,
+  after_moves, cut_across, each_kind, on_field_1, random_game, stuck_in_north, stuck_in_west,
 }
 import ../rules/sowing { FieldNumber, sow }
 import ./board { board_of }
@@ -180,7 +179,7 @@ test "the line that follows a move comes to the lead and the fate that the move 
 
 // Cornflower has to choose between the north and the south, after Poppy has cut straight across.
 fn choice_between(crop: List<Sheaf>) -> List<Rating> {
-  advise(board_of(steered(crop, [Heading.east; 7])), 4, 0).ratings
+  advise(board_of(cut_across(crop)), 4, 0).ratings
 }
 
 test "when the play left is the same, the better harvest decides" {

@@ -1,12 +1,15 @@
 import test_tabs { BrowserTab, becomes_true, css, wait }
 import ../helpers {
-  click_all, colors_by_furrow, cut_corner, full_harvest, headline, open_game, open_page, open_saved,
+  click_all, colors_by_furrow, full_harvest, headline, open_game, open_page, open_saved, play_to,
   save, saved_moves, scores,
 }
 import ../rules/game { Move }
 import ../rules/grid { Heading }
 import ../rules/record { Player }
-import ../rules/samples { last_of, latest, north_cut, stuck_in_north, stuck_in_west, west_cut }
+import ../rules/samples {
+  before_corner_cut, corner_cut, last_of, latest, north_cut, stuck_in_north, stuck_in_west,
+  west_cut,
+}
 
 with test_tabs
 
@@ -50,8 +53,7 @@ test "two computers lift their way to the end of a Full harvest game" {
 
 test "the computer keeps the better half, says why, and takes that back with an undo" {
   tab = open_page()
-  moves: List<Move> = [:steer(:north_east), :steer(:north_east)]
-  save(tab, Record { moves })
+  save(tab, Record { moves: before_corner_cut })
   tab.click("Cut north")
   expect tab.is_disabled("Keep half 1") and tab.is_disabled("Hint")
   expect becomes_true(3s, () => scores(tab) == ["80", "19", "20"])
@@ -67,7 +69,7 @@ test "the computer keeps the better half, says why, and takes that back with an 
 
 test "a hint marks a move, and goes when any move is made" {
   tab = open_game()
-  cut_corner(tab)
+  play_to(tab, corner_cut)
   tab.click("Hint")
   wait(1s)
   expect tab.has_text(
@@ -152,23 +154,20 @@ test "the Old hand takes its only forced win" {
   expect step_on_field_85(:old_hand) == :steer(:north)
 }
 
+const last_cut_on_field_79: List<Move> = [
+  :steer(:north_east), :steer(:north_east), :steer(:east), :steer(:north_west), :keep(:left),
+  :steer(:south),
+]
+
 test "the computer keeps a half that wins, though the other has the better lead" {
-  moves: List<Move> = [
-    :steer(:north_east), :steer(:north_east), :steer(:east), :steer(:north_west), :keep(:left),
-    :steer(:south),
-  ]
-  tab = open_saved(Record { field: 79, moves })
+  tab = open_saved(Record { field: 79, moves: last_cut_on_field_79 })
   expect becomes_true(5s, () => saved_moves(tab).size > 6)
   expect saved_moves(tab)[6] == :keep(:left)
   expect headline(tab) == "Cornflower wins, 597 to 374"
 }
 
 test "the computer says why it kept the half that ended the game" {
-  moves: List<Move> = [
-    :steer(:north_east), :steer(:north_east), :steer(:east), :steer(:north_west), :keep(:left),
-    :steer(:south),
-  ]
-  tab = open_saved(Record { field: 79, moves })
+  tab = open_saved(Record { field: 79, moves: last_cut_on_field_79 })
   expect becomes_true(5s, () => headline(tab).contains(" wins, "))
 
   // The harvest is 19 less 3 × 38, and the last parcel has one sheaf of Cornflower's.
@@ -260,7 +259,7 @@ test "the computer chooses by the new kind, even if it had already picked the ot
 }
 
 test "a switch takes away the computer's reason, and play doesn't bring it back" {
-  tab = open_saved(Record { moves: [:steer(:north_east), :steer(:north_east), :steer(:north)] })
+  tab = open_saved(Record { moves: corner_cut })
   expect becomes_true(5s, () => headline(tab) == "Poppy, steer the anchor")
   expect remark(tab).starts_with("Cornflower chose the last harvest.")
   tab.press("k")

@@ -1,11 +1,11 @@
 import test_tabs { BrowserTab, css, wait }
 import ../helpers {
-  cut_corner, full_harvest, headline, open_game, open_page, open_saved, point_under, save,
-  saved_moves, scores, shown_kind,
+  full_harvest, headline, open_game, open_page, open_saved, play_to, point_under, save, saved_moves,
+  scores, shown_kind,
 }
 import ../picture/layout { point }
 import ../rules/record { Record }
-import ../rules/samples { lifted_east, stuck_in_west }
+import ../rules/samples { corner_cut, lifted_east, stuck_in_west }
 
 with test_tabs
 
@@ -123,7 +123,7 @@ fn hold(tab: BrowserTab, key: Str) {
 
 test "holding U takes back one move, and not the whole game" {
   tab = open_game()
-  cut_corner(tab)
+  play_to(tab, corner_cut)
   hold(tab, "u")
   expect saved_moves(tab).size == 2
 }

@@ -1,17 +1,15 @@
 import test_tabs { BrowserTab, becomes_true, css, open_blank_tab, wait }
 import ../helpers {
-  click_all, full_harvest, headline, open_game, open_page, open_saved, post_labels, save,
+  click_all, full_harvest, headline, open_game, open_page, open_saved, play_to, post_labels, save,
   saved_moves, scores, shown_kind, storage_key, windows,
 }
 import ../rules/game { Move }
 import ../rules/record { Player, Record, old_save }
 import ../rules/samples {
-  long_game, short_game, stuck_in_triangle, stuck_in_west, triangle_halved, west_cut,
+  lifted_east, long_game, short_game, stuck_in_triangle, stuck_in_west, triangle_halved, west_cut,
 }
 
 with test_tabs
-
-const three_steps: List<Text> = ["Steer north-east", "Steer north", "Cut south-west"]
 
 fn click_switch(tab: BrowserTab) { tab.click(css(".kind-switch")) }
 
@@ -24,7 +22,7 @@ fn tooltip(tab: BrowserTab) -> Text {
 
 test "a switch to Full harvest changes the cards, and the choice then leads to a lift" {
   tab = open_game()
-  click_all(tab, three_steps)
+  play_to(tab, west_cut)
   expect second_card(tab) == "Ends the game. Poppy wins, 325 to 305."
   click_switch(tab)
   expect shown_kind(tab) == "Full harvest"
@@ -36,7 +34,7 @@ test "a switch to Full harvest changes the cards, and the choice then leads to a
 
 test "K switches to Sudden stop, and the replay has no stop for that" {
   tab = open_saved(full_harvest([]))
-  click_all(tab, three_steps)
+  play_to(tab, west_cut)
   tab.press("k")
   expect shown_kind(tab) == "Sudden stop"
   tab.click("Keep half 2")
@@ -184,8 +182,7 @@ test "a Sudden stop save with a lift that's due opens as Full harvest" {
 }
 
 test "a Sudden stop save that ended after a lift opens as Full harvest, with another lift due" {
-  moves =
-    stuck_in_west + [Move.lift(:east), :steer(:north_east), :steer(:north_west), :keep(:right)]
+  moves = lifted_east + [Move.steer(:north_east), :steer(:north_west), :keep(:right)]
   tab = open_old_switch(moves, [0, 1, 2, 3, 4])
   for _ in 0..2 {
     expect shown_kind(tab) == "Full harvest" and scores(tab) == ["40", "19", "20"]

@@ -1,16 +1,13 @@
 import test_tabs { css, wait }
-import ../helpers { click_all, color_at, cut_corner, open_game, scores }
+import ../helpers { click_all, color_at, open_game, play_to, scores }
 import ../picture/layout { point }
+import ../rules/samples { corner_sold, stuck_in_strip }
 
 with test_tabs
 
 test "the ledger has each sale, newest first, and adds up to the scores" {
   tab = open_game()
-  cut_corner(tab)
-
-  // The second cut fences off a strip by the north hedge, with one sheaf of each farmer's. The
-  // strip is kept, and the anchor has no room in it.
-  click_all(tab, ["Keep half 2", "Steer south-east", "Steer east", "Cut north-east", "Keep half 1"])
+  play_to(tab, stuck_in_strip)
   expect tab.texts(css("tbody td")) == [
     "Nobody", "1 × 18 = 18", "1 × 18 = 18",
     "Cornflower", "13 × 19 = 247", "14 × 38 = 532",
@@ -42,8 +39,7 @@ test "bare land isn't a sale, and pointing at a sale lights up its own patch" {
 
 test "Tab goes on from the ledger to a sale, and lights up its patch until it moves on" {
   tab = open_game()
-  cut_corner(tab)
-  tab.click("Keep half 2")
+  play_to(tab, corner_sold)
   edge = point(250.0, 254.0)
   tab.press_in(css(".ledger"), "tab")
   wait(1s)

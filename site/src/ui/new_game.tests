@@ -1,17 +1,17 @@
 import test_tabs { BrowserTab, becomes_true, css }
 import ../helpers {
-  click_all, cut_corner, full_harvest, headline, open_game, open_page, open_saved, save,
-  saved_moves, scores, storage_key, windows,
+  click_all, full_harvest, headline, open_game, open_page, open_saved, play_to, save, saved_moves,
+  scores, storage_key, windows,
 }
 import ../rules/game { Move }
-import ../rules/samples { short_game }
+import ../rules/samples { corner_sold, short_game, west_cut }
 
 with test_tabs
 
 test "a game can't be started without a field's number, and cancelling keeps the old one" {
   tab = open_game()
-  cut_corner(tab)
-  click_all(tab, ["Keep half 2", "New game"])
+  play_to(tab, corner_sold)
+  tab.click("New game")
   for number in ["", "0", "10000", "wheat"] {
     tab.type("Field number", number)
     expect tab.is_disabled("Drop the anchor")
@@ -23,8 +23,8 @@ test "a game can't be started without a field's number, and cancelling keeps the
 
 test "a new game starts afresh, with the same players unless they're changed" {
   tab = open_game()
-  cut_corner(tab)
-  click_all(tab, ["Keep half 2", "New game"])
+  play_to(tab, corner_sold)
+  tab.click("New game")
   expect tab.value(css("select[name=cornflower]")) == "person"
   click_all(tab, ["Drop the anchor", "Steer east"])
   expect scores(tab) == ["0", "20", "0"] and headline(tab) == "Cornflower, steer the anchor"
@@ -57,7 +57,8 @@ test "each kind is explained, plays by its own rules, and is what the form next 
   for (kind, card) in cards {
     tab.click(css("label small", text: words.explanation(kind)))
     tab.type("Field number", "1")
-    click_all(tab, ["Drop the anchor", "Steer north-east", "Steer north", "Cut south-west"])
+    tab.click("Drop the anchor")
+    play_to(tab, west_cut)
     expect billing(tab) == "Field 1 · {kind.label} Switch · Two people, taking turns"
     expect tab.texts(css(".half-2 .play-left")) == [card]
     tab.click("New game")

@@ -1,13 +1,12 @@
 import test_tabs { BrowserTab, css, wait }
-import ../helpers { click_all, cut_corner, full_harvest, headline, open_game, open_saved, scores }
-import ../rules/samples { short_game }
+import ../helpers { click_all, full_harvest, headline, open_game, open_saved, play_to, scores }
+import ../rules/samples { short_game, stuck_in_strip }
 
 with test_tabs
 
 fn finished_game() -> BrowserTab {
   tab = open_game()
-  cut_corner(tab)
-  click_all(tab, ["Keep half 2", "Steer south-east", "Steer east", "Cut north-east", "Keep half 1"])
+  play_to(tab, stuck_in_strip)
   tab
 }
 

@@ -1,20 +1,22 @@
 import json
 import test_tabs { BrowserTab, css, wait }
 import ../helpers {
-  click_all, color_at, colors_by_furrow, cut_corner, full_harvest, headline, open_game, open_page,
-  open_saved, save, saved_moves, scores, storage_key,
+  click_all, color_at, colors_by_furrow, earth, full_harvest, headline, open_game, open_page,
+  open_saved, play_to, save, saved_moves, scores, storage_key,
 }
 import ../picture/layout { point }
 import ../rules/record { Player }
-import ../rules/samples { stuck_in_west }
+import ../rules/samples {
+  before_corner_cut, corner_cut, corner_sold, stuck_in_corner, stuck_in_west,
+}
 
 with test_tabs
 
 test "undo takes back a harvest, and then each step" {
   tab = open_game()
   expect tab.is_disabled("Undo")
-  cut_corner(tab)
-  click_all(tab, ["Keep half 2", "Undo"])
+  play_to(tab, corner_sold)
+  tab.click("Undo")
   expect scores(tab) == ["0", "20", "0"] and tab.is_visible("Keep half 1")
   click_all(tab, ["Undo", "Undo", "Undo"])
   expect tab.count(css(".post")) == 3 and tab.is_disabled("Undo")
@@ -32,7 +34,7 @@ test "undo stops the computer at any point of its turn" {
 
 test "a game survives a reload, even in the middle of a choice" {
   tab = open_game()
-  cut_corner(tab)
+  play_to(tab, corner_cut)
   tab.reload()
   tab.click("Keep half 2")
   expect scores(tab) == ["80", "19", "20"]
@@ -74,7 +76,7 @@ test "a saved game with an illegal move goes on from just before it" {
 test "the game can be played when nothing can be saved" {
   tab = open_game()
   tab.set_storage_full(true)
-  cut_corner(tab)
+  play_to(tab, corner_cut)
   click_all(tab, ["Keep half 1", "Undo", "Keep half 2"])
   expect scores(tab) == ["80", "19", "20"]
 }
@@ -86,7 +88,7 @@ fn save_unheard(tab: BrowserTab, record: Record) {
 
 test "an undo doesn't erase a game that another tab has just saved" {
   tab = open_game()
-  cut_corner(tab)
+  play_to(tab, corner_cut)
   moves: List<Move> = [:steer(:east), :steer(:east), :steer(:east), :steer(:east)]
   save_unheard(tab, Record { field: 5, cornflower: :person, moves })
   tab.click("Undo")
@@ -95,12 +97,10 @@ test "an undo doesn't erase a game that another tab has just saved" {
 
 test "nothing but a new game replaces one that this tab hasn't shown" {
   set_time_limit(120s)
-  cut: List<Move> = [:steer(:north_east), :steer(:north_east), :steer(:north)]
-  ending = cut[..2] + [Move.steer(:north_east), :keep(:left)]
   newer = Record { field: 5, cornflower: :person, moves: [:steer(:east)] }
   tab = open_page()
   for cornflower in [Player.person, :farmhand] {
-    for moves in [cut[..1], cut[..2], cut[..], ending[..]] {
+    for moves in [[Move.steer(:north_east)], before_corner_cut, corner_cut, stuck_in_corner] {
       for key in ["d", "1", "u", "h", "k"] {
         save(tab, Record { cornflower, moves })
         save_unheard(tab, newer)
@@ -113,7 +113,6 @@ test "nothing but a new game replaces one that this tab hasn't shown" {
 }
 
 test "the computer's aim goes when another tab makes its move first" {
-  earth = (69, 42, 20)
   tab = open_saved(Record { moves: [:steer(:east)] })
   tab.set_frame_rate(20)
   wait(600ms)
@@ -134,18 +133,16 @@ type Doing = aiming | choosing | hinting | looking_back
 
 test "whatever a tab was doing, a game from another tab looks as it does after a reload" {
   set_time_limit(120s)
-  cut: List<Move> = [:steer(:north_east), :steer(:north_east), :steer(:north)]
-  ending = cut[..2] + [Move.steer(:north_east), :keep(:left)]
   doing = each(Doing.aiming, Doing.choosing, Doing.hinting, Doing.looking_back)
   moves = match doing {
     :aiming | :hinting => [Move.steer(:east)]
-    :choosing => cut
-    :looking_back => ending
+    :choosing => corner_cut
+    :looking_back => stuck_in_corner
   }
 
   tab = open_page()
   tab.set_reduced_motion(true)
-  for later in [[Move.steer(:east), :steer(:north_east)], cut, ending] {
+  for later in [[Move.steer(:east), :steer(:north_east)], corner_cut, stuck_in_corner] {
     is_computers = doing is :aiming | :choosing
     save(tab, Record { cornflower: if is_computers { :farmhand } else { :person }, moves })
     if doing == :hinting { tab.press("h") }

@@ -1,21 +1,18 @@
 import test_tabs { BrowserTab, css, open_blank_tab, wait }
 import ../helpers {
-  click_all, color_at, colors_by_furrow, cut_corner, full_harvest, headline, open_game, open_saved,
-  point_under, save, scores, windows,
+  click_all, color_at, colors_by_furrow, earth, full_harvest, headline, open_game, open_saved,
+  play_to, point_under, save, scores, windows,
 }
 import ../picture/layout { Point, point, wedge_center }
 import ../rules/grid { Wedge }
 import ../rules/record { Record }
-import ../rules/samples { stuck_in_west }
+import ../rules/samples { corner_cut, corner_sold, strip_cut, stuck_in_strip, stuck_in_west }
 import ../rules/sowing { sow }
 
 with test_tabs
 
 const red = (196, 52, 40)
 const blue = (44, 88, 178)
-const earth = (69, 42, 20)
-
-const corner_cut: List<Move> = [:steer(:north_east), :steer(:north_east), :steer(:north)]
 
 test "every sheaf is drawn where it stands, in its farmer's color" {
   tab = open_game()
@@ -113,8 +110,7 @@ test "the whole field is drawn in any window, both as it opens and once it's tur
 test "a harvest becomes a patch of its cutter's color, and the last parcel is plain linen" {
   tab = open_game()
   (corner, middle, south) = (point(90.0, 260.0), point(420.0, 230.0), point(330.0, 620.0))
-  cut_corner(tab)
-  tab.click("Keep half 2")
+  play_to(tab, corner_sold)
   wait(2s)
   expect [corner, middle, south].map(at => ground_at(tab, at)) == ["red", "wheat", "wheat"]
 
@@ -122,7 +118,7 @@ test "a harvest becomes a patch of its cutter's color, and the last parcel is pl
   expect color_at(tab, point(129.3, 343.5)) == (255, 248, 226)
   expect color_at(tab, point(129.3, 339.8)) == blue
 
-  click_all(tab, ["Steer south-east", "Steer east", "Cut north-east", "Keep half 1"])
+  play_to(tab, stuck_in_strip)
   wait(2s)
   expect [corner, middle, south].map(at => ground_at(tab, at)) == ["red", "linen", "blue"]
 }
@@ -134,7 +130,7 @@ fn point_at(tab: BrowserTab, at: Point) {
 
 test "the halves are outlined in their options' colors, and a click keeps the one that's clicked" {
   tab = open_game()
-  cut_corner(tab)
+  play_to(tab, corner_cut)
   point_at(tab, point(400.0, 100.0))
   wait(1s)
   expect color_at(tab, point(243.0, 270.0)) == (15, 123, 108)
@@ -162,8 +158,7 @@ test "a patch that's taken back grows wheat again, and another can take its plac
   set_time_limit(120s)
   tab = open_game()
   (corner, south) = (point(90.0, 260.0), point(330.0, 620.0))
-  cut_corner(tab)
-  tab.click("Keep half 2")
+  play_to(tab, corner_sold)
   wait(1s)
   expect [corner, south].map(at => ground_at(tab, at)) == ["red", "wheat"]
   click_all(tab, ["Undo", "Keep half 1"])
@@ -173,7 +168,7 @@ test "a patch that's taken back grows wheat again, and another can take its plac
   expect [corner, south].map(at => ground_at(tab, at)) == ["wheat", "red"]
 
   // Another tab can swap one patch for another between two frames.
-  save(tab, Record { cornflower: :person, moves: corner_cut + [Move.keep(:right)] })
+  save(tab, Record { cornflower: :person, moves: corner_sold })
   wait(1s)
   expect [corner, south].map(at => ground_at(tab, at)) == ["red", "wheat"]
 }
@@ -207,9 +202,7 @@ test "a click on the field can't make the computer's choice for it" {
 
 test "whatever pointing shows on the field, Tab can show too" {
   set_time_limit(120s)
-  second_cut =
-    corner_cut + [Move.keep(:right), :steer(:south_east), :steer(:east), :steer(:north_east)]
-  record = Record { cornflower: :person, moves: each(second_cut, second_cut + [Move.keep(:right)]) }
+  record = Record { cornflower: :person, moves: each(strip_cut, strip_cut + [Move.keep(:right)]) }
   tab = open_saved(record)
   tab.set_reduced_motion(true)
   at_rest = colors_by_furrow(tab, record)

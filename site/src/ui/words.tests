@@ -1,11 +1,10 @@
 import ../rules/game { Move }
-import ../rules/grid { Heading }
 import ../rules/harvest { sheaf }
-import ../rules/samples { small_crop, steered }
+import ../rules/samples { cut_across, on_small_crop, stuck_in_corner }
 import ../search/search { Fate }
 
 test "an ending says why it came" {
-  wedged = steered(small_crop(), [Heading.north_east; 3]).after(:keep(:left))
+  wedged = on_small_crop(stuck_in_corner)
   expect headline(wedged, false) == "Poppy wins, 99 to 80"
   expect guidance(wedged)
     == "The anchor had no step left, so the last sheaf sold at the plain price of 19."
@@ -13,7 +12,7 @@ test "an ending says why it came" {
   crop = [
     sheaf(:poppy, 0, 0, :north), sheaf(:cornflower, 1, 0, :north), sheaf(:cornflower, 2, 0, :north),
   ]
-  bare = steered(crop, [Heading.east; 7]).after(:keep(:right))
+  bare = cut_across(crop).after(:keep(:right))
   expect headline(bare, false) == "A draw, at 40 each"
   expect guidance(bare) == "The last sheaf is in, and the airship drifts on."
 }
