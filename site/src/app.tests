@@ -1,19 +1,18 @@
 import test_tabs { BrowserTab, css, open_blank_tab, wait }
 import ./helpers {
-  click_all, full_harvest, headline, open_game, open_saved, play_to, post_labels, save, scores,
-  windows,
+  click_all, headline, open_game, open_saved, play_to, post_labels, save, scores, windows,
 }
 import ./rules/game { Kind }
 import ./rules/record { Player, Record }
 import ./rules/samples {
-  corner_cut, corner_sold, long_game, slant_cut, strip_cut, stuck_in_triangle, stuck_in_west,
-  triangle_cut, west_cut,
+  corner_cut, corner_sold, full_harvest, long_game, slant_cut, strip_cut, stuck_in_triangle,
+  stuck_in_west, sudden_stop, triangle_cut, west_cut,
 }
 
 with test_tabs
 
 test "the farmers take turns, and a cut gives the other one a choice" {
-  tab = open_game()
+  tab = open_game(:sudden_stop)
   expect headline(tab) == "Poppy, steer the anchor" and scores(tab) == ["0", "20", "0"]
   tab.click("Steer north-east")
   expect headline(tab) == "Cornflower, steer the anchor"
@@ -24,7 +23,7 @@ test "the farmers take turns, and a cut gives the other one a choice" {
 }
 
 test "each option says what it pays and what it leaves, and then does that" {
-  tab = open_game()
+  tab = open_game(:sudden_stop)
   play_to(tab, corner_cut)
   expect tab.texts(css(".half-1 .figure")) == ["+560", "+300", "2", "1"]
   expect tab.texts(css(".half-1 small")) == ["Coins now, from half 2", "Sheaves left in half 1"]
@@ -38,7 +37,7 @@ test "each option says what it pays and what it leaves, and then does that" {
 }
 
 test "an option that would end the game says so, with the final score" {
-  tab = open_game()
+  tab = open_game(:sudden_stop)
   play_to(tab, slant_cut)
 
   // Half 2 pays 14 × 40 and 14 × 20, and then half 1 pays each farmer 2 × 19.
@@ -80,19 +79,19 @@ test "a Full harvest game ends in a triangle, and its lift isn't counted as a st
 }
 
 test "an ending speaks of the last sheaf, or counts them if there are more" {
-  tab = open_game()
+  tab = open_game(:sudden_stop)
   play_to(tab, stuck_in_triangle)
   expect headline(tab) == "Cornflower wins, 640 to 319"
   expect tab.texts(css(".prompt p"))
     == ["The anchor had no step left, so the last sheaf sold at the plain price of 19."]
 
-  save(tab, Record { cornflower: :person, moves: stuck_in_west })
+  save(tab, sudden_stop(stuck_in_west))
   expect tab.has_text(css(".prompt p"), "so the last parcel's 30 sheaves sold at the plain price")
 }
 
 test "the page fits a phone, a tablet and a small laptop, with a choice and a ledger showing" {
   set_time_limit(120s)
-  tab = open_game()
+  tab = open_game(:sudden_stop)
   play_to(tab, strip_cut)
   for (width, height) in [(360, 740), (820, 1180), (800, 390), (1280, 620)] {
     tab.resize(width, height)
@@ -103,7 +102,7 @@ test "the page fits a phone, a tablet and a small laptop, with a choice and a le
 }
 
 test "a small phone shows all of the toolbar and the ledger" {
-  tab = open_game()
+  tab = open_game(:sudden_stop)
   play_to(tab, corner_sold)
   tab.resize(320, 568)
   expect not tab.overflows_horizontally(css("html"))
@@ -131,7 +130,7 @@ test "at 390 by 800, the field and both cards fit without scrolling" {
 }
 
 test "a phone on its side has room for the posts' buttons" {
-  tab = open_game()
+  tab = open_game(:sudden_stop)
   tab.set_reduced_motion(true)
   tab.resize(667, 375)
   rings = tab.bounding_boxes(css(".post span"))
@@ -149,7 +148,7 @@ fn expect_to_fit_every_window(tab: BrowserTab, parts: [Str]) {
 test "nothing is cut off in any window, during a choice, after a long game or in a dialog" {
   set_time_limit(120s)
   parts = ["html", ".scores", ".purse", ".toolbar", ".toolbar button", ".ledger", "td", "th"]
-  tab = open_game()
+  tab = open_game(:sudden_stop)
   play_to(tab, strip_cut)
   tab.click("Hint")
   wait(1s)
@@ -158,7 +157,7 @@ test "nothing is cut off in any window, during a choice, after a long game or in
   // This sale has the widest figures.
   tab.click("Keep half 1")
   expect_to_fit_every_window(tab, parts + [".replay"])
-  save(tab, Record { cornflower: :person, moves: long_game })
+  save(tab, sudden_stop(long_game))
   expect_to_fit_every_window(tab, parts)
   for label in ["Rules", "New game"] {
     tab.click(label)
@@ -169,9 +168,7 @@ test "nothing is cut off in any window, during a choice, after a long game or in
 
 test "no two posts' buttons overlap in any window" {
   set_time_limit(120s)
-  tab = open_saved(
-    each(Record { cornflower: :person, moves: [:steer(:east)] }, full_harvest(stuck_in_west))
-  )
+  tab = open_saved(each(sudden_stop([:steer(:east)]), full_harvest(stuck_in_west)))
   tab.set_reduced_motion(true)
   for (width, height) in windows {
     tab.resize(width, height)
@@ -181,7 +178,7 @@ test "no two posts' buttons overlap in any window" {
 }
 
 test "the paper reaches the foot of any window, however tall" {
-  tab = open_game()
+  tab = open_game(:sudden_stop)
   for (width, height) in [(1080, 1920)] + windows {
     tab.resize(width, height)
     expect tab.bounding_box(css("body")).height >= F64(height)
@@ -190,7 +187,12 @@ test "the paper reaches the foot of any window, however tall" {
 
 test "random clicking never breaks the page" {
   set_time_limit(120s)
-  tab = if each(false, true) { open_saved(full_harvest(stuck_in_west)) } else { open_game() }
+  tab = if each(false, true) {
+    open_saved(full_harvest(stuck_in_west))
+  } else {
+    open_game(:sudden_stop)
+  }
+
   tab.run_random_steps(60)
   expect scores(tab).size == 3
 }

@@ -1,7 +1,7 @@
 import json
 import test_tabs { BrowserTab, css, open_tab, wait }
 import ./picture/layout { Point, point, post_point }
-import ./rules/game { Move }
+import ./rules/game { Kind, Move }
 import ./rules/grid { Heading }
 import ./rules/record { Record }
 import ./rules/samples { latest, on_field_1 }
@@ -20,11 +20,11 @@ pub fn open_page() -> BrowserTab {
   tab
 }
 
-// This is Sudden stop on field 1, whose sheaves the tests' figures were worked out from by hand.
-pub fn open_game(poppy: Str = "person", cornflower: Str = "person") -> BrowserTab {
+// Starts a game on field 1, whose sheaves the tests' figures were worked out from by hand.
+pub fn open_game(kind: Kind, poppy: Str = "person", cornflower: Str = "person") -> BrowserTab {
   tab = open_page()
   tab.click("New game")
-  tab.click(css("input[value=sudden_stop]"))
+  tab.click(css("input[value={kind.name}]"))
   tab.type("Field number", "1")
   tab.type(css("select[name=poppy]"), poppy)
   tab.type(css("select[name=cornflower]"), cornflower)
@@ -39,11 +39,6 @@ pub fn open_saved(record: Record) -> BrowserTab {
   tab = open_page()
   save(tab, record)
   tab
-}
-
-// A Full harvest game between two people, on field 1.
-pub fn full_harvest(moves: [Move]) -> Record {
-  Record { kind: :full_harvest, cornflower: :person, moves }
 }
 
 pub fn saved_moves(tab: BrowserTab) -> List<Move> {

@@ -4,15 +4,12 @@ import ./grid { Heading }
 import ./harvest { Harvest }
 import ./parcel { Parcel }
 import ./samples {
-  corner_sold, each_kind, last_of, latest, lifted_east, random_game, short_game, stuck_in_west,
-  takings, west_cut,
+  corner_sold, each_kind, full_harvest, last_of, latest, lifted_east, random_game, short_game,
+  stuck_in_west, sudden_stop, takings, west_cut,
 }
 
 test "a record is replayed as far as its first illegal move" {
-  record = Record {
-    field: 1,
-    moves: [:steer(:east), :steer(:north), :steer(:south), :steer(:east)],
-  }
+  record = sudden_stop([:steer(:east), :steer(:north), :steer(:south), :steer(:east)])
 
   expect record.positions().map(game => game.furrow.steps()) == [0, 1, 2]
 }
@@ -39,7 +36,7 @@ test "a lift that's missing, misplaced or in the wrong kind of game stops the pl
 fn moves_after_undo(poppy: Player, cornflower: Player) -> Size? {
   // Poppy's second step is a cut. Cornflower then chooses, and steers.
   moves = corner_sold + [Move.steer(:south_east)]
-  record = Record { poppy, cornflower, moves }
+  record = sudden_stop(moves, poppy: poppy, cornflower: cornflower)
   record.undone(record.positions()).map(it => it.moves.size)
 }
 
@@ -47,23 +44,23 @@ test "an undo takes back a person's last move, and the computer's since" {
   expect moves_after_undo(:person, :person) == 4
   expect moves_after_undo(:person, :farmhand) == 2
   expect moves_after_undo(:farmhand, :farmhand) is none
-  expect Record {}.undone(Record {}.positions()) is none
+  expect sudden_stop([]).undone(sudden_stop([]).positions()) is none
 }
 
 test "for an undo, a lift is the cutter's move" {
-  record = Record { kind: :full_harvest, moves: lifted_east }
+  record = full_harvest(lifted_east, cornflower: :farmhand)
   expect record.undone(record.positions())?.moves == stuck_in_west
   swapped = Record { ..record, poppy: :farmhand, cornflower: :person }
   expect swapped.undone(swapped.positions()).map(it => it.moves.size) == 3
 }
 
 test "a record only follows on from its own past" {
-  start = Record { moves: [:steer(:east)] }
-  later = Record { moves: [:steer(:east), :steer(:north)] }
+  start = sudden_stop([:steer(:east)])
+  later = sudden_stop([:steer(:east), :steer(:north)])
   expect later.moves_since(start) == [Move.steer(:north)]
   expect start.moves_since(later) is none
   expect Record { ..later, field: 2 }.moves_since(start) is none
-  expect later.moves_since(Record { moves: [:steer(:north_east)] }) is none
+  expect later.moves_since(sudden_stop([:steer(:north_east)])) is none
 }
 
 fn after_switch(record: Record) -> Record {
@@ -85,27 +82,27 @@ test "a choice goes by the kind that the game has been switched to" {
 
 test "a switch to Sudden stop is refused from the choice that brings a lift, to the game's end" {
   for count in 0..=short_game.size {
-    record = Record { kind: :full_harvest, moves: short_game[..count] }
+    record = full_harvest(short_game[..count])
     expect is_refused(record) == (count >= 3)
   }
 }
 
 test "a choice that's taken back is made again in the current kind" {
   moves = west_cut + [Move.keep(:left)]
-  record = after_switch(Record { kind: :full_harvest, cornflower: :person, moves })
+  record = after_switch(full_harvest(moves))
   earlier = record.undone(record.positions()) else panic("Cornflower made the choice")
   expect latest(Record { ..earlier, moves: stuck_in_west }).phase == :over
 }
 
 test "a record can't make a Full harvest game of one that was cut short" {
-  ended = Record { moves: stuck_in_west }
+  ended = sudden_stop(stuck_in_west)
   expect is_refused(ended)
   expect latest(Record { ..ended, kind: :full_harvest }).phase == :lifting
 }
 
 test "a switch can't bring back the moves after one that was refused" {
-  record = Record { moves: [:steer(:east), :lift(:north), :steer(:east)] }
-  expect after_switch(record) == Record { kind: :full_harvest, moves: [:steer(:east)] }
+  record = sudden_stop([:steer(:east), :lift(:north), :steer(:east)])
+  expect after_switch(record) == full_harvest([:steer(:east)])
 }
 
 test "Sudden stop only refuses a switch once it has ended a game that Full harvest wouldn't have" (
@@ -114,7 +111,7 @@ test "Sudden stop only refuses a switch once it has ended a game that Full harve
 ) {
   set_time_limit(120s)
   games = random_game(field, seed, :sudden_stop)
-  var record = Record { field }
+  var record = sudden_stop([], field: field)
   for i in 1..games.size {
     (before, game) = (games[i - 1], games[i])
     expect before.can_switch()

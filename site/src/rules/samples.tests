@@ -3,7 +3,7 @@
 import random
 import ./game { Game, Kind, Move }
 import ./harvest { Sheaf, sheaf }
-import ./record { Record }
+import ./record { Player, Record }
 import ./sowing { FieldNumber, sow }
 
 // Poppy cuts off the north-west corner. That's half 1, with two of her sheaves and one of his, and
@@ -115,6 +115,25 @@ fn sensible_moves(game: Game, keeps_larger: Bool) -> List<Move> {
   }
 
   game.legal_moves()
+}
+
+// Unless they're told otherwise, these two are between two people, on field 1.
+pub fn full_harvest(
+  moves: [Move],
+  field: FieldNumber = 1,
+  poppy: Player = :person,
+  cornflower: Player = :person,
+) -> Record {
+  Record { field, kind: :full_harvest, poppy, cornflower, moves }
+}
+
+pub fn sudden_stop(
+  moves: [Move],
+  field: FieldNumber = 1,
+  poppy: Player = :person,
+  cornflower: Player = :person,
+) -> Record {
+  Record { field, kind: :sudden_stop, poppy, cornflower, moves }
 }
 
 pub fn last_of(positions: [Game]) -> read Game { positions[positions.size - 1] }

@@ -1,14 +1,14 @@
 import test_tabs { BrowserTab, becomes_true, css, wait }
 import ../helpers {
-  click_all, colors_by_furrow, full_harvest, headline, open_game, open_page, open_saved, play_to,
-  save, saved_moves, scores,
+  click_all, colors_by_furrow, headline, open_game, open_page, open_saved, play_to, save,
+  saved_moves, scores,
 }
 import ../rules/game { Move }
 import ../rules/grid { Heading }
 import ../rules/record { Player }
 import ../rules/samples {
-  before_corner_cut, corner_cut, last_of, latest, north_cut, stuck_in_north, stuck_in_west,
-  west_cut,
+  before_corner_cut, corner_cut, full_harvest, last_of, latest, north_cut, stuck_in_north,
+  stuck_in_west, sudden_stop, west_cut,
 }
 
 with test_tabs
@@ -31,7 +31,7 @@ test "a new game drops the move that the computer was about to make" {
 
 test "two computers play a game to its end" {
   set_time_limit(120s)
-  tab = open_game(poppy: "farmhand", cornflower: "neighbor")
+  tab = open_game(:sudden_stop, poppy: "farmhand", cornflower: "neighbor")
   tab.set_frame_rate(1)
   expect becomes_true(5m, () => headline(tab).contains(" wins, "))
   expect tab.texts(css(".purse small")) == ["0 sheaves left", "0 sheaves left"]
@@ -41,7 +41,7 @@ test "two computers play a game to its end" {
 
 test "two computers lift their way to the end of a Full harvest game" {
   set_time_limit(5m)
-  start = Record { ..full_harvest(stuck_in_north), poppy: :neighbor, cornflower: :neighbor }
+  start = full_harvest(stuck_in_north, poppy: :neighbor, cornflower: :neighbor)
   tab = open_saved(start)
   tab.set_frame_rate(1)
   expect becomes_true(5m, () => tab.count(css(".replay")) == 1)
@@ -53,7 +53,7 @@ test "two computers lift their way to the end of a Full harvest game" {
 
 test "the computer keeps the better half, says why, and takes that back with an undo" {
   tab = open_page()
-  save(tab, Record { moves: before_corner_cut })
+  save(tab, sudden_stop(before_corner_cut, cornflower: :farmhand))
   tab.click("Cut north")
   expect tab.is_disabled("Keep half 1") and tab.is_disabled("Hint")
   expect becomes_true(3s, () => scores(tab) == ["80", "19", "20"])
@@ -68,7 +68,7 @@ test "the computer keeps the better half, says why, and takes that back with an 
 }
 
 test "a hint marks a move, and goes when any move is made" {
-  tab = open_game()
+  tab = open_game(:sudden_stop)
   play_to(tab, corner_cut)
   tab.click("Hint")
   wait(1s)
@@ -82,7 +82,7 @@ test "a hint marks a move, and goes when any move is made" {
 }
 
 test "a hint that arrives after the move isn't shown" {
-  tab = open_game()
+  tab = open_game(:sudden_stop)
   click_all(tab, ["Hint", "Steer east"])
   wait(1s)
   expect tab.count(css(".hinted, .remark p")) == 0
@@ -102,7 +102,7 @@ test "the hint keeps the game open where the best lead would lose it" {
     :steer(:east), :steer(:north_west), :keep(:right), :steer(:east), :steer(:north_west),
     :keep(:right), :steer(:north_east), :keep(:right), :steer(:south),
   ]
-  tab = open_saved(Record { field: 77, cornflower: :person, moves })
+  tab = open_saved(sudden_stop(moves, field: 77))
   expect hinted(tab).cut(' ').1 is some("north-east" | "south-east" | "south")
   expect not remark(tab).contains("force")
 
@@ -118,13 +118,13 @@ test "the hint keeps the game open where the best lead would lose it" {
 
 test "the hint puts off a loss that it can't avoid" {
   moves: List<Move> = [:steer(:south_east), :steer(:south_east), :steer(:south_west), :keep(:right)]
-  tab = open_saved(Record { field: 22, cornflower: :person, moves })
+  tab = open_saved(sudden_stop(moves, field: 22))
   expect hinted(tab).ends_with(" north")
   expect remark(tab).starts_with("The pilot calls down: Poppy can force a win. Go north. ")
 }
 
 test "the first hint of a game leaves it open" {
-  tab = open_game()
+  tab = open_game(:sudden_stop)
   expect hinted(tab) is "Steer east" | "Steer north-east"
   expect not remark(tab).contains("force")
 }
@@ -139,7 +139,7 @@ fn computers_move(record: Record) -> Move {
 
 fn step_on_field_85(cornflower: Player) -> Move {
   moves: List<Move> = [:steer(:north_east), :steer(:east), :steer(:north_west)]
-  computers_move(Record { field: 85, cornflower, moves })
+  computers_move(sudden_stop(moves, field: 85, cornflower: cornflower))
 }
 
 test "the Farmhand doesn't hand over the game" {
@@ -160,14 +160,14 @@ const last_cut_on_field_79: List<Move> = [
 ]
 
 test "the computer keeps a half that wins, though the other has the better lead" {
-  tab = open_saved(Record { field: 79, moves: last_cut_on_field_79 })
+  tab = open_saved(sudden_stop(last_cut_on_field_79, field: 79, cornflower: :farmhand))
   expect becomes_true(5s, () => saved_moves(tab).size > 6)
   expect saved_moves(tab)[6] == :keep(:left)
   expect headline(tab) == "Cornflower wins, 597 to 374"
 }
 
 test "the computer says why it kept the half that ended the game" {
-  tab = open_saved(Record { field: 79, moves: last_cut_on_field_79 })
+  tab = open_saved(sudden_stop(last_cut_on_field_79, field: 79, cornflower: :farmhand))
   expect becomes_true(5s, () => headline(tab).contains(" wins, "))
 
   // The harvest is 19 less 3 × 38, and the last parcel has one sheaf of Cornflower's.
@@ -176,7 +176,7 @@ test "the computer says why it kept the half that ended the game" {
 
 test "all through a game, the remark is about the latest choice that's on the field" {
   set_time_limit(120s)
-  start = Record { field: each(2, 79), poppy: :farmhand, cornflower: :farmhand }
+  start = sudden_stop([], field: each(2, 79), poppy: :farmhand, cornflower: :farmhand)
   tab = open_saved(start)
   tab.set_frame_rate(1)
   loop {
@@ -201,7 +201,7 @@ test "the hint advises on a lift, with its figure" {
 test "the computer makes its own lift, which nobody can make for it, and then waits for the chooser" {
   set_time_limit(120s)
   poppy = each(Player.farmhand, Player.neighbor, Player.old_hand)
-  tab = open_saved(Record { ..full_harvest(north_cut), poppy })
+  tab = open_saved(full_harvest(north_cut, poppy: poppy))
   tab.click("Keep half 2")
   tab.press("c")
   expect headline(tab) == "Poppy is lifting the anchor…" and tab.count(css(".post")) == 0
@@ -211,7 +211,7 @@ test "the computer makes its own lift, which nobody can make for it, and then wa
 }
 
 test "the computer waits for a person's lift, and then steers" {
-  tab = open_saved(Record { ..full_harvest(stuck_in_north), cornflower: :farmhand })
+  tab = open_saved(full_harvest(stuck_in_north, cornflower: :farmhand))
   wait(3s)
   tab.click("Lift east")
   expect headline(tab) == "Cornflower is steering…"
@@ -219,7 +219,7 @@ test "the computer waits for a person's lift, and then steers" {
 }
 
 test "a switch takes away the hint, and the next one goes by the new kind" {
-  record = Record { cornflower: :person, moves: west_cut }
+  record = sudden_stop(west_cut)
   tab = open_saved(record)
   tab.set_reduced_motion(true)
   at_rest = colors_by_furrow(tab, record)
@@ -233,7 +233,7 @@ test "a switch takes away the hint, and the next one goes by the new kind" {
 }
 
 test "a hint that arrives after a switch isn't shown" {
-  tab = open_game()
+  tab = open_game(:sudden_stop)
   for key in ["h", "k"] { tab.press(key) }
   wait(1s)
   expect tab.count(css(".hinted, .remark p")) == 0
@@ -241,7 +241,7 @@ test "a hint that arrives after a switch isn't shown" {
 
 test "the computer chooses by the new kind, even if it had already picked the other half" {
   set_time_limit(120s)
-  record = Record { moves: west_cut }
+  record = sudden_stop(west_cut, cornflower: :farmhand)
   expect computers_move(record) == :keep(:left)
 
   // The game is open in two tabs, whose computers both have to stop.
@@ -259,7 +259,7 @@ test "the computer chooses by the new kind, even if it had already picked the ot
 }
 
 test "a switch takes away the computer's reason, and play doesn't bring it back" {
-  tab = open_saved(Record { moves: corner_cut })
+  tab = open_saved(sudden_stop(corner_cut, cornflower: :farmhand))
   expect becomes_true(5s, () => headline(tab) == "Poppy, steer the anchor")
   expect remark(tab).starts_with("Cornflower chose the last harvest.")
   tab.press("k")
@@ -274,7 +274,7 @@ test "a refused switch leaves the hint and the computer to make the lift that's 
   tab.press("k")
   expect tab.count(css(".hinted")) == 1
 
-  save(tab, Record { ..full_harvest(stuck_in_north), poppy: :farmhand })
+  save(tab, full_harvest(stuck_in_north, poppy: :farmhand))
   tab.press("k")
   expect becomes_true(5s, () => headline(tab) == "Cornflower, steer the anchor")
   expect saved_moves(tab).last() is some(:lift(_))
@@ -287,14 +287,16 @@ test "the Farmhand steers by looking 2 steps ahead, the Neighbor 5 and the Old h
   set_time_limit(120s)
   east = Move.steer(:east)
   moves: List<Move> = [east, east, :steer(:south_west)]
-  expect computers_move(Record { field: 185, cornflower: :farmhand, moves }) == east
-  expect computers_move(Record { field: 37, cornflower: :neighbor, moves: [east] })
+  expect computers_move(sudden_stop(moves, field: 185, cornflower: :farmhand)) == east
+  expect computers_move(sudden_stop([east], field: 37, cornflower: :neighbor))
     == :steer(:north_west)
-  expect computers_move(Record { field: 310, cornflower: :old_hand, moves: [east] }) == east
+  expect computers_move(sudden_stop([east], field: 310, cornflower: :old_hand)) == east
 }
 
 fn reason_for_choice(field: Int, cornflower: Player, headings: [Heading]) -> Text {
-  tab = open_saved(Record { field, cornflower, moves: headings.map(it => Move.steer(it)) })
+  tab = open_saved(
+    sudden_stop(headings.map(it => Move.steer(it)), field: field, cornflower: cornflower)
+  )
   expect becomes_true(5s, () => not remark(tab).is_empty())
   reason = remark(tab)
   tab.close()
@@ -314,6 +316,5 @@ test "each of them looks just as far before choosing a half" {
 test "the hint looks 8 steps ahead, whoever the rival is" {
   moves: List<Move> = [:steer(:south_east)]
   poppy = each(Player.person, Player.old_hand)
-  expect hinted(open_saved(Record { field: 288, poppy, cornflower: :person, moves }))
-    .ends_with(" north")
+  expect hinted(open_saved(sudden_stop(moves, field: 288, poppy: poppy))).ends_with(" north")
 }

@@ -1,16 +1,15 @@
 import test_tabs { BrowserTab, css, wait }
 import ../helpers {
-  full_harvest, headline, open_game, open_page, open_saved, play_to, point_under, save, saved_moves,
-  scores, shown_kind,
+  headline, open_game, open_page, open_saved, play_to, point_under, save, saved_moves, scores,
+  shown_kind,
 }
 import ../picture/layout { point }
-import ../rules/record { Record }
-import ../rules/samples { corner_cut, lifted_east, stuck_in_west }
+import ../rules/samples { corner_cut, full_harvest, lifted_east, stuck_in_west, sudden_stop }
 
 with test_tabs
 
 test "a game can be played from the keyboard, and a key for an illegal move does nothing" {
-  tab = open_game()
+  tab = open_game(:sudden_stop)
   for key in ["a", "w", "1", "e", "z", "e", "up", "d", "2"] { tab.press(key) }
   expect scores(tab) == ["80", "19", "20"]
   tab.press("u")
@@ -41,7 +40,7 @@ test "each compass point's button, letter and arrow key lead that way on the scr
     }
 
     for key in keys.split(' ') {
-      save(tab, Record { cornflower: :person, moves })
+      save(tab, sudden_stop(moves))
       post = point(350.0, 504.0) + point(F64(across), F64(down)) * 100.0
       expect (point_under(tab, "Steer {name}") - post).length() < 1.0
       tab.press(key)
@@ -83,7 +82,7 @@ test "keys don't move for the computer" {
 }
 
 test "keys don't play behind the rules" {
-  tab = open_game()
+  tab = open_game(:sudden_stop)
   tab.press("?")
   expect tab.is_visible("How to play")
   tab.press("d")
@@ -122,14 +121,14 @@ fn hold(tab: BrowserTab, key: Str) {
 }
 
 test "holding U takes back one move, and not the whole game" {
-  tab = open_game()
+  tab = open_game(:sudden_stop)
   play_to(tab, corner_cut)
   hold(tab, "u")
   expect saved_moves(tab).size == 2
 }
 
 test "holding K switches the kind once" {
-  tab = open_game()
+  tab = open_game(:sudden_stop)
   hold(tab, "k")
   expect shown_kind(tab) == "Full harvest"
 }
@@ -144,7 +143,7 @@ test "holding any key plays just as tapping it does, against a friend or the com
   set_time_limit(5m)
   keys = Heading.all.map(letter_for) + ["up", "right", "down", "left", "1", "2", "u"]
   moves: List<Move> = [:steer(:east), :steer(:east), :steer(:north_east), :steer(:south_east)]
-  start = Record { cornflower: each(:person, :farmhand), moves }
+  start = sudden_stop(moves, cornflower: each(:person, :farmhand))
   tab = open_saved(start)
   tab.set_frame_rate(1)
   for key in keys {

@@ -1,12 +1,13 @@
 import test_tabs { BrowserTab, becomes_true, css, open_blank_tab, wait }
 import ../helpers {
-  click_all, full_harvest, headline, open_game, open_page, open_saved, play_to, post_labels, save,
-  saved_moves, scores, shown_kind, storage_key, windows,
+  click_all, headline, open_game, open_page, open_saved, play_to, post_labels, save, saved_moves,
+  scores, shown_kind, storage_key, windows,
 }
 import ../rules/game { Move }
 import ../rules/record { Player, Record, old_save }
 import ../rules/samples {
-  lifted_east, long_game, short_game, stuck_in_triangle, stuck_in_west, triangle_halved, west_cut,
+  full_harvest, lifted_east, long_game, short_game, stuck_in_triangle, stuck_in_west, sudden_stop,
+  triangle_halved, west_cut,
 }
 
 with test_tabs
@@ -21,7 +22,7 @@ fn tooltip(tab: BrowserTab) -> Text {
 }
 
 test "a switch to Full harvest changes the cards, and the choice then leads to a lift" {
-  tab = open_game()
+  tab = open_game(:sudden_stop)
   play_to(tab, west_cut)
   expect second_card(tab) == "Ends the game. Poppy wins, 325 to 305."
   click_switch(tab)
@@ -79,7 +80,7 @@ test "an old save's switch lasts through a reload, a second tab, New game and an
 }
 
 test "two switches before any move leave nothing to undo" {
-  tab = if each(false, true) { open_page() } else { open_game() }
+  tab = if each(false, true) { open_page() } else { open_game(:sudden_stop) }
   kind = shown_kind(tab)
   click_switch(tab)
   expect shown_kind(tab) != kind and tab.is_disabled("Undo")
@@ -120,7 +121,7 @@ test "K changes nothing but the kind before a lift, and nothing at all after, ev
 }
 
 test "a game that Sudden stop cut short says why it can't switch, until that's undone" {
-  tab = open_saved(Record { cornflower: :person, moves: stuck_in_west })
+  tab = open_saved(sudden_stop(stuck_in_west))
   expect tab.attribute(css(".kind-switch"), "aria-disabled") == "true"
   tab.hover(css(".kind-switch"))
   expect tooltip(tab) == "It's too late to switch, since a stuck anchor has ended this game"
@@ -168,7 +169,7 @@ test "a game with a lift, due or made, can't become Sudden stop until its choice
 
 fn open_old_switch(moves: List<Move>, in_other_kind: List<Int>) -> BrowserTab {
   tab = open_page()
-  record = Record { kind: :sudden_stop, cornflower: :person, moves }
+  record = sudden_stop(moves)
   tab.store(:local, storage_key, old_save(record, in_other_kind))
   tab.reload()
   tab
@@ -226,7 +227,7 @@ test "a tap on a phone says that a stuck anchor has ended the game, until that's
   tab.add_touch_screen()
   tab.resize(390, 800)
   tab.visit("/")
-  save(tab, Record { cornflower: :person, moves: stuck_in_triangle })
+  save(tab, sudden_stop(stuck_in_triangle))
   expect headline(tab) == "Cornflower wins, 640 to 319"
   tab.tap(css(".kind-switch"))
   expect refusal(tab)
@@ -244,7 +245,7 @@ test "a tap on a phone says that a stuck anchor has ended the game, until that's
 
 test "between two computers, a refusal points to New game and not to Undo" {
   set_time_limit(120s)
-  tab = open_game("farmhand", "farmhand")
+  tab = open_game(:sudden_stop, poppy: "farmhand", cornflower: "farmhand")
   expect becomes_true(2m, () => headline(tab) == "Poppy wins, 294 to 293")
   tab.press("k")
   expect refusal(tab)
@@ -260,7 +261,7 @@ const games_to_switch: List<Record> = [
   full_harvest(stuck_in_west),
   full_harvest(triangle_halved),
   full_harvest(short_game),
-  Record { moves: stuck_in_west },
+  sudden_stop(stuck_in_west),
 ]
 
 test "whoever plays, a press either switches or says why not, and what it advises then works" {
@@ -314,7 +315,7 @@ test "a refusal's words outlast a hint, a replay, the dialogs and a second press
 
 test "a refusal's words go with the computer's move, and with another tab's" {
   set_time_limit(120s)
-  tab = open_saved(Record { ..full_harvest(stuck_in_west), poppy: :farmhand })
+  tab = open_saved(full_harvest(stuck_in_west, poppy: :farmhand))
   tab.press("k")
   expect refusal(tab) == lift_refusal
   expect becomes_true(5s, () => headline(tab) == "Cornflower, steer the anchor")
@@ -343,7 +344,7 @@ test "at 390 by 800, both cards still fit under a refusal's words" {
   tab = open_page()
   tab.resize(390, 800)
   for player in [Player.person, :farmhand] {
-    save(tab, Record { ..full_harvest(triangle_halved), poppy: player, cornflower: player })
+    save(tab, full_harvest(triangle_halved, poppy: player, cornflower: player))
 
     tab.press("k")
     boxes = tab.bounding_boxes(css(".refusal, .option"))

@@ -6,7 +6,7 @@ import ../rules/samples { corner_sold, stuck_in_strip }
 with test_tabs
 
 test "the ledger has each sale, newest first, and adds up to the scores" {
-  tab = open_game()
+  tab = open_game(:sudden_stop)
   play_to(tab, stuck_in_strip)
   expect tab.texts(css("tbody td")) == [
     "Nobody", "1 × 18 = 18", "1 × 18 = 18",
@@ -18,7 +18,7 @@ test "the ledger has each sale, newest first, and adds up to the scores" {
 
 test "bare land isn't a sale, and pointing at a sale lights up its own patch" {
   set_time_limit(120s)
-  tab = open_game()
+  tab = open_game(:sudden_stop)
   click_all(tab, ["Steer east", "Steer north", "Cut south-west", "Keep half 2"])
   expect tab.count(css(".ledger")) == 0 and scores(tab) == ["0", "20", "0"]
   click_all(tab, ["Steer south-east", "Cut west", "Keep half 1"])
@@ -38,7 +38,7 @@ test "bare land isn't a sale, and pointing at a sale lights up its own patch" {
 }
 
 test "Tab goes on from the ledger to a sale, and lights up its patch until it moves on" {
-  tab = open_game()
+  tab = open_game(:sudden_stop)
   play_to(tab, corner_sold)
   edge = point(250.0, 254.0)
   tab.press_in(css(".ledger"), "tab")

@@ -1,15 +1,15 @@
 import test_tabs { BrowserTab, becomes_true, css }
 import ../helpers {
-  click_all, full_harvest, headline, open_game, open_page, open_saved, play_to, save, saved_moves,
-  scores, storage_key, windows,
+  click_all, headline, open_game, open_page, open_saved, play_to, save, saved_moves, scores,
+  storage_key, windows,
 }
 import ../rules/game { Move }
-import ../rules/samples { corner_sold, short_game, west_cut }
+import ../rules/samples { corner_sold, full_harvest, short_game, sudden_stop, west_cut }
 
 with test_tabs
 
 test "a game can't be started without a field's number, and cancelling keeps the old one" {
-  tab = open_game()
+  tab = open_game(:sudden_stop)
   play_to(tab, corner_sold)
   tab.click("New game")
   for number in ["", "0", "10000", "wheat"] {
@@ -22,7 +22,7 @@ test "a game can't be started without a field's number, and cancelling keeps the
 }
 
 test "a new game starts afresh, with the same players unless they're changed" {
-  tab = open_game()
+  tab = open_game(:sudden_stop)
   play_to(tab, corner_sold)
   tab.click("New game")
   expect tab.value(css("select[name=cornflower]")) == "person"
@@ -48,7 +48,7 @@ test "a first visit gets Full harvest, and still has it once a move is saved" {
 
 test "each kind is explained, plays by its own rules, and is what the form next opens on" {
   set_time_limit(120s)
-  tab = open_game()
+  tab = open_game(:sudden_stop)
   cards = [
     (Kind.full_harvest, "Poppy would lift the anchor, with 4 posts to pick from."),
     (Kind.sudden_stop, "Ends the game. Poppy wins, 325 to 305."),
@@ -84,7 +84,7 @@ test "a game that was saved before there were kinds opens as Sudden stop" {
 fn warns(tab: BrowserTab) -> Bool { tab.is_visible("The game in play will be lost.") }
 
 test "N and then Enter keeps a game that's in play, and it takes the other button to lose it" {
-  tab = open_game()
+  tab = open_game(:sudden_stop)
   for key in ["d", "n"] { tab.press(key) }
   expect warns(tab) and tab.is_focused("Cancel")
   tab.press("enter")
@@ -116,7 +116,7 @@ test "at each move of a game, however the form is opened, it warns just if there
 }
 
 test "the warning comes if the computer moves behind the form, and leaves the focus alone" {
-  tab = open_saved(Record { poppy: :farmhand, cornflower: :person })
+  tab = open_saved(sudden_stop([], poppy: :farmhand))
   tab.press("n")
   tab.focus("Field number")
   expect not warns(tab)

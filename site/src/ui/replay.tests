@@ -1,11 +1,11 @@
 import test_tabs { BrowserTab, css, wait }
-import ../helpers { click_all, full_harvest, headline, open_game, open_saved, play_to, scores }
-import ../rules/samples { short_game, stuck_in_strip }
+import ../helpers { click_all, headline, open_game, open_saved, play_to, scores }
+import ../rules/samples { full_harvest, short_game, stuck_in_strip }
 
 with test_tabs
 
 fn finished_game() -> BrowserTab {
-  tab = open_game()
+  tab = open_game(:sudden_stop)
   play_to(tab, stuck_in_strip)
   tab
 }

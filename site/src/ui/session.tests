@@ -1,19 +1,20 @@
 import json
 import test_tabs { BrowserTab, css, wait }
 import ../helpers {
-  click_all, color_at, colors_by_furrow, earth, full_harvest, headline, open_game, open_page,
-  open_saved, play_to, save, saved_moves, scores, storage_key,
+  click_all, color_at, colors_by_furrow, earth, headline, open_game, open_page, open_saved, play_to,
+  save, saved_moves, scores, storage_key,
 }
 import ../picture/layout { point }
 import ../rules/record { Player }
 import ../rules/samples {
-  before_corner_cut, corner_cut, corner_sold, stuck_in_corner, stuck_in_west,
+  before_corner_cut, corner_cut, corner_sold, full_harvest, stuck_in_corner, stuck_in_west,
+  sudden_stop,
 }
 
 with test_tabs
 
 test "undo takes back a harvest, and then each step" {
-  tab = open_game()
+  tab = open_game(:sudden_stop)
   expect tab.is_disabled("Undo")
   play_to(tab, corner_sold)
   tab.click("Undo")
@@ -33,7 +34,7 @@ test "undo stops the computer at any point of its turn" {
 }
 
 test "a game survives a reload, even in the middle of a choice" {
-  tab = open_game()
+  tab = open_game(:sudden_stop)
   play_to(tab, corner_cut)
   tab.reload()
   tab.click("Keep half 2")
@@ -66,7 +67,7 @@ test "the computer moves only once when the game is open in two tabs" {
 test "a saved game with an illegal move goes on from just before it" {
   tab = open_page()
   moves: List<Move> = [:steer(:east), :steer(:west), :steer(:north)]
-  save(tab, Record { cornflower: :person, moves })
+  save(tab, sudden_stop(moves))
   tab.reload()
   expect headline(tab) == "Cornflower, steer the anchor"
   tab.click("Steer east")
@@ -74,7 +75,7 @@ test "a saved game with an illegal move goes on from just before it" {
 }
 
 test "the game can be played when nothing can be saved" {
-  tab = open_game()
+  tab = open_game(:sudden_stop)
   tab.set_storage_full(true)
   play_to(tab, corner_cut)
   click_all(tab, ["Keep half 1", "Undo", "Keep half 2"])
@@ -87,22 +88,22 @@ fn save_unheard(tab: BrowserTab, record: Record) {
 }
 
 test "an undo doesn't erase a game that another tab has just saved" {
-  tab = open_game()
+  tab = open_game(:sudden_stop)
   play_to(tab, corner_cut)
   moves: List<Move> = [:steer(:east), :steer(:east), :steer(:east), :steer(:east)]
-  save_unheard(tab, Record { field: 5, cornflower: :person, moves })
+  save_unheard(tab, sudden_stop(moves, field: 5))
   tab.click("Undo")
   expect saved_moves(tab) == moves
 }
 
 test "nothing but a new game replaces one that this tab hasn't shown" {
   set_time_limit(120s)
-  newer = Record { field: 5, cornflower: :person, moves: [:steer(:east)] }
+  newer = sudden_stop([:steer(:east)], field: 5)
   tab = open_page()
   for cornflower in [Player.person, :farmhand] {
     for moves in [[Move.steer(:north_east)], before_corner_cut, corner_cut, stuck_in_corner] {
       for key in ["d", "1", "u", "h", "k"] {
-        save(tab, Record { cornflower, moves })
+        save(tab, sudden_stop(moves, cornflower: cornflower))
         save_unheard(tab, newer)
         tab.press(key)
         wait(2s)
@@ -113,13 +114,13 @@ test "nothing but a new game replaces one that this tab hasn't shown" {
 }
 
 test "the computer's aim goes when another tab makes its move first" {
-  tab = open_saved(Record { moves: [:steer(:east)] })
+  tab = open_saved(sudden_stop([:steer(:east)], cornflower: :farmhand))
   tab.set_frame_rate(20)
   wait(600ms)
 
   // This is the fifth dot of a step to the north-east, and then of the next one.
   expect color_at(tab, point(184.3, 469.7)) == earth
-  save(tab, Record { moves: [:steer(:east), :steer(:north_east)] })
+  save(tab, sudden_stop([:steer(:east), :steer(:north_east)], cornflower: :farmhand))
   wait(500ms)
   expect color_at(tab, point(284.3, 369.7)) != earth
 }
@@ -150,7 +151,7 @@ test "whatever a tab was doing, a game from another tab looks as it does after a
     wait(if doing == :aiming { 600ms } else { 1s })
 
     // The other tab takes the game back to its start, and plays on from there.
-    newer = Record { cornflower: :person, moves: later }
+    newer = sudden_stop(later)
     save(tab, Record { ..newer, moves: [] })
     save(tab, newer)
     shown = appearance(tab, newer)

@@ -1,12 +1,13 @@
 import test_tabs { BrowserTab, css, open_blank_tab, wait }
 import ../helpers {
-  click_all, color_at, colors_by_furrow, earth, full_harvest, headline, open_game, open_saved,
-  play_to, point_under, save, scores, windows,
+  click_all, color_at, colors_by_furrow, earth, headline, open_game, open_saved, play_to,
+  point_under, save, scores, windows,
 }
 import ../picture/layout { Point, point, wedge_center }
 import ../rules/grid { Wedge }
-import ../rules/record { Record }
-import ../rules/samples { corner_cut, corner_sold, strip_cut, stuck_in_strip, stuck_in_west }
+import ../rules/samples {
+  corner_cut, corner_sold, full_harvest, strip_cut, stuck_in_strip, stuck_in_west, sudden_stop,
+}
 import ../rules/sowing { sow }
 
 with test_tabs
@@ -15,7 +16,7 @@ const red = (196, 52, 40)
 const blue = (44, 88, 178)
 
 test "every sheaf is drawn where it stands, in its farmer's color" {
-  tab = open_game()
+  tab = open_game(:sudden_stop)
   wait(1s)
   for sheaf in sow(1) {
     color = color_at(tab, wedge_center(sheaf.wedge) + point(-10.0, 4.0))
@@ -34,7 +35,7 @@ test "the south of the field is drawn in a window that's 320 pixels wide" {
 }
 
 test "steering plows a furrow, which can't be retraced or crossed" {
-  tab = open_game()
+  tab = open_game(:sudden_stop)
   expect tab.count(css(".post")) == 3
   click_all(tab, ["Steer north-east", "Steer south"])
   wait(2s)
@@ -108,7 +109,7 @@ test "the whole field is drawn in any window, both as it opens and once it's tur
 }
 
 test "a harvest becomes a patch of its cutter's color, and the last parcel is plain linen" {
-  tab = open_game()
+  tab = open_game(:sudden_stop)
   (corner, middle, south) = (point(90.0, 260.0), point(420.0, 230.0), point(330.0, 620.0))
   play_to(tab, corner_sold)
   wait(2s)
@@ -129,7 +130,7 @@ fn point_at(tab: BrowserTab, at: Point) {
 }
 
 test "the halves are outlined in their options' colors, and a click keeps the one that's clicked" {
-  tab = open_game()
+  tab = open_game(:sudden_stop)
   play_to(tab, corner_cut)
   point_at(tab, point(400.0, 100.0))
   wait(1s)
@@ -148,7 +149,7 @@ test "the halves are outlined in their options' colors, and a click keeps the on
 }
 
 test "a double click on a post makes the cut, and leaves the choice open" {
-  tab = open_game()
+  tab = open_game(:sudden_stop)
   click_all(tab, ["Steer north-east", "Steer east", "Steer north"])
   tab.double_click("Cut south-west")
   expect headline(tab) == "Poppy, which half stays in play?"
@@ -156,7 +157,7 @@ test "a double click on a post makes the cut, and leaves the choice open" {
 
 test "a patch that's taken back grows wheat again, and another can take its place" {
   set_time_limit(120s)
-  tab = open_game()
+  tab = open_game(:sudden_stop)
   (corner, south) = (point(90.0, 260.0), point(330.0, 620.0))
   play_to(tab, corner_sold)
   wait(1s)
@@ -168,18 +169,18 @@ test "a patch that's taken back grows wheat again, and another can take its plac
   expect [corner, south].map(at => ground_at(tab, at)) == ["wheat", "red"]
 
   // Another tab can swap one patch for another between two frames.
-  save(tab, Record { cornflower: :person, moves: corner_sold })
+  save(tab, sudden_stop(corner_sold))
   wait(1s)
   expect [corner, south].map(at => ground_at(tab, at)) == ["red", "wheat"]
 }
 
 test "a post's button lies over the post that it steers to" {
-  tab = open_game()
+  tab = open_game(:sudden_stop)
   expect (point_under(tab, "Steer north-east") - point(150.0, 404.0)).length() < 1.0
 }
 
 test "with reduced motion, the picture is still, and a step shows at once" {
-  tab = open_game()
+  tab = open_game(:sudden_stop)
   tab.set_reduced_motion(true)
   tab.set_frame_rate(20)
   tab.click("Steer east")
@@ -192,8 +193,8 @@ test "with reduced motion, the picture is still, and a step shows at once" {
 }
 
 test "a click on the field can't make the computer's choice for it" {
-  tab = open_game()
-  save(tab, Record { moves: corner_cut })
+  tab = open_game(:sudden_stop)
+  save(tab, sudden_stop(corner_cut, cornflower: :farmhand))
   point_at(tab, point(90.0, 260.0))
   tab.pointer_down()
   tab.pointer_up()
@@ -202,7 +203,7 @@ test "a click on the field can't make the computer's choice for it" {
 
 test "whatever pointing shows on the field, Tab can show too" {
   set_time_limit(120s)
-  record = Record { cornflower: :person, moves: each(strip_cut, strip_cut + [Move.keep(:right)]) }
+  record = sudden_stop(each(strip_cut, strip_cut + [Move.keep(:right)]))
   tab = open_saved(record)
   tab.set_reduced_motion(true)
   at_rest = colors_by_furrow(tab, record)

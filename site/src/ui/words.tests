@@ -1,6 +1,6 @@
 import ../rules/game { Move }
 import ../rules/harvest { sheaf }
-import ../rules/samples { cut_across, on_small_crop, stuck_in_corner }
+import ../rules/samples { cut_across, on_small_crop, stuck_in_corner, sudden_stop }
 import ../search/search { Fate }
 
 test "an ending says why it came" {
@@ -81,7 +81,6 @@ test "a hint for a lift says what's wrong with the next best post, if there is o
   )
 }
 
-expect players(Record {}) == "You are Poppy, against the Farmhand"
+expect players(sudden_stop([], cornflower: :farmhand)) == "You are Poppy, against the Farmhand"
 
-expect players(Record { poppy: :old_hand, cornflower: :person })
-  == "You are Cornflower, against the Old hand"
+expect players(sudden_stop([], poppy: :old_hand)) == "You are Cornflower, against the Old hand"
