@@ -1,13 +1,8 @@
 import test_tabs { BrowserTab, css, open_blank_tab, wait }
-import ./helpers {
-  click_all, headline, open_game, open_saved, play_to, post_labels, save, scores, windows,
-}
+import ./helpers { click_all, headline, open_game, open_saved, play_to, post_labels, save, scores, windows }
 import ./rules/game { Kind }
 import ./rules/record { Player, Record }
-import ./rules/samples {
-  corner_cut, corner_sold, full_harvest, long_game, slant_cut, strip_cut, stuck_in_triangle,
-  stuck_in_west, sudden_stop, triangle_cut, west_cut,
-}
+import ./rules/samples { corner_cut, corner_sold, full_harvest, long_game, slant_cut, strip_cut, stuck_in_triangle, stuck_in_west, sudden_stop, triangle_cut, west_cut }
 
 with test_tabs
 

@@ -41,8 +41,18 @@ pub fn open_saved(record: Record) -> BrowserTab {
   tab
 }
 
+// Opens the page with this text in its storage.
+pub fn open_saved_text(text: Str) -> BrowserTab {
+  tab = open_page()
+  tab.store(:local, storage_key, text)
+  tab.reload()
+  tab
+}
+
+pub fn saved_text(tab: BrowserTab) -> Text? { tab.stored(:local, storage_key) }
+
 pub fn saved_moves(tab: BrowserTab) -> List<Move> {
-  text = tab.stored(:local, storage_key) else panic("nothing is saved")
+  text = saved_text(tab) else panic("nothing is saved")
   (json.try_decode<Record>(text) else panic("that isn't a record")).moves
 }
 
@@ -67,9 +77,18 @@ pub fn play_to(tab: BrowserTab, moves: [Move]) {
 // Poppy's coins, the price or at the end the number of patches, and Cornflower's coins.
 pub fn scores(tab: BrowserTab) -> List<Text> { tab.texts(css(".scores strong")) }
 
+pub fn billing(tab: BrowserTab) -> Text { tab.texts(css(".masthead p")).join("") }
+
 pub fn headline(tab: BrowserTab) -> Text { tab.texts(css(".prompt h2")).join("") }
 
+pub fn click_switch(tab: BrowserTab) { tab.click(css(".kind-switch")) }
+
 pub fn shown_kind(tab: BrowserTab) -> Text { tab.texts(css(".kind-switch b")).join("") }
+
+// The kinds that are picked in New game.
+pub fn chosen_kinds(tab: BrowserTab) -> List<Kind> {
+  Kind.all.filter(kind => tab.is_checked(css("input[value={kind.name}]")))
+}
 
 // The labels of the buttons on the field.
 pub fn post_labels(tab: BrowserTab) -> List<Text> {

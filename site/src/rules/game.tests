@@ -1,10 +1,6 @@
 import ./grid { columns }
 import ./harvest { count_owned, sheaf }
-import ./samples {
-  cut_across, each_kind, last_of, lifted_in_triangle, long_game_positions, on_field_1,
-  on_small_crop, random_game, short_game, small_crop, stuck_in_corner, stuck_in_triangle,
-  stuck_in_west, takings,
-}
+import ./samples { cut_across, each_kind, last_of, lifted_in_triangle, long_game_positions, on_field_1, on_small_crop, random_game, short_game, small_crop, stuck_in_corner, stuck_in_triangle, stuck_in_west, takings }
 import ./sowing { FieldNumber, sow }
 
 test "the first step has to leave the hedge" {

@@ -1,15 +1,9 @@
 import test_tabs { BrowserTab, becomes_true, css, wait }
-import ../helpers {
-  click_all, colors_by_furrow, headline, open_game, open_page, open_saved, play_to, save,
-  saved_moves, scores,
-}
+import ../helpers { click_all, colors_by_furrow, headline, open_game, open_page, open_saved, play_to, save, saved_moves, scores }
 import ../rules/game { Move }
 import ../rules/grid { Heading }
 import ../rules/record { Player }
-import ../rules/samples {
-  before_corner_cut, corner_cut, full_harvest, last_of, latest, north_cut, stuck_in_north,
-  stuck_in_west, sudden_stop, west_cut,
-}
+import ../rules/samples { before_corner_cut, corner_cut, full_harvest, last_of, latest, north_cut, stuck_in_north, stuck_in_west, sudden_stop, west_cut }
 
 with test_tabs
 

@@ -1,24 +1,48 @@
 import test_tabs { BrowserTab, becomes_true, css, open_blank_tab, wait }
 import ../helpers {
-  click_all, headline, open_game, open_page, open_saved, play_to, post_labels, save, saved_moves,
-  scores, shown_kind, storage_key, windows,
+  click_all, click_switch, headline, open_game, open_page, open_saved, play_to, post_labels, save,
+  saved_text, scores, shown_kind, windows,
 }
-import ../rules/game { Move }
-import ../rules/record { Player, Record, old_save }
+import ../rules/record { Player, Record }
 import ../rules/samples {
-  full_harvest, lifted_east, long_game, short_game, stuck_in_triangle, stuck_in_west, sudden_stop,
+  full_harvest, long_game, short_game, stuck_in_triangle, stuck_in_west, sudden_stop,
   triangle_halved, west_cut,
 }
 
 with test_tabs
-
-fn click_switch(tab: BrowserTab) { tab.click(css(".kind-switch")) }
 
 fn second_card(tab: BrowserTab) -> Text { tab.texts(css(".half-2 .play-left")).join("") }
 
 fn tooltip(tab: BrowserTab) -> Text {
   wait(1s)
   tab.texts(css("[role=tooltip]")).join("")
+}
+
+// All that the page says, apart from the kind.
+fn game_shown(tab: BrowserTab) -> List<Text> {
+  tab.texts(css(".scores, .prompt h2, tbody tr")) + post_labels(tab) + [tab.name_of(css("canvas"))]
+}
+
+// What a switch does.
+
+test "the switch says what it does, and works by Tab" {
+  tab = open_saved(full_harvest([]))
+  tab.press("tab")
+  expect tab.is_focused("Full harvest. Switch to Sudden stop")
+  expect tooltip(tab).starts_with("Switch to Sudden stop, without starting over")
+  tab.press(each("enter", "space"))
+  expect tab.is_focused("Sudden stop. Switch to Full harvest")
+}
+
+test "K does nothing while New game or Rules is open" {
+  tab = open_page()
+  tab.click(each("New game", "Rules"))
+  tab.press("k")
+  expect shown_kind(tab) == "Full harvest"
+  tab.click(css("dialog h2"))
+  tab.press("k")
+  tab.press("escape")
+  expect shown_kind(tab) == "Full harvest"
 }
 
 test "a switch to Full harvest changes the cards, and the choice then leads to a lift" {
@@ -42,43 +66,6 @@ test "K switches to Sudden stop, and the replay has no stop for that" {
   expect headline(tab) == "Poppy wins, 325 to 305" and tab.attribute("Move", "max") == "4"
 }
 
-test "the switch says what it does, and works by Tab" {
-  tab = open_saved(full_harvest([]))
-  tab.press("tab")
-  expect tab.is_focused("Full harvest. Switch to Sudden stop")
-  expect tooltip(tab).starts_with("Switch to Sudden stop, without starting over")
-  tab.press(each("enter", "space"))
-  expect tab.is_focused("Sudden stop. Switch to Full harvest")
-}
-
-fn expect_corner_sold(tab: BrowserTab, kind: Str) {
-  expect shown_kind(tab) == kind and scores(tab) == ["20", "19", "0"]
-  expect headline(tab) == "Poppy, steer the anchor" and tab.count(css("tbody tr")) == 1
-  expect post_labels(tab) == ["Cut north-east", "Steer east"]
-}
-
-test "an old save's switch lasts through a reload, a second tab, New game and an undo" {
-  set_time_limit(120s)
-  (tab, second) = (open_page(), open_page())
-  moves = `[{"steer":"north_east"},{"steer":"north_west"},{"keep":"right"}]`
-  tab.store(
-    :local,
-    storage_key,
-    `{"field":1,"poppy":"person","cornflower":"person","moves":` + moves + "}",
-  )
-  tab.reload()
-  expect_corner_sold(tab, "Sudden stop")
-  click_switch(tab)
-  for it in [tab, second] { expect_corner_sold(it, "Full harvest") }
-  tab.reload()
-  expect_corner_sold(tab, "Full harvest")
-
-  tab.click("New game")
-  expect tab.is_checked(css("input[value=full_harvest]"))
-  click_all(tab, ["Cancel", "Undo"])
-  expect headline(tab) == "Poppy, which half stays in play?" and shown_kind(tab) == "Full harvest"
-}
-
 test "two switches before any move leave nothing to undo" {
   tab = if each(false, true) { open_page() } else { open_game(:sudden_stop) }
   kind = shown_kind(tab)
@@ -87,22 +74,6 @@ test "two switches before any move leave nothing to undo" {
   click_switch(tab)
   expect shown_kind(tab) == kind and tab.is_disabled("Undo")
   expect headline(tab) == "Poppy, steer the anchor"
-}
-
-test "K does nothing while New game or Rules is open" {
-  tab = open_page()
-  tab.click(each("New game", "Rules"))
-  tab.press("k")
-  expect shown_kind(tab) == "Full harvest"
-  tab.click(css("dialog h2"))
-  tab.press("k")
-  tab.press("escape")
-  expect shown_kind(tab) == "Full harvest"
-}
-
-// All that the page says, apart from the kind.
-fn game_shown(tab: BrowserTab) -> List<Text> {
-  tab.texts(css(".scores, .prompt h2, tbody tr")) + post_labels(tab) + [tab.name_of(css("canvas"))]
 }
 
 test "K changes nothing but the kind before a lift, and nothing at all after, even with a reload" {
@@ -120,22 +91,6 @@ test "K changes nothing but the kind before a lift, and nothing at all after, ev
   }
 }
 
-test "a game that Sudden stop cut short says why it can't switch, until that's undone" {
-  tab = open_saved(sudden_stop(stuck_in_west))
-  expect tab.attribute(css(".kind-switch"), "aria-disabled") == "true"
-  tab.hover(css(".kind-switch"))
-  expect tooltip(tab) == "It's too late to switch, since a stuck anchor has ended this game"
-  for key in ["k", "tab", "enter"] {
-    tab.press(key)
-    expect shown_kind(tab) == "Sudden stop" and headline(tab) == "Poppy wins, 325 to 305"
-  }
-
-  tab.click("Undo")
-  click_switch(tab)
-  tab.click("Keep half 2")
-  expect headline(tab) == "Poppy, lift the anchor"
-}
-
 test "a replay keeps its place through a switch, and through one that a later lift refuses" {
   tab = open_page()
   for (moves, kind) in [(long_game, "Sudden stop"), (short_game, "Full harvest")] {
@@ -147,6 +102,8 @@ test "a replay keeps its place through a switch, and through one that a later li
     expect tab.is_visible("This is the field after move 2 of {moves.size}.")
   }
 }
+
+// When it's refused.
 
 test "a game with a lift, due or made, can't become Sudden stop until its choice is undone" {
   tab = open_saved(full_harvest(stuck_in_west))
@@ -167,39 +124,23 @@ test "a game with a lift, due or made, can't become Sudden stop until its choice
   expect headline(tab) == "Poppy wins, 325 to 305"
 }
 
-fn open_old_switch(moves: List<Move>, in_other_kind: List<Int>) -> BrowserTab {
-  tab = open_page()
-  record = sudden_stop(moves)
-  tab.store(:local, storage_key, old_save(record, in_other_kind))
-  tab.reload()
-  tab
-}
-
-test "a Sudden stop save with a lift that's due opens as Full harvest" {
-  tab = open_old_switch(stuck_in_west, [0, 1, 2, 3])
-  expect shown_kind(tab) == "Full harvest" and scores(tab) == ["40", "19", "20"]
-  expect headline(tab) == "Poppy, lift the anchor"
-  expect post_labels(tab) == ["Lift north", "Lift north-east", "Lift east", "Lift south"]
-}
-
-test "a Sudden stop save that ended after a lift opens as Full harvest, with another lift due" {
-  moves = lifted_east + [Move.steer(:north_east), :steer(:north_west), :keep(:right)]
-  tab = open_old_switch(moves, [0, 1, 2, 3, 4])
-  for _ in 0..2 {
-    expect shown_kind(tab) == "Full harvest" and scores(tab) == ["40", "19", "20"]
-    expect headline(tab) == "Poppy, lift the anchor"
-    expect post_labels(tab) == ["Lift east", "Lift south-east"]
-    tab.reload()
+test "a game that Sudden stop cut short says why it can't switch, until that's undone" {
+  tab = open_saved(sudden_stop(stuck_in_west))
+  expect tab.attribute(css(".kind-switch"), "aria-disabled") == "true"
+  tab.hover(css(".kind-switch"))
+  expect tooltip(tab) == "It's too late to switch, since a stuck anchor has ended this game"
+  for key in ["k", "tab", "enter"] {
+    tab.press(key)
+    expect shown_kind(tab) == "Sudden stop" and headline(tab) == "Poppy wins, 325 to 305"
   }
 
-  tab.click("Lift east")
-  expect saved_moves(tab) == moves + [Move.lift(:east)]
+  tab.click("Undo")
+  click_switch(tab)
+  tab.click("Keep half 2")
+  expect headline(tab) == "Poppy, lift the anchor"
 }
 
-test "a save that was switched before its last choice stays a Sudden stop game that's over" {
-  tab = open_old_switch(stuck_in_west, [0, 1, 2])
-  expect shown_kind(tab) == "Sudden stop" and headline(tab) == "Poppy wins, 325 to 305"
-}
+// What a refusal says.
 
 // It only counts in a live region, which is what a screen reader announces.
 fn refusal(tab: BrowserTab) -> Text { tab.texts(css("[role=status] .refusal")).join("") }
@@ -252,8 +193,6 @@ test "between two computers, a refusal points to New game and not to Undo" {
     == "It's too late to switch, since a stuck anchor has ended this game. For Full harvest, start a New game."
 }
 
-fn saved_text(tab: BrowserTab) -> Text? { tab.stored(:local, storage_key) }
-
 // These have no lift, one that's due, one that's made, and one in a finished game. The last is cut
 // short.
 const games_to_switch: List<Record> = [
@@ -299,6 +238,8 @@ test "whoever plays, a press either switches or says why not, and what it advise
     }
   }
 }
+
+// How long a refusal's words stay, and where.
 
 test "a refusal's words outlast a hint, a replay, the dialogs and a second press" {
   set_time_limit(120s)

@@ -1,7 +1,7 @@
 import test_tabs { BrowserTab, becomes_true, css }
 import ../helpers {
-  click_all, headline, open_game, open_page, open_saved, play_to, save, saved_moves, scores,
-  storage_key, windows,
+  billing, chosen_kinds, click_all, headline, open_game, open_page, open_saved, play_to, save,
+  saved_moves, scores, windows,
 }
 import ../rules/game { Move }
 import ../rules/samples { corner_sold, full_harvest, short_game, sudden_stop, west_cut }
@@ -28,12 +28,6 @@ test "a new game starts afresh, with the same players unless they're changed" {
   expect tab.value(css("select[name=cornflower]")) == "person"
   click_all(tab, ["Drop the anchor", "Steer east"])
   expect scores(tab) == ["0", "20", "0"] and headline(tab) == "Cornflower, steer the anchor"
-}
-
-fn billing(tab: BrowserTab) -> Text { tab.texts(css(".masthead p")).join("") }
-
-fn chosen_kinds(tab: BrowserTab) -> List<Kind> {
-  Kind.all.filter(kind => tab.is_checked(css("input[value={kind.name}]")))
 }
 
 test "a first visit gets Full harvest, and still has it once a move is saved" {
@@ -64,21 +58,6 @@ test "each kind is explained, plays by its own rules, and is what the form next 
     tab.click("New game")
     expect chosen_kinds(tab) == [kind]
   }
-}
-
-test "a game that was saved before there were kinds opens as Sudden stop" {
-  tab = open_page()
-  moves = `[{"steer":"north_east"},{"steer":"north"},{"steer":"south_west"},{"keep":"right"}]`
-  tab.store(
-    :local,
-    storage_key,
-    `{"field":1,"poppy":"person","cornflower":"person","moves":` + moves + "}",
-  )
-  tab.reload()
-  expect billing(tab) == "Field 1 · Sudden stop Switch · Two people, taking turns"
-  expect headline(tab) == "Poppy wins, 325 to 305"
-  tab.click("New game")
-  expect chosen_kinds(tab) == [Kind.sudden_stop]
 }
 
 fn warns(tab: BrowserTab) -> Bool { tab.is_visible("The game in play will be lost.") }

@@ -2,7 +2,7 @@ import json
 import test_tabs { BrowserTab, css, wait }
 import ../helpers {
   click_all, color_at, colors_by_furrow, earth, headline, open_game, open_page, open_saved, play_to,
-  save, saved_moves, scores, storage_key,
+  save, saved_moves, saved_text, scores, storage_key,
 }
 import ../picture/layout { point }
 import ../rules/record { Player }
@@ -61,7 +61,7 @@ test "the computer moves only once when the game is open in two tabs" {
   first.click("Steer east")
   wait(5s)
   expect headline(first).starts_with("Poppy") and headline(second) == headline(first)
-  expect json.decode<Record>(first.stored(:local, storage_key) else "").moves.size == 2
+  expect saved_moves(first).size == 2
 }
 
 test "a saved game with an illegal move goes on from just before it" {
@@ -107,7 +107,7 @@ test "nothing but a new game replaces one that this tab hasn't shown" {
         save_unheard(tab, newer)
         tab.press(key)
         wait(2s)
-        expect tab.stored(:local, storage_key) == json.encode(newer)
+        expect saved_text(tab) == json.encode(newer)
       }
     }
   }
