@@ -1,8 +1,13 @@
 import test_tabs { BrowserTab, css, open_blank_tab, wait }
-import ./helpers { click_all, headline, open_game, open_saved, play_to, post_labels, save, scores, windows }
+import ./helpers {
+  click_all, headline, open_game, open_saved, play_to, post_labels, save, scores, windows,
+}
 import ./rules/game { Kind }
 import ./rules/record { Player, Record }
-import ./rules/samples { corner_cut, corner_sold, full_harvest, long_game, slant_cut, strip_cut, stuck_in_triangle, stuck_in_west, sudden_stop, triangle_cut, west_cut }
+import ./rules/samples {
+  bare_ending, corner_cut, corner_sold, full_harvest, long_game, slant_cut, strip_cut,
+  stuck_in_triangle, stuck_in_west, sudden_stop, triangle_cut, west_cut,
+}
 
 with test_tabs
 
@@ -82,6 +87,24 @@ test "an ending speaks of the last sheaf, or counts them if there are more" {
 
   save(tab, sudden_stop(stuck_in_west))
   expect tab.has_text(css(".prompt p"), "so the last parcel's 30 sheaves sold at the plain price")
+}
+
+test "a draw is announced on its card and at the end, and highlights neither farmer" {
+  tab = open_game(:sudden_stop)
+  click_all(tab, ["Steer north-east", "Steer south-east", "Steer south-west", "Cut north-west"])
+  expect tab.texts(css(".half-1 .play-left")) == ["Ends the game. A draw, at 320 each."]
+  tab.click("Keep half 1")
+  expect headline(tab) == "A draw, at 320 each" and tab.count(css(".purse.up")) == 0
+  expect tab.texts(css("tbody td")) == ["Nobody", "16 × 20 = 320", "16 × 20 = 320"]
+}
+
+test "a game that ends on bare land counts it as a patch, but not as a sale" {
+  tab = open_game(:full_harvest)
+  play_to(tab, bare_ending)
+  expect headline(tab) == "Cornflower wins, 590 to 325"
+  expect tab.texts(css(".prompt p")) == ["The last sheaf is in, and the airship drifts on."]
+  expect scores(tab) == ["325", "3", "590"] and tab.is_visible("in 4 steps")
+  expect tab.count(css("tbody tr")) == 2
 }
 
 test "the page fits a phone, a tablet and a small laptop, with a choice and a ledger showing" {

@@ -1,4 +1,7 @@
-import ../rules/samples { before_corner_cut, before_west_cut, corner_cut, lifted_east, on_field_1, on_small_crop, stuck_in_west }
+import ../rules/samples {
+  before_corner_cut, before_west_cut, corner_cut, lifted_east, on_field_1, on_small_crop,
+  stuck_in_west,
+}
 import ./layout { point }
 
 fn half_sizes(marks: Marks) -> List<(Half, Int)> {

@@ -1,6 +1,10 @@
 import ./grid { columns }
 import ./harvest { count_owned, sheaf }
-import ./samples { cut_across, each_kind, last_of, lifted_in_triangle, long_game_positions, on_field_1, on_small_crop, random_game, short_game, small_crop, stuck_in_corner, stuck_in_triangle, stuck_in_west, takings }
+import ./samples {
+  bare_cut, cut_across, each_kind, last_of, lifted_in_triangle, long_game_positions, on_field_1,
+  on_small_crop, random_game, short_game, small_crop, stuck_in_corner, stuck_in_triangle,
+  stuck_in_west, takings,
+}
 import ./sowing { FieldNumber, sow }
 
 test "the first step has to leave the hedge" {
@@ -96,7 +100,7 @@ test "a lift may pass over a patch, changes nothing but the post, and leaves the
 }
 
 test "the furrow from before a lift completes a cut" {
-  cut = on_field_1(stuck_in_west + [Move.lift(:north), :steer(:east)])
+  cut = on_field_1(bare_cut)
   onward = cut.after(:keep(:left))
   expect onward.harvests[1].sheaves.is_empty() and onward.harvests[1].cutter == :cornflower
   expect onward.price == 19 and onward.turn() == :poppy and onward.phase == :steering

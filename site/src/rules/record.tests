@@ -3,7 +3,10 @@ import ./game { Phase }
 import ./grid { Heading }
 import ./harvest { Harvest }
 import ./parcel { Parcel }
-import ./samples { corner_sold, each_kind, full_harvest, last_of, latest, lifted_east, random_game, short_game, stuck_in_west, sudden_stop, takings, west_cut }
+import ./samples {
+  corner_sold, each_kind, full_harvest, last_of, latest, lifted_east, random_game, short_game,
+  stuck_in_west, sudden_stop, takings, west_cut,
+}
 
 test "a record is replayed as far as its first illegal move" {
   record = sudden_stop([:steer(:east), :steer(:north), :steer(:south), :steer(:east)])

@@ -28,7 +28,11 @@ pub const west_cut = before_west_cut + [Move.steer(:south_west)]
 pub const stuck_in_west = west_cut + [Move.keep(:right)]
 pub const lifted_east = stuck_in_west + [Move.lift(:east)]
 
-// The same on the north hedge, where Poppy may lift east or south-east.
+// Poppy lifts it north instead, and Cornflower cuts off bare land. Keeping that ends the game.
+pub const bare_cut = stuck_in_west + [Move.lift(:north), :steer(:east)]
+pub const bare_ending = bare_cut + [Move.keep(:right)]
+
+// The anchor is stuck on the north hedge, where Poppy may lift east or south-east.
 pub const north_cut: List<Move> = [:steer(:north_east), :steer(:north_east), :steer(:north_west)]
 pub const stuck_in_north = north_cut + [Move.keep(:right)]
 

@@ -1,5 +1,7 @@
 import ../rules/game { every_move }
-import ../rules/samples { cut_across, each_kind, long_game_positions, on_small_crop, random_game, small_crop }
+import ../rules/samples {
+  cut_across, each_kind, long_game_positions, on_small_crop, random_game, small_crop,
+}
 import ../rules/sowing { FieldNumber }
 
 fn expect_same_play(games: [Game]) {

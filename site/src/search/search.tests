@@ -1,6 +1,8 @@
 import ../rules/game { Game, Kind }
 import ../rules/harvest { Farmer, Sheaf, count_owned, sheaf }
-import ../rules/samples { after_moves, cut_across, each_kind, on_field_1, random_game, stuck_in_north, stuck_in_west }
+import ../rules/samples {
+  after_moves, cut_across, each_kind, on_field_1, random_game, stuck_in_north, stuck_in_west,
+}
 import ../rules/sowing { FieldNumber, sow }
 import ./board { board_of }
 

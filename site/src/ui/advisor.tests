@@ -1,9 +1,15 @@
 import test_tabs { BrowserTab, becomes_true, css, wait }
-import ../helpers { click_all, colors_by_furrow, headline, open_game, open_page, open_saved, play_to, save, saved_moves, scores }
+import ../helpers {
+  click_all, colors_by_furrow, headline, open_game, open_page, open_saved, play_to, save,
+  saved_moves, scores,
+}
 import ../rules/game { Move }
 import ../rules/grid { Heading }
 import ../rules/record { Player }
-import ../rules/samples { before_corner_cut, corner_cut, full_harvest, last_of, latest, north_cut, stuck_in_north, stuck_in_west, sudden_stop, west_cut }
+import ../rules/samples {
+  before_corner_cut, corner_cut, corner_sold, full_harvest, last_of, latest, north_cut,
+  stuck_in_north, stuck_in_west, sudden_stop, west_cut,
+}
 
 with test_tabs
 
@@ -226,6 +232,18 @@ test "a switch takes away the hint, and the next one goes by the new kind" {
   expect remark(tab).contains("that's −20 from the harvest and 0 from the play left.")
 }
 
+test "a hint comes back with its position, after a second switch or an undo" {
+  tab = open_saved(full_harvest(corner_cut))
+  expect hinted(tab) == "Keep half 2"
+  advice = remark(tab)
+  for (away, back) in [("k", "k"), ("2", "u")] {
+    tab.press(away)
+    expect tab.count(css(".hinted, .remark p")) == 0
+    tab.press(back)
+    expect remark(tab) == advice and tab.name_of(css(".hinted")) == "Keep half 2"
+  }
+}
+
 test "a hint that arrives after a switch isn't shown" {
   tab = open_game(:sudden_stop)
   for key in ["h", "k"] { tab.press(key) }
@@ -259,6 +277,23 @@ test "a switch takes away the computer's reason, and play doesn't bring it back"
   tab.press("k")
   expect remark(tab) == ""
   tab.click(css(":nth-child(1 of .post)"))
+  expect remark(tab) == ""
+}
+
+test "the computer's reason comes back with its kind, even after a step, but not after a reload" {
+  tab = open_saved(full_harvest(corner_cut, cornflower: :farmhand))
+  expect becomes_true(5s, () => headline(tab) == "Poppy, steer the anchor")
+  expect saved_moves(tab) == corner_sold + [Move.steer(:south_east)]
+  reason = remark(tab)
+  expect reason.contains("that's −60 from the harvest and +19 from the play left.")
+  expect reason.contains("The other half comes to −260 and −38")
+
+  tab.press("k")
+  expect remark(tab) == ""
+  tab.click("Steer south")
+  tab.press("k")
+  expect remark(tab) == reason
+  tab.reload()
   expect remark(tab) == ""
 }
 

@@ -1,5 +1,8 @@
 import test_tabs { BrowserTab, css, wait }
-import ../helpers { headline, open_game, open_page, open_saved, play_to, point_under, save, saved_moves, scores, shown_kind }
+import ../helpers {
+  headline, open_game, open_page, open_saved, play_to, point_under, save, saved_moves, scores,
+  shown_kind,
+}
 import ../picture/layout { point }
 import ../rules/samples { corner_cut, full_harvest, lifted_east, stuck_in_west, sudden_stop }
 

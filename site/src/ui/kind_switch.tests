@@ -1,7 +1,7 @@
 import test_tabs { BrowserTab, becomes_true, css, open_blank_tab, wait }
 import ../helpers {
-  click_all, click_switch, headline, open_game, open_page, open_saved, play_to, post_labels, save,
-  saved_text, scores, shown_kind, windows,
+  billing, click_all, click_switch, headline, open_game, open_page, open_saved, play_to,
+  post_labels, save, saved_text, scores, shown_kind, windows,
 }
 import ../rules/record { Player, Record }
 import ../rules/samples {
@@ -191,6 +191,14 @@ test "between two computers, a refusal points to New game and not to Undo" {
   tab.press("k")
   expect refusal(tab)
     == "It's too late to switch, since a stuck anchor has ended this game. For Full harvest, start a New game."
+}
+
+test "between two computers, so does the refusal of a finished game with a lift" {
+  tab = open_saved(full_harvest(short_game, poppy: :farmhand, cornflower: :neighbor))
+  expect billing(tab).ends_with(" · The Farmhand as Poppy, against the Neighbor")
+  tab.press("k")
+  expect refusal(tab)
+    == "A game with a lift can't become Sudden stop. For Sudden stop, start a New game."
 }
 
 // These have no lift, one that's due, one that's made, and one in a finished game. The last is cut

@@ -1,4 +1,5 @@
 // What the page makes of a save that today's page didn't write.
+import json
 import test_tabs { BrowserTab, css }
 import ../helpers {
   billing, chosen_kinds, click_all, click_switch, headline, open_page, open_saved_text, post_labels,
@@ -6,7 +7,7 @@ import ../helpers {
 }
 import ../rules/game { Kind, Move }
 import ../rules/record { old_save }
-import ../rules/samples { lifted_east, stuck_in_west, sudden_stop }
+import ../rules/samples { corner_cut, lifted_east, stuck_in_west, sudden_stop }
 
 with test_tabs
 
@@ -75,4 +76,12 @@ test "a Sudden stop save that ended after a lift opens as Full harvest, with ano
 test "a save that was switched before its last choice stays a Sudden stop game that's over" {
   tab = open_old_switch(stuck_in_west, [0, 1, 2])
   expect shown_kind(tab) == "Sudden stop" and headline(tab) == "Poppy wins, 325 to 305"
+}
+
+test "a save that's cut off, or names a field that there isn't, opens as a first visit's game" {
+  text = json.encode(sudden_stop(corner_cut, field: 9999))
+  tab = open_saved_text(each(Text(text[..text.size / 2]), text.replace("9999", "10000")))
+  expect billing(tab) == "Field 1 · Full harvest Switch · You are Poppy, against the Farmhand"
+  expect tab.name_of(css("canvas")).contains("0 east and 3 south") and tab.is_disabled("Undo")
+  expect post_labels(tab) == ["Steer north-east", "Steer east", "Steer south-east"]
 }

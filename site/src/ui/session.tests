@@ -33,6 +33,14 @@ test "undo stops the computer at any point of its turn" {
   expect headline(tab) == "Poppy, steer the anchor" and tab.count(css(".post")) == 3
 }
 
+test "the computer's opening step can't be undone" {
+  tab = open_game(:full_harvest, poppy: "farmhand")
+  wait(3s)
+  expect saved_moves(tab) == [Move.steer(:east)] and tab.is_disabled("Undo")
+  tab.press("u")
+  expect saved_moves(tab) == [Move.steer(:east)] and headline(tab) == "Cornflower, steer the anchor"
+}
+
 test "a game survives a reload, even in the middle of a choice" {
   tab = open_game(:sudden_stop)
   play_to(tab, corner_cut)

@@ -1,8 +1,13 @@
 import test_tabs { BrowserTab, css, open_blank_tab, wait }
-import ../helpers { click_all, color_at, colors_by_furrow, earth, headline, open_game, open_saved, play_to, point_under, save, scores, windows }
+import ../helpers {
+  click_all, color_at, colors_by_furrow, earth, headline, open_game, open_saved, play_to,
+  point_under, save, scores, windows,
+}
 import ../picture/layout { Point, point, wedge_center }
 import ../rules/grid { Wedge }
-import ../rules/samples { corner_cut, corner_sold, full_harvest, strip_cut, stuck_in_strip, stuck_in_west, sudden_stop }
+import ../rules/samples {
+  corner_cut, corner_sold, full_harvest, strip_cut, stuck_in_strip, stuck_in_west, sudden_stop,
+}
 import ../rules/sowing { sow }
 
 with test_tabs
