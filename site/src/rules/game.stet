@@ -1,12 +1,16 @@
 // A whole game. Its fields can only be changed here, so no part of the page can break its claims.
 import ./furrow { Furrow, Line }
-import ./grid { Heading, Post, Side, Wedge, adjoin, rows, runs_between, whole_field }
+import ./grid { Heading, Post, Wedge, adjoin, rows, runs_between, whole_field }
 import ./harvest { Farmer, Harvest, Price, Sheaf, opening_price, owed, sheaves_in }
+import ./movement {
+  can_step, has_step, is_beside, landing, lift_headings, may_lift, may_step, open_headings,
+  step_through,
+}
 import ./parcel {
   Cut, Half, Parcel, divides, find_cut, is_enclosed, is_fenced, is_joined, is_one_piece,
 }
 
-part proofs/ending, proofs/game
+part proofs/game
 
 // The anchor comes over the middle of the west hedge.
 pub const gate = Post { x: 0, y: rows / 2 }
@@ -90,7 +94,7 @@ pub fn Game.new(sown: List<Sheaf>, kind: Kind) -> Game {
 
   (furrow, field) = (Furrow(gate), whole_field())
   proof parcel.unplowed_land_is_one_piece(field, furrow)
-  proof step_by_its_left(field, furrow, gate, :east)
+  proof movement.step_by_its_left(field, furrow, gate, :east)
   Game { kind, sown, furrow, parcel: field, harvests: [], price: opening_price, phase: :steering }
 }
 
@@ -126,31 +130,6 @@ pub fn Game.leader(self) -> Farmer? {
   Farmer.all.first_where(farmer => @coins(farmer) > @coins(farmer.rival()))
 }
 
-// A step goes to the next post, with the parcel on both sides, so it can't run along the hedge. It
-// can't retrace the furrow, or cross it between posts.
-pub spec fn may_step(parcel: Parcel, furrow: Furrow, from: Post, heading: Heading) -> Bool {
-  opaque
-
-  from.toward(heading) is some(to)
-    and (any one in parcel {
-      any other in parcel { runs_between(from, to, one, other) }
-    })
-    and not furrow.has_line(from, to)
-    and not furrow.crosses(from, to)
-}
-
-pub spec fn has_step(parcel: Parcel, furrow: Furrow, from: Post) -> Bool {
-  any heading: Heading { may_step(parcel, furrow, from, heading) }
-}
-
-// A lift goes over anything to the next post, which has to be on the hedge or the furrow, and have
-// a step through the parcel.
-pub spec fn may_lift(parcel: Parcel, furrow: Furrow, heading: Heading) -> Bool {
-  furrow.tip().toward(heading) is some(post)
-    and furrow.meets(post)
-    and has_step(parcel, furrow, post)
-}
-
 pub spec fn Game.allows(self, move: Move) -> Bool {
   match move {
     :steer(heading) => @phase is :steering and may_step(@parcel, @furrow, @furrow.tip(), heading)
@@ -169,75 +148,6 @@ pub spec fn phase_after_keeping(land: Parcel, furrow: Furrow, sown: [Sheaf], kin
   if has_step(land, furrow, furrow.tip()) { return :steering }
   has_lift = any heading: Heading { may_lift(land, furrow, heading) }
   if kind == :full_harvest and has_lift { :lifting } else { :over }
-}
-
-// Where a step ends, and the wedges on its two sides.
-data Step { to: Post, left: Wedge, right: Wedge }
-
-// A step has to have the parcel on both sides, so it can't run along the hedge.
-fn step_through(parcel: Parcel, furrow: Furrow, from: Post, heading: Heading) -> Step? {
-  proved require is_enclosed(parcel, furrow)
-  claim (result is not none) == may_step(parcel, furrow, from, heading)
-  claim if result is some(step) { furrow.can_plow(from, step.to) and parcel.has(step.left) }
-
-  proof step_by_its_left(parcel, furrow, from, heading)
-  proof sides_go_together(parcel, furrow, from, heading)
-  step = Step {
-    to: try from.toward(heading),
-    left: try from.left_of(heading),
-    right: try from.right_of(heading),
-  }
-
-  is_inside = parcel.has(step.left) and parcel.has(step.right)
-  if is_inside and furrow.can_plow(from, step.to) { step } else { none }
-}
-
-fn open_headings(parcel: Parcel, furrow: Furrow, from: Post) -> List<Heading> {
-  proved require is_enclosed(parcel, furrow)
-  claim every heading: Heading {
-    result.has(heading) == may_step(parcel, furrow, from, heading)
-  }
-
-  var open = List<Heading>()
-  for at, heading in Heading.all {
-    invariant every it: Heading {
-      open.has(it) == (Int(it) < at and may_step(parcel, furrow, from, it))
-    }
-
-    if step_through(parcel, furrow, from, heading) is not none { open.push(heading) }
-  }
-
-  open
-}
-
-// The post that a lift comes down on, or none if it can't go that way.
-fn landing(parcel: Parcel, furrow: Furrow, heading: Heading) -> Post? {
-  proved require is_enclosed(parcel, furrow)
-  claim result
-    == if may_lift(parcel, furrow, heading) { furrow.tip().toward(heading) } else { none }
-
-  post = try furrow.tip().toward(heading)
-  if furrow.meets(post) and not open_headings(parcel, furrow, post).is_empty() {
-    post
-  } else {
-    none
-  }
-}
-
-fn lift_headings(parcel: Parcel, furrow: Furrow) -> List<Heading> {
-  proved require is_enclosed(parcel, furrow)
-  claim every heading: Heading { result.has(heading) == may_lift(parcel, furrow, heading) }
-
-  var open = List<Heading>()
-  for at, heading in Heading.all {
-    invariant every it: Heading {
-      open.has(it) == (Int(it) < at and may_lift(parcel, furrow, it))
-    }
-
-    if landing(parcel, furrow, heading) is not none { open.push(heading) }
-  }
-
-  open
 }
 
 pub fn Game.legal_moves(self) -> List<Move> {
@@ -320,14 +230,14 @@ fn Game.steer(edit self, heading: Heading) -> Bool {
   proof parcel.a_step_closes_its_edges(old @furrow, @furrow)
   if find_cut(@parcel, @furrow, step.left) is some(cut) {
     proof parcel.step_that_cuts(cut, @parcel, old @furrow, @furrow, heading, step.left, step.right)
-    proof step_ends_beside(old @furrow.tip(), heading, step.to, step.left)
-    proof step_ends_beside(old @furrow.tip(), heading, step.to, step.right)
+    proof movement.step_ends_beside(old @furrow.tip(), heading, step.to, step.left)
+    proof movement.step_ends_beside(old @furrow.tip(), heading, step.to, step.right)
     @phase = :choosing(cut)
     prove @allows(:keep(:left))
   } else {
     proof parcel.step_that_doesnt_cut(@parcel, old @furrow, @furrow, heading, step.left, step.right)
     spec onward: Heading = if heading == :west { :west } else { :east }
-    proof step_by_its_left(@parcel, @furrow, step.to, onward)
+    proof movement.step_by_its_left(@parcel, @furrow, step.to, onward)
     prove @allows(:steer(onward))
   }
 
@@ -383,7 +293,7 @@ fn Game.keep(edit self, half: Half) -> Bool {
   prove is_one_piece(cut.land(half), @furrow)
   @reap(cut.land(half.other()), @turn().rival())
   prove every wedge: Wedge { @parcel.has(wedge) == cut.land(half).has(wedge) }
-  proof same_land_same_play(@parcel, cut.land(half), @furrow)
+  proof movement.same_land_same_play(@parcel, cut.land(half), @furrow)
   prove @standing().is_empty() == every sheaf in @sown { not cut.land(half).has(sheaf.wedge) }
   proof moves_are_open_steps(self)
   has_sheaves = not @standing().is_empty()
@@ -441,13 +351,6 @@ pub fn Game.was_cut_short(self) -> Bool {
   last = @harvests.last() else panic("a game ends with a harvest")
   prove every post: Post { grid.all_posts[8 * post.y + post.x] == post }
   not last.sheaves.is_empty() and grid.all_posts.any(post => can_step(last.land, @furrow, post))
-}
-
-fn can_step(parcel: Parcel, furrow: Furrow, from: Post) -> Bool {
-  proved require is_enclosed(parcel, furrow)
-  claim result == has_step(parcel, furrow, from)
-
-  not open_headings(parcel, furrow, from).is_empty()
 }
 
 // A lift is due, or one has been made, which leaves a gap in the furrow.
@@ -541,9 +444,9 @@ pub proof fn full_harvest_leaves_no_crop(before: Game, move: Move, after: Game) 
       and not last.sheaves.is_empty() {
     prove before.sown.has(last.sheaves[0]) and cut.land(half).has(last.sheaves[0].wedge)
     halves_are_enclosed(before)
-    stuck_land_is_spent(cut.land(half), before.furrow)
-    same_land_same_play(cut.land(half), last.land, before.furrow)
-    one_sheaf_to_a_square(last.land, before.sown, last.sheaves)
+    movement.stuck_land_is_spent(cut.land(half), before.furrow)
+    movement.same_land_same_play(cut.land(half), last.land, before.furrow)
+    movement.one_sheaf_to_a_square(last.land, before.sown, last.sheaves)
   }
 }
 
@@ -559,9 +462,9 @@ pub proof fn a_switch_leaves_no_crop(before: Game, move: Move, after: Game) {
       and after.harvests.last() is some(last)
       and not last.sheaves.is_empty() {
     halves_are_enclosed(before)
-    same_land_same_play(cut.land(half), last.land, before.furrow)
-    stuck_land_is_spent(cut.land(half), before.furrow)
-    one_sheaf_to_a_square(last.land, before.sown, last.sheaves)
+    movement.same_land_same_play(cut.land(half), last.land, before.furrow)
+    movement.stuck_land_is_spent(cut.land(half), before.furrow)
+    movement.one_sheaf_to_a_square(last.land, before.sown, last.sheaves)
   }
 }
 
@@ -578,12 +481,12 @@ pub proof fn cut_short_instead_of_a_lift(before: Game, half: Half, after: Game) 
       and after.harvests.last() is some(last) {
     land = cut.land(half)
     halves_are_enclosed(before)
-    same_land_same_play(land, last.land, before.furrow)
+    movement.same_land_same_play(land, last.land, before.furrow)
     prove every sheaf in before.sown { last.sheaves.has(sheaf) == land.has(sheaf.wedge) }
     if not last.sheaves.is_empty() {
       prove before.sown.has(last.sheaves[0]) and land.has(last.sheaves[0].wedge)
       if not any heading: Heading { may_lift(land, before.furrow, heading) } {
-        stuck_land_is_spent(land, before.furrow)
+        movement.stuck_land_is_spent(land, before.furrow)
       }
     }
   }

@@ -1,21 +1,12 @@
 // Why the eight nearest posts are enough for a lift. If none of them has a step through the half
 // that's kept, that half is a triangle within one square.
-part of game
+part of movement
 
 spec fn share_square(one: Wedge, other: Wedge) -> Bool {
   one.column == other.column and one.row == other.row
 }
 
-spec fn is_corner_of_square(post: Post, wedge: Wedge) -> Bool {
-  0 <= post.x - wedge.column <= 1 and 0 <= post.y - wedge.row <= 1
-}
-
-// Some of the land is in one of the four squares round this post.
-spec fn is_beside(land: Parcel, post: Post) -> Bool {
-  any wedge in land { is_corner_of_square(post, wedge) }
-}
-
-proof fn step_ends_beside(from: Post, heading: Heading, to: Post, wedge: Wedge) {
+pub proof fn step_ends_beside(from: Post, heading: Heading, to: Post, wedge: Wedge) {
   require from.toward(heading) == to
   require from.left_of(heading) == wedge or from.right_of(heading) == wedge
   claim is_corner_of_square(to, wedge)
@@ -129,7 +120,7 @@ proof fn no_step_in_triangle(
   claim not may_step(land, furrow, from, heading)
 }
 
-proof fn stuck_land_is_spent(land: Parcel, furrow: Furrow) {
+pub proof fn stuck_land_is_spent(land: Parcel, furrow: Furrow) {
   require has_no_move(land, furrow) and is_enclosed(land, furrow) and is_one_piece(land, furrow)
   require is_beside(land, furrow.tip())
   claim every one in land {
@@ -147,7 +138,7 @@ proof fn stuck_land_is_spent(land: Parcel, furrow: Furrow) {
   }
 }
 
-proof fn one_sheaf_to_a_square(land: Parcel, sown: [Sheaf], sheaves: [Sheaf]) {
+pub proof fn one_sheaf_to_a_square(land: Parcel, sown: [Sheaf], sheaves: [Sheaf]) {
   require every one in land {
     every other in land { share_square(one, other) }
   }

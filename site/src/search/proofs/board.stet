@@ -30,7 +30,7 @@ proof fn same_open_step(board: Board, land: Parcel, furrow: Furrow, from: Post, 
   claim if found is some(step) { is_step_from(step, from, heading) }
 
   step_in_table(from, heading)
-  game.step_by_its_left(land, furrow, from, heading)
+  movement.step_by_its_left(land, furrow, from, heading)
   if from.toward(heading) is some(to) { bits.line_is_blocked(board.plowed, from, to) }
 }
 
