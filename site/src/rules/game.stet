@@ -1,4 +1,5 @@
-// A whole game. Its fields can only be changed here, so no part of the page can break its claims.
+// A game's state, and the moves that change it. Its fields can only be changed in this module, so
+// no part of the page can break its claims.
 import ./furrow { Furrow, Line }
 import ./grid { Heading, Post, Wedge, adjoin, rows, runs_between, whole_field }
 import ./harvest { Farmer, Harvest, Price, Sheaf, opening_price, owed, sheaves_in }
@@ -9,8 +10,11 @@ import ./movement {
 import ./parcel {
   Cut, Half, Parcel, divides, find_cut, is_enclosed, is_fenced, is_joined, is_one_piece,
 }
+import ./transition {
+  leads_to, made_choice, made_lift, phase_after_keeping, price_beyond, took_step,
+}
 
-part proofs/game
+part switch, theorems, proofs/game
 
 // The anchor comes over the middle of the west hedge.
 pub const gate = Post { x: 0, y: rows / 2 }
@@ -140,14 +144,6 @@ pub spec fn Game.allows(self, move: Move) -> Bool {
 
 spec fn Game.can_go_on(self) -> Bool {
   any move: Move { @allows(move) }
-}
-
-// What comes next once this land is kept. The anchor is only lifted when it has no step.
-pub spec fn phase_after_keeping(land: Parcel, furrow: Furrow, sown: [Sheaf], kind: Kind) -> Phase {
-  if every sheaf in sown { not land.has(sheaf.wedge) } { return :over }
-  if has_step(land, furrow, furrow.tip()) { return :steering }
-  has_lift = any heading: Heading { may_lift(land, furrow, heading) }
-  if kind == :full_harvest and has_lift { :lifting } else { :over }
 }
 
 pub fn Game.legal_moves(self) -> List<Move> {
@@ -312,65 +308,6 @@ fn Game.keep(edit self, half: Half) -> Bool {
   true
 }
 
-fn Game.lift(edit self, heading: Heading) -> Bool {
-  claim result == (old self).allows(:lift(heading))
-  claim if not result { identical(self, old self) }
-
-  // A lift digs nothing, cuts nothing, and changes no coins or price.
-  claim @furrow.lines == old @furrow.lines and @parcel == old @parcel
-  claim @harvests == old @harvests and @price == old @price
-  claim @sown == old @sown and @kind == old @kind
-
-  // The lifter's rival then steers from the new post, and has a step there.
-  claim if result {
-    @turn() == (old @turn()).rival() and @furrow.tip() == (old @furrow.tip()).toward(heading)
-  }
-
-  claim if result { @phase is :steering and @can_go_on() }
-
-  // This sums those up, for the proof of the search's copy of the rules.
-  claim if result { made_lift(old self, heading, self) }
-
-  if @phase is not :lifting { return false }
-  post = landing(@parcel, @furrow, heading) else return false
-  @furrow.lift_to(post)
-  @phase = :steering
-  proof moves_are_open_steps(self)
-  true
-}
-
-// The game is over, though a step could still go through a last parcel that had a sheaf.
-pub fn Game.was_cut_short(self) -> Bool {
-  claim result
-    == (@phase is :over
-      and @harvests.last() is some(last)
-      and not last.sheaves.is_empty()
-      and any post: Post { has_step(last.land, @furrow, post) })
-
-  if @phase is not :over { return false }
-  last = @harvests.last() else panic("a game ends with a harvest")
-  prove every post: Post { grid.all_posts[8 * post.y + post.x] == post }
-  not last.sheaves.is_empty() and grid.all_posts.any(post => can_step(last.land, @furrow, post))
-}
-
-// A lift is due, or one has been made, which leaves a gap in the furrow.
-pub fn Game.has_lift(self) -> Bool { @phase is :lifting or not @furrow.is_unbroken() }
-
-// Whether the game so far could have been played in the other kind. A switch never cancels a lift,
-// and never reopens a game, which would take back the last patch and its coins.
-pub fn Game.can_switch(self) -> Bool {
-  match @kind {
-    :full_harvest => not @has_lift()
-    :sudden_stop => not @was_cut_short()
-  }
-}
-
-pub spec fn Game.in_kind(self, kind: Kind) -> Game {
-  require kind == :full_harvest or not @has_lift()
-
-  Game { ..self, kind }
-}
-
 // Takes some land out of play, and sells the sheaves on it.
 fn Game.reap(edit self, land: Parcel, cutter: Farmer?) {
   proved require (every wedge in land { @parcel.has(wedge) }) and is_enclosed(land, @furrow)
@@ -402,111 +339,29 @@ fn Game.reap(edit self, land: Parcel, cutter: Farmer?) {
   @phase = :steering
 }
 
-// No sheaf is ever sold twice, or sold while it still stands, and the game can't end with one
-// unsold.
-pub proof fn every_sheaf_is_harvested_once(game: Game, sheaf: Sheaf) {
-  require game.sown.has(sheaf)
+fn Game.lift(edit self, heading: Heading) -> Bool {
+  claim result == (old self).allows(:lift(heading))
+  claim if not result { identical(self, old self) }
 
-  spec times = game.harvests.count(it => it.sheaves.has(sheaf))
-  claim times == if game.standing().has(sheaf) { 0 } else { 1 }
-  claim if game.phase is :over { times == 1 }
+  // A lift digs nothing, cuts nothing, and changes no coins or price.
+  claim @furrow.lines == old @furrow.lines and @parcel == old @parcel
+  claim @harvests == old @harvests and @price == old @price
+  claim @sown == old @sown and @kind == old @kind
 
-  prove every it in game.harvests { it.sheaves.has(sheaf) == it.land.has(sheaf.wedge) }
-}
-
-// The brief's rule again, on the map: the furrow runs along every edge that the two halves share.
-pub proof fn only_a_complete_cut_splits(game: Game, left: Wedge, right: Wedge) {
-  claim if game.phase is :choosing(cut)
-      and cut.left.has(left)
-      and cut.right.has(right)
-      and adjoin(left, right) {
-    any line in game.furrow.lines { runs_between(line.from, line.to, left, right) }
+  // The lifter's rival then steers from the new post, and has a step there.
+  claim if result {
+    @turn() == (old @turn()).rival() and @furrow.tip() == (old @furrow.tip()).toward(heading)
   }
 
-  unfold parcel.is_open(left, right, game.furrow)
-}
+  claim if result { @phase is :steering and @can_go_on() }
 
-// A Full harvest game never ends while a sheaf stands in a parcel that a step from any post could
-// go through. So on a field with no two sheaves in a square, its last parcel has one at most.
-pub proof fn full_harvest_leaves_no_crop(before: Game, move: Move, after: Game) {
-  require before.kind == :full_harvest and leads_to(before, move, after) and after.phase is :over
-  claim after.harvests.last() is some(last)
-    and (last.sheaves.is_empty()
-      or every post: Post { not has_step(last.land, after.furrow, post) })
-  claim if before.sown.all_distinct(it => (it.wedge.column, it.wedge.row)) {
-    after.harvests.last() is some(last) and last.sheaves.size <= 1
-  }
+  // This sums those up, for the proof of the search's copy of the rules.
+  claim if result { made_lift(old self, heading, self) }
 
-  unfold leads_to(before, move, after)
-  if move is :keep(half)
-      and before.phase is :choosing(cut)
-      and after.harvests.last() is some(last)
-      and not last.sheaves.is_empty() {
-    prove before.sown.has(last.sheaves[0]) and cut.land(half).has(last.sheaves[0].wedge)
-    halves_are_enclosed(before)
-    movement.stuck_land_is_spent(cut.land(half), before.furrow)
-    movement.same_land_same_play(cut.land(half), last.land, before.furrow)
-    movement.one_sheaf_to_a_square(last.land, before.sown, last.sheaves)
-  }
-}
-
-// The same goes for a game that ended in Sudden stop, if it may be switched to Full harvest.
-pub proof fn a_switch_leaves_no_crop(before: Game, move: Move, after: Game) {
-  require leads_to(before, move, after) and after.phase is :over and not after.was_cut_short()
-  claim if before.sown.all_distinct(it => (it.wedge.column, it.wedge.row)) {
-    after.harvests.last() is some(last) and last.sheaves.size <= 1
-  }
-
-  if move is :keep(half)
-      and before.phase is :choosing(cut)
-      and after.harvests.last() is some(last)
-      and not last.sheaves.is_empty() {
-    halves_are_enclosed(before)
-    movement.same_land_same_play(cut.land(half), last.land, before.furrow)
-    movement.stuck_land_is_spent(cut.land(half), before.furrow)
-    movement.one_sheaf_to_a_square(last.land, before.sown, last.sheaves)
-  }
-}
-
-// A choice cuts a game short just where Sudden stop ends it and Full harvest would lift the anchor.
-pub proof fn cut_short_instead_of_a_lift(before: Game, half: Half, after: Game) {
-  require made_choice(before, half, after)
-  claim if before.phase is :choosing(cut) {
-    in_full = phase_after_keeping(cut.land(half), before.furrow, before.sown, :full_harvest)
-    after.was_cut_short() == (before.kind == :sudden_stop and in_full is :lifting)
-  }
-
-  if before.phase is :choosing(cut)
-      and after.phase is :over
-      and after.harvests.last() is some(last) {
-    land = cut.land(half)
-    halves_are_enclosed(before)
-    movement.same_land_same_play(land, last.land, before.furrow)
-    prove every sheaf in before.sown { last.sheaves.has(sheaf) == land.has(sheaf.wedge) }
-    if not last.sheaves.is_empty() {
-      prove before.sown.has(last.sheaves[0]) and land.has(last.sheaves[0].wedge)
-      if not any heading: Heading { may_lift(land, before.furrow, heading) } {
-        movement.stuck_land_is_spent(land, before.furrow)
-      }
-    }
-  }
-}
-
-// The most moves that the game could still have. Each step may bring a choice and a lift.
-spec fn Game.moves_left(self) -> Int {
-  before_step = match @phase {
-    :choosing(_) => 2
-    :lifting => 1
-    :steering | :over => 0
-  }
-
-  3 * (15 * 13 - @furrow.steps()) + before_step
-}
-
-// There's no limit on lifts, but they can't keep a game going for ever.
-pub proof fn every_game_ends(before: Game, move: Move, after: Game) {
-  require before.allows(move) and leads_to(before, move, after)
-  claim 0 <= after.moves_left() < before.moves_left()
-
-  furrow.has_an_end(after.furrow)
+  if @phase is not :lifting { return false }
+  post = landing(@parcel, @furrow, heading) else return false
+  @furrow.lift_to(post)
+  @phase = :steering
+  proof moves_are_open_steps(self)
+  true
 }

@@ -1,7 +1,8 @@
 // What a choice would lead to, worked out by making it, so a forecast can't differ from the rules.
-import ./game { Game, leads_to }
+import ./game { Game }
 import ./harvest { Harvest, Sheaf, sheaves_in }
 import ./parcel { Half }
+import ./transition { leads_to }
 
 pub data Outcome {
   key half: Half,

@@ -3,11 +3,11 @@ import json { Json }
 import ./furrow { Furrow }
 import ./game {
   Game, Kind, Move, a_lift_is_for_good, a_move_ignores_the_kind, full_harvest_leaves_no_crop, gate,
-  leads_to,
 }
 import ./grid { whole_field }
 import ./harvest { Farmer }
 import ./sowing { FieldNumber, sow }
+import ./transition { leads_to }
 
 part proofs/record
 

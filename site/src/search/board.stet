@@ -1,11 +1,12 @@
 // The game again, in a form that's quick to copy and to play. Only the search uses it: every move
 // that it suggests still has to get past the real rules. It's proved to play just as they do.
 import ../rules/furrow { Furrow, is_reached }
-import ../rules/game { Game, Kind, Move, Phase, leads_to, made_choice, made_lift, took_step }
+import ../rules/game { Game, Kind, Move, Phase }
 import ../rules/grid { Heading, Post, Wedge, columns, rows }
 import ../rules/harvest { Farmer, Harvest, Sheaf, count_owned, owed }
 import ../rules/movement { has_step, may_lift, may_step }
 import ../rules/parcel { Cut, Half, Parcel, is_enclosed, is_open }
+import ../rules/transition { leads_to, made_choice, made_lift, took_step }
 import ./bits { Land, Lines, bit_at, index_of, land_of, line_between }
 
 part proofs/board

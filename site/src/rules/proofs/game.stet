@@ -38,75 +38,6 @@ pub proof fn halves_are_enclosed(game: Game) {
   }
 }
 
-pub spec fn took_step(before: Game, heading: Heading, after: Game) -> Bool {
-  (from, to) = (before.furrow.tip(), after.furrow.tip())
-  from.toward(heading) == to
-    and after.furrow.lines == before.furrow.lines + [Line { from, to }]
-    and after.parcel == before.parcel
-    and after.sown == before.sown
-    and after.kind == before.kind
-    and after.price == before.price
-    and after.lead() == before.lead()
-    and after.phase is :steering | :choosing(_)
-    and (after.phase is :choosing(_)) == before.furrow.meets(to)
-    and if after.phase is :choosing(cut) {
-      from.left_of(heading) is some(left) and cut.left.has(left)
-    }
-}
-
-pub spec fn made_choice(before: Game, half: Half, after: Game) -> Bool {
-  :choosing(cut) = before.phase else return false
-  sale = after.harvests.get(before.harvests.size) else return false
-  last = after.harvests[after.harvests.size - 1]
-  lead = before.lead() + owed(:poppy, sale) - owed(:cornflower, sale)
-  price = price_beyond(sale)
-  is_kept = if after.phase is not :over {
-    after.lead() == lead
-      and after.price == price
-      and every wedge: Wedge { after.parcel.has(wedge) == cut.land(half).has(wedge) }
-  } else {
-    last.cutter is none
-      and last.price == price
-      and after.lead() == lead + owed(:poppy, last) - owed(:cornflower, last)
-      and after.price == price_beyond(last)
-      and every wedge: Wedge { last.land.has(wedge) == cut.land(half).has(wedge) }
-  }
-
-  is_kept
-    and after.phase == phase_after_keeping(cut.land(half), before.furrow, before.sown, before.kind)
-    and after.kind == before.kind
-    and identical(after.furrow, before.furrow)
-    and identical(after.sown, before.sown)
-    and (every wedge: Wedge { sale.land.has(wedge) == cut.land(half.other()).has(wedge) })
-    and sale.price == before.price
-    and sale.cutter == before.turn().rival()
-}
-
-pub spec fn made_lift(before: Game, heading: Heading, after: Game) -> Bool {
-  before.furrow.tip().toward(heading) == after.furrow.tip()
-    and identical(after.furrow.lines, before.furrow.lines)
-    and after.parcel == before.parcel
-    and after.sown == before.sown
-    and after.kind == before.kind
-    and after.price == before.price
-    and after.lead() == before.lead()
-    and after.phase is :steering
-}
-
-pub spec fn price_beyond(sale: Harvest) -> Int {
-  if sale.sheaves.is_empty() { sale.price } else { max(sale.price - 1, 1) }
-}
-
-pub spec fn leads_to(before: Game, move: Move, after: Game) -> Bool {
-  opaque
-
-  match move {
-    :steer(heading) => took_step(before, heading, after)
-    :keep(half) => made_choice(before, half, after)
-    :lift(heading) => made_lift(before, heading, after)
-  }
-}
-
 // A lift always leaves a gap in the furrow, and nothing else does.
 pub proof fn a_lift_is_for_good(before: Game, move: Move, after: Game) {
   require before.allows(move) and leads_to(before, move, after)
@@ -116,6 +47,30 @@ pub proof fn a_lift_is_for_good(before: Game, move: Move, after: Game) {
   if move is :lift(_) {
     last = after.furrow.steps() - 1
     prove after.furrow.lines[last].to != after.furrow.start_of(last + 1)
+  }
+}
+
+// A choice cuts a game short just where Sudden stop ends it and Full harvest would lift the anchor.
+pub proof fn cut_short_instead_of_a_lift(before: Game, half: Half, after: Game) {
+  require made_choice(before, half, after)
+  claim if before.phase is :choosing(cut) {
+    in_full = phase_after_keeping(cut.land(half), before.furrow, before.sown, :full_harvest)
+    after.was_cut_short() == (before.kind == :sudden_stop and in_full is :lifting)
+  }
+
+  if before.phase is :choosing(cut)
+      and after.phase is :over
+      and after.harvests.last() is some(last) {
+    land = cut.land(half)
+    halves_are_enclosed(before)
+    movement.same_land_same_play(land, last.land, before.furrow)
+    prove every sheaf in before.sown { last.sheaves.has(sheaf) == land.has(sheaf.wedge) }
+    if not last.sheaves.is_empty() {
+      prove before.sown.has(last.sheaves[0]) and land.has(last.sheaves[0].wedge)
+      if not any heading: Heading { may_lift(land, before.furrow, heading) } {
+        movement.stuck_land_is_spent(land, before.furrow)
+      }
+    }
   }
 }
 

@@ -240,7 +240,7 @@ proof fn same_sale(board: Board, land: Land, sale: Harvest, sown: [Sheaf]) {
 // The board has sold some land, and has `kept` left.
 spec fn is_after_sale(sold: Board, board: Board, kept: Parcel, sale: Harvest) -> Bool {
   covers(sold.parcel, kept)
-    and sold.price == game.price_beyond(sale)
+    and sold.price == transition.price_beyond(sale)
     and sold.lead == board.lead + owed(:poppy, sale) - owed(:cornflower, sale)
     and sold == Board {
       ..board,
@@ -268,7 +268,7 @@ proof fn same_reaping(board: Board, land: Land, kept: Parcel, sale: Harvest, sow
   bits.land_by_wedges(board.parcel, land)
   prove board.gain_from(land, sale.cutter).abs() <= 20_480
   prove covers(board.parcel.without(land), kept)
-  prove board.reaped(land, sale.cutter).price == game.price_beyond(sale)
+  prove board.reaped(land, sale.cutter).price == transition.price_beyond(sale)
 }
 
 proof fn same_first_sale(board: Board, before: Game, half: Half, after: Game) {
@@ -297,7 +297,7 @@ proof fn same_stage(board: Board, land: Parcel, furrow: Furrow, sown: [Sheaf]) {
   claim board.stage_after_sale() returns _
     and is_stage_of(
       board.stage_after_sale(),
-      game.phase_after_keeping(land, furrow, sown, board.kind),
+      transition.phase_after_keeping(land, furrow, sown, board.kind),
     )
 
   same_sheaves(board, board.parcel, land, sown)
