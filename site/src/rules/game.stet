@@ -4,8 +4,7 @@ import ./furrow { Furrow, Line }
 import ./grid { Heading, Post, Wedge, adjoin, rows, runs_between, whole_field }
 import ./harvest { Farmer, Harvest, Price, Sheaf, opening_price, owed, sheaves_in }
 import ./movement {
-  can_step, has_step, is_beside, landing, lift_headings, may_lift, may_step, open_headings,
-  step_through,
+  can_lift, can_step, has_step, is_beside, landing, may_lift, may_step, step_through,
 }
 import ./parcel {
   Cut, Half, Parcel, divides, find_cut, is_enclosed, is_fenced, is_joined, is_one_piece,
@@ -150,11 +149,17 @@ pub fn Game.legal_moves(self) -> List<Move> {
   claim every move: Move { result.has(move) == @allows(move) }
   claim result.is_empty() == not @can_go_on()
 
-  match @phase {
-    :steering => open_headings(@parcel, @furrow, @furrow.tip()).map(heading => Move.steer(heading))
-    :choosing(_) => [:keep(:left), :keep(:right)]
-    :lifting => lift_headings(@parcel, @furrow).map(heading => Move.lift(heading))
-    :over => []
+  every_move.filter(move => @can_play(move))
+}
+
+fn Game.can_play(self, move: Move) -> Bool {
+  claim result == @allows(move)
+
+  match move {
+    :steer(heading) =>
+      @phase is :steering and step_through(@parcel, @furrow, @furrow.tip(), heading) is not none
+    :keep(_) => @phase is :choosing(_)
+    :lift(heading) => @phase is :lifting and landing(@parcel, @furrow, heading) is not none
   }
 }
 
@@ -295,7 +300,7 @@ fn Game.keep(edit self, half: Half) -> Bool {
   has_sheaves = not @standing().is_empty()
   if has_sheaves and not @legal_moves().is_empty() { return true }
 
-  if has_sheaves and @kind == :full_harvest and not lift_headings(@parcel, @furrow).is_empty() {
+  if has_sheaves and @kind == :full_harvest and can_lift(@parcel, @furrow) {
     @phase = :lifting
 
     // Passing the game to a lemma settles its claims here, which keeps the rest of the proof short.

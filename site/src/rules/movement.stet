@@ -61,29 +61,11 @@ pub fn step_through(parcel: Parcel, furrow: Furrow, from: Post, heading: Heading
   if is_inside and furrow.can_plow(from, step.to) { step } else { none }
 }
 
-pub fn open_headings(parcel: Parcel, furrow: Furrow, from: Post) -> List<Heading> {
-  proved require is_enclosed(parcel, furrow)
-  claim every heading: Heading {
-    result.has(heading) == may_step(parcel, furrow, from, heading)
-  }
-
-  var open = List<Heading>()
-  for at, heading in Heading.all {
-    invariant every it: Heading {
-      open.has(it) == (Int(it) < at and may_step(parcel, furrow, from, it))
-    }
-
-    if step_through(parcel, furrow, from, heading) is not none { open.push(heading) }
-  }
-
-  open
-}
-
 pub fn can_step(parcel: Parcel, furrow: Furrow, from: Post) -> Bool {
   proved require is_enclosed(parcel, furrow)
   claim result == has_step(parcel, furrow, from)
 
-  not open_headings(parcel, furrow, from).is_empty()
+  Heading.all.any(heading => step_through(parcel, furrow, from, heading) is not none)
 }
 
 // The post that a lift comes down on, or none if it can't go that way.
@@ -93,25 +75,12 @@ pub fn landing(parcel: Parcel, furrow: Furrow, heading: Heading) -> Post? {
     == if may_lift(parcel, furrow, heading) { furrow.tip().toward(heading) } else { none }
 
   post = try furrow.tip().toward(heading)
-  if furrow.meets(post) and not open_headings(parcel, furrow, post).is_empty() {
-    post
-  } else {
-    none
-  }
+  if furrow.meets(post) and can_step(parcel, furrow, post) { post } else { none }
 }
 
-pub fn lift_headings(parcel: Parcel, furrow: Furrow) -> List<Heading> {
+pub fn can_lift(parcel: Parcel, furrow: Furrow) -> Bool {
   proved require is_enclosed(parcel, furrow)
-  claim every heading: Heading { result.has(heading) == may_lift(parcel, furrow, heading) }
+  claim result == any heading: Heading { may_lift(parcel, furrow, heading) }
 
-  var open = List<Heading>()
-  for at, heading in Heading.all {
-    invariant every it: Heading {
-      open.has(it) == (Int(it) < at and may_lift(parcel, furrow, it))
-    }
-
-    if landing(parcel, furrow, heading) is not none { open.push(heading) }
-  }
-
-  open
+  Heading.all.any(heading => landing(parcel, furrow, heading) is not none)
 }
