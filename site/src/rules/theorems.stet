@@ -36,20 +36,13 @@ pub proof fn full_harvest_leaves_no_crop(before: Game, move: Move, after: Game) 
     after.harvests.last() is some(last) and last.sheaves.size <= 1
   }
 
-  unfold leads_to(before, move, after)
-  if move is :keep(half)
-      and before.phase is :choosing(cut)
-      and after.harvests.last() is some(last)
-      and not last.sheaves.is_empty() {
-    prove before.sown.has(last.sheaves[0]) and cut.land(half).has(last.sheaves[0].wedge)
-    halves_are_enclosed(before)
-    movement.stuck_land_is_spent(cut.land(half), before.furrow)
-    movement.same_land_same_play(cut.land(half), last.land, before.furrow)
-    movement.one_sheaf_to_a_square(last.land, before.sown, last.sheaves)
-  }
+  // It can't have been cut short, which is all that the next theorem needs.
+  if move is :keep(half) { cut_short_instead_of_a_lift(before, half, after) }
+  a_switch_leaves_no_crop(before, move, after)
 }
 
-// The same goes for a game that ended in Sudden stop, if it may be switched to Full harvest.
+// The same goes for any game that wasn't cut short, such as one that ended in Sudden stop and may
+// be switched to Full harvest.
 pub proof fn a_switch_leaves_no_crop(before: Game, move: Move, after: Game) {
   require leads_to(before, move, after) and after.phase is :over and not after.was_cut_short()
   claim if before.sown.all_distinct(it => (it.wedge.column, it.wedge.row)) {
