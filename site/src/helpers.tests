@@ -112,7 +112,7 @@ pub fn colors_by_furrow(tab: BrowserTab, record: Record) -> List<(Int, Int, Int)
   plowed = game.furrow.lines.map(it => post_point(it.from).part_way_to(post_point(it.to), 0.5))
   ahead = Heading.all.map(heading => {
     way = point(F64(heading.dx), F64(heading.dy))
-    post_point(game.furrow.tip()) + way * (36.5 / way.length())
+    post_point(game.furrow.anchor) + way * (36.5 / way.length())
   })
 
   wait(500ms)

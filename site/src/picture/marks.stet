@@ -34,7 +34,7 @@ pub fn marks_for(game: Game, considered: Move?) -> Marks {
   after = game.after(move)
   match move {
     :steer(_) => Marks {
-      aim: [post_point(game.furrow.tip()), post_point(after.furrow.tip())],
+      aim: [post_point(game.furrow.anchor), post_point(after.furrow.anchor)],
       halves: halves_of(after),
     }
     :keep(kept) => Marks {
@@ -49,7 +49,7 @@ pub fn marks_for(game: Game, considered: Move?) -> Marks {
 }
 
 fn course_of(game: Game, move: Move) -> Course {
-  (from, to) = (game.furrow.tip(), game.after(move).furrow.tip())
+  (from, to) = (game.furrow.anchor, game.after(move).furrow.anchor)
   Course { leg: Leg { from, to, is_lift: move is :lift(_) }, farmer: game.turn() }
 }
 

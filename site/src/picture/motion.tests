@@ -14,7 +14,7 @@ test "a lift raises the anchor, swings it across and sets it down, and plows not
   stuck = on_field_1(stuck_in_west)
   for lift in stuck.legal_moves() {
     game = stuck.after(lift)
-    (from, to) = (post_point(stuck.furrow.tip()), post_point(game.furrow.tip()))
+    (from, to) = (post_point(stuck.furrow.anchor), post_point(game.furrow.anchor))
     var motion = settled(stuck)
     plowed = motion.trail(stuck)
     motion.advance(game, 0.5 / lifts_a_second)

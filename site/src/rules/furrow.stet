@@ -5,7 +5,7 @@ import ./grid { Post }
 pub data Line { from: Post, to: Post }
 
 // A lift digs nothing, so it only shows as a gap between the end of one line and what comes next.
-pub type Furrow { pub readonly lines: List<Line>, anchor: Post }
+pub type Furrow { pub readonly lines: List<Line>, pub readonly anchor: Post }
   claim every line in @lines { line.from.is_next_to(line.to) }
   // Each step starts from the hedge or the earlier furrow, and so will the next.
   claim every i, line in @lines { is_reached(line.from, @lines, i) }
@@ -31,8 +31,6 @@ pub fn Furrow.new(start: Post) -> Furrow {
 
   Furrow { lines: [], anchor: start }
 }
-
-pub fn Furrow.tip(self) -> Post { @anchor }
 
 pub fn Furrow.steps(self) -> Size { @lines.size }
 
@@ -89,8 +87,8 @@ pub fn Furrow.can_plow(self, from: Post, to: Post) -> Bool {
 }
 
 pub fn Furrow.extend(edit self, post: Post) {
-  proved require @can_plow(@tip(), post)
-  claim @lines == old @lines + [Line { from: old @tip(), to: post }] and @tip() == post
+  proved require @can_plow(@anchor, post)
+  claim @lines == old @lines + [Line { from: old @anchor, to: post }] and @anchor == post
 
   @lines.push(Line { from: @anchor, to: post })
   @anchor = post
@@ -98,7 +96,7 @@ pub fn Furrow.extend(edit self, post: Post) {
 
 pub fn Furrow.lift_to(edit self, post: Post) {
   proved require @meets(post)
-  claim identical(@lines, old @lines) and @tip() == post
+  claim identical(@lines, old @lines) and @anchor == post
 
   @anchor = post
 }

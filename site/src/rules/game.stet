@@ -52,7 +52,7 @@ pub type Game {
   claim if @kind == :sudden_stop { @phase is not :lifting and @furrow.is_unbroken() }
   // While a choice or a lift is due, the anchor stands at the end of the last step.
   claim if @phase is :choosing(_) | :lifting {
-    @furrow.lines.last() is some(line) and line.to == @furrow.tip()
+    @furrow.lines.last() is some(line) and line.to == @furrow.anchor
   }
   // No two sheaves stand in the same place.
   claim @sown.all_distinct(sheaf => sheaf.wedge)
@@ -78,7 +78,7 @@ pub type Game {
       and is_one_piece(cut.right, @furrow)
   }
   claim if @phase is :choosing(cut) {
-    is_beside(cut.left, @furrow.tip()) and is_beside(cut.right, @furrow.tip())
+    is_beside(cut.left, @furrow.anchor) and is_beside(cut.right, @furrow.anchor)
   }
   claim if @phase is :over { @parcel.is_empty() }
   claim if @phase is :over {
@@ -135,7 +135,7 @@ pub fn Game.leader(self) -> Farmer? {
 
 pub spec fn Game.allows(self, move: Move) -> Bool {
   match move {
-    :steer(heading) => @phase is :steering and may_step(@parcel, @furrow, @furrow.tip(), heading)
+    :steer(heading) => @phase is :steering and may_step(@parcel, @furrow, @furrow.anchor, heading)
     :keep(_) => @phase is :choosing(_)
     :lift(heading) => @phase is :lifting and may_lift(@parcel, @furrow, heading)
   }
@@ -157,7 +157,7 @@ fn Game.can_play(self, move: Move) -> Bool {
 
   match move {
     :steer(heading) =>
-      @phase is :steering and step_through(@parcel, @furrow, @furrow.tip(), heading) is not none
+      @phase is :steering and step_through(@parcel, @furrow, @furrow.anchor, heading) is not none
     :keep(_) => @phase is :choosing(_)
     :lift(heading) => @phase is :lifting and landing(@parcel, @furrow, heading) is not none
   }
@@ -193,11 +193,11 @@ fn Game.steer(edit self, heading: Heading) -> Bool {
   claim result == (old self).allows(:steer(heading))
   claim if not result { identical(self, old self) }
   claim if result {
-    @turn() == (old @turn()).rival() and @furrow.tip() == (old @furrow.tip()).toward(heading)
+    @turn() == (old @turn()).rival() and @furrow.anchor == (old @furrow.anchor).toward(heading)
   }
 
   claim if result {
-    @furrow.lines == old @furrow.lines + [Line { from: old @furrow.tip(), to: @furrow.tip() }]
+    @furrow.lines == old @furrow.lines + [Line { from: old @furrow.anchor, to: @furrow.anchor }]
   }
 
   // A step harvests nothing by itself, and leads to neither a lift nor the end.
@@ -207,12 +207,12 @@ fn Game.steer(edit self, heading: Heading) -> Bool {
 
   // A cut is complete just when the step reaches the hedge or the furrow.
   claim if result {
-    (@phase is :choosing(_)) == (old @furrow).meets(@furrow.tip())
+    (@phase is :choosing(_)) == (old @furrow).meets(@furrow.anchor)
   }
 
   // The halves are named for the sides of the step.
   claim if result and @phase is :choosing(cut) {
-    (old @furrow.tip()).left_of(heading) is some(left) and cut.left.has(left)
+    (old @furrow.anchor).left_of(heading) is some(left) and cut.left.has(left)
   }
 
   // No complete cut goes unnoticed.
@@ -226,13 +226,13 @@ fn Game.steer(edit self, heading: Heading) -> Bool {
   claim if result { took_step(old self, heading, self) }
 
   if @phase is not :steering { return false }
-  step = step_through(@parcel, @furrow, @furrow.tip(), heading) else return false
+  step = step_through(@parcel, @furrow, @furrow.anchor, heading) else return false
   @furrow.extend(step.to)
   proof parcel.a_step_closes_its_edges(old @furrow, @furrow)
   if find_cut(@parcel, @furrow, step.left) is some(cut) {
     proof parcel.step_that_cuts(cut, @parcel, old @furrow, @furrow, heading, step.left, step.right)
-    proof movement.step_ends_beside(old @furrow.tip(), heading, step.to, step.left)
-    proof movement.step_ends_beside(old @furrow.tip(), heading, step.to, step.right)
+    proof movement.step_ends_beside(old @furrow.anchor, heading, step.to, step.left)
+    proof movement.step_ends_beside(old @furrow.anchor, heading, step.to, step.right)
     @phase = :choosing(cut)
     prove @allows(:keep(:left))
   } else {
@@ -355,7 +355,7 @@ fn Game.lift(edit self, heading: Heading) -> Bool {
 
   // The lifter's rival then steers from the new post, and has a step there.
   claim if result {
-    @turn() == (old @turn()).rival() and @furrow.tip() == (old @furrow.tip()).toward(heading)
+    @turn() == (old @turn()).rival() and @furrow.anchor == (old @furrow.anchor).toward(heading)
   }
 
   claim if result { @phase is :steering and @can_go_on() }

@@ -26,7 +26,7 @@ test "the cutter's rival chooses, the other half pays both, and the chooser stee
   expect south_sold.leader() == :cornflower
 }
 
-test "a wedged anchor ends the game, and the last parcel pays nobody double" {
+test "a stuck anchor ends the game, and the last parcel pays nobody double" {
   // The last step meets the north hedge at a slant, which leaves no room on the west side.
   game = on_small_crop(stuck_in_corner)
   expect game.phase == :over and game.legal_moves().is_empty()
@@ -63,10 +63,10 @@ test "a cut is complete just when the anchor meets the hedge or its furrow" (
   for i in 1..games.size {
     (before, game) = (games[i - 1], games[i])
     if before.phase != :steering { continue }
-    tip = game.furrow.tip()
-    is_on_hedge = tip.x == 0 or tip.x == columns or tip.y == 0 or tip.y == rows
+    anchor = game.furrow.anchor
+    is_on_hedge = anchor.x == 0 or anchor.x == columns or anchor.y == 0 or anchor.y == rows
     expect (game.phase is :choosing(_))
-      == (is_on_hedge or before.furrow.lines.any(line => line.from == tip or line.to == tip))
+      == (is_on_hedge or before.furrow.lines.any(line => line.from == anchor or line.to == anchor))
   }
 }
 
@@ -86,14 +86,14 @@ test "the cutter lifts a stuck anchor, to a post on the hedge or the furrow that
   game = on_field_1(stuck_in_west)
   expect takings(game) == (40, 20) and game.price == 19 and game.standing().size == 30
   expect game.phase == :lifting and game.turn() == :poppy
-  expect game.furrow.tip() == Post { x: 0, y: 2 }
+  expect game.furrow.anchor == Post { x: 0, y: 2 }
   expect game.legal_moves() == [:lift(:north), :lift(:north_east), :lift(:east), :lift(:south)]
 }
 
 test "a lift may pass over a patch, changes nothing but the post, and leaves the chooser to steer" {
   stuck = on_field_1(stuck_in_west)
   game = stuck.after(:lift(:east))
-  expect game.furrow.tip() == Post { x: 1, y: 2 } and game.furrow.lines == stuck.furrow.lines
+  expect game.furrow.anchor == Post { x: 1, y: 2 } and game.furrow.lines == stuck.furrow.lines
   expect takings(game) == (40, 20) and game.price == 19 and game.turn() == :cornflower
   expect game.legal_moves()
     == [:steer(:north_east), :steer(:east), :steer(:south_east), :steer(:south)]
@@ -104,7 +104,7 @@ test "the furrow from before a lift completes a cut" {
   onward = cut.after(:keep(:left))
   expect onward.harvests[1].sheaves.is_empty() and onward.harvests[1].cutter == :cornflower
   expect onward.price == 19 and onward.turn() == :poppy and onward.phase == :steering
-  expect onward.furrow.tip() == Post { x: 1, y: 1 } and onward.legal_moves().size == 5
+  expect onward.furrow.anchor == Post { x: 1, y: 1 } and onward.legal_moves().size == 5
 
   bare = cut.after(:keep(:right))
   expect bare.phase == :over and takings(bare) == (325, 590)
@@ -125,7 +125,8 @@ test "in Sudden stop, a stuck anchor ends the game" {
   expect game.phase == :over and takings(game) == (325, 305)
 }
 
-// The ticket's words, by way of the wedges' borders, which the rules don't use for a step.
+// Whether a step from this post could go through the land. This goes by the wedges' borders, which
+// the rules don't use for a step.
 fn has_way_through(land: Parcel, furrow: Furrow, post: Post) -> Bool {
   land.keys()
     .flat_map(wedge => wedge.borders())
@@ -145,16 +146,16 @@ test "there's a lift just when a kept half has a sheaf but no step, and to just 
   set_time_limit(120s)
   for game in random_game(number, seed, :full_harvest) {
     :choosing(cut) = game.phase else continue
-    tip = game.furrow.tip()
+    anchor = game.furrow.anchor
     dug = game.furrow.lines.flat_map(line => [line.from, line.to])
-    near = every_post.filter(it => tip.is_next_to(it) and (it.is_on_hedge() or dug.has(it)))
+    near = every_post.filter(it => anchor.is_next_to(it) and (it.is_on_hedge() or dug.has(it)))
     for half in Half.all {
       land = cut.land(half)
       is_stuck =
-        game.sown.any(it => land.has(it.wedge)) and not has_way_through(land, game.furrow, tip)
+        game.sown.any(it => land.has(it.wedge)) and not has_way_through(land, game.furrow, anchor)
       kept = game.after(:keep(half))
       lifts = kept.legal_moves().filter(move => move is :lift(_))
-      expect Set.of(lifts.map(move => kept.after(move).furrow.tip()))
+      expect Set.of(lifts.map(move => kept.after(move).furrow.anchor))
         == Set.of(near.filter(post => is_stuck and has_way_through(land, game.furrow, post)))
     }
   }

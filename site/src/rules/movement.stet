@@ -26,7 +26,7 @@ pub spec fn has_step(parcel: Parcel, furrow: Furrow, from: Post) -> Bool {
 // A lift goes over anything to the next post, which has to be on the hedge or the furrow, and have
 // a step through the parcel.
 pub spec fn may_lift(parcel: Parcel, furrow: Furrow, heading: Heading) -> Bool {
-  furrow.tip().toward(heading) is some(post)
+  furrow.anchor.toward(heading) is some(post)
     and furrow.meets(post)
     and has_step(parcel, furrow, post)
 }
@@ -72,9 +72,9 @@ pub fn can_step(parcel: Parcel, furrow: Furrow, from: Post) -> Bool {
 pub fn landing(parcel: Parcel, furrow: Furrow, heading: Heading) -> Post? {
   proved require is_enclosed(parcel, furrow)
   claim result
-    == if may_lift(parcel, furrow, heading) { furrow.tip().toward(heading) } else { none }
+    == if may_lift(parcel, furrow, heading) { furrow.anchor.toward(heading) } else { none }
 
-  post = try furrow.tip().toward(heading)
+  post = try furrow.anchor.toward(heading)
   if furrow.meets(post) and can_step(parcel, furrow, post) { post } else { none }
 }
 

@@ -19,7 +19,7 @@ pub spec fn leads_to(before: Game, move: Move, after: Game) -> Bool {
 
 // A step digs one line, and brings a choice just if it reaches the hedge or the furrow.
 pub spec fn took_step(before: Game, heading: Heading, after: Game) -> Bool {
-  (from, to) = (before.furrow.tip(), after.furrow.tip())
+  (from, to) = (before.furrow.anchor, after.furrow.anchor)
   from.toward(heading) == to
     and after.furrow.lines == before.furrow.lines + [Line { from, to }]
     and after.parcel == before.parcel
@@ -66,9 +66,9 @@ pub spec fn made_choice(before: Game, half: Half, after: Game) -> Bool {
 // What comes next once this land is kept. The anchor is only lifted when it has no step.
 pub spec fn phase_after_keeping(land: Parcel, furrow: Furrow, sown: [Sheaf], kind: Kind) -> Phase {
   if every sheaf in sown { not land.has(sheaf.wedge) } { return :over }
-  if has_step(land, furrow, furrow.tip()) { return :steering }
-  has_lift = any heading: Heading { may_lift(land, furrow, heading) }
-  if kind == :full_harvest and has_lift { :lifting } else { :over }
+  if has_step(land, furrow, furrow.anchor) { return :steering }
+  has_landing = any heading: Heading { may_lift(land, furrow, heading) }
+  if kind == :full_harvest and has_landing { :lifting } else { :over }
 }
 
 // The price once this sale has been made.
@@ -78,7 +78,7 @@ pub spec fn price_beyond(sale: Harvest) -> Int {
 
 // A lift only moves the anchor, and a step comes next.
 pub spec fn made_lift(before: Game, heading: Heading, after: Game) -> Bool {
-  before.furrow.tip().toward(heading) == after.furrow.tip()
+  before.furrow.anchor.toward(heading) == after.furrow.anchor
     and identical(after.furrow.lines, before.furrow.lines)
     and after.parcel == before.parcel
     and after.sown == before.sown

@@ -27,7 +27,7 @@ pub data Board {
   plowed: Lines,
   // A step onto one of these posts, which are on the hedge or the furrow, completes a cut.
   reached_posts: u64,
-  tip: PostIndex,
+  anchor: PostIndex,
   price: Int,
   // Poppy's coins, less Cornflower's.
   lead: Int,
@@ -46,7 +46,7 @@ pub spec fn Board.mirrors(self, game: Game) -> Bool {
     and marks_sheaves(@cornflower_sheaves, game.sown, :cornflower)
     and marks_lines(@plowed, game.furrow)
     and marks_posts(@reached_posts, game.furrow)
-    and @tip == index_of(game.furrow.tip().x, game.furrow.tip().y)
+    and @anchor == index_of(game.furrow.anchor.x, game.furrow.anchor.y)
 }
 
 spec fn is_stage_of(stage: Stage, phase: Phase) -> Bool {
@@ -179,7 +179,7 @@ pub fn board_of(game: Game) -> Board {
     cornflower_sheaves: sheaves_of(game, :cornflower),
     plowed,
     reached_posts,
-    tip: index_of(game.furrow.tip().x, game.furrow.tip().y),
+    anchor: index_of(game.furrow.anchor.x, game.furrow.anchor.y),
     price: game.price,
     lead: game.coins(:poppy) - game.coins(:cornflower),
   }
@@ -222,7 +222,7 @@ pub fn Board.after(self, move: Move) -> Board? {
   match move {
     :steer(heading) if @stage == :steering => {
       proof same_open_steps(self, heading)
-      step = try @open_step(@tip, heading)
+      step = try @open_step(@anchor, heading)
       next = @after_step(step)
       proof same_steps(self, heading, step, next)
       next
@@ -258,12 +258,12 @@ fn Board.has_step(self, from: PostIndex) -> Bool {
 fn Board.landing(self, heading: Heading) -> PostIndex? {
   claim never panics
 
-  post = try Post { x: @tip % 8, y: @tip / 8 }.toward(heading)
+  post = try Post { x: @anchor % 8, y: @anchor / 8 }.toward(heading)
   to = index_of(post.x, post.y)
   if @reached_posts & bit_at(post.x, post.y) != 0 and @has_step(to) { to } else { none }
 }
 
-fn Board.has_lift(self) -> Bool {
+fn Board.can_lift(self) -> Bool {
   claim never panics
   claim result == any heading: Heading { @landing(heading) is not none }
 
@@ -271,11 +271,11 @@ fn Board.has_lift(self) -> Bool {
 }
 
 fn Board.after_lift(self, to: PostIndex) -> Board {
-  Board { ..self, stage: :steering, tip: to, turn: @turn.rival() }
+  Board { ..self, stage: :steering, anchor: to, turn: @turn.rival() }
 }
 
 fn Board.after_step(self, step: Step) -> Board {
-  var next = Board { ..self, tip: step.to, turn: @turn.rival() }
+  var next = Board { ..self, anchor: step.to, turn: @turn.rival() }
   next.plowed.add(step.line)
   post = u64(1) << step.to
   next.reached_posts |= post
@@ -308,8 +308,8 @@ fn Board.stage_after_sale(self) -> Stage {
   claim never panics
 
   if @sheaves_in(@parcel) == (0, 0) { return :over }
-  if @has_step(@tip) { return :steering }
-  if @kind == :full_harvest and @has_lift() { :lifting } else { :over }
+  if @has_step(@anchor) { return :steering }
+  if @kind == :full_harvest and @can_lift() { :lifting } else { :over }
 }
 
 // Poppy's and then Cornflower's.

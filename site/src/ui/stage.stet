@@ -87,7 +87,7 @@ view StepButton(heading: Heading) {
 
 // This lies over the post that a step or a lift takes the anchor to.
 view PostButton(move: Move, label: Str, children: view()) {
-  live at = layout.post_point(session.game.after(move).furrow.tip())
+  live at = layout.post_point(session.game.after(move).furrow.anchor)
 
   <MoveButton
     move={move}

@@ -37,8 +37,8 @@ pub fn players(record: Record) -> Text {
 }
 
 pub fn picture_description(game: Game) -> Text {
-  tip = game.furrow.tip()
-  "The wheat field, with {sheaf_count(game.standing().size)} standing. The anchor is {tip.x} east and {tip.y} south of the north-west post."
+  anchor = game.furrow.anchor
+  "The wheat field, with {sheaf_count(game.standing().size)} standing. The anchor is {anchor.x} east and {anchor.y} south of the north-west post."
 }
 
 pub fn verdict(game: Game) -> Text {

@@ -4,9 +4,9 @@ import ../rules/samples { cut_across, on_small_crop, stuck_in_corner, sudden_sto
 import ../search/search { Fate }
 
 test "an ending says why it came" {
-  wedged = on_small_crop(stuck_in_corner)
-  expect headline(wedged, false) == "Poppy wins, 99 to 80"
-  expect guidance(wedged)
+  stuck = on_small_crop(stuck_in_corner)
+  expect headline(stuck, false) == "Poppy wins, 99 to 80"
+  expect guidance(stuck)
     == "The anchor had no step left, so the last sheaf sold at the plain price of 19."
 
   crop = [

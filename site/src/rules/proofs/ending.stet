@@ -20,7 +20,7 @@ spec fn is_split(wedge: Wedge, furrow: Furrow) -> Bool {
 }
 
 spec fn has_no_move(land: Parcel, furrow: Furrow) -> Bool {
-  not has_step(land, furrow, furrow.tip())
+  not has_step(land, furrow, furrow.anchor)
     and every heading: Heading { not may_lift(land, furrow, heading) }
 }
 
@@ -34,11 +34,11 @@ proof fn line_is_shut(
   other: Wedge,
 ) {
   require has_no_move(land, furrow) and furrow.meets(from)
-  require from == furrow.tip() or furrow.tip().is_next_to(from)
+  require from == furrow.anchor or furrow.anchor.is_next_to(from)
   require land.has(one) and land.has(other) and runs_between(from, to, one, other)
   claim furrow.has_line(from, to) or furrow.crosses(from, to)
 
-  grid.headings_go_all_round(furrow.tip(), from)
+  grid.headings_go_all_round(furrow.anchor, from)
   grid.headings_go_all_round(from, to)
   prove not has_step(land, furrow, from)
   if Heading.all.first_where(it => from.toward(it) == to) is some(heading) {
@@ -50,12 +50,12 @@ proof fn line_is_shut(
 // Otherwise the whole square would be in the land, and the anchor could step across it.
 proof fn square_is_split(land: Parcel, furrow: Furrow, wedge: Wedge) {
   require has_no_move(land, furrow) and is_enclosed(land, furrow)
-  require land.has(wedge) and is_corner_of_square(furrow.tip(), wedge)
+  require land.has(wedge) and is_corner_of_square(furrow.anchor, wedge)
   claim is_split(wedge, furrow)
 
   if is_split(wedge, furrow) { return }
   whole_square(land, furrow, wedge)
-  from = furrow.tip()
+  from = furrow.anchor
   to = Post { x: 2 * wedge.column + 1 - from.x, y: 2 * wedge.row + 1 - from.y }
   side: Side = if from.x - wedge.column == from.y - wedge.row { :west } else { :east }
   line_is_shut(land, furrow, from, to, Wedge { ..wedge, side: :north }, Wedge { ..wedge, side })
@@ -78,7 +78,7 @@ proof fn whole_square(land: Parcel, furrow: Furrow, wedge: Wedge) {
 // there.
 proof fn no_way_out(land: Parcel, furrow: Furrow, wedge: Wedge, other: Wedge) {
   require has_no_move(land, furrow) and is_enclosed(land, furrow)
-  require land.has(wedge) and is_corner_of_square(furrow.tip(), wedge)
+  require land.has(wedge) and is_corner_of_square(furrow.anchor, wedge)
   require parcel.is_open(wedge, other, furrow)
   claim share_square(wedge, other)
 
@@ -94,7 +94,7 @@ proof fn no_way_out(land: Parcel, furrow: Furrow, wedge: Wedge, other: Wedge) {
 
 proof fn land_is_in_one_square(land: Parcel, furrow: Furrow, wedge: Wedge) {
   require has_no_move(land, furrow) and is_enclosed(land, furrow) and is_one_piece(land, furrow)
-  require land.has(wedge) and is_corner_of_square(furrow.tip(), wedge)
+  require land.has(wedge) and is_corner_of_square(furrow.anchor, wedge)
   claim every it in land { share_square(wedge, it) }
 
   part = parcel.parcel_of(land.keys().filter(it => share_square(wedge, it)))
@@ -122,14 +122,14 @@ proof fn no_step_in_triangle(
 
 pub proof fn stuck_land_is_spent(land: Parcel, furrow: Furrow) {
   require has_no_move(land, furrow) and is_enclosed(land, furrow) and is_one_piece(land, furrow)
-  require is_beside(land, furrow.tip())
+  require is_beside(land, furrow.anchor)
   claim every one in land {
     every other in land { share_square(one, other) }
   }
 
   claim every from: Post, heading: Heading { not may_step(land, furrow, from, heading) }
 
-  if land.keys().first_where(it => is_corner_of_square(furrow.tip(), it)) is some(wedge) {
+  if land.keys().first_where(it => is_corner_of_square(furrow.anchor, it)) is some(wedge) {
     square_is_split(land, furrow, wedge)
     land_is_in_one_square(land, furrow, wedge)
     prove every from: Post, heading: Heading { not may_step(land, furrow, from, heading) } by {

@@ -3,10 +3,10 @@ part of game
 
 proof fn moves_are_open_steps(game: Game) {
   require game.phase is :steering
-  claim game.can_go_on() == has_step(game.parcel, game.furrow, game.furrow.tip())
+  claim game.can_go_on() == has_step(game.parcel, game.furrow, game.furrow.anchor)
 
   prove every heading: Heading {
-    game.allows(:steer(heading)) == may_step(game.parcel, game.furrow, game.furrow.tip(), heading)
+    game.allows(:steer(heading)) == may_step(game.parcel, game.furrow, game.furrow.anchor, heading)
   }
 }
 

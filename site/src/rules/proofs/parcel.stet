@@ -19,14 +19,14 @@ pub proof fn open_across(furrow: Furrow, a: Post, b: Post, one: Wedge, other: We
 
 // The furrow has gone one step further.
 pub spec fn extends(after: Furrow, before: Furrow) -> Bool {
-  after.lines == before.lines + [Line { from: before.tip(), to: after.tip() }]
+  after.lines == before.lines + [Line { from: before.anchor, to: after.anchor }]
 }
 
 pub proof fn a_step_closes_its_edges(before: Furrow, after: Furrow) {
   require extends(after, before)
   claim every one: Wedge, other: Wedge {
     is_open(one, other, after)
-      == (is_open(one, other, before) and not runs_between(before.tip(), after.tip(), one, other))
+      == (is_open(one, other, before) and not runs_between(before.anchor, after.anchor, one, other))
   } by {
     unfold is_open(one, other, before)
     unfold is_open(one, other, after)

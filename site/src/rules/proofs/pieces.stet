@@ -50,11 +50,11 @@ pub spec fn is_step(
   left: Wedge,
   right: Wedge,
 ) -> Bool {
-  from = before.tip()
+  from = before.anchor
   extends(after, before)
-    and from.toward(heading) == after.tip()
-    and not before.has_line(from, after.tip())
-    and not before.crosses(from, after.tip())
+    and from.toward(heading) == after.anchor
+    and not before.has_line(from, after.anchor)
+    and not before.crosses(from, after.anchor)
     and from.left_of(heading) == left
     and from.right_of(heading) == right
     and parcel.has(left)
@@ -74,13 +74,13 @@ pub proof fn step_that_cuts(
 ) {
   require is_step(parcel, before, after, heading, left, right)
   require divides(cut, parcel) and is_fenced(cut.left, parcel, after) and cut.left.has(left)
-  claim before.meets(after.tip()) and cut.right.has(right)
+  claim before.meets(after.anchor) and cut.right.has(right)
   claim is_one_piece(cut.left, after) and is_one_piece(cut.right, after)
 
   a_step_closes_its_edges(before, after)
   prove is_enclosed(cut.left, after)
   prove is_enclosed(cut.right, after)
-  if not before.meets(after.tip()) {
+  if not before.meets(after.anchor) {
     way_round(cut.left, parcel, before, after, heading, left, right)
   }
 
@@ -103,12 +103,12 @@ pub proof fn step_that_doesnt_cut(
 ) {
   require is_step(parcel, before, after, heading, left, right)
   require is_joined(left, parcel, parcel, after)
-  claim not before.meets(after.tip()) and is_one_piece(parcel, after)
+  claim not before.meets(after.anchor) and is_one_piece(parcel, after)
   claim every way: Heading {
-    after.tip().left_of(way) is some(wedge) and parcel.has(wedge)
+    after.anchor.left_of(way) is some(wedge) and parcel.has(wedge)
   }
 
-  if before.meets(after.tip()) {
+  if before.meets(after.anchor) {
     closing_step_parts(parcel, before, after, heading, left, right)
   }
 
@@ -146,8 +146,8 @@ proof fn all_or_nothing(
   claim every wedge in parcel { part.has(wedge) == part.has(left) }
 
   a_step_closes_its_edges(before, after)
-  prove not after.crosses(before.tip(), after.tip())
-  step_has_two_sides(after, before.tip(), heading, after.tip())
+  prove not after.crosses(before.anchor, after.anchor)
+  step_has_two_sides(after, before.anchor, heading, after.anchor)
   prove is_enclosed(part, before)
   unfold is_one_piece(parcel, before)
 }
@@ -200,13 +200,13 @@ proof fn way_round(
   right: Wedge,
 ) {
   require is_step(parcel, before, after, heading, left, right) and is_enclosed(part, after)
-  require not before.meets(after.tip())
+  require not before.meets(after.anchor)
   claim part.has(left) == part.has(right)
   claim every way: Heading {
-    after.tip().left_of(way) is some(wedge) and part.has(wedge) == part.has(left)
+    after.anchor.left_of(way) is some(wedge) and part.has(wedge) == part.has(left)
   }
 
-  (from, to) = (before.tip(), after.tip())
+  (from, to) = (before.anchor, after.anchor)
   back = Heading.all[(Int(heading) + 4) % 8]
   prove to.toward(back) == from
   prove every way: Heading {

@@ -62,17 +62,17 @@ proof fn shade_of_way_back(furrow: Furrow, count: Int, post: Post, one: Wedge, o
   }
 }
 
-// This is for a step from the furrow's tip to `to`.
+// This is for a step from the anchor's post to `to`.
 spec fn shade(furrow: Furrow, to: Post, wedge: Wedge) -> Bool {
   opaque
 
-  (lines, from) = (furrow.lines, furrow.tip())
+  (lines, from) = (furrow.lines, furrow.anchor)
   is_north_of(from, to, wedge)
     != (is_shaded(lines, lines.size, from, wedge) != is_shaded(lines, lines.size, to, wedge))
 }
 
 proof fn shade_across(furrow: Furrow, to: Post, one: Wedge, other: Wedge) {
-  spec from = furrow.tip()
+  spec from = furrow.anchor
 
   require from.is_next_to(to) and furrow.meets(to) and is_open(one, other, furrow)
 
@@ -107,12 +107,12 @@ proof fn closing_step_parts(
   left: Wedge,
   right: Wedge,
 ) {
-  require is_step(parcel, before, after, heading, left, right) and before.meets(after.tip())
+  require is_step(parcel, before, after, heading, left, right) and before.meets(after.anchor)
   claim not is_joined(left, parcel, parcel, after)
 
-  to = after.tip()
-  step_has_two_sides(before, before.tip(), heading, to)
-  open_across(before, before.tip(), to, left, right)
+  to = after.anchor
+  step_has_two_sides(before, before.anchor, heading, to)
+  open_across(before, before.anchor, to, left, right)
   shade_across(before, to, left, right)
   prove shade(before, to, left) != shade(before, to, right)
 

@@ -17,7 +17,7 @@ spec fn has_ground(board: Board, land: Parcel, furrow: Furrow) -> Bool {
   covers(board.parcel, land)
     and marks_lines(board.plowed, furrow)
     and marks_posts(board.reached_posts, furrow)
-    and board.tip == 8 * furrow.tip().y + furrow.tip().x
+    and board.anchor == 8 * furrow.anchor.y + furrow.anchor.x
     and is_enclosed(land, furrow)
 }
 
@@ -37,14 +37,14 @@ proof fn same_open_step(board: Board, land: Parcel, furrow: Furrow, from: Post, 
 proof fn same_open_steps(board: Board, heading: Heading) {
   claim every it: Game {
     if board.mirrors(it) {
-      (board.open_step(board.tip, heading) is not none)
-          == may_step(it.parcel, it.furrow, it.furrow.tip(), heading)
-        and if board.open_step(board.tip, heading) is some(step) {
-          is_step_from(step, it.furrow.tip(), heading)
+      (board.open_step(board.anchor, heading) is not none)
+          == may_step(it.parcel, it.furrow, it.furrow.anchor, heading)
+        and if board.open_step(board.anchor, heading) is some(step) {
+          is_step_from(step, it.furrow.anchor, heading)
         }
     }
   } by {
-    same_open_step(board, it.parcel, it.furrow, it.furrow.tip(), heading)
+    same_open_step(board, it.parcel, it.furrow, it.furrow.anchor, heading)
   }
 }
 
@@ -64,10 +64,10 @@ proof fn same_landing(board: Board, land: Parcel, furrow: Furrow, heading: Headi
   require has_ground(board, land, furrow)
   claim (board.landing(heading) is not none) == may_lift(land, furrow, heading)
   claim if board.landing(heading) is some(to) {
-    furrow.tip().toward(heading) is some(post) and to == 8 * post.y + post.x
+    furrow.anchor.toward(heading) is some(post) and to == 8 * post.y + post.x
   }
 
-  if furrow.tip().toward(heading) is some(post) { same_has_step(board, land, furrow, post) }
+  if furrow.anchor.toward(heading) is some(post) { same_has_step(board, land, furrow, post) }
 }
 
 proof fn same_landings(board: Board, heading: Heading) {
@@ -128,8 +128,8 @@ spec fn follows(next: Board, board: Board, move: Move) -> Bool {
 }
 
 proof fn same_steps(board: Board, heading: Heading, step: Step, next: Board) {
-  require board.open_step(board.tip, heading) returns _
-    and board.open_step(board.tip, heading) == step
+  require board.open_step(board.anchor, heading) returns _
+    and board.open_step(board.anchor, heading) == step
   require board.after_step(step) returns _ and board.after_step(step) == next
   claim follows(next, board, :steer(heading))
 
@@ -189,7 +189,7 @@ proof fn same_step(
   next: Board,
   after: Game,
 ) {
-  spec (from, to) = (before.furrow.tip(), after.furrow.tip())
+  spec (from, to) = (before.furrow.anchor, after.furrow.anchor)
 
   require board.mirrors(before) and before.phase is :steering and took_step(before, heading, after)
   require is_step_from(step, from, heading)
@@ -301,7 +301,7 @@ proof fn same_stage(board: Board, land: Parcel, furrow: Furrow, sown: [Sheaf]) {
     )
 
   same_sheaves(board, board.parcel, land, sown)
-  same_has_step(board, land, furrow, furrow.tip())
+  same_has_step(board, land, furrow, furrow.anchor)
   prove every heading: Heading {
     (board.landing(heading) is not none) == may_lift(land, furrow, heading)
   } by {
