@@ -5,6 +5,7 @@ import ./rules/game { Kind, Move }
 import ./rules/grid { Heading }
 import ./rules/record { Record }
 import ./rules/samples { latest, on_field_1 }
+import ./rules/save { Save, text_of }
 
 pub const storage_key = "anchor-in-the-wheat"
 
@@ -33,7 +34,7 @@ pub fn open_game(kind: Kind, poppy: Str = "person", cornflower: Str = "person") 
 }
 
 // Saves a game as another tab would.
-pub fn save(tab: BrowserTab, record: Record) { tab.store(:local, storage_key, json.encode(record)) }
+pub fn save(tab: BrowserTab, record: Record) { tab.store(:local, storage_key, text_of(record)) }
 
 pub fn open_saved(record: Record) -> BrowserTab {
   tab = open_page()
@@ -53,7 +54,7 @@ pub fn saved_text(tab: BrowserTab) -> Text? { tab.stored(:local, storage_key) }
 
 pub fn saved_moves(tab: BrowserTab) -> List<Move> {
   text = saved_text(tab) else panic("nothing is saved")
-  (json.try_decode<Record>(text) else panic("that isn't a record")).moves
+  (json.try_decode<Save>(text) else panic("that isn't a save")).moves
 }
 
 pub fn click_all(tab: BrowserTab, labels: [Str]) {

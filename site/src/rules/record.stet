@@ -1,5 +1,4 @@
 // A game as it's written down: which field and kind, who is playing, and the moves so far.
-import json { Json }
 import ./furrow { Furrow }
 import ./game {
   Game, Kind, Move, a_lift_is_for_good, a_move_ignores_the_kind, full_harvest_leaves_no_crop, gate,
@@ -21,37 +20,10 @@ pub table Player | label: Str | depth: u8? {
 
 pub data Record {
   field: FieldNumber = 1,
-  // A game that was saved before there were kinds has none, and was played without lifts.
-  kind: Kind = :sudden_stop,
+  kind: Kind,
   poppy: Player = :person,
   cornflower: Player = :farmhand,
   moves: List<Move> = [],
-}
-
-pub Record is Json { removed = ["in_other_kind"] }
-
-// A game with a lift could once be switched to Sudden stop. Saves from then also have the indexes
-// of the moves that were made while the game was of the other kind.
-data Switches { in_other_kind: List<Int> = [] }
-Switches is Json
-
-pub fn read_save(text: Str) -> Record? {
-  record = try json.try_decode<Record>(text)
-  record.reopened((try json.try_decode<Switches>(text)).in_other_kind)
-}
-
-// A game that has a lift opens as Full harvest, whichever kind it was saved as.
-fn Record.reopened(self, in_other_kind: [Int]) -> Record {
-  claim result == Record { ..self, kind: result.kind }
-
-  if @kind == :full_harvest { return self }
-  harvest = Record { ..self, kind: :full_harvest }
-  positions = harvest.positions()
-  made = positions.size - 1
-
-  // A last choice that was made in Sudden stop ended the game, and brought no lift.
-  is_due = positions[made].phase is :lifting and in_other_kind.has(made - 1)
-  if is_due or not positions[made].furrow.is_unbroken() { harvest } else { self }
 }
 
 pub fn Record.player(self, farmer: Farmer) -> Player {

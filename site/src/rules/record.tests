@@ -7,6 +7,7 @@ import ./samples {
   corner_sold, each_kind, full_harvest, last_of, latest, lifted_east, random_game, short_game,
   stuck_in_west, sudden_stop, takings, west_cut,
 }
+import ./save { opened, text_of }
 
 test "a record is replayed as far as its first illegal move" {
   record = sudden_stop([:steer(:east), :steer(:north), :steer(:south), :steer(:east)])
@@ -145,7 +146,7 @@ test "through any moves, switches, undos and reloads, a record is the game that 
     positions = record.positions()
     game = last_of(positions)
     expect positions.map(land_and_coins) == played.map(land_and_coins)
-    expect read_save(json.encode(record)) == record
+    expect opened(text_of(record)) == record
     has_lift = played.any(it => it.phase == :lifting)
     if record.kind == :sudden_stop { expect not has_lift }
     if record.kind == :full_harvest { expect is_refused(record) == has_lift }
@@ -161,39 +162,5 @@ test "through any moves, switches, undos and reloads, a record is the game that 
       record.moves.push(move)
       played.push(game.after(move))
     }
-  }
-}
-
-// A save from when a game with a lift could be switched.
-pub fn old_save(record: Record, in_other_kind: List<Int>) -> Text {
-  start = json.encode(record).strip_suffix("}") else panic("a record is an object")
-  "{start},\"in_other_kind\":{json.encode(in_other_kind)}}"
-}
-
-// The model plays as that page did, when each choice went by the kind of its moment.
-test "an old save keeps all its moves, and only changes its kind if it's Sudden stop with a lift" (
-  field: FieldNumber,
-  seed: u32,
-) {
-  set_time_limit(120s)
-  var rng = random.new(seed)
-  var game = Game(sow(field), :full_harvest)
-  var moves = List<Move>(), kinds = List<Kind>(), has_lift = false
-  for _ in 0..20 {
-    move = rng.choice(game.legal_moves()) else return
-    game = game.after(move)
-    moves.push(move)
-    kinds.push(if rng.chance(0.7) { :full_harvest } else { :sudden_stop })
-    is_cut_short = game.phase == :lifting and kinds.last() == Kind.sudden_stop
-    has_lift = has_lift or (game.phase == :lifting and not is_cut_short)
-    for kind in Kind.all {
-      if is_cut_short and kind == :full_harvest { continue }
-      in_other_kind = List.filled_by(moves.size, i => i).filter(i => kinds[i] != kind)
-      opened = Record { field, kind: if has_lift { :full_harvest } else { kind }, moves }
-      expect read_save(old_save(Record { field, kind, moves }, in_other_kind)) == opened
-      expect opened.positions().size == moves.size + 1
-    }
-
-    if is_cut_short { return }
   }
 }

@@ -1,13 +1,12 @@
 // What the page makes of a save that today's page didn't write.
-import json
 import test_tabs { BrowserTab, css }
 import ../helpers {
   billing, chosen_kinds, click_all, click_switch, headline, open_page, open_saved_text, post_labels,
   saved_moves, scores, shown_kind,
 }
 import ../rules/game { Kind, Move }
-import ../rules/record { old_save }
 import ../rules/samples { corner_cut, lifted_east, stuck_in_west, sudden_stop }
+import ../rules/save { old_save, text_of }
 
 with test_tabs
 
@@ -79,7 +78,7 @@ test "a save that was switched before its last choice stays a Sudden stop game t
 }
 
 test "a save that's cut off, or names a field that there isn't, opens as a first visit's game" {
-  text = json.encode(sudden_stop(corner_cut, field: 9999))
+  text = text_of(sudden_stop(corner_cut, field: 9999))
   tab = open_saved_text(each(Text(text[..text.size / 2]), text.replace("9999", "10000")))
   expect billing(tab) == "Field 1 · Full harvest Switch · You are Poppy, against the Farmhand"
   expect tab.name_of(css("canvas")).contains("0 east and 3 south") and tab.is_disabled("Undo")

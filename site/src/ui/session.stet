@@ -1,13 +1,14 @@
 // The game that's on the page. Only its record is kept, and the rest is worked out from that.
 import storage
 import ../rules/game { Move }
-import ../rules/record { Record, read_save }
+import ../rules/record { Record }
+import ../rules/save { read_save, save_of }
 
 const first_game = Record { kind: :full_harvest }
 
 live saved = storage.slot(
   "anchor-in-the-wheat",
-  first_game,
+  save_of(first_game),
   from_text: read_save,
   on.outside_change: look_away(),
 )
@@ -18,7 +19,7 @@ var rewound: (Record, Int)? = none
 // How many times the switch has been refused since the game last changed.
 pub var refusals = 0
 
-pub live record = @saved.value
+pub live record = @saved.value.record()
 live positions = @record.positions()
 pub live move_count = @positions.size - 1
 pub live is_finished = @positions[@move_count].phase is :over
@@ -57,7 +58,7 @@ fn look_away() {
 
 pub fn start(record: Record) {
   look_away()
-  @saved.set(record)
+  @saved.set(save_of(record))
 }
 
 pub fn rewind_to(count: Int) {
@@ -105,6 +106,6 @@ fn add_move(move: Move) {
 // This does nothing to a game that another tab has changed first.
 fn amend(after: Record) {
   look_away()
-  before = @record
-  @saved.change(it => if it == before { it = copy after })
+  before = @saved.value
+  @saved.change(it => if it == before { it = save_of(after) })
 }

@@ -1,4 +1,3 @@
-import json
 import test_tabs { BrowserTab, css, wait }
 import ../helpers {
   click_all, color_at, colors_by_furrow, earth, headline, open_game, open_page, open_saved, play_to,
@@ -92,7 +91,7 @@ test "the game can be played when nothing can be saved" {
 
 // Saves a game as another tab would, in the moment before this one is told.
 fn save_unheard(tab: BrowserTab, record: Record) {
-  tab.store(:local, storage_key, json.encode(record), is_heard: false)
+  tab.store(:local, storage_key, save.text_of(record), is_heard: false)
 }
 
 test "an undo doesn't erase a game that another tab has just saved" {
@@ -115,7 +114,7 @@ test "nothing but a new game replaces one that this tab hasn't shown" {
         save_unheard(tab, newer)
         tab.press(key)
         wait(2s)
-        expect saved_text(tab) == json.encode(newer)
+        expect saved_text(tab) == save.text_of(newer)
       }
     }
   }
@@ -153,7 +152,7 @@ test "whatever a tab was doing, a game from another tab looks as it does after a
   tab.set_reduced_motion(true)
   for later in [[Move.steer(:east), :steer(:north_east)], corner_cut, stuck_in_corner] {
     is_computers = doing is :aiming | :choosing
-    save(tab, Record { cornflower: if is_computers { :farmhand } else { :person }, moves })
+    save(tab, sudden_stop(moves, cornflower: if is_computers { :farmhand } else { :person }))
     if doing == :hinting { tab.press("h") }
     if doing == :looking_back { tab.type("Move", "1") }
     wait(if doing == :aiming { 600ms } else { 1s })
