@@ -38,8 +38,12 @@ pub fn Record.waits_for_person(self, game: Game) -> Bool {
 // a record that's been tampered with has.
 pub fn Record.positions(self) -> List<Game> {
   claim 1 <= result.size <= @moves.size + 1
-  claim result[0].sown == sow(@field) and result[0].furrow.steps() == 0
-  claim result[0].harvests.is_empty() and every game in result { game.kind == @kind }
+  claim every game in result { game.kind == @kind }
+
+  // It starts on the whole of its own field, with nothing dug or sold.
+  claim identical(result[0].parcel, whole_field()) and identical(result[0].sown, sow(@field))
+  claim identical(result[0].furrow, Furrow(gate)) and result[0].phase is :steering
+  claim result[0].harvests.is_empty()
 
   // The moves are made in order, and none is dropped unless the rules refuse one.
   claim every i in 1..result.size { leads_to(result[i - 1], @moves[i - 1], result[i]) }
@@ -55,9 +59,7 @@ pub fn Record.positions(self) -> List<Game> {
     game.has_lift() == any earlier in 0..=i { result[earlier].phase is :lifting }
   }
 
-  // These say exactly what each position is, for the proof that compares two records.
-  claim identical(result[0].parcel, whole_field()) and identical(result[0].sown, sow(@field))
-  claim identical(result[0].furrow, Furrow(gate)) and result[0].phase is :steering
+  // This says exactly what each later position is, for the proof that compares two records.
   claim every i in 1..result.size {
     result[i - 1].allows(@moves[i - 1])
       and result[i - 1].after(@moves[i - 1]) returns _
@@ -81,14 +83,25 @@ pub fn Record.positions(self) -> List<Game> {
   positions
 }
 
-// The same game with only its first moves. It stays the kind that it is now.
+// The same game with only its first moves.
 pub fn Record.up_to(self, count: Int) -> Record {
   require 0 <= count <= @moves.size
 
   Record { ..self, moves: @moves[..count] }
 }
 
+// The moves that have been made since an earlier record, if this is the same game gone further in
+// the same kind.
+pub fn Record.moves_since(self, earlier: Record) -> List<Move>? {
+  count = earlier.moves.size
+  if count > @moves.size or @up_to(count) != earlier { return none }
+  @moves[count..]
+}
+
 // The same game in the other kind, or none if the rules refuse the switch.
+//
+// `positions` has to be this record's own, from Record.positions. The page asks after every move
+// and already has them, so passing them saves playing the whole game back again.
 pub fn Record.switched(self, positions: [Game]) -> Record? {
   require 1 <= positions.size <= @moves.size + 1
   spec game = positions[positions.size - 1]
@@ -107,6 +120,7 @@ pub fn Record.switched(self, positions: [Game]) -> Record? {
 }
 
 // Goes back to just before the last move that a person made, or is none if nobody has made one.
+// `positions` has to be this record's own, as for `switched`.
 pub fn Record.undone(self, positions: [Game]) -> Record? {
   require 1 <= positions.size <= @moves.size + 1
   spec made = positions.size - 1
@@ -122,14 +136,6 @@ pub fn Record.undone(self, positions: [Game]) -> Record? {
 
   count = try positions[..positions.size - 1].find_last_where(game => @waits_for_person(game))
   @up_to(count)
-}
-
-// The moves that have been made since an earlier record, if this is the same game gone further in
-// the same kind.
-pub fn Record.moves_since(self, earlier: Record) -> List<Move>? {
-  count = earlier.moves.size
-  if count > @moves.size or (Record { ..self, moves: @moves[..count] }) != earlier { return none }
-  @moves[count..]
 }
 
 // The page shows what a record plays back to, and so does a reload. After a switch, that's the same
