@@ -30,10 +30,10 @@ pub view Refusal() {
   live kind = session.record.kind
 
   <div role="status">
-    if session.refusals > 0 {
+    if session.is_switch_refused {
       <div
         class="refusal"
-        key={session.refusals}
+        key={session.refusal_number}
         on.mount={element.scroll_into_view(block: :nearest)}
       >
         "{words.refusal(@kind)}. {words.remedy(@kind, session.can_undo)}"

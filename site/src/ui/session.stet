@@ -10,14 +10,20 @@ live saved = storage.slot(
   "anchor-in-the-wheat",
   save_of(first_game),
   from_text: read_save,
-  on.outside_change: look_away(),
+  on.outside_change: leave_game(),
 )
 
 var pointed_at: Move? = none
-var rewound: (Record, Int)? = none
 
-// How many times the switch has been refused since the game last changed.
-pub var refusals = 0
+// A finished game can be wound back to look at, which doesn't change its record.
+data Place { record: Record, count: Int }
+var replay_place: Place? = none
+
+// The switch has been refused since the game last changed.
+pub var is_switch_refused = false
+
+// This only goes up, so it tells each refusal from the one before.
+pub var refusal_number = 0
 
 pub live record = @saved.value.record()
 live positions = @record.positions()
@@ -25,9 +31,8 @@ pub live move_count = @positions.size - 1
 pub live is_finished = @positions[@move_count].phase is :over
 pub live is_in_play = @move_count > 0 and not @is_finished
 
-// A finished game can be wound back to look at, which doesn't change its record.
-pub live shown_count = if @rewound is some((record, count)) and record == @record {
-  count
+pub live shown_count = if @replay_place is some(place) and place.record == @record {
+  place.count
 } else {
   @move_count
 }
@@ -49,20 +54,27 @@ pub live own_moves = @game.legal_moves().filter(_ => @is_persons_turn)
 // The move to show on the field before it's made.
 pub live considered = @game.legal_moves().first_where(move => move == @pointed_at)
 
-// What was being looked at belongs to the game as it was.
-fn look_away() {
+// These are about the game as it was, so any change to it ends them.
+fn clear_pointing_and_refusal() {
   @pointed_at = none
-  @rewound = none
-  @refusals = 0
+  @is_switch_refused = false
+}
+
+// Nothing carries over to a new game, or to one from another tab.
+fn leave_game() {
+  clear_pointing_and_refusal()
+  @replay_place = none
 }
 
 pub fn start(record: Record) {
-  look_away()
+  leave_game()
   @saved.set(save_of(record))
 }
 
 pub fn rewind_to(count: Int) {
-  if @is_finished { @rewound = (@record, count.clamp(0, @move_count)) }
+  if @is_finished {
+    @replay_place = Place { record: @record, count: count.clamp(0, @move_count) }
+  }
 }
 
 pub fn undo() {
@@ -71,14 +83,12 @@ pub fn undo() {
 
 // A replay keeps its place, since the game has the same moves as before.
 pub fn switch_kind() {
-  after = @switched else {
-    @refusals += 1
-    return
+  if @switched is some(after) {
+    amend(after, replay_at: @shown_count)
+  } else {
+    @is_switch_refused = true
+    @refusal_number += 1
   }
-
-  place = if @is_looking_back { (after, @shown_count) } else { none }
-  amend(after)
-  @rewound = place
 }
 
 pub fn consider(move: Move?) {
@@ -103,9 +113,11 @@ fn add_move(move: Move) {
   amend(after)
 }
 
-// This does nothing to a game that another tab has changed first.
-fn amend(after: Record) {
-  look_away()
+// This does nothing to a game that another tab has changed first. The page then shows the latest
+// position, unless it's given a place in the replay.
+fn amend(after: Record, replay_at: Int? = none) {
+  clear_pointing_and_refusal()
   before = @saved.value
   @saved.change(it => if it == before { it = save_of(after) })
+  @replay_place = replay_at.map(count => Place { record: after, count })
 }

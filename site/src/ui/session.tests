@@ -1,13 +1,13 @@
 import test_tabs { BrowserTab, css, wait }
 import ../helpers {
-  click_all, color_at, colors_by_furrow, earth, headline, open_game, open_page, open_saved, play_to,
-  save, saved_moves, saved_text, scores, storage_key,
+  click_all, click_switch, color_at, colors_by_furrow, earth, headline, open_game, open_page,
+  open_saved, play_to, save, saved_moves, saved_text, scores, shown_kind, storage_key,
 }
 import ../picture/layout { point }
 import ../rules/record { Player }
 import ../rules/samples {
-  before_corner_cut, corner_cut, corner_sold, full_harvest, stuck_in_corner, stuck_in_west,
-  sudden_stop,
+  before_corner_cut, corner_cut, corner_sold, full_harvest, long_game, stuck_in_corner,
+  stuck_in_west, sudden_stop,
 }
 
 with test_tabs
@@ -101,6 +101,14 @@ test "an undo doesn't erase a game that another tab has just saved" {
   save_unheard(tab, sudden_stop(moves, field: 5))
   tab.click("Undo")
   expect saved_moves(tab) == moves
+}
+
+test "a replay keeps its place if another tab has just made the same switch" {
+  tab = open_saved(sudden_stop(long_game))
+  tab.type("Move", "2")
+  save_unheard(tab, full_harvest(long_game))
+  click_switch(tab)
+  expect shown_kind(tab) == "Full harvest" and headline(tab) == "Looking back"
 }
 
 test "nothing but a new game replaces one that this tab hasn't shown" {
