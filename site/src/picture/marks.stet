@@ -32,32 +32,26 @@ pub data Marks {
 pub fn marks_for(game: Game, considered: Move?) -> Marks {
   move = considered else return Marks { halves: halves_of(game) }
   after = game.after(move)
+  var marks = land_marks(game, move, after)
   match move {
-    :steer(_) => Marks {
-      aim: [post_point(game.furrow.anchor), post_point(after.furrow.anchor)],
-      halves: halves_of(after),
-    }
-    :keep(kept) => Marks {
-      halves: halves_of(game).filter(((half, _)) => half == kept),
-      ghost: patch_of(after.harvests[game.harvests.size]),
-    }
-    :lift(_) => Marks {
-      lifts: [course_of(game, move)],
-      replies: after.legal_moves().map(step => course_of(after, step)),
+    :steer(_) => marks.aim = [post_point(game.furrow.anchor), post_point(after.furrow.anchor)]
+    :keep(_) => {}
+    :lift(_) => {
+      marks.lifts = [course_of(game, move)]
+      marks.replies = next_steps(after)
     }
   }
-}
 
-fn course_of(game: Game, move: Move) -> Course {
-  (from, to) = (game.furrow.anchor, game.after(move).furrow.anchor)
-  Course { leg: Leg { from, to, is_lift: move is :lift(_) }, farmer: game.turn() }
+  marks
 }
 
 // Marks the first of some legal moves, and the steps and lifts of them all. The rival's replies to
 // a lift would crowd the line, so they only show while that lift is pointed at.
 pub fn marks_for_line(game: Game, moves: [Move], is_pointed_at: Bool = false) -> Marks {
-  var marks = Marks { ..marks_for(game, moves.first()), aim: [], lifts: [] }
-  if not is_pointed_at { marks.replies.clear() }
+  first = moves.first() else return marks_for(game, none)
+  after = game.after(first)
+  var marks = land_marks(game, first, after)
+  if is_pointed_at and first is :lift(_) { marks.replies = next_steps(after) }
   var position = game
   for move in moves {
     if move is :steer(_) { marks.forecast.push(course_of(position, move)) }
@@ -67,6 +61,22 @@ pub fn marks_for_line(game: Game, moves: [Move], is_pointed_at: Bool = false) ->
 
   marks
 }
+
+// The halves that a move would make or keep, and the patch that it would harvest.
+fn land_marks(game: Game, move: Move, after: Game) -> Marks {
+  :keep(kept) = move else return Marks { halves: halves_of(after) }
+  Marks {
+    halves: halves_of(game).filter(((half, _)) => half == kept),
+    ghost: patch_of(after.harvests[game.harvests.size]),
+  }
+}
+
+fn course_of(game: Game, move: Move) -> Course {
+  (from, to) = (game.furrow.anchor, game.after(move).furrow.anchor)
+  Course { leg: Leg { from, to, is_lift: move is :lift(_) }, farmer: game.turn() }
+}
+
+fn next_steps(game: Game) -> List<Course> { game.legal_moves().map(step => course_of(game, step)) }
 
 fn halves_of(game: Game) -> List<(Half, Shape)> {
   :choosing(cut) = game.phase else return []

@@ -98,7 +98,7 @@ fn reckoning(rating: Rating) -> Text {
   "{signed(rating.harvest)} from the harvest and {signed(rating.play_left)} from the play left"
 }
 
-// What's wrong with the other half, if it was decided by more than coins.
+// What's wrong with the other move, if it was decided by more than coins.
 fn objection(farmer: Farmer, best: Rating, other: Rating) -> Text? {
   match (best.fate, other.fate) {
     (:win, :open) => "gives up a forced win"
@@ -109,15 +109,18 @@ fn objection(farmer: Farmer, best: Rating, other: Rating) -> Text? {
   }
 }
 
+// The clause that follows the other move's figures. It's empty if there's no objection.
+fn ruling(farmer: Farmer, best: Rating, other: Rating) -> Text {
+  fault = objection(farmer, best, other) else return ""
+  ", and is ruled out because it {fault}"
+}
+
 // Why the first of two halves was preferred.
 pub fn reasons(farmer: Farmer, best: Rating, other: Rating) -> Text {
-  figures = "comes to {signed(other.harvest)} and {signed(other.play_left)}"
   rejected = if other.ends_game and other.fate == :loss and best.fate != :loss {
     "would lose the game"
-  } else if objection(farmer, best, other) is some(fault) {
-    "{figures}, and is ruled out because it {fault}"
   } else {
-    figures
+    "comes to {signed(other.harvest)} and {signed(other.play_left)}{ruling(farmer, best, other)}"
   }
 
   "For {farmer.label}'s lead, that's {reckoning(best)}. The other half {rejected}."
@@ -127,8 +130,7 @@ pub fn reasons(farmer: Farmer, best: Rating, other: Rating) -> Text {
 fn next_best_lift(farmer: Farmer, ratings: [Rating]) -> Text {
   [best, other, ..] = ratings else return ""
   :lift(heading) = other.move else panic("a lift is only rated against other lifts")
-  fault = objection(farmer, best, other).map(it => ", and is ruled out because it {it}") else ""
-  " The next best, {heading.label}, comes to {signed(other.total())}{fault}."
+  " The next best, {heading.label}, comes to {signed(other.total())}{ruling(farmer, best, other)}."
 }
 
 pub fn hint(farmer: Farmer, ratings: [Rating]) -> Text {
