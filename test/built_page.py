@@ -40,10 +40,14 @@ class Site(http.server.SimpleHTTPRequestHandler):
         pass
 
 
+def javascript_beside(script):
+    return pathlib.Path(script).with_suffix(".js").read_text()
+
+
 def report_for(script, *more_flags):
-    """Runs the .js file that has the script's name, and returns the JSON that it posts."""
+    """Runs built_page.js and the .js file that has the script's name, and returns its report."""
     server = http.server.ThreadingHTTPServer(("127.0.0.1", 0), Site)
-    server.watch = pathlib.Path(script).with_suffix(".js").read_text()
+    server.watch = javascript_beside(__file__) + javascript_beside(script)
     server.reports = queue.Queue()
     threading.Thread(target=server.serve_forever, daemon=True).start()
     chromium = os.environ.get("CHROME_PATH") or shutil.which("chromium") or "google-chrome"

@@ -1,16 +1,5 @@
 // Runs in the page, ahead of its own code. On each screen that has tokens, it reports how they're
 // drawn, and the words beside them.
-const key = "anchor-in-the-wheat";
-const steps = (...headings) => headings.map(steer => ({ steer }));
-const cut = steps("north_east", "north", "south_west");
-
-// Poppy, Cornflower and nobody each have a sale in this game's ledger.
-const ended = [
-  ...steps("north_east", "north_east", "north"), { keep: "right" },
-  ...steps("south_east", "east", "north_east"), { keep: "left" },
-];
-
-const frame = () => new Promise(requestAnimationFrame);
 
 // A color as its red, green, blue and opacity, each from 0 to 255.
 function channels(color) {
@@ -44,30 +33,28 @@ function describe(token) {
 
 const tokensIn = selector => [...document.querySelectorAll(`${selector} .token`)].map(describe);
 
-// Saves a game as another tab would, and waits for it to be drawn.
-async function show(game, selector) {
-  const newValue = JSON.stringify({ field: 1, poppy: "person", cornflower: "person", ...game });
-  localStorage.setItem(key, newValue);
-  dispatchEvent(new StorageEvent("storage", { key, newValue, storageArea: localStorage }));
-  while (!document.querySelector(selector)) await frame();
-}
-
-async function report() {
-  while (!document.querySelector(".scores")) await frame();
+async function readTokens() {
+  await waitFor(".scores");
 
   // The browser rounds where a point is, so the tokens have to be large.
   document.documentElement.style.zoom = 4;
   const tokens = {};
-  await show({ kind: "full_harvest", moves: cut }, ".option");
+  save("full_harvest", westCut);
+  await waitFor(".option");
   tokens["scores"] = tokensIn(".scores");
   tokens["card 1"] = tokensIn(".half-1");
   tokens["a choice"] = tokensIn("body");
-  await show({ cornflower: "farmhand", moves: cut }, ".option:disabled");
+
+  save("sudden_stop", westCut, "farmhand");
+  await waitFor(".option:disabled");
   tokens["the computer's choice"] = tokensIn("body");
-  await show({ moves: ended }, ".replay");
+
+  // Poppy, Cornflower and nobody each have a sale in this game's ledger.
+  save("sudden_stop", stuckInStrip);
+  await waitFor(".replay");
   tokens["an ending"] = tokensIn("body");
   document.querySelector(".toolbar .primary").click();
-  while (!document.querySelector("dialog[open]")) await frame();
+  await waitFor("dialog[open]");
   tokens["New game"] = tokensIn("dialog");
   return {
     is_forced: matchMedia("(forced-colors: active)").matches,
@@ -76,4 +63,4 @@ async function report() {
   };
 }
 
-report().then(found => fetch("report", { method: "POST", body: JSON.stringify(found) }));
+readTokens().then(report);

@@ -1,28 +1,24 @@
 // Runs in the page, ahead of its own code. It presses keys as other layouts do, and reports the
 // ones that did the wrong thing.
-const slot = "anchor-in-the-wheat";
-const steps = (...headings) => headings.map(steer => ({ steer }));
+
+// The page draws before the next task. Waiting for a frame at each of the thousands of presses
+// would be much slower.
 const drawn = () => new Promise(done => setTimeout(done));
 
-// Saves a game as another tab would.
 async function show(moves) {
-  const record = { field: 1, kind: "full_harvest", poppy: "person", cornflower: "person", moves };
-  const newValue = JSON.stringify(record);
-  localStorage.setItem(slot, newValue);
-  dispatchEvent(new StorageEvent("storage", { key: slot, newValue, storageArea: localStorage }));
+  save("full_harvest", moves);
   await drawn();
 }
 
 // `key` is what the key types, and `code` is its place. This is true if it was a shortcut.
 async function press(key, code, held = {}) {
-  const init = { key, code, ...held, bubbles: true, cancelable: true };
-  const was_taken = !document.querySelector("main").dispatchEvent(new KeyboardEvent("keydown", init));
+  const was_taken = keyDown(key, { code, ...held });
   await drawn();
   return was_taken;
 }
 
 function game() {
-  const { kind, moves } = JSON.parse(localStorage.getItem(slot));
+  const { kind, moves } = JSON.parse(localStorage.getItem(storageKey));
   return [kind, ...moves.flatMap(Object.values)].join(" ");
 }
 
@@ -47,9 +43,7 @@ const layouts = [
 const place = key => key === "/" ? "Slash" : key < "a" ? `Digit${key}` : `Key${key.toUpperCase()}`;
 
 // Between them, these have a step in each direction, and a choice.
-const positions = [
-  steps("east", "east"), steps("east", "east", "north"), steps("north_east", "north", "south_west"),
-];
+const positions = [steps("east", "east"), steps("east", "east", "north"), westCut];
 
 // All that a key does in each of those positions.
 async function effect(...key) {
@@ -70,7 +64,7 @@ async function expectSame(name, [key, code, held], counts_as) {
 }
 
 async function tryKeys() {
-  while (!document.querySelector("main")) await drawn();
+  await waitFor("main");
 
   // These are Russian, and then French.
   await show([]);
@@ -92,4 +86,4 @@ async function tryKeys() {
   await expectSame("Russian with Ctrl", ["в", "KeyD", { ctrlKey: true }], "d");
 }
 
-tryKeys().then(() => fetch("report", { method: "POST", body: JSON.stringify(faults) }));
+tryKeys().then(() => report(faults));

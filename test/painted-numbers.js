@@ -1,11 +1,6 @@
 // Runs in the page, ahead of its own code. It plays a game on field 1, and reports all the text
 // that the canvas is given at four moments of it, and then for a hint in another game.
-localStorage.setItem("anchor-in-the-wheat", JSON.stringify({
-  field: 1,
-  poppy: "person",
-  cornflower: "person",
-  moves: [{ steer: "north_east" }, { steer: "north_east" }, { steer: "north" }],
-}));
+save("sudden_stop", cornerCut);
 
 // This is the color of the last shape that was filled, which a hint's number is written on.
 let ground;
@@ -35,31 +30,25 @@ CanvasRenderingContext2D.prototype.setTransform = function (...matrix) {
   setTransform.apply(this, matrix);
 };
 
-const frame = () => new Promise(resolve => { frameEnded = resolve; });
+const paintedFrame = () => new Promise(resolve => { frameEnded = resolve; });
 
 // This skips the frame that was begun before the page changed.
 async function frameWhere(isWanted) {
-  await frame();
+  await paintedFrame();
   for (;;) {
-    const texts = await frame();
+    const texts = await paintedFrame();
     if (isWanted(texts)) return texts;
   }
 }
 
-async function button(label) {
-  for (;;) {
-    const found = document.querySelector(`button[aria-label="${label}"]`);
-    if (found) return found;
-    await frame();
-  }
-}
+const button = label => waitFor(`button[aria-label="${label}"]`);
 
 // The page ignores a press that comes right after another, so this presses until the button goes.
 async function press(label) {
   const found = await button(label);
   while (found.isConnected) {
     found.click();
-    await frame();
+    await paintedFrame();
   }
 }
 
@@ -79,10 +68,10 @@ async function play() {
 
   // This undoes the whole game, steers east twice, and asks for a hint.
   for (const key of "uuuuuuuuddh") {
-    document.querySelector("main").dispatchEvent(new KeyboardEvent("keydown", { key, bubbles: true }));
-    await frame();
+    keyDown(key);
+    await paintedFrame();
   }
   return { choice, preview, sale, end, hint: await frameWhere(texts => texts.length > 0) };
 }
 
-play().then(frames => fetch("report", { method: "POST", body: JSON.stringify(frames) }));
+play().then(report);

@@ -1,11 +1,6 @@
 // Runs in the page, ahead of its own code. At each move of a game, it wipes each canvas and then
 // all of them, and reports the times when that changed the picture.
-const moves = [
-  { steer: "north_east" }, { steer: "north_east" }, { steer: "north" }, { keep: "right" },
-  { steer: "south_east" }, { steer: "east" }, { steer: "north_east" }, { keep: "left" },
-];
-const record = { field: 1, poppy: "person", cornflower: "person", moves };
-localStorage.setItem("anchor-in-the-wheat", JSON.stringify(record));
+save("sudden_stop", stuckInStrip);
 
 const pens = new Set();
 const getContext = HTMLCanvasElement.prototype.getContext;
@@ -23,8 +18,6 @@ function wipe(pen) {
   pen.canvas.dispatchEvent(new Event("contextrestored"));
 }
 
-const frame = () => new Promise(requestAnimationFrame);
-
 async function picture() {
   for (let i = 0; i < 5; i++) await frame();
   return document.querySelector("canvas").toDataURL();
@@ -39,7 +32,7 @@ function rewindTo(move) {
 async function changes() {
   while (pens.size === 0) await frame();
   const found = [];
-  for (let move = 0; move <= moves.length; move++) {
+  for (let move = 0; move <= stuckInStrip.length; move++) {
     const earlier = await picture();
     rewindTo(move);
     const before = await picture();
@@ -54,4 +47,4 @@ async function changes() {
   return found;
 }
 
-changes().then(found => fetch("report", { method: "POST", body: JSON.stringify(found) }));
+changes().then(report);
