@@ -1,8 +1,9 @@
 import test_tabs { BrowserTab, css, open_blank_tab, wait }
 import ./helpers {
-  click_all, headline, open_game, open_saved, play_to, post_labels, save, scores, windows,
+  click_all, headline, open_game, open_page, open_saved, play_to, post_labels, save, saved_moves,
+  scores, windows,
 }
-import ./rules/game { Kind }
+import ./rules/game { Kind, Move }
 import ./rules/record { Player, Record }
 import ./rules/samples {
   bare_ending, corner_cut, corner_sold, full_harvest, long_game, slant_cut, strip_cut,
@@ -10,6 +11,19 @@ import ./rules/samples {
 }
 
 with test_tabs
+
+test "README.md's example plays as it says" {
+  tab = open_page()
+  for (key, answer) in [("d", Move.steer(:north_east)), ("q", Move.steer(:north))] {
+    tab.press(key)
+    wait(2s)
+    expect saved_moves(tab).last() == answer
+  }
+
+  tab.press("2")
+  expect tab.texts(css("tbody td")) == ["Cornflower", "1 × 20 = 20", "1 × 40 = 40"]
+  expect scores(tab) == ["20", "19", "40"]
+}
 
 test "the farmers take turns, and a cut gives the other one a choice" {
   tab = open_game(:sudden_stop)
