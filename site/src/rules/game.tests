@@ -5,7 +5,7 @@ import ./samples {
   on_small_crop, random_game, short_game, small_crop, stuck_in_corner, stuck_in_triangle,
   stuck_in_west, takings,
 }
-import ./sowing { FieldNumber, sow }
+import ./sowing { FieldNumber }
 
 test "the first step has to leave the hedge" {
   expect on_small_crop([]).legal_moves()
