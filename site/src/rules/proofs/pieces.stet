@@ -86,6 +86,9 @@ pub proof fn step_that_cuts(
 
   if cut.left.has(right) {
     all_or_nothing(cut.left, parcel, before, after, heading, left, right)
+
+    // That would leave nothing for the right half.
+    prove every wedge: Wedge { not cut.right.has(wedge) }
   }
 
   prove not cut.left.has(right)
