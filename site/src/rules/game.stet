@@ -305,7 +305,6 @@ fn Game.keep(edit self, half: Half) -> Bool {
 
     // Passing the game to a lemma settles its claims here, which keeps the rest of the proof short.
     proof moves_are_lifts(self)
-    prove @can_go_on()
   } else {
     @reap(copy @parcel, none)
     @phase = :over

@@ -65,7 +65,11 @@ pub fn can_step(parcel: Parcel, furrow: Furrow, from: Post) -> Bool {
   proved require is_enclosed(parcel, furrow)
   claim result == has_step(parcel, furrow, from)
 
-  Heading.all.any(heading => step_through(parcel, furrow, from, heading) is not none)
+  for heading in Heading.all {
+    if step_through(parcel, furrow, from, heading) is not none { return true }
+  }
+
+  false
 }
 
 // The post that a lift comes down on, or none if it can't go that way.
@@ -82,5 +86,9 @@ pub fn can_lift(parcel: Parcel, furrow: Furrow) -> Bool {
   proved require is_enclosed(parcel, furrow)
   claim result == any heading: Heading { may_lift(parcel, furrow, heading) }
 
-  Heading.all.any(heading => landing(parcel, furrow, heading) is not none)
+  for heading in Heading.all {
+    if landing(parcel, furrow, heading) is not none { return true }
+  }
+
+  false
 }

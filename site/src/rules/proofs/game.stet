@@ -13,6 +13,7 @@ proof fn moves_are_open_steps(game: Game) {
 proof fn moves_are_lifts(game: Game) {
   require game.phase is :lifting
   claim game.can_go_on() == any heading: Heading { may_lift(game.parcel, game.furrow, heading) }
+  claim game.legal_moves().is_empty() == not game.can_go_on()
 
   prove every heading: Heading {
     game.allows(:lift(heading)) == may_lift(game.parcel, game.furrow, heading)
